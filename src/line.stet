@@ -1,8 +1,38 @@
-// One claimant's line of questions.
+// One claimant's line of questions, which every team shares. Nothing here knows who is calling.
+import time { Date }
+import ../share/limits { Limit }
+import ../share/wording { Wording }
+import ./question { Colleague, OpenQuestion, Question }
 import ./state { UserName }
 
 pub type Reference = Text
   where not it.is_blank() and it.char_count() <= 30, "Enter a reference of up to 30 characters."
 
-// `name` and `reference` are as the office has them on the claim.
-pub data Line { name: UserName, reference: Reference }
+pub data Line {
+  // These two are as the office has them on the claim.
+  name: UserName,
+  reference: Reference,
+  limit: Limit? = none,           // This is none until the claimant has signed in and chosen it.
+  open: List<OpenQuestion> = [],  // in the order that they reached the claimant
+  waiting: List<Question> = [],   // The first is next.
+  last_number: Int = 0,
+}
+
+// Adds a question at the back of the line, and returns its number.
+pub fn Line.ask(edit self, wording: Wording, asker: Colleague, now: Moment) -> Int {
+  @last_number += 1
+  @waiting.push(Question { number: @last_number, wording, asker, asked_at: now })
+  @last_number
+}
+
+// Opens questions from the front of the line, for as long as the claimant has room. This is the
+// only place where a question is given its reply date.
+pub fn Line.bring_up_next(edit self, today: Date) {
+  // Questions reach the claimant in the line's order, and none is lost or repeated on the way.
+  claim @open.map(it => it.question) + @waiting == (old @open).map(it => it.question) + old @waiting
+
+  room = max(0, (@limit else 0) - @open.size)
+  count = min(room, @waiting.size)
+  @open.append(@waiting[..count].map(question => OpenQuestion(question, today)))
+  @waiting.remove_range(0, count)
+}

@@ -1,0 +1,19 @@
+// The office's calendar.
+import time { Date }
+import tzdata
+import zone { Zone }
+
+const office_zone: Zone = tzdata.load("Europe/London") else panic("tzdata has London")
+
+pub fn office_date(now: Moment) -> Date { office_zone.to_local(now).date }
+
+pub fn days_after(day: Date, days: Int) -> Date {
+  claim result.day_number() == day.day_number() + days
+
+  day.plus_days(days) else panic("the calendar ends in the year 9999")
+}
+
+// The office's day ends at midnight in London, in summer too.
+expect time.parse("2027-01-31T23:30:00Z").map(office_date) == Date.of(2027, 1, 31)
+expect time.parse("2027-06-30T22:59:59Z").map(office_date) == Date.of(2027, 6, 30)
+expect time.parse("2027-06-30T23:00:00Z").map(office_date) == Date.of(2027, 7, 1)

@@ -1,0 +1,26 @@
+// A question, at each stage of its life.
+import time { Date }
+import ../share/wording { Wording }
+import ./calendar
+
+// A member of staff, as they were when they did something.
+pub data Colleague { id: Text, name: Text, team: Text }
+
+// A question as it waits in line. It has no reply date, so there's nothing for it to be late for.
+// Its number tells it from the claimant's other questions.
+pub data Question { number: Int, wording: Wording, asker: Colleague, asked_at: Moment }
+
+pub data Dates { reached_on: Date, reply_by: Date }
+
+// A question that has reached the claimant.
+pub data OpenQuestion { question: Question, dates: Dates }
+
+pub fn OpenQuestion.new(question: Question, today: Date) -> OpenQuestion {
+  reply_by = calendar.days_after(today, question.wording.days)
+  OpenQuestion { question, dates: Dates { reached_on: today, reply_by } }
+}
+
+// A reply on the day itself is in time.
+pub fn OpenQuestion.is_overdue(self, today: Date) -> Bool {
+  today.day_number() > @dates.reply_by.day_number()
+}
