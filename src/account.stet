@@ -12,13 +12,14 @@ pub type UserName = state.UserName
 pub fn name_of(db: State, user_id: Str) -> Text { db.names.get(user_id) else "" }
 
 // What the page's header needs to know about the person who is signed in.
-pub data Me { name: Text, is_staff: Bool, is_admin: Bool }
+pub data Me { name: Text, is_staff: Bool, is_admin: Bool, team: Text? }
 
 export query me(user: User, db: State) -> Me {
   Me {
     name: name_of(db, user.id),
     is_staff: access.is_staff(user),
     is_admin: user.role >= Role.admin.rank(),
+    team: db.teams.get(user.id),
   }
 }
 

@@ -11,6 +11,9 @@ import ./roles { Role }
 pub type UserName = Text
   where not it.is_blank() and it.char_count() <= 100, "Enter a name of up to 100 characters."
 
+pub type TeamName = Text
+  where not it.is_blank() and it.char_count() <= 40, "Enter a team of up to 40 characters."
+
 pub data LineIndexes { reference: store.Index<Text> }
 
 pub LineIndexes is store.Indexes<Text, Private<Line>> {
@@ -22,6 +25,7 @@ pub LineIndexes is store.Indexes<Text, Private<Line>> {
 pub type State {
   // By user id. Show these to others, and not email addresses.
   pub names: store.Table<Text, UserName> = store.Table(),
+  pub teams: store.Table<Text, TeamName> = store.Table(),  // by the user id of a member of staff
 
   // By the claimant's user id, which is also the row's owner.
   pub lines: store.Table<Text, Private<Line>, store.InMemory, LineIndexes> = store.Table(),
@@ -51,13 +55,16 @@ pub State is saved_state.Stored {
   // nothing is saved. To add a rule, copy one of these, and test it in state.tests.
   fn rules(before: State, after: State, edit tx: saved_state.Tx) {
     // A new table won't compile until it's listed here. Give it a rule, or write `name: _`.
-    State { names, lines } = after
+    State { names, teams, lines } = after
 
     only_own_name = names.all_changes(before.names, (member_id, _, _) => member_id == tx.user_id)
     tx.guard_rule(
       "only staff can set someone else's name",
       only_own_name or tx.role >= Role.staff.rank(),
     )
+
+    only_own_team = teams.all_changes(before.teams, (member_id, _, _) => member_id == tx.user_id)
+    tx.guard_rule("staff choose only their own team", only_own_team)
 
     added_by_staff = lines.all_changes(before.lines, (_, old_line, _) => {
       old_line is not none or tx.role >= Role.staff.rank()

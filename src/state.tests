@@ -21,3 +21,8 @@ test "only staff add a claimant" {
   expect is_allowed("sam", Role.staff.rank(), current => current.lines.put("ann", added))
   expect not is_allowed("ann", current => current.lines.put("ann", added))
 }
+
+test "staff choose only their own team" {
+  expect is_allowed("sam", Role.staff.rank(), current => current.teams.put("sam", "Payments"))
+  expect not is_allowed("tia", Role.staff.rank(), current => current.teams.put("sam", "Payments"))
+}

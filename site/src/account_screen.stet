@@ -1,12 +1,15 @@
 // A user's own account.
 import ../../src/account
 import ./layout { Field, Shell }
+import ./team_form { TeamForm }
 
 view AccountScreen() at "/account" in Shell {
+  live me = await Server.account.me()
   var is_changed = false
 
   <title>"Your account"</title>
   <h1>"Your account"</h1>
+  if @me.is_staff { <TeamForm current={@me.team}/> }
   <form
     class="card reading"
     on.submit={
