@@ -1,16 +1,53 @@
 // Who may see and do what. Queries and mutations get their rows from these functions, and don't
 // test the user themselves.
+import calls
 import server/backend { User }
 import server/private_rows
+import ./account
 import ./line { Line }
+import ./question { Colleague }
 import ./roles { Role }
 import ./state { State }
 
 pub fn is_staff(user: User) -> Bool { user.role >= Role.staff.rank() }
 
-// Returns none if there's no such line, or the user has nothing to do with it.
-pub fn find_line(db: State, user: User, claimant_id: Str) -> Line? {
-  stored = try db.lines.get(claimant_id)
-  if not is_staff(user) { return none }
-  stored.read(private_rows.read_as(claimant_id))
+// What someone is to one line. Someone who works at the office is never staff to their own.
+pub type Standing = claimant | staff
+
+fn standing(user: User, claimant_id: Str) -> Standing? {
+  if user.id == claimant_id { return :claimant }
+  if is_staff(user) { :staff } else { none }
+}
+
+// To `manage` a line is to see all of it and to change its questions.
+pub type Action = choose_settings | manage
+
+// The first row that matches wins.
+table refusal(action: Action, who: Standing) -> Str? {
+  :choose_settings | :claimant => none
+  :choose_settings | _         => "Only the claimant can change that."
+  :manage          | :staff    => none
+  :manage          | _         => "Another member of staff has to deal with this claim."
+}
+
+// Returns the line if the user may do `action` to it. A stranger can't tell whether it exists.
+pub fn line(db: State, user: User, claimant_id: Str, action: Action) -> Line {
+  stored = db.lines.get(claimant_id) else fail no_access()
+  saved = stored.read(private_rows.read_as(claimant_id)) else fail no_access()
+  who = standing(user, claimant_id) else fail no_access()
+  if refusal(action, who) is some(reason) { fail calls.forbidden(reason) }
+  saved
+}
+
+fn no_access() -> calls.CallError { calls.not_found("You don't have access to these questions.") }
+
+// The same, for a list that leaves out what's refused.
+pub fn find_line(db: State, user: User, claimant_id: Str, action: Action) -> Line? {
+  line(db, user, claimant_id, action) catch _ { none }
+}
+
+// Returns the name and the team that a member of staff signs with.
+pub fn colleague(db: State, user: User) -> Colleague {
+  team = db.teams.get(user.id) else fail calls.invalid("First choose your team, in your account.")
+  Colleague { id: user.id, name: account.name_of(db, user.id), team }
 }

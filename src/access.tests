@@ -1,9 +1,14 @@
 import server/access_test { Customer }
 import server/scenarios { anonymous }
 import server/two_worlds
+import ../share/wording { Wording }
 import ./account { joined, signed_in }
+import ./claimants { address }
 import ./main { play }
 import ./people { invited }
+import ./teams
+import ./preferences
+import ./asking
 
 // This fails if a user can see or change what's another's, or use what's only for staff. It finds
 // each export by itself.
@@ -44,10 +49,17 @@ fn set_up_users(name: Str) -> Customer {
   expect signed_out.post("/_calls/sign_out", "").status() == 204
   ((clerk, _), (leaver, leaver_id)) =
     (invited("clerk-{name}", :staff), invited("left-{name}", :staff))
+  clerk.send(Server.teams.choose("Payments"))
+  id = clerk.send(Server.claimants.add(name, name, address(name)))
+  user.send(Server.preferences.set_limit(2))
+  for number in 1..=4 {
+    _ = clerk.send(Server.asking.ask(id, Wording { text: "Question {number} for {name}" }))
+  }
+
   Customer {
     people: [user],
     staff: [copy admin, copy clerk],  // They may see every user's data.
-    staff_only: ["/_calls/people/*", "/_calls/claimants/*", "/_calls/teams/*"],
+    staff_only: ["/_calls/people/*", "/_calls/asking/*", "/_calls/claimants/*", "/_calls/teams/*"],
     refused: [(signed_out, "/_calls/account/me"), (clerk, only_for_admins)],
     leavers: [(leaver, admin.new_call(Server.people.set_disabled(leaver_id, true)))],
   }

@@ -21,7 +21,7 @@ pub Claimant is fields.Fields
 
 export query list(staff: Staff, db: State) -> List<Claimant> {
   db.lines.all().keys().filter_map(id => {
-    line = try access.find_line(db, User.of_staff(staff), id)
+    line = try access.find_line(db, User.of_staff(staff), id, :manage)
     Claimant { id, name: line.name, reference: line.reference }
   })
 }

@@ -4,6 +4,7 @@ import ../share/limits { Limit }
 import ../share/wording { Wording }
 import ./question { Colleague, OpenQuestion, Question }
 import ./state { UserName }
+import ./line_rules
 
 pub type Reference = Text
   where not it.is_blank() and it.char_count() <= 30, "Enter a reference of up to 30 characters."
@@ -18,6 +19,9 @@ pub data Line {
   last_number: Int = 0,
 }
 
+// The open questions, and then those that are waiting.
+pub fn Line.unanswered(self) -> List<Question> { @open.map(it => it.question) + @waiting }
+
 // Adds a question at the back of the line, and returns its number.
 pub fn Line.ask(edit self, wording: Wording, asker: Colleague, now: Moment) -> Int {
   @last_number += 1
@@ -30,6 +34,19 @@ pub fn Line.ask(edit self, wording: Wording, asker: Colleague, now: Moment) -> I
 pub fn Line.bring_up_next(edit self, today: Date) {
   // Questions reach the claimant in the line's order, and none is lost or repeated on the way.
   claim @open.map(it => it.question) + @waiting == (old @open).map(it => it.question) + old @waiting
+
+  // Those that were open stay as they were, and each new one has its full time from today.
+  claim @open.size >= (old @open).size
+  claim every i, open in @open {
+    if i < (old @open).size {
+      open == (old @open)[i]
+    } else {
+      open.dates.reached_on == today
+        and open.dates.reply_by.day_number() == today.day_number() + open.question.wording.days
+    }
+  }
+
+  claim line_rules.has_fair_dates(old self, self, today)
 
   room = max(0, (@limit else 0) - @open.size)
   count = min(room, @waiting.size)

@@ -3,8 +3,10 @@ import server/backend
 import server/http
 import ./account
 import ./account_mail
+import ./asking
 import ./claimants
 import ./people
+import ./preferences
 import ./reset
 import ./state { database }
 import ./teams
@@ -19,8 +21,10 @@ pub fn config() -> http.Config {
 // A file's add_routes serves its queries and mutations.
 pub fn add(edit router: backend.Router) {
   account.add_routes(edit router)
+  asking.add_routes(edit router)
   claimants.add_routes(edit router)
   people.add_routes(edit router)
+  preferences.add_routes(edit router)
   reset.add_routes(edit router)
   teams.add_routes(edit router)
   backend.add_sign_out(edit router, database)

@@ -4,7 +4,9 @@ import server/members
 import server/private_rows { Private }
 import server/saved_state
 import server/store
+import ./calendar
 import ./line { Line }
+import ./line_rules
 import ./roles { Role }
 
 // A form shows the message that follows each `where`.
@@ -71,5 +73,43 @@ pub State is saved_state.Stored {
     })
 
     tx.guard_rule("only staff add a claimant", added_by_staff)
+
+    keeps_to_limit =
+      all_line_edits(before, after, (_, was, now) => { line_rules.keeps_to_limit(was, now) })
+
+    kept_limit = tx.keeps_rule("no new question is shown at the claimant's limit", keeps_to_limit)
+    proved require kept_limit
+
+    is_moving = all_line_edits(before, after, (_, _, now) => line_rules.holds_nothing_back(now))
+    kept_moving = tx.keeps_rule("no question waits while the claimant has room", is_moving)
+    proved require kept_moving
+
+    today = calendar.office_date(tx.now)
+    has_fair_dates =
+      all_line_edits(before, after, (_, was, now) => { line_rules.has_fair_dates(was, now, today) })
+
+    kept_dates = tx.keeps_rule("a reply date is counted from the day of arrival", has_fair_dates)
+    proved require kept_dates
+
+    only_own_settings = all_line_edits(before, after, (claimant_id, was, now) => {
+      claimant_id == tx.user_id or line_rules.has_same_settings(was, now)
+    })
+
+    kept_settings = tx.keeps_rule("only the claimant chooses their limit", only_own_settings)
+    proved require kept_settings
   }
+}
+
+// Tests each line that was added or edited. A new one is compared with an empty line.
+fn all_line_edits(before: State, after: State, rule: fn(Str, Line, Line) -> Bool) -> Bool {
+  after.lines.all_changes(before.lines, (claimant_id, old_row, new_row) => {
+    now = contents(new_row else return true)
+    was = old_row.map(contents) else Line { name: now.name, reference: now.reference }
+    rule(claimant_id, was, now)
+  })
+}
+
+// Only the rules may call this, as main.stet says.
+fn contents<T: Copy + Owned>(stored: Private<T>) -> T {
+  stored.read(private_rows.read_as(stored.owner)) else panic("a row's owner can read it")
 }

@@ -1,28 +1,71 @@
 // These tests break each rule in `State.rules` on purpose. The mutations never do, so nothing else
 // would notice if a rule were weakened or removed. The same works for a rule that you add.
 
-// Returns whether the rules let `user_id` make this edit.
-fn is_allowed(user_id: Str, role: Int = 0, make_edit: fn(edit State)) -> Bool {
-  before = State {}
-  var after = copy before, tx = saved_state.fake_tx(user_id, Moment.epoch(), role)
+import ./line { march, sample_line }
+import ./question
+
+// Returns the rule that stops `user_id` from making this edit on March 10, or "" if none does. Ann
+// starts with a limit of two, and with two questions open and two waiting.
+fn broken_rule(user_id: Str, role: Role, make_edit: fn(edit State)) -> Text {
+  var before = State {}
+  before.lines.put("ann", Private("ann", sample_line(2, 4)))
+  var after = copy before, tx = saved_state.fake_tx(user_id, march(10).start_of_day(), role.rank())
   make_edit(edit after)
   saved_state.run_rules(before, after, edit tx)
-  tx.broken_rule is none  // It's an Error, whose text() is the rule's message, or else its name.
+  tx.broken_rule.map(rule => "{rule.text()}") else ""
+}
+
+// The same, for an edit to Ann's line. Sam is staff.
+fn broken_by(user_id: Str, make_edit: fn(edit Line)) -> Text {
+  broken_rule(user_id, if user_id == "sam" { :staff } else { :member }, current => {
+    var line = contents(current.lines.get("ann") else panic("Ann has a line"))
+    make_edit(edit line)
+    current.lines.put("ann", Private("ann", line))
+  })
+}
+
+fn open_next(edit line: Line, day: Int) {
+  line.open.push(question.OpenQuestion(line.waiting.remove(0), march(day)))
 }
 
 test "only staff can set someone else's name" {
-  expect is_allowed("ann", current => current.names.put("ann", "Ann"))
-  expect not is_allowed("bo", current => current.names.put("ann", "Ann"))
-  expect is_allowed("bo", Role.staff.rank(), current => current.names.put("ann", "Ann"))
+  expect broken_rule("ann", :member, current => current.names.put("ann", "Ann")) == ""
+  expect broken_rule("bo", :member, current => current.names.put("ann", "Ann")) != ""
+  expect broken_rule("sam", :staff, current => current.names.put("ann", "Ann")) == ""
 }
 
 test "only staff add a claimant" {
-  added = Private("ann", Line { name: "Ann", reference: "A1" })
-  expect is_allowed("sam", Role.staff.rank(), current => current.lines.put("ann", added))
-  expect not is_allowed("ann", current => current.lines.put("ann", added))
+  added = Private("bo", Line { name: "Bo", reference: "B1" })
+  expect broken_rule("sam", :staff, current => current.lines.put("bo", added)) == ""
+  expect broken_rule("bo", :member, current => current.lines.put("bo", added)) != ""
 }
 
 test "staff choose only their own team" {
-  expect is_allowed("sam", Role.staff.rank(), current => current.teams.put("sam", "Payments"))
-  expect not is_allowed("tia", Role.staff.rank(), current => current.teams.put("sam", "Payments"))
+  expect broken_rule("sam", :staff, current => current.teams.put("sam", "Payments")) == ""
+  expect broken_rule("tia", :staff, current => current.teams.put("sam", "Payments")) != ""
+}
+
+test "no new question is shown at the claimant's limit" {
+  expect broken_by("sam", line => open_next(edit line, 10)).contains("at the claimant's limit")
+  expect broken_by("ann", line => { line.limit = 1 }) == ""
+}
+
+test "no question waits while the claimant has room" {
+  expect broken_by("ann", line => { line.limit = 3 }).contains("has room")
+}
+
+test "a reply date is counted from the day of arrival" {
+  day = each(9, 10, 11)
+  refusal = broken_by("ann", line => {
+    line.limit = 3
+    open_next(edit line, day)
+  })
+
+  expect if day == 10 { refusal == "" } else { refusal.contains("reply date") }
+  expect broken_by("sam", line => { line.open[0].dates.reply_by = march(14) })
+    .contains("reply date")
+}
+
+test "only the claimant chooses their limit" {
+  expect broken_by("sam", line => { line.limit = 1 }).contains("only the claimant")
 }

@@ -9,6 +9,7 @@ pub view TeamForm(current: Text?) {
   live known = Server.teams.list()
   live matches = (@known else []).filter(team => text_search.contains(team, @typed))
 
+  // allow(unchecked-edit): Nobody else can change this person's team.
   <form
     class="card reading"
     on.submit={
