@@ -17,6 +17,34 @@
 .doorway .brand { display: flex; justify-content: center; align-items: center; gap: 0.6rem; font-size: 1.25rem; font-weight: 600 }
 
 
+/* What people have typed keeps its lines, and can't widen the page. */
+.typed { white-space: pre-line }
+.typed, h1, h2, h3 { overflow-wrap: anywhere }
+.nothing { padding: 1rem; border: 1px dashed var(--border); border-radius: var(--radius); color: var(--muted-foreground) }
+.pair { display: grid; grid-template-columns: 3fr 2fr; gap: 0.75rem; align-items: start }
+
+.places { display: inline-flex; gap: 0.25rem }
+.places > span { width: 0.8rem; height: 0.8rem; border: 2px solid var(--primary); border-radius: 50% 50% 50% 2px }
+.places > .filled { background: var(--primary) }
+.places > .extra { opacity: 0.35 }
+
+/* A claimant's line, as staff see it. */
+.board { display: grid; grid-template-columns: minmax(0, 1fr) 24rem; gap: 2rem; align-items: start }
+.stages { display: grid; gap: 2rem }
+.stages > section { display: grid; gap: 0.75rem; margin: 0; padding: 0; border: 0 }
+.stages header { display: flex; flex-wrap: wrap; align-items: center; justify-content: space-between; gap: 0.25rem 1rem }
+.stages h2 { display: flex; align-items: center; gap: 0.5rem }
+.stages header > p { color: var(--muted-foreground); font-size: 0.875rem }
+.entries { display: grid; gap: 0.75rem; margin: 0; padding: 0; list-style: none }
+.entries:empty { display: none }
+.entry { display: grid; gap: 0.5rem; margin: 0; padding: 1rem 1.25rem }
+.entry.is-waiting { border: 1px dashed var(--input); background: none; box-shadow: none }
+.entry:target { outline: 2px solid var(--primary) }
+.entry > footer { display: flex; flex-wrap: wrap; align-items: center; gap: 0.25rem }
+.entry > footer > .status { margin-inline-end: auto }
+.byline { display: flex; flex-wrap: wrap; align-items: center; gap: 0.25rem 0.5rem; color: var(--muted-foreground); font-size: 0.875rem }
+@media (width < 60rem) { .board { grid-template-columns: minmax(0, 1fr) } }
+
 /* Signing in. */
 .sign-in { width: 100%; max-width: 24rem; margin-inline: auto }
 .signed-out { visibility: hidden }

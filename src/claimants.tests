@@ -14,6 +14,7 @@ test "staff add a claimant, who is invited by mail" with scenarios, test_tabs {
     tab.type("Claim reference", "ab 1234")
     tab.type("Email", "ann@example.com")
     tab.click("Add claimant")
+    expect tab.is_visible("Claim AB1234")
     tab.visit("/claimants")
     expect tab.texts(css("tbody td"))[..2] == ["Ann Lee", "AB1234"]
 

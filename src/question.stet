@@ -24,3 +24,14 @@ pub fn OpenQuestion.new(question: Question, today: Date) -> OpenQuestion {
 pub fn OpenQuestion.is_overdue(self, today: Date) -> Bool {
   today.day_number() > @dates.reply_by.day_number()
 }
+
+// A reply date as it's shown on one day. `days_left` is negative once it has passed.
+pub data Deadline { reply_by: Date, days_left: Int, is_overdue: Bool }
+
+pub fn OpenQuestion.deadline(self, today: Date) -> Deadline {
+  Deadline {
+    reply_by: @dates.reply_by,
+    days_left: time.days_between(today, @dates.reply_by),
+    is_overdue: @is_overdue(today),
+  }
+}

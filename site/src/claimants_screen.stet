@@ -1,5 +1,6 @@
 // The office's table of claimants, and the form that adds one.
 import icons { Icon }
+import router
 import extra/data_table { DataTable }
 import widgets/dialog
 import ../../src/claimants
@@ -22,7 +23,14 @@ view ClaimantsScreen() at "/claimants" in Shell {
       "Add a claimant"
     </button>
   </header>
-  <DataTable table={@table} label="Claimants" empty="There are no claimants yet."/>
+  <DataTable table={@table} label="Claimants" empty="There are no claimants yet.">
+    view cell(claimant, field) {
+      match field {
+        "name" => <a class="row-link" href="/claimants/{claimant.id}">{claimant.name}</a>
+        else => "{@table.cell_text(claimant, field)}"
+      }
+    }
+  </DataTable>
   if @is_adding { <NewClaimantDialog on.close={@is_adding = false}/> }
 }
 
@@ -31,8 +39,8 @@ view NewClaimantDialog(on.close) {
     <h2>"New claimant"</h2>
     <form
       on.submit={
-        _ = await Server.claimants.add(form)
-        await on.close()
+        id = await Server.claimants.add(form)
+        router.push("/claimants/{id}")
       }
     >
       <Field label="Full name" name="name" required autocomplete="off" autofocus/>

@@ -1,0 +1,63 @@
+// A claimant's whole line, where staff see what every team has asked and add to it.
+import icons { Icon }
+import ../../src/board { Board }
+import ./ask_form { AskForm }
+import ./entry_card { EntryCard }
+import ./layout { Shell }
+import ./parts { Places }
+
+view BoardScreen(id: Text) at "/claimants/{id}" in Shell {
+  live board = await Server.board.get(id)
+
+  <title>{@board.name}</title>
+  <header>
+    <hgroup>
+      <h1>{@board.name}</h1>
+      <p id="about">"Claim {@board.reference}"</p>
+    </hgroup>
+  </header>
+  <div class="board">
+    <div class="stages">
+      <OpenQuestions board={@board}/>
+      <WaitingQuestions board={@board}/>
+    </div>
+    <aside><AskForm board={@board}/></aside>
+  </div>
+}
+
+view OpenQuestions(board: Board) {
+  <section id="open">
+    <header>
+      <h2><Icon name={icons.message_circle}/>"With the claimant now"</h2>
+      if board.limit is some(limit) {
+        <p class="row">
+          <Places limit={limit} filled={board.open.size}/>
+          "{board.open.size} open, and their limit is {limit}"
+        </p>
+      }
+    </header>
+    if board.limit is none {
+      <p class="alert">"Nothing reaches them until they've signed in and chosen their limit."</p>
+    } else if board.open.is_empty() {
+      <p class="nothing">"Nothing is open. A new question will reach them straight away."</p>
+    }
+    <ul class="entries">
+      for entry in board.open { <EntryCard entry={entry}/> }
+    </ul>
+  </section>
+}
+
+view WaitingQuestions(board: Board) {
+  <section id="waiting">
+    <header>
+      <h2><Icon name={icons.list_ordered}/>"Waiting in line"</h2>
+      <p>"The claimant can't see these yet, and they have no reply date."</p>
+    </header>
+    if board.waiting.is_empty() { <p class="nothing">"Nothing is waiting."</p> }
+    <ol class="entries">
+      for ahead, entry in board.waiting key entry.number {
+        <EntryCard entry={entry} ahead={ahead}/>
+      }
+    </ol>
+  </section>
+}

@@ -1,0 +1,34 @@
+// One question, as staff see it.
+import ../../src/board { Entry }
+import ../../src/question { Deadline }
+import ./parts { short_date, TeamBadge, time_left }
+
+// `ahead` is how many are in front of a question that's waiting.
+pub view EntryCard(entry: Entry, ahead: Int = 0) {
+  <li class="card entry" id="question-{entry.number}" class.is-waiting={entry.stage is :waiting}>
+    <h3>{entry.wording.text}</h3>
+    if not entry.wording.why.is_blank() { <p class="typed muted">{entry.wording.why}</p> }
+    <p class="byline">
+      <TeamBadge team={entry.team}/>
+      <span>"Question {entry.number}, asked by {entry.asker} on {short_date(entry.asked_on)}"</span>
+    </p>
+    <footer>
+      match entry.stage {
+        :open(deadline) => <ReplyDate deadline={deadline}/>
+        :waiting => <PlaceInLine ahead={ahead} days={entry.wording.days}/>
+      }
+    </footer>
+  </li>
+}
+
+view ReplyDate(deadline: Deadline) {
+  <p class="status" class.success={not deadline.is_overdue} class.danger={deadline.is_overdue}>
+    "Reply by {short_date(deadline.reply_by)}, {time_left(deadline)}"
+  </p>
+}
+
+view PlaceInLine(ahead: Int, days: Int) {
+  live place: Text = if ahead == 0 { "Next in line" } else { "{ahead} ahead in line" }
+
+  <p class="status">"{@place}, then {days} days to reply"</p>
+}

@@ -1,0 +1,52 @@
+// A claimant's whole line, as staff see it.
+import time { Date }
+import server/backend { Now, Staff, User }
+import ../share/wording { Wording }
+import ./access
+import ./calendar
+import ./question { Deadline, Question }
+import ./state { State }
+
+pub type Stage = waiting | open(Deadline)
+
+pub data Entry {
+  key number: Int,
+  wording: Wording,
+  asker: Text,
+  team: Text,
+  asked_on: Date,
+  stage: Stage,
+}
+
+pub data Board {
+  claimant_id: Text,
+  name: Text,
+  reference: Text,
+  limit: Int?,
+  open: List<Entry>,
+  waiting: List<Entry>,
+}
+
+export query get(staff: Staff, db: State, now: Now, claimant_id: Text) -> Board {
+  line = access.line(db, User.of_staff(staff), claimant_id, :manage)
+  today = calendar.office_date(now)
+  Board {
+    claimant_id,
+    name: line.name,
+    reference: line.reference,
+    limit: line.limit,
+    open: line.open.map(open => Entry(open.question, :open(open.deadline(today)))),
+    waiting: line.waiting.map(question => Entry(question, :waiting)),
+  }
+}
+
+fn Entry.new(question: Question, take stage: Stage) -> Entry {
+  Entry {
+    number: question.number,
+    wording: question.wording,
+    asker: question.asker.name,
+    team: question.asker.team,
+    asked_on: calendar.office_date(question.asked_at),
+    stage,
+  }
+}

@@ -1,0 +1,33 @@
+// The people in most scenes. Sam is in Payments, Tia is in Health, and Ann is a claimant.
+import server/scenarios { TestClient }
+import ../share/limits { Limit }
+import ../share/wording { Wording }
+import ./account { joined }
+import ./asking
+import ./board { Board }
+import ./claimants { address }
+import ./preferences
+import ./teams { colleague }
+
+pub data Office { sam: TestClient, tia: TestClient, ann: TestClient, ann_id: Text }
+
+// With no limit, Ann hasn't started yet.
+pub fn Office.new(limit: Limit? = none) -> Office {
+  (sam, tia, ann) = (colleague("sam", "Payments"), colleague("tia", "Health"), joined("ann"))
+  ann_id = sam.send(Server.claimants.add("Ann Lee", "A1", address("ann")))
+  if limit is some(chosen) { ann.send(Server.preferences.set_limit(chosen)) }
+  Office { sam, tia, ann, ann_id }
+}
+
+// Has Sam ask Ann each of these.
+pub fn Office.ask(self, questions: [Str]) {
+  for text in questions { _ = @sam.send(Server.asking.ask(@ann_id, Wording { text })) }
+}
+
+pub fn Office.board(self) -> Board { @sam.send(Server.board.get(@ann_id)) }
+
+// The numbers of Ann's open questions, and of those that are waiting.
+pub fn Office.numbers(self) -> (List<Int>, List<Int>) {
+  board = @board()
+  (board.open.map(it => it.number), board.waiting.map(it => it.number))
+}
