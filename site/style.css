@@ -45,6 +45,35 @@
 .byline { display: flex; flex-wrap: wrap; align-items: center; gap: 0.25rem 0.5rem; color: var(--muted-foreground); font-size: 0.875rem }
 @media (width < 60rem) { .board { grid-template-columns: minmax(0, 1fr) } }
 
+/* The claimant's screens. */
+.calm > main { max-width: 46rem; font-size: 1.125rem; line-height: 1.55 }
+.calm > main :is(button, input, textarea, label, legend, .alert, hgroup > p) { font-size: inherit }
+.calm > main button { min-height: 2.75rem }
+.calm > main h1 { font-size: 1.75rem }
+.calm > main h2 { font-size: 1.25rem }
+.calm > main .card { padding: clamp(1rem, 4vw, 2rem) }
+.promises { display: grid; gap: 0.5rem }
+.promises > ::marker { color: var(--primary-text); font-weight: 700 }
+.tiles { display: flex; flex-flow: row wrap; gap: 0.5rem; padding: 0; border: 0 }
+.tiles > label {
+  display: flex; flex: 1; align-items: center; justify-content: center; gap: 0.5rem; min-height: 3.5rem;
+  padding-inline: 0.75rem; border: 2px solid var(--border); border-radius: var(--radius);
+  font-weight: 600; white-space: nowrap; cursor: pointer;
+}
+.tiles > label:has(:checked) { border-color: var(--primary); background: color-mix(in srgb, var(--primary) 10%, transparent) }
+.tiles > .field-error { flex-basis: 100% }
+.question { display: grid; gap: 1rem; border-top: 4px solid var(--primary) }
+.calm > main .question h2 { margin-top: -0.5rem; font-size: 1.5rem; line-height: 1.3 }
+.reply-date {
+  display: flex; flex-wrap: wrap; align-items: center; gap: 0.25rem 0.6rem; padding: 0.6rem 1rem;
+  border-radius: var(--radius); background: var(--muted);
+}
+.reply-date > p { flex: 1 1 12rem }
+.reply-date.late { background: color-mix(in srgb, goldenrod 20%, transparent) }
+.all-done { display: grid; justify-items: center; gap: 1rem; text-align: center }
+.all-done > svg { width: 3rem; height: 3rem; color: var(--primary-text) }
+.beyond-limit > summary { font-weight: 400 }
+
 /* Signing in. */
 .sign-in { width: 100%; max-width: 24rem; margin-inline: auto }
 .signed-out { visibility: hidden }

@@ -19,11 +19,13 @@ fn standing(user: User, claimant_id: Str) -> Standing? {
   if is_staff(user) { :staff } else { none }
 }
 
-// To `manage` a line is to see all of it and to change its questions.
-pub type Action = choose_settings | manage
+// To `read` a line is to see what has reached the claimant. To `manage` it is to see all of it, and
+// to change its questions.
+pub type Action = read | choose_settings | manage
 
 // The first row that matches wins.
 table refusal(action: Action, who: Standing) -> Str? {
+  :read            | _         => none
   :choose_settings | :claimant => none
   :choose_settings | _         => "Only the claimant can change that."
   :manage          | :staff    => none

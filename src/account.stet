@@ -12,7 +12,7 @@ pub type UserName = state.UserName
 pub fn name_of(db: State, user_id: Str) -> Text { db.names.get(user_id) else "" }
 
 // What the page's header needs to know about the person who is signed in.
-pub data Me { name: Text, is_staff: Bool, is_admin: Bool, team: Text? }
+pub data Me { name: Text, is_staff: Bool, is_admin: Bool, team: Text?, is_claimant: Bool }
 
 export query me(user: User, db: State) -> Me {
   Me {
@@ -20,6 +20,7 @@ export query me(user: User, db: State) -> Me {
     is_staff: access.is_staff(user),
     is_admin: user.role >= Role.admin.rank(),
     team: db.teams.get(user.id),
+    is_claimant: db.lines.has(user.id),
   }
 }
 

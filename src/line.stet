@@ -16,6 +16,7 @@ pub data Line {
   limit: Limit? = none,           // This is none until the claimant has signed in and chosen it.
   open: List<OpenQuestion> = [],  // in the order that they reached the claimant
   waiting: List<Question> = [],   // The first is next.
+  shows_count: Bool = false,      // whether they want to know how many are waiting
   last_number: Int = 0,
 }
 

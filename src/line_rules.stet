@@ -31,4 +31,6 @@ fn follows_from(open: OpenQuestion, earlier: OpenQuestion) -> Bool {
     and open.dates.reply_by.day_number() >= earlier.dates.reply_by.day_number()
 }
 
-pub fn has_same_settings(before: Line, after: Line) -> Bool { after.limit == before.limit }
+pub fn has_same_settings(before: Line, after: Line) -> Bool {
+  after.limit == before.limit and after.shows_count == before.shows_count
+}

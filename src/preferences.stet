@@ -5,8 +5,21 @@ import ./access
 import ./saving { save_line }
 import ./state { State }
 
+pub data Preferences { limit: Int?, shows_count: Bool }
+
+export query get(user: User, db: State) -> Preferences {
+  line = access.line(db, user, user.id, :choose_settings)
+  Preferences { limit: line.limit, shows_count: line.shows_count }
+}
+
 export mutation set_limit(user: User, edit db: State, edit tx: Tx, limit: Limit) {
   var line = access.line(db, user, user.id, :choose_settings)
   line.limit = limit
+  save_line(edit db, edit tx, user.id, line)
+}
+
+export mutation show_count(user: User, edit db: State, edit tx: Tx, is_shown: Bool) {
+  var line = access.line(db, user, user.id, :choose_settings)
+  line.shows_count = is_shown
   save_line(edit db, edit tx, user.id, line)
 }

@@ -1,15 +1,31 @@
-// The first screen.
-import ../../src/account
+// The first screen, which depends on who has signed in.
+import ../../src/home
+import ./desk_view { DeskView }
 import ./layout { Shell }
+import ./settings_screen { Welcome }
 import ./team_form { TeamForm }
 
 view HomeScreen() at "/" in Shell {
-  live me = await Server.account.me()
+  live home = await Server.home.get()
 
-  if @me.is_staff and @me.team is none {
-    <h1>"Which team are you in?"</h1>
-    <TeamForm current={none}/>
-  } else {
-    <h1>"Hello, {@me.name}"</h1>
+  match @home {
+    :claimant(desk) if desk.limit is none => <Welcome name={desk.name}/>
+    :claimant(desk) => <DeskView desk={desk}/>
+    :needs_team => {
+      <h1>"Which team are you in?"</h1>
+      <TeamForm current={none}/>
+    }
+    :staff => <h1>"Your team"</h1>
+    :no_claim => <NoClaim/>
   }
+}
+
+view NoClaim() {
+  <h1>"Your account is ready"</h1>
+  <section class="card stack">
+    <h2>"If you're claiming a benefit"</h2>
+    <p>
+      "Tell the office which email address you used here. Once they've added you, you'll choose how many questions you get at a time."
+    </p>
+  </section>
 }

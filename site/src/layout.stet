@@ -39,9 +39,13 @@ pub view Shell(children: view()) in Layout {
     <header>
       <a class="brand" href="/"><Brand/></a>
       <nav aria-label="Main">
+        if @me.is_claimant {
+          <NavLink to="/" icon={icons.message_circle}>"Questions"</NavLink>
+          <NavLink to="/settings" icon={icons.sliders_horizontal}>"Your choices"</NavLink>
+        }
         if @me.is_staff {
-          <NavLink section="claimants" icon={icons.users}>"Claimants"</NavLink>
-          <NavLink section="people" icon={icons.key_round}>"People"</NavLink>
+          <NavLink to="/claimants" icon={icons.users}>"Claimants"</NavLink>
+          <NavLink to="/people" icon={icons.key_round}>"People"</NavLink>
         }
       </nav>
       <div class="row">
@@ -61,11 +65,11 @@ view Brand() {
   <span class="brand-name">"One Question at a Time"</span>
 }
 
-// `section` is the first part of the path, or "" for the home page.
-view NavLink(section: Str, icon: icons.Drawing, children: view()) {
-  live is_current = (router.segments().first() else "") == section
+// It's marked as current on the screens below it too.
+view NavLink(to: Href, icon: icons.Drawing, children: view()) {
+  live is_current = "/{router.segments().first() else ""}" == "{to}"
 
-  <a href="/{section}" aria-current={if @is_current { "page" }}>
+  <a href={to} aria-current={if @is_current { "page" }}>
     <Icon name={icon}/>
     children()
   </a>

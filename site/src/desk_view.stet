@@ -1,0 +1,57 @@
+// The questions that are in front of a claimant now.
+import icons { Icon }
+import ../../src/desk { Card, Desk }
+import ./parts { Places }
+import ./question_card { QuestionCard }
+
+pub view DeskView(desk: Desk) {
+  live limit = desk.limit else 1
+  live in_front = min(@limit, desk.cards.size)
+
+  <title>"Your questions"</title>
+  <hgroup>
+    <h1>{headline(@in_front)}</h1>
+    <p class="row" id="pace">
+      <Places limit={@limit} filled={@in_front}/>
+      <span>"You get {at_a_time(@limit)}. " <a href="/settings">"Change this"</a></span>
+    </p>
+  </hgroup>
+  if desk.cards.is_empty() {
+    <div class="card all-done">
+      <Icon name={icons.coffee}/>
+      <p>"You're up to date. We'll send an email when there's a question."</p>
+    </div>
+  }
+  for card in desk.cards[..@in_front] { <QuestionCard desk={desk} card={card}/> }
+  if desk.cards.size > @limit { <BeyondLimit desk={desk} cards={desk.cards[@limit..]}/> }
+  if desk.waiting_count is some(count) and count > 0 {
+    <p class="alert" id="waiting-count">
+      "{count.with_noun("more question is", "more questions are")} waiting in line. Nothing in line can be late."
+    </p>
+  }
+}
+
+// Questions that were already open when the limit was lowered. They keep their dates, so the
+// soonest is named even while they're folded away.
+view BeyondLimit(desk: Desk, cards: [Card]) {
+  soonest = cards.first() else return
+
+  <details class="beyond-limit">
+    <summary>
+      "{cards.size} more arrived before the limit was lowered. The next reply date is {parts.day_in_words(soonest.deadline.reply_by)}."
+    </summary>
+    <div class="stack">
+      for card in cards { <QuestionCard desk={desk} card={card}/> }
+    </div>
+  </details>
+}
+
+table headline(count: Int) -> Text {
+  0    => "Nothing to answer"
+  1    => "One question to answer"
+  else => "{count} questions to answer"
+}
+
+pub fn at_a_time(limit: Int) -> Text {
+  if limit == 1 { "one question at a time" } else { "up to {limit} questions at a time" }
+}

@@ -1,0 +1,36 @@
+// What's in front of a claimant now. Nothing here tells them what a waiting question says.
+import time { Date }
+import server/backend { User }
+import ../share/wording { Wording }
+import ./access
+import ./question { Deadline }
+import ./state { State }
+
+pub data Card { key number: Int, wording: Wording, asker: Text, team: Text, deadline: Deadline }
+
+pub data Desk {
+  claimant_id: Text,
+  name: Text,
+  limit: Int?,
+  cards: List<Card>,    // The one that's due soonest is first.
+  waiting_count: Int?,  // This is none unless the claimant has asked to see it.
+}
+
+pub fn desk_of(db: State, user: User, claimant_id: Str, today: Date) -> Desk {
+  line = access.line(db, user, claimant_id, :read)
+  cards = line.open.map(open => Card {
+    number: open.question.number,
+    wording: open.question.wording,
+    asker: open.question.asker.name,
+    team: open.question.asker.team,
+    deadline: open.deadline(today),
+  })
+
+  Desk {
+    claimant_id,
+    name: line.name,
+    limit: line.limit,
+    cards: cards.sorted_by(card => card.deadline.days_left),
+    waiting_count: if line.shows_count { line.waiting.size } else { none },
+  }
+}

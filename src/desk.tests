@@ -1,0 +1,80 @@
+import test_tabs { css }
+import server/scenarios { becomes_true, wait }
+import ./account { joined }
+import ./asking
+import ./main { play }
+import ./office { Office }
+import ./preferences
+
+with scenarios
+
+test "a claimant's time starts when they choose a limit, and not when staff ask" with test_tabs {
+  play(() => {
+    office = Office()
+    office.ask(["First?", "Second?", "Third?"])
+    wait(24h * 20)
+    tab = office.ann.open_tab("/")
+    expect tab.is_visible("Welcome, Ann Lee") and not tab.has_text(css("body"), "First?")
+    tab.click("2")
+    tab.click("Start")
+    expect tab.is_visible("2 questions to answer")
+    expect tab.texts(css(".question h2")) == ["First?", "Second?"]
+    expect tab.texts(css(".reply-date p"))[0] == "Please reply by Sunday 4 April (14 days left)."
+    expect not tab.has_text(css("body"), "Third?")
+  })
+}
+
+test "a new question appears without a reload, and the soonest due is first" with test_tabs {
+  play(() => {
+    office = Office(limit: 2)
+    tab = office.ann.open_tab("/")
+    expect tab.is_visible("Nothing to answer")
+    office.ask(["Slow?"])
+    quick = Wording { text: "Quick?", why: "To book a visit.", days: 7 }
+    _ = office.tia.send(Server.asking.ask(office.ann_id, quick))
+    expect becomes_true(10s, () => tab.texts(css(".question h2")) == ["Quick?", "Slow?"])
+    expect tab.is_visible("From tia in Health")
+    expect tab.is_visible("Why we're asking: To book a visit.")
+  })
+}
+
+test "a higher limit brings up more, and a lower one folds the rest away" with test_tabs {
+  play(() => {
+    office = Office(limit: 1)
+    office.ask(["First?", "Second?", "Third?", "Fourth?"])
+    wait(24h)
+    tab = office.ann.open_tab("/settings")
+    tab.click("3")
+    tab.click("Save limit")
+    expect office.numbers() == ([1, 2, 3], [4])
+
+    tab.click("1")
+    tab.click("Save limit")
+    tab.visit("/")
+    expect office.numbers() == ([1, 2, 3], [4])
+    expect tab.is_visible("First?") and not tab.is_visible("Second?")
+    expect tab.texts(css("summary"))
+      == ["2 more arrived before the limit was lowered. The next reply date is Tuesday 16 March."]
+  })
+}
+
+test "a claimant is only told how many are waiting if they ask to be" with test_tabs {
+  play(() => {
+    office = Office(limit: 1)
+    office.ask(["First?", "Second?", "Third?"])
+    tab = office.ann.open_tab("/")
+    expect tab.count(css("#waiting-count")) == 0
+    tab.click("Your choices")
+    tab.click("Show how many questions are waiting")
+    tab.click("Questions")
+    expect tab.has_text(css("#waiting-count"), "2 more questions are waiting in line.")
+  })
+}
+
+test "someone with no claim is told what to do, and has no limit to set" with test_tabs {
+  play(() => {
+    bo = joined("bo")
+    expect bo.open_tab("/").is_visible("Your account is ready")
+    expect bo.send(Server.preferences.set_limit(2)) fails e and e.kind is :not_found
+  })
+}
