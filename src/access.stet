@@ -14,8 +14,8 @@ pub fn is_staff(user: User) -> Bool { user.role >= Role.staff.rank() }
 // What someone is to one line. Someone who works at the office is never staff to their own.
 pub type Standing = claimant | staff
 
-fn standing(user: User, claimant_id: Str) -> Standing? {
-  if user.id == claimant_id { return :claimant }
+fn standing(user: User, saved: Line) -> Standing? {
+  if user.id == saved.claimant_id { return :claimant }
   if is_staff(user) { :staff } else { none }
 }
 
@@ -33,10 +33,10 @@ table refusal(action: Action, who: Standing) -> Str? {
 }
 
 // Returns the line if the user may do `action` to it. A stranger can't tell whether it exists.
-pub fn line(db: State, user: User, claimant_id: Str, action: Action) -> Line {
-  stored = db.lines.get(claimant_id) else fail no_access()
-  saved = stored.read(private_rows.read_as(claimant_id)) else fail no_access()
-  who = standing(user, claimant_id) else fail no_access()
+pub fn line(db: State, user: User, line_id: Str, action: Action) -> Line {
+  stored = db.lines.get(line_id) else fail no_access()
+  saved = stored.read(private_rows.read_as(line_id)) else fail no_access()
+  who = standing(user, saved) else fail no_access()
   if refusal(action, who) is some(reason) { fail calls.forbidden(reason) }
   saved
 }
@@ -44,8 +44,20 @@ pub fn line(db: State, user: User, claimant_id: Str, action: Action) -> Line {
 fn no_access() -> calls.CallError { calls.not_found("You don't have access to these questions.") }
 
 // The same, for a list that leaves out what's refused.
-pub fn find_line(db: State, user: User, claimant_id: Str, action: Action) -> Line? {
-  line(db, user, claimant_id, action) catch _ { none }
+pub fn find_line(db: State, user: User, line_id: Str, action: Action) -> Line? {
+  line(db, user, line_id, action) catch _ { none }
+}
+
+// Returns the id of the line on which this account is the claimant.
+pub fn own_line_id(db: State, account_id: Str) -> Text? {
+  db.lines.find(it => it.claimant, account_id)?.0
+}
+
+// Returns the user's own line, and its id.
+pub fn own_line(db: State, user: User) -> (Text, Line) {
+  line_id = own_line_id(db, user.id) else fail no_access()
+  saved = line(db, user, line_id, :choose_settings)
+  (line_id, saved)
 }
 
 // Returns the name and the team that a member of staff signs with.

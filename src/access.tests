@@ -3,7 +3,8 @@ import server/scenarios { anonymous }
 import server/two_worlds
 import ../share/wording { Wording }
 import ./account { joined, signed_in }
-import ./claimants { address }
+import ./claimants
+import ./line { details }
 import ./main { play }
 import ./people { invited }
 import ./teams
@@ -50,7 +51,7 @@ fn set_up_users(name: Str) -> Customer {
   ((clerk, _), (leaver, leaver_id)) =
     (invited("clerk-{name}", :staff), invited("left-{name}", :staff))
   clerk.send(Server.teams.choose("Payments"))
-  id = clerk.send(Server.claimants.add(name, name, address(name)))
+  id = clerk.send(Server.claimants.add(details(name, name, name)))
   user.send(Server.preferences.set_limit(2))
   for number in 1..=4 {
     _ = clerk.send(Server.asking.ask(id, Wording { text: "Question {number} for {name}" }))

@@ -20,7 +20,7 @@ export query me(user: User, db: State) -> Me {
     is_staff: access.is_staff(user),
     is_admin: user.role >= Role.admin.rank(),
     team: db.teams.get(user.id),
-    is_claimant: db.lines.has(user.id),
+    is_claimant: access.own_line_id(db, user.id) is not none,
   }
 }
 

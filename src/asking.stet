@@ -13,14 +13,14 @@ export mutation ask(
   staff: Staff,
   edit db: State,
   edit tx: Tx,
-  claimant_id: Text,
+  line_id: Text,
   wording: Wording,
 ) -> Int {
   user = User.of_staff(staff)
-  var line = access.line(db, user, claimant_id, :manage)
+  var line = access.line(db, user, line_id, :manage)
   check_not_asked(line, wording)
   number = line.ask(wording, access.colleague(db, user), tx.now)
-  save_line(edit db, edit tx, claimant_id, line)
+  save_line(edit db, edit tx, line_id, line)
   number
 }
 

@@ -4,6 +4,7 @@ import server/backend { Now, Staff, User }
 import ../share/wording { Wording }
 import ./access
 import ./calendar
+import ./line { Details }
 import ./question { Deadline, Question }
 import ./state { State }
 
@@ -19,21 +20,19 @@ pub data Entry {
 }
 
 pub data Board {
-  claimant_id: Text,
-  name: Text,
-  reference: Text,
+  line_id: Text,
+  details: Details,
   limit: Int?,
   open: List<Entry>,
   waiting: List<Entry>,
 }
 
-export query get(staff: Staff, db: State, now: Now, claimant_id: Text) -> Board {
-  line = access.line(db, User.of_staff(staff), claimant_id, :manage)
+export query get(staff: Staff, db: State, now: Now, line_id: Text) -> Board {
+  line = access.line(db, User.of_staff(staff), line_id, :manage)
   today = calendar.office_date(now)
   Board {
-    claimant_id,
-    name: line.name,
-    reference: line.reference,
+    line_id,
+    details: line.details,
     limit: line.limit,
     open: line.open.map(open => Entry(open.question, :open(open.deadline(today)))),
     waiting: line.waiting.map(question => Entry(question, :waiting)),

@@ -12,7 +12,7 @@ test "two teams share one limit, and see each other's questions" with test_tabs 
     office = Office(limit: 2)
     office.ask(["Do you pay rent?"])
     wait(48h)
-    tab = office.tia.open_tab("/claimants/{office.ann_id}")
+    tab = office.tia.open_tab("/claimants/{office.line_id}")
     expect tab.texts(css("#forecast")) == ["They have room, so it will reach them straight away."]
     for question in ["Who is your doctor?", "Can you travel?", "Do you cook?"] {
       tab.type("Question", question)
@@ -37,12 +37,12 @@ test "an open question becomes overdue, and one that's waiting never does" with 
     office = Office(limit: 1)
     office.ask(["First?", "Second?"])
     wait(24h * 14)
-    tab = office.sam.open_tab("/claimants/{office.ann_id}")
+    tab = office.sam.open_tab("/claimants/{office.line_id}")
     expect tab.is_visible("Reply by 15 Mar 2027, due today")
       and tab.count(css(".status.danger")) == 0
     tab.close()
     wait(24h * 3)
-    expect office.sam.open_tab("/claimants/{office.ann_id}").texts(css(".entry .status"))
+    expect office.sam.open_tab("/claimants/{office.line_id}").texts(css(".entry .status"))
       == ["Reply by 15 Mar 2027, 3 days overdue", "Next in line, then 14 days to reply"]
   })
 }
@@ -51,7 +51,7 @@ test "a mistake in a question is explained, and what was typed stays" with test_
   play(() => {
     office = Office(limit: 1)
     office.ask(["Do you pay rent?"])
-    tab = office.tia.open_tab("/claimants/{office.ann_id}")
+    tab = office.tia.open_tab("/claimants/{office.line_id}")
     tab.type("Question", "do you pay RENT? ")
     tab.type("Days to reply", "2")
     tab.click("Add to the line")
@@ -69,7 +69,7 @@ test "staff who all ask at once don't pass the limit between them" {
     simulate(only: [], () => {
       _ = tasks.map_index(6, i => {
         asker = if i % 2 == 0 { office.sam } else { office.tia }
-        asker.send(Server.asking.ask(office.ann_id, Wording { text: "Question {i}?" }))
+        asker.send(Server.asking.ask(office.line_id, Wording { text: "Question {i}?" }))
       })
 
       expect office.numbers() == ([1, 2], [3, 4, 5, 6])
@@ -80,7 +80,7 @@ test "staff who all ask at once don't pass the limit between them" {
 test "a question is added once, whatever the network does" with test_tabs {
   play(() => {
     office = Office(limit: 1)
-    tab = office.sam.open_tab("/claimants/{office.ann_id}")
+    tab = office.sam.open_tab("/claimants/{office.line_id}")
     tab.type("Question", "Do you pay rent?")
     tab.set_network(each(:lost_request(1), :lost_reply(1), :repeat(5s)))
     tab.click("Add to the line")

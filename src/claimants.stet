@@ -1,19 +1,15 @@
 // The office's list of claimants.
-import calls
-import email { Email }
+import calls { Edit }
 import fields
 import server/backend { After, Staff, Tx, User }
 import server/members
 import server/password_reset
-import server/private_rows { Private }
 import ./access
-import ./account { UserName }
 import ./account_mail
-import ./line { Line }
+import ./line { Details, Line, Reference }
 import ./roles { Role }
+import ./saving { save_line }
 import ./state { database, State }
-
-pub type Reference = line.Reference
 
 pub data Claimant { key id: Text, name: Text, reference: Text }
 
@@ -22,40 +18,73 @@ pub Claimant is fields.Fields
 export query list(staff: Staff, db: State) -> List<Claimant> {
   db.lines.all().keys().filter_map(id => {
     line = try access.find_line(db, User.of_staff(staff), id, :manage)
-    Claimant { id, name: line.name, reference: line.reference }
+    Claimant { id, name: line.details.name, reference: line.details.reference }
   })
 }
 
-// Opens a line for the account that has this address, and returns its id. If there's no such
-// account, they're invited by mail.
-export mutation add(
-  _: Staff,
-  name: UserName,
-  reference: Reference,
-  email: Email,
-) -> After<NewClaimant, Text> {
+// Opens a line for the account that has this address, and returns the line's id.
+export mutation add(_: Staff, details: Details) -> After<NewClaimant, Text> {
   account_mail.check_can_send()
-  After(NewClaimant { name, reference, email: "{email}" })
+  After(NewClaimant { details })
 }
 
-data NewClaimant { name: UserName, reference: Reference, email: Text }
+data NewClaimant { details: Details }
 
 NewClaimant is backend.Change {
   fn save(self, staff: Staff, edit db: State, edit tx: Tx) -> Text {
-    reference = Reference.of(@reference.replace(" ", "").upper_ascii()) else @reference
-    if db.lines.find(it => it.reference, reference) is not none {
-      fail calls.invalid("Another claimant has that reference.", field: "reference")
-    }
-
-    id = @account_id(staff, edit db, edit tx)
-    db.lines.insert(id, Private(id, Line { name: @name, reference }))
-    id
+    line_id = tx.new_id()
+    details = with_checked_reference(db, line_id, @details)
+    claimant_id = account_for(staff, edit db, edit tx, line_id, details)
+    save_line(edit db, edit tx, line_id, Line { claimant_id, details })
+    line_id
   }
 }
 
-fn NewClaimant.account_id(self, staff: Staff, edit db: State, edit tx: Tx) -> Text {
-  if tx.members.by_name(@email) is some(member) {
-    if db.lines.has(member.id) {
+// The address can only be changed until the claimant has started. Otherwise staff could hand the
+// line to an account of their own, and reply as the claimant.
+export mutation correct(
+  _: Staff,
+  line_id: Text,
+  change: Edit<Details>,
+) -> After<Correction, Details> {
+  account_mail.check_can_send()
+  After(Correction { line_id, change })
+}
+
+data Correction { line_id: Text, change: Edit<Details> }
+
+Correction is backend.Change {
+  fn save(self, staff: Staff, edit db: State, edit tx: Tx) -> Details {
+    var line = access.line(db, User.of_staff(staff), @line_id, :manage)
+    details = with_checked_reference(db, @line_id, @change.over(line.details))
+    if line.limit is none {
+      line.claimant_id = account_for(staff, edit db, edit tx, @line_id, details)
+    } else if details.email != line.details.email {
+      fail calls.invalid("They've started, so their address can't be changed.", field: "email")
+    }
+
+    line.details = details
+    save_line(edit db, edit tx, @line_id, line)
+    details
+  }
+}
+
+// A reference is kept in capitals and without spaces, so that it can't be added twice.
+fn with_checked_reference(db: State, line_id: Str, typed: Details) -> Details {
+  reference = Reference.of(typed.reference.replace(" ", "").upper_ascii()) else typed.reference
+  if db.lines.find(it => it.reference, reference) is some((other_id, _)) and other_id != line_id {
+    fail calls.invalid("Another claimant has that reference.", field: "reference")
+  }
+
+  Details { ..typed, reference }
+}
+
+// Returns the id of the account that has the claimant's address. If there's none, or its invitation
+// hasn't been accepted, they're sent a new one.
+fn account_for(staff: Staff, edit db: State, edit tx: Tx, line_id: Str, details: Details) -> Text {
+  address: Text = "{details.email}"
+  if tx.members.by_name(address) is some(member) {
+    if access.own_line_id(db, member.id) is some(other_id) and other_id != line_id {
       fail calls.invalid("Another claimant has that address.", field: "email")
     }
 
@@ -63,10 +92,10 @@ fn NewClaimant.account_id(self, staff: Staff, edit db: State, edit tx: Tx) -> Te
       fail calls.invalid("That's a staff account. Use their personal address.", field: "email")
     }
 
-    return member.id
+    if not member.invited { return member.id }
   }
 
-  invited = password_reset.invite(edit tx, @email, members.as_staff(staff), database)
-  db.names.put(invited.id, @name)
+  invited = password_reset.invite(edit tx, address, members.as_staff(staff), database)
+  db.names.put(invited.id, details.name)
   invited.id
 }

@@ -1,9 +1,12 @@
 import test_tabs { css }
 import server/scenarios { anonymous, checkpoint }
 import ./account { joined, mailed_code, signed_in }
+import ./line { details }
 import ./main { play }
+import ./office { Office }
 import ./people { invited }
 import ./reset
+import ./preferences
 
 test "staff add a claimant, who is invited by mail" with scenarios, test_tabs {
   play(() => {
@@ -14,7 +17,7 @@ test "staff add a claimant, who is invited by mail" with scenarios, test_tabs {
     tab.type("Claim reference", "ab 1234")
     tab.type("Email", "ann@example.com")
     tab.click("Add claimant")
-    expect tab.is_visible("Claim AB1234")
+    expect tab.is_visible("Claim AB1234, ann@example.com")
     tab.visit("/claimants")
     expect tab.texts(css("tbody td"))[..2] == ["Ann Lee", "AB1234"]
 
@@ -26,20 +29,43 @@ test "staff add a claimant, who is invited by mail" with scenarios, test_tabs {
 test "a claimant is added once, by staff, and never on a staff account" with scenarios {
   play(() => {
     ((sam, _), ann) = (invited("sam", :staff), joined("ann"))
-    adding_ann = Server.claimants.add("Ann", "A1", address("ann"))
+    adding_ann = Server.claimants.add(details("Ann", "A1", "ann"))
     expect ann.send(adding_ann) fails e and e.kind is :forbidden
     _ = sam.send(adding_ann)
 
-    expect sam.send(Server.claimants.add("Ann", "A2", address("ANN"))) fails e
+    expect sam.send(Server.claimants.add(details("Ann", "A2", "ANN"))) fails e
       and e.message == "Another claimant has that address."
-    expect sam.send(Server.claimants.add("Bo", "a 1", address("bo"))) fails e
+    expect sam.send(Server.claimants.add(details("Bo", "a 1", "bo"))) fails e
       and e.message == "Another claimant has that reference."
-    expect sam.send(Server.claimants.add("Sam", "A3", address("sam"))) fails e
+    expect sam.send(Server.claimants.add(details("Sam", "A3", "sam"))) fails e
       and e.message.contains("staff account")
     expect sam.send(Server.claimants.list()).size == 1
   })
 }
 
-pub fn address(name: Str) -> Email {
-  Email.read("{name}@example.com") else panic("that's an address")
+test "a mistyped address is corrected, and its questions follow" with scenarios, test_tabs {
+  play(() => {
+    (office, bo) = (Office(), joined("bo"))
+    office.ask(["First?"])
+    tab = office.sam.open_tab("/claimants/{office.line_id}")
+    tab.click("Correct details")
+    tab.type("Email", "bo@example.com")
+    tab.click("Save details")
+    expect office.ann.send(Server.preferences.set_limit(1)) fails e and e.kind is :not_found
+    bo.send(Server.preferences.set_limit(1))
+    expect office.numbers() == ([1], [])
+  })
+}
+
+test "once a claimant has started, staff can correct all but their address" with scenarios {
+  play(() => {
+    office = Office(limit: 1)
+    saved = office.board().details
+    moved = Edit.of(saved, details("Ann Lee", "A1", "bo"))
+    expect office.sam.send(Server.claimants.correct(office.line_id, moved)) fails e
+      and e.message.contains("their address can't be changed")
+    renamed = details("Ann Li", "A2", "ann")
+    _ = office.sam.send(Server.claimants.correct(office.line_id, Edit.of(saved, renamed)))
+    expect office.board().details == renamed
+  })
 }

@@ -9,15 +9,15 @@ import ./state { State }
 pub data Card { key number: Int, wording: Wording, asker: Text, team: Text, deadline: Deadline }
 
 pub data Desk {
-  claimant_id: Text,
+  line_id: Text,
   name: Text,
   limit: Int?,
   cards: List<Card>,    // The one that's due soonest is first.
   waiting_count: Int?,  // This is none unless the claimant has asked to see it.
 }
 
-pub fn desk_of(db: State, user: User, claimant_id: Str, today: Date) -> Desk {
-  line = access.line(db, user, claimant_id, :read)
+pub fn desk_of(db: State, user: User, line_id: Str, today: Date) -> Desk {
+  line = access.line(db, user, line_id, :read)
   cards = line.open.map(open => Card {
     number: open.question.number,
     wording: open.question.wording,
@@ -27,8 +27,8 @@ pub fn desk_of(db: State, user: User, claimant_id: Str, today: Date) -> Desk {
   })
 
   Desk {
-    claimant_id,
-    name: line.name,
+    line_id,
+    name: line.details.name,
     limit: line.limit,
     cards: cards.sorted_by(card => card.deadline.days_left),
     waiting_count: if line.shows_count { line.waiting.size } else { none },

@@ -31,7 +31,7 @@ test "a new question appears without a reload, and the soonest due is first" wit
     expect tab.is_visible("Nothing to answer")
     office.ask(["Slow?"])
     quick = Wording { text: "Quick?", why: "To book a visit.", days: 7 }
-    _ = office.tia.send(Server.asking.ask(office.ann_id, quick))
+    _ = office.tia.send(Server.asking.ask(office.line_id, quick))
     expect becomes_true(10s, () => tab.texts(css(".question h2")) == ["Quick?", "Slow?"])
     expect tab.is_visible("From tia in Health")
     expect tab.is_visible("Why we're asking: To book a visit.")

@@ -8,8 +8,8 @@ import ./state { State }
 pub type Home = claimant(Desk) | needs_team | staff | no_claim
 
 export query get(user: User, db: State, now: Now) -> Home {
-  if db.lines.has(user.id) {
-    return :claimant(desk_of(db, user, user.id, calendar.office_date(now)))
+  if access.own_line_id(db, user.id) is some(line_id) {
+    return :claimant(desk_of(db, user, line_id, calendar.office_date(now)))
   }
 
   if not access.is_staff(user) { return :no_claim }

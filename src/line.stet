@@ -1,4 +1,5 @@
 // One claimant's line of questions, which every team shares. Nothing here knows who is calling.
+import email { Email }
 import time { Date }
 import ../share/limits { Limit }
 import ../share/wording { Wording }
@@ -9,10 +10,12 @@ import ./line_rules
 pub type Reference = Text
   where not it.is_blank() and it.char_count() <= 30, "Enter a reference of up to 30 characters."
 
+// Who the claimant is, as the office has it on the claim.
+pub data Details { name: UserName, reference: Reference, email: Email }
+
 pub data Line {
-  // These two are as the office has them on the claim.
-  name: UserName,
-  reference: Reference,
+  claimant_id: Text,  // the id of their account
+  details: Details,
   limit: Limit? = none,           // This is none until the claimant has signed in and chosen it.
   open: List<OpenQuestion> = [],  // in the order that they reached the claimant
   waiting: List<Question> = [],   // The first is next.

@@ -2,9 +2,15 @@ pub fn march(day: Int) -> Date { Date.of(2027, 3, day) else panic("March has tha
 
 pub const sam = Colleague { id: "sam", name: "Sam", team: "Payments" }
 
+// `mailbox` is what comes before the @.
+pub fn details(name: UserName, reference: Reference, mailbox: Str) -> Details {
+  email = Email.read("{mailbox}@example.com") else panic("that's an address")
+  Details { name, reference, email }
+}
+
 // Returns Ann's line on March 1, when she has been asked `count` questions with 14 days for each.
 pub fn sample_line(limit: Limit?, count: Int) -> Line {
-  var line = Line { name: "Ann", reference: "A1", limit }
+  var line = Line { claimant_id: "ann", details: details("Ann", "A1", "ann"), limit }
   for _ in 0..count {
     _ = line.ask(Wording { text: "Why?" }, sam, march(1).start_of_day())
   }

@@ -5,26 +5,27 @@ import ../share/wording { Wording }
 import ./account { joined }
 import ./asking
 import ./board { Board }
-import ./claimants { address }
+import ./claimants
+import ./line { details }
 import ./preferences
 import ./teams { colleague }
 
-pub data Office { sam: TestClient, tia: TestClient, ann: TestClient, ann_id: Text }
+pub data Office { sam: TestClient, tia: TestClient, ann: TestClient, line_id: Text }
 
 // With no limit, Ann hasn't started yet.
 pub fn Office.new(limit: Limit? = none) -> Office {
   (sam, tia, ann) = (colleague("sam", "Payments"), colleague("tia", "Health"), joined("ann"))
-  ann_id = sam.send(Server.claimants.add("Ann Lee", "A1", address("ann")))
+  line_id = sam.send(Server.claimants.add(details("Ann Lee", "A1", "ann")))
   if limit is some(chosen) { ann.send(Server.preferences.set_limit(chosen)) }
-  Office { sam, tia, ann, ann_id }
+  Office { sam, tia, ann, line_id }
 }
 
 // Has Sam ask Ann each of these.
 pub fn Office.ask(self, questions: [Str]) {
-  for text in questions { _ = @sam.send(Server.asking.ask(@ann_id, Wording { text })) }
+  for text in questions { _ = @sam.send(Server.asking.ask(@line_id, Wording { text })) }
 }
 
-pub fn Office.board(self) -> Board { @sam.send(Server.board.get(@ann_id)) }
+pub fn Office.board(self) -> Board { @sam.send(Server.board.get(@line_id)) }
 
 // The numbers of Ann's open questions, and of those that are waiting.
 pub fn Office.numbers(self) -> (List<Int>, List<Int>) {

@@ -8,18 +8,18 @@ import ./state { State }
 pub data Preferences { limit: Int?, shows_count: Bool }
 
 export query get(user: User, db: State) -> Preferences {
-  line = access.line(db, user, user.id, :choose_settings)
+  (_, line) = access.own_line(db, user)
   Preferences { limit: line.limit, shows_count: line.shows_count }
 }
 
 export mutation set_limit(user: User, edit db: State, edit tx: Tx, limit: Limit) {
-  var line = access.line(db, user, user.id, :choose_settings)
+  var (line_id, line) = access.own_line(db, user)
   line.limit = limit
-  save_line(edit db, edit tx, user.id, line)
+  save_line(edit db, edit tx, line_id, line)
 }
 
 export mutation show_count(user: User, edit db: State, edit tx: Tx, is_shown: Bool) {
-  var line = access.line(db, user, user.id, :choose_settings)
+  var (line_id, line) = access.own_line(db, user)
   line.shows_count = is_shown
-  save_line(edit db, edit tx, user.id, line)
+  save_line(edit db, edit tx, line_id, line)
 }

@@ -6,7 +6,7 @@ import ./line { Line }
 import ./state { State }
 
 // Whatever has made room, the next questions come up in the same change.
-pub fn save_line(edit db: State, edit tx: Tx, claimant_id: Str, take changed: Line) {
+pub fn save_line(edit db: State, edit tx: Tx, line_id: Str, take changed: Line) {
   changed.bring_up_next(calendar.office_date(tx.now))
-  db.lines.put(claimant_id, Private(claimant_id, changed))
+  db.lines.put(line_id, Private(line_id, changed))
 }

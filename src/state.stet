@@ -16,11 +16,12 @@ pub type UserName = Text
 pub type TeamName = Text
   where not it.is_blank() and it.char_count() <= 40, "Enter a team of up to 40 characters."
 
-pub data LineIndexes { reference: store.Index<Text> }
+pub data LineIndexes { claimant: store.Index<Text>, reference: store.Index<Text> }
 
 pub LineIndexes is store.Indexes<Text, Private<Line>> {
-  fn add_keys(edit self, _claimant_id: Text, stored: Private<Line>) {
-    @reference.add_unique(stored.read_for_index(@reference).reference)
+  fn add_keys(edit self, _line_id: Text, stored: Private<Line>) {
+    @claimant.add_unique(stored.read_for_index(@claimant).claimant_id)
+    @reference.add_unique(stored.read_for_index(@reference).details.reference)
   }
 }
 
@@ -29,7 +30,7 @@ pub type State {
   pub names: store.Table<Text, UserName> = store.Table(),
   pub teams: store.Table<Text, TeamName> = store.Table(),  // by the user id of a member of staff
 
-  // By the claimant's user id, which is also the row's owner.
+  // By the line's id, which is also the row's owner.
   pub lines: store.Table<Text, Private<Line>, store.InMemory, LineIndexes> = store.Table(),
 }
 
@@ -91,21 +92,28 @@ pub State is saved_state.Stored {
     kept_dates = tx.keeps_rule("a reply date is counted from the day of arrival", has_fair_dates)
     proved require kept_dates
 
-    only_own_settings = all_line_edits(before, after, (claimant_id, was, now) => {
-      claimant_id == tx.user_id or line_rules.has_same_settings(was, now)
+    only_own_settings = all_line_edits(before, after, (_, was, now) => {
+      was.claimant_id == tx.user_id or line_rules.has_same_settings(was, now)
     })
 
     kept_settings = tx.keeps_rule("only the claimant chooses their limit", only_own_settings)
     proved require kept_settings
+
+    stays_theirs = all_line_edits(before, after, (_, was, now) => {
+      was.limit is none or now.claimant_id == was.claimant_id
+    })
+
+    kept_claimant = tx.keeps_rule("a line that has started stays with its claimant", stays_theirs)
+    proved require kept_claimant
   }
 }
 
 // Tests each line that was added or edited. A new one is compared with an empty line.
 fn all_line_edits(before: State, after: State, rule: fn(Str, Line, Line) -> Bool) -> Bool {
-  after.lines.all_changes(before.lines, (claimant_id, old_row, new_row) => {
+  after.lines.all_changes(before.lines, (line_id, old_row, new_row) => {
     now = contents(new_row else return true)
-    was = old_row.map(contents) else Line { name: now.name, reference: now.reference }
-    rule(claimant_id, was, now)
+    was = old_row.map(contents) else Line { claimant_id: now.claimant_id, details: now.details }
+    rule(line_id, was, now)
   })
 }
 

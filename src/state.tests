@@ -1,7 +1,7 @@
 // These tests break each rule in `State.rules` on purpose. The mutations never do, so nothing else
 // would notice if a rule were weakened or removed. The same works for a rule that you add.
 
-import ./line { march, sample_line }
+import ./line { details, march, sample_line }
 import ./question
 
 // Returns the rule that stops `user_id` from making this edit on March 10, or "" if none does. Ann
@@ -35,7 +35,7 @@ test "only staff can set someone else's name" {
 }
 
 test "only staff add a claimant" {
-  added = Private("bo", Line { name: "Bo", reference: "B1" })
+  added = Private("bo", Line { claimant_id: "bo", details: details("Bo", "B1", "bo") })
   expect broken_rule("sam", :staff, current => current.lines.put("bo", added)) == ""
   expect broken_rule("bo", :member, current => current.lines.put("bo", added)) != ""
 }
@@ -68,4 +68,8 @@ test "a reply date is counted from the day of arrival" {
 
 test "only the claimant chooses their limit" {
   expect broken_by("sam", line => { line.limit = 1 }).contains("only the claimant")
+}
+
+test "a line that has started stays with its claimant" {
+  expect broken_by("sam", line => { line.claimant_id = "bo" }).contains("stays with")
 }

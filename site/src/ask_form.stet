@@ -12,9 +12,9 @@ pub view AskForm(board: Board) {
     class="card"
     aria-label="Ask a question"
     edits={edit @draft}
-    key={board.claimant_id}
+    key={board.line_id}
     on.submit={
-      number = await Server.asking.ask(board.claimant_id, form)
+      number = await Server.asking.ask(board.line_id, form)
       form.reset()
       toasts.show("Question {number} is added.", kind: :success)
     }

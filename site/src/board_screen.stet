@@ -2,20 +2,29 @@
 import icons { Icon }
 import ../../src/board { Board }
 import ./ask_form { AskForm }
+import ./claimant_forms { CorrectionDialog }
 import ./entry_card { EntryCard }
 import ./layout { Shell }
 import ./parts { Places }
 
 view BoardScreen(id: Text) at "/claimants/{id}" in Shell {
   live board = await Server.board.get(id)
+  var is_correcting = false
 
-  <title>{@board.name}</title>
+  <title>{@board.details.name}</title>
   <header>
     <hgroup>
-      <h1>{@board.name}</h1>
-      <p id="about">"Claim {@board.reference}"</p>
+      <h1>{@board.details.name}</h1>
+      <p>"Claim {@board.details.reference}, {@board.details.email}"</p>
     </hgroup>
+    <button class="ghost" on.click={@is_correcting = true}>
+      <Icon name={icons.pencil}/>
+      "Correct details"
+    </button>
   </header>
+  if @is_correcting {
+    <CorrectionDialog board={@board} on.close={@is_correcting = false}/>
+  }
   <div class="board">
     <div class="stages">
       <OpenQuestions board={@board}/>

@@ -1,10 +1,9 @@
-// The office's table of claimants, and the form that adds one.
+// The office's table of claimants.
 import icons { Icon }
-import router
 import extra/data_table { DataTable }
-import widgets/dialog
 import ../../src/claimants
-import ./layout { Field, Shell }
+import ./claimant_forms { NewClaimantDialog }
+import ./layout { Shell }
 
 view ClaimantsScreen() at "/claimants" in Shell {
   live everyone = await Server.claimants.list()
@@ -32,27 +31,4 @@ view ClaimantsScreen() at "/claimants" in Shell {
     }
   </DataTable>
   if @is_adding { <NewClaimantDialog on.close={@is_adding = false}/> }
-}
-
-view NewClaimantDialog(on.close) {
-  <dialog.Dialog aria-label="New claimant" on.close={on.close()}>
-    <h2>"New claimant"</h2>
-    <form
-      on.submit={
-        id = await Server.claimants.add(form)
-        router.push("/claimants/{id}")
-      }
-    >
-      <Field label="Full name" name="name" required autocomplete="off" autofocus/>
-      <Field label="Claim reference" name="reference" required autocomplete="off"/>
-      <Field label="Email" name="email" type="email" required autocomplete="off"/>
-      <p class="muted">
-        "Check the address against their claim, since whoever owns it will get their questions. If it has no account yet, we'll email an invitation."
-      </p>
-      <footer>
-        <button type="button" on.click={on.close()}>"Cancel"</button>
-        <button class="primary">"Add claimant"</button>
-      </footer>
-    </form>
-  </dialog.Dialog>
 }
