@@ -21,11 +21,13 @@ fn standing(user: User, saved: Line) -> Standing? {
 
 // To `read` a line is to see what has reached the claimant. To `manage` it is to see all of it, and
 // to change its questions.
-pub type Action = read | choose_settings | manage
+pub type Action = read | reply | choose_settings | manage
 
 // The first row that matches wins.
 table refusal(action: Action, who: Standing) -> Str? {
   :read            | _         => none
+  :reply           | :staff    => "Only the claimant or their helper can reply."
+  :reply           | _         => none
   :choose_settings | :claimant => none
   :choose_settings | _         => "Only the claimant can change that."
   :manage          | :staff    => none

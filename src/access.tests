@@ -1,6 +1,7 @@
 import server/access_test { Customer }
 import server/scenarios { anonymous }
 import server/two_worlds
+import ../share/answer { Answer }
 import ../share/wording { Wording }
 import ./account { joined, signed_in }
 import ./claimants
@@ -10,6 +11,7 @@ import ./people { invited }
 import ./teams
 import ./preferences
 import ./asking
+import ./replies
 
 // This fails if a user can see or change what's another's, or use what's only for staff. It finds
 // each export by itself.
@@ -57,6 +59,7 @@ fn set_up_users(name: Str) -> Customer {
     _ = clerk.send(Server.asking.ask(id, Wording { text: "Question {number} for {name}" }))
   }
 
+  user.send(Server.replies.send(id, 1, Answer { text: "An answer from {name}" }))
   Customer {
     people: [user],
     staff: [copy admin, copy clerk],  // They may see every user's data.

@@ -4,8 +4,8 @@ import time { Date }
 import ../share/limits { Limit }
 import ../share/wording { Wording }
 import ./question { Colleague, OpenQuestion, Question }
+import ./rules
 import ./state { UserName }
-import ./line_rules
 
 pub type Reference = Text
   where not it.is_blank() and it.char_count() <= 30, "Enter a reference of up to 30 characters."
@@ -50,7 +50,7 @@ pub fn Line.bring_up_next(edit self, today: Date) {
     }
   }
 
-  claim line_rules.has_fair_dates(old self, self, today)
+  claim rules.has_fair_dates(old self, self, today)
 
   room = max(0, (@limit else 0) - @open.size)
   count = min(room, @waiting.size)

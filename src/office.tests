@@ -1,5 +1,7 @@
 // The people in most scenes. Sam is in Payments, Tia is in Health, and Ann is a claimant.
+import calls { ExportCall }
 import server/scenarios { TestClient }
+import ../share/answer { Answer, AnswerText }
 import ../share/limits { Limit }
 import ../share/wording { Wording }
 import ./account { joined }
@@ -8,6 +10,7 @@ import ./board { Board }
 import ./claimants
 import ./line { details }
 import ./preferences
+import ./replies
 import ./teams { colleague }
 
 pub data Office { sam: TestClient, tia: TestClient, ann: TestClient, line_id: Text }
@@ -31,4 +34,9 @@ pub fn Office.board(self) -> Board { @sam.send(Server.board.get(@line_id)) }
 pub fn Office.numbers(self) -> (List<Int>, List<Int>) {
   board = @board()
   (board.open.map(it => it.number), board.waiting.map(it => it.number))
+}
+
+// The call that answers one of Ann's questions, for anyone to send.
+pub fn Office.reply(self, number: Int, text: AnswerText = "Because.") -> ExportCall<()> {
+  Server.replies.send(@line_id, number, Answer { text })
 }

@@ -1,5 +1,6 @@
 // A question, at each stage of its life.
 import time { Date }
+import ../share/answer { Answer }
 import ../share/wording { Wording }
 import ./calendar
 
@@ -35,3 +36,12 @@ pub fn OpenQuestion.deadline(self, today: Date) -> Deadline {
     is_overdue: @is_overdue(today),
   }
 }
+
+pub type Author = claimant
+
+pub data Reply { answer: Answer, author: Author }
+
+pub type Outcome = replied(Reply)
+
+// A question that has left the line for good. `dates` is none if it never reached the claimant.
+pub data ClosedQuestion { question: Question, dates: Dates?, closed_at: Moment, outcome: Outcome }

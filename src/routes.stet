@@ -9,6 +9,7 @@ import ./claimants
 import ./home
 import ./people
 import ./preferences
+import ./replies
 import ./reset
 import ./state { database }
 import ./teams
@@ -29,6 +30,7 @@ pub fn add(edit router: backend.Router) {
   home.add_routes(edit router)
   people.add_routes(edit router)
   preferences.add_routes(edit router)
+  replies.add_routes(edit router)
   reset.add_routes(edit router)
   teams.add_routes(edit router)
   backend.add_sign_out(edit router, database)

@@ -6,8 +6,9 @@ import server/saved_state
 import server/store
 import ./calendar
 import ./line { Line }
-import ./line_rules
+import ./question { ClosedQuestion }
 import ./roles { Role }
+import ./rules
 
 // A form shows the message that follows each `where`.
 pub type UserName = Text
@@ -32,6 +33,9 @@ pub type State {
 
   // By the line's id, which is also the row's owner.
   pub lines: store.Table<Text, Private<Line>, store.InMemory, LineIndexes> = store.Table(),
+
+  // By the line's id and the question's number. The line's id is the row's owner.
+  pub closed: store.Table<(Text, Int), Private<ClosedQuestion>> = store.Table(),
 }
 
 pub State is store.Tables
@@ -55,10 +59,10 @@ pub State is saved_state.Stored {
   staff_role = Role.staff.rank()  // The lowest rank for an export that takes `Staff`.
 
   // This runs after every change, whichever mutation, job or sign-up made it. If a rule is broken,
-  // nothing is saved. To add a rule, copy one of these, and test it in state.tests.
+  // nothing is saved. rules.stet spells the rules out, and state.tests breaks each on purpose.
   fn rules(before: State, after: State, edit tx: saved_state.Tx) {
     // A new table won't compile until it's listed here. Give it a rule, or write `name: _`.
-    State { names, teams, lines } = after
+    State { names, teams, lines, closed } = after
 
     only_own_name = names.all_changes(before.names, (member_id, _, _) => member_id == tx.user_id)
     tx.guard_rule(
@@ -75,49 +79,47 @@ pub State is saved_state.Stored {
 
     tx.guard_rule("only staff add a claimant", added_by_staff)
 
-    keeps_to_limit =
-      all_line_edits(before, after, (_, was, now) => { line_rules.keeps_to_limit(was, now) })
-
-    kept_limit = tx.keeps_rule("no new question is shown at the claimant's limit", keeps_to_limit)
+    kept_limit = tx.keeps_rule(
+      "no new question is shown at the claimant's limit",
+      rules.keeps_to_limit(before, after),
+    )
     proved require kept_limit
 
-    is_moving = all_line_edits(before, after, (_, _, now) => line_rules.holds_nothing_back(now))
-    kept_moving = tx.keeps_rule("no question waits while the claimant has room", is_moving)
+    kept_moving = tx.keeps_rule(
+      "no question waits while the claimant has room",
+      rules.holds_nothing_back(before, after),
+    )
     proved require kept_moving
 
-    today = calendar.office_date(tx.now)
-    has_fair_dates =
-      all_line_edits(before, after, (_, was, now) => { line_rules.has_fair_dates(was, now, today) })
-
-    kept_dates = tx.keeps_rule("a reply date is counted from the day of arrival", has_fair_dates)
+    kept_dates = tx.keeps_rule(
+      "a reply date is counted from the day of arrival",
+      rules.gives_fair_dates(before, after, calendar.office_date(tx.now)),
+    )
     proved require kept_dates
 
-    only_own_settings = all_line_edits(before, after, (_, was, now) => {
-      was.claimant_id == tx.user_id or line_rules.has_same_settings(was, now)
-    })
+    kept_choices = tx.keeps_rule(
+      "only the claimant chooses their limit",
+      rules.respects_choices(before, after, tx),
+    )
+    proved require kept_choices
 
-    kept_settings = tx.keeps_rule("only the claimant chooses their limit", only_own_settings)
-    proved require kept_settings
+    kept_claimants = tx.keeps_rule(
+      "a line that has started stays with its claimant",
+      rules.keeps_claimants(before, after),
+    )
+    proved require kept_claimants
 
-    stays_theirs = all_line_edits(before, after, (_, was, now) => {
-      was.limit is none or now.claimant_id == was.claimant_id
-    })
+    kept_signatures =
+      tx.keeps_rule("a reply is signed by whoever sent it", rules.signs_replies(before, after, tx))
+    proved require kept_signatures
 
-    kept_claimant = tx.keeps_rule("a line that has started stays with its claimant", stays_theirs)
-    proved require kept_claimant
+    kept_questions = tx.keeps_rule("no question is lost", rules.loses_no_question(before, after))
+    proved require kept_questions
+
+    kept_record = tx.keeps_rule(
+      "a closed question is never changed",
+      closed.all_old_rows(before.closed, _ => false),
+    )
+    proved require kept_record
   }
-}
-
-// Tests each line that was added or edited. A new one is compared with an empty line.
-fn all_line_edits(before: State, after: State, rule: fn(Str, Line, Line) -> Bool) -> Bool {
-  after.lines.all_changes(before.lines, (line_id, old_row, new_row) => {
-    now = contents(new_row else return true)
-    was = old_row.map(contents) else Line { claimant_id: now.claimant_id, details: now.details }
-    rule(line_id, was, now)
-  })
-}
-
-// Only the rules may call this, as main.stet says.
-fn contents<T: Copy + Owned>(stored: Private<T>) -> T {
-  stored.read(private_rows.read_as(stored.owner)) else panic("a row's owner can read it")
 }

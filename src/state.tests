@@ -2,13 +2,15 @@
 // would notice if a rule were weakened or removed. The same works for a rule that you add.
 
 import ./line { details, march, sample_line }
-import ./question
+import ./question { Author, OpenQuestion, Outcome, Reply }
+import ../share/answer { Answer }
 
 // Returns the rule that stops `user_id` from making this edit on March 10, or "" if none does. Ann
-// starts with a limit of two, and with two questions open and two waiting.
+// starts with a limit of two, and with two questions open, two waiting and one closed.
 fn broken_rule(user_id: Str, role: Role, make_edit: fn(edit State)) -> Text {
   var before = State {}
   before.lines.put("ann", Private("ann", sample_line(2, 4)))
+  before.closed.put(("ann", 0), replied(:claimant))
   var after = copy before, tx = saved_state.fake_tx(user_id, march(10).start_of_day(), role.rank())
   make_edit(edit after)
   saved_state.run_rules(before, after, edit tx)
@@ -18,14 +20,20 @@ fn broken_rule(user_id: Str, role: Role, make_edit: fn(edit State)) -> Text {
 // The same, for an edit to Ann's line. Sam is staff.
 fn broken_by(user_id: Str, make_edit: fn(edit Line)) -> Text {
   broken_rule(user_id, if user_id == "sam" { :staff } else { :member }, current => {
-    var line = contents(current.lines.get("ann") else panic("Ann has a line"))
+    var line = sample_line(2, 4)
     make_edit(edit line)
     current.lines.put("ann", Private("ann", line))
   })
 }
 
+fn replied(author: Author) -> Private<ClosedQuestion> {
+  OpenQuestion { question, dates } = copy sample_line(1, 1).open[0]
+  outcome = Outcome.replied(Reply { answer: Answer { text: "Because." }, author })
+  Private("ann", ClosedQuestion { question, dates, closed_at: Moment.epoch(), outcome })
+}
+
 fn open_next(edit line: Line, day: Int) {
-  line.open.push(question.OpenQuestion(line.waiting.remove(0), march(day)))
+  line.open.push(OpenQuestion(line.waiting.remove(0), march(day)))
 }
 
 test "only staff can set someone else's name" {
@@ -72,4 +80,27 @@ test "only the claimant chooses their limit" {
 
 test "a line that has started stays with its claimant" {
   expect broken_by("sam", line => { line.claimant_id = "bo" }).contains("stays with")
+}
+
+fn broken_by_reply(user_id: Str, role: Role, author: Author) -> Text {
+  broken_rule(user_id, role, current => current.closed.put(("ann", 1), replied(author)))
+}
+
+test "a reply is signed by whoever sent it" {
+  expect broken_by_reply("ann", :member, :claimant) == ""
+  expect broken_by_reply("sam", :staff, :claimant).contains("signed")
+}
+
+test "no question is lost" {
+  expect broken_by("sam", line => line.waiting.clear()).contains("lost")
+  expect broken_by("ann", line => {
+    line.limit = 1
+    line.open.truncate(1)
+  }).contains("lost")
+
+  expect broken_rule("sam", :staff, current => current.lines.remove("ann")).contains("lost")
+}
+
+test "a closed question is never changed" {
+  expect broken_rule("ann", :member, current => current.closed.remove(("ann", 0))).contains("never")
 }

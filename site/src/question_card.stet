@@ -3,6 +3,7 @@ import icons { Icon }
 import ../../src/desk { Card, Desk }
 import ../../src/question { Deadline }
 import ./parts { day_in_words, time_left }
+import ./reply_form { ReplyForm }
 
 pub view QuestionCard(desk: Desk, card: Card) {
   <article class="card question" aria-label={card.wording.text}>
@@ -15,6 +16,7 @@ pub view QuestionCard(desk: Desk, card: Card) {
       <Icon name={icons.calendar}/>
       <p>{reply_date(card.deadline)}</p>
     </div>
+    <ReplyForm desk={desk} card={card}/>
   </article>
 }
 

@@ -1,0 +1,94 @@
+import test_tabs { css }
+import server/scenarios { kill, start, wait }
+import ./account { joined }
+import ./asking
+import ./main { play }
+import ./office { Office }
+import ./preferences
+
+with scenarios
+
+test "answering one brings up the next, with its full time from that day" with test_tabs {
+  play(() => {
+    office = Office(limit: 1)
+    office.ask(["First?", "Second?"])
+    wait(24h * 20)
+    tab = office.ann.open_tab("/")
+    expect tab.is_visible("The reply date was Monday 15 March. You can still answer.")
+    tab.click("Send reply")
+    expect tab.is_visible("Write your answer first.")
+    tab.type("Your answer", "Since 2019.")
+    tab.click("Send reply")
+    expect tab.is_visible("Thank you. Your reply has gone to Payments.")
+    expect tab.texts(css(".question h2")) == ["Second?"] and tab.value("Your answer") == ""
+    expect tab.is_visible("Please reply by Sunday 4 April (14 days left).")
+  })
+}
+
+test "a yes-or-no question needs a choice, and any question can be sent back" with test_tabs {
+  play(() => {
+    office = Office(limit: 1)
+    rent = wording.Wording { text: "Do you pay rent?", kind: :yes_or_no }
+    _ = office.sam.send(Server.asking.ask(office.line_id, rent))
+    office.ask(["State your domicile."])
+    tab = office.ann.open_tab("/")
+    tab.click("Send reply")
+    expect tab.has_text(css("form"), "Choose Yes, No or Not sure.")
+    tab.click("Not sure")
+    tab.click("Send reply")
+    tab.click("I don't understand this")
+    tab.click("Send it back")
+    expect tab.is_visible("Nothing to answer")
+  })
+}
+
+test "a half-written reply is still there after a reload" with test_tabs {
+  play(() => {
+    office = Office(limit: 1)
+    office.ask(["First?"])
+    tab = office.ann.open_tab("/")
+    tab.type("Your answer", "On a good day I can")
+    wait(5s)
+    tab.reload()
+    expect tab.value("Your answer") == "On a good day I can"
+  })
+}
+
+test "after lowering their limit, a claimant gets nothing new until they're under it" {
+  play(() => {
+    office = Office(limit: 3)
+    office.ask(["1?", "2?", "3?", "4?", "5?"])
+    office.ann.send(Server.preferences.set_limit(1))
+    office.ann.send(office.reply(2))
+    office.ann.send(office.reply(1))
+    expect office.numbers() == ([3], [4, 5])
+    office.ann.send(office.reply(3))
+    expect office.numbers() == ([4], [5])
+  })
+}
+
+test "only an open question can be answered, once, and not by staff or a stranger" {
+  play(() => {
+    office = Office(limit: 1)
+    office.ask(["1?", "2?", "3?"])
+    expect office.sam.send(office.reply(1)) fails e and e.kind is :forbidden
+    expect joined("mal").send(office.reply(1)) fails e and e.kind is :not_found
+    office.ann.send(office.reply(1))
+    expect office.ann.send(office.reply(each(1, 3, 99))) fails e
+      and e.message.contains("no longer needs a reply")
+    expect office.numbers() == ([2], [3])
+  })
+}
+
+test "a reply brings up just one question, even if the server crashes and it's sent again" {
+  play(() => {
+    office = Office(limit: 1)
+    office.ask(["1?", "2?", "3?"])
+    same_call = office.ann.with_header("idempotency-key", "first-reply")
+    _ = simulate(() => same_call.post_call(office.reply(1)))
+    same_call.send(office.reply(1))
+    kill()
+    start([])
+    expect office.numbers() == ([2], [3])
+  })
+}
