@@ -42,6 +42,10 @@
 .entry:target { outline: 2px solid var(--primary) }
 .entry > footer { display: flex; flex-wrap: wrap; align-items: center; gap: 0.25rem }
 .entry > footer > .status { margin-inline-end: auto }
+.entry > footer:empty { display: none }
+.reply { display: grid; gap: 0.25rem; padding: 0.75rem 1rem; border-radius: var(--radius); background: color-mix(in srgb, var(--primary) 9%, transparent) }
+.reply.unclear { background: color-mix(in srgb, goldenrod 20%, transparent) }
+.signature { color: var(--muted-foreground); font-size: 0.875em }
 .byline { display: flex; flex-wrap: wrap; align-items: center; gap: 0.25rem 0.5rem; color: var(--muted-foreground); font-size: 0.875rem }
 @media (width < 60rem) { .board { grid-template-columns: minmax(0, 1fr) } }
 

@@ -5,7 +5,7 @@ import server/backend { User }
 import server/private_rows
 import ./account
 import ./line { Line }
-import ./question { Colleague }
+import ./question { ClosedQuestion, Colleague }
 import ./roles { Role }
 import ./state { State }
 
@@ -48,6 +48,20 @@ fn no_access() -> calls.CallError { calls.not_found("You don't have access to th
 // The same, for a list that leaves out what's refused.
 pub fn find_line(db: State, user: User, line_id: Str, action: Action) -> Line? {
   line(db, user, line_id, action) catch _ { none }
+}
+
+// Returns the closed questions that the user may see. Only staff see one that was closed before it
+// reached the claimant.
+pub fn closed_questions(db: State, user: User, line_id: Str) -> List<ClosedQuestion> {
+  sees_all = standing(user, line(db, user, line_id, :read)) is some(:staff)
+  reader = private_rows.read_as(line_id)
+  var visible = List<ClosedQuestion>()
+  for stored in db.closed.all().under(line_id).values() {
+    closed = stored.read(reader) else continue
+    if sees_all or closed.dates is not none { visible.push(closed) }
+  }
+
+  visible
 }
 
 // Returns the id of the line on which this account is the claimant.

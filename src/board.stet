@@ -4,11 +4,12 @@ import server/backend { Now, Staff, User }
 import ../share/wording { Wording }
 import ./access
 import ./calendar
+import ./history { Ending, ending_of, latest_first }
 import ./line { Details }
 import ./question { Deadline, Question }
 import ./state { State }
 
-pub type Stage = waiting | open(Deadline)
+pub type Stage = waiting | open(Deadline) | closed(Ending)
 
 pub data Entry {
   key number: Int,
@@ -25,10 +26,13 @@ pub data Board {
   limit: Int?,
   open: List<Entry>,
   waiting: List<Entry>,
+  closed: List<Entry>,  // The latest is first.
 }
 
 export query get(staff: Staff, db: State, now: Now, line_id: Text) -> Board {
-  line = access.line(db, User.of_staff(staff), line_id, :manage)
+  user = User.of_staff(staff)
+  line = access.line(db, user, line_id, :manage)
+  closed = latest_first(access.closed_questions(db, user, line_id))
   today = calendar.office_date(now)
   Board {
     line_id,
@@ -36,6 +40,7 @@ export query get(staff: Staff, db: State, now: Now, line_id: Text) -> Board {
     limit: line.limit,
     open: line.open.map(open => Entry(open.question, :open(open.deadline(today)))),
     waiting: line.waiting.map(question => Entry(question, :waiting)),
+    closed: closed.map(it => Entry(it.question, :closed(ending_of(line, it)))),
   }
 }
 

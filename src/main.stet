@@ -17,8 +17,12 @@ import ./people
 import ./routes
 import ./state { database }
 
-// Only these can look inside a saved line.
-claim never uses private_rows.read_as except [access.line, state.State.rules]
+// Only these can look inside a saved line or a closed question.
+claim never uses private_rows.read_as except [
+  access.line,
+  access.closed_questions,
+  state.State.rules,
+]
 
 fn main() {
   system.private_file_modes()  // so that this machine's other users can't read what it saves

@@ -1,5 +1,6 @@
 import test_tabs { css }
 import server/scenarios { kill, start, wait }
+import ../share/wording { Wording }
 import ./account { joined }
 import ./asking
 import ./main { play }
@@ -28,7 +29,7 @@ test "answering one brings up the next, with its full time from that day" with t
 test "a yes-or-no question needs a choice, and any question can be sent back" with test_tabs {
   play(() => {
     office = Office(limit: 1)
-    rent = wording.Wording { text: "Do you pay rent?", kind: :yes_or_no }
+    rent = Wording { text: "Do you pay rent?", kind: :yes_or_no }
     _ = office.sam.send(Server.asking.ask(office.line_id, rent))
     office.ask(["State your domicile."])
     tab = office.ann.open_tab("/")

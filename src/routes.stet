@@ -6,6 +6,7 @@ import ./account_mail
 import ./asking
 import ./board
 import ./claimants
+import ./history
 import ./home
 import ./people
 import ./preferences
@@ -27,6 +28,7 @@ pub fn add(edit router: backend.Router) {
   asking.add_routes(edit router)
   board.add_routes(edit router)
   claimants.add_routes(edit router)
+  history.add_routes(edit router)
   home.add_routes(edit router)
   people.add_routes(edit router)
   preferences.add_routes(edit router)

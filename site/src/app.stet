@@ -10,6 +10,7 @@ import ./people_screen
 import ./reset_screens
 import ./board_screen
 import ./settings_screen
+import ./history_screen
 import ./sign_in { SignInForm }
 
 // The page's settings, which an ordinary app leaves as they are.

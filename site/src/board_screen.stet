@@ -29,6 +29,7 @@ view BoardScreen(id: Text) at "/claimants/{id}" in Shell {
     <div class="stages">
       <OpenQuestions board={@board}/>
       <WaitingQuestions board={@board}/>
+      <ClosedQuestions board={@board}/>
     </div>
     <aside><AskForm board={@board}/></aside>
   </div>
@@ -68,5 +69,15 @@ view WaitingQuestions(board: Board) {
         <EntryCard entry={entry} ahead={ahead}/>
       }
     </ol>
+  </section>
+}
+
+view ClosedQuestions(board: Board) {
+  <section id="closed">
+    <header><h2><Icon name={icons.check_check}/>"Finished"</h2></header>
+    if board.closed.is_empty() { <p class="nothing">"There are no replies yet."</p> }
+    <ul class="entries">
+      for entry in board.closed { <EntryCard entry={entry}/> }
+    </ul>
   </section>
 }

@@ -1,6 +1,7 @@
 // One question, as staff see it.
 import ../../src/board { Entry }
 import ../../src/question { Deadline }
+import ./ending_view { EndingView }
 import ./parts { short_date, TeamBadge, time_left }
 
 // `ahead` is how many are in front of a question that's waiting.
@@ -12,10 +13,12 @@ pub view EntryCard(entry: Entry, ahead: Int = 0) {
       <TeamBadge team={entry.team}/>
       <span>"Question {entry.number}, asked by {entry.asker} on {short_date(entry.asked_on)}"</span>
     </p>
+    if entry.stage is :closed(ending) { <EndingView ending={ending}/> }
     <footer>
       match entry.stage {
         :open(deadline) => <ReplyDate deadline={deadline}/>
         :waiting => <PlaceInLine ahead={ahead} days={entry.wording.days}/>
+        :closed(_) => {}
       }
     </footer>
   </li>

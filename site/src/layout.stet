@@ -42,6 +42,7 @@ pub view Shell(children: view()) in Layout {
       <nav aria-label="Main">
         if @me.is_claimant {
           <NavLink to="/" icon={icons.message_circle}>"Questions"</NavLink>
+          <NavLink to="/answers" icon={icons.check_check}>"Past answers"</NavLink>
           <NavLink to="/settings" icon={icons.sliders_horizontal}>"Your choices"</NavLink>
         }
         if @me.is_staff {

@@ -1,0 +1,50 @@
+// The questions that are over, and how each ended.
+import time { Date }
+import server/backend { User }
+import ../share/answer { Answer }
+import ./access
+import ./calendar
+import ./line { Line }
+import ./question { Author, ClosedQuestion }
+import ./state { State }
+
+// `signed` says who sent it.
+pub data ShownReply { answer: Answer, signed: Text, on: Date }
+
+pub type Ending = replied(ShownReply)
+
+pub data PastQuestion { key number: Int, text: Text, team: Text, ending: Ending }
+
+// The claimant's own record, with the latest first.
+export query mine(user: User, db: State) -> List<PastQuestion> {
+  (line_id, _) = access.own_line(db, user)
+  past_questions(db, user, line_id)
+}
+
+fn past_questions(db: State, user: User, line_id: Str) -> List<PastQuestion> {
+  line = access.line(db, user, line_id, :read)
+  latest_first(access.closed_questions(db, user, line_id)).map(closed => PastQuestion {
+    number: closed.question.number,
+    text: closed.question.wording.text,
+    team: closed.question.asker.team,
+    ending: ending_of(line, closed),
+  })
+}
+
+pub fn latest_first(questions: [ClosedQuestion]) -> List<ClosedQuestion> {
+  questions.sorted_by(it => it.closed_at).reversed()
+}
+
+pub fn ending_of(line: Line, closed: ClosedQuestion) -> Ending {
+  on = calendar.office_date(closed.closed_at)
+  match closed.outcome {
+    :replied(reply) =>
+      :replied(ShownReply { answer: reply.answer, signed: signature(line, reply.author), on })
+  }
+}
+
+fn signature(line: Line, author: Author) -> Text {
+  match author {
+    :claimant => line.details.name
+  }
+}
