@@ -23,6 +23,9 @@
 .nothing { padding: 1rem; border: 1px dashed var(--border); border-radius: var(--radius); color: var(--muted-foreground) }
 .pair { display: grid; grid-template-columns: 3fr 2fr; gap: 0.75rem; align-items: start }
 
+.entry > *, .question > *, .reply > *, .stages > section > *, form.card > p { margin-block: 0 }
+.stages .nothing, .stages .alert, .calm > main :is(form, .nothing, .alert) { max-width: none }
+
 .places { display: inline-flex; gap: 0.25rem }
 .places > span { width: 0.8rem; height: 0.8rem; border: 2px solid var(--primary); border-radius: 50% 50% 50% 2px }
 .places > .filled { background: var(--primary) }
@@ -42,6 +45,7 @@
 .entry:target { outline: 2px solid var(--primary) }
 .entry > footer { display: flex; flex-wrap: wrap; align-items: center; gap: 0.25rem }
 .entry > footer > .status { margin-inline-end: auto }
+.entry h3 { font-size: 1rem }
 .entry > footer:empty { display: none }
 .reply { display: grid; gap: 0.25rem; padding: 0.75rem 1rem; border-radius: var(--radius); background: color-mix(in srgb, var(--primary) 9%, transparent) }
 .reply.unclear { background: color-mix(in srgb, goldenrod 20%, transparent) }

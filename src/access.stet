@@ -1,27 +1,31 @@
 // Who may see and do what. Queries and mutations get their rows from these functions, and don't
 // test the user themselves.
 import calls
+import email { Email }
 import server/backend { User }
+import server/members { Members }
 import server/private_rows
 import ./account
-import ./line { Line }
-import ./question { ClosedQuestion, Colleague }
+import ./line { Helper, Line }
+import ./question { Author, ClosedQuestion, Colleague }
 import ./roles { Role }
 import ./state { State }
 
 pub fn is_staff(user: User) -> Bool { user.role >= Role.staff.rank() }
 
-// What someone is to one line. Someone who works at the office is never staff to their own.
-pub type Standing = claimant | staff
+// What someone is to one line. Someone who works at the office is never staff to their own, or to
+// one that they help with.
+pub type Standing = claimant | helper | staff
 
 fn standing(user: User, saved: Line) -> Standing? {
   if user.id == saved.claimant_id { return :claimant }
+  if saved.helper?.account?.id == user.id { return :helper }
   if is_staff(user) { :staff } else { none }
 }
 
 // To `read` a line is to see what has reached the claimant. To `manage` it is to see all of it, and
 // to change its questions.
-pub type Action = read | reply | choose_settings | manage
+pub type Action = read | reply | choose_settings | step_down | manage
 
 // The first row that matches wins.
 table refusal(action: Action, who: Standing) -> Str? {
@@ -30,6 +34,8 @@ table refusal(action: Action, who: Standing) -> Str? {
   :reply           | _         => none
   :choose_settings | :claimant => none
   :choose_settings | _         => "Only the claimant can change that."
+  :step_down       | :helper   => none
+  :step_down       | _         => "You aren't their helper."
   :manage          | :staff    => none
   :manage          | _         => "Another member of staff has to deal with this claim."
 }
@@ -74,6 +80,30 @@ pub fn own_line(db: State, user: User) -> (Text, Line) {
   line_id = own_line_id(db, user.id) else fail no_access()
   saved = line(db, user, line_id, :choose_settings)
   (line_id, saved)
+}
+
+// Returns who a reply from this user is from.
+pub fn author(user: User, saved: Line) -> Author {
+  if saved.helper?.account is some(helper) and helper.id == user.id {
+    :helper(helper)
+  } else {
+    :claimant
+  }
+}
+
+// Returns a line whose claimant is waiting to hear whether this user will help, and the address
+// that they invited. Every account's address has been confirmed by mail.
+pub fn invitation(db: State, accounts: Members, user: User, line_id: Str) -> (Line, Email) {
+  gone = calls.not_found("That invitation is no longer open.")
+  stored = db.lines.get(line_id) else fail gone
+  saved = stored.read(private_rows.read_as(line_id)) else fail gone
+  Helper { email, account } = saved.helper else fail gone
+  if account is not none or address_of(accounts, user.id) != email { fail gone }
+  (saved, email)
+}
+
+pub fn address_of(accounts: Members, account_id: Str) -> Email? {
+  Email.read((try accounts.get(account_id)).name)
 }
 
 // Returns the name and the team that a member of staff signs with.

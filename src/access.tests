@@ -5,13 +5,14 @@ import ../share/answer { Answer }
 import ../share/wording { Wording }
 import ./account { joined, signed_in }
 import ./claimants
-import ./line { details }
+import ./line { address, details }
 import ./main { play }
 import ./people { invited }
 import ./teams
 import ./preferences
 import ./asking
 import ./replies
+import ./helpers
 
 // This fails if a user can see or change what's another's, or use what's only for staff. It finds
 // each export by itself.
@@ -60,14 +61,26 @@ fn set_up_users(name: Str) -> Customer {
   }
 
   user.send(Server.replies.send(id, 1, Answer { text: "An answer from {name}" }))
+  helper = joined("helper-{name}")
+  user.send(Server.helpers.invite(address("helper-{name}")))
+  helper.send(Server.helpers.decline(id))
+  for is_staying in [false, true] {
+    user.send(Server.helpers.invite(address("helper-{name}")))
+    helper.send(Server.helpers.accept(id))
+    if not is_staying { helper.send(Server.helpers.step_down(id)) }
+  }
+
   Customer {
-    people: [user],
+    people: [copy user, copy helper],
     staff: [copy admin, copy clerk],  // They may see every user's data.
     staff_only: [
       "/_calls/people/*", "/_calls/asking/*", "/_calls/board/*", "/_calls/claimants/*",
       "/_calls/teams/*",
     ],
     refused: [(signed_out, "/_calls/account/me"), (clerk, only_for_admins)],
-    leavers: [(leaver, admin.new_call(Server.people.set_disabled(leaver_id, true)))],
+    leavers: [
+      (leaver, admin.new_call(Server.people.set_disabled(leaver_id, true))),
+      (helper, user.new_call(Server.helpers.remove(address("helper-{name}")))),
+    ],
   }
 }

@@ -1,8 +1,9 @@
 // What's in front of a claimant now. Nothing here tells them what a waiting question says.
 import time { Date }
-import server/backend { User }
+import server/backend { Now, User }
 import ../share/wording { Wording }
 import ./access
+import ./calendar
 import ./question { Deadline }
 import ./state { State }
 
@@ -14,6 +15,10 @@ pub data Desk {
   limit: Int?,
   cards: List<Card>,    // The one that's due soonest is first.
   waiting_count: Int?,  // This is none unless the claimant has asked to see it.
+}
+
+export query get(user: User, db: State, now: Now, line_id: Text) -> Desk {
+  desk_of(db, user, line_id, calendar.office_date(now))
 }
 
 pub fn desk_of(db: State, user: User, line_id: Str, today: Date) -> Desk {

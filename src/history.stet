@@ -21,6 +21,11 @@ export query mine(user: User, db: State) -> List<PastQuestion> {
   past_questions(db, user, line_id)
 }
 
+// The same for their helper.
+export query get(user: User, db: State, line_id: Text) -> List<PastQuestion> {
+  past_questions(db, user, line_id)
+}
+
 fn past_questions(db: State, user: User, line_id: Str) -> List<PastQuestion> {
   line = access.line(db, user, line_id, :read)
   latest_first(access.closed_questions(db, user, line_id)).map(closed => PastQuestion {
@@ -46,5 +51,6 @@ pub fn ending_of(line: Line, closed: ClosedQuestion) -> Ending {
 fn signature(line: Line, author: Author) -> Text {
   match author {
     :claimant => line.details.name
+    :helper(helper) => "{helper.name} (helper)"
   }
 }

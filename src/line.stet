@@ -3,7 +3,7 @@ import email { Email }
 import time { Date }
 import ../share/limits { Limit }
 import ../share/wording { Wording }
-import ./question { Colleague, OpenQuestion, Question }
+import ./question { Colleague, OpenQuestion, Person, Question }
 import ./rules
 import ./state { UserName }
 
@@ -13,6 +13,9 @@ pub type Reference = Text
 // Who the claimant is, as the office has it on the claim.
 pub data Details { name: UserName, reference: Reference, email: Email }
 
+// `account` is none until whoever has the address accepts.
+pub data Helper { email: Email, account: Person? = none }
+
 pub data Line {
   claimant_id: Text,  // the id of their account
   details: Details,
@@ -20,6 +23,7 @@ pub data Line {
   open: List<OpenQuestion> = [],  // in the order that they reached the claimant
   waiting: List<Question> = [],   // The first is next.
   shows_count: Bool = false,      // whether they want to know how many are waiting
+  helper: Helper? = none,
   last_number: Int = 0,
 }
 

@@ -3,9 +3,12 @@ pub fn march(day: Int) -> Date { Date.of(2027, 3, day) else panic("March has tha
 pub const sam = Colleague { id: "sam", name: "Sam", team: "Payments" }
 
 // `mailbox` is what comes before the @.
+pub fn address(mailbox: Str) -> Email {
+  Email.read("{mailbox}@example.com") else panic("that's an address")
+}
+
 pub fn details(name: UserName, reference: Reference, mailbox: Str) -> Details {
-  email = Email.read("{mailbox}@example.com") else panic("that's an address")
-  Details { name, reference, email }
+  Details { name, reference, email: address(mailbox) }
 }
 
 // Returns Ann's line on March 1, when she has been asked `count` questions with 14 days for each.

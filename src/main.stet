@@ -21,6 +21,7 @@ import ./state { database }
 claim never uses private_rows.read_as except [
   access.line,
   access.closed_questions,
+  access.invitation,
   state.State.rules,
 ]
 

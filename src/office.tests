@@ -8,7 +8,8 @@ import ./account { joined }
 import ./asking
 import ./board { Board }
 import ./claimants
-import ./line { details }
+import ./helpers
+import ./line { address, details }
 import ./preferences
 import ./replies
 import ./teams { colleague }
@@ -39,4 +40,12 @@ pub fn Office.numbers(self) -> (List<Int>, List<Int>) {
 // The call that answers one of Ann's questions, for anyone to send.
 pub fn Office.reply(self, number: Int, text: AnswerText = "Because.") -> ExportCall<()> {
   Server.replies.send(@line_id, number, Answer { text })
+}
+
+// Returns someone new, whom Ann has invited to help and who has accepted.
+pub fn Office.helper(self, name: Str) -> TestClient {
+  helper = joined(name)
+  @ann.send(Server.helpers.invite(address(name)))
+  helper.send(Server.helpers.accept(@line_id))
+  helper
 }

@@ -3,6 +3,7 @@ import time { Date }
 import ../share/answer { Answer }
 import ../share/wording { Wording }
 import ./calendar
+import ./state { UserName }
 
 // A member of staff, as they were when they did something.
 pub data Colleague { id: Text, name: Text, team: Text }
@@ -37,7 +38,10 @@ pub fn OpenQuestion.deadline(self, today: Date) -> Deadline {
   }
 }
 
-pub type Author = claimant
+pub data Person { id: Text, name: UserName }
+
+// A reply keeps its own copy of the helper's name, so that it outlasts their removal.
+pub type Author = claimant | helper(Person)
 
 pub data Reply { answer: Answer, author: Author }
 

@@ -22,7 +22,7 @@ export mutation send(
   open = line.open.remove(place_of_open(line, number))
   check_fits(answer, open.question.wording.kind)
 
-  outcome = question.Outcome.replied(Reply { answer, author: :claimant })
+  outcome = question.Outcome.replied(Reply { answer, author: access.author(user, line) })
   closed = ClosedQuestion { question: open.question, dates: open.dates, closed_at: tx.now, outcome }
   save_closed(edit db, line_id, closed)
   save_line(edit db, edit tx, line_id, line)

@@ -6,6 +6,8 @@ import ./account_mail
 import ./asking
 import ./board
 import ./claimants
+import ./desk
+import ./helpers
 import ./history
 import ./home
 import ./people
@@ -28,6 +30,8 @@ pub fn add(edit router: backend.Router) {
   asking.add_routes(edit router)
   board.add_routes(edit router)
   claimants.add_routes(edit router)
+  desk.add_routes(edit router)
+  helpers.add_routes(edit router)
   history.add_routes(edit router)
   home.add_routes(edit router)
   people.add_routes(edit router)

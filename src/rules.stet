@@ -1,10 +1,12 @@
 // What each rule in `State.rules` means. These don't call the code that makes the changes, so that
 // one slip can't be in both.
+import email { Email }
 import time { Date }
 import server/private_rows { Private }
 import server/saved_state { Tx }
 import ./line { Line }
 import ./question { OpenQuestion }
+import ./roles { Role }
 import ./state { State }
 
 // ## The limit
@@ -60,12 +62,43 @@ pub fn keeps_claimants(before: State, after: State) -> Bool {
   })
 }
 
+// A helper takes the claimant's invitation, and then a yes from whoever has that address, who is
+// recorded under their own name. Either of them can end it.
+pub fn has_agreed_helpers(before: State, after: State, tx: Tx) -> Bool {
+  all_line_edits(before, after, (_, was, now) => {
+    if now.helper == was.helper { return true }
+    helper = now.helper else return is_on_claimants_side(was, tx) or is_invited(was, tx)
+    account = helper.account else return tx.user_id == was.claimant_id
+    is_invited(was, tx)
+      and account.id == tx.user_id
+      and before.names.get(tx.user_id) == account.name
+  })
+}
+
+pub fn keeps_outsiders_out(before: State, after: State, tx: Tx) -> Bool {
+  tx.role >= Role.staff.rank() or after.lines.all_changes(before.lines, (_, old_row, _) => {
+    was = contents(old_row else return false)
+    is_on_claimants_side(was, tx) or is_invited(was, tx)
+  })
+}
+
+fn is_on_claimants_side(line: Line, tx: Tx) -> Bool {
+  tx.user_id == line.claimant_id or line.helper?.account?.id == tx.user_id
+}
+
+fn is_invited(line: Line, tx: Tx) -> Bool {
+  helper = line.helper else return false
+  member = tx.members.get(tx.user_id) else return false
+  helper.account is none and Email.read(member.name) == helper.email
+}
+
 pub fn signs_replies(before: State, after: State, tx: Tx) -> Bool {
   after.closed.all_changes(before.closed, ((line_id, _), _, new_row) => {
     :replied(reply) = contents(new_row else return true).outcome
     line = contents(before.lines.get(line_id) else return false)
     match reply.author {
       :claimant => tx.user_id == line.claimant_id
+      :helper(helper) => tx.user_id == helper.id and line.helper?.account == helper
     }
   })
 }

@@ -62,7 +62,7 @@ pub State is saved_state.Stored {
   // nothing is saved. rules.stet spells the rules out, and state.tests breaks each on purpose.
   fn rules(before: State, after: State, edit tx: saved_state.Tx) {
     // A new table won't compile until it's listed here. Give it a rule, or write `name: _`.
-    State { names, teams, lines, closed } = after
+    State { names, teams, lines: _, closed } = after
 
     only_own_name = names.all_changes(before.names, (member_id, _, _) => member_id == tx.user_id)
     tx.guard_rule(
@@ -73,11 +73,11 @@ pub State is saved_state.Stored {
     only_own_team = teams.all_changes(before.teams, (member_id, _, _) => member_id == tx.user_id)
     tx.guard_rule("staff choose only their own team", only_own_team)
 
-    added_by_staff = lines.all_changes(before.lines, (_, old_line, _) => {
-      old_line is not none or tx.role >= Role.staff.rank()
-    })
-
-    tx.guard_rule("only staff add a claimant", added_by_staff)
+    kept_outsiders_out = tx.keeps_rule(
+      "only staff, the claimant and their helper can change a line",
+      rules.keeps_outsiders_out(before, after, tx),
+    )
+    proved require kept_outsiders_out
 
     kept_limit = tx.keeps_rule(
       "no new question is shown at the claimant's limit",
@@ -108,6 +108,12 @@ pub State is saved_state.Stored {
       rules.keeps_claimants(before, after),
     )
     proved require kept_claimants
+
+    kept_helpers = tx.keeps_rule(
+      "a helper is named by the claimant, and agrees",
+      rules.has_agreed_helpers(before, after, tx),
+    )
+    proved require kept_helpers
 
     kept_signatures =
       tx.keeps_rule("a reply is signed by whoever sent it", rules.signs_replies(before, after, tx))

@@ -1,15 +1,22 @@
 // These tests break each rule in `State.rules` on purpose. The mutations never do, so nothing else
 // would notice if a rule were weakened or removed. The same works for a rule that you add.
 
-import ./line { details, march, sample_line }
-import ./question { Author, OpenQuestion, Outcome, Reply }
+import ./line { Helper, address, details, march, sample_line }
+import ./question { Author, OpenQuestion, Outcome, Person, Reply }
 import ../share/answer { Answer }
 
+const cy = Person { id: "cy", name: "Cy" }
+
+fn anns_line() -> Line {
+  Line { ..sample_line(2, 4), helper: Helper { email: address("cy"), account: cy } }
+}
+
 // Returns the rule that stops `user_id` from making this edit on March 10, or "" if none does. Ann
-// starts with a limit of two, and with two questions open, two waiting and one closed.
+// starts with a limit of two, and with two questions open, two waiting and one closed. Cy is her
+// helper.
 fn broken_rule(user_id: Str, role: Role, make_edit: fn(edit State)) -> Text {
   var before = State {}
-  before.lines.put("ann", Private("ann", sample_line(2, 4)))
+  before.lines.put("ann", Private("ann", anns_line()))
   before.closed.put(("ann", 0), replied(:claimant))
   var after = copy before, tx = saved_state.fake_tx(user_id, march(10).start_of_day(), role.rank())
   make_edit(edit after)
@@ -20,7 +27,7 @@ fn broken_rule(user_id: Str, role: Role, make_edit: fn(edit State)) -> Text {
 // The same, for an edit to Ann's line. Sam is staff.
 fn broken_by(user_id: Str, make_edit: fn(edit Line)) -> Text {
   broken_rule(user_id, if user_id == "sam" { :staff } else { :member }, current => {
-    var line = sample_line(2, 4)
+    var line = anns_line()
     make_edit(edit line)
     current.lines.put("ann", Private("ann", line))
   })
@@ -89,6 +96,11 @@ fn broken_by_reply(user_id: Str, role: Role, author: Author) -> Text {
 test "a reply is signed by whoever sent it" {
   expect broken_by_reply("ann", :member, :claimant) == ""
   expect broken_by_reply("sam", :staff, :claimant).contains("signed")
+  expect broken_by_reply("cy", :member, :helper(cy)) == ""
+  expect broken_by_reply("cy", :member, :claimant).contains("signed")
+  expect broken_by_reply("cy", :member, :helper(Person { ..cy, name: "Ann" })).contains("signed")
+  expect broken_by_reply("ann", :member, :helper(cy)).contains("signed")
+  expect broken_by_reply("di", :member, :helper(Person { id: "di", name: "Di" })).contains("signed")
 }
 
 test "no question is lost" {
@@ -103,4 +115,22 @@ test "no question is lost" {
 
 test "a closed question is never changed" {
   expect broken_rule("ann", :member, current => current.closed.remove(("ann", 0))).contains("never")
+}
+
+test "only staff, the claimant and their helper can change a line" {
+  expect broken_by(each("sam", "ann", "cy"), line => { line.open[0].dates.reply_by = march(20) })
+    == ""
+  expect broken_by("di", line => { line.open[0].dates.reply_by = march(20) }).contains("only staff")
+}
+
+test "a helper is named by the claimant, and agrees" {
+  invited = Helper { email: address("di") }
+  expect broken_by("ann", line => { line.helper = invited }) == ""
+  expect broken_by(each("sam", "cy"), line => { line.helper = invited }).contains("is named by")
+
+  accepted = Helper { ..invited, account: Person { id: "di", name: "Di" } }
+  expect broken_by(each("ann", "sam", "cy"), line => { line.helper = accepted }).contains("agrees")
+
+  expect broken_by(each("ann", "cy"), line => { line.helper = none }) == ""
+  expect broken_by("sam", line => { line.helper = none }).contains("is named by")
 }

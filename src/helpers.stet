@@ -1,0 +1,65 @@
+// Naming a helper, who may reply for a claimant, and ending that.
+import calls
+import email { Email }
+import server/backend { Tx, User }
+import ./access
+import ./line { Helper }
+import ./question { Person }
+import ./saving { save_line }
+import ./state { State }
+
+// The answer is the same whether or not the address has an account, so this can't be used to find
+// out who claims.
+export mutation invite(user: User, edit db: State, edit tx: Tx, email: Email) {
+  var (line_id, line) = access.own_line(db, user)
+
+  // Until then, staff may still find that the line is on the wrong account.
+  if line.limit is none {
+    fail calls.invalid("First choose how many questions you can manage.")
+  }
+
+  if line.helper is not none {
+    fail calls.invalid("You have a helper already. Remove them first.")
+  }
+
+  if email == line.details.email {
+    fail calls.invalid("That's your own address. Enter your helper's.", field: "email")
+  }
+
+  line.helper = Helper { email }
+  save_line(edit db, edit tx, line_id, line)
+}
+
+// This goes by the address, so it works even if they've accepted since the screen was drawn, and it
+// can't remove someone who has been named since.
+export mutation remove(user: User, edit db: State, edit tx: Tx, email: Email) {
+  var (line_id, line) = access.own_line(db, user)
+  if line.helper?.email != email { return }
+  line.helper = none
+  save_line(edit db, edit tx, line_id, line)
+}
+
+export mutation accept(user: User, edit db: State, edit tx: Tx, line_id: Text) {
+  var (line, email) = access.invitation(db, tx.members, user, line_id)
+
+  // Staff can see every line, so removing them as a helper wouldn't end their access.
+  if access.is_staff(user) {
+    fail calls.forbidden("A staff account can't be a helper. Ask them to invite your own address.")
+  }
+
+  name = db.names.get(user.id) else panic("every account has a name")
+  line.helper = Helper { email, account: Person { id: user.id, name } }
+  save_line(edit db, edit tx, line_id, line)
+}
+
+export mutation decline(user: User, edit db: State, edit tx: Tx, line_id: Text) {
+  var (line, _) = access.invitation(db, tx.members, user, line_id)
+  line.helper = none
+  save_line(edit db, edit tx, line_id, line)
+}
+
+export mutation step_down(user: User, edit db: State, edit tx: Tx, line_id: Text) {
+  var line = access.line(db, user, line_id, :step_down)
+  line.helper = none
+  save_line(edit db, edit tx, line_id, line)
+}

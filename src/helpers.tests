@@ -1,0 +1,101 @@
+import tasks
+import server/scenarios { kill, start }
+import ./account { joined }
+import ./history
+import ./line { address }
+import ./main { play }
+import ./office { Office }
+import ./preferences
+import ./desk
+
+with scenarios
+
+fn signatures(office: Office) -> List<Text> {
+  office.ann.send(Server.history.mine()).filter_map(past => {
+    if past.ending is :replied(reply) { some(copy reply.signed) } else { none }
+  })
+}
+
+test "a helper's reply carries their name, even after they've been removed" {
+  play(() => {
+    office = Office(limit: 1)
+    office.ask(["1?", "2?"])
+    office.helper("bo").send(office.reply(1))
+    office.ann.send(office.reply(2))
+    office.ann.send(Server.helpers.remove(address("bo")))
+    expect signatures(office) == ["Ann Lee", "bo (helper)"]
+  })
+}
+
+test "a helper who has been removed can't read, reply or accept again, even after a restart" {
+  play(() => {
+    office = Office(limit: 1)
+    office.ask(["1?"])
+    bo = office.helper("bo")
+    expect bo.send(Server.desk.get(office.line_id)).cards.size == 1
+    office.ann.send(Server.helpers.remove(address("bo")))
+    if each(false, true) {
+      kill()
+      start([])
+    }
+
+    expect bo.send(Server.desk.get(office.line_id)) fails e and e.kind is :not_found
+    expect bo.send(Server.history.get(office.line_id)) fails e and e.kind is :not_found
+    expect bo.send(office.reply(1)) fails e and e.kind is :not_found
+    expect bo.send(Server.helpers.accept(office.line_id)) fails e and e.kind is :not_found
+  })
+}
+
+test "an invitation gives no access until it's accepted, and only its own address can accept it" {
+  play(() => {
+    (office, bo, mal) = (Office(limit: 1), joined("bo"), joined("mal"))
+    office.ann.send(Server.helpers.invite(address("BO")))
+    expect bo.send(Server.desk.get(office.line_id)) fails e and e.kind is :not_found
+    expect mal.send(Server.helpers.accept(office.line_id)) fails e and e.kind is :not_found
+    expect mal.send(Server.helpers.decline(office.line_id)) fails e and e.kind is :not_found
+    bo.send(Server.helpers.decline(office.line_id))
+    expect bo.send(Server.helpers.accept(office.line_id)) fails e and e.kind is :not_found
+  })
+}
+
+test "a claimant has one helper, who isn't themselves or a staff account" {
+  play(() => {
+    office = Office()
+    inviting_sam = Server.helpers.invite(address("sam"))
+    expect office.ann.send(inviting_sam) fails e and e.message.contains("First choose")
+    office.ann.send(Server.preferences.set_limit(1))
+    expect office.ann.send(Server.helpers.invite(address("ann"))) fails e
+      and e.message.contains("your own address")
+    office.ann.send(inviting_sam)
+    expect office.sam.send(Server.helpers.accept(office.line_id)) fails e and e.kind is :forbidden
+    expect office.ann.send(Server.helpers.invite(address("bo"))) fails e
+      and e.message.contains("a helper already")
+  })
+}
+
+test "a helper can't change the claimant's choices, and an old Remove doesn't hit a new helper" {
+  play(() => {
+    office = Office(limit: 1)
+    office.helper("bo").send(Server.helpers.step_down(office.line_id))
+    cy = office.helper("cy")
+    office.ann.send(Server.helpers.remove(address("bo")))
+    expect cy.send(Server.preferences.set_limit(5)) fails e and e.kind is :not_found
+    expect cy.send(Server.helpers.invite(address("di"))) fails e and e.kind is :not_found
+    expect office.sam.send(Server.helpers.step_down(office.line_id)) fails e
+      and e.kind is :forbidden
+    expect cy.send(Server.desk.get(office.line_id)).limit == 1
+  })
+}
+
+test "if a claimant and their helper reply at once, one counts, and just one question comes up" {
+  play(() => {
+    office = Office(limit: 1)
+    office.ask(["1?", "2?", "3?"])
+    senders = [copy office.ann, office.helper("bo")]
+    simulate(only: [], () => {
+      is_saved = tasks.map_index(2, i => senders[i].post_call(office.reply(1)).status() == 200)
+      expect is_saved[0] != is_saved[1] and office.numbers() == ([2], [3])
+      expect signatures(office) == [if is_saved[0] { "Ann Lee" } else { "bo (helper)" }]
+    })
+  })
+}
