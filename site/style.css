@@ -80,6 +80,7 @@
 .reply-date.late { background: color-mix(in srgb, goldenrod 20%, transparent) }
 .all-done { display: grid; justify-items: center; gap: 1rem; text-align: center }
 .all-done > svg { width: 3rem; height: 3rem; color: var(--primary-text) }
+.current-helper > p { flex: 1 1 14rem; overflow-wrap: anywhere }
 .beyond-limit > summary { font-weight: 400 }
 
 /* Signing in. */

@@ -3,7 +3,6 @@
 import calls
 import email { Email }
 import server/backend { User }
-import server/members { Members }
 import server/private_rows
 import ./account
 import ./line { Helper, Line }
@@ -82,6 +81,16 @@ pub fn own_line(db: State, user: User) -> (Text, Line) {
   (line_id, saved)
 }
 
+pub fn helped_line_ids(db: State, user: User) -> List<Text> {
+  db.lines.all_with_key(it => it.helper, user.id).keys()
+}
+
+// The lines whose claimants are waiting to hear whether this user will help.
+pub fn inviting_line_ids(db: State, user: User) -> List<Text> {
+  address = db.addresses.get(user.id) else return []
+  db.lines.all_with_key(it => it.invitee, address).keys()
+}
+
 // Returns who a reply from this user is from.
 pub fn author(user: User, saved: Line) -> Author {
   if saved.helper?.account is some(helper) and helper.id == user.id {
@@ -93,17 +102,13 @@ pub fn author(user: User, saved: Line) -> Author {
 
 // Returns a line whose claimant is waiting to hear whether this user will help, and the address
 // that they invited. Every account's address has been confirmed by mail.
-pub fn invitation(db: State, accounts: Members, user: User, line_id: Str) -> (Line, Email) {
+pub fn invitation(db: State, user: User, line_id: Str) -> (Line, Email) {
   gone = calls.not_found("That invitation is no longer open.")
   stored = db.lines.get(line_id) else fail gone
   saved = stored.read(private_rows.read_as(line_id)) else fail gone
   Helper { email, account } = saved.helper else fail gone
-  if account is not none or address_of(accounts, user.id) != email { fail gone }
+  if account is not none or db.addresses.get(user.id) != "{email}" { fail gone }
   (saved, email)
-}
-
-pub fn address_of(accounts: Members, account_id: Str) -> Email? {
-  Email.read((try accounts.get(account_id)).name)
 }
 
 // Returns the name and the team that a member of staff signs with.

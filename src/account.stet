@@ -11,8 +11,22 @@ pub type UserName = state.UserName
 
 pub fn name_of(db: State, user_id: Str) -> Text { db.names.get(user_id) else "" }
 
+// Call this in the change that adds an account. A query can't read the library's accounts, and
+// needs the address to find an invitation to help.
+pub fn record(edit db: State, user_id: Str, name: UserName, address: Str) {
+  db.names.put(user_id, name)
+  db.addresses.put(user_id, address.lower_ascii())
+}
+
 // What the page's header needs to know about the person who is signed in.
-pub data Me { name: Text, is_staff: Bool, is_admin: Bool, team: Text?, is_claimant: Bool }
+pub data Me {
+  name: Text,
+  is_staff: Bool,
+  is_admin: Bool,
+  team: Text?,
+  is_claimant: Bool,
+  is_helper: Bool,
+}
 
 export query me(user: User, db: State) -> Me {
   Me {
@@ -21,6 +35,8 @@ export query me(user: User, db: State) -> Me {
     is_admin: user.role >= Role.admin.rank(),
     team: db.teams.get(user.id),
     is_claimant: access.own_line_id(db, user.id) is not none,
+    is_helper: not access.helped_line_ids(db, user).is_empty()
+      or not access.inviting_line_ids(db, user).is_empty(),
   }
 }
 
@@ -40,7 +56,7 @@ export mutation join(
   if not anyone_may_join { fail calls.forbidden("You need an invitation to join.") }
   account_mail.check_can_send()
   backend.sign_up_with_code(edit session, email, password, code, database, (draft, user) => {
-    draft.state.names.insert(user.id, name)
+    record(edit draft.state, user.id, name, user.name)
   })
 }
 

@@ -23,6 +23,7 @@ pub data Entry {
 pub data Board {
   line_id: Text,
   details: Details,
+  helper: Text?,  // their name
   limit: Int?,
   open: List<Entry>,
   waiting: List<Entry>,
@@ -37,6 +38,7 @@ export query get(staff: Staff, db: State, now: Now, line_id: Text) -> Board {
   Board {
     line_id,
     details: line.details,
+    helper: line.helper?.account?.name,
     limit: line.limit,
     open: line.open.map(open => Entry(open.question, :open(open.deadline(today)))),
     waiting: line.waiting.map(question => Entry(question, :waiting)),

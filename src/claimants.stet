@@ -5,6 +5,7 @@ import server/backend { After, Staff, Tx, User }
 import server/members
 import server/password_reset
 import ./access
+import ./account
 import ./account_mail
 import ./line { Details, Line, Reference }
 import ./roles { Role }
@@ -96,6 +97,6 @@ fn account_for(staff: Staff, edit db: State, edit tx: Tx, line_id: Str, details:
   }
 
   invited = password_reset.invite(edit tx, address, members.as_staff(staff), database)
-  db.names.put(invited.id, details.name)
+  account.record(edit db, invited.id, details.name, address)
   invited.id
 }

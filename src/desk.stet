@@ -1,9 +1,11 @@
-// What's in front of a claimant now. Nothing here tells them what a waiting question says.
+// What's in front of a claimant and their helper now. Nothing here tells them what a waiting
+// question says.
 import time { Date }
 import server/backend { Now, User }
 import ../share/wording { Wording }
 import ./access
 import ./calendar
+import ./history
 import ./question { Deadline }
 import ./state { State }
 
@@ -12,6 +14,7 @@ pub data Card { key number: Int, wording: Wording, asker: Text, team: Text, dead
 pub data Desk {
   line_id: Text,
   name: Text,
+  helper_signature: Text?,  // This is none unless it's their helper who is looking.
   limit: Int?,
   cards: List<Card>,    // The one that's due soonest is first.
   waiting_count: Int?,  // This is none unless the claimant has asked to see it.
@@ -31,9 +34,11 @@ pub fn desk_of(db: State, user: User, line_id: Str, today: Date) -> Desk {
     deadline: open.deadline(today),
   })
 
+  author = access.author(user, line)
   Desk {
     line_id,
     name: line.details.name,
+    helper_signature: if author is :helper(_) { history.signature(line, author) } else { none },
     limit: line.limit,
     cards: cards.sorted_by(card => card.deadline.days_left),
     waiting_count: if line.shows_count { line.waiting.size } else { none },

@@ -40,7 +40,7 @@ export mutation remove(user: User, edit db: State, edit tx: Tx, email: Email) {
 }
 
 export mutation accept(user: User, edit db: State, edit tx: Tx, line_id: Text) {
-  var (line, email) = access.invitation(db, tx.members, user, line_id)
+  var (line, email) = access.invitation(db, user, line_id)
 
   // Staff can see every line, so removing them as a helper wouldn't end their access.
   if access.is_staff(user) {
@@ -53,7 +53,7 @@ export mutation accept(user: User, edit db: State, edit tx: Tx, line_id: Text) {
 }
 
 export mutation decline(user: User, edit db: State, edit tx: Tx, line_id: Text) {
-  var (line, _) = access.invitation(db, tx.members, user, line_id)
+  var (line, _) = access.invitation(db, user, line_id)
   line.helper = none
   save_line(edit db, edit tx, line_id, line)
 }

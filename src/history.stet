@@ -48,7 +48,7 @@ pub fn ending_of(line: Line, closed: ClosedQuestion) -> Ending {
   }
 }
 
-fn signature(line: Line, author: Author) -> Text {
+pub fn signature(line: Line, author: Author) -> Text {
   match author {
     :claimant => line.details.name
     :helper(helper) => "{helper.name} (helper)"

@@ -1,15 +1,20 @@
 // What a claimant chooses for themselves.
+import email { Email }
 import server/backend { Tx, User }
 import ../share/limits { Limit }
 import ./access
 import ./saving { save_line }
 import ./state { State }
 
-pub data Preferences { limit: Int?, shows_count: Bool }
+// `name` is none until they accept.
+pub data NamedHelper { email: Email, name: Text? }
+
+pub data Preferences { limit: Int?, shows_count: Bool, helper: NamedHelper? }
 
 export query get(user: User, db: State) -> Preferences {
   (_, line) = access.own_line(db, user)
-  Preferences { limit: line.limit, shows_count: line.shows_count }
+  helper = line.helper.map(it => NamedHelper { email: it.email, name: it.account?.name })
+  Preferences { limit: line.limit, shows_count: line.shows_count, helper }
 }
 
 export mutation set_limit(user: User, edit db: State, edit tx: Tx, limit: Limit) {

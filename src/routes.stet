@@ -8,6 +8,7 @@ import ./board
 import ./claimants
 import ./desk
 import ./helpers
+import ./helping
 import ./history
 import ./home
 import ./people
@@ -32,6 +33,7 @@ pub fn add(edit router: backend.Router) {
   claimants.add_routes(edit router)
   desk.add_routes(edit router)
   helpers.add_routes(edit router)
+  helping.add_routes(edit router)
   history.add_routes(edit router)
   home.add_routes(edit router)
   people.add_routes(edit router)

@@ -1,6 +1,5 @@
 // What each rule in `State.rules` means. These don't call the code that makes the changes, so that
 // one slip can't be in both.
-import email { Email }
 import time { Date }
 import server/private_rows { Private }
 import server/saved_state { Tx }
@@ -67,9 +66,9 @@ pub fn keeps_claimants(before: State, after: State) -> Bool {
 pub fn has_agreed_helpers(before: State, after: State, tx: Tx) -> Bool {
   all_line_edits(before, after, (_, was, now) => {
     if now.helper == was.helper { return true }
-    helper = now.helper else return is_on_claimants_side(was, tx) or is_invited(was, tx)
+    helper = now.helper else return is_on_claimants_side(was, tx) or is_invited(before, was, tx)
     account = helper.account else return tx.user_id == was.claimant_id
-    is_invited(was, tx)
+    is_invited(before, was, tx)
       and account.id == tx.user_id
       and before.names.get(tx.user_id) == account.name
   })
@@ -78,7 +77,7 @@ pub fn has_agreed_helpers(before: State, after: State, tx: Tx) -> Bool {
 pub fn keeps_outsiders_out(before: State, after: State, tx: Tx) -> Bool {
   tx.role >= Role.staff.rank() or after.lines.all_changes(before.lines, (_, old_row, _) => {
     was = contents(old_row else return false)
-    is_on_claimants_side(was, tx) or is_invited(was, tx)
+    is_on_claimants_side(was, tx) or is_invited(before, was, tx)
   })
 }
 
@@ -86,10 +85,9 @@ fn is_on_claimants_side(line: Line, tx: Tx) -> Bool {
   tx.user_id == line.claimant_id or line.helper?.account?.id == tx.user_id
 }
 
-fn is_invited(line: Line, tx: Tx) -> Bool {
+fn is_invited(db: State, line: Line, tx: Tx) -> Bool {
   helper = line.helper else return false
-  member = tx.members.get(tx.user_id) else return false
-  helper.account is none and Email.read(member.name) == helper.email
+  helper.account is none and db.addresses.get(tx.user_id) == "{helper.email}"
 }
 
 pub fn signs_replies(before: State, after: State, tx: Tx) -> Bool {

@@ -17,18 +17,30 @@ pub type UserName = Text
 pub type TeamName = Text
   where not it.is_blank() and it.char_count() <= 40, "Enter a team of up to 40 characters."
 
-pub data LineIndexes { claimant: store.Index<Text>, reference: store.Index<Text> }
+pub data LineIndexes {
+  claimant: store.Index<Text>,
+  reference: store.Index<Text>,
+  helper: store.Index<Text>,   // by account id
+  invitee: store.Index<Text>,  // by address, until they accept
+}
 
 pub LineIndexes is store.Indexes<Text, Private<Line>> {
   fn add_keys(edit self, _line_id: Text, stored: Private<Line>) {
     @claimant.add_unique(stored.read_for_index(@claimant).claimant_id)
     @reference.add_unique(stored.read_for_index(@reference).details.reference)
+    named = stored.read_for_index(@helper).helper else return
+    if named.account is some(account) {
+      @helper.add(account.id)
+    } else {
+      @invitee.add("{named.email}")
+    }
   }
 }
 
 pub type State {
   // By user id. Show these to others, and not email addresses.
   pub names: store.Table<Text, UserName> = store.Table(),
+  pub addresses: store.Table<Text, Text> = store.Table(),  // in lower case, as an Email is
   pub teams: store.Table<Text, TeamName> = store.Table(),  // by the user id of a member of staff
 
   // By the line's id, which is also the row's owner.
@@ -62,11 +74,12 @@ pub State is saved_state.Stored {
   // nothing is saved. rules.stet spells the rules out, and state.tests breaks each on purpose.
   fn rules(before: State, after: State, edit tx: saved_state.Tx) {
     // A new table won't compile until it's listed here. Give it a rule, or write `name: _`.
-    State { names, teams, lines: _, closed } = after
+    State { names, addresses, teams, lines: _, closed } = after
 
     only_own_name = names.all_changes(before.names, (member_id, _, _) => member_id == tx.user_id)
+      and addresses.all_changes(before.addresses, (member_id, _, _) => member_id == tx.user_id)
     tx.guard_rule(
-      "only staff can set someone else's name",
+      "only staff can set someone else's name or address",
       only_own_name or tx.role >= Role.staff.rank(),
     )
 

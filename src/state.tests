@@ -46,6 +46,7 @@ fn open_next(edit line: Line, day: Int) {
 test "only staff can set someone else's name" {
   expect broken_rule("ann", :member, current => current.names.put("ann", "Ann")) == ""
   expect broken_rule("bo", :member, current => current.names.put("ann", "Ann")) != ""
+  expect broken_rule("bo", :member, current => current.addresses.put("ann", "a@example.com")) != ""
   expect broken_rule("sam", :staff, current => current.names.put("ann", "Ann")) == ""
 }
 

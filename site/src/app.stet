@@ -11,6 +11,7 @@ import ./reset_screens
 import ./board_screen
 import ./settings_screen
 import ./history_screen
+import ./helping_screens
 import ./sign_in { SignInForm }
 
 // The page's settings, which an ordinary app leaves as they are.

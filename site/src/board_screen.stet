@@ -17,6 +17,9 @@ view BoardScreen(id: Text) at "/claimants/{id}" in Shell {
       <h1>{@board.details.name}</h1>
       <p>"Claim {@board.details.reference}, {@board.details.email}"</p>
     </hgroup>
+    if @board.helper is some(helper) {
+      <span class="badge primary"><Icon name={icons.heart_handshake}/>"Helped by {helper}"</span>
+    }
     <button class="ghost" on.click={@is_correcting = true}>
       <Icon name={icons.pencil}/>
       "Correct details"

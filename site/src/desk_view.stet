@@ -8,12 +8,26 @@ pub view DeskView(desk: Desk) {
   live limit = desk.limit else 1
   live in_front = min(@limit, desk.cards.size)
 
-  <title>"Your questions"</title>
+  <title>"Questions"</title>
+  if desk.helper_signature is some(signature) {
+    <p class="alert primary">
+      <span>
+        "You're helping "
+        <strong>{desk.name}</strong>
+        ". Each reply that you send is signed "
+        <strong>{signature}</strong>"."
+      </span>
+    </p>
+  }
   <hgroup>
     <h1>{headline(@in_front)}</h1>
     <p class="row" id="pace">
       <Places limit={@limit} filled={@in_front}/>
-      <span>"You get {at_a_time(@limit)}. " <a href="/settings">"Change this"</a></span>
+      if desk.helper_signature is none {
+        <span>"You get {at_a_time(@limit)}. " <a href="/settings">"Change this"</a></span>
+      } else {
+        <span>"They've chosen {at_a_time(@limit)}."</span>
+      }
     </p>
   </hgroup>
   if desk.cards.is_empty() {

@@ -11,7 +11,7 @@ view HistoryScreen() at "/answers" in Shell {
   <PastQuestions questions={@past}/>
 }
 
-view PastQuestions(questions: [PastQuestion]) {
+pub view PastQuestions(questions: [PastQuestion]) {
   if questions.is_empty() {
     <p class="nothing">"Each reply is kept here, so you can check what was said."</p>
   }

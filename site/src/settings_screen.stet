@@ -3,6 +3,7 @@ import widgets/toasts
 import ../../share/limits { highest_limit }
 import ../../src/preferences
 import ./desk_view { at_a_time }
+import ./helper_card { HelperCard }
 import ./layout { Shell }
 
 // A claimant's first screen, until they've chosen a limit.
@@ -27,6 +28,7 @@ view SettingsScreen() at "/settings" in Shell {
   <title>"Your choices"</title>
   <h1>"Your choices"</h1>
   <LimitForm limit={@saved.limit else 1} button="Save limit"/>
+  <HelperCard helper={@saved.helper}/>
   <section class="card stack">
     <h2>"Do you want to know what's ahead?"</h2>
     <p class="muted">"Some people like to know. Others would rather not."</p>

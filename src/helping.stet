@@ -1,0 +1,40 @@
+// The people whom a user helps, and those who have asked them to.
+import time { Date }
+import server/backend { Now, User }
+import ./access
+import ./calendar
+import ./desk { desk_of }
+import ./question { Deadline }
+import ./state { State }
+
+// `next` is the soonest reply date among their open questions.
+pub data Helped { key line_id: Text, name: Text, open_count: Int, next: Deadline? }
+
+pub data Invitation { key line_id: Text, name: Text }
+
+pub data Helping { people: List<Helped>, invitations: List<Invitation> }
+
+pub fn Helping.is_empty(self) -> Bool { @people.is_empty() and @invitations.is_empty() }
+
+export query get(user: User, db: State, now: Now) -> Helping {
+  helping_of(db, user, calendar.office_date(now))
+}
+
+pub fn helping_of(db: State, user: User, today: Date) -> Helping {
+  people = access.helped_line_ids(db, user).map(line_id => {
+    desk = desk_of(db, user, line_id, today)
+    Helped {
+      line_id,
+      name: desk.name,
+      open_count: desk.cards.size,
+      next: desk.cards.first()?.deadline,
+    }
+  })
+
+  invitations = access.inviting_line_ids(db, user).map(line_id => {
+    (line, _) = access.invitation(db, user, line_id)
+    Invitation { line_id, name: line.details.name }
+  })
+
+  Helping { people, invitations }
+}

@@ -1,0 +1,73 @@
+import test_tabs { css, open_tab }
+import server/scenarios { becomes_true, wait }
+import ./account { join_by_form, joined }
+import ./helpers
+import ./line { address }
+import ./main { play }
+import ./office { Office }
+
+with scenarios, test_tabs
+
+test "a claimant invites a helper, who joins, accepts and replies under their own name" {
+  play(() => {
+    office = Office(limit: 2)
+    office.ask(["First?"])
+    wait(24h)
+    office.ask(["Second?", "Third?"])
+    ann = office.ann.open_tab("/settings")
+    ann.type("Your helper's email", "bo@example.com")
+    ann.click("Invite them")
+    expect ann.is_visible("We're waiting for bo@example.com to accept.")
+
+    bo = open_tab("/", browser: "phone")
+    join_by_form(bo, "bo")
+    bo.click("Help Ann Lee")
+    expect bo.is_visible("2 open questions. The earliest reply date is Monday 15 March.")
+    bo.click("Questions for Ann Lee")
+    expect bo.is_visible("You're helping Ann Lee. Each reply that you send is signed bo (helper).")
+    bo.type(css("article[aria-label='First?'] textarea"), "She does.")
+    bo.click(css("article[aria-label='First?'] .primary"))
+    expect bo.texts(css(".question h2")) == ["Second?", "Third?"]
+
+    expect becomes_true(10s, () => ann.is_visible("bo is your helper (bo@example.com)."))
+    ann.click("Past answers")
+    expect ann.texts(css(".signature")) == ["Sent by bo (helper) on 2 Mar 2027"]
+    sam = office.sam.open_tab("/claimants/{office.line_id}")
+    expect sam.texts(css(".signature")) == ["Sent by bo (helper) on 2 Mar 2027"]
+    expect sam.is_visible("Helped by bo")
+  })
+}
+
+test "a removed helper's open page is cleared, and their reply on its way is refused" {
+  play(() => {
+    office = Office(limit: 1)
+    office.ask(["First?"])
+    bo = office.helper("bo").open_tab("/helping/{office.line_id}")
+    bo.type("Your answer", "Too late")
+    bo.set_network(:late_request(5s))
+    bo.click("Send reply")
+
+    ann = office.ann.open_tab("/settings")
+    ann.click("Remove helper")
+    ann.click("Remove")
+    expect becomes_true(30s, () => not bo.has_text(css("body"), "First?"))
+    expect bo.has_text(css("h1"), "You don't have access to these questions.")
+    wait(30s)
+    expect office.numbers() == ([1], [])
+  })
+}
+
+test "someone can decline to help, or step down later" {
+  play(() => {
+    (office, bo) = (Office(limit: 1), joined("bo"))
+    office.ann.send(Server.helpers.invite(address("bo")))
+    tab = bo.open_tab("/")
+    tab.click("No, thank you")
+    expect tab.is_visible("Your account is ready")
+
+    cy = office.helper("cy").open_tab("/")
+    cy.click("Stop helping Ann Lee")
+    cy.click("Stop helping")
+    expect cy.is_visible("Your account is ready") and office.board().helper is none
+  })
+}
