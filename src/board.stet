@@ -18,6 +18,7 @@ pub data Entry {
   team: Text,
   asked_on: Date,
   stage: Stage,
+  can_stand_in: Bool,  // whether it has an answer or may yet get one, so needn't be asked again
 }
 
 pub data Board {
@@ -42,11 +43,13 @@ export query get(staff: Staff, db: State, now: Now, line_id: Text) -> Board {
     limit: line.limit,
     open: line.open.map(open => Entry(open.question, :open(open.deadline(today)))),
     waiting: line.waiting.map(question => Entry(question, :waiting)),
-    closed: closed.map(it => Entry(it.question, :closed(ending_of(line, it)))),
+    closed: closed.map(
+      it => Entry(it.question, :closed(ending_of(line, it)), can_stand_in: it.is_answered())
+    ),
   }
 }
 
-fn Entry.new(question: Question, take stage: Stage) -> Entry {
+fn Entry.new(question: Question, take stage: Stage, can_stand_in: Bool = true) -> Entry {
   Entry {
     number: question.number,
     wording: question.wording,
@@ -54,5 +57,6 @@ fn Entry.new(question: Question, take stage: Stage) -> Entry {
     team: question.asker.team,
     asked_on: calendar.office_date(question.asked_at),
     stage,
+    can_stand_in,
   }
 }

@@ -5,13 +5,15 @@ import ../share/answer { Answer }
 import ./access
 import ./calendar
 import ./line { Line }
-import ./question { Author, ClosedQuestion }
+import ./question { Author, ClosedQuestion, Withdrawal }
 import ./state { State }
 
 // `signed` says who sent it.
 pub data ShownReply { answer: Answer, signed: Text, on: Date }
 
-pub type Ending = replied(ShownReply)
+pub data ShownWithdrawal { by: Text, team: Text, repeat_of: Int?, on: Date }
+
+pub type Ending = replied(ShownReply) | withdrawn(ShownWithdrawal)
 
 pub data PastQuestion { key number: Int, text: Text, team: Text, ending: Ending }
 
@@ -45,6 +47,8 @@ pub fn ending_of(line: Line, closed: ClosedQuestion) -> Ending {
   match closed.outcome {
     :replied(reply) =>
       :replied(ShownReply { answer: reply.answer, signed: signature(line, reply.author), on })
+    :withdrawn(Withdrawal { by, repeat_of }) =>
+      :withdrawn(ShownWithdrawal { by: by.name, team: by.team, repeat_of, on })
   }
 }
 

@@ -3,7 +3,7 @@ import email { Email }
 import time { Date }
 import ../share/limits { Limit }
 import ../share/wording { Wording }
-import ./question { Colleague, OpenQuestion, Person, Question }
+import ./question { Colleague, Dates, OpenQuestion, Person, Question }
 import ./rules
 import ./state { UserName }
 
@@ -35,6 +35,16 @@ pub fn Line.ask(edit self, wording: Wording, asker: Colleague, now: Moment) -> I
   @last_number += 1
   @waiting.push(Question { number: @last_number, wording, asker, asked_at: now })
   @last_number
+}
+
+// Removes a question that's open or waiting, and returns it with any dates that it had.
+pub fn Line.take_out(edit self, number: Int) -> (Question, Dates?)? {
+  if @open.find_where(it => it.question.number == number) is some(place) {
+    OpenQuestion { question, dates } = @open.remove(place)
+    return (question, some(dates))
+  }
+
+  (@waiting.remove(try @waiting.find_where(it => it.number == number)), none)
 }
 
 // Opens questions from the front of the line, for as long as the claimant has room. This is the

@@ -1,5 +1,5 @@
 // The people in most scenes. Sam is in Payments, Tia is in Health, and Ann is a claimant.
-import calls { ExportCall }
+import calls { ExportCall, Seen }
 import server/scenarios { TestClient }
 import ../share/answer { Answer, AnswerText }
 import ../share/limits { Limit }
@@ -13,6 +13,7 @@ import ./line { address, details }
 import ./preferences
 import ./replies
 import ./teams { colleague }
+import ./withdrawing { Asked }
 
 pub data Office { sam: TestClient, tia: TestClient, ann: TestClient, line_id: Text }
 
@@ -48,4 +49,16 @@ pub fn Office.helper(self, name: Str) -> TestClient {
   @ann.send(Server.helpers.invite(address(name)))
   helper.send(Server.helpers.accept(@line_id))
   helper
+}
+
+// The call that withdraws a question, as it's worded now.
+pub fn Office.withdrawal(self, number: Int, repeat_of: Int? = none) -> ExportCall<()> {
+  board = @board()
+  entry = (board.open + board.waiting).first_where(it => it.number == number)
+    else panic("it isn't in the line")
+  Server.withdrawing.withdraw(
+    @line_id,
+    Seen.of(Asked { number, wording: entry.wording }),
+    repeat_of,
+  )
 }

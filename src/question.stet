@@ -45,7 +45,14 @@ pub type Author = claimant | helper(Person)
 
 pub data Reply { answer: Answer, author: Author }
 
-pub type Outcome = replied(Reply)
+pub data Withdrawal { by: Colleague, repeat_of: Int? }
+
+pub type Outcome = replied(Reply) | withdrawn(Withdrawal)
 
 // A question that has left the line for good. `dates` is none if it never reached the claimant.
 pub data ClosedQuestion { question: Question, dates: Dates?, closed_at: Moment, outcome: Outcome }
+
+// "I don't understand" is a reply, but not an answer.
+pub fn ClosedQuestion.is_answered(self) -> Bool {
+  @outcome is :replied(reply) and reply.answer.choice is not some(:not_understood)
+}

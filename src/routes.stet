@@ -17,6 +17,7 @@ import ./replies
 import ./reset
 import ./state { database }
 import ./teams
+import ./withdrawing
 
 // To keep one user from filling the server, add `calls_per_tenant` (`stet doc OVERLOAD`).
 pub fn config() -> http.Config {
@@ -41,6 +42,7 @@ pub fn add(edit router: backend.Router) {
   replies.add_routes(edit router)
   reset.add_routes(edit router)
   teams.add_routes(edit router)
+  withdrawing.add_routes(edit router)
   backend.add_sign_out(edit router, database)
   router.background(() => account_mail.send_codes(database))
   router.background(() => account_mail.send_links(database))

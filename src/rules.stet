@@ -4,7 +4,7 @@ import time { Date }
 import server/private_rows { Private }
 import server/saved_state { Tx }
 import ./line { Line }
-import ./question { OpenQuestion }
+import ./question { Author, OpenQuestion }
 import ./roles { Role }
 import ./state { State }
 
@@ -90,15 +90,21 @@ fn is_invited(db: State, line: Line, tx: Tx) -> Bool {
   helper.account is none and db.addresses.get(tx.user_id) == "{helper.email}"
 }
 
-pub fn signs_replies(before: State, after: State, tx: Tx) -> Bool {
+pub fn signs_outcomes(before: State, after: State, tx: Tx) -> Bool {
   after.closed.all_changes(before.closed, ((line_id, _), _, new_row) => {
-    :replied(reply) = contents(new_row else return true).outcome
     line = contents(before.lines.get(line_id) else return false)
-    match reply.author {
-      :claimant => tx.user_id == line.claimant_id
-      :helper(helper) => tx.user_id == helper.id and line.helper?.account == helper
+    match contents(new_row else return true).outcome {
+      :replied(reply) => is_true_author(reply.author, line, tx)
+      :withdrawn(withdrawal) => withdrawal.by.id == tx.user_id and tx.role >= Role.staff.rank()
     }
   })
+}
+
+fn is_true_author(author: Author, line: Line, tx: Tx) -> Bool {
+  match author {
+    :claimant => tx.user_id == line.claimant_id
+    :helper(helper) => tx.user_id == helper.id and line.helper?.account == helper
+  }
 }
 
 // ## The record

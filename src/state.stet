@@ -128,8 +128,10 @@ pub State is saved_state.Stored {
     )
     proved require kept_helpers
 
-    kept_signatures =
-      tx.keeps_rule("a reply is signed by whoever sent it", rules.signs_replies(before, after, tx))
+    kept_signatures = tx.keeps_rule(
+      "a reply or a withdrawal is signed by whoever sent it",
+      rules.signs_outcomes(before, after, tx),
+    )
     proved require kept_signatures
 
     kept_questions = tx.keeps_rule("no question is lost", rules.loses_no_question(before, after))

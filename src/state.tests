@@ -1,8 +1,8 @@
 // These tests break each rule in `State.rules` on purpose. The mutations never do, so nothing else
 // would notice if a rule were weakened or removed. The same works for a rule that you add.
 
-import ./line { Helper, address, details, march, sample_line }
-import ./question { Author, OpenQuestion, Outcome, Person, Reply }
+import ./line { Helper, address, details, march, sam, sample_line }
+import ./question { Author, Colleague, OpenQuestion, Outcome, Person, Reply, Withdrawal }
 import ../share/answer { Answer }
 
 const cy = Person { id: "cy", name: "Cy" }
@@ -34,8 +34,11 @@ fn broken_by(user_id: Str, make_edit: fn(edit Line)) -> Text {
 }
 
 fn replied(author: Author) -> Private<ClosedQuestion> {
+  ended(:replied(Reply { answer: Answer { text: "Because." }, author }))
+}
+
+fn ended(outcome: Outcome) -> Private<ClosedQuestion> {
   OpenQuestion { question, dates } = copy sample_line(1, 1).open[0]
-  outcome = Outcome.replied(Reply { answer: Answer { text: "Because." }, author })
   Private("ann", ClosedQuestion { question, dates, closed_at: Moment.epoch(), outcome })
 }
 
@@ -102,6 +105,14 @@ test "a reply is signed by whoever sent it" {
   expect broken_by_reply("cy", :member, :helper(Person { ..cy, name: "Ann" })).contains("signed")
   expect broken_by_reply("ann", :member, :helper(cy)).contains("signed")
   expect broken_by_reply("di", :member, :helper(Person { id: "di", name: "Di" })).contains("signed")
+}
+
+test "a withdrawal is signed by the member of staff who made it" {
+  (user_id, role) = each(("sam", Role.staff), ("tia", Role.staff), ("ann", Role.member))
+  by = Colleague { ..sam, id: if user_id == "ann" { "ann" } else { "sam" } }
+  withdrawn = ended(:withdrawn(Withdrawal { by, repeat_of: none }))
+  refusal = broken_rule(user_id, role, current => current.closed.put(("ann", 1), withdrawn))
+  expect if user_id == "sam" { refusal == "" } else { refusal.contains("signed") }
 }
 
 test "no question is lost" {

@@ -55,7 +55,7 @@ view OpenQuestions(board: Board) {
       <p class="nothing">"Nothing is open. A new question will reach them straight away."</p>
     }
     <ul class="entries">
-      for entry in board.open { <EntryCard entry={entry}/> }
+      for entry in board.open { <EntryCard board={board} entry={entry}/> }
     </ul>
   </section>
 }
@@ -69,7 +69,7 @@ view WaitingQuestions(board: Board) {
     if board.waiting.is_empty() { <p class="nothing">"Nothing is waiting."</p> }
     <ol class="entries">
       for ahead, entry in board.waiting key entry.number {
-        <EntryCard entry={entry} ahead={ahead}/>
+        <EntryCard board={board} entry={entry} ahead={ahead}/>
       }
     </ol>
   </section>
@@ -80,7 +80,7 @@ view ClosedQuestions(board: Board) {
     <header><h2><Icon name={icons.check_check}/>"Finished"</h2></header>
     if board.closed.is_empty() { <p class="nothing">"There are no replies yet."</p> }
     <ul class="entries">
-      for entry in board.closed { <EntryCard entry={entry}/> }
+      for entry in board.closed { <EntryCard board={board} entry={entry}/> }
     </ul>
   </section>
 }

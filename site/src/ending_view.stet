@@ -1,11 +1,17 @@
 // How a question ended. Every screen that shows a reply draws it with this, so none leaves out who
 // sent it.
-import ../../src/history { Ending, ShownReply }
+import ../../src/history { Ending, ShownReply, ShownWithdrawal }
 import ./parts { short_date }
 
-pub view EndingView(ending: Ending) {
+pub view EndingView(ending: Ending, is_for_staff: Bool = false) {
   match ending {
     :replied(reply) => <ReplyView reply={reply}/>
+    :withdrawn(withdrawal) if is_for_staff => <WithdrawalView withdrawal={withdrawal}/>
+    :withdrawn(withdrawal) => {
+      <p class="withdrawal">
+        "The office withdrew this on {short_date(withdrawal.on)}. No reply is needed."
+      </p>
+    }
   }
 }
 
@@ -15,4 +21,15 @@ view ReplyView(reply: ShownReply) {
     if not reply.answer.text.is_blank() { <p class="typed">{reply.answer.text}</p> }
     <p class="signature">"Sent by {reply.signed} on {short_date(reply.on)}"</p>
   </div>
+}
+
+view WithdrawalView(withdrawal: ShownWithdrawal) {
+  <p class="withdrawal">
+    "Withdrawn by {withdrawal.by} in {withdrawal.team} on {short_date(withdrawal.on)}, "
+    if withdrawal.repeat_of is some(number) {
+      "as a repeat of question {number}."
+    } else {
+      "as no longer needed."
+    }
+  </p>
 }

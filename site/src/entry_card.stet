@@ -1,11 +1,14 @@
 // One question, as staff see it.
-import ../../src/board { Entry }
+import ../../src/board { Board, Entry }
 import ../../src/question { Deadline }
 import ./ending_view { EndingView }
 import ./parts { short_date, TeamBadge, time_left }
+import ./withdraw_dialog { WithdrawDialog }
 
 // `ahead` is how many are in front of a question that's waiting.
-pub view EntryCard(entry: Entry, ahead: Int = 0) {
+pub view EntryCard(board: Board, entry: Entry, ahead: Int = 0) {
+  var is_withdrawing = false
+
   <li class="card entry" id="question-{entry.number}" class.is-waiting={entry.stage is :waiting}>
     <h3>{entry.wording.text}</h3>
     if not entry.wording.why.is_blank() { <p class="typed muted">{entry.wording.why}</p> }
@@ -13,14 +16,26 @@ pub view EntryCard(entry: Entry, ahead: Int = 0) {
       <TeamBadge team={entry.team}/>
       <span>"Question {entry.number}, asked by {entry.asker} on {short_date(entry.asked_on)}"</span>
     </p>
-    if entry.stage is :closed(ending) { <EndingView ending={ending}/> }
+    if entry.stage is :closed(ending) { <EndingView ending={ending} is_for_staff/> }
     <footer>
       match entry.stage {
         :open(deadline) => <ReplyDate deadline={deadline}/>
         :waiting => <PlaceInLine ahead={ahead} days={entry.wording.days}/>
         :closed(_) => {}
       }
+      if entry.stage is not :closed(_) {
+        <button
+          class="ghost small"
+          aria-label="Withdraw question {entry.number}"
+          on.click={@is_withdrawing = true}
+        >
+          "Withdraw"
+        </button>
+      }
     </footer>
+    if @is_withdrawing {
+      <WithdrawDialog board={board} entry={entry} on.close={@is_withdrawing = false}/>
+    }
   </li>
 }
 
