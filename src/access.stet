@@ -24,19 +24,19 @@ fn standing(user: User, saved: Line) -> Standing? {
 
 // To `read` a line is to see what has reached the claimant. To `manage` it is to see all of it, and
 // to change its questions.
-pub type Action = read | reply | choose_settings | step_down | manage
+pub type Action = read | add_time | reply | choose_settings | step_down | manage
 
 // The first row that matches wins.
 table refusal(action: Action, who: Standing) -> Str? {
-  :read            | _         => none
-  :reply           | :staff    => "Only the claimant or their helper can reply."
-  :reply           | _         => none
-  :choose_settings | :claimant => none
-  :choose_settings | _         => "Only the claimant can change that."
-  :step_down       | :helper   => none
-  :step_down       | _         => "You aren't their helper."
-  :manage          | :staff    => none
-  :manage          | _         => "Another member of staff has to deal with this claim."
+  :read or :add_time | _         => none
+  :reply             | :staff    => "Only the claimant or their helper can reply."
+  :reply             | _         => none
+  :choose_settings   | :claimant => none
+  :choose_settings   | _         => "Only the claimant can change that."
+  :step_down         | :helper   => none
+  :step_down         | _         => "You aren't their helper."
+  :manage            | :staff    => none
+  :manage            | _         => "Another member of staff has to deal with this claim."
 }
 
 // Returns the line if the user may do `action` to it. A stranger can't tell whether it exists.
@@ -89,6 +89,11 @@ pub fn helped_line_ids(db: State, user: User) -> List<Text> {
 pub fn inviting_line_ids(db: State, user: User) -> List<Text> {
   address = db.addresses.get(user.id) else return []
   db.lines.all_with_key(it => it.invitee, address).keys()
+}
+
+// Staff can give as much time as they like.
+pub fn uses_own_extensions(user: User, saved: Line) -> Bool {
+  standing(user, saved) is not some(:staff)
 }
 
 // Returns who a reply from this user is from.

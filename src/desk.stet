@@ -9,7 +9,14 @@ import ./history
 import ./question { Deadline }
 import ./state { State }
 
-pub data Card { key number: Int, wording: Wording, asker: Text, team: Text, deadline: Deadline }
+pub data Card {
+  key number: Int,
+  wording: Wording,
+  asker: Text,
+  team: Text,
+  deadline: Deadline,
+  may_extend: Bool,
+}
 
 pub data Desk {
   line_id: Text,
@@ -32,6 +39,7 @@ pub fn desk_of(db: State, user: User, line_id: Str, today: Date) -> Desk {
     asker: open.question.asker.name,
     team: open.question.asker.team,
     deadline: open.deadline(today),
+    may_extend: open.may_extend(),
   })
 
   author = access.author(user, line)

@@ -40,7 +40,7 @@ pub fn Line.ask(edit self, wording: Wording, asker: Colleague, now: Moment) -> I
 // Removes a question that's open or waiting, and returns it with any dates that it had.
 pub fn Line.take_out(edit self, number: Int) -> (Question, Dates?)? {
   if @open.find_where(it => it.question.number == number) is some(place) {
-    OpenQuestion { question, dates } = @open.remove(place)
+    OpenQuestion { question, dates, .. } = @open.remove(place)
     return (question, some(dates))
   }
 

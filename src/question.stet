@@ -14,8 +14,9 @@ pub data Question { number: Int, wording: Wording, asker: Colleague, asked_at: M
 
 pub data Dates { reached_on: Date, reply_by: Date }
 
-// A question that has reached the claimant.
-pub data OpenQuestion { question: Question, dates: Dates }
+// A question that has reached the claimant. `own_extensions` counts the weeks that they or their
+// helper have added.
+pub data OpenQuestion { question: Question, dates: Dates, own_extensions: Int = 0 }
 
 pub fn OpenQuestion.new(question: Question, today: Date) -> OpenQuestion {
   reply_by = calendar.days_after(today, question.wording.days)
@@ -25,6 +26,18 @@ pub fn OpenQuestion.new(question: Question, today: Date) -> OpenQuestion {
 // A reply on the day itself is in time.
 pub fn OpenQuestion.is_overdue(self, today: Date) -> Bool {
   today.day_number() > @dates.reply_by.day_number()
+}
+
+const most_own_extensions = 2
+
+pub fn OpenQuestion.may_extend(self) -> Bool { @own_extensions < most_own_extensions }
+
+pub fn OpenQuestion.add_week(edit self, today: Date) {
+  // Asking for more time always leaves at least a week, however late the reply was.
+  claim @dates.reply_by.day_number() >= today.day_number() + 7
+  claim @dates.reply_by.day_number() >= (old @dates).reply_by.day_number() + 7
+
+  @dates.reply_by = calendar.days_after(if @is_overdue(today) { today } else { @dates.reply_by }, 7)
 }
 
 // A reply date as it's shown on one day. `days_left` is negative once it has passed.

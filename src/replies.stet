@@ -29,7 +29,7 @@ export mutation send(
 }
 
 // The refusal is the same for a question that's waiting, so that nobody can probe the line.
-fn place_of_open(line: Line, number: Int) -> Int {
+pub fn place_of_open(line: Line, number: Int) -> Int {
   line.open.find_where(it => it.question.number == number) else fail calls.invalid(
     "That question no longer needs a reply. It's been answered or withdrawn."
   )

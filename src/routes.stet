@@ -11,6 +11,7 @@ import ./helpers
 import ./helping
 import ./history
 import ./home
+import ./more_time
 import ./people
 import ./preferences
 import ./replies
@@ -37,6 +38,7 @@ pub fn add(edit router: backend.Router) {
   helping.add_routes(edit router)
   history.add_routes(edit router)
   home.add_routes(edit router)
+  more_time.add_routes(edit router)
   people.add_routes(edit router)
   preferences.add_routes(edit router)
   replies.add_routes(edit router)

@@ -38,7 +38,7 @@ fn replied(author: Author) -> Private<ClosedQuestion> {
 }
 
 fn ended(outcome: Outcome) -> Private<ClosedQuestion> {
-  OpenQuestion { question, dates } = copy sample_line(1, 1).open[0]
+  OpenQuestion { question, dates, .. } = copy sample_line(1, 1).open[0]
   Private("ann", ClosedQuestion { question, dates, closed_at: Moment.epoch(), outcome })
 }
 

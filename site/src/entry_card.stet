@@ -1,5 +1,7 @@
 // One question, as staff see it.
+import calls
 import ../../src/board { Board, Entry }
+import ../../src/more_time
 import ../../src/question { Deadline }
 import ./ending_view { EndingView }
 import ./parts { short_date, TeamBadge, time_left }
@@ -19,7 +21,11 @@ pub view EntryCard(board: Board, entry: Entry, ahead: Int = 0) {
     if entry.stage is :closed(ending) { <EndingView ending={ending} is_for_staff/> }
     <footer>
       match entry.stage {
-        :open(deadline) => <ReplyDate deadline={deadline}/>
+        :open(deadline) => <ReplyDate
+          line_id={board.line_id}
+          number={entry.number}
+          deadline={deadline}
+        />
         :waiting => <PlaceInLine ahead={ahead} days={entry.wording.days}/>
         :closed(_) => {}
       }
@@ -39,10 +45,19 @@ pub view EntryCard(board: Board, entry: Entry, ahead: Int = 0) {
   </li>
 }
 
-view ReplyDate(deadline: Deadline) {
+view ReplyDate(line_id: Text, number: Int, deadline: Deadline) {
+  live decision = calls.deciding_on(deadline.reply_by)
+
   <p class="status" class.success={not deadline.is_overdue} class.danger={deadline.is_overdue}>
     "Reply by {short_date(deadline.reply_by)}, {time_left(deadline)}"
   </p>
+  <button
+    class="ghost small"
+    aria-label="Give another week for question {number}"
+    on.click={_ = await Server.more_time.add_week(line_id, number, @decision.seen)}
+  >
+    "Give another week"
+  </button>
 }
 
 view PlaceInLine(ahead: Int, days: Int) {

@@ -1,6 +1,9 @@
 // One open question, as the claimant sees it.
+import calls
 import icons { Icon }
+import widgets/toasts
 import ../../src/desk { Card, Desk }
+import ../../src/more_time
 import ../../src/question { Deadline }
 import ./parts { day_in_words, time_left }
 import ./reply_form { ReplyForm }
@@ -15,9 +18,24 @@ pub view QuestionCard(desk: Desk, card: Card) {
     <div class="reply-date" class.late={card.deadline.is_overdue}>
       <Icon name={icons.calendar}/>
       <p>{reply_date(card.deadline)}</p>
+      if card.may_extend { <MoreTimeButton desk={desk} card={card}/> }
     </div>
     <ReplyForm desk={desk} card={card}/>
   </article>
+}
+
+view MoreTimeButton(desk: Desk, card: Card) {
+  live decision = calls.deciding_on(card.deadline.reply_by)
+
+  <button
+    class="link"
+    on.click={
+      reply_by = await Server.more_time.add_week(desk.line_id, card.number, @decision.seen)
+      toasts.show("That's fine. The reply date is now {day_in_words(reply_by)}.", kind: :success)
+    }
+  >
+    "I need more time"
+  </button>
 }
 
 fn reply_date(deadline: Deadline) -> Text {

@@ -1,0 +1,36 @@
+// Moving a reply date back, which the claimant and their helper can do without giving a reason.
+import calls { Seen }
+import time { Date }
+import server/backend { Tx, User }
+import ./access
+import ./calendar
+import ./replies { place_of_open }
+import ./saving { save_line }
+import ./state { State }
+
+// `seen` is the date that was shown, so two people who press at once add one week and not two.
+export mutation add_week(
+  user: User,
+  edit db: State,
+  edit tx: Tx,
+  line_id: Text,
+  number: Int,
+  seen: Seen<Date>,
+) -> Date {
+  var line = access.line(db, user, line_id, :add_time)
+  place = place_of_open(line, number)
+  var open = copy line.open[place]
+  seen.check_unchanged(open.dates.reply_by, message: "Someone has just moved that reply date.")
+  if access.uses_own_extensions(user, line) {
+    if not open.may_extend() {
+      fail calls.invalid("That date has been moved twice. Contact the office if you need longer.")
+    }
+
+    open.own_extensions += 1
+  }
+
+  open.add_week(calendar.office_date(tx.now))
+  line.open[place] = open
+  save_line(edit db, edit tx, line_id, line)
+  open.dates.reply_by
+}
