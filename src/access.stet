@@ -6,7 +6,7 @@ import server/backend { User }
 import server/private_rows
 import ./account
 import ./line { Helper, Line }
-import ./question { Author, ClosedQuestion, Colleague }
+import ./question { Author, ClosedQuestion, Colleague, Question }
 import ./roles { Role }
 import ./state { State }
 
@@ -114,6 +114,10 @@ pub fn invitation(db: State, user: User, line_id: Str) -> (Line, Email) {
   Helper { email, account } = saved.helper else fail gone
   if account is not none or db.addresses.get(user.id) != "{email}" { fail gone }
   (saved, email)
+}
+
+pub fn may_reword(db: State, user: User, question: Question) -> Bool {
+  db.teams.get(user.id) == question.asker.team
 }
 
 // Returns the name and the team that a member of staff signs with.

@@ -1,5 +1,5 @@
 // What staff do to the questions in a line.
-import calls
+import calls { Edit }
 import text_search
 import server/backend { Staff, Tx, User }
 import ../share/wording { Wording }
@@ -22,6 +22,51 @@ export mutation ask(
   number = line.ask(wording, access.colleague(db, user), tx.now)
   save_line(edit db, edit tx, line_id, line)
   number
+}
+
+// Once a question is open its wording is fixed, so a reply is always to the words that were shown.
+export mutation reword(
+  staff: Staff,
+  edit db: State,
+  edit tx: Tx,
+  line_id: Text,
+  number: Int,
+  change: Edit<Wording>,
+) -> Wording {
+  user = User.of_staff(staff)
+  var line = access.line(db, user, line_id, :manage)
+  place = place_of_waiting(line, number)
+  var question = line.waiting.remove(place)
+  if not access.may_reword(db, user, question) {
+    fail calls.forbidden("Only {question.asker.team} can reword that question.")
+  }
+
+  question.wording = change.over(question.wording)
+  check_not_asked(line, question.wording)
+  line.waiting.insert(place, question)
+  save_line(edit db, edit tx, line_id, line)
+  question.wording
+}
+
+// This is the only way to jump the line, and colleagues see who did it.
+export mutation move_to_front(
+  staff: Staff,
+  edit db: State,
+  edit tx: Tx,
+  line_id: Text,
+  number: Int,
+) {
+  user = User.of_staff(staff)
+  var line = access.line(db, user, line_id, :manage)
+  var question = line.waiting.remove(place_of_waiting(line, number))
+  question.moved_up_by = access.colleague(db, user)
+  line.waiting.insert(0, question)
+  save_line(edit db, edit tx, line_id, line)
+}
+
+fn place_of_waiting(line: Line, number: Int) -> Int {
+  line.waiting.find_where(it => it.number == number)
+    else fail calls.invalid("That question is no longer waiting in line.")
 }
 
 // Two people who send the same words at once can't have seen each other's question.

@@ -9,7 +9,9 @@ import ./line { Details }
 import ./question { Deadline, Question }
 import ./state { State }
 
-pub type Stage = waiting | open(Deadline) | closed(Ending)
+pub data Waiting { may_reword: Bool, moved_up_by: Text? }
+
+pub type Stage = waiting(Waiting) | open(Deadline) | closed(Ending)
 
 pub data Entry {
   key number: Int,
@@ -42,7 +44,10 @@ export query get(staff: Staff, db: State, now: Now, line_id: Text) -> Board {
     helper: line.helper?.account?.name,
     limit: line.limit,
     open: line.open.map(open => Entry(open.question, :open(open.deadline(today)))),
-    waiting: line.waiting.map(question => Entry(question, :waiting)),
+    waiting: line.waiting.map(question => Entry(question, :waiting(Waiting {
+      may_reword: access.may_reword(db, user, question),
+      moved_up_by: question.moved_up_by?.name,
+    }))),
     closed: closed.map(
       it => Entry(it.question, :closed(ending_of(line, it)), can_stand_in: it.is_answered())
     ),

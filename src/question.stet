@@ -10,7 +10,13 @@ pub data Colleague { id: Text, name: Text, team: Text }
 
 // A question as it waits in line. It has no reply date, so there's nothing for it to be late for.
 // Its number tells it from the claimant's other questions.
-pub data Question { number: Int, wording: Wording, asker: Colleague, asked_at: Moment }
+pub data Question {
+  number: Int,
+  wording: Wording,
+  asker: Colleague,
+  asked_at: Moment,
+  moved_up_by: Colleague? = none,
+}
 
 pub data Dates { reached_on: Date, reply_by: Date }
 

@@ -1,17 +1,19 @@
 // One question, as staff see it.
 import calls
-import ../../src/board { Board, Entry }
+import ../../src/asking
+import ../../src/board { Board, Entry, Waiting }
 import ../../src/more_time
 import ../../src/question { Deadline }
 import ./ending_view { EndingView }
 import ./parts { short_date, TeamBadge, time_left }
+import ./reword_dialog { RewordDialog }
 import ./withdraw_dialog { WithdrawDialog }
 
 // `ahead` is how many are in front of a question that's waiting.
 pub view EntryCard(board: Board, entry: Entry, ahead: Int = 0) {
   var is_withdrawing = false
 
-  <li class="card entry" id="question-{entry.number}" class.is-waiting={entry.stage is :waiting}>
+  <li class="card entry" id="question-{entry.number}" class.is-waiting={entry.stage is :waiting(_)}>
     <h3>{entry.wording.text}</h3>
     if not entry.wording.why.is_blank() { <p class="typed muted">{entry.wording.why}</p> }
     <p class="byline">
@@ -26,7 +28,12 @@ pub view EntryCard(board: Board, entry: Entry, ahead: Int = 0) {
           number={entry.number}
           deadline={deadline}
         />
-        :waiting => <PlaceInLine ahead={ahead} days={entry.wording.days}/>
+        :waiting(waiting) => <PlaceInLine
+          line_id={board.line_id}
+          entry={entry}
+          waiting={waiting}
+          ahead={ahead}
+        />
         :closed(_) => {}
       }
       if entry.stage is not :closed(_) {
@@ -60,8 +67,31 @@ view ReplyDate(line_id: Text, number: Int, deadline: Deadline) {
   </button>
 }
 
-view PlaceInLine(ahead: Int, days: Int) {
+view PlaceInLine(line_id: Text, entry: Entry, waiting: Waiting, ahead: Int) {
   live place: Text = if ahead == 0 { "Next in line" } else { "{ahead} ahead in line" }
+  var is_rewording = false
 
-  <p class="status">"{@place}, then {days} days to reply"</p>
+  <p class="status">"{@place}, then {entry.wording.days} days to reply"</p>
+  if waiting.moved_up_by is some(name) { <span class="badge warning">"Moved up by {name}"</span> }
+  if ahead > 0 {
+    <button
+      class="ghost small"
+      aria-label="Move question {entry.number} to the front"
+      on.click={await Server.asking.move_to_front(line_id, entry.number)}
+    >
+      "Move to the front"
+    </button>
+  }
+  if waiting.may_reword {
+    <button
+      class="ghost small"
+      aria-label="Reword question {entry.number}"
+      on.click={@is_rewording = true}
+    >
+      "Reword"
+    </button>
+  }
+  if @is_rewording {
+    <RewordDialog line_id={line_id} entry={entry} on.close={@is_rewording = false}/>
+  }
 }
