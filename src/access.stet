@@ -55,18 +55,17 @@ pub fn find_line(db: State, user: User, line_id: Str, action: Action) -> Line? {
   line(db, user, line_id, action) catch _ { none }
 }
 
-// Returns the closed questions that the user may see. Only staff see one that was closed before it
+// Returns none if the user may not see it. Only staff see a question that was closed before it
 // reached the claimant.
-pub fn closed_questions(db: State, user: User, line_id: Str) -> List<ClosedQuestion> {
-  sees_all = standing(user, line(db, user, line_id, :read)) is some(:staff)
-  reader = private_rows.read_as(line_id)
-  var visible = List<ClosedQuestion>()
-  for stored in db.closed.all().under(line_id).values() {
-    closed = stored.read(reader) else continue
-    if sees_all or closed.dates is not none { visible.push(closed) }
-  }
+pub fn closed_question(db: State, user: User, line_id: Str, number: Int) -> ClosedQuestion? {
+  who = try standing(user, try find_line(db, user, line_id, :read))
+  stored = try db.closed.get((line_id, number))
+  closed = try stored.read(private_rows.read_as(line_id))
+  if who is :staff or closed.dates is not none { closed } else { none }
+}
 
-  visible
+pub fn closed_questions(db: State, user: User, line_id: Str) -> List<ClosedQuestion> {
+  db.closed.all().under(line_id).keys().filter_map(key => closed_question(db, user, line_id, key.1))
 }
 
 // Returns the id of the line on which this account is the claimant.

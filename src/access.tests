@@ -75,7 +75,7 @@ fn set_up_users(name: Str) -> Customer {
     staff: [copy admin, copy clerk],  // They may see every user's data.
     staff_only: [
       "/_calls/people/*", "/_calls/asking/*", "/_calls/board/*", "/_calls/claimants/*",
-      "/_calls/teams/*", "/_calls/withdrawing/*",
+      "/_calls/following/*", "/_calls/teams/*", "/_calls/withdrawing/*",
     ],
     refused: [(signed_out, "/_calls/account/me"), (clerk, only_for_admins)],
     leavers: [

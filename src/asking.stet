@@ -4,6 +4,7 @@ import text_search
 import server/backend { Staff, Tx, User }
 import ../share/wording { Wording }
 import ./access
+import ./following
 import ./line { Line }
 import ./saving { save_line }
 import ./state { State }
@@ -19,7 +20,9 @@ export mutation ask(
   user = User.of_staff(staff)
   var line = access.line(db, user, line_id, :manage)
   check_not_asked(line, wording)
-  number = line.ask(wording, access.colleague(db, user), tx.now)
+  asker = access.colleague(db, user)
+  number = line.ask(wording, asker, tx.now)
+  following.follow(edit db, asker.team, line_id, number)
   save_line(edit db, edit tx, line_id, line)
   number
 }

@@ -4,6 +4,7 @@ import server/backend { Now, Staff, User }
 import ../share/wording { Wording }
 import ./access
 import ./calendar
+import ./following
 import ./history { Ending, ending_of, latest_first }
 import ./line { Details }
 import ./question { Deadline, Question }
@@ -20,13 +21,15 @@ pub data Entry {
   team: Text,
   asked_on: Date,
   stage: Stage,
-  can_stand_in: Bool,  // whether it has an answer or may yet get one, so needn't be asked again
+  also_for: List<Text>,  // the other teams that need to hear how it ends
+  can_stand_in: Bool,    // whether it has an answer or may yet get one, so needn't be asked again
 }
 
 pub data Board {
   line_id: Text,
   details: Details,
-  helper: Text?,  // their name
+  own_team: Text?,  // the team of whoever is looking
+  helper: Text?,    // their name
   limit: Int?,
   open: List<Entry>,
   waiting: List<Entry>,
@@ -41,20 +44,33 @@ export query get(staff: Staff, db: State, now: Now, line_id: Text) -> Board {
   Board {
     line_id,
     details: line.details,
+    own_team: db.teams.get(user.id),
     helper: line.helper?.account?.name,
     limit: line.limit,
-    open: line.open.map(open => Entry(open.question, :open(open.deadline(today)))),
-    waiting: line.waiting.map(question => Entry(question, :waiting(Waiting {
+    open: line.open.map(open => Entry(db, line_id, open.question, :open(open.deadline(today)))),
+    waiting: line.waiting.map(question => Entry(db, line_id, question, :waiting(Waiting {
       may_reword: access.may_reword(db, user, question),
       moved_up_by: question.moved_up_by?.name,
     }))),
     closed: closed.map(
-      it => Entry(it.question, :closed(ending_of(line, it)), can_stand_in: it.is_answered())
+      it => Entry(
+        db,
+        line_id,
+        it.question,
+        :closed(ending_of(line, it)),
+        can_stand_in: it.is_answered(),
+      )
     ),
   }
 }
 
-fn Entry.new(question: Question, take stage: Stage, can_stand_in: Bool = true) -> Entry {
+fn Entry.new(
+  db: State,
+  line_id: Str,
+  question: Question,
+  take stage: Stage,
+  can_stand_in: Bool = true,
+) -> Entry {
   Entry {
     number: question.number,
     wording: question.wording,
@@ -62,6 +78,8 @@ fn Entry.new(question: Question, take stage: Stage, can_stand_in: Bool = true) -
     team: question.asker.team,
     asked_on: calendar.office_date(question.asked_at),
     stage,
+    also_for: following.followers(db, line_id, question.number)
+      .filter(team => team != question.asker.team),
     can_stand_in,
   }
 }

@@ -4,9 +4,10 @@ import ./access
 import ./calendar
 import ./desk { Desk, desk_of }
 import ./helping { Helping, helping_of }
+import ./overview { Overview, overview_of }
 import ./state { State }
 
-pub type Home = claimant(Desk) | helper(Helping) | needs_team | staff | no_claim
+pub type Home = claimant(Desk) | helper(Helping) | needs_team | staff(Overview) | no_claim
 
 export query get(user: User, db: State, now: Now) -> Home {
   today = calendar.office_date(now)
@@ -15,7 +16,8 @@ export query get(user: User, db: State, now: Now) -> Home {
   }
 
   if access.is_staff(user) {
-    return if db.teams.has(user.id) { :staff } else { :needs_team }
+    team = db.teams.get(user.id) else return :needs_team
+    return :staff(overview_of(db, user, team, today))
   }
 
   helping = helping_of(db, user, today)

@@ -20,7 +20,7 @@ import ./state { database }
 // Only these can look inside a saved line or a closed question.
 claim never uses private_rows.read_as except [
   access.line,
-  access.closed_questions,
+  access.closed_question,
   access.invitation,
   state.State.rules,
 ]

@@ -7,6 +7,7 @@ import ./asking
 import ./board
 import ./claimants
 import ./desk
+import ./following
 import ./helpers
 import ./helping
 import ./history
@@ -34,6 +35,7 @@ pub fn add(edit router: backend.Router) {
   board.add_routes(edit router)
   claimants.add_routes(edit router)
   desk.add_routes(edit router)
+  following.add_routes(edit router)
   helpers.add_routes(edit router)
   helping.add_routes(edit router)
   history.add_routes(edit router)

@@ -37,6 +37,14 @@ pub LineIndexes is store.Indexes<Text, Private<Line>> {
   }
 }
 
+pub data FollowIndexes { question: store.Index<(Text, Int)> }
+
+pub FollowIndexes is store.Indexes<(Text, Text, Int), Bool> {
+  fn add_keys(edit self, follow: (Text, Text, Int), _row: Bool) {
+    @question.add((follow.1, follow.2))
+  }
+}
+
 pub type State {
   // By user id. Show these to others, and not email addresses.
   pub names: store.Table<Text, UserName> = store.Table(),
@@ -48,6 +56,9 @@ pub type State {
 
   // By the line's id and the question's number. The line's id is the row's owner.
   pub closed: store.Table<(Text, Int), Private<ClosedQuestion>> = store.Table(),
+
+  // The team, the line's id and the number of each question that a team follows. Only keys matter.
+  pub follows: store.Table<(Text, Text, Int), Bool, store.InMemory, FollowIndexes> = store.Table(),
 }
 
 pub State is store.Tables
@@ -74,7 +85,7 @@ pub State is saved_state.Stored {
   // nothing is saved. rules.stet spells the rules out, and state.tests breaks each on purpose.
   fn rules(before: State, after: State, edit tx: saved_state.Tx) {
     // A new table won't compile until it's listed here. Give it a rule, or write `name: _`.
-    State { names, addresses, teams, lines: _, closed } = after
+    State { names, addresses, teams, lines: _, closed, follows } = after
 
     only_own_name = names.all_changes(before.names, (member_id, _, _) => member_id == tx.user_id)
       and addresses.all_changes(before.addresses, (member_id, _, _) => member_id == tx.user_id)
@@ -85,6 +96,12 @@ pub State is saved_state.Stored {
 
     only_own_team = teams.all_changes(before.teams, (member_id, _, _) => member_id == tx.user_id)
     tx.guard_rule("staff choose only their own team", only_own_team)
+
+    same_follows = follows.all_changes(before.follows, (_, _, _) => false)
+    tx.guard_rule(
+      "only staff change what a team follows",
+      same_follows or tx.role >= Role.staff.rank(),
+    )
 
     kept_outsiders_out = tx.keeps_rule(
       "only staff, the claimant and their helper can change a line",

@@ -146,3 +146,10 @@ test "a helper is named by the claimant, and agrees" {
   expect broken_by(each("ann", "cy"), line => { line.helper = none }) == ""
   expect broken_by("sam", line => { line.helper = none }).contains("is named by")
 }
+
+test "only staff change what a team follows" {
+  expect broken_rule("sam", :staff, current => current.follows.put(("Health", "ann", 1), true))
+    == ""
+  expect broken_rule("ann", :member, current => current.follows.put(("Health", "ann", 1), true))
+    != ""
+}

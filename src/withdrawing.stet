@@ -3,6 +3,7 @@ import calls { Seen }
 import server/backend { Staff, Tx, User }
 import ../share/wording { Wording }
 import ./access
+import ./following
 import ./line { Line }
 import ./question { ClosedQuestion, Withdrawal }
 import ./saving { save_closed, save_line }
@@ -30,6 +31,11 @@ export mutation withdraw(
   }
 
   withdrawal = Withdrawal { by: access.colleague(db, user), repeat_of }
+  if repeat_of is some(original) {
+    following.pass_on(edit db, line_id, question.number, original)
+  }
+
+  following.unfollow(edit db, withdrawal.by.team, line_id, question.number)
   closed = ClosedQuestion { question, dates, closed_at: tx.now, outcome: :withdrawn(withdrawal) }
   save_closed(edit db, line_id, closed)
   save_line(edit db, edit tx, line_id, line)
@@ -39,6 +45,5 @@ export mutation withdraw(
 // withdrawing one of a pair as a repeat of the other.
 pub fn can_stand_in(db: State, user: User, line_id: Str, line: Line, number: Int) -> Bool {
   line.unanswered().any(it => it.number == number)
-    or access.closed_questions(db, user, line_id)
-      .any(it => it.question.number == number and it.is_answered())
+    or access.closed_question(db, user, line_id, number)?.is_answered() == true
 }

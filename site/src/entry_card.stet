@@ -1,7 +1,9 @@
 // One question, as staff see it.
 import calls
+import widgets/toasts
 import ../../src/asking
 import ../../src/board { Board, Entry, Waiting }
+import ../../src/following
 import ../../src/more_time
 import ../../src/question { Deadline }
 import ./ending_view { EndingView }
@@ -19,6 +21,10 @@ pub view EntryCard(board: Board, entry: Entry, ahead: Int = 0) {
     <p class="byline">
       <TeamBadge team={entry.team}/>
       <span>"Question {entry.number}, asked by {entry.asker} on {short_date(entry.asked_on)}"</span>
+      if not entry.also_for.is_empty() {
+        <span>"· also for"</span>
+        for team in entry.also_for { <TeamBadge team={team}/> }
+      }
     </p>
     if entry.stage is :closed(ending) { <EndingView ending={ending} is_for_staff/> }
     <footer>
@@ -37,6 +43,7 @@ pub view EntryCard(board: Board, entry: Entry, ahead: Int = 0) {
         :closed(_) => {}
       }
       if entry.stage is not :closed(_) {
+        <NeedTooButton board={board} entry={entry}/>
         <button
           class="ghost small"
           aria-label="Withdraw question {entry.number}"
@@ -94,4 +101,23 @@ view PlaceInLine(line_id: Text, entry: Entry, waiting: Waiting, ahead: Int) {
   if @is_rewording {
     <RewordDialog line_id={line_id} entry={entry} on.close={@is_rewording = false}/>
   }
+}
+
+// This isn't drawn for a team that will hear of the answer anyway.
+pub view NeedTooButton(board: Board, entry: Entry) {
+  team = board.own_team else return
+
+  if team == entry.team or entry.also_for.has(team) { return }
+
+  <button
+    type="button"
+    class="ghost small"
+    aria-label="We need question {entry.number} too"
+    on.click={
+      await Server.following.need_too(board.line_id, entry.number)
+      toasts.show("{team} will get the answer too.", kind: :success)
+    }
+  >
+    "We need this too"
+  </button>
 }

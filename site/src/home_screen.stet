@@ -3,6 +3,7 @@ import ../../src/home
 import ./desk_view { DeskView }
 import ./helping_screens { HelpingView }
 import ./layout { Shell }
+import ./overview_view { OverviewView }
 import ./settings_screen { Welcome }
 import ./team_form { TeamForm }
 
@@ -17,7 +18,7 @@ view HomeScreen() at "/" in Shell {
       <h1>"Which team are you in?"</h1>
       <TeamForm current={none}/>
     }
-    :staff => <h1>"Your team"</h1>
+    :staff(overview) => <OverviewView overview={overview}/>
     :no_claim => <NoClaim/>
   }
 }

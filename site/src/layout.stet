@@ -45,6 +45,9 @@ pub view Shell(children: view()) in Layout {
           <NavLink to="/answers" icon={icons.check_check}>"Past answers"</NavLink>
           <NavLink to="/settings" icon={icons.sliders_horizontal}>"Your choices"</NavLink>
         }
+        if @me.is_staff and not @me.is_claimant {
+          <NavLink to="/" icon={icons.inbox}>"Inbox"</NavLink>
+        }
         if @me.is_helper {
           <NavLink to="/helping" icon={icons.heart_handshake}>"People you help"</NavLink>
         }

@@ -1,0 +1,83 @@
+// The first screen for staff: what has come back for their team, and what's late.
+import icons { Icon }
+import ../../src/following
+import ../../src/overview { Outcome, Overdue, Overview, Subject }
+import ./ending_view { EndingView }
+import ./parts { time_left }
+
+pub view OverviewView(overview: Overview) {
+  <title>{overview.team}</title>
+  <header>
+    <hgroup>
+      <h1>{overview.team}</h1>
+      <p>"The questions that your team has asked, or needs the answer to."</p>
+    </hgroup>
+    <a class="button primary" href="/claimants"><Icon name={icons.search}/>"Find a claimant"</a>
+  </header>
+  <dl class="stats">
+    <div><dt>"To deal with"</dt><dd>"{overview.to_read.size}"</dd></div>
+    <div><dt>"With claimants"</dt><dd>"{overview.open_count}"</dd></div>
+    <div><dt>"Of those, overdue"</dt><dd>"{overview.overdue.size}"</dd></div>
+    <div><dt>"Waiting in line"</dt><dd>"{overview.waiting_count}"</dd></div>
+  </dl>
+  <div class="board">
+    <div class="stages">
+      <section id="to-read">
+        <h2><Icon name={icons.inbox}/>"To deal with"</h2>
+        if overview.to_read.is_empty() {
+          <p class="nothing">"Replies will appear here as they come."</p>
+        }
+        <ul class="entries">
+          for outcome in overview.to_read key (outcome.subject.line_id, outcome.subject.number) {
+            <OutcomeCard outcome={outcome}/>
+          }
+        </ul>
+      </section>
+    </div>
+    <div class="stages">
+      <section id="overdue">
+        <h2><Icon name={icons.clock}/>"Overdue"</h2>
+        if overview.overdue.is_empty() { <p class="nothing">"Nothing is overdue."</p> }
+        <ul class="entries">
+          for late in overview.overdue key (late.subject.line_id, late.subject.number) {
+            <OverdueCard late={late}/>
+          }
+        </ul>
+      </section>
+    </div>
+  </div>
+}
+
+view OutcomeCard(outcome: Outcome) {
+  live subject = outcome.subject
+
+  <li class="card entry">
+    <SubjectHeading subject={@subject}/>
+    <EndingView ending={outcome.ending} is_for_staff/>
+    <footer>
+      <button
+        class="small"
+        aria-label="Done with question {@subject.number} for {@subject.claimant}"
+        on.click={await Server.following.mark_done(@subject.line_id, @subject.number)}
+      >
+        <Icon name={icons.check}/>
+        "Done"
+      </button>
+    </footer>
+  </li>
+}
+
+view OverdueCard(late: Overdue) {
+  <li class="card entry">
+    <SubjectHeading subject={late.subject}/>
+    <p class="status danger">{time_left(late.deadline)}</p>
+  </li>
+}
+
+view SubjectHeading(subject: Subject) {
+  <h3>{subject.text}</h3>
+  <p class="byline">
+    <a href="/claimants/{subject.line_id}">{subject.claimant}</a>
+    <span>"Question {subject.number}"</span>
+  </p>
+}

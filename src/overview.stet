@@ -1,0 +1,59 @@
+// Where one team's questions stand, across all the claimants.
+import time { Date }
+import server/backend { User }
+import ./access
+import ./history { Ending, ending_of }
+import ./line { Line }
+import ./question { Deadline, Question }
+import ./state { State }
+
+pub data Subject { line_id: Text, claimant: Text, number: Int, text: Text }
+
+pub data Outcome { subject: Subject, closed_at: Moment, ending: Ending }
+
+pub data Overdue { subject: Subject, deadline: Deadline }
+
+pub data Overview {
+  team: Text,
+  to_read: List<Outcome> = [],  // The oldest is first, in both lists.
+  overdue: List<Overdue> = [],
+  open_count: Int = 0,  // This includes those that are overdue.
+  waiting_count: Int = 0,
+}
+
+pub fn overview_of(db: State, user: User, team: Str, today: Date) -> Overview {
+  var overview = Overview { team }
+  for (_, line_id, number) in db.follows.all().under(team).keys() {
+    line = access.find_line(db, user, line_id, :manage) else continue
+    if line.waiting.any(it => it.number == number) {
+      overview.waiting_count += 1
+    } else if line.open.first_where(it => it.question.number == number) is some(open) {
+      overview.open_count += 1
+      if open.is_overdue(today) {
+        overview.overdue.push(Overdue {
+          subject: Subject(line_id, line, open.question),
+          deadline: open.deadline(today),
+        })
+      }
+    } else if access.closed_question(db, user, line_id, number) is some(closed) {
+      overview.to_read.push(Outcome {
+        subject: Subject(line_id, line, closed.question),
+        closed_at: closed.closed_at,
+        ending: ending_of(line, closed),
+      })
+    }
+  }
+
+  overview.to_read.sort_by(it => it.closed_at)
+  overview.overdue.sort_by(it => it.deadline.days_left)
+  overview
+}
+
+fn Subject.new(line_id: Str, line: Line, question: Question) -> Subject {
+  Subject {
+    line_id,
+    claimant: line.details.name,
+    number: question.number,
+    text: question.wording.text,
+  }
+}
