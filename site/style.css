@@ -52,6 +52,11 @@
 .withdrawal { padding: 0.6rem 1rem; border-radius: var(--radius); background: var(--muted); color: var(--muted-foreground) }
 .signature { color: var(--muted-foreground); font-size: 0.875em }
 .byline { display: flex; flex-wrap: wrap; align-items: center; gap: 0.25rem 0.5rem; color: var(--muted-foreground); font-size: 0.875rem }
+.similar { display: grid; gap: 0.75rem; padding: 0.75rem; border-radius: var(--radius); background: color-mix(in srgb, goldenrod 14%, transparent) }
+.similar:empty { display: contents }
+.similar-question { display: grid; gap: 0.35rem; overflow-wrap: anywhere }
+.similar-question > *, .similar > * { margin: 0 }
+.similar-question > button { justify-self: start; border: 1px solid var(--input); background: var(--card) }
 @media (width < 60rem) { .board { grid-template-columns: minmax(0, 1fr) } }
 
 /* The claimant's screens. */

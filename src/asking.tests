@@ -42,3 +42,24 @@ test "a team rewords its own question, until that reaches the claimant" with tes
       and e.message.contains("no longer waiting")
   })
 }
+
+test "as staff type, they're shown like questions and answers, but not withdrawn ones"
+    with test_tabs {
+  play(() => {
+    office = Office(limit: 1)
+    office.ask([
+      "How much rent do you pay?",
+      "Who is your doctor?",
+      "Has your rent gone up?",
+      "Rent?",
+    ])
+    office.ann.send(office.reply(1, "£540"))
+    office.sam.send(office.withdrawal(4))
+    tab = office.tia.open_tab("/claimants/{office.line_id}")
+    expect tab.count(css(".similar-question")) == 0
+    tab.type("Question", "What is your rent?")
+    expect tab.texts(css(".similar-question > p > strong"))
+      == ["Has your rent gone up?", "How much rent do you pay?"]
+    expect tab.has_text(css(".similar"), "£540")
+  })
+}

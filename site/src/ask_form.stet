@@ -4,6 +4,10 @@ import widgets/toasts
 import ../../share/wording { Wording }
 import ../../src/asking
 import ../../src/board { Board }
+import ./ending_view { EndingView }
+import ./entry_card { NeedTooButton }
+import ./likeness
+import ./parts { TeamBadge }
 
 pub view AskForm(board: Board) {
   var draft = Draft<Wording>.blank()
@@ -20,10 +24,33 @@ pub view AskForm(board: Board) {
     }
   >
     <h2>"Ask a question"</h2>
-    <WordingFields wording={edit @draft}/>
+    <WordingFields wording={edit @draft}>
+      <SimilarQuestions board={board} typed={@draft.text.text()}/>
+    </WordingFields>
     <p class="muted" id="forecast">{forecast(board)}</p>
     <button class="primary">"Add to the line"</button>
   </form>
+}
+
+view SimilarQuestions(board: Board, typed: Str) {
+  live similar = (board.open + board.waiting + board.closed).filter(entry => {
+    entry.can_stand_in and likeness.are_alike(typed, entry.wording.text)
+  })
+
+  <div class="similar" role="status">
+    if not @similar.is_empty() { <h3>"Has this been asked already?"</h3> }
+    for entry in @similar[..min(3, @similar.size)] {
+      <div class="similar-question">
+        <p><strong>{entry.wording.text}</strong></p>
+        <p class="byline"><TeamBadge team={entry.team}/>"Question {entry.number}"</p>
+        if entry.stage is :closed(ending) {
+          <EndingView ending={ending} is_for_staff/>
+        } else {
+          <NeedTooButton board={board} entry={entry}/>
+        }
+      </div>
+    }
+  </div>
 }
 
 fn forecast(board: Board) -> Text {
@@ -36,13 +63,15 @@ fn forecast(board: Board) -> Text {
   "It will reach them after {to_finish.with_noun("more reply", "more replies")}. Their time starts then."
 }
 
-pub view WordingFields(edit wording: Draft<Wording>) {
+// `children` go just below the question itself.
+pub view WordingFields(edit wording: Draft<Wording>, children: view()) {
   <div>
     <label>
       "Question"
       <textarea value={edit @wording.text} required placeholder="Ask one thing, in plain words"/>
     </label>
   </div>
+  children()
   <div><label>"Why we're asking (optional)" <textarea value={edit @wording.why}/></label></div>
   <div class="pair">
     <label>
