@@ -1,26 +1,66 @@
-// The office's list of claimants.
+// The office's list of claimants, and adding to it.
 import calls { Edit }
 import fields
-import server/backend { After, Staff, Tx, User }
+import time { Date }
+import server/backend { After, Now, Staff, Tx, User }
 import server/members
 import server/password_reset
 import ./access
 import ./account
 import ./account_mail
+import ./calendar
 import ./line { Details, Line, Reference }
 import ./roles { Role }
 import ./saving { save_line }
 import ./state { database, State }
 
-pub data Claimant { key id: Text, name: Text, reference: Text }
+pub table Status | label: Str {
+  overdue        | "Overdue"
+  at_limit       | "At their limit"
+  has_room       | "Has room"
+  not_started    | "Not started"
+}
+
+pub data Claimant {
+  key id: Text,
+  name: Text,
+  reference: Text,
+  status: Status,
+  limit: Int?,
+  open_count: Int,
+  waiting_count: Int,
+  next_reply_by: Date?,
+  helper: Text?,
+}
 
 pub Claimant is fields.Fields
 
-export query list(staff: Staff, db: State) -> List<Claimant> {
+export query list(staff: Staff, db: State, now: Now) -> List<Claimant> {
+  today = calendar.office_date(now)
   db.lines.all().keys().filter_map(id => {
     line = try access.find_line(db, User.of_staff(staff), id, :manage)
-    Claimant { id, name: line.details.name, reference: line.details.reference }
+    Claimant {
+      id,
+      name: line.details.name,
+      reference: line.details.reference,
+      status: status_of(line, today),
+      limit: line.limit,
+      open_count: line.open.size,
+      waiting_count: line.waiting.size,
+      next_reply_by: line.open.map(it => it.dates.reply_by).min_by(day => day.day_number()),
+      helper: line.helper?.account?.name,
+    }
   })
+}
+
+fn status_of(line: Line, today: Date) -> Status {
+  // However many questions are waiting, and for however long, only an open one makes someone late.
+  claim (result is :overdue)
+    == (any open in line.open { open.dates.reply_by.day_number() < today.day_number() })
+
+  if line.open.any(it => it.is_overdue(today)) { return :overdue }
+  limit = line.limit else return :not_started
+  if line.open.size >= limit { :at_limit } else { :has_room }
 }
 
 // Opens a line for the account that has this address, and returns the line's id.

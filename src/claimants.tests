@@ -1,5 +1,5 @@
 import test_tabs { css }
-import server/scenarios { anonymous, checkpoint }
+import server/scenarios { anonymous, checkpoint, wait }
 import ./account { joined, mailed_code, signed_in }
 import ./line { details }
 import ./main { play }
@@ -68,4 +68,27 @@ test "once a claimant has started, staff can correct all but their address" with
     _ = office.sam.send(Server.claimants.correct(office.line_id, Edit.of(saved, renamed)))
     expect office.board().details == renamed
   })
+}
+
+test "the table shows how each claimant's line stands" with scenarios, test_tabs {
+  play(() => {
+    office = Office(limit: 2)
+    _ = (office.helper("bo"), office.sam.send(Server.claimants.add(details("Cy", "C1", "cy"))))
+    expect cells(office)[2..6] == ["Has room", "0 of 2", "0", ""]
+    office.ask(["1?"])
+    wait(24h)
+    office.ask(["2?", "3?", "4?", "5?"])
+    expect cells(office)[..7]
+      == ["Ann Lee", "A1", "At their limit", "2 of 2", "3", "15 Mar 2027", "bo"]
+    expect cells(office)[7..] == ["Cy", "C1", "Not started", "", "0", "", ""]
+    wait(24h * 14)
+    expect cells(office)[2] == "Overdue"
+  })
+}
+
+fn cells(office: Office) -> List<Text> {
+  tab = office.tia.open_tab("/claimants")
+  texts = tab.texts(css("tbody td"))
+  tab.close()
+  texts
 }

@@ -1,13 +1,26 @@
 // The office's table of claimants.
 import icons { Icon }
-import extra/data_table { DataTable }
-import ../../src/claimants
+import extra/data_table { DataTable, FilterOption }
+import ../../src/claimants { Status }
 import ./claimant_forms { NewClaimantDialog }
 import ./layout { Shell }
+import ./parts { short_date }
 
 view ClaimantsScreen() at "/claimants" in Shell {
   live everyone = await Server.claimants.list()
-  live columns = [data_table.column("name", "Name"), data_table.column("reference", "Reference")]
+  live columns = [
+    data_table.column("name", "Name"),
+    data_table.column("reference", "Reference"),
+    data_table.column("status", "Status", options: Status.all.map(it => FilterOption {
+      value: it.name,
+      label: it.label,
+    })),
+    data_table.column("open_count", "Open"),
+    data_table.column("waiting_count", "Waiting"),
+    data_table.column("next_reply_by", "Next reply date"),
+    data_table.column("helper", "Helper"),
+  ]
+
   live table = data_table.table(@everyone, claimant => claimant.id, @columns, default_sort: "name")
   var is_adding = false
 
@@ -26,9 +39,19 @@ view ClaimantsScreen() at "/claimants" in Shell {
     view cell(claimant, field) {
       match field {
         "name" => <a class="row-link" href="/claimants/{claimant.id}">{claimant.name}</a>
+        "status" => <span class="badge {tone(claimant.status)}">{claimant.status.label}</span>
+        "open_count" => if claimant.limit is some(limit) { "{claimant.open_count} of {limit}" }
+        "next_reply_by" => if claimant.next_reply_by is some(day) { {short_date(day)} }
         else => "{@table.cell_text(claimant, field)}"
       }
     }
   </DataTable>
   if @is_adding { <NewClaimantDialog on.close={@is_adding = false}/> }
+}
+
+table tone(status: Status) -> Literal {
+  :overdue     => "danger"
+  :at_limit    => "warning"
+  :has_room    => "success"
+  :not_started => ""
 }
