@@ -6,6 +6,7 @@ import server/backend { User }
 import server/private_rows
 import ./account
 import ./line { Helper, Line }
+import ./notices { Recipient }
 import ./question { Author, ClosedQuestion, Colleague, Question }
 import ./roles { Role }
 import ./state { State }
@@ -123,4 +124,17 @@ pub fn may_reword(db: State, user: User, question: Question) -> Bool {
 pub fn colleague(db: State, user: User) -> Colleague {
   team = db.teams.get(user.id) else fail calls.invalid("First choose your team, in your account.")
   Colleague { id: user.id, name: account.name_of(db, user.id), team }
+}
+
+// Returns where a notice should go now, or none if there's no longer anything to tell them.
+pub fn address_to_tell(db: State, line_id: Str, to: Recipient) -> Email? {
+  stored = try db.lines.get(line_id)
+  saved = try stored.read(private_rows.read_as(line_id))
+  has_accepted = saved.helper?.account is not none
+  match to {
+    :claimant if not saved.open.is_empty() => saved.details.email
+    :helper if has_accepted and not saved.open.is_empty() => saved.helper?.email
+    :invitee if not has_accepted => saved.helper?.email
+    else => none
+  }
 }

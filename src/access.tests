@@ -5,7 +5,7 @@ import ../share/answer { Answer }
 import ../share/wording { Wording }
 import ./account { joined, signed_in }
 import ./claimants
-import ./line { address, details }
+import ./line { address, details, march }
 import ./main { play }
 import ./people { invited }
 import ./teams
@@ -13,6 +13,7 @@ import ./preferences
 import ./asking
 import ./replies
 import ./helpers
+import ./more_time
 
 // This fails if a user can see or change what's another's, or use what's only for staff. It finds
 // each export by itself.
@@ -61,6 +62,7 @@ fn set_up_users(name: Str) -> Customer {
   }
 
   user.send(Server.replies.send(id, 1, Answer { text: "An answer from {name}" }))
+  _ = user.send(Server.more_time.add_week(id, 2, calls.Seen.of(march(15))))
   helper = joined("helper-{name}")
   user.send(Server.helpers.invite(address("helper-{name}")))
   helper.send(Server.helpers.decline(id))

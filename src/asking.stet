@@ -23,7 +23,7 @@ export mutation ask(
   asker = access.colleague(db, user)
   number = line.ask(wording, asker, tx.now)
   following.follow(edit db, asker.team, line_id, number)
-  save_line(edit db, edit tx, line_id, line)
+  save_line(edit db, tx, line_id, line)
   number
 }
 
@@ -47,7 +47,7 @@ export mutation reword(
   question.wording = change.over(question.wording)
   check_not_asked(line, question.wording)
   line.waiting.insert(place, question)
-  save_line(edit db, edit tx, line_id, line)
+  save_line(edit db, tx, line_id, line)
   question.wording
 }
 
@@ -64,7 +64,7 @@ export mutation move_to_front(
   var question = line.waiting.remove(place_of_waiting(line, number))
   question.moved_up_by = access.colleague(db, user)
   line.waiting.insert(0, question)
-  save_line(edit db, edit tx, line_id, line)
+  save_line(edit db, tx, line_id, line)
 }
 
 fn place_of_waiting(line: Line, number: Int) -> Int {

@@ -76,7 +76,7 @@ NewClaimant is backend.Change {
     line_id = tx.new_id()
     details = with_checked_reference(db, line_id, @details)
     claimant_id = account_for(staff, edit db, edit tx, line_id, details)
-    save_line(edit db, edit tx, line_id, Line { claimant_id, details })
+    save_line(edit db, tx, line_id, Line { claimant_id, details })
     line_id
   }
 }
@@ -105,7 +105,7 @@ Correction is backend.Change {
     }
 
     line.details = details
-    save_line(edit db, edit tx, @line_id, line)
+    save_line(edit db, tx, @line_id, line)
     details
   }
 }

@@ -4,6 +4,7 @@ import email { Email }
 import server/backend { Tx, User }
 import ./access
 import ./line { Helper }
+import ./notices
 import ./question { Person }
 import ./saving { save_line }
 import ./state { State }
@@ -27,7 +28,8 @@ export mutation invite(user: User, edit db: State, edit tx: Tx, email: Email) {
   }
 
   line.helper = Helper { email }
-  save_line(edit db, edit tx, line_id, line)
+  notices.plan(edit db, tx, line_id, :invitee)
+  save_line(edit db, tx, line_id, line)
 }
 
 // This goes by the address, so it works even if they've accepted since the screen was drawn, and it
@@ -36,7 +38,7 @@ export mutation remove(user: User, edit db: State, edit tx: Tx, email: Email) {
   var (line_id, line) = access.own_line(db, user)
   if line.helper?.email != email { return }
   line.helper = none
-  save_line(edit db, edit tx, line_id, line)
+  save_line(edit db, tx, line_id, line)
 }
 
 export mutation accept(user: User, edit db: State, edit tx: Tx, line_id: Text) {
@@ -49,17 +51,17 @@ export mutation accept(user: User, edit db: State, edit tx: Tx, line_id: Text) {
 
   name = db.names.get(user.id) else panic("every account has a name")
   line.helper = Helper { email, account: Person { id: user.id, name } }
-  save_line(edit db, edit tx, line_id, line)
+  save_line(edit db, tx, line_id, line)
 }
 
 export mutation decline(user: User, edit db: State, edit tx: Tx, line_id: Text) {
   var (line, _) = access.invitation(db, user, line_id)
   line.helper = none
-  save_line(edit db, edit tx, line_id, line)
+  save_line(edit db, tx, line_id, line)
 }
 
 export mutation step_down(user: User, edit db: State, edit tx: Tx, line_id: Text) {
   var line = access.line(db, user, line_id, :step_down)
   line.helper = none
-  save_line(edit db, edit tx, line_id, line)
+  save_line(edit db, tx, line_id, line)
 }

@@ -22,6 +22,7 @@ claim never uses private_rows.read_as except [
   access.line,
   access.closed_question,
   access.invitation,
+  access.address_to_tell,
   state.State.rules,
 ]
 

@@ -31,6 +31,6 @@ export mutation add_week(
 
   open.add_week(calendar.office_date(tx.now))
   line.open[place] = open
-  save_line(edit db, edit tx, line_id, line)
+  save_line(edit db, tx, line_id, line)
   open.dates.reply_by
 }

@@ -20,11 +20,11 @@ export query get(user: User, db: State) -> Preferences {
 export mutation set_limit(user: User, edit db: State, edit tx: Tx, limit: Limit) {
   var (line_id, line) = access.own_line(db, user)
   line.limit = limit
-  save_line(edit db, edit tx, line_id, line)
+  save_line(edit db, tx, line_id, line)
 }
 
 export mutation show_count(user: User, edit db: State, edit tx: Tx, is_shown: Bool) {
   var (line_id, line) = access.own_line(db, user)
   line.shows_count = is_shown
-  save_line(edit db, edit tx, line_id, line)
+  save_line(edit db, tx, line_id, line)
 }

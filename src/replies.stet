@@ -25,7 +25,7 @@ export mutation send(
   outcome = question.Outcome.replied(Reply { answer, author: access.author(user, line) })
   closed = ClosedQuestion { question: open.question, dates: open.dates, closed_at: tx.now, outcome }
   save_closed(edit db, line_id, closed)
-  save_line(edit db, edit tx, line_id, line)
+  save_line(edit db, tx, line_id, line)
 }
 
 // The refusal is the same for a question that's waiting, so that nobody can probe the line.

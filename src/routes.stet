@@ -13,6 +13,7 @@ import ./helping
 import ./history
 import ./home
 import ./more_time
+import ./notices
 import ./people
 import ./preferences
 import ./replies
@@ -50,6 +51,7 @@ pub fn add(edit router: backend.Router) {
   backend.add_sign_out(edit router, database)
   router.background(() => account_mail.send_codes(database))
   router.background(() => account_mail.send_links(database))
+  notices.add_jobs(edit router)
 }
 
 // Says who sent each request.

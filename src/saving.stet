@@ -3,13 +3,24 @@ import server/backend { Tx }
 import server/private_rows { Private }
 import ./calendar
 import ./line { Line }
+import ./notices
 import ./question { ClosedQuestion }
 import ./state { State }
 
 // Whatever has made room, the next questions come up in the same change.
-pub fn save_line(edit db: State, edit tx: Tx, line_id: Str, take changed: Line) {
+pub fn save_line(edit db: State, tx: Tx, line_id: Str, take changed: Line) {
+  already_open = changed.open.size
   changed.bring_up_next(calendar.office_date(tx.now))
+  if changed.open.size > already_open { announce(edit db, tx, line_id, changed) }
   db.lines.put(line_id, Private(line_id, changed))
+}
+
+// Whoever made the change has the new question on their screen already.
+fn announce(edit db: State, tx: Tx, line_id: Str, line: Line) {
+  if line.claimant_id != tx.user_id { notices.plan(edit db, tx, line_id, :claimant) }
+  if line.helper?.account is some(helper) and helper.id != tx.user_id {
+    notices.plan(edit db, tx, line_id, :helper)
+  }
 }
 
 // Records how a question ended. The caller takes it out of the line.

@@ -6,6 +6,7 @@ import server/saved_state
 import server/store
 import ./calendar
 import ./line { Line }
+import ./notices { Planned, PlannedIndexes }
 import ./question { ClosedQuestion }
 import ./roles { Role }
 import ./rules
@@ -59,6 +60,9 @@ pub type State {
 
   // The team, the line's id and the number of each question that a team follows. Only keys matter.
   pub follows: store.Table<(Text, Text, Int), Bool, store.InMemory, FollowIndexes> = store.Table(),
+
+  // There's at most one for each line and recipient.
+  pub planned_notices: store.Table<Text, Planned, store.InMemory, PlannedIndexes> = store.Table(),
 }
 
 pub State is store.Tables
@@ -85,7 +89,7 @@ pub State is saved_state.Stored {
   // nothing is saved. rules.stet spells the rules out, and state.tests breaks each on purpose.
   fn rules(before: State, after: State, edit tx: saved_state.Tx) {
     // A new table won't compile until it's listed here. Give it a rule, or write `name: _`.
-    State { names, addresses, teams, lines: _, closed, follows } = after
+    State { names, addresses, teams, lines: _, closed, follows, planned_notices: _ } = after
 
     only_own_name = names.all_changes(before.names, (member_id, _, _) => member_id == tx.user_id)
       and addresses.all_changes(before.addresses, (member_id, _, _) => member_id == tx.user_id)

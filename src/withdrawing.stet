@@ -38,7 +38,7 @@ export mutation withdraw(
   following.unfollow(edit db, withdrawal.by.team, line_id, question.number)
   closed = ClosedQuestion { question, dates, closed_at: tx.now, outcome: :withdrawn(withdrawal) }
   save_closed(edit db, line_id, closed)
-  save_line(edit db, edit tx, line_id, line)
+  save_line(edit db, tx, line_id, line)
 }
 
 // Whether a question has an answer, or is still to get one. This is what stops two people from each

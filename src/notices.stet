@@ -1,0 +1,88 @@
+// The mail that says that there's something to look at. It never says what was asked or whose claim
+// it is, and its address is looked up as it's sent, so a helper who has been removed gets none.
+import json { Json }
+import smtp
+import server/backend { Tx }
+import server/jobs
+import server/mail
+import server/store
+import ./access
+import ./mail_settings { Mailer }
+import ./state { database, State }
+
+pub type Recipient = claimant | helper | invitee
+
+Recipient is Json { is_saved = true }
+
+pub data Notice { line_id: Text, to: Recipient }
+
+Notice is Json { is_saved = true }
+
+data Notices {}
+
+Notices is jobs.Queue {
+  name = "notices"
+  Value = Notice
+}
+
+pub data Planned { notice: Notice, at: Moment }
+
+pub data PlannedIndexes { due: store.Due }
+
+pub PlannedIndexes is store.Indexes<Text, Planned> {
+  fn add_keys(edit self, _key: Text, planned: Planned) { @due.add(planned.at) }
+}
+
+// Questions that come close together share one mail, and one that's answered by then needs none.
+const gathering_time = 10m
+
+pub fn plan(edit db: State, tx: Tx, line_id: Str, to: Recipient) {
+  key: Text = "{line_id} {to.name}"
+  if db.planned_notices.has(key) { return }
+  at = if to is :invitee { tx.now } else { tx.now + gathering_time }
+  db.planned_notices.put(key, Planned { notice: Notice { line_id, to }, at })
+}
+
+pub fn add_jobs(edit router: backend.Router) {
+  router.background(() => {
+    jobs.when_due(database, db => db.planned_notices.times(it => it.due), queue)
+  })
+
+  router.background(() => send_queued())
+}
+
+fn queue(edit db: State, edit tx: Tx, key: Str) {
+  planned = db.planned_notices.get(key) else panic("a row that's due is there")
+  Notices {}.add(edit tx, planned.notice.line_id, planned.notice)
+  db.planned_notices.remove(key)
+}
+
+// If the settings are wrong, account_mail.stet logs that.
+fn send_queued() {
+  (mailer, site_url) = (mail_settings.mailer(), mail_settings.site_url()) catch _ { return }
+  Notices {}.run_calls(database, :one_peer, job => send(mailer, site_url, job.value))
+}
+
+fn send(mailer: Mailer, site_url: Href, notice: Notice) {
+  email = access.address_to_tell(database.state(), notice.line_id, notice.to) else return
+  address = smtp.Address.parse("{email}") else panic("smtp can send to every Email")
+  message = smtp.Mail {
+    sender: smtp.Mailbox { name: "One Question at a Time", address: mailer.sender },
+    to: [smtp.Mailbox { name: "", address }],
+    subject: subject(notice.to),
+    text: "{opening(notice.to)}\n\n{site_url}\n",
+  }
+
+  with mail.Transport = mailer.relay { jobs.require_sent(mail.try_send("", message)) }
+}
+
+table subject(to: Recipient) -> Str {
+  :claimant => "You have a question to answer"
+  :helper   => "Someone you help has a question to answer"
+  :invitee  => "You've been asked to be someone's helper"
+}
+
+table opening(to: Recipient) -> Str {
+  :claimant or :helper => "When you're ready, sign in to read it and see its reply date."
+  :invitee             => "To see who has asked, sign in with this email address, or create an account with it."
+}
