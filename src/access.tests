@@ -1,3 +1,4 @@
+import calls { Seen, Upload, Uploads }
 import server/access_test { Customer }
 import server/scenarios { anonymous }
 import server/two_worlds
@@ -61,8 +62,15 @@ fn set_up_users(name: Str) -> Customer {
     _ = clerk.send(Server.asking.ask(id, Wording { text: "Question {number} for {name}" }))
   }
 
-  user.send(Server.replies.send(id, 1, Answer { text: "An answer from {name}" }))
-  _ = user.send(Server.more_time.add_week(id, 2, calls.Seen.of(march(15))))
+  user.send(
+    Server.replies.send(
+      id,
+      1,
+      Answer { text: "An answer from {name}" },
+      Uploads { files: [letter(name)] },
+    )
+  )
+  _ = user.send(Server.more_time.add_week(id, 2, Seen.of(march(15))))
   helper = joined("helper-{name}")
   user.send(Server.helpers.invite(address("helper-{name}")))
   helper.send(Server.helpers.decline(id))
@@ -84,5 +92,13 @@ fn set_up_users(name: Str) -> Customer {
       (leaver, admin.new_call(Server.people.set_disabled(leaver_id, true))),
       (helper, user.new_call(Server.helpers.remove(address("helper-{name}")))),
     ],
+  }
+}
+
+fn letter(name: Str) -> Upload<10_000_000> {
+  Upload {
+    client_file_name: "{name}.pdf",
+    client_content_type: "application/pdf",
+    bytes: concat(["%PDF-1.7 A letter about {name}"]),
   }
 }

@@ -53,7 +53,7 @@ test "a higher limit brings up more, and a lower one folds the rest away" with t
     tab.visit("/")
     expect office.numbers() == ([1, 2, 3], [4])
     expect tab.is_visible("First?") and not tab.is_visible("Second?")
-    expect tab.texts(css("summary"))
+    expect tab.texts(css(".beyond-limit > summary"))
       == ["2 more arrived before the limit was lowered. The next reply date is Tuesday 16 March."]
   })
 }

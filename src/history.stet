@@ -5,11 +5,13 @@ import ../share/answer { Answer }
 import ./access
 import ./calendar
 import ./line { Line }
-import ./question { Author, ClosedQuestion, Withdrawal }
+import ./question { Author, ClosedQuestion, Reply, Withdrawal }
 import ./state { State }
 
+pub data ShownFile { line_id: Text, number: Int, key place: Int, name: Text }
+
 // `signed` says who sent it.
-pub data ShownReply { answer: Answer, signed: Text, on: Date }
+pub data ShownReply { answer: Answer, files: List<ShownFile>, signed: Text, on: Date }
 
 pub data ShownWithdrawal { by: Text, team: Text, repeat_of: Int?, on: Date }
 
@@ -34,7 +36,7 @@ fn past_questions(db: State, user: User, line_id: Str) -> List<PastQuestion> {
     number: closed.question.number,
     text: closed.question.wording.text,
     team: closed.question.asker.team,
-    ending: ending_of(line, closed),
+    ending: ending_of(line_id, line, closed),
   })
 }
 
@@ -42,14 +44,27 @@ pub fn latest_first(questions: [ClosedQuestion]) -> List<ClosedQuestion> {
   questions.sorted_by(it => it.closed_at).reversed()
 }
 
-pub fn ending_of(line: Line, closed: ClosedQuestion) -> Ending {
+pub fn ending_of(line_id: Str, line: Line, closed: ClosedQuestion) -> Ending {
   on = calendar.office_date(closed.closed_at)
   match closed.outcome {
-    :replied(reply) =>
-      :replied(ShownReply { answer: reply.answer, signed: signature(line, reply.author), on })
+    :replied(reply) => :replied(ShownReply {
+      answer: reply.answer,
+      files: shown_files(line_id, closed.question.number, reply),
+      signed: signature(line, reply.author),
+      on,
+    })
     :withdrawn(Withdrawal { by, repeat_of }) =>
       :withdrawn(ShownWithdrawal { by: by.name, team: by.team, repeat_of, on })
   }
+}
+
+fn shown_files(line_id: Str, number: Int, reply: Reply) -> List<ShownFile> {
+  List.filled_by(reply.files.size, place => ShownFile {
+    line_id,
+    number,
+    place,
+    name: reply.files[place].name,
+  })
 }
 
 pub fn signature(line: Line, author: Author) -> Text {

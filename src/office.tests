@@ -1,5 +1,5 @@
 // The people in most scenes. Sam is in Payments, Tia is in Health, and Ann is a claimant.
-import calls { ExportCall, Seen }
+import calls { ExportCall, Seen, Uploads }
 import server/scenarios { TestClient }
 import ../share/answer { Answer, AnswerText }
 import ../share/limits { Limit }
@@ -40,7 +40,7 @@ pub fn Office.numbers(self) -> (List<Int>, List<Int>) {
 
 // The call that answers one of Ann's questions, for anyone to send.
 pub fn Office.reply(self, number: Int, text: AnswerText = "Because.") -> ExportCall<()> {
-  Server.replies.send(@line_id, number, Answer { text })
+  Server.replies.send(@line_id, number, Answer { text }, Uploads { files: [] })
 }
 
 // Returns someone new, whom Ann has invited to help and who has accepted.

@@ -1,5 +1,6 @@
 // A question, at each stage of its life.
 import time { Date }
+import server/backend_uploads { SavedFile }
 import ../share/answer { Answer }
 import ../share/wording { Wording }
 import ./calendar
@@ -62,7 +63,7 @@ pub data Person { id: Text, name: UserName }
 // A reply keeps its own copy of the helper's name, so that it outlasts their removal.
 pub type Author = claimant | helper(Person)
 
-pub data Reply { answer: Answer, author: Author }
+pub data Reply { answer: Answer, files: List<SavedFile> = [], author: Author }
 
 pub data Withdrawal { by: Colleague, repeat_of: Int? }
 

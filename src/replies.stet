@@ -1,31 +1,39 @@
 // What a claimant does with a question that has reached them.
-import calls
-import server/backend { Tx, User }
+import calls { Uploads }
+import server/backend { After, Tx, User }
+import server/backend_uploads { SavedFile }
 import ../share/answer { Answer }
 import ../share/wording { AnswerKind }
 import ./access
 import ./line { Line }
-import ./question { ClosedQuestion, Reply }
+import ./question { ClosedQuestion, OpenQuestion, Reply }
 import ./saving { save_closed, save_line }
 import ./state { State }
 
 // An open question's wording never changes, so its number says what's being answered.
 export mutation send(
-  user: User,
-  edit db: State,
-  edit tx: Tx,
+  _: User,
   line_id: Text,
   number: Int,
   answer: Answer,
-) {
-  var line = access.line(db, user, line_id, :reply)
-  open = line.open.remove(place_of_open(line, number))
-  check_fits(answer, open.question.wording.kind)
+  files: Uploads<3, 10_000_000>,
+) -> After<NewReply, ()> {
+  After(NewReply { line_id, number, answer, files })
+}
 
-  outcome = question.Outcome.replied(Reply { answer, author: access.author(user, line) })
-  closed = ClosedQuestion { question: open.question, dates: open.dates, closed_at: tx.now, outcome }
-  save_closed(edit db, line_id, closed)
-  save_line(edit db, tx, line_id, line)
+data NewReply { line_id: Text, number: Int, answer: Answer, files: Uploads<3, 10_000_000> }
+
+NewReply is backend_uploads.Change {
+  fn save(self, user: User, edit db: State, edit tx: Tx, files: [SavedFile]) {
+    var line = access.line(db, user, @line_id, :reply)
+    OpenQuestion { question, dates, .. } = line.open.remove(place_of_open(line, @number))
+    reply = Reply { answer: @answer, files: copy files, author: access.author(user, line) }
+    check_fits(reply, question.wording.kind)
+
+    closed = ClosedQuestion { question, dates, closed_at: tx.now, outcome: :replied(reply) }
+    save_closed(edit db, @line_id, closed)
+    save_line(edit db, tx, @line_id, line)
+  }
 }
 
 // The refusal is the same for a question that's waiting, so that nobody can probe the line.
@@ -35,13 +43,17 @@ pub fn place_of_open(line: Line, number: Int) -> Int {
   )
 }
 
-fn check_fits(answer: Answer, kind: AnswerKind) {
-  match (kind, answer.choice) {
+fn check_fits(reply: Reply, kind: AnswerKind) {
+  if not reply.files.all(file => file.is_picture() or file.media_type == "application/pdf") {
+    fail calls.invalid("We can only take photos (JPEG or PNG) and PDFs.", field: "files")
+  }
+
+  match (kind, reply.answer.choice) {
     (_, some(:not_understood)) | (:yes_or_no, some(_)) => {}
     (:yes_or_no, none) => fail calls.invalid("Choose Yes, No or Not sure.", field: "choice")
     (:in_words, some(_)) => fail calls.invalid("This one needs an answer in words.", field: "text")
     (:in_words, none) => {
-      if answer.text.is_blank() {
+      if reply.answer.text.is_blank() and reply.files.is_empty() {
         fail calls.invalid("Write your answer first.", field: "text")
       }
     }

@@ -1,9 +1,11 @@
 // The server's routes.
 import server/backend
 import server/http
+import server/verbs { Verbs }
 import ./account
 import ./account_mail
 import ./asking
+import ./attachments
 import ./board
 import ./claimants
 import ./desk
@@ -48,6 +50,7 @@ pub fn add(edit router: backend.Router) {
   reset.add_routes(edit router)
   teams.add_routes(edit router)
   withdrawing.add_routes(edit router)
+  router.stream("GET /files/:line_id/:number/:place", attachments.send)
   backend.add_sign_out(edit router, database)
   router.background(() => account_mail.send_codes(database))
   router.background(() => account_mail.send_links(database))

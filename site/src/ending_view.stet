@@ -1,5 +1,6 @@
 // How a question ended. Every screen that shows a reply draws it with this, so none leaves out who
 // sent it.
+import icons { Icon }
 import ../../src/history { Ending, ShownReply, ShownWithdrawal }
 import ./parts { short_date }
 
@@ -19,6 +20,12 @@ view ReplyView(reply: ShownReply) {
   <div class="reply" class.unclear={reply.answer.choice is some(:not_understood)}>
     if reply.answer.choice is some(choice) { <p><strong>{choice.label}</strong></p> }
     if not reply.answer.text.is_blank() { <p class="typed">{reply.answer.text}</p> }
+    for file in reply.files {
+      <a class="attachment" href="/files/{file.line_id}/{file.number}/{file.place}" target="_blank">
+        <Icon name={icons.paperclip}/>
+        {file.name}
+      </a>
+    }
     <p class="signature">"Sent by {reply.signed} on {short_date(reply.on)}"</p>
   </div>
 }

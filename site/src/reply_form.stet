@@ -36,6 +36,13 @@ pub view ReplyForm(desk: Desk, card: Card) {
       </fieldset>
     }
     <div><label>{@prompt} <textarea value={edit @draft.text}/></label></div>
+    <details class="attach">
+      <summary>"Add a photo or a document"</summary>
+      <label>
+        "Up to 3 photos or PDFs, of 10 MB each"
+        <input type="file" name="files" multiple accept="image/jpeg,image/png,application/pdf"/>
+      </label>
+    </details>
     <drafts.Autosave name="reply {card.number}"/>
     <div class="row">
       <button class="primary">
