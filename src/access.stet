@@ -9,6 +9,7 @@ import ./line { Helper, Line }
 import ./notices { Recipient }
 import ./question { Author, ClosedQuestion, Colleague, Question }
 import ./roles { Role }
+import ./rules
 import ./state { State }
 
 pub fn is_staff(user: User) -> Bool { user.role >= Role.staff.rank() }
@@ -42,6 +43,22 @@ table refusal(action: Action, who: Standing) -> Str? {
 
 // Returns the line if the user may do `action` to it. A stranger can't tell whether it exists.
 pub fn line(db: State, user: User, line_id: Str, action: Action) -> Line {
+  claim if succeeds {
+    rules.saved_line(db.lines, line_id) is some(row) and identical(row, result)
+  }
+
+  // Only a line's claimant, its helper as it's saved now, and staff get anything from it.
+  claim if succeeds {
+    user.id == result.claimant_id
+      or result.helper?.account?.id == user.id
+      or user.role >= Role.staff.rank()
+  }
+
+  // Neither of the first two is given what staff see, whatever their role.
+  claim if succeeds and action is :manage {
+    user.id != result.claimant_id and result.helper?.account?.id != user.id
+  }
+
   stored = db.lines.get(line_id) else fail no_access()
   saved = stored.read(private_rows.read_as(line_id)) else fail no_access()
   who = standing(user, saved) else fail no_access()
@@ -59,6 +76,11 @@ pub fn find_line(db: State, user: User, line_id: Str, action: Action) -> Line? {
 // Returns none if the user may not see it. Only staff see a question that was closed before it
 // reached the claimant.
 pub fn closed_question(db: State, user: User, line_id: Str, number: Int) -> ClosedQuestion? {
+  claim if result is some(found) {
+    find_line(db, user, line_id, :read) is not none
+      and (found.dates is not none or user.role >= Role.staff.rank())
+  }
+
   who = try standing(user, try find_line(db, user, line_id, :read))
   stored = try db.closed.get((line_id, number))
   closed = try stored.read(private_rows.read_as(line_id))
@@ -121,9 +143,9 @@ pub fn may_reword(db: State, user: User, question: Question) -> Bool {
 }
 
 // Returns the name and the team that a member of staff signs with.
-pub fn colleague(db: State, user: User) -> Colleague {
-  team = db.teams.get(user.id) else fail calls.invalid("First choose your team, in your account.")
-  Colleague { id: user.id, name: account.name_of(db, user.id), team }
+pub fn colleague(db: State, staff_id: Str) -> Colleague {
+  team = db.teams.get(staff_id) else fail calls.invalid("First choose your team, in your account.")
+  Colleague { id: staff_id, name: account.name_of(db, staff_id), team }
 }
 
 // Returns where a notice should go now, or none if there's no longer anything to tell them.

@@ -6,6 +6,7 @@ import ../share/wording { Wording }
 import ./access
 import ./following
 import ./line { Line }
+import ./question { Question }
 import ./saving { save_line }
 import ./state { State }
 
@@ -19,8 +20,8 @@ export mutation ask(
 ) -> Int {
   user = User.of_staff(staff)
   var line = access.line(db, user, line_id, :manage)
-  check_not_asked(line, wording)
-  asker = access.colleague(db, user)
+  check_not_asked(line.unanswered(), wording)
+  asker = access.colleague(db, tx.user_id)
   number = line.ask(wording, asker, tx.now)
   following.follow(edit db, asker.team, line_id, number)
   save_line(edit db, tx, line_id, line)
@@ -39,16 +40,16 @@ export mutation reword(
   user = User.of_staff(staff)
   var line = access.line(db, user, line_id, :manage)
   place = place_of_waiting(line, number)
-  var question = line.waiting.remove(place)
+  question = line.waiting[place]
   if not access.may_reword(db, user, question) {
     fail calls.forbidden("Only {question.asker.team} can reword that question.")
   }
 
-  question.wording = change.over(question.wording)
-  check_not_asked(line, question.wording)
-  line.waiting.insert(place, question)
+  wording = change.over(question.wording)
+  check_not_asked(line.unanswered().filter(it => it.number != number), wording)
+  line.replace_waiting(place, place, Question { ..question, wording })
   save_line(edit db, tx, line_id, line)
-  question.wording
+  wording
 }
 
 // This is the only way to jump the line, and colleagues see who did it.
@@ -61,9 +62,9 @@ export mutation move_to_front(
 ) {
   user = User.of_staff(staff)
   var line = access.line(db, user, line_id, :manage)
-  var question = line.waiting.remove(place_of_waiting(line, number))
-  question.moved_up_by = access.colleague(db, user)
-  line.waiting.insert(0, question)
+  place = place_of_waiting(line, number)
+  moved = Question { ..line.waiting[place], moved_up_by: access.colleague(db, tx.user_id) }
+  line.replace_waiting(place, 0, moved)
   save_line(edit db, tx, line_id, line)
 }
 
@@ -73,9 +74,9 @@ fn place_of_waiting(line: Line, number: Int) -> Int {
 }
 
 // Two people who send the same words at once can't have seen each other's question.
-fn check_not_asked(line: Line, wording: Wording) {
+fn check_not_asked(others: [Question], wording: Wording) {
   folded = text_search.fold(wording.text.trim())
-  for question in line.unanswered() {
+  for question in others {
     if text_search.fold(question.wording.text.trim()) == folded {
       fail calls.invalid(
         "{question.asker.team} has already asked that, as question {question.number}.",

@@ -5,6 +5,7 @@ import time { Date }
 import server/backend { After, Now, Staff, Tx, User }
 import server/members
 import server/password_reset
+import server/private_rows { Private }
 import ./access
 import ./account
 import ./account_mail
@@ -76,7 +77,7 @@ NewClaimant is backend.Change {
     line_id = tx.new_id()
     details = with_checked_reference(db, line_id, @details)
     claimant_id = account_for(staff, edit db, edit tx, line_id, details)
-    save_line(edit db, tx, line_id, Line { claimant_id, details })
+    db.lines.insert(line_id, Private(line_id, Line { claimant_id, details }))
     line_id
   }
 }

@@ -31,7 +31,7 @@ export mutation need_too(staff: Staff, edit db: State, line_id: Text, number: In
     fail calls.invalid("Question {number} won't give an answer, so ask your own.")
   }
 
-  follow(edit db, access.colleague(db, user).team, line_id, number)
+  follow(edit db, access.colleague(db, user.id).team, line_id, number)
 }
 
 export mutation mark_done(staff: Staff, edit db: State, line_id: Text, number: Int) {
@@ -40,5 +40,5 @@ export mutation mark_done(staff: Staff, edit db: State, line_id: Text, number: I
     fail calls.invalid("That question hasn't been answered yet.")
   }
 
-  unfollow(edit db, access.colleague(db, user).team, line_id, number)
+  unfollow(edit db, access.colleague(db, user.id).team, line_id, number)
 }

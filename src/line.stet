@@ -39,6 +39,14 @@ pub fn Line.ask(edit self, wording: Wording, asker: Colleague, now: Moment) -> I
 
 // Removes a question that's open or waiting, and returns it with any dates that it had.
 pub fn Line.take_out(edit self, number: Int) -> (Question, Dates?)? {
+  claim if result is some((question, _)) { question.number == number }
+  claim every other: Int {
+    other == number or rules.holds(self, other) == rules.holds(old self, other)
+  }
+
+  claim rules.shows_nothing_new(old self, self)
+  claim every today: Date { rules.has_fair_dates(old self, self, today) }
+
   if @open.find_where(it => it.question.number == number) is some(place) {
     OpenQuestion { question, dates, .. } = @open.remove(place)
     return (question, some(dates))
@@ -47,14 +55,37 @@ pub fn Line.take_out(edit self, number: Int) -> (Question, Dates?)? {
   (@waiting.remove(try @waiting.find_where(it => it.number == number)), none)
 }
 
+// Puts a changed copy of the waiting question that's at `from` back in line, at `to`.
+pub fn Line.replace_waiting(edit self, from: Int, to: Int, take changed: Question) {
+  require 0 <= to <= from < @waiting.size and changed.number == @waiting[from].number
+  claim every number: Int { rules.holds(self, number) == rules.holds(old self, number) }
+
+  _ = @waiting.remove(from)
+  @waiting.insert(to, changed)
+}
+
+// Adds a week to the open question that's at `place`. `is_own` uses up one of the claimant's.
+pub fn Line.add_week(edit self, place: Int, today: Date, is_own: Bool) {
+  require 0 <= place < @open.size
+  claim identical(self, Line { ..old self, open: @open })
+  claim every number: Int { rules.holds(self, number) == rules.holds(old self, number) }
+  claim rules.shows_nothing_new(old self, self) and rules.has_fair_dates(old self, self, today)
+
+  @open[place].add_week(today)
+  if is_own { @open[place].own_extensions += 1 }
+}
+
 // Opens questions from the front of the line, for as long as the claimant has room. This is the
 // only place where a question is given its reply date.
 pub fn Line.bring_up_next(edit self, today: Date) {
   // Questions reach the claimant in the line's order, and none is lost or repeated on the way.
   claim @open.map(it => it.question) + @waiting == (old @open).map(it => it.question) + old @waiting
 
+  // Every free place is filled, and no more.
+  spec in_all = (old @open).size + (old @waiting).size
+  claim @open.size == max((old @open).size, min(@limit else 0, in_all))
+
   // Those that were open stay as they were, and each new one has its full time from today.
-  claim @open.size >= (old @open).size
   claim every i, open in @open {
     if i < (old @open).size {
       open == (old @open)[i]
@@ -64,7 +95,15 @@ pub fn Line.bring_up_next(edit self, today: Date) {
     }
   }
 
-  claim rules.has_fair_dates(old self, self, today)
+  // An edit that keeps the rules still does once this has followed it.
+  claim every number: Int { rules.holds(self, number) == rules.holds(old self, number) }
+  claim every was: Line {
+    if rules.shows_nothing_new(was, old self) { rules.keeps_to_limit(was, self) }
+  }
+
+  claim every was: Line {
+    if rules.has_fair_dates(was, old self, today) { rules.has_fair_dates(was, self, today) }
+  }
 
   room = max(0, (@limit else 0) - @open.size)
   count = min(room, @waiting.size)

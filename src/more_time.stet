@@ -19,18 +19,14 @@ export mutation add_week(
 ) -> Date {
   var line = access.line(db, user, line_id, :add_time)
   place = place_of_open(line, number)
-  var open = copy line.open[place]
+  open = line.open[place]
   seen.check_unchanged(open.dates.reply_by, message: "Someone has just moved that reply date.")
-  if access.uses_own_extensions(user, line) {
-    if not open.may_extend() {
-      fail calls.invalid("That date has been moved twice. Contact the office if you need longer.")
-    }
-
-    open.own_extensions += 1
+  is_own = access.uses_own_extensions(user, line)
+  if is_own and not open.may_extend() {
+    fail calls.invalid("That date has been moved twice. Contact the office if you need longer.")
   }
 
-  open.add_week(calendar.office_date(tx.now))
-  line.open[place] = open
+  line.add_week(place, calendar.office_date(tx.now), is_own)
   save_line(edit db, tx, line_id, line)
-  open.dates.reply_by
+  line.open[place].dates.reply_by
 }

@@ -6,7 +6,7 @@ import ../share/answer { Answer }
 import ../share/wording { AnswerKind }
 import ./access
 import ./line { Line }
-import ./question { ClosedQuestion, OpenQuestion, Reply }
+import ./question { ClosedQuestion, Reply }
 import ./saving { save_closed, save_line }
 import ./state { State }
 
@@ -26,7 +26,8 @@ data NewReply { line_id: Text, number: Int, answer: Answer, files: Uploads<3, 10
 NewReply is backend_uploads.Change {
   fn save(self, user: User, edit db: State, edit tx: Tx, files: [SavedFile]) {
     var line = access.line(db, user, @line_id, :reply)
-    OpenQuestion { question, dates, .. } = line.open.remove(place_of_open(line, @number))
+    _ = place_of_open(line, @number)
+    (question, dates) = line.take_out(@number) else panic("it's open")
     reply = Reply { answer: @answer, files: copy files, author: access.author(user, line) }
     check_fits(reply, question.wording.kind)
 

@@ -1,33 +1,40 @@
 // What each rule in `State.rules` means. These don't call the code that makes the changes, so that
-// one slip can't be in both.
+// one slip can't be in both. `was` is a line before a change, and `now` is the same line after it.
 import time { Date }
 import server/private_rows { Private }
 import server/saved_state { Tx }
 import ./line { Line }
 import ./question { Author, OpenQuestion }
 import ./roles { Role }
-import ./state { State }
+import ./state { ClosedQuestions, Lines, State }
 
 // ## The limit
 
-// Someone who has lowered their limit can have more open than that, but none that's new.
-pub fn keeps_to_limit(before: State, after: State) -> Bool {
-  all_line_edits(before, after, (_, was, now) => {
-    now.open.size <= (now.limit else 0)
-      or now.open.all(open => was.open.any(it => it.question == open.question))
-  })
+pub fn all_keep_to_limit(before: Lines, after: Lines) -> Bool {
+  all_edits(before, after, (was, now) => keeps_to_limit(was, now))
 }
 
-pub fn holds_nothing_back(before: State, after: State) -> Bool {
-  all_line_edits(before, after, (_, _, now) => {
-    now.waiting.is_empty() or now.open.size >= (now.limit else 0)
-  })
+// Someone who has lowered their limit can have more open than that, but none that's new.
+pub fn keeps_to_limit(was: Line, now: Line) -> Bool {
+  now.open.size <= (now.limit else 0) or shows_nothing_new(was, now)
+}
+
+pub fn shows_nothing_new(was: Line, now: Line) -> Bool {
+  now.open.all(open => was.open.any(it => it.question == open.question))
+}
+
+pub fn none_held_back(before: Lines, after: Lines) -> Bool {
+  all_edits(before, after, (_, now) => holds_nothing_back(now))
+}
+
+pub fn holds_nothing_back(now: Line) -> Bool {
+  now.waiting.is_empty() or now.open.size >= (now.limit else 0)
 }
 
 // ## Reply dates
 
-pub fn gives_fair_dates(before: State, after: State, today: Date) -> Bool {
-  all_line_edits(before, after, (_, was, now) => has_fair_dates(was, now, today))
+pub fn all_have_fair_dates(before: Lines, after: Lines, today: Date) -> Bool {
+  all_edits(before, after, (was, now) => has_fair_dates(was, now, today))
 }
 
 pub fn has_fair_dates(was: Line, now: Line, today: Date) -> Bool {
@@ -49,96 +56,106 @@ fn follows_from(open: OpenQuestion, earlier: OpenQuestion) -> Bool {
 
 // ## Who changes what
 
-pub fn respects_choices(before: State, after: State, tx: Tx) -> Bool {
-  all_line_edits(before, after, (_, was, now) => {
-    was.claimant_id == tx.user_id or (now.limit == was.limit and now.shows_count == was.shows_count)
-  })
+pub fn all_respect_choices(before: Lines, after: Lines, user_id: Str) -> Bool {
+  all_edits(before, after, (was, now) => respects_choices(was, now, user_id))
 }
 
-pub fn keeps_claimants(before: State, after: State) -> Bool {
-  all_line_edits(before, after, (_, was, now) => {
-    was.limit is none or now.claimant_id == was.claimant_id
-  })
+// That includes staff, who could otherwise hand a line to an account of their own.
+pub fn respects_choices(was: Line, now: Line, user_id: Str) -> Bool {
+  (was.limit is none or now.claimant_id == was.claimant_id)
+    and (was.claimant_id == user_id
+      or (now.limit == was.limit and now.shows_count == was.shows_count))
+}
+
+// The account that's making a change.
+pub data Caller { id: Text, name: Text?, address: Text? }
+
+pub fn Caller.new(db: State, tx: Tx) -> Caller {
+  Caller { id: tx.user_id, name: db.names.get(tx.user_id), address: db.addresses.get(tx.user_id) }
+}
+
+pub fn all_have_agreed_helpers(before: Lines, after: Lines, caller: Caller) -> Bool {
+  all_edits(before, after, (was, now) => has_agreed_helper(was, now, caller))
 }
 
 // A helper takes the claimant's invitation, and then a yes from whoever has that address, who is
 // recorded under their own name. Either of them can end it.
-pub fn has_agreed_helpers(before: State, after: State, tx: Tx) -> Bool {
-  all_line_edits(before, after, (_, was, now) => {
-    if now.helper == was.helper { return true }
-    helper = now.helper else return is_on_claimants_side(was, tx) or is_invited(before, was, tx)
-    account = helper.account else return tx.user_id == was.claimant_id
-    is_invited(before, was, tx)
-      and account.id == tx.user_id
-      and before.names.get(tx.user_id) == account.name
+pub fn has_agreed_helper(was: Line, now: Line, caller: Caller) -> Bool {
+  if now.helper == was.helper { return true }
+  helper = now.helper else return is_on_claimants_side(was, caller)
+  account = helper.account else return caller.id == was.claimant_id
+  is_invited(was, caller) and account.id == caller.id and caller.name == account.name
+}
+
+pub fn all_by_claimants_side(before: Lines, after: Lines, caller: Caller) -> Bool {
+  after.all_changes(before, (_, old_row, _) => {
+    is_on_claimants_side(contents(old_row else return false), caller)
   })
 }
 
-pub fn keeps_outsiders_out(before: State, after: State, tx: Tx) -> Bool {
-  tx.role >= Role.staff.rank() or after.lines.all_changes(before.lines, (_, old_row, _) => {
-    was = contents(old_row else return false)
-    is_on_claimants_side(was, tx) or is_invited(before, was, tx)
-  })
+// Someone who has been invited counts, so that they can accept or decline.
+fn is_on_claimants_side(line: Line, caller: Caller) -> Bool {
+  caller.id == line.claimant_id or line.helper?.account?.id == caller.id or is_invited(line, caller)
 }
 
-fn is_on_claimants_side(line: Line, tx: Tx) -> Bool {
-  tx.user_id == line.claimant_id or line.helper?.account?.id == tx.user_id
-}
-
-fn is_invited(db: State, line: Line, tx: Tx) -> Bool {
+fn is_invited(line: Line, caller: Caller) -> Bool {
   helper = line.helper else return false
-  helper.account is none and db.addresses.get(tx.user_id) == "{helper.email}"
+  helper.account is none and caller.address == "{helper.email}"
 }
 
-pub fn signs_outcomes(before: State, after: State, tx: Tx) -> Bool {
+pub fn all_signed(before: State, after: State, tx: Tx) -> Bool {
   after.closed.all_changes(before.closed, ((line_id, _), _, new_row) => {
     line = contents(before.lines.get(line_id) else return false)
     match contents(new_row else return true).outcome {
-      :replied(reply) => is_true_author(reply.author, line, tx)
+      :replied(reply) => is_true_author(reply.author, line, tx.user_id)
       :withdrawn(withdrawal) => withdrawal.by.id == tx.user_id and tx.role >= Role.staff.rank()
     }
   })
 }
 
-fn is_true_author(author: Author, line: Line, tx: Tx) -> Bool {
+fn is_true_author(author: Author, line: Line, user_id: Str) -> Bool {
   match author {
-    :claimant => tx.user_id == line.claimant_id
-    :helper(helper) => tx.user_id == helper.id and line.helper?.account == helper
+    :claimant => user_id == line.claimant_id
+    :helper(helper) => user_id == helper.id and line.helper?.account == helper
   }
 }
 
 // ## The record
 
-pub fn loses_no_question(before: State, after: State) -> Bool {
-  after.lines.all_changes(before.lines, (line_id, old_row, new_row) => {
+pub fn none_lost(before: Lines, after: Lines, closed: ClosedQuestions) -> Bool {
+  after.all_changes(before, (line_id, old_row, new_row) => {
     was = contents(old_row else return true)
-    now = contents(new_row else return false)
-    was.open.all(
-      it => is_open(now, it.question.number) or after.closed.has((line_id, it.question.number))
-    )
-      and was.waiting.all(it => {
-        is_waiting(now, it.number)
-          or is_open(now, it.number)
-          or after.closed.has((line_id, it.number))
-      })
+    loses_nothing(was, contents(new_row else return false), line_id, closed)
   })
 }
 
-fn is_open(line: Line, number: Int) -> Bool { line.open.any(it => it.question.number == number) }
-fn is_waiting(line: Line, number: Int) -> Bool { line.waiting.any(it => it.number == number) }
+pub fn loses_nothing(was: Line, now: Line, line_id: Str, closed: ClosedQuestions) -> Bool {
+  was.open.all(it => holds(now, it.question.number) or closed.has((line_id, it.question.number)))
+    and was.waiting.all(it => holds(now, it.number) or closed.has((line_id, it.number)))
+}
+
+pub fn holds(line: Line, number: Int) -> Bool {
+  line.open.any(it => it.question.number == number) or line.waiting.any(it => it.number == number)
+}
 
 // ## Reading the rows
 
 // Tests each line that was added or edited. A new one is compared with an empty line.
-fn all_line_edits(before: State, after: State, rule: fn(Str, Line, Line) -> Bool) -> Bool {
-  after.lines.all_changes(before.lines, (line_id, old_row, new_row) => {
+fn all_edits(before: Lines, after: Lines, rule: fn(Line, Line) -> Bool) -> Bool {
+  after.all_changes(before, (_, old_row, new_row) => {
     now = contents(new_row else return true)
     was = old_row.map(contents) else Line { claimant_id: now.claimant_id, details: now.details }
-    rule(line_id, was, now)
+    rule(was, now)
   })
 }
 
 // Only the rules may call this, as main.stet says.
 fn contents<T: Copy + Owned>(stored: Private<T>) -> T {
   stored.read(private_rows.read_as(stored.owner)) else panic("a row's owner can read it")
+}
+
+// For claims, which never run.
+pub spec fn saved_line(lines: Lines, line_id: Text) -> Line? {
+  stored = try lines.row(line_id)
+  stored.read(private_rows.read_as(stored.owner))
 }

@@ -1,14 +1,34 @@
-// Every change to a line is saved through here.
+// Every edit to a line is saved through here.
 import server/backend { Tx }
 import server/private_rows { Private }
 import ./calendar
 import ./line { Line }
 import ./notices
 import ./question { ClosedQuestion }
+import ./rules
 import ./state { State }
 
 // Whatever has made room, the next questions come up in the same change.
 pub fn save_line(edit db: State, tx: Tx, line_id: Str, take changed: Line) {
+  // Each caller shows that its own edit is fair. The claim then covers what's saved, which is how
+  // `State.rules` is proved.
+  spec today = calendar.office_date(tx.now)
+  proved require rules.saved_line(db.lines, line_id) is some(was)
+    and rules.shows_nothing_new(was, changed)
+    and rules.has_fair_dates(was, changed, today)
+    and rules.loses_nothing(was, changed, line_id, db.closed)
+
+  claim if succeeds {
+    db.lines.differs_only_at((old db).lines, line_id)
+      and rules.saved_line((old db).lines, line_id) is some(was)
+      and rules.saved_line(db.lines, line_id) is some(now)
+      and identical(now, Line { ..old changed, open: now.open, waiting: now.waiting })
+      and rules.keeps_to_limit(was, now)
+      and rules.holds_nothing_back(now)
+      and rules.has_fair_dates(was, now, today)
+      and rules.loses_nothing(was, now, line_id, db.closed)
+  }
+
   already_open = changed.open.size
   changed.bring_up_next(calendar.office_date(tx.now))
   if changed.open.size > already_open { announce(edit db, tx, line_id, changed) }

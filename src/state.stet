@@ -46,6 +46,9 @@ pub FollowIndexes is store.Indexes<(Text, Text, Int), Bool> {
   }
 }
 
+pub type Lines = store.Table<Text, Private<Line>, store.InMemory, LineIndexes>
+pub type ClosedQuestions = store.Table<(Text, Int), Private<ClosedQuestion>>
+
 pub type State {
   // By user id. Show these to others, and not email addresses.
   pub names: store.Table<Text, UserName> = store.Table(),
@@ -53,10 +56,10 @@ pub type State {
   pub teams: store.Table<Text, TeamName> = store.Table(),  // by the user id of a member of staff
 
   // By the line's id, which is also the row's owner.
-  pub lines: store.Table<Text, Private<Line>, store.InMemory, LineIndexes> = store.Table(),
+  pub lines: Lines = store.Table(),
 
   // By the line's id and the question's number. The line's id is the row's owner.
-  pub closed: store.Table<(Text, Int), Private<ClosedQuestion>> = store.Table(),
+  pub closed: ClosedQuestions = store.Table(),
 
   // The team, the line's id and the number of each question that a team follows. Only keys matter.
   pub follows: store.Table<(Text, Text, Int), Bool, store.InMemory, FollowIndexes> = store.Table(),
@@ -90,7 +93,7 @@ pub State is saved_state.Stored {
   // nothing is saved. rules.stet spells the rules out, and state.tests breaks each on purpose.
   fn rules(before: State, after: State, edit tx: saved_state.Tx) {
     // A new table won't compile until it's listed here. Give it a rule, or write `name: _`.
-    State { names, addresses, teams, lines: _, closed, follows, planned_notices: _ } = after
+    State { names, addresses, teams, lines, closed, follows, planned_notices: _ } = after
 
     only_own_name = names.all_changes(before.names, (member_id, _, _) => member_id == tx.user_id)
       and addresses.all_changes(before.addresses, (member_id, _, _) => member_id == tx.user_id)
@@ -108,55 +111,51 @@ pub State is saved_state.Stored {
       same_follows or tx.role >= Role.staff.rank(),
     )
 
-    kept_outsiders_out = tx.keeps_rule(
-      "only staff, the claimant and their helper can change a line",
-      rules.keeps_outsiders_out(before, after, tx),
-    )
-    proved require kept_outsiders_out
-
     kept_limit = tx.keeps_rule(
       "no new question is shown at the claimant's limit",
-      rules.keeps_to_limit(before, after),
+      rules.all_keep_to_limit(before.lines, lines),
     )
     proved require kept_limit
 
     kept_moving = tx.keeps_rule(
       "no question waits while the claimant has room",
-      rules.holds_nothing_back(before, after),
+      rules.none_held_back(before.lines, lines),
     )
     proved require kept_moving
 
     kept_dates = tx.keeps_rule(
       "a reply date is counted from the day of arrival",
-      rules.gives_fair_dates(before, after, calendar.office_date(tx.now)),
+      rules.all_have_fair_dates(before.lines, lines, calendar.office_date(tx.now)),
     )
     proved require kept_dates
 
+    caller = rules.Caller(before, tx)
+    kept_outsiders_out = tx.keeps_rule(
+      "only staff, the claimant and their helper can change a line",
+      tx.role >= Role.staff.rank() or rules.all_by_claimants_side(before.lines, lines, caller),
+    )
+    proved require kept_outsiders_out
+
     kept_choices = tx.keeps_rule(
-      "only the claimant chooses their limit",
-      rules.respects_choices(before, after, tx),
+      "only the claimant chooses their limit, and the line then stays with them",
+      rules.all_respect_choices(before.lines, lines, tx.user_id),
     )
     proved require kept_choices
 
-    kept_claimants = tx.keeps_rule(
-      "a line that has started stays with its claimant",
-      rules.keeps_claimants(before, after),
-    )
-    proved require kept_claimants
-
     kept_helpers = tx.keeps_rule(
       "a helper is named by the claimant, and agrees",
-      rules.has_agreed_helpers(before, after, tx),
+      rules.all_have_agreed_helpers(before.lines, lines, caller),
     )
     proved require kept_helpers
 
     kept_signatures = tx.keeps_rule(
       "a reply or a withdrawal is signed by whoever sent it",
-      rules.signs_outcomes(before, after, tx),
+      rules.all_signed(before, after, tx),
     )
     proved require kept_signatures
 
-    kept_questions = tx.keeps_rule("no question is lost", rules.loses_no_question(before, after))
+    kept_questions =
+      tx.keeps_rule("no question is lost", rules.none_lost(before.lines, lines, closed))
     proved require kept_questions
 
     kept_record = tx.keeps_rule(

@@ -30,7 +30,7 @@ export mutation withdraw(
     fail calls.invalid("Question {original} won't give an answer, so this one is still needed.")
   }
 
-  withdrawal = Withdrawal { by: access.colleague(db, user), repeat_of }
+  withdrawal = Withdrawal { by: access.colleague(db, tx.user_id), repeat_of }
   if repeat_of is some(original) {
     following.pass_on(edit db, line_id, question.number, original)
   }

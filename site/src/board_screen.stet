@@ -68,9 +68,7 @@ view WaitingQuestions(board: Board) {
     </header>
     if board.waiting.is_empty() { <p class="nothing">"Nothing is waiting."</p> }
     <ol class="entries">
-      for ahead, entry in board.waiting key entry.number {
-        <EntryCard board={board} entry={entry} ahead={ahead}/>
-      }
+      for entry in board.waiting { <EntryCard board={board} entry={entry}/> }
     </ol>
   </section>
 }

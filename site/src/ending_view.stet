@@ -21,7 +21,12 @@ view ReplyView(reply: ShownReply) {
     if reply.answer.choice is some(choice) { <p><strong>{choice.label}</strong></p> }
     if not reply.answer.text.is_blank() { <p class="typed">{reply.answer.text}</p> }
     for file in reply.files {
-      <a class="attachment" href="/files/{file.line_id}/{file.number}/{file.place}" target="_blank">
+      <a
+        class="attachment"
+        href="/files/{file.line_id}/{file.number}/{file.place}"
+        target="_blank"
+        rel="external"
+      >
         <Icon name={icons.paperclip}/>
         {file.name}
       </a>

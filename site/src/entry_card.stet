@@ -11,8 +11,8 @@ import ./parts { short_date, TeamBadge, time_left }
 import ./reword_dialog { RewordDialog }
 import ./withdraw_dialog { WithdrawDialog }
 
-// `ahead` is how many are in front of a question that's waiting.
-pub view EntryCard(board: Board, entry: Entry, ahead: Int = 0) {
+pub view EntryCard(board: Board, entry: Entry) {
+  live ahead = board.waiting.find_where(it => it.number == entry.number) else 0
   var is_withdrawing = false
 
   <li class="card entry" id="question-{entry.number}" class.is-waiting={entry.stage is :waiting(_)}>
@@ -38,7 +38,7 @@ pub view EntryCard(board: Board, entry: Entry, ahead: Int = 0) {
           line_id={board.line_id}
           entry={entry}
           waiting={waiting}
-          ahead={ahead}
+          ahead={@ahead}
         />
         :closed(_) => {}
       }
