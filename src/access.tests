@@ -1,20 +1,20 @@
 import calls { Seen, Upload, Uploads }
 import server/access_test { Customer }
-import server/scenarios { anonymous }
+import server/scenarios { TestClient, anonymous }
 import server/two_worlds
 import ../share/answer { Answer }
 import ../share/wording { Wording }
 import ./account { joined, signed_in }
+import ./asking
 import ./claimants
+import ./helpers
 import ./line { address, details, march }
 import ./main { play }
-import ./people { invited }
-import ./teams
-import ./preferences
-import ./asking
-import ./replies
-import ./helpers
 import ./more_time
+import ./people { invited }
+import ./preferences
+import ./replies
+import ./teams
 
 // This fails if a user can see or change what's another's, or use what's only for staff. It finds
 // each export by itself.
@@ -27,8 +27,8 @@ test "each route keeps users apart" with scenarios {
 }
 
 // The test above lets a `:shared` route send anything. This one plays a scene twice, changing only
-// a secret, and fails if any route then sends an outsider something different. Copy it for each
-// thing that your app hides, such as a private title or a bid.
+// a secret, and fails if any route then sends an outsider something different. harms.tests does the
+// same for questions and replies.
 test "only staff can tell what a member's email address is" with scenarios {
   set_time_limit(5m)
   two_worlds.run(play, worlds => {
@@ -55,31 +55,11 @@ fn set_up_users(name: Str) -> Customer {
   expect signed_out.post("/_calls/sign_out", "").status() == 204
   ((clerk, _), (leaver, leaver_id)) =
     (invited("clerk-{name}", :staff), invited("left-{name}", :staff))
-  clerk.send(Server.teams.choose("Payments"))
-  id = clerk.send(Server.claimants.add(details(name, name, name)))
-  user.send(Server.preferences.set_limit(2))
-  for number in 1..=4 {
-    _ = clerk.send(Server.asking.ask(id, Wording { text: "Question {number} for {name}" }))
-  }
-
-  user.send(
-    Server.replies.send(
-      id,
-      1,
-      Answer { text: "An answer from {name}" },
-      Uploads { files: [letter(name)] },
-    )
-  )
-  _ = user.send(Server.more_time.add_week(id, 2, Seen.of(march(15))))
-  helper = joined("helper-{name}")
-  user.send(Server.helpers.invite(address("helper-{name}")))
-  helper.send(Server.helpers.decline(id))
-  for is_staying in [false, true] {
-    user.send(Server.helpers.invite(address("helper-{name}")))
-    helper.send(Server.helpers.accept(id))
-    if not is_staying { helper.send(Server.helpers.step_down(id)) }
-  }
-
+  line_id = add_line(clerk, user, name)
+  helper = add_helper(user, line_id, "helper-{name}")
+  _ = user.send(Server.more_time.add_week(line_id, 2, Seen.of(march(15))))
+  unclear = Answer { choice: :not_understood, text: "Unclear to {name}" }
+  helper.send(Server.replies.send(line_id, 3, unclear, Uploads { files: [] }))
   Customer {
     people: [copy user, copy helper],
     staff: [copy admin, copy clerk],  // They may see every user's data.
@@ -93,6 +73,34 @@ fn set_up_users(name: Str) -> Customer {
       (helper, user.new_call(Server.helpers.remove(address("helper-{name}")))),
     ],
   }
+}
+
+// Gives the user a line with four questions, of which they've answered the first.
+fn add_line(clerk: TestClient, user: TestClient, name: Str) -> Text {
+  clerk.send(Server.teams.choose("Payments"))
+  line_id = clerk.send(Server.claimants.add(details(name, name, name)))
+  user.send(Server.preferences.set_limit(2))
+  for number in 1..=4 {
+    _ = clerk.send(Server.asking.ask(line_id, Wording { text: "Question {number} for {name}" }))
+  }
+
+  answer = Answer { text: "An answer from {name}" }
+  user.send(Server.replies.send(line_id, 1, answer, Uploads { files: [letter(name)] }))
+  line_id
+}
+
+// They first decline and step down, so that the test has a request that works for each of those.
+fn add_helper(user: TestClient, line_id: Text, name: Str) -> TestClient {
+  helper = joined(name)
+  user.send(Server.helpers.invite(address(name)))
+  helper.send(Server.helpers.decline(line_id))
+  for is_staying in [false, true] {
+    user.send(Server.helpers.invite(address(name)))
+    helper.send(Server.helpers.accept(line_id))
+    if not is_staying { helper.send(Server.helpers.step_down(line_id)) }
+  }
+
+  helper
 }
 
 fn letter(name: Str) -> Upload<10_000_000> {

@@ -5,8 +5,8 @@ import ./line { details }
 import ./main { play }
 import ./office { Office }
 import ./people { invited }
-import ./reset
 import ./preferences
+import ./reset
 
 test "staff add a claimant, who is invited by mail" with scenarios, test_tabs {
   play(() => {

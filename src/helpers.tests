@@ -1,12 +1,12 @@
 import tasks
 import server/scenarios { kill, start }
 import ./account { joined }
+import ./desk
 import ./history
 import ./line { address }
 import ./main { play }
 import ./office { Office }
 import ./preferences
-import ./desk
 
 with scenarios
 

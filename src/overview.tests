@@ -1,10 +1,10 @@
 import test_tabs { css }
 import server/scenarios { TestClient, wait }
+import ../share/wording { Wording }
 import ./asking
 import ./following
 import ./main { play }
 import ./office { Office }
-import ../share/wording { Wording }
 
 with scenarios, test_tabs
 

@@ -1,9 +1,9 @@
 // These tests break each rule in `State.rules` on purpose. The mutations never do, so nothing else
 // would notice if a rule were weakened or removed. The same works for a rule that you add.
 
+import ../share/answer { Answer }
 import ./line { Helper, address, details, march, sam, sample_line }
 import ./question { Author, Colleague, OpenQuestion, Outcome, Person, Reply, Withdrawal }
-import ../share/answer { Answer }
 
 const cy = Person { id: "cy", name: "Cy" }
 
