@@ -6,11 +6,15 @@ import ../../src/desk { Card, Desk }
 import ../../src/more_time
 import ../../src/question { Deadline }
 import ./parts { day_in_words, time_left }
+import ./read_aloud { ReadAloudButton }
 import ./reply_form { ReplyForm }
 
 pub view QuestionCard(desk: Desk, card: Card) {
   <article class="card question" aria-label={card.wording.text}>
-    <p class="muted">"From {card.asker} in {card.team}"</p>
+    <div class="row">
+      <p class="muted">"From {card.asker} in {card.team}"</p>
+      <ReadAloudButton text="{card.wording.text} {card.wording.why} {reply_date(card.deadline)}"/>
+    </div>
     <h2>{card.wording.text}</h2>
     if not card.wording.why.is_blank() {
       <p class="typed why"><strong>"Why we're asking: "</strong>{card.wording.why}</p>
