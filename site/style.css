@@ -13,7 +13,8 @@
 }
 .own-account { display: flex; align-items: center; gap: 0.5rem; color: inherit; text-decoration: none }
 .reading { max-width: 34rem }
-.doorway { padding-top: 8vh }
+main.calm.doorway { max-width: 32rem; padding-top: 8vh }
+.tagline { margin-bottom: 1.5rem; color: var(--muted-foreground); text-align: center; text-wrap: balance }
 .doorway .brand { display: flex; justify-content: center; align-items: center; gap: 0.6rem; font-size: 1.25rem; font-weight: 600 }
 
 
@@ -23,8 +24,9 @@
 .nothing { padding: 1rem; border: 1px dashed var(--border); border-radius: var(--radius); color: var(--muted-foreground) }
 .pair { display: grid; grid-template-columns: 3fr 2fr; gap: 0.75rem; align-items: start }
 
-.entry > *, .question > *, .reply > *, .stages > section > *, form.card > p { margin-block: 0 }
-.stages .nothing, .stages .alert, .calm > main :is(form, .nothing, .alert) { max-width: none }
+.entry > :not(dialog), .entry > footer > p, .question > *, .question .row > p, .reply-date > p,
+.reply > *, .stages > section > *, form.card > p, .card.stack > p { margin-block: 0 }
+.withdrawal, .stages .nothing, .stages .alert, main.calm :is(form, .nothing, .alert) { max-width: none }
 
 .places { display: inline-flex; gap: 0.25rem }
 .places > span { width: 0.8rem; height: 0.8rem; border: 2px solid var(--primary); border-radius: 50% 50% 50% 2px }
@@ -32,7 +34,8 @@
 .places > .extra { opacity: 0.35 }
 
 /* A claimant's line, as staff see it. */
-.board { display: grid; grid-template-columns: minmax(0, 1fr) 24rem; gap: 2rem; align-items: start }
+.with-aside { display: grid; grid-template-columns: minmax(0, 1fr) 24rem; gap: 2rem; align-items: start }
+.stats + .with-aside { margin-top: 2.5rem }
 .stages { display: grid; gap: 2rem }
 .stages > section { display: grid; gap: 0.75rem; margin: 0; padding: 0; border: 0 }
 .stages header { display: flex; flex-wrap: wrap; align-items: center; justify-content: space-between; gap: 0.25rem 1rem }
@@ -42,8 +45,7 @@
 .entries:empty { display: none }
 .entry { display: grid; gap: 0.5rem; margin: 0; padding: 1rem 1.25rem }
 .entry.is-waiting { border: 1px dashed var(--input); background: none; box-shadow: none }
-.entry:target { outline: 2px solid var(--primary) }
-.entry > footer { display: flex; flex-wrap: wrap; align-items: center; gap: 0.25rem }
+.entry > footer { display: flex; flex-wrap: wrap; align-items: center; justify-content: start; gap: 0.4rem }
 .entry > footer > .status { margin-inline-end: auto }
 .entry h3 { font-size: 1rem }
 .entry > footer:empty { display: none }
@@ -58,27 +60,33 @@
 .similar-question { display: grid; gap: 0.35rem; overflow-wrap: anywhere }
 .similar-question > *, .similar > * { margin: 0 }
 .similar-question > button { justify-self: start; border: 1px solid var(--input); background: var(--card) }
-@media (width < 60rem) { .board { grid-template-columns: minmax(0, 1fr) } }
+@media (width < 60rem) { .with-aside { grid-template-columns: minmax(0, 1fr) } }
 
 /* The claimant's screens. */
-.calm > main { max-width: 46rem; font-size: 1.125rem; line-height: 1.55 }
-.calm > main :is(button, input, textarea, label, legend, .alert, hgroup > p) { font-size: inherit }
-.calm > main button { min-height: 2.75rem }
-.calm > main h1 { font-size: 1.75rem }
-.calm > main h2 { font-size: 1.25rem }
-.calm > main .card { padding: clamp(1rem, 4vw, 2rem) }
+main.calm { max-width: 50rem; font-size: 1.125rem; line-height: 1.55 }
+main.calm :is(button, input, textarea, label, legend, .alert, hgroup > p) { font-size: inherit }
+main.calm :is(button, .button, input[type=email], input[type=password]) { min-height: 2.75rem }
+main.calm h1 { font-size: 1.75rem }
+main.calm h2 { font-size: 1.25rem }
+main.calm .card { padding: clamp(1rem, 4vw, 2rem) }
 .promises { display: grid; gap: 0.5rem }
 .promises > ::marker { color: var(--primary-text); font-weight: 700 }
 .tiles { display: flex; flex-flow: row wrap; gap: 0.5rem; padding: 0; border: 0 }
 .tiles > label {
-  display: flex; flex: 1; align-items: center; justify-content: center; gap: 0.5rem; min-height: 3.5rem;
+  display: flex; flex: 1 0 auto; align-items: center; justify-content: center; gap: 0.5rem; min-height: 3.5rem;
   padding-inline: 0.75rem; border: 2px solid var(--border); border-radius: var(--radius);
   font-weight: 600; white-space: nowrap; cursor: pointer;
 }
+.tiles input { margin: 0 }
 .tiles > label:has(:checked) { border-color: var(--primary); background: color-mix(in srgb, var(--primary) 10%, transparent) }
 .tiles > .field-error { flex-basis: 100% }
+#pace { flex-wrap: nowrap; align-items: baseline }
+.questions { display: grid; gap: 1.5rem; outline: none }
+.questions:empty { display: none }
+.question > .row { flex-wrap: nowrap }
+.read-aloud { flex: none; margin-inline-end: -0.75rem }
 .question { display: grid; gap: 1rem; border-top: 4px solid var(--primary) }
-.calm > main .question h2 { margin-top: -0.5rem; font-size: 1.5rem; line-height: 1.3 }
+main.calm .question h2 { margin-top: -0.5rem; font-size: 1.5rem; line-height: 1.3 }
 .reply-date {
   display: flex; flex-wrap: wrap; align-items: center; gap: 0.25rem 0.6rem; padding: 0.6rem 1rem;
   border-radius: var(--radius); background: var(--muted);
@@ -91,7 +99,7 @@
 .beyond-limit > summary { font-weight: 400 }
 
 /* Signing in. */
-.sign-in { width: 100%; max-width: 24rem; margin-inline: auto }
+.sign-in { width: 100%; margin-inline: auto }
 .signed-out { visibility: hidden }
 .sign-in-again { width: 26rem; border: 0; background: none; box-shadow: none }
 .sign-in-again[open] { display: grid; gap: 1rem }

@@ -2,7 +2,7 @@
 // import that file here.
 import calls { CallError }
 import site
-import ./layout { Doorway }
+import ./layout { Layout, PlainFrame }
 import ./account_screen
 import ./claimants_screen
 import ./home_screen
@@ -14,17 +14,21 @@ import ./history_screen
 import ./helping_screens
 import ./sign_in { SignInForm }
 
-// The page's settings, which an ordinary app leaves as they are.
 const config = site.Config {}
 
 // This takes a screen's place if there's no such address, or if a query that the screen awaits is
 // refused.
-view ErrorPage(error: CallError) at else in Doorway {
-  // If a session has just ended, the layout is already offering a sign-in.
-  if error.kind is :signed_out and not Server.session_ended {
-    <SignInForm/>
-  } else {
-    <h1>{error.message}</h1>
-    <a href="/">"Go to your home page"</a>
-  }
+view ErrorPage(error: CallError) at else in Layout {
+  <PlainFrame>
+    // If a session has just ended, the layout is already offering a sign-in.
+    if error.kind is :signed_out and not Server.session_ended {
+      <p class="tagline">
+        "Answer the benefits office at your own pace, with help if you want it."
+      </p>
+      <SignInForm/>
+    } else {
+      <h1>{error.message}</h1>
+      <p><a href="/">"Go to your home page"</a></p>
+    }
+  </PlainFrame>
 }

@@ -20,6 +20,7 @@ view BoardScreen(id: Text) at "/claimants/{id}" in Shell {
     if @board.helper is some(helper) {
       <span class="badge primary"><Icon name={icons.heart_handshake}/>"Helped by {helper}"</span>
     }
+    <a class="button primary narrow-only" href="#ask">"Ask a question"</a>
     <button class="ghost" on.click={@is_correcting = true}>
       <Icon name={icons.pencil}/>
       "Correct details"
@@ -28,13 +29,13 @@ view BoardScreen(id: Text) at "/claimants/{id}" in Shell {
   if @is_correcting {
     <CorrectionDialog board={@board} on.close={@is_correcting = false}/>
   }
-  <div class="board">
+  <div class="with-aside">
     <div class="stages">
       <OpenQuestions board={@board}/>
       <WaitingQuestions board={@board}/>
       <ClosedQuestions board={@board}/>
     </div>
-    <aside><AskForm board={@board}/></aside>
+    <aside id="ask"><AskForm board={@board}/></aside>
   </div>
 }
 

@@ -36,7 +36,11 @@ pub view DeskView(desk: Desk) {
       <p>"You're up to date. We'll send an email when there's a question."</p>
     </div>
   }
-  for card in desk.cards[..@in_front] { <QuestionCard desk={desk} card={card}/> }
+
+  // When a card that has the focus goes, this gets it, so a screen reader goes on to the next.
+  <div class="questions" tabindex="-1">
+    for card in desk.cards[..@in_front] { <QuestionCard desk={desk} card={card}/> }
+  </div>
   if desk.cards.size > @limit { <BeyondLimit desk={desk} cards={desk.cards[@limit..]}/> }
   if desk.waiting_count is some(count) and count > 0 {
     <p class="alert" id="waiting-count">

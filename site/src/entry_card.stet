@@ -15,7 +15,7 @@ pub view EntryCard(board: Board, entry: Entry) {
   live ahead = board.waiting.find_where(it => it.number == entry.number) else 0
   var is_withdrawing = false
 
-  <li class="card entry" id="question-{entry.number}" class.is-waiting={entry.stage is :waiting(_)}>
+  <li class="card entry" class.is-waiting={entry.stage is :waiting(_)}>
     <h3>{entry.wording.text}</h3>
     if not entry.wording.why.is_blank() { <p class="typed muted">{entry.wording.why}</p> }
     <p class="byline">
@@ -45,7 +45,7 @@ pub view EntryCard(board: Board, entry: Entry) {
       if entry.stage is not :closed(_) {
         <NeedTooButton board={board} entry={entry}/>
         <button
-          class="ghost small"
+          class="small"
           aria-label="Withdraw question {entry.number}"
           on.click={@is_withdrawing = true}
         >
@@ -66,7 +66,7 @@ view ReplyDate(line_id: Text, number: Int, deadline: Deadline) {
     "Reply by {short_date(deadline.reply_by)}, {time_left(deadline)}"
   </p>
   <button
-    class="ghost small"
+    class="small"
     aria-label="Give another week for question {number}"
     on.click={_ = await Server.more_time.add_week(line_id, number, @decision.seen)}
   >
@@ -82,7 +82,7 @@ view PlaceInLine(line_id: Text, entry: Entry, waiting: Waiting, ahead: Int) {
   if waiting.moved_up_by is some(name) { <span class="badge warning">"Moved up by {name}"</span> }
   if ahead > 0 {
     <button
-      class="ghost small"
+      class="small"
       aria-label="Move question {entry.number} to the front"
       on.click={await Server.asking.move_to_front(line_id, entry.number)}
     >
@@ -91,7 +91,7 @@ view PlaceInLine(line_id: Text, entry: Entry, waiting: Waiting, ahead: Int) {
   }
   if waiting.may_reword {
     <button
-      class="ghost small"
+      class="small"
       aria-label="Reword question {entry.number}"
       on.click={@is_rewording = true}
     >
@@ -111,7 +111,7 @@ pub view NeedTooButton(board: Board, entry: Entry) {
 
   <button
     type="button"
-    class="ghost small"
+    class="small"
     aria-label="We need question {entry.number} too"
     on.click={
       await Server.following.need_too(board.line_id, entry.number)

@@ -9,7 +9,7 @@ import ../../src/account
 import ./sign_in { SignInAgain }
 
 // Goes around every screen.
-view Layout(children: view()) {
+pub view Layout(children: view()) {
   <title>"One Question at a Time"</title>
   if Server.session_ended { <SignInAgain/> }
 
@@ -23,8 +23,10 @@ view Layout(children: view()) {
 }
 
 // Goes around the screens that need no account.
-pub view Doorway(children: view()) in Layout {
-  <main class="flow narrow doorway">
+pub view Doorway(children: view()) in Layout { <PlainFrame>children()</PlainFrame> }
+
+pub view PlainFrame(children: view()) {
+  <main class="flow narrow doorway calm">
     <p class="brand"><Brand/></p>
     children()
   </main>
@@ -36,7 +38,7 @@ pub view Shell(children: view()) in Layout {
 
   task live { await Server.follow_changes() }
 
-  <div class="shell" class.calm={not @me.is_staff}>
+  <div class="shell">
     <header>
       <a class="brand" href="/"><Brand/></a>
       <nav aria-label="Main">
@@ -64,7 +66,7 @@ pub view Shell(children: view()) in Layout {
         <button class="ghost" on.click={Server.sign_out("/")}>"Sign out"</button>
       </div>
     </header>
-    <main class="flow">
+    <main class="flow" class.calm={not @me.is_staff}>
       children()
       <drafts.UnsavedDrafts/>
     </main>

@@ -8,11 +8,11 @@ const common_words = """
   why will with would yes you your
   """
 
-// At least half of the shorter question's keywords have to be in the other.
+// More than half of the shorter question's keywords have to be in the other.
 pub fn are_alike(first: Str, second: Str) -> Bool {
   (ours, theirs) = (keywords(first), keywords(second))
   shared = ours.count(word => theirs.has(word))
-  shared > 0 and shared * 2 >= min(ours.size, theirs.size)
+  shared * 2 > min(ours.size, theirs.size)
 }
 
 fn keywords(text: Str) -> List<Text> {
@@ -38,5 +38,6 @@ fn without_punctuation(text: Str) -> Text {
 expect are_alike("How much rent do you pay?", "What's your RENT?")
 expect are_alike("Are you paying rents?", "How much rent do you pay each month?")
 expect not are_alike("How much rent do you pay?", "How much help do you need?")
+expect not are_alike("What rent do you pay?", "Which account should we pay into?")
 expect not are_alike("Can you walk to the shops alone?", "Which shops deliver your food?")
 expect not are_alike("", "What's your rent?") and not are_alike("Do you?", "Do you?")

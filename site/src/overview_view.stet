@@ -20,7 +20,7 @@ pub view OverviewView(overview: Overview) {
     <div><dt>"Of those, overdue"</dt><dd>"{overview.overdue.size}"</dd></div>
     <div><dt>"Waiting in line"</dt><dd>"{overview.waiting_count}"</dd></div>
   </dl>
-  <div class="board">
+  <div class="with-aside">
     <div class="stages">
       <section id="to-read">
         <h2><Icon name={icons.inbox}/>"To deal with"</h2>

@@ -20,9 +20,15 @@ pub fn time_left(deadline: Deadline) -> Text {
 
 // A team has the same color wherever it's shown.
 pub view TeamBadge(team: Str) {
-  live hue = team.bytes.sum(byte => Int(byte)) % 6 + 1
+  live hue = hue_of(team)
 
   <span class="badge hue-{@hue}">{team}</span>
+}
+
+fn hue_of(team: Str) -> Int {
+  var hash = 0
+  for byte in team.bytes { hash = (hash * 31 + byte) % 1_009 }
+  hash % 6 + 1
 }
 
 // One place for each question that the claimant can manage, of which `filled` are taken.

@@ -4,7 +4,7 @@ import icons { Icon }
 import widgets/toasts
 
 pub view ReadAloudButton(text: Str) {
-  <button type="button" class="ghost end" on.click={speak(text)}>
+  <button type="button" class="ghost end read-aloud" on.click={speak(text)}>
     <Icon name={icons.volume_2}/>
     "Read aloud"
   </button>

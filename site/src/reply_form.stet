@@ -50,7 +50,6 @@ pub view ReplyForm(desk: Desk, card: Card) {
       </button>
       <button
         type="button"
-        class="ghost"
         on.click={@draft.choice.set(if @is_unclear { none } else { some(Choice.not_understood) })}
       >
         if @is_unclear { "Answer it after all" } else { "I don't understand this" }
