@@ -115,8 +115,8 @@ pub fn inviting_line_ids(db: State, user: User) -> List<Text> {
 
 // Staff can see every line, so a claimant couldn't end the access of a helper who had become staff.
 pub fn check_may_have(db: State, account_id: Str, role: Role) {
-  is_involved = own_line_id(db, account_id) is not none
-    or db.lines.count_by(it => it.helper, account_id) > 0
+  is_involved =
+    own_line_id(db, account_id) is not none or db.lines.count_by(it => it.helper, account_id) > 0
   if is_involved and role is not :member {
     fail calls.invalid("That's a claimant's or a helper's account. Invite their work address.")
   }

@@ -11,6 +11,7 @@ import ./account
 import ./account_mail
 import ./calendar
 import ./line { Details, Line, Reference }
+import ./people
 import ./roles { Role }
 import ./saving { save_line }
 import ./state { database, State }
@@ -100,7 +101,14 @@ Correction is backend.Change {
     var line = access.line(db, User.of_staff(staff), @line_id, :manage)
     details = with_checked_reference(db, @line_id, @change.over(line.details))
     if line.limit is none {
-      line.claimant_id = account_for(staff, edit db, edit tx, @line_id, details)
+      account_id = account_for(staff, edit db, edit tx, @line_id, details)
+
+      // An invitation that went to the wrong address would open an account in the claimant's name.
+      if account_id != line.claimant_id and tx.members.get(line.claimant_id)?.invited == true {
+        people.remove_invitee(staff, edit db, edit tx, line.claimant_id)
+      }
+
+      line.claimant_id = account_id
     } else if details.email != line.details.email {
       fail calls.invalid("They've started, so their address can't be changed.", field: "email")
     }

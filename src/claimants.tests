@@ -92,3 +92,18 @@ fn cells(office: Office) -> List<Text> {
   tab.close()
   texts
 }
+
+test "correcting an address ends the invitation that went to the wrong one" with scenarios {
+  play(() => {
+    ((sam, _), since) = (invited("sam", :staff), checkpoint())
+    mistyped = details("Ann Lee", "A1", "anm")
+    line_id = sam.send(Server.claimants.add(mistyped))
+    wrong_code = mailed_code("anm", since)
+    _ = sam.send(
+      Server.claimants.correct(line_id, Edit.of(mistyped, details("Ann Lee", "A1", "ann")))
+    )
+    expect anonymous().send(Server.reset.set_password(wrong_code, "a-password")) fails _
+    anonymous().send(Server.reset.set_password(mailed_code("ann", since), "a-password"))
+    expect signed_in("ann").send(Server.account.me()).is_claimant
+  })
+}

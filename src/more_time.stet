@@ -1,4 +1,4 @@
-// Moving a reply date back, which the claimant and their helper can do without giving a reason.
+// Making a reply date later, which the claimant and their helper can do without giving a reason.
 import calls { Seen }
 import time { Date }
 import server/backend { Tx, User }
