@@ -93,3 +93,32 @@ test "a reply brings up just one question, even if the server crashes and it's s
     expect office.numbers() == ([2], [3])
   })
 }
+
+test "a reply from the page is saved once, whatever the network does" with test_tabs {
+  play(() => {
+    office = Office(limit: 1)
+    office.ask(["First?", "Second?", "Third?"])
+    tab = office.ann.open_tab("/")
+    tab.type("Your answer", "Since 2019.")
+    tab.set_network(each(:lost_request(1), :lost_reply(1), :repeat(5s)))
+    tab.click("Send reply")
+    wait(45s)
+    expect office.numbers() == ([2], [3]) and not tab.has_text(css("body"), "no longer needs")
+    expect tab.texts(css(".question h2")) == ["Second?"] and tab.value("Your answer") == ""
+  })
+}
+
+test "what's typed for a question that's then withdrawn doesn't go to the next one" with test_tabs {
+  play(() => {
+    office = Office(limit: 1)
+    office.ask(["First?", "Second?"])
+    tab = office.ann.open_tab("/")
+    tab.type("Your answer", "About the first")
+    wait(5s)
+    office.tia.send(office.withdrawal(1))
+    wait(10s)
+    expect tab.texts(css(".question h2")) == ["Second?"]
+    expect tab.value(css(".question textarea")) == ""
+    expect tab.has_text(css("body"), "About the first")
+  })
+}
