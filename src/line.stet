@@ -44,6 +44,10 @@ pub fn Line.take_out(edit self, number: Int) -> (Question, Dates?)? {
     other == number or rules.holds(self, other) == rules.holds(old self, other)
   }
 
+  claim every earlier in old @open {
+    earlier.question.number == number or rules.stays_open(self, earlier)
+  }
+
   claim rules.shows_nothing_new(old self, self)
   claim every today: Date { rules.has_fair_dates(old self, self, today) }
 
@@ -69,6 +73,7 @@ pub fn Line.add_week(edit self, place: Int, today: Date, is_own: Bool) {
   require 0 <= place < @open.size
   claim identical(self, Line { ..old self, open: @open })
   claim every number: Int { rules.holds(self, number) == rules.holds(old self, number) }
+  claim every earlier in old @open { rules.stays_open(self, earlier) }
   claim rules.shows_nothing_new(old self, self) and rules.has_fair_dates(old self, self, today)
 
   @open[place].add_week(today)
@@ -97,6 +102,10 @@ pub fn Line.bring_up_next(edit self, today: Date) {
 
   // An edit that keeps the rules still does once this has followed it.
   claim every number: Int { rules.holds(self, number) == rules.holds(old self, number) }
+  claim every earlier: OpenQuestion {
+    if rules.stays_open(old self, earlier) { rules.stays_open(self, earlier) }
+  }
+
   claim every was: Line {
     if rules.shows_nothing_new(was, old self) { rules.keeps_to_limit(was, self) }
   }

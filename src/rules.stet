@@ -130,8 +130,13 @@ pub fn none_lost(before: Lines, after: Lines, closed: ClosedQuestions) -> Bool {
 }
 
 pub fn loses_nothing(was: Line, now: Line, line_id: Str, closed: ClosedQuestions) -> Bool {
-  was.open.all(it => holds(now, it.question.number) or closed.has((line_id, it.question.number)))
+  was.open.all(it => stays_open(now, it) or closed.has((line_id, it.question.number)))
     and was.waiting.all(it => holds(now, it.number) or closed.has((line_id, it.number)))
+}
+
+// An open question can't go back in line or start again, which could bring its date forward.
+pub fn stays_open(line: Line, earlier: OpenQuestion) -> Bool {
+  line.open.any(open => follows_from(open, earlier))
 }
 
 pub fn holds(line: Line, number: Int) -> Bool {

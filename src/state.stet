@@ -154,8 +154,10 @@ pub State is saved_state.Stored {
     )
     proved require kept_signatures
 
-    kept_questions =
-      tx.keeps_rule("no question is lost", rules.none_lost(before.lines, lines, closed))
+    kept_questions = tx.keeps_rule(
+      "no question is lost, or put back in line",
+      rules.none_lost(before.lines, lines, closed),
+    )
     proved require kept_questions
 
     kept_record = tx.keeps_rule(

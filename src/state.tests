@@ -153,3 +153,10 @@ test "only staff change what a team follows" {
   expect broken_rule("ann", :member, current => current.follows.put(("Health", "ann", 1), true))
     != ""
 }
+
+test "an open question isn't put back in line" {
+  expect broken_by("ann", line => {
+    line.limit = 1
+    line.waiting.insert(0, line.open.remove(1).question)
+  }).contains("put back")
+}
