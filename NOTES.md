@@ -4,6 +4,7 @@
 - **What happens to open questions when a claimant lowers their limit?** They stay open and keep their reply dates, and nothing new comes until there's room. The page folds away those beyond the limit. Putting them back in line would let anyone wipe out a reply date.
 - **When has a question "reached" the claimant?** When it leaves the line and appears on their page, which they're emailed about. It doesn't wait for them to look. But nothing leaves the line until they've signed in once and chosen a limit.
 - **What follows from a late reply?** Nothing, in this app. The question stays open, can still be answered, and is shown to staff as overdue. It still takes up a place.
+- **How does a claim end?** The spec doesn't say, so nothing is ever deleted. Disabling a claimant's account doesn't stop their reply dates, so withdraw their questions too.
 - **Where is the office?** In the UK. A day ends at midnight in London, and weekends and holidays count like other days.
 
 ## Rules that must always hold
@@ -22,6 +23,22 @@
 |-|-|-|
 | A claimant | Their own open questions, and the past ones that reached them | Replies, asks for more time, sets their limit, and names or removes their helper |
 | Their helper | The same questions | Replies, asks for more time, and steps down |
-| Staff, of any team | Every claimant's whole line, with its replies | Add claimants, and add, reword, move up and withdraw questions. They give more time, and never reply |
-| An admin | What staff see, and everyone's account | What staff do. They also invite staff, give roles and disable accounts |
+| Staff, of any team | Every claimant's whole line, with its replies, and the list of accounts | Add claimants, and add, reword, move up and withdraw questions. They give more time, can disable a claimant's or a helper's account, and never reply |
+| An admin | What staff see | What staff do. They also invite staff, give roles and disable any account but their own |
 | Anyone else | Only an invitation to help that was sent to their address | Accepts or declines it |
+
+## Other rules
+- A limit is from 1 to 5. A question gives from 7 to 28 days, and a reply on the last day is in time.
+- The claimant's side can add a week to a reply date twice, and staff any number of times. If the date has passed, the week runs from today.
+- "I don't understand this" is a reply. It frees the place, and the team has to ask again.
+- A reply can have three photos or PDFs, of up to 10 MB each.
+- A claimant is only told how many questions are waiting if they switch that on.
+- A claimant has one helper, whom they can name once they've chosen a limit. One person can help several claimants.
+- A staff account can't be a claimant's or a helper's, so staff use a personal address for that.
+- Anyone can create an account, but only staff can make it a claimant's. No two claimants share a reference, whatever its case and spaces.
+- Staff can change a claimant's address only until the claimant has chosen a limit. Until then, saving their details sends a new invitation if they can't sign in yet.
+- Staff choose their own team. Only the team that asked can reword a question, and only while it waits.
+- The same words can't be asked again while they're open or waiting.
+- A question can only be withdrawn as a repeat of one that has an answer or may yet get one. The teams that needed the repeat then get that answer.
+- A team's inbox keeps each reply, and each withdrawal by another team, until someone there presses Done.
+- Mail about new questions goes ten minutes after the first of them, to the claimant and the helper, unless nothing is open by then. Whoever brought a question up isn't mailed about it. It never says what was asked.
