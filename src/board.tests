@@ -4,6 +4,7 @@ import server/scenarios { wait }
 import ./asking
 import ./main { play }
 import ./office { Office }
+import ./preferences
 
 with scenarios
 
@@ -86,5 +87,17 @@ test "a question is added once, whatever the network does" with test_tabs {
     tab.click("Add to the line")
     wait(45s)
     expect office.numbers() == ([1], []) and tab.value("Question") == ""
+  })
+}
+
+test "the forecast counts the questions that are open beyond a lowered limit" with test_tabs {
+  play(() => {
+    office = Office(limit: 3)
+    office.ask(["1?", "2?", "3?", "4?"])
+    office.ann.send(Server.preferences.set_limit(1))
+    tab = office.sam.open_tab("/claimants/{office.line_id}")
+    expect tab.has_text(css("#forecast"), "after 4 more replies")
+    expect tab.is_visible("3 open, and their limit is 1")
+    expect (tab.count(css(".places > .filled")), tab.count(css(".places > .extra"))) == (3, 2)
   })
 }

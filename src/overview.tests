@@ -60,3 +60,14 @@ test "a team that needs a colleague's question too is told if that's withdrawn" 
       and e.message.contains("ask your own")
   })
 }
+
+test "the question that's longest overdue is listed first" {
+  play(() => {
+    office = Office(limit: 2)
+    office.ask(["Slow?"])
+    _ = office.sam.send(Server.asking.ask(office.line_id, Wording { text: "Quick?", days: 7 }))
+    wait(24h * 15)
+    expect office.sam.open_tab("/").texts(css("#overdue .status"))
+      == ["8 days overdue", "1 day overdue"]
+  })
+}

@@ -40,6 +40,8 @@ test "a yes-or-no question needs a choice, and any question can be sent back" wi
     tab.click("I don't understand this")
     tab.click("Send it back")
     expect tab.is_visible("Nothing to answer")
+    expect office.sam.open_tab("/").texts(css(".reply strong"))
+      == ["Not sure", "I don't understand the question"]
   })
 }
 
