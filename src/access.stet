@@ -132,7 +132,7 @@ pub fn author(user: User, saved: Line) -> Author {
   if saved.helper?.account is some(helper) and helper.id == user.id {
     :helper(helper)
   } else {
-    :claimant
+    :named_claimant(saved.details.name)
   }
 }
 

@@ -57,7 +57,7 @@ export query get(staff: Staff, db: State, now: Now, line_id: Text) -> Board {
         db,
         line_id,
         it.question,
-        :closed(ending_of(line_id, line, it)),
+        :closed(ending_of(line_id, it)),
         can_stand_in: it.is_answered(),
       )
     ),

@@ -46,7 +46,7 @@ pub fn desk_of(db: State, user: User, line_id: Str, today: Date) -> Desk {
   Desk {
     line_id,
     name: line.details.name,
-    helper_signature: if author is :helper(_) { history.signature(line, author) } else { none },
+    helper_signature: if author is :helper(_) { history.signature(author) } else { none },
     limit: line.limit,
     cards: cards.sorted_by(card => card.deadline.days_left),
     waiting_count: if line.shows_count { line.waiting.size } else { none },

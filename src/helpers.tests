@@ -10,12 +10,6 @@ import ./preferences
 
 with scenarios
 
-fn signatures(office: Office) -> List<Text> {
-  office.ann.send(Server.history.mine()).filter_map(past => {
-    if past.ending is :replied(reply) { some(copy reply.signed) } else { none }
-  })
-}
-
 test "a helper's reply carries their name, even after they've been removed" {
   play(() => {
     office = Office(limit: 1)
@@ -23,7 +17,7 @@ test "a helper's reply carries their name, even after they've been removed" {
     office.helper("bo").send(office.reply(1))
     office.ann.send(office.reply(2))
     office.ann.send(Server.helpers.remove(address("bo")))
-    expect signatures(office) == ["Ann Lee", "bo (helper)"]
+    expect office.signatures() == ["Ann Lee", "bo (helper)"]
   })
 }
 
@@ -95,7 +89,7 @@ test "if a claimant and their helper reply at once, one counts, and just one que
     simulate(only: [], () => {
       is_saved = tasks.map_index(2, i => senders[i].post_call(office.reply(1)).status() == 200)
       expect is_saved[0] != is_saved[1] and office.numbers() == ([2], [3])
-      expect signatures(office) == [if is_saved[0] { "Ann Lee" } else { "bo (helper)" }]
+      expect office.signatures() == [if is_saved[0] { "Ann Lee" } else { "bo (helper)" }]
     })
   })
 }

@@ -4,7 +4,6 @@ import server/backend { User }
 import ../share/answer { Answer }
 import ./access
 import ./calendar
-import ./line { Line }
 import ./question { Author, ClosedQuestion, Reply, Withdrawal }
 import ./state { State }
 
@@ -31,12 +30,12 @@ export query get(user: User, db: State, line_id: Text) -> List<PastQuestion> {
 }
 
 fn past_questions(db: State, user: User, line_id: Str) -> List<PastQuestion> {
-  line = access.line(db, user, line_id, :read)
+  _ = access.line(db, user, line_id, :read)
   latest_first(access.closed_questions(db, user, line_id)).map(closed => PastQuestion {
     number: closed.question.number,
     text: closed.question.wording.text,
     team: closed.question.asker.team,
-    ending: ending_of(line_id, line, closed),
+    ending: ending_of(line_id, closed),
   })
 }
 
@@ -44,13 +43,13 @@ pub fn latest_first(questions: [ClosedQuestion]) -> List<ClosedQuestion> {
   questions.sorted_by(it => it.closed_at).reversed()
 }
 
-pub fn ending_of(line_id: Str, line: Line, closed: ClosedQuestion) -> Ending {
+pub fn ending_of(line_id: Str, closed: ClosedQuestion) -> Ending {
   on = calendar.office_date(closed.closed_at)
   match closed.outcome {
     :replied(reply) => :replied(ShownReply {
       answer: reply.answer,
       files: shown_files(line_id, closed.question.number, reply),
-      signed: signature(line, reply.author),
+      signed: signature(reply.author),
       on,
     })
     :withdrawn(Withdrawal { by, repeat_of }) =>
@@ -67,9 +66,13 @@ fn shown_files(line_id: Str, number: Int, reply: Reply) -> List<ShownFile> {
   })
 }
 
-pub fn signature(line: Line, author: Author) -> Text {
+pub fn signature(author: Author) -> Text {
   match author {
-    :claimant => line.details.name
+    :unnamed_claimant => "the claimant"
+
+    // Staff type this name, and it mustn't pass for a helper's signature.
+    :named_claimant(name) if name.lower_ascii().contains("helper") => "{name} (claimant)"
+    :named_claimant(name) => name
     :helper(helper) => "{helper.name} (helper)"
   }
 }

@@ -2,6 +2,7 @@ import test_tabs { css }
 import server/scenarios { wait }
 import ./main { play }
 import ./office { Office }
+import ./question { Person }
 
 with scenarios
 
@@ -27,4 +28,24 @@ test "the claimant and staff read back the same replies, latest first" with test
     expect tia.texts(css("#closed h3")) == ["First?", "Second?"]
     expect tia.texts(css(".reply p")) == replies
   })
+}
+
+test "a reply keeps the name that it was sent under, whatever the claim's name becomes" {
+  play(() => {
+    office = Office(limit: 1)
+    office.ask(["First?", "Second?"])
+    office.ann.send(office.reply(1))
+    office.rename("Bo (helper)")
+    expect office.signatures() == ["Ann Lee"]
+    office.rename("Ann Li")
+    office.ann.send(office.reply(2))
+    expect office.signatures() == ["Ann Li", "Ann Lee"]
+  })
+}
+
+test signature {
+  :helper(Person { id: "bo", name: "Bo" }) => "Bo (helper)"
+  :named_claimant("Ann Lee")               => "Ann Lee"
+  :named_claimant("Bo (Helper)")           => "Bo (Helper) (claimant)"
+  :unnamed_claimant                        => "the claimant"
 }

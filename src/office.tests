@@ -1,5 +1,5 @@
 // The people in most scenes. Sam is in Payments, Tia is in Health, and Ann is a claimant.
-import calls { ExportCall, Seen, Uploads }
+import calls { Edit, ExportCall, Seen, Uploads }
 import server/scenarios { TestClient }
 import ../share/answer { Answer, AnswerText }
 import ../share/limits { Limit }
@@ -9,9 +9,11 @@ import ./asking
 import ./board { Board }
 import ./claimants
 import ./helpers
-import ./line { address, details }
+import ./history
+import ./line { Details, address, details }
 import ./preferences
 import ./replies
+import ./state { UserName }
 import ./teams { colleague }
 import ./withdrawing { Asked }
 
@@ -61,4 +63,17 @@ pub fn Office.withdrawal(self, number: Int, repeat_of: Int? = none) -> ExportCal
     Seen.of(Asked { number, wording: entry.wording }),
     repeat_of,
   )
+}
+
+// Has Sam correct the name on Ann's claim.
+pub fn Office.rename(self, name: UserName) {
+  saved = @board().details
+  _ = @sam.send(Server.claimants.correct(@line_id, Edit.of(saved, Details { ..saved, name })))
+}
+
+// How each reply in Ann's Past answers is signed, with the latest first.
+pub fn Office.signatures(self) -> List<Text> {
+  @ann.send(Server.history.mine()).filter_map(past => {
+    if past.ending is :replied(reply) { some(copy reply.signed) } else { none }
+  })
 }

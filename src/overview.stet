@@ -39,7 +39,7 @@ pub fn overview_of(db: State, user: User, team: Str, today: Date) -> Overview {
       overview.to_read.push(Outcome {
         subject: Subject(line_id, line, closed.question),
         closed_at: closed.closed_at,
-        ending: ending_of(line_id, line, closed),
+        ending: ending_of(line_id, closed),
       })
     }
   }

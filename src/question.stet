@@ -1,6 +1,7 @@
 // A question, at each stage of its life.
 import time { Date }
 import server/backend_uploads { SavedFile }
+import server/store
 import ../share/answer { Answer }
 import ../share/wording { Wording }
 import ./calendar
@@ -60,8 +61,11 @@ pub fn OpenQuestion.deadline(self, today: Date) -> Deadline {
 
 pub data Person { id: Text, name: UserName }
 
-// A reply keeps its own copy of the helper's name, so that it outlasts their removal.
-pub type Author = claimant | helper(Person)
+// A reply keeps its own copy of the name, so that it outlasts a helper's removal or a correction to
+// the claim. Only a reply from before claimants' names were saved is from an `unnamed_claimant`.
+pub type Author = unnamed_claimant | helper(Person) | named_claimant(name: UserName)
+
+pub Author is store.Row { unnamed_claimant as "claimant" }
 
 pub data Reply { answer: Answer, files: List<SavedFile> = [], author: Author }
 

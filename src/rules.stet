@@ -115,8 +115,9 @@ pub fn all_signed(before: State, after: State, tx: Tx) -> Bool {
 
 fn is_true_author(author: Author, line: Line, user_id: Str) -> Bool {
   match author {
-    :claimant => user_id == line.claimant_id
+    :named_claimant(name) => user_id == line.claimant_id and name == line.details.name
     :helper(helper) => user_id == helper.id and line.helper?.account == helper
+    :unnamed_claimant => false
   }
 }
 

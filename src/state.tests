@@ -17,7 +17,7 @@ fn anns_line() -> Line {
 fn broken_rule(user_id: Str, role: Role, make_edit: fn(edit State)) -> Text {
   var before = State {}
   before.lines.put("ann", Private("ann", anns_line()))
-  before.closed.put(("ann", 0), replied(:claimant))
+  before.closed.put(("ann", 0), replied(:named_claimant("Ann")))
   var after = copy before, tx = saved_state.fake_tx(user_id, march(10).start_of_day(), role.rank())
   make_edit(edit after)
   saved_state.run_rules(before, after, edit tx)
@@ -98,10 +98,12 @@ fn broken_by_reply(user_id: Str, role: Role, author: Author) -> Text {
 }
 
 test "a reply is signed by whoever sent it" {
-  expect broken_by_reply("ann", :member, :claimant) == ""
-  expect broken_by_reply("sam", :staff, :claimant).contains("signed")
+  expect broken_by_reply("ann", :member, :named_claimant("Ann")) == ""
+  expect broken_by_reply("ann", :member, each(:unnamed_claimant, :named_claimant("Cy")))
+    .contains("signed")
+  expect broken_by_reply("sam", :staff, :named_claimant("Ann")).contains("signed")
   expect broken_by_reply("cy", :member, :helper(cy)) == ""
-  expect broken_by_reply("cy", :member, :claimant).contains("signed")
+  expect broken_by_reply("cy", :member, :named_claimant("Ann")).contains("signed")
   expect broken_by_reply("cy", :member, :helper(Person { ..cy, name: "Ann" })).contains("signed")
   expect broken_by_reply("ann", :member, :helper(cy)).contains("signed")
   expect broken_by_reply("di", :member, :helper(Person { id: "di", name: "Di" })).contains("signed")
