@@ -32,6 +32,8 @@ pub fn Line.unanswered(self) -> List<Question> { @open.map(it => it.question) + 
 
 // Adds a question at the back of the line, and returns its number.
 pub fn Line.ask(edit self, wording: Wording, asker: Colleague, now: Moment) -> Int {
+  claim rules.keeps_numbers(old self, self)
+
   @last_number += 1
   @waiting.push(Question { number: @last_number, wording, asker, asked_at: now })
   @last_number
@@ -40,6 +42,17 @@ pub fn Line.ask(edit self, wording: Wording, asker: Colleague, now: Moment) -> I
 // Removes a question that's open or waiting, and returns it with any dates that it had.
 pub fn Line.take_out(edit self, number: Int) -> (Question, Dates?)? {
   claim if result is some((question, _)) { question.number == number }
+  claim if rules.is_numbered(old self) { not rules.holds(self, number) }
+
+  claim if result is some((question, dates)) {
+    if (old @open).any(it => it.question.number == number) {
+      (old @open).any(it => it.question == question and it.dates == dates)
+    } else {
+      dates is none and (old @waiting).has(question)
+    }
+  }
+
+  claim rules.keeps_numbers(old self, self)
   claim every other: Int {
     other == number or rules.holds(self, other) == rules.holds(old self, other)
   }
@@ -63,6 +76,7 @@ pub fn Line.take_out(edit self, number: Int) -> (Question, Dates?)? {
 pub fn Line.replace_waiting(edit self, from: Int, to: Int, take changed: Question) {
   require 0 <= to <= from < @waiting.size and changed.number == @waiting[from].number
   claim every number: Int { rules.holds(self, number) == rules.holds(old self, number) }
+  claim rules.keeps_numbers(old self, self)
 
   _ = @waiting.remove(from)
   @waiting.insert(to, changed)
@@ -75,6 +89,7 @@ pub fn Line.add_week(edit self, place: Int, today: Date, is_own: Bool) {
   claim every number: Int { rules.holds(self, number) == rules.holds(old self, number) }
   claim every earlier in old @open { rules.stays_open(self, earlier) }
   claim rules.shows_nothing_new(old self, self) and rules.has_fair_dates(old self, self, today)
+  claim rules.keeps_numbers(old self, self)
 
   @open[place].add_week(today)
   if is_own { @open[place].own_extensions += 1 }
@@ -112,6 +127,11 @@ pub fn Line.bring_up_next(edit self, today: Date) {
 
   claim every was: Line {
     if rules.has_fair_dates(was, old self, today) { rules.has_fair_dates(was, self, today) }
+  }
+
+  claim every number: Int { rules.places(self, number) == rules.places(old self, number) }
+  claim every was: Line {
+    if rules.keeps_numbers(was, old self) { rules.keeps_numbers(was, self) }
   }
 
   room = max(0, (@limit else 0) - @open.size)

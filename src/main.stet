@@ -25,6 +25,7 @@ claim never uses private_rows.read_as except [
   access.invitation,
   access.address_to_tell,
   state.State.rules,
+  state.State.invariants,
 ]
 
 fn main() {

@@ -4,7 +4,7 @@ import time { Date }
 import server/private_rows { Private }
 import server/saved_state { Tx }
 import ./line { Line }
-import ./question { Author, OpenQuestion }
+import ./question { Author, ClosedQuestion, OpenQuestion }
 import ./roles { Role }
 import ./state { ClosedQuestions, Lines, State }
 
@@ -142,6 +142,68 @@ pub fn stays_open(line: Line, earlier: OpenQuestion) -> Bool {
 
 pub fn holds(line: Line, number: Int) -> Bool {
   line.open.any(it => it.question.number == number) or line.waiting.any(it => it.number == number)
+}
+
+// A closed question's dates decide whether the claimant may read it, so they have to be its own.
+pub fn all_records_true(before: State, after: State, time: Moment) -> Bool {
+  after.closed.all_changes(before.closed, ((line_id, number), _, new_row) => {
+    stored = new_row else return true
+    record = contents(stored)
+    was = contents(before.lines.get(line_id) else return false)
+    now = contents(after.lines.get(line_id) else return false)
+    stored.owner == line_id
+      and record.question.number == number
+      and record.closed_at == time
+      and was_in_line(was, record)
+      and not (holds(now, number) and is_numbered(was))
+  })
+}
+
+// A question that was still waiting has no dates, and can only have been withdrawn.
+fn was_in_line(was: Line, record: ClosedQuestion) -> Bool {
+  dates =
+    record.dates else return record.outcome is :withdrawn(_) and was.waiting.has(record.question)
+  was.open.any(it => it.question == record.question and it.dates == dates)
+}
+
+// ## Numbers
+// The rules above find a question by its number, so no two may ever share one.
+
+pub fn all_keep_numbers(before: Lines, after: Lines) -> Bool {
+  all_edits(before, after, (was, now) => keeps_numbers(was, now))
+}
+
+pub fn keeps_numbers(was: Line, now: Line) -> Bool {
+  now.last_number >= was.last_number
+    and now.open.all(it => may_use(was, it.question.number))
+    and now.waiting.all(it => may_use(was, it.number))
+    and (is_numbered(now) or not is_numbered(was))
+}
+
+fn may_use(was: Line, number: Int) -> Bool { holds(was, number) or number > was.last_number }
+
+pub fn is_numbered(line: Line) -> Bool {
+  line.open.all(it => has_own_number(line, it.question.number))
+    and line.waiting.all(it => has_own_number(line, it.number))
+}
+
+fn has_own_number(line: Line, number: Int) -> Bool {
+  number <= line.last_number and places(line, number) == 1
+}
+
+pub fn places(line: Line, number: Int) -> Int {
+  line.open.count(it => it.question.number == number)
+    + line.waiting.count(it => it.number == number)
+}
+
+// For `State.invariants`, since the rules only see what this release changes.
+pub fn all_in_one_place(before: State, after: State) -> Bool {
+  after.lines.all_changes(before.lines, (line_id, _, new_row) => {
+    line = contents(new_row else return true)
+    is_numbered(line)
+      and not line.open.any(it => after.closed.has((line_id, it.question.number)))
+      and not line.waiting.any(it => after.closed.has((line_id, it.number)))
+  })
 }
 
 // ## Reading the rows

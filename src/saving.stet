@@ -17,6 +17,7 @@ pub fn save_line(edit db: State, tx: Tx, line_id: Str, take changed: Line) {
     and rules.shows_nothing_new(was, changed)
     and rules.has_fair_dates(was, changed, today)
     and rules.loses_nothing(was, changed, line_id, db.closed)
+    and rules.keeps_numbers(was, changed)
 
   claim if succeeds {
     db.lines.differs_only_at((old db).lines, line_id)
@@ -27,6 +28,8 @@ pub fn save_line(edit db: State, tx: Tx, line_id: Str, take changed: Line) {
       and rules.holds_nothing_back(now)
       and rules.has_fair_dates(was, now, today)
       and rules.loses_nothing(was, now, line_id, db.closed)
+      and rules.keeps_numbers(was, now)
+      and every number: Int { rules.holds(now, number) == rules.holds(old changed, number) }
   }
 
   already_open = changed.open.size

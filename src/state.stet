@@ -165,5 +165,22 @@ pub State is saved_state.Stored {
       closed.all_old_rows(before.closed, _ => false),
     )
     proved require kept_record
+
+    kept_records_true = tx.keeps_rule(
+      "a closed question is recorded as it stood, and leaves the line",
+      rules.all_records_true(before, after, tx.now),
+    )
+    proved require kept_records_true
+
+    kept_numbers = tx.keeps_rule(
+      "a question's number is never used again",
+      rules.all_keep_numbers(before.lines, lines),
+    )
+    proved require kept_numbers
+  }
+
+  // This also runs as the server starts, on the rows that another release has saved.
+  fn invariants(before: State, after: State, edit checks: saved_state.Checks) {
+    checks.guard_rule("each question is in one place", rules.all_in_one_place(before, after))
   }
 }

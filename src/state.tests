@@ -3,7 +3,9 @@
 
 import ../share/answer { Answer }
 import ./line { Helper, address, details, march, sam, sample_line }
-import ./question { Author, Colleague, OpenQuestion, Outcome, Person, Reply, Withdrawal }
+import ./question {
+  Author, Colleague, Dates, OpenQuestion, Outcome, Person, Question, Reply, Withdrawal,
+}
 
 const cy = Person { id: "cy", name: "Cy" }
 
@@ -17,29 +19,52 @@ fn anns_line() -> Line {
 fn broken_rule(user_id: Str, role: Role, make_edit: fn(edit State)) -> Text {
   var before = State {}
   before.lines.put("ann", Private("ann", anns_line()))
-  before.closed.put(("ann", 0), replied(:named_claimant("Ann")))
+  before.closed.put(("ann", 0), Private("ann", record_of(1, anns_reply())))
   var after = copy before, tx = saved_state.fake_tx(user_id, march(10).start_of_day(), role.rank())
   make_edit(edit after)
   saved_state.run_rules(before, after, edit tx)
   tx.broken_rule.map(rule => "{rule.text()}") else ""
 }
 
-// The same, for an edit to Ann's line. Sam is staff.
+fn role_of(user_id: Str) -> Role {
+  if user_id is "sam" | "tia" { :staff } else { :member }
+}
+
+// The same, for an edit to Ann's line.
 fn broken_by(user_id: Str, make_edit: fn(edit Line)) -> Text {
-  broken_rule(user_id, if user_id == "sam" { :staff } else { :member }, current => {
+  broken_rule(user_id, role_of(user_id), current => {
     var line = anns_line()
     make_edit(edit line)
     current.lines.put("ann", Private("ann", line))
   })
 }
 
-fn replied(author: Author) -> Private<ClosedQuestion> {
-  ended(:replied(Reply { answer: Answer { text: "Because." }, author }))
+fn reply_from(author: Author) -> Outcome {
+  :replied(Reply { answer: Answer { text: "Because." }, author })
 }
 
-fn ended(outcome: Outcome) -> Private<ClosedQuestion> {
-  OpenQuestion { question, dates, .. } = copy sample_line(1, 1).open[0]
-  Private("ann", ClosedQuestion { question, dates, closed_at: Moment.epoch(), outcome })
+fn anns_reply() -> Outcome { reply_from(:named_claimant("Ann")) }
+
+fn withdrawal_by(id: Text) -> Outcome {
+  :withdrawn(Withdrawal { by: Colleague { ..sam, id }, repeat_of: none })
+}
+
+// The true record of one of Ann's four questions.
+fn record_of(number: Int, outcome: Outcome) -> ClosedQuestion {
+  var line = anns_line()
+  (question, dates) = line.take_out(number) else panic("she has that question")
+  ClosedQuestion { question, dates, closed_at: march(10).start_of_day(), outcome }
+}
+
+// Returns the rule that stops `user_id` from taking a question out of Ann's line with this record.
+fn broken_by_closing(user_id: Str, number: Int, record: ClosedQuestion) -> Text {
+  broken_rule(user_id, role_of(user_id), current => {
+    var line = anns_line()
+    _ = line.take_out(number)
+    line.bring_up_next(march(10))
+    current.lines.put("ann", Private("ann", line))
+    current.closed.put(("ann", number), Private("ann", record))
+  })
 }
 
 fn open_next(edit line: Line, day: Int) {
@@ -93,28 +118,29 @@ test "a line that has started stays with its claimant" {
   expect broken_by("sam", line => { line.claimant_id = "bo" }).contains("stays with")
 }
 
-fn broken_by_reply(user_id: Str, role: Role, author: Author) -> Text {
-  broken_rule(user_id, role, current => current.closed.put(("ann", 1), replied(author)))
+fn broken_by_reply(user_id: Str, author: Author) -> Text {
+  broken_by_closing(user_id, 1, record_of(1, reply_from(author)))
 }
 
 test "a reply is signed by whoever sent it" {
-  expect broken_by_reply("ann", :member, :named_claimant("Ann")) == ""
-  expect broken_by_reply("ann", :member, each(:unnamed_claimant, :named_claimant("Cy")))
+  expect broken_by_reply("ann", :named_claimant("Ann")) == ""
+  expect broken_by_reply("ann", each(:unnamed_claimant, :named_claimant("Cy"))).contains("signed")
+  expect broken_by_reply("sam", :named_claimant("Ann")).contains("signed")
+  expect broken_by_reply("cy", :helper(cy)) == ""
+  expect broken_by_reply("cy", :named_claimant("Ann")).contains("signed")
+  expect broken_by_reply("cy", :helper(Person { ..cy, name: "Ann" })).contains("signed")
+  expect broken_by_reply("ann", :helper(cy)).contains("signed")
+
+  // An earlier rule would stop a stranger from changing the line, so Di only adds the record.
+  by_di = Private("ann", record_of(1, reply_from(:helper(Person { id: "di", name: "Di" }))))
+  expect broken_rule("di", :member, current => current.closed.put(("ann", 1), by_di))
     .contains("signed")
-  expect broken_by_reply("sam", :staff, :named_claimant("Ann")).contains("signed")
-  expect broken_by_reply("cy", :member, :helper(cy)) == ""
-  expect broken_by_reply("cy", :member, :named_claimant("Ann")).contains("signed")
-  expect broken_by_reply("cy", :member, :helper(Person { ..cy, name: "Ann" })).contains("signed")
-  expect broken_by_reply("ann", :member, :helper(cy)).contains("signed")
-  expect broken_by_reply("di", :member, :helper(Person { id: "di", name: "Di" })).contains("signed")
 }
 
 test "a withdrawal is signed by the member of staff who made it" {
-  (user_id, role) = each(("sam", Role.staff), ("tia", Role.staff), ("ann", Role.member))
-  by = Colleague { ..sam, id: if user_id == "ann" { "ann" } else { "sam" } }
-  withdrawn = ended(:withdrawn(Withdrawal { by, repeat_of: none }))
-  refusal = broken_rule(user_id, role, current => current.closed.put(("ann", 1), withdrawn))
-  expect if user_id == "sam" { refusal == "" } else { refusal.contains("signed") }
+  expect broken_by_closing("sam", 1, record_of(1, withdrawal_by("sam"))) == ""
+  expect broken_by_closing("tia", 1, record_of(1, withdrawal_by("sam"))).contains("signed")
+  expect broken_by_closing("ann", 1, record_of(1, withdrawal_by("ann"))).contains("signed")
 }
 
 test "no question is lost" {
@@ -161,4 +187,57 @@ test "an open question isn't put back in line" {
     line.limit = 1
     line.waiting.insert(0, line.open.remove(1).question)
   }).contains("put back")
+}
+
+test "a closed question keeps its own words and dates, and the time at which it ended" {
+  var record = record_of(1, anns_reply())
+  match each(0..6) {
+    0 => record.question.wording.text = "Something else?"
+    1 => record.question.number = 2
+    2 => record.dates = none
+    3 => record.dates = Dates { reached_on: march(1), reply_by: march(9) }
+    4 => record.dates = Dates { reached_on: march(2), reply_by: march(15) }
+    else => record.closed_at = march(20).start_of_day()
+  }
+
+  expect broken_by_closing("ann", 1, record).contains("as it stood")
+}
+
+test "a waiting question can be withdrawn, but not answered or given dates" {
+  (withdrawn, answered) = (record_of(3, withdrawal_by("sam")), record_of(3, anns_reply()))
+  dates = Dates { reached_on: march(10), reply_by: march(24) }
+  expect broken_by_closing("sam", 3, withdrawn) == ""
+  expect broken_by_closing("sam", 3, ClosedQuestion { ..withdrawn, dates }).contains("as it stood")
+  expect broken_by_closing("ann", 3, ClosedQuestion { ..answered, dates: each(none, some(dates)) })
+    .contains("as it stood")
+}
+
+test "a question that's closed leaves the line" {
+  number = each(1, 3)
+  record = Private("ann", record_of(number, withdrawal_by("sam")))
+  expect broken_rule("sam", :staff, current => current.closed.put(("ann", number), record))
+    .contains("leaves the line")
+}
+
+test "a question's number is never used again" {
+  // Question 0 is closed, and 1 and 4 are in the line.
+  number = each(0, 1, 4)
+  expect broken_by("sam", line => line.waiting.push(Question { ..line.waiting[0], number }))
+    .contains("never used again")
+  expect broken_by("sam", line => { line.last_number = 3 }).contains("never used again")
+}
+
+test "saved rows are refused if a question is in two places" {
+  var saved = State {}, line = anns_line()
+  fault = each("none", "open and closed", "waiting and closed", "twice in line")
+  if fault == "twice in line" { line.waiting[0].number = 1 }
+  saved.lines.put("ann", Private("ann", line))
+  closed_number = match fault {
+    "open and closed" => 1
+    "waiting and closed" => 3
+    else => 0
+  }
+
+  saved.closed.put(("ann", closed_number), Private("ann", record_of(1, anns_reply())))
+  expect rules.all_in_one_place(State {}, saved) == (fault == "none")
 }
