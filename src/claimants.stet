@@ -146,6 +146,6 @@ fn account_for(staff: Staff, edit db: State, edit tx: Tx, line_id: Str, details:
   }
 
   invited = password_reset.invite(edit tx, address, members.as_staff(staff), database)
-  account.record(edit db, invited.id, details.name, address)
+  account.record(edit db, invited.id, details.name, invited.name)
   invited.id
 }

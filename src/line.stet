@@ -62,6 +62,7 @@ pub fn Line.take_out(edit self, number: Int) -> (Question, Dates?)? {
   }
 
   claim rules.shows_nothing_new(old self, self)
+  claim if (old @open).any(it => it.question.number == number) { @waiting == old @waiting }
   claim every today: Date { rules.has_fair_dates(old self, self, today) }
 
   if @open.find_where(it => it.question.number == number) is some(place) {
@@ -132,6 +133,12 @@ pub fn Line.bring_up_next(edit self, today: Date) {
   claim every number: Int { rules.places(self, number) == rules.places(old self, number) }
   claim every was: Line {
     if rules.keeps_numbers(was, old self) { rules.keeps_numbers(was, self) }
+  }
+
+  claim every was: Line {
+    if rules.shows_nothing_new(was, old self) and was.waiting == old @waiting {
+      rules.only_moves_up(was, self)
+    }
   }
 
   room = max(0, (@limit else 0) - @open.size)

@@ -60,18 +60,49 @@ pub fn all_respect_choices(before: Lines, after: Lines, user_id: Str) -> Bool {
   all_edits(before, after, (was, now) => respects_choices(was, now, user_id))
 }
 
-// That includes staff, who could otherwise hand a line to an account of their own.
 pub fn respects_choices(was: Line, now: Line, user_id: Str) -> Bool {
-  (was.limit is none or now.claimant_id == was.claimant_id)
-    and (was.claimant_id == user_id
-      or (now.limit == was.limit and now.shows_count == was.shows_count))
+  was.claimant_id == user_id or (now.limit == was.limit and now.shows_count == was.shows_count)
+}
+
+// Staff could otherwise hand a line to an account of their own, or send its mail elsewhere. Having
+// a limit is what shows that a claimant has started, so that can't be undone.
+pub fn all_stay_with_claimant(before: Lines, after: Lines) -> Bool {
+  all_edits(before, after, (was, now) => {
+    was.limit is none
+      or (now.limit is not none
+        and now.claimant_id == was.claimant_id
+        and now.details.email == was.details.email)
+  })
+}
+
+// What anyone but staff has to leave alone.
+pub fn all_leave_staffs_part(before: Lines, after: Lines) -> Bool {
+  all_edits(before, after, (was, now) => {
+    now.details == was.details
+      and now.claimant_id == was.claimant_id
+      and now.last_number == was.last_number
+      and only_moves_up(was, now)
+  })
+}
+
+// Questions only leave from the front of the line, and open just as they were worded.
+pub fn only_moves_up(was: Line, now: Line) -> Bool {
+  count = was.waiting.size - now.waiting.size
+  count >= 0 and now.waiting == was.waiting[count..] and now.open.all(open => {
+    was.open.any(it => it.question == open.question) or was.waiting[..count].has(open.question)
+  })
 }
 
 // The account that's making a change.
-pub data Caller { id: Text, name: Text?, address: Text? }
+pub data Caller { id: Text, name: Text?, address: Text?, is_staff: Bool }
 
 pub fn Caller.new(db: State, tx: Tx) -> Caller {
-  Caller { id: tx.user_id, name: db.names.get(tx.user_id), address: db.addresses.get(tx.user_id) }
+  Caller {
+    id: tx.user_id,
+    name: db.names.get(tx.user_id),
+    address: db.addresses.get(tx.user_id),
+    is_staff: tx.role >= Role.staff.rank(),
+  }
 }
 
 pub fn all_have_agreed_helpers(before: Lines, after: Lines, caller: Caller) -> Bool {
@@ -79,23 +110,32 @@ pub fn all_have_agreed_helpers(before: Lines, after: Lines, caller: Caller) -> B
 }
 
 // A helper takes the claimant's invitation, and then a yes from whoever has that address, who is
-// recorded under their own name. Either of them can end it.
+// recorded under their own name. Either of them can end it. Staff can't be helpers, since removing
+// them wouldn't end their access.
 pub fn has_agreed_helper(was: Line, now: Line, caller: Caller) -> Bool {
   if now.helper == was.helper { return true }
-  helper = now.helper else return is_on_claimants_side(was, caller)
-  account = helper.account else return caller.id == was.claimant_id
-  is_invited(was, caller) and account.id == caller.id and caller.name == account.name
+  helper = now.helper else return is_on_claimants_side(was, caller) or is_invited(was, caller)
+  account = helper.account else return caller.id == was.claimant_id and was.limit is not none
+  is_invited(was, caller)
+    and not caller.is_staff
+    and caller.address == "{helper.email}"
+    and account.id == caller.id
+    and caller.name == account.name
 }
 
 pub fn all_by_claimants_side(before: Lines, after: Lines, caller: Caller) -> Bool {
-  after.all_changes(before, (_, old_row, _) => {
-    is_on_claimants_side(contents(old_row else return false), caller)
+  after.all_changes(before, (_, old_row, new_row) => {
+    was = contents(old_row else return false)
+    if is_on_claimants_side(was, caller) { return true }
+
+    // Someone who has been invited can accept or decline, but can't touch an open question.
+    now = contents(new_row else return false)
+    is_invited(was, caller) and was.open.all(it => now.open.has(it))
   })
 }
 
-// Someone who has been invited counts, so that they can accept or decline.
 fn is_on_claimants_side(line: Line, caller: Caller) -> Bool {
-  caller.id == line.claimant_id or line.helper?.account?.id == caller.id or is_invited(line, caller)
+  caller.id == line.claimant_id or line.helper?.account?.id == caller.id
 }
 
 fn is_invited(line: Line, caller: Caller) -> Bool {

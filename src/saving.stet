@@ -29,6 +29,8 @@ pub fn save_line(edit db: State, tx: Tx, line_id: Str, take changed: Line) {
       and rules.has_fair_dates(was, now, today)
       and rules.loses_nothing(was, now, line_id, db.closed)
       and rules.keeps_numbers(was, now)
+      and (if (old changed).waiting == was.waiting { rules.only_moves_up(was, now) })
+      and (old changed).open.all(it => now.open.has(it))
       and every number: Int { rules.holds(now, number) == rules.holds(old changed, number) }
   }
 

@@ -97,19 +97,29 @@ pub State is saved_state.Stored {
 
     only_own_name = names.all_changes(before.names, (member_id, _, _) => member_id == tx.user_id)
       and addresses.all_changes(before.addresses, (member_id, _, _) => member_id == tx.user_id)
-    tx.guard_rule(
+    kept_names = tx.keeps_rule(
       "only staff can set someone else's name or address",
       only_own_name or tx.role >= Role.staff.rank(),
     )
+    proved require kept_names
+
+    // An invitation to help goes to whoever has its address here.
+    true_addresses = addresses.all_changes(before.addresses, (member_id, _, address) => {
+      address == tx.members.get(member_id)?.name.lower_ascii()
+    })
+
+    tx.guard_rule("an account's address is the one that it signs in with", true_addresses)
 
     only_own_team = teams.all_changes(before.teams, (member_id, _, _) => member_id == tx.user_id)
-    tx.guard_rule("staff choose only their own team", only_own_team)
+    kept_teams = tx.keeps_rule("staff choose only their own team", only_own_team)
+    proved require kept_teams
 
     same_follows = follows.all_changes(before.follows, (_, _, _) => false)
-    tx.guard_rule(
+    kept_follows = tx.keeps_rule(
       "only staff change what a team follows",
       same_follows or tx.role >= Role.staff.rank(),
     )
+    proved require kept_follows
 
     kept_limit = tx.keeps_rule(
       "no new question is shown at the claimant's limit",
@@ -132,15 +142,21 @@ pub State is saved_state.Stored {
     caller = rules.Caller(before, tx)
     kept_outsiders_out = tx.keeps_rule(
       "only staff, the claimant and their helper can change a line",
-      tx.role >= Role.staff.rank() or rules.all_by_claimants_side(before.lines, lines, caller),
+      caller.is_staff or rules.all_by_claimants_side(before.lines, lines, caller),
     )
     proved require kept_outsiders_out
 
     kept_choices = tx.keeps_rule(
-      "only the claimant chooses their limit, and the line then stays with them",
+      "only the claimant chooses their limit",
       rules.all_respect_choices(before.lines, lines, tx.user_id),
     )
     proved require kept_choices
+
+    kept_claimant = tx.keeps_rule(
+      "a line that has started stays with its claimant, at their address",
+      rules.all_stay_with_claimant(before.lines, lines),
+    )
+    proved require kept_claimant
 
     kept_helpers = tx.keeps_rule(
       "a helper is named by the claimant, and agrees",
@@ -159,6 +175,12 @@ pub State is saved_state.Stored {
       rules.none_lost(before.lines, lines, closed),
     )
     proved require kept_questions
+
+    kept_staffs_part = tx.keeps_rule(
+      "only staff change a claim's details, or the questions that are waiting",
+      caller.is_staff or rules.all_leave_staffs_part(before.lines, lines),
+    )
+    proved require kept_staffs_part
 
     kept_record = tx.keeps_rule(
       "a closed question is never changed",

@@ -2,6 +2,7 @@
 // would notice if a rule were weakened or removed. The same works for a rule that you add.
 
 import ../share/answer { Answer }
+import ../share/wording { Wording }
 import ./line { Helper, address, details, march, sam, sample_line }
 import ./question {
   Author, Colleague, Dates, OpenQuestion, Outcome, Person, Question, Reply, Withdrawal,
@@ -20,6 +21,10 @@ fn broken_rule(user_id: Str, role: Role, make_edit: fn(edit State)) -> Text {
   var before = State {}
   before.lines.put("ann", Private("ann", anns_line()))
   before.closed.put(("ann", 0), Private("ann", record_of(1, anns_reply())))
+  broken_from(before, user_id, role, make_edit)
+}
+
+fn broken_from(before: State, user_id: Str, role: Role, make_edit: fn(edit State)) -> Text {
   var after = copy before, tx = saved_state.fake_tx(user_id, march(10).start_of_day(), role.rank())
   make_edit(edit after)
   saved_state.run_rules(before, after, edit tx)
@@ -74,7 +79,8 @@ fn open_next(edit line: Line, day: Int) {
 test "only staff can set someone else's name" {
   expect broken_rule("ann", :member, current => current.names.put("ann", "Ann")) == ""
   expect broken_rule("bo", :member, current => current.names.put("ann", "Ann")) != ""
-  expect broken_rule("bo", :member, current => current.addresses.put("ann", "a@example.com")) != ""
+  expect broken_rule("bo", :member, current => current.addresses.put("ann", "a@example.com"))
+    .contains("only staff")
   expect broken_rule("sam", :staff, current => current.names.put("ann", "Ann")) == ""
 }
 
@@ -116,6 +122,8 @@ test "only the claimant chooses their limit" {
 
 test "a line that has started stays with its claimant" {
   expect broken_by("sam", line => { line.claimant_id = "bo" }).contains("stays with")
+  expect broken_by("sam", line => { line.details.email = address("bo") }).contains("stays with")
+  expect broken_by("ann", line => { line.limit = none }).contains("stays with")
 }
 
 fn broken_by_reply(user_id: Str, author: Author) -> Text {
@@ -240,4 +248,67 @@ test "saved rows are refused if a question is in two places" {
 
   saved.closed.put(("ann", closed_number), Private("ann", record_of(1, anns_reply())))
   expect rules.all_in_one_place(State {}, saved) == (fault == "none")
+}
+
+// Di has been invited to help Ann, and hasn't answered yet. Returns the rule that stops her edit.
+fn broken_by_invitee(make_edit: fn(edit Line), role: Role = :member) -> Text {
+  var before = State {}, line = Line { ..anns_line(), helper: Helper { email: address("di") } }
+  before.names.put("di", "Di")
+  before.addresses.put("di", "di@example.com")
+  before.lines.put("ann", Private("ann", line))
+  make_edit(edit line)
+  broken_from(before, "di", role, current => current.lines.put("ann", Private("ann", line)))
+}
+
+test "someone who is invited accepts as themselves or declines, and can't move a reply date" {
+  di = Helper { email: address("di"), account: Person { id: "di", name: "Di" } }
+  expect broken_by_invitee(line => { line.helper = each(none, some(di)) }) == ""
+  expect broken_by_invitee(line => { line.helper = di }, role: :staff).contains("agrees")
+  expect broken_by_invitee(line => { line.open[0].dates.reply_by = march(20) })
+    .contains("only staff")
+
+  wrong = each(
+    Helper { ..di, email: address("mal") },
+    Helper { ..di, account: Person { id: "mal", name: "Di" } },
+    Helper { ..di, account: Person { id: "di", name: "Ann" } },
+  )
+  expect broken_by_invitee(line => { line.helper = wrong }).contains("agrees")
+}
+
+type StaffEdit = add | reword | shorten | reorder | rename | change_reference
+
+fn make_staff_edit(edit line: Line, kind: StaffEdit) {
+  match kind {
+    :add => _ = line.ask(Wording { text: "More?" }, sam, march(10).start_of_day())
+    :reword => line.waiting[1].wording.text = "Something else?"
+    :shorten => line.waiting[0].wording.days = 7
+    :reorder => line.waiting.swap(0, 1)
+    :rename => line.details.name = "Ann Li"
+    :change_reference => line.details.reference = "A2"
+  }
+}
+
+test "only staff change a claim's details, or the questions that are waiting" {
+  kind = StaffEdit.all[each(0..StaffEdit.all.size)]
+  expect broken_by("sam", line => make_staff_edit(edit line, kind)) == ""
+  expect broken_by(each("ann", "cy"), line => make_staff_edit(edit line, kind)).contains("details")
+  expect broken_by_invitee(line => make_staff_edit(edit line, kind)).contains("details")
+}
+
+test "a claimant can't pick which question comes up next, or reword it on the way" {
+  is_reworded = each(false, true)
+  expect broken_by("ann", line => {
+    if is_reworded { line.waiting[0].wording.text = "Easier?" } else { line.waiting.swap(0, 1) }
+    line.limit = 3
+    open_next(edit line, 10)
+  }).contains("that are waiting")
+}
+
+test "nobody can give an account an address that it doesn't sign in with" {
+  user_id = each("ann", "sam")
+  expect broken_rule(
+    user_id,
+    role_of(user_id),
+    current => current.addresses.put(user_id, "di@example.com"),
+  ).contains("signs in with")
 }
