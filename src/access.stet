@@ -79,6 +79,8 @@ pub fn closed_question(db: State, user: User, line_id: Str, number: Int) -> Clos
   claim if result is some(found) {
     find_line(db, user, line_id, :read) is not none
       and (found.dates is not none or user.role >= Role.staff.rank())
+      and rules.saved_record(db.closed, line_id, number) is some(row)
+      and identical(row, found)
   }
 
   who = try standing(user, try find_line(db, user, line_id, :read))
@@ -88,6 +90,12 @@ pub fn closed_question(db: State, user: User, line_id: Str, number: Int) -> Clos
 }
 
 pub fn closed_questions(db: State, user: User, line_id: Str) -> List<ClosedQuestion> {
+  claim every found in result {
+    any number: Int {
+      closed_question(db, user, line_id, number) is some(row) and identical(row, found)
+    }
+  }
+
   db.closed.all().under(line_id).keys().filter_map(key => closed_question(db, user, line_id, key.1))
 }
 

@@ -8,6 +8,7 @@ import ./following
 import ./history { Ending, ending_of, latest_first }
 import ./line { Details }
 import ./question { Deadline, Question }
+import ./shown
 import ./state { State }
 
 pub data Waiting { may_reword: Bool, moved_up_by: Text? }
@@ -37,6 +38,23 @@ pub data Board {
 }
 
 export query get(staff: Staff, db: State, now: Now, line_id: Text) -> Board {
+  claim if succeeds {
+    every entry in result.waiting { entry.stage is :waiting(_) }
+  }
+
+  claim if succeeds {
+    every entry in result.open {
+      entry.stage is :open(deadline)
+        and shown.is_true_deadline(db, line_id, entry.number, deadline, calendar.office_date(now))
+    }
+  }
+
+  claim if succeeds {
+    every entry in result.closed {
+      entry.stage is :closed(ending) and shown.is_true_ending(db, line_id, entry.number, ending)
+    }
+  }
+
   user = User.of_staff(staff)
   line = access.line(db, user, line_id, :manage)
   closed = latest_first(access.closed_questions(db, user, line_id))

@@ -7,6 +7,7 @@ import ./access
 import ./calendar
 import ./history
 import ./question { Deadline }
+import ./shown
 import ./state { State }
 
 pub data Card {
@@ -27,11 +28,24 @@ pub data Desk {
   waiting_count: Int?,  // This is none unless the claimant has asked to see it.
 }
 
+// Each card is for an open question, and has its own reply date.
+pub spec fn Desk.is_true(self, db: State, today: Date) -> Bool {
+  every card in @cards {
+    shown.is_true_deadline(db, @line_id, card.number, card.deadline, today)
+  }
+}
+
 export query get(user: User, db: State, now: Now, line_id: Text) -> Desk {
+  claim if succeeds {
+    result.line_id == line_id and result.is_true(db, calendar.office_date(now))
+  }
+
   desk_of(db, user, line_id, calendar.office_date(now))
 }
 
 pub fn desk_of(db: State, user: User, line_id: Str, today: Date) -> Desk {
+  claim if succeeds { result.line_id == line_id and result.is_true(db, today) }
+
   line = access.line(db, user, line_id, :read)
   cards = line.open.map(open => Card {
     number: open.question.number,

@@ -35,6 +35,8 @@ test "a claimant invites a helper, who joins, accepts and replies under their ow
     sam = office.sam.open_tab("/claimants/{office.line_id}")
     expect sam.texts(css(".signature")) == ["Sent by bo (helper) on 2 Mar 2027"]
     expect sam.is_visible("Helped by bo")
+    sam.visit("/")
+    expect sam.texts(css("#to-read .signature")) == ["Sent by bo (helper) on 2 Mar 2027"]
   })
 }
 

@@ -5,6 +5,7 @@ import ../share/answer { Answer }
 import ./access
 import ./calendar
 import ./question { Author, ClosedQuestion, Reply, Withdrawal }
+import ./shown
 import ./state { State }
 
 pub data ShownFile { line_id: Text, number: Int, key place: Int, name: Text }
@@ -20,12 +21,21 @@ pub data PastQuestion { key number: Int, text: Text, team: Text, ending: Ending 
 
 // The claimant's own record, with the latest first.
 export query mine(user: User, db: State) -> List<PastQuestion> {
+  claim if succeeds {
+    access.own_line_id(db, user.id) is some(line_id)
+      and every past in result { shown.is_true_ending(db, line_id, past.number, past.ending) }
+  }
+
   (line_id, _) = access.own_line(db, user)
   past_questions(db, user, line_id)
 }
 
 // The same for their helper.
 export query get(user: User, db: State, line_id: Text) -> List<PastQuestion> {
+  claim if succeeds {
+    every past in result { shown.is_true_ending(db, line_id, past.number, past.ending) }
+  }
+
   past_questions(db, user, line_id)
 }
 
@@ -44,6 +54,8 @@ pub fn latest_first(questions: [ClosedQuestion]) -> List<ClosedQuestion> {
 }
 
 pub fn ending_of(line_id: Str, closed: ClosedQuestion) -> Ending {
+  claim shown.tells_of(result, closed)
+
   on = calendar.office_date(closed.closed_at)
   match closed.outcome {
     :replied(reply) => :replied(ShownReply {

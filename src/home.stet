@@ -10,6 +10,9 @@ import ./state { State }
 pub type Home = claimant(Desk) | helper(Helping) | needs_team | staff(Overview) | no_claim
 
 export query get(user: User, db: State, now: Now) -> Home {
+  claim if succeeds and result is :claimant(desk) { desk.is_true(db, calendar.office_date(now)) }
+  claim if succeeds and result is :staff(inbox) { inbox.is_true(db, calendar.office_date(now)) }
+
   today = calendar.office_date(now)
   if access.own_line_id(db, user.id) is some(line_id) {
     return :claimant(desk_of(db, user, line_id, today))

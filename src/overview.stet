@@ -5,6 +5,7 @@ import ./access
 import ./history { Ending, ending_of }
 import ./line { Line }
 import ./question { Deadline, Question }
+import ./shown
 import ./state { State }
 
 pub data Subject { line_id: Text, claimant: Text, number: Int, text: Text }
@@ -21,9 +22,24 @@ pub data Overview {
   waiting_count: Int = 0,
 }
 
+// Each reply is as it was saved, and only an open question that's past its date is called overdue.
+pub spec fn Overview.is_true(self, db: State, today: Date) -> Bool {
+  (every it in @to_read {
+    shown.is_true_ending(db, it.subject.line_id, it.subject.number, it.ending)
+  })
+    and every it in @overdue {
+      it.deadline.is_overdue
+        and shown.is_true_deadline(db, it.subject.line_id, it.subject.number, it.deadline, today)
+    }
+}
+
 pub fn overview_of(db: State, user: User, team: Str, today: Date) -> Overview {
+  claim result.is_true(db, today)
+
   var overview = Overview { team }
   for (_, line_id, number) in db.follows.all().under(team).keys() {
+    invariant overview.is_true(db, today)
+
     line = access.find_line(db, user, line_id, :manage) else continue
     if line.waiting.any(it => it.number == number) {
       overview.waiting_count += 1

@@ -267,3 +267,8 @@ pub spec fn saved_line(lines: Lines, line_id: Text) -> Line? {
   stored = try lines.row(line_id)
   stored.read(private_rows.read_as(stored.owner))
 }
+
+pub spec fn saved_record(closed: ClosedQuestions, line_id: Text, number: Int) -> ClosedQuestion? {
+  stored = try closed.row((line_id, number))
+  stored.read(private_rows.read_as(stored.owner))
+}

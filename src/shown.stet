@@ -1,0 +1,48 @@
+// What has to be true of what a page is sent, for the claims on the queries. As in rules.stet, none
+// of this calls the code that it judges.
+import time { Date }
+import ./history { Ending }
+import ./question { Author, ClosedQuestion, Deadline }
+import ./rules
+import ./state { State }
+
+// Whether this is how that question really ended. A reply has its own answer and its sender's name.
+pub spec fn is_true_ending(db: State, line_id: Text, number: Int, ending: Ending) -> Bool {
+  any key: Int {
+    rules.saved_record(db.closed, line_id, key) is some(record)
+      and record.question.number == number
+      and tells_of(ending, record)
+  }
+}
+
+pub spec fn tells_of(ending: Ending, record: ClosedQuestion) -> Bool {
+  match record.outcome {
+    :replied(reply) => ending is :replied(shown)
+      and shown.answer == reply.answer
+      and is_signature_of(shown.signed, reply.author)
+    :withdrawn(_) => ending is :withdrawn(_)
+  }
+}
+
+spec fn is_signature_of(signed: Text, author: Author) -> Bool {
+  match author {
+    :helper(helper) => signed == "{helper.name} (helper)"
+    :named_claimant(name) => signed == name or signed == "{name} (claimant)"
+    :unnamed_claimant => signed == "the claimant"
+  }
+}
+
+// Whether that question is open, and this is how its own reply date stands today.
+pub spec fn is_true_deadline(
+  db: State,
+  line_id: Text,
+  number: Int,
+  deadline: Deadline,
+  today: Date,
+) -> Bool {
+  rules.saved_line(db.lines, line_id) is some(line) and any open in line.open {
+    open.question.number == number
+      and deadline.reply_by == open.dates.reply_by
+      and deadline.is_overdue == (open.dates.reply_by.day_number() < today.day_number())
+  }
+}
