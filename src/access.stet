@@ -147,6 +147,13 @@ pub fn author(user: User, saved: Line) -> Author {
 // Returns a line whose claimant is waiting to hear whether this user will help, and the address
 // that they invited. Every account's address has been confirmed by mail.
 pub fn invitation(db: State, user: User, line_id: Str) -> (Line, Email) {
+  claim if succeeds {
+    rules.saved_line(db.lines, line_id) is some(row)
+      and identical(row, result.0)
+      and row.helper == Helper { email: result.1 }
+      and db.addresses.row(user.id) == "{result.1}"
+  }
+
   gone = calls.not_found("That invitation is no longer open.")
   stored = db.lines.get(line_id) else fail gone
   saved = stored.read(private_rows.read_as(line_id)) else fail gone
@@ -167,6 +174,14 @@ pub fn colleague(db: State, staff_id: Str) -> Colleague {
 
 // Returns where a notice should go now, or none if there's no longer anything to tell them.
 pub fn address_to_tell(db: State, line_id: Str, to: Recipient) -> Email? {
+  claim if result is some(address) {
+    rules.saved_line(db.lines, line_id) is some(row) and match to {
+      :claimant => address == row.details.email
+      :helper => row.helper?.email == address and row.helper?.account is not none
+      :invitee => row.helper?.email == address
+    }
+  }
+
   stored = try db.lines.get(line_id)
   saved = try stored.read(private_rows.read_as(line_id))
   has_accepted = saved.helper?.account is not none

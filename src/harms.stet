@@ -10,22 +10,74 @@ import ./line { Line }
 import ./question { Question }
 import ./state { State }
 
-// Once a claimant has removed their helper, nobody but they and staff can do anything to their
-// line.
+// A claimant can always remove their helper, and nobody but they and staff is then let in.
 pub fn removal_ends_access(
   edit db: State,
   edit tx: Tx,
   claimant: User,
   other: User,
-  action: Action,
+  request: Request,
 ) -> Bool fails nothing {
   claim result
 
   if other.id == claimant.id or access.is_staff(other) { return true }
   (line_id, line) = access.own_line(db, claimant) catch _ { return true }
   helper = line.helper else return true
-  helpers.remove(claimant, edit db, edit tx, helper.email) catch _ { return true }
-  access.find_line(db, other, line_id, action) is none
+  helpers.remove(claimant, edit db, edit tx, helper.email) catch _ { return false }
+  is_refused(db, other, line_id, request)
+}
+
+// A helper can always step down, and is then refused like any stranger.
+pub fn stepping_down_ends_access(
+  edit db: State,
+  edit tx: Tx,
+  helper: User,
+  line_id: Text,
+  request: Request,
+) -> Bool fails nothing {
+  claim result
+
+  line = access.find_line(db, helper, line_id, :read) else return true
+  if helper.id == line.claimant_id or access.is_staff(helper) { return true }
+  helpers.step_down(helper, edit db, edit tx, line_id) catch _ { return false }
+  is_refused(db, helper, line_id, request)
+}
+
+// Someone who has declined to help is no nearer the line than before, and can't accept after all.
+pub fn declining_gives_no_access(
+  edit db: State,
+  edit tx: Tx,
+  invitee: User,
+  line_id: Text,
+  request: Request,
+) -> Bool fails nothing {
+  claim result
+
+  (line, _) = access.invitation(db, invitee, line_id) catch _ { return true }
+  if invitee.id == line.claimant_id or access.is_staff(invitee) { return true }
+  helpers.decline(invitee, edit db, edit tx, line_id) catch _ { return false }
+  is_refused(db, invitee, line_id, request)
+}
+
+// Each way in to a line, of those that main.stet lists.
+pub type Request =
+  | line(Action)
+  | closed_question(Int)
+  | invitation
+  | mail_to_helper
+  | mail_to_invitee
+
+fn is_refused(db: State, user: User, line_id: Str, request: Request) -> Bool {
+  match request {
+    :line(action) => access.find_line(db, user, line_id, action) is none
+    :closed_question(number) => access.closed_question(db, user, line_id, number) is none
+    :invitation => {
+      _ = access.invitation(db, user, line_id) catch _ { return true }
+      false
+    }
+    :mail_to_helper => access.address_to_tell(db, line_id, :helper) is none
+    :mail_to_invitee => access.address_to_tell(db, line_id, :invitee) is none
+  }
 }
 
 // Whatever is waiting in line, a claimant's page has the same questions with the same reply dates.

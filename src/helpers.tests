@@ -1,10 +1,12 @@
+import calls { Seen }
 import tasks
 import server/scenarios { kill, start }
 import ./account { joined }
 import ./desk
 import ./history
-import ./line { address }
+import ./line { address, march }
 import ./main { play }
+import ./more_time
 import ./office { Office }
 import ./preferences
 
@@ -21,13 +23,17 @@ test "a helper's reply carries their name, even after they've been removed" {
   })
 }
 
-test "a helper who has been removed can't read, reply or accept again, even after a restart" {
+test "a helper who is removed or steps down can't read, reply or accept again, even after a restart" {
   play(() => {
     office = Office(limit: 1)
     office.ask(["1?"])
     bo = office.helper("bo")
     expect bo.send(Server.desk.get(office.line_id)).cards.size == 1
-    office.ann.send(Server.helpers.remove(address("bo")))
+    match each("removed", "steps down") {
+      "removed" => office.ann.send(Server.helpers.remove(address("bo")))
+      else => bo.send(Server.helpers.step_down(office.line_id))
+    }
+
     if each(false, true) {
       kill()
       start([])
@@ -36,6 +42,8 @@ test "a helper who has been removed can't read, reply or accept again, even afte
     expect bo.send(Server.desk.get(office.line_id)) fails e and e.kind is :not_found
     expect bo.send(Server.history.get(office.line_id)) fails e and e.kind is :not_found
     expect bo.send(office.reply(1)) fails e and e.kind is :not_found
+    expect bo.send(Server.more_time.add_week(office.line_id, 1, Seen.of(march(15)))) fails e
+      and e.kind is :not_found
     expect bo.send(Server.helpers.accept(office.line_id)) fails e and e.kind is :not_found
   })
 }
@@ -90,6 +98,31 @@ test "if a claimant and their helper reply at once, one counts, and just one que
       is_saved = tasks.map_index(2, i => senders[i].post_call(office.reply(1)).status() == 200)
       expect is_saved[0] != is_saved[1] and office.numbers() == ([2], [3])
       expect office.signatures() == [if is_saved[0] { "Ann Lee" } else { "bo (helper)" }]
+    })
+  })
+}
+
+test "a reply that races its helper's removal is saved with their name, or not at all" {
+  play(() => {
+    office = Office(limit: 1)
+    office.ask(["1?", "2?"])
+    bo = office.helper("bo")
+    removal = Server.helpers.remove(address("bo"))
+    simulate(only: [], () => {
+      statuses = tasks.map_index(2, i => {
+        if i == 0 {
+          bo.post_call(office.reply(1)).status()
+        } else {
+          office.ann.post_call(removal).status()
+        }
+      })
+
+      expect statuses[1] == 200 and office.board().helper is none
+      if statuses[0] == 200 {
+        expect office.signatures() == ["bo (helper)"] and office.numbers() == ([2], [])
+      } else {
+        expect statuses[0] == 404 and office.numbers() == ([1], [2])
+      }
     })
   })
 }
