@@ -45,8 +45,14 @@ fn past_questions(db: State, user: User, line_id: Str) -> List<PastQuestion> {
     number: closed.question.number,
     text: closed.question.wording.text,
     team: closed.question.asker.team,
-    ending: ending_of(line_id, closed),
+    ending: for_claimants_side(ending_of(line_id, closed)),
   })
+}
+
+// The question that a withdrawn one repeats may still be waiting, so only staff are told of it.
+fn for_claimants_side(take ending: Ending) -> Ending {
+  if edit ending is :withdrawn(withdrawal) { withdrawal.repeat_of = none }
+  ending
 }
 
 pub fn latest_first(questions: [ClosedQuestion]) -> List<ClosedQuestion> {

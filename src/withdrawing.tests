@@ -34,6 +34,16 @@ test "a claimant never hears of a question that was withdrawn while it waited" {
   })
 }
 
+test "a claimant isn't sent the number of the waiting question that made theirs a repeat" {
+  play(() => {
+    office = Office(limit: 1)
+    office.ask(["Rent?", "Doctor?", "What rent?"])
+    office.tia.send(office.withdrawal(1, repeat_of: 3))
+    past = office.ann.send(Server.history.mine())
+    expect past[0].ending is :withdrawn(withdrawal) and withdrawal.repeat_of is none
+  })
+}
+
 test "a withdrawal and a reply can't both happen, and only staff withdraw" {
   play(() => {
     office = Office(limit: 2)
