@@ -1,14 +1,18 @@
-import server/scenarios { Reply, wait }
+import calls { Edit, Seen, Uploads }
+import server/scenarios { Reply, TestClient, wait }
 import server/two_worlds
+import ../share/answer { Answer }
 import ../share/limits { Limit }
-import ../share/wording { Wording }
+import ../share/wording { AnswerKind, DaysToReply, Wording }
 import ./account { signed_in }
 import ./asking
 import ./helpers
-import ./line { address }
+import ./line { address, march }
 import ./main { play }
+import ./more_time
 import ./office { Office }
 import ./preferences
+import ./replies
 
 with scenarios
 
@@ -17,29 +21,76 @@ with scenarios
 
 test "a claimant and their helper can't tell what a waiting or unseen question says" {
   set_time_limit(5m)
+  shows_count = each(false, true)
+  two_worlds.run(play, worlds => {
+    (office, bo) = office_with_no_room()
+    office.ann.send(Server.preferences.show_count(shows_count))
+    _ = worlds.secretly_either(
+      owner: office.sam,
+      outsiders: [office.ann, bo],
+      () => ask_in_secret(office, "Rent", :in_words, 7),
+      () => ask_in_secret(office, "Cats", :yes_or_no, 28),
+    )
 
-  // These two make room, so they're meant to bring up the question that's waiting.
-  two_worlds.run(
-    play,
-    except: ["POST /_calls/preferences/set_limit", "POST /_calls/replies/send"],
-    worlds => {
-      office = Office(limit: 1)
-      bo = office.helper("bo")
-      office.ask(["Open?"])
-      _ = worlds.secretly_either(
-        owner: office.sam,
-        outsiders: [office.ann, bo],
-        () => ask_in_secret(office, "Rent"),
-        () => ask_in_secret(office, "Cats"),
-      )
-    },
-  )
+    probe(office, bo)
+  })
 }
 
-fn ask_in_secret(office: Office, subject: Str) -> Reply {
-  office.ask(["{subject}, withdrawn?"])
-  office.sam.send(office.withdrawal(2))
-  office.sam.post_call(Server.asking.ask(office.line_id, Wording { text: "{subject}, waiting?" }))
+test "with the count switched off, they can't tell how many are waiting, or whether any is" {
+  set_time_limit(5m)
+  is_first = each(true, false)
+  two_worlds.run(play, worlds => {
+    (office, bo) = office_with_no_room()
+    if not is_first { office.ask(["Waiting in both?"]) }
+    _ = worlds.secretly(owner: office.sam, outsiders: [office.ann, bo], () => {
+      ask_in_secret(office, "Rent", :in_words, 7)
+    })
+
+    probe(office, bo)
+  })
+}
+
+// Ann has five questions open and a limit of one, so neither a reply nor a new limit makes room,
+// and no route is meant to show what's waiting. Bo is her helper.
+fn office_with_no_room() -> (Office, TestClient) {
+  office = Office(limit: 5)
+  bo = office.helper("bo")
+  office.ask(["1?", "2?", "3?", "4?", "5?"])
+  office.ann.send(Server.preferences.set_limit(1))
+  (office, bo)
+}
+
+fn ask_in_secret(office: Office, subject: Str, kind: AnswerKind, days: DaysToReply) -> Reply {
+  withdrawn =
+    office.sam.send(Server.asking.ask(office.line_id, Wording { text: "{subject}, withdrawn?" }))
+  office.sam.send(office.withdrawal(withdrawn))
+  office.sam.post_call(Server.asking.ask(office.line_id, Wording {
+    text: "{subject}, waiting?",
+    why: "For {subject}",
+    kind,
+    days,
+  }))
+}
+
+// Calls that are refused only once several arguments fit, which two_worlds can't make up. Question
+// 1 is open, and 6 to 8 are hidden or not there.
+fn probe(office: Office, bo: TestClient) {
+  for outsider in [copy office.ann, copy bo] {
+    for number in [1, 6, 7, 8] {
+      for answer in [Answer {}, Answer { choice: :yes }] {
+        sending = Server.replies.send(office.line_id, number, answer, Uploads { files: [] })
+        expect outsider.post_call(sending).status() == 400
+      }
+
+      _ = outsider.post_call(Server.more_time.add_week(office.line_id, number, Seen.of(march(8))))
+      guess = Wording { text: "Rent, waiting?" }
+      _ = outsider.post_call(Server.asking.reword(office.line_id, number, Edit.of(guess, guess)))
+    }
+
+    _ = outsider.post_call(Server.preferences.set_limit(5))
+  }
+
+  office.ann.send(Server.preferences.set_limit(1))
 }
 
 test "a removed helper can't tell what the claimant replies" {
