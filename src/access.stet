@@ -10,7 +10,7 @@ import ./notices { Recipient }
 import ./question { Author, ClosedQuestion, Colleague, Question }
 import ./roles { Role }
 import ./rules
-import ./state { State }
+import ./state { ClosedQuestions, State }
 
 pub fn is_staff(user: User) -> Bool { user.role >= Role.staff.rank() }
 
@@ -84,9 +84,7 @@ pub fn closed_question(db: State, user: User, line_id: Str, number: Int) -> Clos
   }
 
   who = try standing(user, try find_line(db, user, line_id, :read))
-  stored = try db.closed.get((line_id, number))
-  closed = try stored.read(private_rows.read_as(line_id))
-  if who is :staff or closed.dates is not none { closed } else { none }
+  record_for(who, db.closed, line_id, number)
 }
 
 pub fn closed_questions(db: State, user: User, line_id: Str) -> List<ClosedQuestion> {
@@ -96,7 +94,24 @@ pub fn closed_questions(db: State, user: User, line_id: Str) -> List<ClosedQuest
     }
   }
 
-  db.closed.all().under(line_id).keys().filter_map(key => closed_question(db, user, line_id, key.1))
+  who = standing(user, find_line(db, user, line_id, :read) else return []) else return []
+  records_for(who, db.closed, line_id)
+}
+
+// These two aren't given the line, so what they return can't depend on what's waiting there.
+fn records_for(who: Standing, closed: ClosedQuestions, line_id: Str) -> List<ClosedQuestion> {
+  closed.all().under(line_id).keys().filter_map(key => record_for(who, closed, line_id, key.1))
+}
+
+fn record_for(
+  who: Standing,
+  closed: ClosedQuestions,
+  line_id: Str,
+  number: Int,
+) -> ClosedQuestion? {
+  stored = try closed.get((line_id, number))
+  record = try stored.read(private_rows.read_as(line_id))
+  if who is :staff or record.dates is not none { record } else { none }
 }
 
 // Returns the id of the line on which this account is the claimant.

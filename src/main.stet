@@ -16,12 +16,14 @@ import ./access
 import ./harms  // so that it's proved
 import ./people
 import ./routes
+import ./secrets  // so that it's proved
 import ./state { database }
 
 // Only these can look inside a saved line or a closed question.
 claim never uses private_rows.read_as except [
   access.line,
   access.closed_question,
+  access.closed_questions,
   access.invitation,
   access.address_to_tell,
   state.State.rules,

@@ -21,16 +21,16 @@ export mutation send(
   After(NewReply { line_id, number, answer, files })
 }
 
-data NewReply { line_id: Text, number: Int, answer: Answer, files: Uploads<3, 10_000_000> }
+pub data NewReply { line_id: Text, number: Int, answer: Answer, files: Uploads<3, 10_000_000> }
 
-NewReply is backend_uploads.Change {
+pub NewReply is backend_uploads.Change {
   fn save(self, user: User, edit db: State, edit tx: Tx, files: [SavedFile]) {
     var line = access.line(db, user, @line_id, :reply)
-    _ = place_of_open(line, @number)
-    (question, dates) = line.take_out(@number) else panic("it's open")
+    place = place_of_open(line, @number)
     reply = Reply { answer: @answer, files: copy files, author: access.author(user, line) }
-    check_fits(reply, question.wording.kind)
+    check_fits(reply, line.open[place].question.wording.kind)
 
+    (question, dates) = line.take_out(@number) else panic("it's open")
     closed = ClosedQuestion { question, dates, closed_at: tx.now, outcome: :replied(reply) }
     save_closed(edit db, @line_id, closed)
     save_line(edit db, tx, @line_id, line)
