@@ -1,0 +1,252 @@
+// Takes the same steps on the server and in model.tests. They have to accept the same calls, and
+// after each one, show everyone the same things.
+import calls { Edit, Seen, Uploads }
+import random { Rng }
+import time { Date }
+import server/scenarios { Reply, TestClient, kill, start, wait }
+import ../share/answer { Answer }
+import ../share/limits { Limit }
+import ../share/wording { DaysToReply, Wording }
+import ./account { joined, signed_in }
+import ./asking
+import ./board { Entry }
+import ./claimants
+import ./desk
+import ./following
+import ./helpers
+import ./history { Ending }
+import ./home
+import ./line { address, details, march }
+import ./main { play }
+import ./model { Call, Item, Model, Who }
+import ./more_time
+import ./office { Office }
+import ./preferences
+import ./question { Deadline }
+import ./replies
+import ./withdrawing { Asked }
+
+with scenarios
+
+test "any run of steps is accepted, refused and shown as a plain model has it" (seed: u64) {
+  set_time_limit(5m)
+  play(() => {
+    var scene = Scene(), dice = random.new(seed)
+    for _ in 0..80 {
+      match dice.below(20) {
+        0 | 1 => scene.wait_days(1 + dice.below(15))
+        2 if dice.below(4) == 0 => {
+          kill()
+          start([])
+        }
+        else => {
+          (usual, call) = any_call(edit dice, scene.model)
+
+          // Now and then it comes from just anyone.
+          scene.take_call(if dice.below(6) == 0 { one_of(edit dice, Who.all) } else { usual }, call)
+        }
+      }
+
+      scene.compare()
+    }
+  })
+}
+
+// ## Choosing calls
+
+// Returns a call that's likely to be accepted, and who would make it. With evenly drawn ones, few
+// runs would get as far as a helper's third extra week.
+fn any_call(edit dice: Rng, model: Model) -> (Who, Call) {
+  (staff, friend) = (one_of(edit dice, [Who.sam, :tia]), one_of(edit dice, [Who.bo, :cy]))
+  anns_side = one_of(edit dice, [Who.ann, model.helper else :ann])
+  any_number = 1 + dice.below(model.items.size + 1)
+  open = number_from(edit dice, model.open(), any_number)
+  waiting = number_from(edit dice, model.waiting(), any_number)
+  wording = Wording { text: "Question {dice.below(12)}?", days: DaysToReply(7 + dice.below(22)) }
+
+  match dice.below(30) {
+    0..=6 => (staff, :ask(wording))
+    7 | 8 => (staff, :reword(waiting, wording))
+    9 => (staff, :move_up(waiting))
+    10 => (staff, :withdraw(one_of(edit dice, [open, waiting]), none))
+    11 | 12 => (staff, :withdraw(one_of(edit dice, [open, waiting]), any_number))
+    13 => (staff, :need_too(any_number))
+    14 => (staff, :mark_done(any_number))
+    15 => (staff, :rename(one_of(edit dice, ["Ann Lee", "Ann Li"])))
+    16..=18 => (anns_side, :reply(open, dice.below(3) > 0))
+    19..=22 => (
+      one_of(edit dice, [anns_side, anns_side, staff]),
+      :add_week(model.open().first()?.number else open),
+    )
+    23 | 24 => (:ann, :set_limit(Limit(1 + min(dice.below(5), dice.below(5)))))
+    25 => (:ann, :show_count(not model.shows_count))
+    else => match (model.invitee, model.helper, dice.below(5)) {
+      (some(invitee), _, 0..=2) => (invitee, :accept)
+      (some(invitee), _, 3) => (invitee, :decline)
+      (_, some(helper), 0) => (helper, :step_down)
+      (_, some(_), 1) | (none, none, 1..=4) => (:ann, :invite(friend))
+      (none, none, _) => (:ann, :invite(one_of(edit dice, Who.all)))
+      else => (:ann, :remove(friend))
+    }
+  }
+}
+
+fn number_from(edit dice: Rng, items: [Item], any_number: Int) -> Int {
+  if items.is_empty() or dice.below(6) == 0 { any_number } else { one_of(edit dice, items).number }
+}
+
+fn one_of<T: Copy>(edit dice: Rng, choices: [T]) -> T { choices[dice.below(choices.size)] }
+
+// ## Making them
+
+data Scene { model: Model = Model {}, line_id: Text, clients: List<TestClient> }
+
+fn Scene.new() -> Scene {
+  office = Office()
+  Scene {
+    line_id: office.line_id,
+    clients: [office.ann, joined("bo"), joined("cy"), office.sam, office.tia],
+  }
+}
+
+fn Scene.client(self, who: Who) -> TestClient { @clients[Int(who)] }
+
+fn Scene.wait_days(edit self, days: Int) {
+  wait(24h * days)
+  @model.today += days
+  @clients = Who.all.map(who => signed_in(who.name))  // A session lasts only 30 days.
+}
+
+fn Scene.take_call(edit self, who: Who, call: Call) {
+  status = @post(@client(who), call).status()
+  expect if @model.take_call(who, call) { status == 200 } else { status is 400 | 403 | 404 }
+}
+
+fn Scene.post(self, client: TestClient, call: Call) -> Reply {
+  id = @line_id
+  match call {
+    :ask(wording) => client.post_call(Server.asking.ask(id, wording))
+    :reword(number, wording) =>
+      client.post_call(Server.asking.reword(id, number, Edit.of(@wording(number), wording)))
+    :move_up(number) => client.post_call(Server.asking.move_to_front(id, number))
+    :withdraw(number, repeat_of) => {
+      seen = Seen.of(Asked { number, wording: @wording(number) })
+      client.post_call(Server.withdrawing.withdraw(id, seen, repeat_of))
+    }
+    :need_too(number) => client.post_call(Server.following.need_too(id, number))
+    :mark_done(number) => client.post_call(Server.following.mark_done(id, number))
+    :rename(name) => {
+      change = Edit.of(details(@model.name, "A1", "ann"), details(name, "A1", "ann"))
+      client.post_call(Server.claimants.correct(id, change))
+    }
+    :reply(number, is_understood) => {
+      answer = Answer {
+        choice: if is_understood { none } else { some(:not_understood) },
+        text: "About {number}.",
+      }
+
+      client.post_call(Server.replies.send(id, number, answer, Uploads { files: [] }))
+    }
+    :add_week(number) => {
+      seen = Seen.of(date_of(@model.item(number)?.due else 0))
+      client.post_call(Server.more_time.add_week(id, number, seen))
+    }
+    :set_limit(limit) => client.post_call(Server.preferences.set_limit(limit))
+    :show_count(is_shown) => client.post_call(Server.preferences.show_count(is_shown))
+    :invite(whom) => client.post_call(Server.helpers.invite(address(whom.name)))
+    :remove(whom) => client.post_call(Server.helpers.remove(address(whom.name)))
+    :accept => client.post_call(Server.helpers.accept(id))
+    :decline => client.post_call(Server.helpers.decline(id))
+    :step_down => client.post_call(Server.helpers.step_down(id))
+  }
+}
+
+fn Scene.wording(self, number: Int) -> Wording {
+  @model.item(number)?.wording else Wording { text: "Never asked?" }
+}
+
+fn date_of(day: Int) -> Date { march(1).plus_days(day) else panic("no scene is that long") }
+
+// ## Comparing what everyone sees
+
+fn Scene.compare(self) {
+  @compare_board()
+  for who in Who.all {
+    if who.is_staff() {
+      @compare_inbox(who)
+    } else if @model.is_on_anns_side(who) {
+      @compare_own_screens(who)
+    } else {
+      expect @client(who).send(Server.desk.get(@line_id)) fails e and e.kind is :not_found
+      expect @client(who).send(Server.history.get(@line_id)) fails e and e.kind is :not_found
+    }
+  }
+}
+
+fn Scene.compare_board(self) {
+  board = @client(:sam).send(Server.board.get(@line_id))
+  expect (board.details.name, board.limit else 0) == (@model.name, @model.limit)
+  expect board.helper == @model.helper.map(who => Text(who.name))
+
+  entries = board.open + board.waiting + board.closed
+  items = @model.open() + @model.waiting() + @model.closed().reversed()
+  expect entries.map(it => (it.number, it.wording, it.asker))
+    == items.map(it => (it.number, it.wording, Text(it.asker.name)))
+  for i, entry in entries {
+    match entry.stage {
+      :waiting(_) => expect items[i].stage is :waiting
+      :open(deadline) => expect items[i].stage is :open and deadline == @deadline(items[i])
+      :closed(ending) => expect is_ending_of(ending, items[i], for_staff: true)
+    }
+  }
+}
+
+fn Scene.compare_inbox(self, who: Who) {
+  :staff(inbox) = @client(who).send(Server.home.get()) else panic("staff have an inbox")
+  (open, closed) = (
+    @model.open().filter(it => it.needed_by.has(who)),
+    @model.closed().filter(it => it.needed_by.has(who)),
+  )
+  expect inbox.open_count == open.size
+  expect inbox.waiting_count == @model.waiting().count(it => it.needed_by.has(who))
+
+  late = open.filter(it => @deadline(it).is_overdue).sorted_by(it => (it.due else 0, it.number))
+  expect inbox.overdue.map(it => (it.subject.number, it.deadline))
+    == late.map(it => (it.number, @deadline(it)))
+  expect inbox.to_read.map(it => it.subject.number) == closed.map(it => it.number)
+  for i, outcome in inbox.to_read {
+    expect is_ending_of(outcome.ending, closed[i], for_staff: true)
+  }
+}
+
+fn Scene.compare_own_screens(self, who: Who) {
+  desk = @client(who).send(Server.desk.get(@line_id))
+  open = @model.open().sorted_by(it => it.due else 0)
+  expect desk.cards.map(it => (it.number, it.wording, it.deadline, it.may_extend))
+    == open.map(it => (it.number, it.wording, @deadline(it), it.own_weeks < 2))
+  expect desk.waiting_count == if @model.shows_count { some(@model.waiting().size) } else { none }
+
+  past = @client(who).send(Server.history.get(@line_id))
+  reached = @model.closed().filter(it => it.due is not none).reversed()
+  expect past.map(it => (it.number, it.text))
+    == reached.map(it => (it.number, Text(it.wording.text)))
+  for i, question in past {
+    expect is_ending_of(question.ending, reached[i], for_staff: false)
+  }
+}
+
+fn Scene.deadline(self, item: Item) -> Deadline {
+  due = item.due else panic("an open question has a date")
+  Deadline { reply_by: date_of(due), days_left: due - @model.today, is_overdue: @model.today > due }
+}
+
+fn is_ending_of(ending: Ending, item: Item, for_staff: Bool) -> Bool {
+  match (ending, item.stage) {
+    (:replied(reply), :replied(signed, is_understood)) => reply.signed == signed
+      and reply.answer.text == "About {item.number}."
+      and (reply.answer.choice is none) == is_understood
+    (:withdrawn(withdrawal), :withdrawn(repeat_of)) => withdrawal.repeat_of
+      == if for_staff { repeat_of } else { none }
+    else => false
+  }
+}

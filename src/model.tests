@@ -1,0 +1,162 @@
+// A plain version of one claimant's line, written from NOTES.md. It calls none of the server's
+// code. against_model.tests takes the same steps in both, and compares them.
+import ../share/limits { Limit }
+import ../share/wording { Wording }
+import ./state { UserName }
+
+// Ann is the claimant. Bo and Cy may come to help her, and Sam and Tia are each a team.
+pub type Who = ann | bo | cy | sam | tia
+
+pub fn Who.is_staff(self) -> Bool { self is :sam | :tia }
+
+// Each Int is a question's number.
+pub type Call =
+  | ask(Wording)
+  | reword(Int, Wording)
+  | move_up(Int)
+  | withdraw(Int, repeat_of: Int?)
+  | need_too(Int)
+  | mark_done(Int)
+  | rename(UserName)
+  | reply(Int, is_understood: Bool)
+  | add_week(Int)
+  | set_limit(Limit)
+  | show_count(Bool)
+  | invite(Who)
+  | remove(Who)
+  | accept
+  | decline
+  | step_down
+
+pub type Stage =
+  | waiting
+  | open
+  | replied(signed: Text, is_understood: Bool)
+  | withdrawn(repeat_of: Int?)
+
+pub data Item {
+  number: Int,
+  wording: Wording,
+  asker: Who,
+  needed_by: List<Who>,
+  stage: Stage = :waiting,
+  due: Int? = none,  // Days are counted from the start of the scene.
+  own_weeks: Int = 0,
+}
+
+pub fn Item.is_unanswered(self) -> Bool { @stage is :waiting | :open }
+
+pub data Model {
+  today: Int = 0,
+  name: UserName = "Ann Lee",
+  limit: Int = 0,  // until she starts
+  shows_count: Bool = false,
+  invitee: Who? = none,
+  helper: Who? = none,
+  items: List<Item> = [],  // Those at each stage are in the order that they got there.
+}
+
+pub fn Model.open(self) -> List<Item> { @items.filter(it => it.stage is :open) }
+
+pub fn Model.waiting(self) -> List<Item> { @items.filter(it => it.stage is :waiting) }
+
+pub fn Model.closed(self) -> List<Item> { @items.filter(it => not it.is_unanswered()) }
+
+pub fn Model.item(self, number: Int) -> Item? { @items.first_where(it => it.number == number) }
+
+pub fn Model.is_on_anns_side(self, who: Who) -> Bool { who is :ann or @helper == who }
+
+// Returns whether the call is accepted.
+pub fn Model.take_call(edit self, who: Who, call: Call) -> Bool {
+  if not @allows(who, call) { return false }
+  @apply(who, call)
+  while @open().size < @limit and @waiting().first() is some(next) {
+    @move_to_end(Item { ..next, stage: :open, due: @today + next.wording.days })
+  }
+
+  true
+}
+
+fn Model.allows(self, who: Who, call: Call) -> Bool {
+  match call {
+    :ask(wording) => who.is_staff() and not @is_asked(wording, except: none)
+    :reword(number, wording) => @is_at(number, :waiting)
+      and @item(number)?.asker == who
+      and not @is_asked(wording, except: number)
+    :move_up(number) => who.is_staff() and @is_at(number, :waiting)
+    :withdraw(number, repeat_of) => who.is_staff()
+      and @item(number)?.is_unanswered() == true
+      and (repeat_of.map(it => it != number and @gives_answer(it)) else true)
+    :need_too(number) => who.is_staff() and @gives_answer(number)
+    :mark_done(number) => who.is_staff() and @item(number)?.is_unanswered() != true
+    :rename(_) => who.is_staff()
+    :reply(number, _) => @is_on_anns_side(who) and @is_at(number, :open)
+    :add_week(number) => @is_at(number, :open)
+      and (who.is_staff() or (@is_on_anns_side(who) and @item(number)?.own_weeks != 2))
+    :set_limit(_) | :show_count(_) | :remove(_) => who is :ann
+    :invite(whom) =>
+      who is :ann and whom is not :ann and @limit > 0 and @invitee is none and @helper is none
+    :accept => @invitee == who and not who.is_staff()
+    :decline => @invitee == who
+    :step_down => @helper == who
+  }
+}
+
+fn Model.apply(edit self, who: Who, call: Call) {
+  match call {
+    :ask(wording) =>
+      @items.push(Item { number: @items.size + 1, wording, asker: who, needed_by: [who] })
+    :reword(number, wording) => @items[@place(number)].wording = wording
+    :move_up(number) => {
+      moved = @items.remove(@place(number))
+      @items.insert(0, moved)
+    }
+    :withdraw(number, repeat_of) => {
+      item = copy @items[@place(number)]
+      if repeat_of is some(original) { @items[@place(original)].needed_by.extend(item.needed_by) }
+      needed_by = item.needed_by.filter(it => it != who)
+      @move_to_end(Item { ..item, needed_by, stage: :withdrawn(repeat_of) })
+    }
+    :need_too(number) => @items[@place(number)].needed_by.push(who)
+    :mark_done(number) => {
+      for edit item in @items {
+        if item.number == number { item.needed_by.retain(it => it != who) }
+      }
+    }
+    :rename(name) => @name = name
+    :reply(number, is_understood) => {
+      signed: Text = if who is :ann { @name } else { "{who.name} (helper)" }
+      @move_to_end(Item { ..@items[@place(number)], stage: :replied(signed, is_understood) })
+    }
+    :add_week(number) => {
+      edit item = @items[@place(number)]
+      item.due = item.due.map(due => max(due, @today) + 7)
+      if not who.is_staff() { item.own_weeks += 1 }
+    }
+    :set_limit(limit) => @limit = limit
+    :show_count(is_shown) => @shows_count = is_shown
+    :invite(whom) => @invitee = whom
+    :accept => (@invitee, @helper) = (none, some(who))
+    :remove(whom) if @invitee != whom and @helper != whom => {}
+    :remove(_) | :decline | :step_down => (@invitee, @helper) = (none, none)
+  }
+}
+
+fn Model.is_at(self, number: Int, stage: Stage) -> Bool { @item(number)?.stage == stage }
+
+fn Model.is_asked(self, wording: Wording, except: Int?) -> Bool {
+  @items.any(it => it.is_unanswered() and it.wording.text == wording.text and it.number != except)
+}
+
+fn Model.gives_answer(self, number: Int) -> Bool {
+  @item(number) is some(item) and item.stage is :waiting | :open | :replied(_, true)
+}
+
+fn Model.place(self, number: Int) -> Int {
+  @items.find_where(it => it.number == number) else panic("that was allowed, so it's there")
+}
+
+fn Model.move_to_end(edit self, take item: Item) {
+  @items.retain(it => it.number != item.number)
+  @items.push(item)
+}
