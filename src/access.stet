@@ -59,6 +59,16 @@ pub fn line(db: State, user: User, line_id: Str, action: Action) -> Line {
     user.id != result.claimant_id and result.helper?.account?.id != user.id
   }
 
+  // Each of them is let in for all that's theirs to do, and for nothing else.
+  claim if db.lines.row(line_id)?.owner == line_id
+      and rules.saved_line(db.lines, line_id) is some(row) {
+    if user.id == row.claimant_id {
+      succeeds == (action is :read | :add_time | :reply | :choose_settings)
+    } else if row.helper?.account?.id == user.id {
+      succeeds == (action is :read | :add_time | :reply | :step_down)
+    }
+  }
+
   stored = db.lines.get(line_id) else fail no_access()
   saved = stored.read(private_rows.read_as(line_id)) else fail no_access()
   who = standing(user, saved) else fail no_access()

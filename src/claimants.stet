@@ -13,6 +13,7 @@ import ./calendar
 import ./line { Details, Line, Reference }
 import ./people
 import ./roles { Role }
+import ./rules
 import ./saving { save_line }
 import ./state { database, State }
 
@@ -38,6 +39,16 @@ pub data Claimant {
 pub Claimant is fields.Fields
 
 export query list(staff: Staff, db: State, now: Now) -> List<Claimant> {
+  // However many questions are waiting, and for however long, only an open one makes someone late.
+  claim if succeeds {
+    every claimant in result {
+      rules.saved_line(db.lines, claimant.id) is some(line)
+        and (claimant.status is :overdue) == any open in line.open {
+          open.dates.reply_by.day_number() < calendar.office_date(now).day_number()
+        }
+    }
+  }
+
   today = calendar.office_date(now)
   db.lines.all().keys().filter_map(id => {
     line = try access.find_line(db, User.of_staff(staff), id, :manage)
@@ -56,7 +67,6 @@ export query list(staff: Staff, db: State, now: Now) -> List<Claimant> {
 }
 
 fn status_of(line: Line, today: Date) -> Status {
-  // However many questions are waiting, and for however long, only an open one makes someone late.
   claim (result is :overdue)
     == (any open in line.open { open.dates.reply_by.day_number() < today.day_number() })
 

@@ -23,7 +23,7 @@ test "a helper's reply carries their name, even after they've been removed" {
   })
 }
 
-test "a helper who is removed or steps down can't read, reply or accept again, even after a restart" {
+test "a helper who has gone can't read, reply or accept again, even after a restart" {
   play(() => {
     office = Office(limit: 1)
     office.ask(["1?"])

@@ -185,6 +185,8 @@ pub fn holds(line: Line, number: Int) -> Bool {
 }
 
 // A closed question's dates decide whether the claimant may read it, so they have to be its own.
+// A proof starts from any rows at all, but `all_in_one_place` sees to it that a real line is
+// numbered.
 pub fn all_records_true(before: State, after: State, time: Moment) -> Bool {
   after.closed.all_changes(before.closed, ((line_id, number), _, new_row) => {
     stored = new_row else return true

@@ -61,7 +61,7 @@ pub fn past_is_the_same(db: State, user: User, swap: Swap) -> ProofOnly<Bool> fa
   proof_only(identical(first, second))
 }
 
-// A claimant's own screens find their line for them, and then send what those two queries would.
+// A claimant's own screens find their line for them, and then send what the two queries above do.
 pub fn own_line_is_the_same(db: State, user: User, swap: Swap) -> Bool fails nothing {
   claim result
 

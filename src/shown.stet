@@ -43,6 +43,7 @@ pub spec fn is_true_deadline(
   rules.saved_line(db.lines, line_id) is some(line) and any open in line.open {
     open.question.number == number
       and deadline.reply_by == open.dates.reply_by
+      and deadline.days_left == open.dates.reply_by.day_number() - today.day_number()
       and deadline.is_overdue == (open.dates.reply_by.day_number() < today.day_number())
   }
 }
