@@ -5,6 +5,7 @@
 - **When has a question "reached" the claimant?** When it leaves the line and appears on their page, which they're emailed about. It doesn't wait for them to look. But nothing leaves the line until they've signed in once and chosen a limit.
 - **What follows from a late reply?** Nothing, in this app. The question stays open, can still be answered, and is shown to staff as overdue. It still takes up a place.
 - **How does a claim end?** The spec doesn't say, so nothing is ever deleted. Disabling a claimant's account doesn't stop their reply dates, so withdraw their questions too.
+- **Is it a secret that other questions exist?** Only loosely. A claimant's browser is sent each question's number, which their page doesn't show. A gap in those tells someone who looks that other questions were asked, but not what they say. Hiding that would take a second set of ids.
 - **Where is the office?** In the UK. A day ends at midnight in London, and weekends and holidays count like other days.
 
 ## Rules that must always hold
@@ -15,7 +16,7 @@
 5. Only the claimant chooses their limit and names their helper.
 6. A reply comes from the claimant or their current helper, and a helper's always carries the helper's name.
 7. A helper who has been removed can see and do nothing more, from that moment.
-8. No question is lost: it's waiting, open, replied to or withdrawn. A reply or a withdrawal is never changed afterward.
+8. No question is lost: it's waiting, open, replied to or withdrawn. A reply or a withdrawal is never changed afterward, and nor is its signature.
 9. Claimants and helpers can't read a question that hasn't reached them.
 
 ### Who may see and do what
@@ -41,5 +42,6 @@
 - Staff choose their own team. Only the team that asked can reword a question, and only while it waits.
 - The same words can't be asked again while they're open or waiting.
 - A question can only be withdrawn as a repeat of one that has an answer or may yet get one. The teams that needed the repeat then get that answer.
+- Only staff are told which question a withdrawn one repeats.
 - A team's inbox keeps each reply, and each withdrawal by another team, until someone there presses Done.
 - Mail about new questions goes ten minutes after the first of them, to the claimant and the helper, unless nothing is open by then. Whoever brought a question up isn't mailed about it. It never says what was asked.
