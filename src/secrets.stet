@@ -8,6 +8,7 @@ import server/backend_uploads { SavedFile }
 import server/private_rows { Private }
 import ../share/limits { Limit }
 import ./access
+import ./calendar
 import ./desk
 import ./history
 import ./home
@@ -43,6 +44,10 @@ pub fn desk_is_the_same(db: State, user: User, now: Now, swap: Swap) -> ProofOnl
   claim result
 
   other = swapped(db, user, swap) else return proof_only(true)
+  prove identical(
+    desk.desk_of(db, user, swap.line_id, calendar.office_date(now)),
+    desk.desk_of(other, user, swap.line_id, calendar.office_date(now)),
+  )
   first = outcome(() => desk.get(user, db, now, swap.line_id))
   second = outcome(() => desk.get(user, other, now, swap.line_id))
   proof_only(identical(first, second))
@@ -111,6 +116,7 @@ pub fn replying_is_the_same(
   claim result
 
   var other = swapped(db, user, swap) else return proof_only(true)
+  if reply.line_id != swap.line_id { return proof_only(true) }
   var other_tx = copy tx
   first = outcome(() => reply.save(user, edit db, edit tx, files))
 
