@@ -1,10 +1,13 @@
+import calls { Upload, Uploads }
 import test_tabs { css }
 import server/scenarios { anonymous, kill, start }
+import ../share/answer { Answer }
 import ./account { joined }
 import ./helpers
 import ./line { address }
 import ./main { play }
 import ./office { Office }
+import ./replies
 
 with scenarios, test_tabs
 
@@ -46,5 +49,26 @@ test "a file that isn't a photo or a PDF is refused, whatever it's called" {
     tab.click("Send reply")
     expect tab.has_text(css("form"), "We can only take photos (JPEG or PNG) and PDFs.")
     expect office.numbers() == ([1], [])
+  })
+}
+
+// Has Ann answer her first question with just this file.
+fn send_file(office: Office, name: Str, bytes: [u8]) {
+  file = Upload<10_000_000> {
+    client_file_name: name,
+    client_content_type: "text/plain",
+    bytes: copy bytes,
+  }
+
+  office.ann.send(Server.replies.send(office.line_id, 1, Answer {}, Uploads { files: [file] }))
+}
+
+test "a script that begins like a PDF doesn't reach staff as a script" {
+  play(() => {
+    office = Office(limit: 1)
+    office.ask(["Please send your tenancy agreement."])
+    send_file(office, "tenancy.bat", "%PDF-1.7\r\ndel *.*")
+    download = office.sam.get("/files/{office.line_id}/1/0")
+    expect download.header("content-disposition").ends_with("tenancy.bat.pdf")
   })
 }
