@@ -4,6 +4,7 @@ import server/scenarios { anonymous, kill, start }
 import ../share/answer { Answer }
 import ./account { joined }
 import ./helpers
+import ./history
 import ./line { address }
 import ./main { play }
 import ./office { Office }
@@ -70,5 +71,44 @@ test "a script that begins like a PDF doesn't reach staff as a script" {
     send_file(office, "tenancy.bat", "%PDF-1.7\r\ndel *.*")
     download = office.sam.get("/files/{office.line_id}/1/0")
     expect download.header("content-disposition").ends_with("tenancy.bat.pdf")
+  })
+}
+
+type Sample = pdf | png | jpeg | gif | webp
+
+table Sample.first_bytes(self) -> List<u8> {
+  :pdf  => concat(["%PDF-1.7"])
+  :png  => [0x89, 'P', 'N', 'G', 0x0d, 0x0a, 0x1a, 0x0a]
+  :jpeg => [0xff, 0xd8, 0xff, 0xe0]
+  :gif  => concat(["GIF89a"])
+  :webp => concat(["RIFF0000WEBPVP8 "])
+}
+
+// A computer goes by a file's name when it's opened.
+fn Sample.is_opened_by(self, name: Str) -> Bool {
+  ending = name.lower_ascii().cut_last('.').1.map(it => Text(it))
+  ending == @name or (self is :jpeg and ending == "jpg")
+}
+
+type Ending = no_ending | bat | html | pdf | png | jpg | jpeg
+
+test "whatever a file was called, it's listed and downloaded as the photo or PDF that it is" (
+  sample: Sample,
+  stem: Text,
+  padding: u8,
+  ending: Ending,
+) {
+  play(() => {
+    office = Office(limit: 1)
+    office.ask(["Please send your tenancy agreement."])
+    name: Text =
+      "a{stem}{"x".repeat(padding)}{if ending is :no_ending { "" } else { ".{ending.name}" }}"
+    send_file(office, name, sample.first_bytes())
+
+    download = office.sam.get("/files/{office.line_id}/1/0")
+    expect download.header("content-type").ends_with(sample.name)
+    expect sample.is_opened_by(download.header("content-disposition"))
+    past = office.ann.send(Server.history.mine())
+    expect past[0].ending is :replied(reply) and sample.is_opened_by(reply.files[0].name)
   })
 }
