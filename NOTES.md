@@ -33,7 +33,7 @@
 - The claimant's side can add a week to a reply date twice, and staff any number of times. If the date has passed, the week runs from today.
 - "I don't understand this" is a reply. It frees the place, and the team has to ask again.
 - A reply keeps the name that it was sent under, even if the claim's name is corrected later. If a claimant's name has "helper" in it, their own replies add "(claimant)". Those from before their names were saved are signed "the claimant".
-- A reply can have three photos or PDFs, of up to 10 MB each.
+- A reply can have three photos or PDFs, of up to 10 MB each. If a file's name doesn't end in its type, that's added, as in "rent.bat.pdf".
 - A claimant is only told how many questions are waiting if they switch that on.
 - A claimant has one helper, whom they can name once they've chosen a limit. One person can help several claimants.
 - A staff account can't be a claimant's or a helper's, so staff use a personal address for that.

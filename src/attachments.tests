@@ -98,6 +98,8 @@ test "whatever a file was called, it's listed and downloaded as the photo or PDF
   padding: u8,
   ending: Ending,
 ) {
+  // A scene's client can't send these in a name.
+  if stem.bytes.any(it => it is 0..=31 | 127 | '\\' | '%') { return }
   play(() => {
     office = Office(limit: 1)
     office.ask(["Please send your tenancy agreement."])

@@ -3,6 +3,7 @@ import time { Date }
 import server/backend { User }
 import ../share/answer { Answer }
 import ./access
+import ./attachments
 import ./calendar
 import ./question { Author, ClosedQuestion, Reply, Withdrawal }
 import ./shown
@@ -80,7 +81,7 @@ fn shown_files(line_id: Str, number: Int, reply: Reply) -> List<ShownFile> {
     line_id,
     number,
     place,
-    name: reply.files[place].name,
+    name: attachments.safe_name(reply.files[place]),
   })
 }
 
