@@ -5,6 +5,7 @@ import server/scenarios {
 }
 import ./main { play }
 import ./people { invited }
+import ./reset
 
 // `Server.FILE.NAME(…)` makes the call that the page would. A client's `send` sends it and returns
 // the result, or fails as it would on the page. `post_call` returns the whole reply.
@@ -26,6 +27,12 @@ pub fn mailed_code(name: Str, since: Checkpoint) -> Text {
   expect becomes_true(20s, () => not since.outgoing_calls(to_them).is_empty())
   line = copy last_as_reply(since.outgoing_calls(to_them)).body.lines()[0]
   Text(line.cut('#').1 else line)
+}
+
+// Returns someone who has chosen a password by the link that was mailed to them.
+pub fn accepted(name: Str, since: Checkpoint) -> TestClient {
+  anonymous().send(Server.reset.set_password(mailed_code(name, since), "a-password"))
+  signed_in(name)
 }
 
 // The settings in `play` add an admin, who is `signed_in("admin")`.

@@ -1,10 +1,13 @@
+import calls { Edit }
 import test_tabs { css, open_tab }
-import server/scenarios { becomes_true, wait }
-import ./account { join_by_form, joined }
+import server/scenarios { TestClient, becomes_true, checkpoint, wait }
+import ./account { accepted, join_by_form, joined }
+import ./claimants
 import ./helpers
-import ./line { address }
+import ./line { address, details }
 import ./main { play }
 import ./office { Office }
+import ./preferences
 
 with scenarios, test_tabs
 
@@ -71,5 +74,33 @@ test "someone can decline to help, or step down later" {
     cy.click("Stop helping Ann Lee")
     cy.click("Stop helping")
     expect cy.is_visible("Your account is ready") and office.board().helper is none
+  })
+}
+
+// Has Bo agree to help Ann, say who he is if he's asked, and answer a question for her.
+fn help_as(office: Office, bo: TestClient, name: Str) {
+  office.ann.send(Server.preferences.set_limit(1))
+  office.ann.send(Server.helpers.invite(address("bo")))
+  office.ask(["First?"])
+  tab = bo.open_tab("/helping")
+  if tab.is_visible("Your full name") { tab.type("Your full name", name) }
+  tab.click("Help Ann Lee")
+  bo.send(office.reply(1))
+}
+
+// Has Sam move Ann's claim from one address to another.
+fn move_claim(office: Office, from: Str, to: Str) {
+  change = Edit.of(details("Ann Lee", "A1", from), details("Ann Lee", "A1", to))
+  _ = office.sam.send(Server.claimants.correct(office.line_id, change))
+}
+
+test "a carer whose address was first put on the claim doesn't sign as the claimant" {
+  play(() => {
+    (office, since) = (Office(), checkpoint())
+    move_claim(office, "ann", "bo")
+    bo = accepted("bo", since)
+    move_claim(office, "bo", "ann")
+    help_as(office, bo, "Bo Chan")
+    expect office.signatures() == ["Bo Chan (helper)"]
   })
 }
