@@ -7,6 +7,7 @@ import ./helpers
 import ./line { address, details }
 import ./main { play }
 import ./office { Office }
+import ./people
 import ./preferences
 
 with scenarios, test_tabs
@@ -102,5 +103,33 @@ test "a carer whose address was first put on the claim doesn't sign as the claim
     move_claim(office, "bo", "ann")
     help_as(office, bo, "Bo Chan")
     expect office.signatures() == ["Bo Chan (helper)"]
+  })
+}
+
+// Each way that Bo can come by an account, and only the first has him name it.
+type Origin = joins | is_invited | has_own_claim | had_anns_claim
+
+fn bos_account(office: Office, origin: Origin) -> TestClient {
+  since = checkpoint()
+  match origin {
+    :joins => return joined("bo")
+    :is_invited => office.sam.send(Server.people.invite("Ann's carer", "bo@example.com", :member))
+    :has_own_claim => _ = office.sam.send(Server.claimants.add(details("Bob Chen", "B1", "bo")))
+    :had_anns_claim => move_claim(office, "ann", "bo")
+  }
+
+  bo = accepted("bo", since)
+  move_claim(office, if origin is :had_anns_claim { "bo" } else { "ann" }, "ann")
+  bo
+}
+
+test "however a helper came by their account, they're known by the name that they give" {
+  play(() => {
+    office = Office()
+    help_as(office, bos_account(office, Origin.all[each(0..Origin.all.size)]), "bo")
+    expect office.signatures() == ["bo (helper)"] and office.board().helper == "bo"
+    expect office.ann.send(Server.preferences.get()).helper?.name == "bo"
+    expect office.sam.send(Server.people.list()).filter(it => it.name == "bo").map(it => it.email)
+      == ["bo@example.com"]
   })
 }
