@@ -36,6 +36,7 @@
 - A reply can have three photos or PDFs, of up to 10 MB each. If a file's name doesn't end in its type, that's added, as in "rent.bat.pdf".
 - A claimant is only told how many questions are waiting if they switch that on.
 - A claimant has one helper, whom they can name once they've chosen a limit. One person can help several claimants.
+- A helper types their name as they accept. It goes on their replies for that claimant, and becomes their account's name.
 - A staff account can't be a claimant's or a helper's, so staff use a personal address for that.
 - Anyone can create an account, but only staff can make it a claimant's. No two claimants share a reference, whatever its case and spaces.
 - Staff can change a claimant's address only until the claimant has chosen a limit. Until then, saving their details sends a new invitation if they can't sign in yet.

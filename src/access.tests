@@ -96,7 +96,7 @@ fn add_helper(user: TestClient, line_id: Text, name: Str) -> TestClient {
   helper.send(Server.helpers.decline(line_id))
   for is_staying in [false, true] {
     user.send(Server.helpers.invite(address(name)))
-    helper.send(Server.helpers.accept(line_id))
+    helper.send(Server.helpers.accept(line_id, name))
     if not is_staying { helper.send(Server.helpers.step_down(line_id)) }
   }
 

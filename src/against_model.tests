@@ -118,12 +118,12 @@ fn Scene.wait_days(edit self, days: Int) {
 }
 
 fn Scene.take_call(edit self, who: Who, call: Call) {
-  status = @post(@client(who), call).status()
+  status = @post(who, call).status()
   expect if @model.take_call(who, call) { status == 200 } else { status is 400 | 403 | 404 }
 }
 
-fn Scene.post(self, client: TestClient, call: Call) -> Reply {
-  id = @line_id
+fn Scene.post(self, who: Who, call: Call) -> Reply {
+  (client, id) = (@client(who), @line_id)
   match call {
     :ask(wording) => client.post_call(Server.asking.ask(id, wording))
     :reword(number, wording) =>
@@ -155,7 +155,7 @@ fn Scene.post(self, client: TestClient, call: Call) -> Reply {
     :show_count(is_shown) => client.post_call(Server.preferences.show_count(is_shown))
     :invite(whom) => client.post_call(Server.helpers.invite(address(whom.name)))
     :remove(whom) => client.post_call(Server.helpers.remove(address(whom.name)))
-    :accept => client.post_call(Server.helpers.accept(id))
+    :accept => client.post_call(Server.helpers.accept(id, who.name))
     :decline => client.post_call(Server.helpers.decline(id))
     :step_down => client.post_call(Server.helpers.step_down(id))
   }

@@ -6,8 +6,9 @@ import ./access
 import ./line { Helper }
 import ./notices
 import ./question { Person }
+import ./rules
 import ./saving { save_line }
-import ./state { State }
+import ./state { State, UserName }
 
 // The answer is the same whether or not the address has an account, so this can't be used to find
 // out who claims.
@@ -41,7 +42,12 @@ export mutation remove(user: User, edit db: State, edit tx: Tx, email: Email) {
   save_line(edit db, tx, line_id, line)
 }
 
-export mutation accept(user: User, edit db: State, edit tx: Tx, line_id: Text) {
+// The helper says who they are, since their account may have been opened in a claimant's name.
+export mutation accept(user: User, edit db: State, edit tx: Tx, line_id: Text, name: UserName) {
+  claim if succeeds {
+    rules.saved_line(db.lines, line_id)?.helper?.account == Person { id: user.id, name }
+  }
+
   var (line, email) = access.invitation(db, user, line_id)
 
   // Staff can see every line, so removing them as a helper wouldn't end their access.
@@ -49,7 +55,7 @@ export mutation accept(user: User, edit db: State, edit tx: Tx, line_id: Text) {
     fail calls.forbidden("A staff account can't be a helper. Ask them to invite your own address.")
   }
 
-  name = db.names.get(user.id) else panic("every account has a name")
+  db.names.put(user.id, name)
   line.helper = Helper { email, account: Person { id: user.id, name } }
   save_line(edit db, tx, line_id, line)
 }

@@ -44,7 +44,7 @@ test "a helper who has gone can't read, reply or accept again, even after a rest
     expect bo.send(office.reply(1)) fails e and e.kind is :not_found
     expect bo.send(Server.more_time.add_week(office.line_id, 1, Seen.of(march(15)))) fails e
       and e.kind is :not_found
-    expect bo.send(Server.helpers.accept(office.line_id)) fails e and e.kind is :not_found
+    expect bo.send(Server.helpers.accept(office.line_id, "bo")) fails e and e.kind is :not_found
   })
 }
 
@@ -53,10 +53,10 @@ test "an invitation gives no access until it's accepted, and only its own addres
     (office, bo, mal) = (Office(limit: 1), joined("bo"), joined("mal"))
     office.ann.send(Server.helpers.invite(address("BO")))
     expect bo.send(Server.desk.get(office.line_id)) fails e and e.kind is :not_found
-    expect mal.send(Server.helpers.accept(office.line_id)) fails e and e.kind is :not_found
+    expect mal.send(Server.helpers.accept(office.line_id, "mal")) fails e and e.kind is :not_found
     expect mal.send(Server.helpers.decline(office.line_id)) fails e and e.kind is :not_found
     bo.send(Server.helpers.decline(office.line_id))
-    expect bo.send(Server.helpers.accept(office.line_id)) fails e and e.kind is :not_found
+    expect bo.send(Server.helpers.accept(office.line_id, "bo")) fails e and e.kind is :not_found
   })
 }
 
@@ -69,7 +69,8 @@ test "a claimant has one helper, who isn't themselves or a staff account" {
     expect office.ann.send(Server.helpers.invite(address("ann"))) fails e
       and e.message.contains("your own address")
     office.ann.send(inviting_sam)
-    expect office.sam.send(Server.helpers.accept(office.line_id)) fails e and e.kind is :forbidden
+    expect office.sam.send(Server.helpers.accept(office.line_id, "sam")) fails e
+      and e.kind is :forbidden
     expect office.ann.send(Server.helpers.invite(address("bo"))) fails e
       and e.message.contains("a helper already")
   })

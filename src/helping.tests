@@ -25,6 +25,7 @@ test "a claimant invites a helper, who joins, accepts and replies under their ow
 
     bo = open_tab("/", browser: "phone")
     join_by_form(bo, "bo")
+    bo.type("Your full name", "bo")
     bo.click("Help Ann Lee")
     expect bo.is_visible("2 open questions. The earliest reply date is Monday 15 March.")
     bo.click("Questions for Ann Lee")
@@ -78,13 +79,13 @@ test "someone can decline to help, or step down later" {
   })
 }
 
-// Has Bo agree to help Ann, say who he is if he's asked, and answer a question for her.
+// Has Bo agree to help Ann under this name, and answer a question for her.
 fn help_as(office: Office, bo: TestClient, name: Str) {
   office.ann.send(Server.preferences.set_limit(1))
   office.ann.send(Server.helpers.invite(address("bo")))
   office.ask(["First?"])
   tab = bo.open_tab("/helping")
-  if tab.is_visible("Your full name") { tab.type("Your full name", name) }
+  tab.type("Your full name", name)
   tab.click("Help Ann Lee")
   bo.send(office.reply(1))
 }

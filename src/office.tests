@@ -49,7 +49,7 @@ pub fn Office.reply(self, number: Int, text: AnswerText = "Because.") -> ExportC
 pub fn Office.helper(self, name: Str) -> TestClient {
   helper = joined(name)
   @ann.send(Server.helpers.invite(address(name)))
-  helper.send(Server.helpers.accept(@line_id))
+  helper.send(Server.helpers.accept(@line_id, name))
   helper
 }
 

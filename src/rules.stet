@@ -93,14 +93,14 @@ pub fn only_moves_up(was: Line, now: Line) -> Bool {
   })
 }
 
-// The account that's making a change.
+// The account that's making a change. It takes a name as it agrees to help, so that's its new one.
 pub data Caller { id: Text, name: Text?, address: Text?, is_staff: Bool }
 
-pub fn Caller.new(db: State, tx: Tx) -> Caller {
+pub fn Caller.new(before: State, after: State, tx: Tx) -> Caller {
   Caller {
     id: tx.user_id,
-    name: db.names.get(tx.user_id),
-    address: db.addresses.get(tx.user_id),
+    name: after.names.get(tx.user_id),
+    address: before.addresses.get(tx.user_id),
     is_staff: tx.role >= Role.staff.rank(),
   }
 }

@@ -139,7 +139,7 @@ pub State is saved_state.Stored {
     )
     proved require kept_dates
 
-    caller = rules.Caller(before, tx)
+    caller = rules.Caller(before, after, tx)
     kept_outsiders_out = tx.keeps_rule(
       "only staff, the claimant and their helper can change a line",
       caller.is_staff or rules.all_by_claimants_side(before.lines, lines, caller),

@@ -6,7 +6,7 @@ import ../../src/helping { Helped, Helping, Invitation }
 import ../../src/history
 import ./desk_view { DeskView }
 import ./history_screen { PastQuestions }
-import ./layout { Shell }
+import ./layout { Field, Shell }
 import ./parts { day_in_words }
 
 view HelpingScreen() at "/helping" in Shell {
@@ -26,18 +26,17 @@ pub view HelpingView(helping: Helping) {
 }
 
 view InvitationCard(invitation: Invitation) {
-  <article class="card stack">
+  <form class="card" on.submit={await Server.helpers.accept(invitation.line_id, form)}>
     <h2>"{invitation.name} has asked you to be their helper"</h2>
     <p>
       "You'd see the benefits office's questions and their past answers, and could reply for them. Your name goes on every reply that you send."
     </p>
+    <Field label="Your full name" name="name" required autocomplete="name"/>
     <div class="row">
-      <button class="primary" on.click={await Server.helpers.accept(invitation.line_id)}>
-        "Help {invitation.name}"
-      </button>
-      <button on.click={await Server.helpers.decline(invitation.line_id)}>"No, thank you"</button>
+      <button class="primary">"Help {invitation.name}"</button>
+      <button type="button" on.click={await Server.helpers.decline(invitation.line_id)}>"No, thank you"</button>
     </div>
-  </article>
+  </form>
 }
 
 view HelpedCard(person: Helped) {
