@@ -1,6 +1,6 @@
 import test_tabs { open_tab }
 import server/scenarios { TestClient, anonymous, checkpoint }
-import ./account { mailed_code, signed_in }
+import ./account { accepted, mailed_code, signed_in }
 import ./claimants
 import ./line { details }
 import ./main { play }
@@ -17,7 +17,7 @@ pub fn invited(name: Str, role: Role = :member) -> (TestClient, Text) {
   (signed_in(name), id_of(admin, name))
 }
 
-fn id_of(staff: TestClient, name: Str) -> Text {
+pub fn id_of(staff: TestClient, name: Str) -> Text {
   everyone = staff.send(Server.people.list())
   copy (everyone.first_where(it => it.email == "{name}@example.com") else panic("not listed")).id
 }
@@ -70,5 +70,16 @@ test "a claimant's or a helper's account can't be made staff" with scenarios {
       and e.message.contains("work address")
     expect admin.send(Server.people.invite("Cy", "cy@example.com", :staff)) fails e
       and e.message.contains("work address")
+  })
+}
+
+test "staff can delete an unused invitation, unless it's a claimant's" with scenarios {
+  play(() => {
+    ((sam, _), since) = (invited("sam", :staff), checkpoint())
+    _ = sam.send(Server.claimants.add(details("Ann Lee", "A1", "ann")))
+    sam.send(Server.people.invite("Bo", "bo@example.com", :member))
+    sam.send(Server.people.withdraw(id_of(sam, "bo")))
+    expect sam.send(Server.people.withdraw(id_of(sam, "ann"))) fails e and e.kind is :invalid
+    expect accepted("ann", since).send(Server.account.me()).is_claimant
   })
 }
