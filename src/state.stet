@@ -110,6 +110,12 @@ pub State is saved_state.Stored {
 
     tx.guard_rule("an account's address is the one that it signs in with", true_addresses)
 
+    spares_claimants = addresses.all_changes(before.addresses, (member_id, _, address) => {
+      address is not none or lines.count_by(it => it.claimant, member_id) == 0
+    })
+
+    tx.guard_rule("a claimant's account isn't deleted", spares_claimants)
+
     only_own_team = teams.all_changes(before.teams, (member_id, _, _) => member_id == tx.user_id)
     kept_teams = tx.keeps_rule("staff choose only their own team", only_own_team)
     proved require kept_teams

@@ -312,3 +312,12 @@ test "nobody can give an account an address that it doesn't sign in with" {
     current => current.addresses.put(user_id, "di@example.com"),
   ).contains("signs in with")
 }
+
+test "a claimant's account isn't deleted" {
+  var before = State {}
+  before.lines.put("ann", Private("ann", anns_line()))
+  for id in ["ann", "di"] { before.addresses.put(id, "{id}@example.com") }
+  expect broken_from(before, "sam", :staff, current => current.addresses.remove("di")) == ""
+  expect broken_from(before, "sam", :staff, current => current.addresses.remove("ann"))
+    .contains("isn't deleted")
+}

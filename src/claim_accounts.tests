@@ -1,0 +1,103 @@
+// Does things to claims and to accounts in any order, and checks that the two stay in step.
+import calls { Edit }
+import random { Rng }
+import server/scenarios {
+  Checkpoint, Reply, TestClient, checkpoint, last_as_reply, anonymous, wait,
+}
+import ./account { joined, signed_in }
+import ./board { Board }
+import ./claimants
+import ./helpers
+import ./home
+import ./line { Details, address, details }
+import ./main { play }
+import ./people { Person }
+import ./preferences
+import ./reset
+import ./roles { Role }
+
+with scenarios
+
+const mailboxes: List<Text> = ["ann", "bo", "cy"]
+
+test "a claim is always reached at its own address, and no claimant or helper is staff" (
+  seed: u64,
+) {
+  set_time_limit(5m)
+  play(() => {
+    var dice = random.new(seed)
+    scene = Scene { admin: signed_in("admin"), since: checkpoint() }
+    for step in 0..30 {
+      scene.take_step(edit dice, step)
+      wait(10s)  // for the mail
+      scene.check()
+    }
+  })
+}
+
+data Scene { admin: TestClient, since: Checkpoint }
+
+fn Scene.take_step(self, edit dice: Rng, step: Int) {
+  (mailbox, other) = (mailboxes[dice.below(3)], mailboxes[dice.below(3)])
+  (id, role) = (@account_at(mailbox)?.id else "", Role.all[dice.below(2)])
+  claim_there = @boards().first_where(it => it.details.email == address(mailbox))
+  match (dice.below(8), claim_there) {
+    (0, _) => try_to(@admin.post_call(Server.claimants.add(details("A", "A{step}", mailbox))))
+    (1, some(board)) => {
+      change = Edit.of(board.details, Details { ..board.details, email: address(other) })
+      try_to(@admin.post_call(Server.claimants.correct(board.line_id, change)))
+    }
+    (2, _) => try_to(@admin.post_call(Server.people.invite("B", "{address(mailbox)}", role)))
+    (3, _) => try_to(@admin.post_call(Server.people.withdraw(id)))
+    (4, _) => try_to(@admin.post_call(Server.people.set_role(id, role)))
+    (5 | 6, some(board)) => {
+      (claimant, helper) = (@sign_in(mailbox), @sign_in(other))
+      claimant.send(Server.preferences.set_limit(1))
+      try_to(claimant.post_call(Server.helpers.invite(address(other))))
+      try_to(helper.post_call(Server.helpers.accept(board.line_id, other)))
+    }
+    else => _ = @sign_in(mailbox)
+  }
+}
+
+// A step may be refused, but not by breaking one of the store's rules.
+fn try_to(reply: Reply) { expect reply.status() < 500 }
+
+// They first join or use their invitation, if they have to.
+fn Scene.sign_in(self, mailbox: Str) -> TestClient {
+  person = @account_at(mailbox) else return joined(mailbox)
+  if person.is_invited {
+    links = @since.outgoing_calls("MAIL {address(mailbox)}").filter(it => it.contains("/reset#"))
+    code = Text(last_as_reply(links).body.lines()[0].cut('#').1 else panic("it's a link"))
+    anonymous().send(Server.reset.set_password(code, "a-password"))
+  }
+
+  signed_in(mailbox)
+}
+
+fn Scene.account_at(self, mailbox: Str) -> Person? {
+  @admin.send(Server.people.list())
+    .first_where(it => it.email == "{address(mailbox)}")
+    .map(it => copy it)
+}
+
+fn Scene.boards(self) -> List<Board> {
+  @admin.send(Server.claimants.list()).map(it => @admin.send(Server.board.get(it.id)))
+}
+
+fn Scene.check(self) {
+  boards = @boards()
+  for board in boards {
+    mailbox = board.details.email.local_part
+    expect boards.count(it => it.details.email == board.details.email) == 1
+    person = @account_at(mailbox) else panic("a claim's address has no account")
+    expect person.role is :member
+    if not person.is_invited {
+      expect signed_in(mailbox).send(Server.home.get()) is :claimant(desk)
+        and desk.line_id == board.line_id
+    }
+
+    // Each helper has given their mailbox as their name.
+    if board.helper is some(helper) { expect @account_at(helper)?.role == Role.member }
+  }
+}
