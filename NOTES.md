@@ -40,6 +40,7 @@
 - A staff account can't be a claimant's or a helper's, so staff use a personal address for that.
 - Anyone can create an account, but only staff can make it a claimant's. No two claimants share a reference, whatever its case and spaces.
 - Staff can change a claimant's address only until the claimant has chosen a limit. Until then, saving their details sends a new invitation if they can't sign in yet.
+- Staff can delete an account whose invitation hasn't been used, unless it's a claimant's.
 - Staff choose their own team. Only the team that asked can reword a question, and only while it waits.
 - The same words can't be asked again while they're open or waiting.
 - A question can only be withdrawn as a repeat of one that has an answer or may yet get one. The teams that needed the repeat then get that answer.

@@ -155,6 +155,13 @@ pub fn check_may_have(db: State, account_id: Str, role: Role) {
   }
 }
 
+// A line knows its claimant by their account, so a new one at the same address wouldn't get in.
+pub fn check_may_delete(db: State, account_id: Str) {
+  if own_line_id(db, account_id) is not none {
+    fail calls.invalid("That's a claimant's account. If the address is wrong, correct their claim.")
+  }
+}
+
 // Staff can give as much time as they like.
 pub fn uses_own_extensions(user: User, saved: Line) -> Bool {
   standing(user, saved) is not some(:staff)

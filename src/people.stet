@@ -75,6 +75,7 @@ Invitation is backend.Change {
 
 // Removes someone who hasn't accepted, which ends their link and frees their address.
 export mutation withdraw(staff: Staff, edit db: State, edit tx: Tx, id: Text) {
+  access.check_may_delete(db, id)
   remove_invitee(staff, edit db, edit tx, id)
 }
 
