@@ -1,6 +1,7 @@
 import test_tabs { css }
 import server/scenarios { anonymous, checkpoint, wait }
 import ./account { joined, mailed_code, signed_in }
+import ./desk
 import ./line { details }
 import ./main { play }
 import ./office { Office }
@@ -105,5 +106,18 @@ test "correcting an address ends the invitation that went to the wrong one" with
     expect anonymous().send(Server.reset.set_password(wrong_code, "a-password")) fails _
     anonymous().send(Server.reset.set_password(mailed_code("ann", since), "a-password"))
     expect signed_in("ann").send(Server.account.me()).is_claimant
+  })
+}
+
+test "a choice made at the wrong address doesn't tell the claimant how many are waiting"
+    with scenarios {
+  play(() => {
+    (office, bo) = (Office(), joined("bo"))
+    office.ask(["1?", "2?", "3?"])
+    office.ann.send(Server.preferences.show_count(true))
+    change = Edit.of(office.board().details, details("Bo Chan", "A1", "bo"))
+    _ = office.sam.send(Server.claimants.correct(office.line_id, change))
+    bo.send(Server.preferences.set_limit(1))
+    expect bo.send(Server.desk.get(office.line_id)).waiting_count is none
   })
 }
