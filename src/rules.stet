@@ -60,7 +60,9 @@ pub fn all_respect_choices(before: Lines, after: Lines, user_id: Str) -> Bool {
   all_edits(before, after, (was, now) => respects_choices(was, now, user_id))
 }
 
+// A line that's moved to another account has no limit yet, and mustn't bring the other choice.
 pub fn respects_choices(was: Line, now: Line, user_id: Str) -> Bool {
+  if now.claimant_id != was.claimant_id { return now.limit == was.limit and not now.shows_count }
   was.claimant_id == user_id or (now.limit == was.limit and now.shows_count == was.shows_count)
 }
 

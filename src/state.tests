@@ -2,6 +2,7 @@
 // would notice if a rule were weakened or removed. The same works for a rule that you add.
 
 import ../share/answer { Answer }
+import ../share/limits { Limit }
 import ../share/wording { Wording }
 import ./line { Helper, address, details, march, sam, sample_line }
 import ./question {
@@ -118,6 +119,21 @@ test "a reply date is counted from the day of arrival" {
 
 test "only the claimant chooses their limit" {
   expect broken_by("sam", line => { line.limit = 1 }).contains("only the claimant")
+}
+
+test "a line that changes hands brings no choices with it" {
+  var before = State {}, line = Line { ..sample_line(none, 2), shows_count: true }
+  before.lines.put("ann", Private("ann", line))
+  choices: [(Int, Bool)] = [(0, false), (0, true), (1, false)]
+  (limit, shows_count) = choices[each(0..3)]
+  var moved = Line { ..line, claimant_id: "bo", limit: Limit.of(limit), shows_count }
+  moved.bring_up_next(march(10))
+  refusal = broken_from(before, "sam", :staff, it => it.lines.put("ann", Private("ann", moved)))
+  expect if limit > 0 or shows_count {
+    refusal.contains("only the claimant")
+  } else {
+    refusal == ""
+  }
 }
 
 test "a line that has started stays with its claimant" {
