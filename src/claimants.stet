@@ -112,13 +112,15 @@ Correction is backend.Change {
     details = with_checked_reference(db, @line_id, @change.over(line.details))
     if line.limit is none {
       account_id = account_for(staff, edit db, edit tx, @line_id, details)
+      if account_id != line.claimant_id {
+        // An invitation to the wrong address would open an account in the claimant's name.
+        if tx.members.get(line.claimant_id)?.invited == true {
+          people.remove_invitee(staff, edit db, edit tx, line.claimant_id)
+        }
 
-      // An invitation that went to the wrong address would open an account in the claimant's name.
-      if account_id != line.claimant_id and tx.members.get(line.claimant_id)?.invited == true {
-        people.remove_invitee(staff, edit db, edit tx, line.claimant_id)
+        line.claimant_id = account_id
+        line.shows_count = false  // That was someone else's choice.
       }
-
-      line.claimant_id = account_id
     } else if details.email != line.details.email {
       fail calls.invalid("They've started, so their address can't be changed.", field: "email")
     }
