@@ -1,3 +1,5 @@
+import random { Rng }
+import unicode
 import server/scenarios
 import ../share/wording { Wording }
 import ./asking
@@ -31,5 +33,47 @@ test "a doubled space doesn't make a second team" {
     office.sam.send(Server.teams.choose("Housing Benefit"))
     office.tia.send(Server.teams.choose("Housing  Benefit"))
     expect office.sam.send(Server.teams.list()) == ["Housing Benefit"]
+  })
+}
+
+const spaces: List<Text> = [" ", "  ", "\t", "\r\n", "\u{a0}", "\u{202f}", "\u{3000}"]
+const unseen: List<Text> = ["\u{ad}", "\u{200b}", "\u{200e}", "\u{2060}", "\u{feff}"]
+
+// Returns the same words as someone else might type or paste them.
+fn retyped(edit dice: Rng, words: Str) -> Text {
+  var typed = ""
+  for char in (if dice.below(2) == 0 { unicode.nfd(words) } else { " {words} " }).chars {
+    letter: Text = "{char}"
+    typed.add(match dice.below(2) {
+      _ if char == ' ' => spaces[dice.below(spaces.size)]
+      0 => unicode.upper(letter)
+      else => unicode.lower(letter)
+    })
+
+    if dice.below(5) == 0 { typed.add(unseen[dice.below(unseen.size)]) }
+  }
+
+  typed
+}
+
+test "the same words are known however they're typed, and other words aren't" (seed: u64) {
+  play(() => {
+    var dice = random.new(seed)
+    office = Office(limit: 1)
+    for i, (words, is_new) in [("Tŷ 12", true), ("Tŷ 12", false), ("Tŷ 13", true)] {
+      adding = Server.claimants.add(details("Bo", retyped(edit dice, words), "bo{i}"))
+      asking_it = Server.asking.ask(office.line_id, Wording { text: retyped(edit dice, words) })
+      expect office.sam.post_call(adding).status() == if is_new { 200 } else { 400 }
+      expect office.sam.post_call(asking_it).status() == if is_new { 200 } else { 400 }
+
+      (if i == 0 { office.sam } else { office.tia }).send(
+        Server.teams.choose(retyped(edit dice, words))
+      )
+      expect office.sam.send(Server.teams.list()).size == if is_new { 2 } else { 1 }
+    }
+
+    office.rename("Bo ({retyped(edit dice, "helper")})")
+    office.ann.send(office.reply(1))
+    expect office.signatures()[0].ends_with(" (claimant)")
   })
 }
