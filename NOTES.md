@@ -43,6 +43,7 @@
 - Staff can delete an account whose invitation hasn't been used, unless it's a claimant's.
 - Staff choose their own team. Only the team that asked can reword a question, and only while it waits.
 - The same words can't be asked again while they're open or waiting.
+- Two questions, or two teams' names, are the same if they differ only in capitals, accents, spacing or invisible characters.
 - A question can only be withdrawn as a repeat of one that has an answer or may yet get one. The teams that needed the repeat then get that answer.
 - Only staff are told which question a withdrawn one repeats.
 - A team's inbox keeps each reply, and each withdrawal by another team, until someone there presses Done.

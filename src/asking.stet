@@ -1,6 +1,5 @@
 // What staff do to the questions in a line.
 import calls { Edit }
-import text_search
 import server/backend { Staff, Tx, User }
 import ../share/wording { Wording }
 import ./access
@@ -8,6 +7,7 @@ import ./following
 import ./line { Line }
 import ./question { Question }
 import ./saving { save_line }
+import ./spelling
 import ./state { State }
 
 // Returns the new question's number.
@@ -75,9 +75,9 @@ fn place_of_waiting(line: Line, number: Int) -> Int {
 
 // Two people who send the same words at once can't have seen each other's question.
 fn check_not_asked(others: [Question], wording: Wording) {
-  folded = text_search.fold(wording.text.trim())
+  words = spelling.key(wording.text)
   for question in others {
-    if text_search.fold(question.wording.text.trim()) == folded {
+    if spelling.key(question.wording.text) == words {
       fail calls.invalid(
         "{question.asker.team} has already asked that, as question {question.number}.",
         field: "text",

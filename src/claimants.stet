@@ -15,6 +15,7 @@ import ./people
 import ./roles { Role }
 import ./rules
 import ./saving { save_line }
+import ./spelling
 import ./state { database, State }
 
 pub table Status | label: Str {
@@ -131,10 +132,10 @@ Correction is backend.Change {
   }
 }
 
-// A reference is kept in capitals and without spaces, so that it can't be added twice.
 fn with_checked_reference(db: State, line_id: Str, typed: Details) -> Details {
-  reference = Reference.of(typed.reference.replace(" ", "").upper_ascii()) else typed.reference
-  if db.lines.find(it => it.reference, reference) is some((other_id, _)) and other_id != line_id {
+  reference = Reference.of(spelling.reference(typed.reference))
+    else fail calls.invalid("Enter a reference of up to 30 characters.", field: "reference")
+  if db.lines.all_with_key(it => it.tidy_reference, reference).keys().any(id => id != line_id) {
     fail calls.invalid("Another claimant has that reference.", field: "reference")
   }
 

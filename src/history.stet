@@ -7,6 +7,7 @@ import ./attachments
 import ./calendar
 import ./question { Author, ClosedQuestion, Reply, Withdrawal }
 import ./shown
+import ./spelling
 import ./state { State }
 
 pub data ShownFile { line_id: Text, number: Int, key place: Int, name: Text }
@@ -90,7 +91,7 @@ pub fn signature(author: Author) -> Text {
     :unnamed_claimant => "the claimant"
 
     // Staff type this name, and it mustn't pass for a helper's signature.
-    :named_claimant(name) if name.lower_ascii().contains("helper") => "{name} (claimant)"
+    :named_claimant(name) if spelling.key(name).contains("helper") => "{name} (claimant)"
     :named_claimant(name) => name
     :helper(helper) => "{helper.name} (helper)"
   }

@@ -10,6 +10,7 @@ import ./notices { Planned, PlannedIndexes }
 import ./question { ClosedQuestion }
 import ./roles { Role }
 import ./rules
+import ./spelling
 
 // A form shows the message that follows each `where`.
 pub type UserName = Text
@@ -21,6 +22,7 @@ pub type TeamName = Text
 pub data LineIndexes {
   claimant: store.Index<Text>,
   reference: store.Index<Text>,
+  tidy_reference: store.Index<Text>,  // An earlier release may have saved two that tidy alike.
   helper: store.Index<Text>,   // by account id
   invitee: store.Index<Text>,  // by address, until they accept
 }
@@ -29,6 +31,7 @@ pub LineIndexes is store.Indexes<Text, Private<Line>> {
   fn add_keys(edit self, _line_id: Text, stored: Private<Line>) {
     @claimant.add_unique(stored.read_for_index(@claimant).claimant_id)
     @reference.add_unique(stored.read_for_index(@reference).details.reference)
+    @tidy_reference.add(spelling.reference(stored.read_for_index(@tidy_reference).details.reference))
     named = stored.read_for_index(@helper).helper else return
     if named.account is some(account) {
       @helper.add(account.id)

@@ -1,19 +1,21 @@
 // The team that each member of staff works in. It's named on their questions and decides whose
 // replies they're told of. It allows nothing, so they choose it themselves.
-import text_search
 import unicode
 import server/backend { Staff, Tx }
+import ./spelling
 import ./state { State }
 
 pub type TeamName = state.TeamName
 
 export query list(_: Staff, db: State) -> List<Text> { known_teams(db) }
 
-// A name that differs only in case or accents is taken for the team that's already there.
+// Another spelling of a team that's already there is taken for that team. An exact match comes
+// first, since an earlier release could make two teams of one name, each with an inbox.
 export mutation choose(_: Staff, edit db: State, edit tx: Tx, team: TeamName) {
-  typed = unicode.trim(team)
-  known = known_teams(db).first_where(it => text_search.fold(it) == text_search.fold(typed))
-  db.teams.put(tx.user_id, TeamName.of(known else Text(typed)) else team)
+  typed = Text(unicode.trim(team))
+  alike = known_teams(db).filter(it => spelling.key(it) == spelling.key(typed))
+  name = if alike.is_empty() or alike.has(typed) { typed } else { alike[0] }
+  db.teams.put(tx.user_id, TeamName.of(name) else team)
 }
 
 fn known_teams(db: State) -> List<Text> {
