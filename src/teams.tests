@@ -1,7 +1,9 @@
 import test_tabs
 import server/scenarios { TestClient }
 import ./account
+import ./home
 import ./main { play }
+import ./office { Office }
 import ./people { invited }
 
 // Returns a new member of staff who has chosen their team.
@@ -27,5 +29,16 @@ test "new staff are asked for their team, and can change it later" with scenario
     tab.click("Save team")
     expect tia.send(Server.account.me()).team == "Appeals"
     expect tia.send(Server.teams.list()) == ["Appeals", "Payments"]
+  })
+}
+
+test "a team's replies are still found after its last member has moved" with scenarios {
+  play(() => {
+    office = Office(limit: 1)
+    office.ask(["Rent?"])
+    office.sam.send(Server.teams.choose("Appeals"))
+    office.ann.send(office.reply(1))
+    uma = colleague("uma", "payments")
+    expect uma.send(Server.home.get()) is :staff(inbox) and inbox.to_read.size == 1
   })
 }
