@@ -1,6 +1,9 @@
+import random
 import test_tabs
 import server/scenarios { TestClient }
+import ../share/wording { Wording }
 import ./account
+import ./asking
 import ./home
 import ./main { play }
 import ./office { Office }
@@ -40,5 +43,34 @@ test "a team's replies are still found after its last member has moved" with sce
     office.ann.send(office.reply(1))
     uma = colleague("uma", "payments")
     expect uma.send(Server.home.get()) is :staff(inbox) and inbox.to_read.size == 1
+  })
+}
+
+const spellings: List<TeamName> = ["Appeals", "appeals", "Debt", "DEBT", "Visits", "visits"]
+
+test "however staff move about, each reply is in one listed team's inbox" (seed: u64)
+    with scenarios {
+  play(() => {
+    var dice = random.new(seed), asked = List<Int>()
+    office = Office(limit: 1)
+    for step in 0..12 {
+      staff = if dice.below(2) == 0 { office.sam } else { office.tia }
+      if dice.below(2) == 0 {
+        staff.send(Server.teams.choose(spellings[dice.below(spellings.size)]))
+      } else {
+        number = staff.send(Server.asking.ask(office.line_id, Wording { text: "{step}?" }))
+        office.ann.send(office.reply(number))
+        asked.push(number)
+      }
+    }
+
+    var found = List<Int>()
+    for team in office.sam.send(Server.teams.list()) {
+      office.sam.send(Server.teams.choose(team.lower_ascii()))
+      :staff(inbox) = office.sam.send(Server.home.get()) else panic("staff have an inbox")
+      found.append(inbox.to_read.map(it => it.subject.number))
+    }
+
+    expect found.sorted() == asked
   })
 }
