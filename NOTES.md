@@ -46,5 +46,5 @@
 - Two questions, or two teams' names, are the same if they differ only in capitals, accents, spacing or invisible characters.
 - A question can only be withdrawn as a repeat of one that has an answer or may yet get one. The teams that needed the repeat then get that answer.
 - Only staff are told which question a withdrawn one repeats.
-- A team's inbox keeps each reply, and each withdrawal by another team, until someone there presses Done.
+- A team's inbox keeps each reply, and each withdrawal by another team, until someone there presses Done. A team that everyone has left can still be chosen until then.
 - Mail about new questions goes ten minutes after the first of them, to the claimant and the helper, unless nothing is open by then. Whoever brought a question up isn't mailed about it. It never says what was asked.

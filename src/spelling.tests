@@ -69,7 +69,9 @@ test "the same words are known however they're typed, and other words aren't" (s
       (if i == 0 { office.sam } else { office.tia }).send(
         Server.teams.choose(retyped(edit dice, words))
       )
-      expect office.sam.send(Server.teams.list()).size == if is_new { 2 } else { 1 }
+
+      // Payments is listed too, since Sam's first question was theirs.
+      expect office.sam.send(Server.teams.list()).size == if is_new { 3 } else { 2 }
     }
 
     office.rename("Bo ({retyped(edit dice, "helper")})")

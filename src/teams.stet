@@ -18,11 +18,9 @@ export mutation choose(_: Staff, edit db: State, edit tx: Tx, team: TeamName) {
   db.teams.put(tx.user_id, TeamName.of(name) else team)
 }
 
+// A team that everyone has left is still there until its inbox is dealt with.
 fn known_teams(db: State) -> List<Text> {
-  var teams = List<Text>()
-  for team in db.teams.all().values() {
-    if not teams.has(team) { teams.push(team) }
-  }
-
-  teams.sorted()
+  var teams = Set.of(db.teams.all().values().map(it => Text(it)))
+  for (team, _, _) in db.follows.all().keys() { teams.add(team) }
+  teams.keys().sorted()
 }
