@@ -78,3 +78,15 @@ test "someone with no claim is told what to do, and has no limit to set" with te
     expect bo.send(Server.preferences.set_limit(2)) fails e and e.kind is :not_found
   })
 }
+
+test "a folded question that's late isn't said to be still to come" with test_tabs {
+  play(() => {
+    office = Office(limit: 2)
+    office.ask(["First?", "Second?"])
+    office.ann.send(Server.preferences.set_limit(1))
+    wait(24h * 20)
+    expect office.ann.open_tab("/").texts(css(".beyond-limit > summary")) == [
+      "1 more arrived before the limit was lowered. The earliest reply date was Monday 15 March.",
+    ]
+  })
+}
