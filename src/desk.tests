@@ -90,3 +90,21 @@ test "a folded question that's late isn't said to be still to come" with test_ta
     ]
   })
 }
+
+test "every screen of a claimant's or a helper's says whether a reply date has passed"
+    with test_tabs {
+  play(() => {
+    office = Office(limit: 2)
+    bo = office.helper("bo")
+    office.ask(["First?", "Second?"])
+    office.ann.send(Server.preferences.set_limit(each(1, 2)))
+    days = each(14, 15)
+    wait(24h * days)
+    for (client, path) in [(office.ann, "/"), (bo, "/"), (bo, "/helping/{office.line_id}")] {
+      screen = client.open_tab(path).screen()
+      mentions = screen.split_text("Monday 15 March").list().size - 1
+      in_the_past = screen.split_text("was Monday 15 March").list().size - 1
+      expect mentions > 0 and in_the_past == if days > 14 { mentions } else { 0 }
+    }
+  })
+}
