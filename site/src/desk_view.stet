@@ -52,11 +52,12 @@ pub view DeskView(desk: Desk) {
 // Questions that were already open when the limit was lowered. They keep their dates, so the
 // soonest is named even while they're folded away.
 view BeyondLimit(desk: Desk, cards: [Card]) {
-  soonest = cards.first() else return
+  soonest = cards.first()?.deadline else return
+  lead_in = if soonest.is_overdue { "earliest reply date was" } else { "next reply date is" }
 
   <details class="beyond-limit">
     <summary>
-      "{cards.size} more arrived before the limit was lowered. The next reply date is {parts.day_in_words(soonest.deadline.reply_by)}."
+      "{cards.size} more arrived before the limit was lowered. The {lead_in} {parts.day_in_words(soonest.reply_by)}."
     </summary>
     <div class="stack">
       for card in cards { <QuestionCard desk={desk} card={card}/> }
