@@ -1,8 +1,10 @@
+import tasks
 import test_tabs { open_tab }
 import server/scenarios { TestClient, anonymous, checkpoint }
-import ./account { accepted, mailed_code, signed_in }
+import ./account { accepted, joined, mailed_code, signed_in }
 import ./claimants
-import ./line { details }
+import ./helpers
+import ./line { address, details }
 import ./main { play }
 import ./office { Office }
 import ./people
@@ -81,5 +83,24 @@ test "staff can delete an unused invitation, unless it's a claimant's" with scen
     sam.send(Server.people.withdraw(id_of(sam, "bo")))
     expect sam.send(Server.people.withdraw(id_of(sam, "ann"))) fails e and e.kind is :invalid
     expect accepted("ann", since).send(Server.account.me()).is_claimant
+  })
+}
+
+test "someone who accepts as they're made staff ends up a helper or staff, and not both"
+    with scenarios {
+  play(() => {
+    (office, admin, bo) = (Office(limit: 1), signed_in("admin"), joined("bo"))
+    office.ann.send(Server.helpers.invite(address("bo")))
+    accepting = Server.helpers.accept(office.line_id, "bo")
+    promoting = Server.people.set_role(id_of(admin, "bo"), :staff)
+    simulate(only: [], () => {
+      _ = tasks.map_index(2, i => if i == 0 {
+        bo.post_call(accepting)
+      } else {
+        admin.post_call(promoting)
+      })
+
+      expect bo.send(Server.account.me()).is_staff == (office.board().helper is none)
+    })
   })
 }
