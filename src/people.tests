@@ -94,12 +94,13 @@ test "someone who accepts as they're made staff ends up a helper or staff, and n
     accepting = Server.helpers.accept(office.line_id, "bo")
     promoting = Server.people.set_role(id_of(admin, "bo"), :staff)
     simulate(only: [], () => {
-      _ = tasks.map_index(2, i => if i == 0 {
+      replies = tasks.map_index(2, i => if i == 0 {
         bo.post_call(accepting)
       } else {
         admin.post_call(promoting)
       })
 
+      expect replies.map(it => it.status()) is [200, 400] | [403, 200]
       expect bo.send(Server.account.me()).is_staff == (office.board().helper is none)
     })
   })

@@ -125,6 +125,26 @@ pub fn has_agreed_helper(was: Line, now: Line, caller: Caller) -> Bool {
     and caller.name == account.name
 }
 
+// Neither joining a line nor being given a role can make an account both. `tx.role` won't do for
+// this, since it's the role that the request arrived with.
+pub fn none_is_staff(before: Lines, after: Lines, tx: Tx) -> Bool {
+  only_members_join = after.all_changes(before, (_, old_row, new_row) => {
+    were_there = old_row.map(row => claimants_side(contents(row))) else []
+    claimants_side(contents(new_row else return true)).all(id => {
+      were_there.has(id) or (tx.members.get(id)?.role else 0) < Role.staff.rank()
+    })
+  })
+
+  only_members_join and tx.members.new_roles().all(given => {
+    given.role < Role.staff.rank()
+      or after.count_by(it => it.claimant, given.id) + after.count_by(it => it.helper, given.id) == 0
+  })
+}
+
+fn claimants_side(line: Line) -> List<Text> {
+  if line.helper?.account is some(helper) { [line.claimant_id, helper.id] } else { [line.claimant_id] }
+}
+
 pub fn all_by_claimants_side(before: Lines, after: Lines, caller: Caller) -> Bool {
   after.all_changes(before, (_, old_row, new_row) => {
     was = contents(old_row else return false)

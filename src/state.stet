@@ -23,15 +23,17 @@ pub data LineIndexes {
   claimant: store.Index<Text>,
   reference: store.Index<Text>,
   tidy_reference: store.Index<Text>,  // An earlier release may have saved two that tidy alike.
-  helper: store.Index<Text>,   // by account id
-  invitee: store.Index<Text>,  // by address, until they accept
+  helper: store.Index<Text>,          // by account id
+  invitee: store.Index<Text>,         // by address, until they accept
 }
 
 pub LineIndexes is store.Indexes<Text, Private<Line>> {
   fn add_keys(edit self, _line_id: Text, stored: Private<Line>) {
     @claimant.add_unique(stored.read_for_index(@claimant).claimant_id)
     @reference.add_unique(stored.read_for_index(@reference).details.reference)
-    @tidy_reference.add(spelling.reference(stored.read_for_index(@tidy_reference).details.reference))
+    @tidy_reference.add(
+      spelling.reference(stored.read_for_index(@tidy_reference).details.reference)
+    )
     named = stored.read_for_index(@helper).helper else return
     if named.account is some(account) {
       @helper.add(account.id)
@@ -172,6 +174,8 @@ pub State is saved_state.Stored {
       rules.all_have_agreed_helpers(before.lines, lines, caller),
     )
     proved require kept_helpers
+
+    tx.guard_rule("no claimant or helper is staff", rules.none_is_staff(before.lines, lines, tx))
 
     kept_signatures = tx.keeps_rule(
       "a reply or a withdrawal is signed by whoever sent it",

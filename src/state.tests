@@ -337,3 +337,20 @@ test "a claimant's account isn't deleted" {
   expect broken_from(before, "sam", :staff, current => current.addresses.remove("ann"))
     .contains("isn't deleted")
 }
+
+test "a claimant or a helper can't be given a staff role" {
+  var tx = saved_state.fake_tx("admin", march(10).start_of_day(), Role.admin.rank())
+  id = members.add_account(edit tx, "di@example.com", members.no_password(), database).id
+  role = each(Role.member, Role.staff)
+  members.set_role(edit tx, id, role.rank(), members.allowed_by_app(), database)
+
+  var saved = State {}, line = anns_line()
+  if each(false, true) {
+    line.claimant_id = id
+  } else {
+    line.helper = Helper { email: address("di"), account: Person { id, name: "Di" } }
+  }
+
+  saved.lines.put("ann", Private("ann", line))
+  expect rules.none_is_staff(saved.lines, saved.lines, tx) == (role is :member)
+}
