@@ -2,7 +2,7 @@
 // test the user themselves.
 import calls
 import email { Email }
-import server/backend { User }
+import server/backend { Tx, User }
 import server/private_rows
 import ./account
 import ./line { Helper, Line }
@@ -152,6 +152,14 @@ pub fn check_may_have(db: State, account_id: Str, role: Role) {
     own_line_id(db, account_id) is not none or db.lines.count_by(it => it.helper, account_id) > 0
   if is_involved and role is not :member {
     fail calls.invalid("That's a claimant's or a helper's account. Invite their work address.")
+  }
+}
+
+// The same from the other side. They may have been made staff since their request arrived.
+pub fn check_may_help(tx: Tx, user: User) {
+  saved = tx.members.get(user.id) else panic("whoever is signed in has an account")
+  if is_staff(user) or saved.role >= Role.staff.rank() {
+    fail calls.forbidden("A staff account can't be a helper. Ask them to invite your own address.")
   }
 }
 

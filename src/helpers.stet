@@ -49,12 +49,7 @@ export mutation accept(user: User, edit db: State, edit tx: Tx, line_id: Text, n
   }
 
   var (line, email) = access.invitation(db, user, line_id)
-
-  // Staff can see every line, so removing them as a helper wouldn't end their access.
-  if access.is_staff(user) {
-    fail calls.forbidden("A staff account can't be a helper. Ask them to invite your own address.")
-  }
-
+  access.check_may_help(tx, user)
   db.names.put(user.id, name)
   line.helper = Helper { email, account: Person { id: user.id, name } }
   save_line(edit db, tx, line_id, line)
