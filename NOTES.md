@@ -1,11 +1,16 @@
 # Notes
 
 ## Open questions about the spec
-- **What happens to open questions when a claimant lowers their limit?** They stay open and keep their reply dates, and nothing new comes until there's room. The page folds away those beyond the limit. Putting them back in line would let anyone wipe out a reply date.
-- **When has a question "reached" the claimant?** When it leaves the line and appears on their page, which they're emailed about. It doesn't wait for them to look. But nothing leaves the line until they've signed in once and chosen a limit.
+- **What happens to open questions when a claimant lowers their limit?** They stay open and keep their reply dates, and nothing new comes until there's room. The page folds away those beyond the limit, and keeps the soonest due in front, so "I need more time" can swap the question that's shown. Putting them back in line would let anyone wipe out a reply date.
+- **When has a question "reached" the claimant?** When it leaves the line and appears on their page, which they're emailed about. It doesn't wait for them to look, and nobody is told if that mail fails. But nothing leaves the line until they've signed in once and chosen a limit, and someone who already had an account isn't mailed to do that.
 - **What follows from a late reply?** Nothing, in this app. The question stays open, can still be answered, and is shown to staff as overdue. It still takes up a place.
-- **How does a claim end?** The spec doesn't say, so nothing is ever deleted. Disabling a claimant's account doesn't stop their reply dates, so withdraw their questions too.
-- **Is it a secret that other questions exist?** Only loosely. A claimant's browser is sent each question's number, which their page doesn't show. A gap in those tells someone who looks that other questions were asked, but not what they say. Hiding that would take a second set of ids.
+- **How does a claim end?** The spec doesn't say, so nothing is ever deleted. Disabling a claimant's account doesn't stop their questions, reply dates or mail, and their board doesn't show it. So they go overdue unless their questions are withdrawn too.
+- **Is it a secret that other questions exist?** Only loosely. A claimant's browser is sent each question's number, which their page shows only in a file's link. A gap in those tells someone who looks how many others were asked, even with the count off, but not what they say. Hiding that would take a second set of ids.
+- **What if the wrong person starts a claim, or a claimant loses their mailbox?** Whoever has the address can start, and from then on nobody can move the line. Staff have to disable that account and any helper's, change the old line's reference, and add the claimant again, without their past answers. Letting staff move a line would let them reply as the claimant.
+- **Does anyone check a name?** No. A helper may type anything, even the claimant's name or invisible characters, and it's followed by "(helper)". Staff could spell "helper" in a claimant's name with look-alike letters. Correcting a claim's name doesn't change the name of its account.
+- **May a team reword a question that another team is relying on?** Yes, and the other team isn't told. If theirs was withdrawn as a repeat of it, they may get the answer to a different question.
+- **How many helpers may a claimant invite?** One at a time, but as often as they like, and each is mailed. So a claimant can have the office send any address any number of invitations.
+- **Should a half-written reply outlast a sign-out?** It does, on that device, for the same account's next sign-in. A removed helper can still read what they'd typed themselves.
 - **Where is the office?** In the UK. A day ends at midnight in London, and weekends and holidays count like other days.
 
 ## Rules that must always hold
