@@ -137,12 +137,17 @@ pub fn none_is_staff(before: Lines, after: Lines, tx: Tx) -> Bool {
 
   only_members_join and tx.members.new_roles().all(given => {
     given.role < Role.staff.rank()
-      or after.count_by(it => it.claimant, given.id) + after.count_by(it => it.helper, given.id) == 0
+      or after.count_by(it => it.claimant, given.id) + after.count_by(it => it.helper, given.id)
+        == 0
   })
 }
 
 fn claimants_side(line: Line) -> List<Text> {
-  if line.helper?.account is some(helper) { [line.claimant_id, helper.id] } else { [line.claimant_id] }
+  if line.helper?.account is some(helper) {
+    [line.claimant_id, helper.id]
+  } else {
+    [line.claimant_id]
+  }
 }
 
 pub fn all_by_claimants_side(before: Lines, after: Lines, caller: Caller) -> Bool {

@@ -34,7 +34,9 @@ view InvitationCard(invitation: Invitation) {
     <Field label="Your full name" name="name" required autocomplete="name"/>
     <div class="row">
       <button class="primary">"Help {invitation.name}"</button>
-      <button type="button" on.click={await Server.helpers.decline(invitation.line_id)}>"No, thank you"</button>
+      <button type="button" on.click={await Server.helpers.decline(invitation.line_id)}>
+        "No, thank you"
+      </button>
     </div>
   </form>
 }
