@@ -1,0 +1,76 @@
+import calls { Edit, ExportCall }
+import test_tabs { css }
+import server/scenarios { wait }
+import ../share/wording { Wording }
+import ./asking
+import ./main { play }
+import ./office { Office }
+
+with scenarios, test_tabs
+
+const rent = Wording { text: "How much is your rent?" }
+const doctor = Wording { text: "Who is your doctor?" }
+
+// Question 1 is open. Sam's 2 and Tia's 3 are waiting, and both are about the rent.
+fn office_with_repeat() -> Office {
+  office = Office(limit: 1)
+  office.ask(["Do you live alone?", rent.text])
+  _ = office.tia.send(Server.asking.ask(office.line_id, Wording { text: "What rent do you pay?" }))
+  office
+}
+
+fn rewording(office: Office, to: Wording) -> ExportCall<Wording> {
+  Server.asking.reword(office.line_id, 2, Edit.of(rent, to))
+}
+
+test "a question that another team needs keeps its words and kind, but not its reason or days" {
+  play(() => {
+    office = office_with_repeat()
+    office.tia.send(office.withdrawal(3, repeat_of: 2))
+    for changed in [doctor, Wording { ..rent, kind: :yes_or_no }] {
+      expect office.sam.send(rewording(office, changed)) fails e and e.message.contains("Health")
+    }
+
+    _ = office.sam.send(rewording(office, Wording { ..rent, why: "To pay it.", days: 21 }))
+    office.ann.send(office.reply(1))
+    office.ann.send(office.reply(2, "£540"))
+    inbox = office.tia.open_tab("/")
+    expect inbox.texts(css("#to-read h3")) == ["How much is your rent?"]
+    expect inbox.has_text(css("#to-read .reply"), "£540")
+  })
+}
+
+// With `is_late`, the page hasn't heard of the change. Otherwise it has, but she may not have seen.
+test "a question isn't withdrawn as a repeat of one that's been reworded since it was shown" {
+  play(() => {
+    (office, is_late) = (office_with_repeat(), each(false, true))
+    tab = office.tia.open_tab("/claimants/{office.line_id}")
+    tab.click("Withdraw question 3")
+    tab.type("Reason", "It repeats 2: How much is your rent?")
+    if is_late {
+      tab.set_network(:late_request(5s))
+      tab.click("Withdraw it")
+    }
+
+    _ = office.sam.send(rewording(office, each(doctor, Wording { ..rent, kind: :yes_or_no })))
+    wait(10s)
+    if not is_late { tab.click("Withdraw it") }
+    expect office.numbers() == ([1], [2, 3])
+  })
+}
+
+test "a team doesn't come to need a question that's been reworded since it was shown" {
+  play(() => {
+    (office, is_late) = (office_with_repeat(), each(false, true))
+    tab = office.tia.open_tab("/claimants/{office.line_id}")
+    if is_late {
+      tab.set_network(:late_request(5s))
+      tab.click("We need question 2 too")
+    }
+
+    _ = office.sam.send(rewording(office, each(doctor, Wording { ..rent, kind: :yes_or_no })))
+    wait(10s)
+    if not is_late { tab.click("We need question 2 too") }
+    expect office.board().waiting[0].also_for.is_empty()
+  })
+}
