@@ -18,7 +18,7 @@ import ./history { Ending }
 import ./home
 import ./line { address, details, march }
 import ./main { play }
-import ./model { Call, Item, Model, Who }
+import ./model { Call, Item, Model, OnPage, Who }
 import ./more_time
 import ./office { Office }
 import ./preferences
@@ -63,14 +63,19 @@ fn any_call(edit dice: Rng, model: Model) -> (Who, Call) {
   open = number_from(edit dice, model.open(), any_number)
   waiting = number_from(edit dice, model.waiting(), any_number)
   wording = Wording { text: "Question {dice.below(12)}?", days: DaysToReply(7 + dice.below(22)) }
+  relied_on = one_of(edit dice, [any_number, waiting])
+  shown = OnPage {
+    number: relied_on,
+    wording: varied(edit dice, model.wording(relied_on), wording),
+  }
 
   match dice.below(30) {
     0..=6 => (staff, :ask(wording))
-    7 | 8 => (staff, :reword(waiting, wording))
+    7 | 8 => (staff, :reword(waiting, varied(edit dice, model.wording(waiting), wording)))
     9 => (staff, :move_up(waiting))
     10 => (staff, :withdraw(one_of(edit dice, [open, waiting]), none))
-    11 | 12 => (staff, :withdraw(one_of(edit dice, [open, waiting]), any_number))
-    13 => (staff, :need_too(any_number))
+    11 | 12 => (staff, :withdraw(one_of(edit dice, [open, waiting]), shown))
+    13 => (staff, :need_too(shown))
     14 => (staff, :mark_done(any_number))
     15 => (staff, :rename(one_of(edit dice, ["Ann Lee", "Ann Li"])))
     16..=18 => (anns_side, :reply(open, dice.below(3) > 0))
@@ -88,6 +93,17 @@ fn any_call(edit dice: Rng, model: Model) -> (Who, Call) {
       (none, none, _) => (:ann, :invite(one_of(edit dice, Who.all)))
       else => (:ann, :remove(friend))
     }
+  }
+}
+
+// Returns `wording` with at most one part changed.
+fn varied(edit dice: Rng, wording: Wording, other: Wording) -> Wording {
+  match dice.below(6) {
+    0 => Wording { ..wording, text: other.text }
+    1 => Wording { ..wording, kind: if wording.kind is :in_words { :yes_or_no } else { :in_words } }
+    2 => Wording { ..wording, why: other.text }
+    3 => Wording { ..wording, days: other.days }
+    else => wording
   }
 }
 
@@ -127,13 +143,13 @@ fn Scene.post(self, who: Who, call: Call) -> Reply {
   match call {
     :ask(wording) => client.post_call(Server.asking.ask(id, wording))
     :reword(number, wording) =>
-      client.post_call(Server.asking.reword(id, number, Edit.of(@wording(number), wording)))
+      client.post_call(Server.asking.reword(id, number, Edit.of(@model.wording(number), wording)))
     :move_up(number) => client.post_call(Server.asking.move_to_front(id, number))
     :withdraw(number, repeat_of) => {
-      seen = Seen.of(Asked { number, wording: @wording(number) })
-      client.post_call(Server.withdrawing.withdraw(id, seen, repeat_of))
+      seen = Seen.of(Asked { number, wording: @model.wording(number) })
+      client.post_call(Server.withdrawing.withdraw(id, seen, repeat_of?.number))
     }
-    :need_too(number) => client.post_call(Server.following.need_too(id, number))
+    :need_too(shown) => client.post_call(Server.following.need_too(id, shown.number))
     :mark_done(number) => client.post_call(Server.following.mark_done(id, number))
     :rename(name) => {
       change = Edit.of(details(@model.name, "A1", "ann"), details(name, "A1", "ann"))
@@ -141,7 +157,11 @@ fn Scene.post(self, who: Who, call: Call) -> Reply {
     }
     :reply(number, is_understood) => {
       answer = Answer {
-        choice: if is_understood { none } else { some(:not_understood) },
+        choice: match @model.wording(number).kind {
+          _ if not is_understood => some(:not_understood)
+          :yes_or_no => some(:yes)
+          :in_words => none
+        },
         text: "About {number}.",
       }
 
@@ -159,10 +179,6 @@ fn Scene.post(self, who: Who, call: Call) -> Reply {
     :decline => client.post_call(Server.helpers.decline(id))
     :step_down => client.post_call(Server.helpers.step_down(id))
   }
-}
-
-fn Scene.wording(self, number: Int) -> Wording {
-  @model.item(number)?.wording else Wording { text: "Never asked?" }
 }
 
 fn date_of(day: Int) -> Date { march(1).plus_days(day) else panic("no scene is that long") }
@@ -213,7 +229,8 @@ fn Scene.compare_inbox(self, who: Who) {
   late = open.filter(it => @deadline(it).is_overdue).sorted_by(it => (it.due else 0, it.number))
   expect inbox.overdue.map(it => (it.subject.number, it.deadline))
     == late.map(it => (it.number, @deadline(it)))
-  expect inbox.to_read.map(it => it.subject.number) == closed.map(it => it.number)
+  expect inbox.to_read.map(it => (it.subject.number, it.subject.text))
+    == closed.map(it => (it.number, Text(it.wording.text)))
   for i, outcome in inbox.to_read {
     expect is_ending_of(outcome.ending, closed[i], for_staff: true)
   }
@@ -244,7 +261,7 @@ fn is_ending_of(ending: Ending, item: Item, for_staff: Bool) -> Bool {
   match (ending, item.stage) {
     (:replied(reply), :replied(signed, is_understood)) => reply.signed == signed
       and reply.answer.text == "About {item.number}."
-      and (reply.answer.choice is none) == is_understood
+      and (reply.answer.choice is not some(:not_understood)) == is_understood
     (:withdrawn(withdrawal), :withdrawn(repeat_of)) => withdrawal.repeat_of
       == if for_staff { repeat_of } else { none }
     else => false

@@ -9,13 +9,16 @@ pub type Who = ann | bo | cy | sam | tia
 
 pub fn Who.is_staff(self) -> Bool { self is :sam | :tia }
 
+// A question as someone's page showed it, which may be out of date.
+pub data OnPage { number: Int, wording: Wording }
+
 // Each Int is a question's number.
 pub type Call =
   | ask(Wording)
   | reword(Int, Wording)
   | move_up(Int)
-  | withdraw(Int, repeat_of: Int?)
-  | need_too(Int)
+  | withdraw(Int, repeat_of: OnPage?)
+  | need_too(OnPage)
   | mark_done(Int)
   | rename(UserName)
   | reply(Int, is_understood: Bool)
@@ -46,6 +49,10 @@ pub data Item {
 
 pub fn Item.is_unanswered(self) -> Bool { @stage is :waiting | :open }
 
+fn Item.asks(self, wording: Wording) -> Bool {
+  (@wording.text, @wording.kind) == (wording.text, wording.kind)
+}
+
 pub data Model {
   today: Int = 0,
   name: UserName = "Ann Lee",
@@ -64,6 +71,10 @@ pub fn Model.closed(self) -> List<Item> { @items.filter(it => not it.is_unanswer
 
 pub fn Model.item(self, number: Int) -> Item? { @items.first_where(it => it.number == number) }
 
+pub fn Model.wording(self, number: Int) -> Wording {
+  @item(number)?.wording else Wording { text: "Never asked?" }
+}
+
 pub fn Model.is_on_anns_side(self, who: Who) -> Bool { who is :ann or @helper == who }
 
 // Returns whether the call is accepted.
@@ -81,13 +92,15 @@ fn Model.allows(self, who: Who, call: Call) -> Bool {
   match call {
     :ask(wording) => who.is_staff() and not @is_asked(wording, except: none)
     :reword(number, wording) => @is_at(number, :waiting)
-      and @item(number)?.asker == who
+      and @item(number) is some(item)
+      and item.asker == who
+      and (item.needed_by.all(it => it == who) or item.asks(wording))
       and not @is_asked(wording, except: number)
     :move_up(number) => who.is_staff() and @is_at(number, :waiting)
     :withdraw(number, repeat_of) => who.is_staff()
       and @item(number)?.is_unanswered() == true
-      and (repeat_of.map(it => it != number and @gives_answer(it)) else true)
-    :need_too(number) => who.is_staff() and @gives_answer(number)
+      and (repeat_of.map(it => it.number != number and @gives_answer(it)) else true)
+    :need_too(shown) => who.is_staff() and @gives_answer(shown)
     :mark_done(number) => who.is_staff() and @item(number)?.is_unanswered() != true
     :rename(_) => who.is_staff()
     :reply(number, _) => @is_on_anns_side(who) and @is_at(number, :open)
@@ -113,11 +126,14 @@ fn Model.apply(edit self, who: Who, call: Call) {
     }
     :withdraw(number, repeat_of) => {
       item = copy @items[@place(number)]
-      if repeat_of is some(original) { @items[@place(original)].needed_by.extend(item.needed_by) }
+      if repeat_of is some(original) {
+        @items[@place(original.number)].needed_by.extend(item.needed_by)
+      }
+
       needed_by = item.needed_by.filter(it => it != who)
-      @move_to_end(Item { ..item, needed_by, stage: :withdrawn(repeat_of) })
+      @move_to_end(Item { ..item, needed_by, stage: :withdrawn(repeat_of?.number) })
     }
-    :need_too(number) => @items[@place(number)].needed_by.push(who)
+    :need_too(shown) => @items[@place(shown.number)].needed_by.push(who)
     :mark_done(number) => {
       for edit item in @items {
         if item.number == number { item.needed_by.retain(it => it != who) }
@@ -148,8 +164,10 @@ fn Model.is_asked(self, wording: Wording, except: Int?) -> Bool {
   @items.any(it => it.is_unanswered() and it.wording.text == wording.text and it.number != except)
 }
 
-fn Model.gives_answer(self, number: Int) -> Bool {
-  @item(number) is some(item) and item.stage is :waiting | :open | :replied(_, true)
+fn Model.gives_answer(self, shown: OnPage) -> Bool {
+  @item(shown.number) is some(item)
+    and item.asks(shown.wording)
+    and item.stage is :waiting | :open | :replied(_, true)
 }
 
 fn Model.place(self, number: Int) -> Int {

@@ -4,9 +4,9 @@ import time { Date }
 import server/private_rows { Private }
 import server/saved_state { Tx }
 import ./line { Line }
-import ./question { Author, ClosedQuestion, OpenQuestion }
+import ./question { Author, ClosedQuestion, OpenQuestion, Question }
 import ./roles { Role }
-import ./state { ClosedQuestions, Lines, State }
+import ./state { ClosedQuestions, Follows, Lines, State }
 
 // ## The limit
 
@@ -186,6 +186,32 @@ fn is_true_author(author: Author, line: Line, user_id: Str) -> Bool {
     :helper(helper) => user_id == helper.id and line.helper?.account == helper
     :unnamed_claimant => false
   }
+}
+
+// ## What a team relies on
+
+pub fn all_keep_needed_words(before: State, after: State) -> Bool {
+  after.lines.all_changes(before.lines, (line_id, old_row, new_row) => {
+    (was, now) = (contents(old_row else return true), contents(new_row else return true))
+    now.open.all(it => keeps_needed_words(before.follows, line_id, was, it.question))
+      and now.waiting.all(it => keeps_needed_words(before.follows, line_id, was, it))
+  })
+}
+
+// A question that was in the line asks what it did, unless no other team needed it.
+fn keeps_needed_words(follows: Follows, line_id: Text, was: Line, question: Question) -> Bool {
+  question.number > was.last_number
+    or was.open.any(it => asks_the_same(it.question, question))
+    or was.waiting.any(it => asks_the_same(it, question))
+    or follows.all_with_key(it => it.question, (line_id, question.number))
+      .keys()
+      .all(key => key.0 == question.asker.team)
+}
+
+fn asks_the_same(earlier: Question, later: Question) -> Bool {
+  later.number == earlier.number
+    and later.wording.text == earlier.wording.text
+    and later.wording.kind == earlier.wording.kind
 }
 
 // ## The record

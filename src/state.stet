@@ -53,6 +53,7 @@ pub FollowIndexes is store.Indexes<(Text, Text, Int), Bool> {
 
 pub type Lines = store.Table<Text, Private<Line>, store.InMemory, LineIndexes>
 pub type ClosedQuestions = store.Table<(Text, Int), Private<ClosedQuestion>>
+pub type Follows = store.Table<(Text, Text, Int), Bool, store.InMemory, FollowIndexes>
 
 pub type State {
   // By user id. Show these to others, and not email addresses.
@@ -67,7 +68,7 @@ pub type State {
   pub closed: ClosedQuestions = store.Table(),
 
   // The team, the line's id and the number of each question that a team follows. Only keys matter.
-  pub follows: store.Table<(Text, Text, Int), Bool, store.InMemory, FollowIndexes> = store.Table(),
+  pub follows: Follows = store.Table(),
 
   // There's at most one for each line and recipient.
   pub planned_notices: store.Table<Text, Planned, store.InMemory, PlannedIndexes> = store.Table(),
@@ -212,6 +213,11 @@ pub State is saved_state.Stored {
       rules.all_keep_numbers(before.lines, lines),
     )
     proved require kept_numbers
+
+    tx.guard_rule(
+      "a question that another team needs keeps its words and its kind of answer",
+      rules.all_keep_needed_words(before, after),
+    )
   }
 
   // This also runs as the server starts, on the rows that another release has saved.

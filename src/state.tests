@@ -354,3 +354,23 @@ test "a claimant or a helper can't be given a staff role" {
   saved.lines.put("ann", Private("ann", line))
   expect rules.none_is_staff(saved.lines, saved.lines, tx) == (role is :member)
 }
+
+test "a question that another team needs keeps its words and its kind of answer" {
+  var before = State {}, line = anns_line()
+  before.lines.put("ann", Private("ann", line))
+  team = each("Payments", "Health")
+  before.follows.put((team, "ann", 3), true)
+  field = each("text", "kind", "days")
+  match field {
+    "text" => line.waiting[0].wording.text = "Something else?"
+    "kind" => line.waiting[0].wording.kind = :yes_or_no
+    else => line.waiting[0].wording.days = 21
+  }
+
+  refusal = broken_from(before, "sam", :staff, it => it.lines.put("ann", Private("ann", line)))
+  expect if team == "Health" and field != "days" {
+    refusal.contains("keeps its words")
+  } else {
+    refusal == ""
+  }
+}
