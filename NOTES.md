@@ -8,7 +8,6 @@
 - **Is it a secret that other questions exist?** Only loosely. A claimant's browser is sent each question's number, which their page shows only in a file's link. A gap in those tells someone who looks how many others were asked, even with the count off, but not what they say. Hiding that would take a second set of ids.
 - **What if the wrong person starts a claim, or a claimant loses their mailbox?** Whoever has the address can start, and from then on nobody can move the line. Staff have to disable that account and any helper's, change the old line's reference, and add the claimant again, without their past answers. Letting staff move a line would let them reply as the claimant.
 - **Does anyone check a name?** No. A helper may type anything, even the claimant's name or invisible characters, and it's followed by "(helper)". Staff could spell "helper" in a claimant's name with look-alike letters. Correcting a claim's name doesn't change the name of its account.
-- **May a team reword a question that another team is relying on?** Yes, and the other team isn't told. If theirs was withdrawn as a repeat of it, they may get the answer to a different question.
 - **How many helpers may a claimant invite?** One at a time, but as often as they like, and each is mailed. So a claimant can have the office send any address any number of invitations.
 - **Should a half-written reply outlast a sign-out?** It does, on that device, for the same account's next sign-in. A removed helper can still read what they'd typed themselves.
 - **Where is the office?** In the UK. A day ends at midnight in London, and weekends and holidays count like other days.
@@ -23,6 +22,7 @@
 7. A helper who has been removed can see and do nothing more, from that moment.
 8. No question is lost: it's waiting, open, replied to or withdrawn. A reply or a withdrawal is never changed afterward, and nor is its signature.
 9. Claimants and helpers can't read a question that hasn't reached them.
+10. A team that relies on a question gets the reply to the words that it relied on, or hears that it was withdrawn.
 
 ### Who may see and do what
 | Person | Sees | Does |
@@ -47,6 +47,8 @@
 - Staff can change a claimant's address only until the claimant has chosen a limit. Until then, saving their details sends a new invitation if they can't sign in yet.
 - Staff can delete an account whose invitation hasn't been used, unless it's a claimant's.
 - Staff choose their own team. Only the team that asked can reword a question, and only while it waits.
+- While another team needs a question, any change to its words, even of a capital, or to its kind of answer is refused, naming those teams. Its reason and days can still change.
+- "We need this too", or a withdrawal as a repeat, is refused if the words or kind of the question relied on aren't those that the page showed.
 - The same words can't be asked again while they're open or waiting.
 - Two questions, or two teams' names, are the same if they differ only in capitals, accents, spacing or invisible characters.
 - A question can only be withdrawn as a repeat of one that has an answer or may yet get one. The teams that needed the repeat then get that answer.

@@ -16,3 +16,10 @@ pub data Wording {
   kind: AnswerKind = :in_words,
   days: DaysToReply = 14,
 }
+
+// The parts of a question that its answer depends on, and so what another team relies on.
+pub data Gist { number: Int, text: QuestionText, kind: AnswerKind }
+
+pub fn Gist.new(number: Int, wording: Wording) -> Gist {
+  Gist { number, text: wording.text, kind: wording.kind }
+}

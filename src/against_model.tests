@@ -6,7 +6,7 @@ import time { Date }
 import server/scenarios { Reply, TestClient, kill, start, wait }
 import ../share/answer { Answer }
 import ../share/limits { Limit }
-import ../share/wording { DaysToReply, Wording }
+import ../share/wording { DaysToReply, Gist, Wording }
 import ./account { joined, signed_in }
 import ./asking
 import ./board { Entry }
@@ -147,9 +147,11 @@ fn Scene.post(self, who: Who, call: Call) -> Reply {
     :move_up(number) => client.post_call(Server.asking.move_to_front(id, number))
     :withdraw(number, repeat_of) => {
       seen = Seen.of(Asked { number, wording: @model.wording(number) })
-      client.post_call(Server.withdrawing.withdraw(id, seen, repeat_of?.number))
+      original = Seen.of(repeat_of.map(it => Gist(it.number, it.wording)))
+      client.post_call(Server.withdrawing.withdraw(id, seen, original))
     }
-    :need_too(shown) => client.post_call(Server.following.need_too(id, shown.number))
+    :need_too(shown) =>
+      client.post_call(Server.following.need_too(id, Seen.of(Gist(shown.number, shown.wording))))
     :mark_done(number) => client.post_call(Server.following.mark_done(id, number))
     :rename(name) => {
       change = Edit.of(details(@model.name, "A1", "ann"), details(name, "A1", "ann"))

@@ -1,7 +1,7 @@
 // What staff do to the questions in a line.
 import calls { Edit }
 import server/backend { Staff, Tx, User }
-import ../share/wording { Wording }
+import ../share/wording { Gist, Wording }
 import ./access
 import ./following
 import ./line { Line }
@@ -46,6 +46,10 @@ export mutation reword(
   }
 
   wording = change.over(question.wording)
+  if Gist(number, wording) != Gist(number, question.wording) {
+    check_not_needed(following.other_teams(db, line_id, question))
+  }
+
   check_not_asked(line.unanswered().filter(it => it.number != number), wording)
   line.replace_waiting(place, place, Question { ..question, wording })
   save_line(edit db, tx, line_id, line)
@@ -71,6 +75,13 @@ export mutation move_to_front(
 fn place_of_waiting(line: Line, number: Int) -> Int {
   line.waiting.find_where(it => it.number == number)
     else fail calls.invalid("That question is no longer waiting in line.")
+}
+
+fn check_not_needed(other_teams: [Text]) {
+  if other_teams.is_empty() { return }
+  fail calls.invalid(
+    "This question is also needed by {other_teams.join(" and ")}, so its words and kind of answer can't change. You can still change its reason and days."
+  )
 }
 
 // Two people who send the same words at once can't have seen each other's question.

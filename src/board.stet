@@ -96,8 +96,7 @@ fn Entry.new(
     team: question.asker.team,
     asked_on: calendar.office_date(question.asked_at),
     stage,
-    also_for: following.followers(db, line_id, question.number)
-      .filter(team => team != question.asker.team),
+    also_for: following.other_teams(db, line_id, question),
     can_stand_in,
   }
 }

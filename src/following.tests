@@ -1,8 +1,10 @@
 import calls { Edit, ExportCall }
+import tasks
 import test_tabs { css }
 import server/scenarios { wait }
 import ../share/wording { Wording }
 import ./asking
+import ./following
 import ./main { play }
 import ./office { Office }
 
@@ -56,6 +58,10 @@ test "a question isn't withdrawn as a repeat of one that's been reworded since i
     wait(10s)
     if not is_late { tab.click("Withdraw it") }
     expect office.numbers() == ([1], [2, 3])
+
+    // Now that she's been told, she can decide again.
+    tab.click("Withdraw it")
+    expect office.board().waiting.map(it => it.also_for) == [["Health"]]
   })
 }
 
@@ -72,5 +78,58 @@ test "a team doesn't come to need a question that's been reworded since it was s
     wait(10s)
     if not is_late { tab.click("We need question 2 too") }
     expect office.board().waiting[0].also_for.is_empty()
+  })
+}
+
+test "a dialog's reason can be changed, and new days don't stop a withdrawal as a repeat" {
+  play(() => {
+    office = office_with_repeat()
+    tab = office.tia.open_tab("/claimants/{office.line_id}")
+    tab.click("Withdraw question 3")
+    tab.type("Reason", "It repeats 1: Do you live alone?")
+    tab.type("Reason", "It repeats 2: How much is your rent?")
+    _ = office.sam.send(rewording(office, Wording { ..rent, why: "To pay it.", days: 21 }))
+    wait(10s)
+    tab.click("Withdraw it")
+    expect office.board().waiting.map(it => it.also_for) == [["Health"]]
+  })
+}
+
+test "a repeat isn't quietly dropped when its original is withdrawn under the dialog" {
+  play(() => {
+    office = office_with_repeat()
+    tab = office.tia.open_tab("/claimants/{office.line_id}")
+    tab.click("Withdraw question 3")
+    tab.type("Reason", "It repeats 2: How much is your rent?")
+    office.sam.send(office.withdrawal(2))
+    wait(10s)
+    tab.click("Withdraw it")
+    expect office.numbers() == ([1], [3]) and tab.has_text(css("dialog"), "still needed")
+  })
+}
+
+test "of a rewording and another team's need for the old words, just one is saved" {
+  play(() => {
+    office = office_with_repeat()
+    needing = each(
+      Server.following.need_too(office.line_id, Seen.of(office.gist(2))),
+      office.withdrawal(3, repeat_of: 2),
+    )
+    simulate(only: [], () => {
+      is_saved = tasks.map_index(2, i => {
+        reply = if i == 0 {
+          office.sam.post_call(rewording(office, doctor))
+        } else {
+          office.tia.post_call(needing)
+        }
+
+        reply.status() == 200
+      })
+
+      entry = copy office.board().waiting[0]
+      expect is_saved[0] != is_saved[1]
+      expect entry.wording == if is_saved[0] { doctor } else { rent }
+      expect entry.also_for.has("Health") == is_saved[1]
+    })
   })
 }

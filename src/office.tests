@@ -3,7 +3,7 @@ import calls { Edit, ExportCall, Seen, Uploads }
 import server/scenarios { TestClient }
 import ../share/answer { Answer, AnswerText }
 import ../share/limits { Limit }
-import ../share/wording { Wording }
+import ../share/wording { Gist, Wording }
 import ./account { joined }
 import ./asking
 import ./board { Board }
@@ -53,6 +53,14 @@ pub fn Office.helper(self, name: Str) -> TestClient {
   helper
 }
 
+// What a question asks now. A number that was never used gets made-up words.
+pub fn Office.gist(self, number: Int) -> Gist {
+  board = @board()
+  entry = (board.open + board.waiting + board.closed).first_where(it => it.number == number)
+    else return Gist(number, Wording { text: "Never asked?" })
+  Gist(number, entry.wording)
+}
+
 // The call that withdraws a question, as it's worded now.
 pub fn Office.withdrawal(self, number: Int, repeat_of: Int? = none) -> ExportCall<()> {
   board = @board()
@@ -61,7 +69,7 @@ pub fn Office.withdrawal(self, number: Int, repeat_of: Int? = none) -> ExportCal
   Server.withdrawing.withdraw(
     @line_id,
     Seen.of(Asked { number, wording: entry.wording }),
-    repeat_of,
+    Seen.of(repeat_of.map(it => @gist(it))),
   )
 }
 

@@ -1,3 +1,4 @@
+import calls { Seen }
 import test_tabs { css }
 import server/scenarios { TestClient, wait }
 import ../share/wording { Wording }
@@ -56,8 +57,9 @@ test "a team that needs a colleague's question too is told if that's withdrawn" 
     expect not tia.is_visible("We need question 1 too")
     office.sam.send(office.withdrawal(1))
     expect to_read(office.tia) == ["Rent?"] and to_read(office.sam).is_empty()
-    expect office.tia.send(Server.following.need_too(office.line_id, 1)) fails e
-      and e.message.contains("ask your own")
+    expect office.tia.send(
+      Server.following.need_too(office.line_id, Seen.of(office.gist(1)))
+    ) fails e and e.message.contains("ask your own")
   })
 }
 

@@ -1,6 +1,7 @@
 // One question, as staff see it.
 import calls
 import widgets/toasts
+import ../../share/wording { Gist }
 import ../../src/asking
 import ../../src/board { Board, Entry, Waiting }
 import ../../src/following
@@ -105,6 +106,8 @@ view PlaceInLine(line_id: Text, entry: Entry, waiting: Waiting, ahead: Int) {
 
 // This isn't drawn for a team that will hear of the answer anyway.
 pub view NeedTooButton(board: Board, entry: Entry) {
+  live decision = calls.deciding_on(Gist(entry.number, entry.wording))
+
   team = board.own_team else return
 
   if team == entry.team or entry.also_for.has(team) { return }
@@ -114,7 +117,7 @@ pub view NeedTooButton(board: Board, entry: Entry) {
     class="small"
     aria-label="We need question {entry.number} too"
     on.click={
-      await Server.following.need_too(board.line_id, entry.number)
+      await Server.following.need_too(board.line_id, @decision.seen)
       toasts.show("{team} will get the answer too.", kind: :success)
     }
   >
