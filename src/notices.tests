@@ -7,7 +7,7 @@ import ./office { Office }
 with scenarios
 
 // Waits for any mail that's due, and returns how many have gone to Ann and to Bo.
-fn mail_counts(since: Checkpoint) -> (Int, Int) {
+pub fn mail_counts(since: Checkpoint) -> (Int, Int) {
   wait(15m)
   (
     since.outgoing_calls("MAIL ann@example.com").size,

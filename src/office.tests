@@ -1,5 +1,6 @@
 // The people in most scenes. Sam is in Payments, Tia is in Health, and Ann is a claimant.
 import calls { Edit, ExportCall, Seen, Uploads }
+import test_tabs
 import server/scenarios { TestClient }
 import ../share/answer { Answer, AnswerText }
 import ../share/limits { Limit }
@@ -11,6 +12,7 @@ import ./claimants
 import ./helpers
 import ./history
 import ./line { Details, address, details }
+import ./people { id_of }
 import ./preferences
 import ./replies
 import ./state { UserName }
@@ -77,6 +79,19 @@ pub fn Office.withdrawal(self, number: Int, repeat_of: Int? = none) -> ExportCal
 pub fn Office.rename(self, name: UserName) {
   saved = @board().details
   _ = @sam.send(Server.claimants.correct(@line_id, Edit.of(saved, Details { ..saved, name })))
+}
+
+// The call that disables someone's account, or enables it.
+pub fn Office.disabling(self, name: Str, is_disabled: Bool = true) -> ExportCall<()> {
+  Server.people.set_disabled(id_of(@sam, name), is_disabled)
+}
+
+// All that the office's page at this address shows.
+pub fn Office.screen(self, path: Str) -> Text {
+  tab = @sam.open_tab(path)
+  shown = tab.screen()
+  tab.close()
+  shown
 }
 
 // How each reply in Ann's Past answers is signed, with the latest first.

@@ -1,0 +1,89 @@
+// What becomes of a claimant's line while their account is disabled, and afterward.
+import calls { Seen }
+import test_tabs { css }
+import time { Date }
+import server/scenarios { checkpoint, wait }
+import ./account { signed_in }
+import ./line { march }
+import ./main { play }
+import ./more_time
+import ./notices { mail_counts }
+import ./office { Office }
+
+with scenarios, test_tabs
+
+fn reply_dates(office: Office) -> List<Date> {
+  office.board().open.filter_map(it => if it.stage is :open(due) { due.reply_by } else { none })
+}
+
+// Whether Ann's board, and her row in the table, say that she can't sign in.
+fn is_marked(office: Office) -> List<Bool> {
+  [
+    office.screen("/claimants/{office.line_id}").contains("Can't sign in"),
+    badges_in_table(office).has("Can't sign in"),
+  ]
+}
+
+fn badges_in_table(office: Office) -> List<Text> {
+  tab = office.sam.open_tab("/claimants")
+  badges = tab.texts(css("tbody .badge"))
+  tab.close()
+  badges
+}
+
+test "a question waits for a disabled claimant, and reaches them when they're enabled" {
+  play(() => {
+    (office, since) = (Office(limit: 1), checkpoint())
+    office.sam.send(office.disabling("ann"))
+    office.ask(["Rent?"])
+    wait(24h * 20)
+    expect office.numbers() == ([], [1]) and mail_counts(since) == (0, 0)
+    expect is_marked(office) == [true, true] and badges_in_table(office).size == 1
+    expect not office.screen("/claimants/{office.line_id}").contains("straight away")
+
+    office.sam.send(office.disabling("ann", false))
+    expect reply_dates(office) == [Date { year: 2027, month: 4, day: 4 }]
+    expect is_marked(office) == [false, false] and mail_counts(since) == (1, 0)
+  })
+}
+
+// It's March 2. Question 1 is due on March 15, 2 is waiting, and Ann has just been disabled.
+fn office_with_open_question() -> Office {
+  office = Office(limit: 1)
+  office.ask(["1?", "2?"])
+  wait(24h)
+  office.sam.send(office.disabling("ann"))
+  office
+}
+
+test "a claimant who is enabled has at least a week to reply, and keeps their own extra weeks" {
+  play(() => {
+    office = office_with_open_question()
+    (enabled_on, due_on) = each((3, 15), (8, 15), (9, 16), (21, 28))
+    wait(24h * (enabled_on - 2))
+    expect badges_in_table(office)
+      == if enabled_on > 15 { ["Overdue", "Can't sign in"] } else { ["Can't sign in"] }
+
+    since = checkpoint()
+    office.sam.send(office.disabling("ann", false))
+    expect reply_dates(office) == [march(due_on)] and office.numbers() == ([1], [2])
+    expect mail_counts(since) == (1, 0)
+
+    ann = signed_in("ann")
+    for week in 1..=3 {
+      asking = Server.more_time.add_week(office.line_id, 1, Seen.of(reply_dates(office)[0]))
+      expect ann.post_call(asking).status() == if week <= 2 { 200 } else { 400 }
+    }
+  })
+}
+
+test "a helper can answer for a disabled claimant, but that brings up nothing" {
+  play(() => {
+    office = Office(limit: 1)
+    bo = office.helper("bo")
+    office.ask(["1?", "2?"])
+    office.sam.send(office.disabling("ann"))
+    bo.send(office.reply(1))
+    expect office.numbers() == ([], [2]) and office.board().closed.size == 1
+  })
+}
