@@ -21,6 +21,7 @@ import ./main { play }
 import ./model { Call, Item, Model, OnPage, Who }
 import ./more_time
 import ./office { Office }
+import ./people { id_of }
 import ./preferences
 import ./question { Deadline }
 import ./replies
@@ -69,7 +70,7 @@ fn any_call(edit dice: Rng, model: Model) -> (Who, Call) {
     wording: varied(edit dice, model.wording(relied_on), wording),
   }
 
-  match dice.below(30) {
+  match dice.below(33) {
     0..=6 => (staff, :ask(wording))
     7 | 8 => (staff, :reword(waiting, varied(edit dice, model.wording(waiting), wording)))
     9 => (staff, :move_up(waiting))
@@ -85,6 +86,8 @@ fn any_call(edit dice: Rng, model: Model) -> (Who, Call) {
     )
     23 | 24 => (:ann, :set_limit(Limit(1 + min(dice.below(5), dice.below(5)))))
     25 => (:ann, :show_count(not model.shows_count))
+    26 => (staff, :set_disabled(true))
+    27 | 28 => (staff, :set_disabled(false))
     else => match (model.invitee, model.helper, dice.below(5)) {
       (some(invitee), _, 0..=2) => (invitee, :accept)
       (some(invitee), _, 3) => (invitee, :decline)
@@ -130,12 +133,21 @@ fn Scene.client(self, who: Who) -> TestClient { @clients[Int(who)] }
 fn Scene.wait_days(edit self, days: Int) {
   wait(24h * days)
   @model.today += days
-  @clients = Who.all.map(who => signed_in(who.name))  // A session lasts only 30 days.
+  for who in Who.all { @sign_in(who) }  // A session lasts only 30 days.
+}
+
+fn Scene.sign_in(edit self, who: Who) {
+  if not @model.is_locked_out(who) { @clients[Int(who)] = signed_in(who.name) }
 }
 
 fn Scene.take_call(edit self, who: Who, call: Call) {
   status = @post(who, call).status()
-  expect if @model.take_call(who, call) { status == 200 } else { status is 400 | 403 | 404 }
+  if @model.take_call(who, call) {
+    expect status == 200
+    if call is :set_disabled(false) { @sign_in(:ann) }
+  } else {
+    expect if @model.is_locked_out(who) { status == 401 } else { status is 400 | 403 | 404 }
+  }
 }
 
 fn Scene.post(self, who: Who, call: Call) -> Reply {
@@ -157,6 +169,8 @@ fn Scene.post(self, who: Who, call: Call) -> Reply {
       change = Edit.of(details(@model.name, "A1", "ann"), details(name, "A1", "ann"))
       client.post_call(Server.claimants.correct(id, change))
     }
+    :set_disabled(is_disabled) =>
+      client.post_call(Server.people.set_disabled(id_of(@client(:sam), "ann"), is_disabled))
     :reply(number, is_understood) => {
       answer = Answer {
         choice: match @model.wording(number).kind {
@@ -192,6 +206,8 @@ fn Scene.compare(self) {
   for who in Who.all {
     if who.is_staff() {
       @compare_inbox(who)
+    } else if @model.is_locked_out(who) {
+      expect @client(who).send(Server.desk.get(@line_id)) fails e and e.kind is :signed_out
     } else if @model.is_on_anns_side(who) {
       @compare_own_screens(who)
     } else {

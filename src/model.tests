@@ -21,6 +21,7 @@ pub type Call =
   | need_too(OnPage)
   | mark_done(Int)
   | rename(UserName)
+  | set_disabled(Bool)  // for Ann's account
   | reply(Int, is_understood: Bool)
   | add_week(Int)
   | set_limit(Limit)
@@ -58,6 +59,7 @@ pub data Model {
   name: UserName = "Ann Lee",
   limit: Int = 0,  // until she starts
   shows_count: Bool = false,
+  is_disabled: Bool = false,
   invitee: Who? = none,
   helper: Who? = none,
   items: List<Item> = [],  // Those at each stage are in the order that they got there.
@@ -77,11 +79,13 @@ pub fn Model.wording(self, number: Int) -> Wording {
 
 pub fn Model.is_on_anns_side(self, who: Who) -> Bool { who is :ann or @helper == who }
 
+pub fn Model.is_locked_out(self, who: Who) -> Bool { who is :ann and @is_disabled }
+
 // Returns whether the call is accepted.
 pub fn Model.take_call(edit self, who: Who, call: Call) -> Bool {
-  if not @allows(who, call) { return false }
+  if @is_locked_out(who) or not @allows(who, call) { return false }
   @apply(who, call)
-  while @open().size < @limit and @waiting().first() is some(next) {
+  while not @is_disabled and @open().size < @limit and @waiting().first() is some(next) {
     @move_to_end(Item { ..next, stage: :open, due: @today + next.wording.days })
   }
 
@@ -102,7 +106,7 @@ fn Model.allows(self, who: Who, call: Call) -> Bool {
       and (repeat_of.map(it => it.number != number and @gives_answer(it)) else true)
     :need_too(shown) => who.is_staff() and @gives_answer(shown)
     :mark_done(number) => who.is_staff() and @item(number)?.is_unanswered() != true
-    :rename(_) => who.is_staff()
+    :rename(_) | :set_disabled(_) => who.is_staff()
     :reply(number, _) => @is_on_anns_side(who) and @is_at(number, :open)
     :add_week(number) => @is_at(number, :open)
       and (who.is_staff() or (@is_on_anns_side(who) and @item(number)?.own_weeks != 2))
@@ -140,6 +144,16 @@ fn Model.apply(edit self, who: Who, call: Call) {
       }
     }
     :rename(name) => @name = name
+    :set_disabled(is_disabled) => {
+      if @is_disabled and not is_disabled {
+        week_away = @today + 7
+        for edit item in @items {
+          if item.stage is :open { item.due = item.due.map(due => max(due, week_away)) }
+        }
+      }
+
+      @is_disabled = is_disabled
+    }
     :reply(number, is_understood) => {
       signed: Text = if who is :ann { @name } else { "{who.name} (helper)" }
       @move_to_end(Item { ..@items[@place(number)], stage: :replied(signed, is_understood) })

@@ -23,6 +23,14 @@ pub fn shows_nothing_new(was: Line, now: Line) -> Bool {
   now.open.all(open => was.open.any(it => it.question == open.question))
 }
 
+pub fn none_reach_the_disabled(before: Lines, after: Lines, tx: Tx) -> Bool {
+  all_edits(before, after, (was, now) => not is_disabled(now, tx) or shows_nothing_new(was, now))
+}
+
+pub fn is_disabled(line: Line, tx: Tx) -> Bool {
+  tx.members.get(line.claimant_id) is some(claimant) and claimant.disabled
+}
+
 pub fn none_held_back(before: Lines, after: Lines) -> Bool {
   all_edits(before, after, (_, now) => holds_nothing_back(now))
 }

@@ -139,6 +139,12 @@ pub State is saved_state.Stored {
     )
     proved require kept_limit
 
+    kept_from_disabled = tx.keeps_rule(
+      "no question reaches a claimant whose account is disabled",
+      rules.none_reach_the_disabled(before.lines, lines, tx),
+    )
+    proved require kept_from_disabled
+
     kept_moving = tx.keeps_rule(
       "no question waits while the claimant has room",
       rules.none_held_back(before.lines, lines),

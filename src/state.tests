@@ -374,3 +374,25 @@ test "a question that another team needs keeps its words and its kind of answer"
     refusal == ""
   }
 }
+
+test "no question reaches a claimant whose account is disabled" {
+  var tx = saved_state.fake_tx("sam", march(10).start_of_day(), Role.staff.rank())
+  id = members.add_account(edit tx, "ann@example.com", members.no_password(), database).id
+  (is_disabled, is_opened) = (each(false, true), each(false, true))
+  if is_disabled {
+    members.disable(edit tx, id, members.allowed_by_app(), database)
+  }
+
+  var before = State {}, after = State {}, line = Line { ..anns_line(), claimant_id: id, limit: 3 }
+  before.lines.put("ann", Private("ann", line))
+  line.open[0].dates.reply_by = march(20)
+  if is_opened { open_next(edit line, 10) }
+  after.lines.put("ann", Private("ann", line))
+  saved_state.run_rules(before, after, edit tx)
+  refusal = tx.broken_rule.map(rule => "{rule.text()}") else ""
+  expect match (is_disabled, is_opened) {
+    (true, true) => refusal.contains("is disabled")
+    (false, false) => refusal.contains("has room")
+    else => refusal == ""
+  }
+}
