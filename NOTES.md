@@ -4,7 +4,6 @@
 - **What happens to open questions when a claimant lowers their limit?** They stay open and keep their reply dates, and nothing new comes until there's room. The page folds away those beyond the limit, and keeps the soonest due in front, so "I need more time" can swap the question that's shown. Putting them back in line would let anyone wipe out a reply date.
 - **When has a question "reached" the claimant?** When it leaves the line and appears on their page, which they're emailed about. It doesn't wait for them to look, and nobody is told if that mail fails. But nothing leaves the line until they've signed in once and chosen a limit, and someone who already had an account isn't mailed to do that.
 - **What follows from a late reply?** Nothing, in this app. The question stays open, can still be answered, and is shown to staff as overdue. It still takes up a place.
-- **How does a claim end?** The spec doesn't say, so nothing is ever deleted. Disabling a claimant's account doesn't stop their questions, reply dates or mail, and their board doesn't show it. So they go overdue unless their questions are withdrawn too.
 - **Is it a secret that other questions exist?** Only loosely. A claimant's browser is sent each question's number, which their page shows only in a file's link. A gap in those tells someone who looks how many others were asked, even with the count off, but not what they say. Hiding that would take a second set of ids.
 - **What if the wrong person starts a claim, or a claimant loses their mailbox?** Whoever has the address can start, and from then on nobody can move the line. Staff have to disable that account and any helper's, change the old line's reference, and add the claimant again, without their past answers. Letting staff move a line would let them reply as the claimant.
 - **Does anyone check a name?** No. A helper may type anything, even the claimant's name or invisible characters, and it's followed by "(helper)". Staff could spell "helper" in a claimant's name with look-alike letters. Correcting a claim's name doesn't change the name of its account.
@@ -16,13 +15,14 @@
 1. A question that's still waiting in line has no reply date, so it can never be overdue.
 2. A question gets its reply date on the day that it reaches the claimant, with all the time that was promised. That date never moves earlier.
 3. No new question is shown while the claimant is at their limit, whichever team is asking.
-4. No question is kept waiting while the claimant has room for it. So answering one brings up the next.
+4. No question is kept waiting while the claimant has room for it. So answering one brings up the next. A claimant whose account is disabled has no room.
 5. Only the claimant chooses their limit and names their helper.
 6. A reply comes from the claimant or their current helper, and a helper's always carries the helper's name.
 7. A helper who has been removed can see and do nothing more, from that moment.
 8. No question is lost: it's waiting, open, replied to or withdrawn. A reply or a withdrawal is never changed afterward, and nor is its signature.
 9. Claimants and helpers can't read a question that hasn't reached them.
 10. A team that relies on a question gets the reply to the words that it relied on, or hears that it was withdrawn.
+11. No question reaches a claimant whose account is disabled.
 
 ### Who may see and do what
 | Person | Sees | Does |
@@ -46,6 +46,9 @@
 - Anyone can create an account, but only staff can make it a claimant's. No two claimants share a reference, whatever its case and spaces.
 - Staff can change a claimant's address only until the claimant has chosen a limit. Until then, saving their details sends a new invitation if they can't sign in yet.
 - Staff can delete an account whose invitation hasn't been used, unless it's a claimant's.
+- While a claimant is disabled, staff can still ask, and their helper can still answer what's open, which keeps its reply date. The board and the table say "Can't sign in". The table shows that beside any "Overdue", and sorts and filters such a row as overdue.
+- When they're enabled again, each open question that's late or has under seven days left becomes due seven days from that day, without using their own extra weeks. Then the line moves up, and the usual mail goes if anything is open.
+- To end a claim, staff withdraw its questions and disable the account. Nothing is ever deleted.
 - Staff choose their own team. Only the team that asked can reword a question, and only while it waits.
 - While another team needs a question, any change to its words, even of a capital, or to its kind of answer is refused, naming those teams. Its reason and days can still change.
 - "We need this too", or a withdrawal as a repeat, is refused if the words or kind of the question relied on aren't those that the page showed.
@@ -54,4 +57,4 @@
 - A question can only be withdrawn as a repeat of one that has an answer or may yet get one. The teams that needed the repeat then get that answer.
 - Only staff are told which question a withdrawn one repeats.
 - A team's inbox keeps each reply, and each withdrawal by another team, until someone there presses Done. A team that everyone has left can still be chosen until then.
-- Mail about new questions goes ten minutes after the first of them, to the claimant and the helper, unless nothing is open by then. Whoever brought a question up isn't mailed about it. It never says what was asked.
+- Mail about new questions goes ten minutes after the first of them, to the claimant and the helper, unless nothing is open by then. Whoever brought a question up isn't mailed about it, and nor is anyone whose account is disabled. It never says what was asked.

@@ -3,6 +3,7 @@
 import calls
 import email { Email }
 import server/backend { Tx, User }
+import server/members { Members }
 import server/private_rows
 import ./account
 import ./line { Helper, Line }
@@ -13,6 +14,10 @@ import ./rules
 import ./state { ClosedQuestions, State }
 
 pub fn is_staff(user: User) -> Bool { user.role >= Role.staff.rank() }
+
+pub fn is_disabled(accounts: Members, account_id: Str) -> Bool {
+  accounts.get(account_id)?.disabled == true
+}
 
 // What someone is to one line. Someone who works at the office is never staff to their own, or to
 // one that they help with.
@@ -213,22 +218,27 @@ pub fn colleague(db: State, staff_id: Str) -> Colleague {
 }
 
 // Returns where a notice should go now, or none if there's no longer anything to tell them.
-pub fn address_to_tell(db: State, line_id: Str, to: Recipient) -> Email? {
+pub fn address_to_tell(db: State, accounts: Members, line_id: Str, to: Recipient) -> Email? {
   claim if result is some(address) {
     rules.saved_line(db.lines, line_id) is some(row) and match to {
-      :claimant => address == row.details.email
-      :helper => row.helper?.email == address and row.helper?.account is not none
+      :claimant => address == row.details.email and accounts.get(row.claimant_id)?.disabled != true
+      :helper => row.helper?.email == address
+        and row.helper?.account is some(helper)
+        and accounts.get(helper.id)?.disabled != true
       :invitee => row.helper?.email == address
     }
   }
 
   stored = try db.lines.get(line_id)
   saved = try stored.read(private_rows.read_as(line_id))
-  has_accepted = saved.helper?.account is not none
-  match to {
-    :claimant if not saved.open.is_empty() => saved.details.email
-    :helper if has_accepted and not saved.open.is_empty() => saved.helper?.email
-    :invitee if not has_accepted => saved.helper?.email
+  match (to, saved.helper?.account) {
+    (:claimant, _) if can_answer(accounts, saved.claimant_id, saved) => saved.details.email
+    (:helper, some(helper)) if can_answer(accounts, helper.id, saved) => saved.helper?.email
+    (:invitee, none) => saved.helper?.email
     else => none
   }
+}
+
+fn can_answer(accounts: Members, account_id: Str, saved: Line) -> Bool {
+  not saved.open.is_empty() and not is_disabled(accounts, account_id)
 }

@@ -1,6 +1,7 @@
 // A claimant's whole line, as staff see it.
 import time { Date }
-import server/backend { Now, Staff, User }
+import server/backend { Now, Request, Staff, User }
+import server/members { Members }
 import ../share/wording { Wording }
 import ./access
 import ./calendar
@@ -9,7 +10,7 @@ import ./history { Ending, ending_of, latest_first }
 import ./line { Details }
 import ./question { Deadline, Question }
 import ./shown
-import ./state { State }
+import ./state { database, State }
 
 pub data Waiting { may_reword: Bool, moved_up_by: Text? }
 
@@ -31,13 +32,20 @@ pub data Board {
   details: Details,
   own_team: Text?,  // the team of whoever is looking
   helper: Text?,    // their name
+  is_disabled: Bool,  // whether the claimant's account is
   limit: Int?,
   open: List<Entry>,
   waiting: List<Entry>,
   closed: List<Entry>,  // The latest is first.
 }
 
-export query get(staff: Staff, db: State, now: Now, line_id: Text) -> Board {
+// A query that takes the State can't read the accounts.
+export query get(staff: Staff, request: Request, now: Now, line_id: Text) -> Board {
+  accounts = database.members()
+  database.read(request, db => board_of(db, accounts, User.of_staff(staff), now, line_id))
+}
+
+fn board_of(db: State, accounts: Members, user: User, now: Now, line_id: Text) -> Board {
   claim if succeeds {
     every entry in result.waiting { entry.stage is :waiting(_) }
   }
@@ -55,7 +63,6 @@ export query get(staff: Staff, db: State, now: Now, line_id: Text) -> Board {
     }
   }
 
-  user = User.of_staff(staff)
   line = access.line(db, user, line_id, :manage)
   closed = latest_first(access.closed_questions(db, user, line_id))
   today = calendar.office_date(now)
@@ -64,6 +71,7 @@ export query get(staff: Staff, db: State, now: Now, line_id: Text) -> Board {
     details: line.details,
     own_team: db.teams.get(user.id),
     helper: line.helper?.account?.name,
+    is_disabled: access.is_disabled(accounts, line.claimant_id),
     limit: line.limit,
     open: line.open.map(open => Entry(db, line_id, open.question, :open(open.deadline(today)))),
     waiting: line.waiting.map(question => Entry(db, line_id, question, :waiting(Waiting {

@@ -2,8 +2,8 @@
 import calls { Edit }
 import fields
 import time { Date }
-import server/backend { After, Now, Staff, Tx, User }
-import server/members
+import server/backend { After, Now, Request, Staff, Tx, User }
+import server/members { Members }
 import server/password_reset
 import server/private_rows { Private }
 import ./access
@@ -20,6 +20,7 @@ import ./state { database, State }
 
 pub table Status | label: Str {
   overdue        | "Overdue"
+  disabled       | "Can't sign in"
   at_limit       | "At their limit"
   has_room       | "Has room"
   not_started    | "Not started"
@@ -30,6 +31,7 @@ pub data Claimant {
   name: Text,
   reference: Text,
   status: Status,
+  is_disabled: Bool,  // They may be overdue as well.
   limit: Int?,
   open_count: Int,
   waiting_count: Int,
@@ -39,7 +41,13 @@ pub data Claimant {
 
 pub Claimant is fields.Fields
 
-export query list(staff: Staff, db: State, now: Now) -> List<Claimant> {
+// A query that takes the State can't read the accounts.
+export query list(staff: Staff, request: Request, now: Now) -> List<Claimant> {
+  accounts = database.members()
+  database.read(request, db => claimants_of(db, accounts, User.of_staff(staff), now))
+}
+
+fn claimants_of(db: State, accounts: Members, user: User, now: Now) -> List<Claimant> {
   // However many questions are waiting, and for however long, only an open one makes someone late.
   claim if succeeds {
     every claimant in result {
@@ -52,12 +60,14 @@ export query list(staff: Staff, db: State, now: Now) -> List<Claimant> {
 
   today = calendar.office_date(now)
   db.lines.all().keys().filter_map(id => {
-    line = try access.find_line(db, User.of_staff(staff), id, :manage)
+    line = try access.find_line(db, user, id, :manage)
+    is_disabled = access.is_disabled(accounts, line.claimant_id)
     Claimant {
       id,
       name: line.details.name,
       reference: line.details.reference,
-      status: status_of(line, today),
+      status: status_of(line, is_disabled, today),
+      is_disabled,
       limit: line.limit,
       open_count: line.open.size,
       waiting_count: line.waiting.size,
@@ -67,11 +77,12 @@ export query list(staff: Staff, db: State, now: Now) -> List<Claimant> {
   })
 }
 
-fn status_of(line: Line, today: Date) -> Status {
+fn status_of(line: Line, is_disabled: Bool, today: Date) -> Status {
   claim (result is :overdue)
     == (any open in line.open { open.dates.reply_by.day_number() < today.day_number() })
 
   if line.open.any(it => it.is_overdue(today)) { return :overdue }
+  if is_disabled { return :disabled }
   limit = line.limit else return :not_started
   if line.open.size >= limit { :at_limit } else { :has_room }
 }

@@ -1,9 +1,12 @@
 // What becomes of a claimant's line while their account is disabled, and afterward.
 import calls { Seen }
+import tasks
 import test_tabs { css }
 import time { Date }
 import server/scenarios { checkpoint, wait }
+import ../share/wording { Wording }
 import ./account { signed_in }
+import ./asking
 import ./line { march }
 import ./main { play }
 import ./more_time
@@ -85,5 +88,60 @@ test "a helper can answer for a disabled claimant, but that brings up nothing" {
     office.sam.send(office.disabling("ann"))
     bo.send(office.reply(1))
     expect office.numbers() == ([], [2]) and office.board().closed.size == 1
+  })
+}
+
+test "mail that was planned doesn't go to whoever has been disabled since" {
+  play(() => {
+    office = Office(limit: 1)
+    _ = office.helper("bo")
+    wait(1m)
+    (since, name) = (checkpoint(), each("ann", "bo"))
+    office.ask(["Rent?"])
+    office.sam.send(office.disabling(name))
+    expect mail_counts(since) == if name == "ann" { (0, 1) } else { (1, 0) }
+  })
+}
+
+test "enabling mails both of them if anything is open, and enabling again does nothing" {
+  play(() => {
+    (office, is_open) = (Office(limit: 1), each(false, true))
+    _ = office.helper("bo")
+    if is_open { office.ask(["Rent?"]) }
+    wait(1h)
+    since = checkpoint()
+    office.sam.send(office.disabling("ann"))
+    office.sam.send(office.disabling("ann", false))
+    wait(24h * 20)
+    office.sam.send(office.disabling("ann", false))
+    expect mail_counts(since) == if is_open { (1, 1) } else { (0, 0) }
+    expect reply_dates(office) == if is_open { [march(15)] } else { [] }
+  })
+}
+
+test "a question that's asked as its claimant is enabled isn't left waiting" {
+  play(() => {
+    office = Office(limit: 1)
+    office.sam.send(office.disabling("ann"))
+    enabling = office.disabling("ann", false)
+    simulate(only: [], () => {
+      _ = tasks.map_index(2, i => if i == 0 {
+        office.sam.post_call(enabling)
+      } else {
+        office.tia.post_call(Server.asking.ask(office.line_id, Wording { text: "Rent?" }))
+      })
+
+      expect office.numbers() == ([1], [])
+    })
+  })
+}
+
+test "a board that's open shows it when a colleague disables the claimant" {
+  play(() => {
+    office = Office(limit: 1)
+    tab = office.tia.open_tab("/claimants/{office.line_id}")
+    office.sam.send(office.disabling("ann"))
+    wait(10s)
+    expect tab.is_visible("Can't sign in")
   })
 }

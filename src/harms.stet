@@ -24,7 +24,7 @@ pub fn removal_ends_access(
   (line_id, line) = access.own_line(db, claimant) catch _ { return true }
   helper = line.helper else return true
   helpers.remove(claimant, edit db, edit tx, helper.email) catch _ { return false }
-  is_refused(db, other, line_id, request)
+  is_refused(db, tx, other, line_id, request)
 }
 
 // A helper can always step down, and is then refused like any stranger.
@@ -40,7 +40,7 @@ pub fn stepping_down_ends_access(
   line = access.find_line(db, helper, line_id, :read) else return true
   if helper.id == line.claimant_id or access.is_staff(helper) { return true }
   helpers.step_down(helper, edit db, edit tx, line_id) catch _ { return false }
-  is_refused(db, helper, line_id, request)
+  is_refused(db, tx, helper, line_id, request)
 }
 
 // Someone who has declined to help is no nearer the line than before, and can't accept after all.
@@ -56,7 +56,7 @@ pub fn declining_gives_no_access(
   (line, _) = access.invitation(db, invitee, line_id) catch _ { return true }
   if invitee.id == line.claimant_id or access.is_staff(invitee) { return true }
   helpers.decline(invitee, edit db, edit tx, line_id) catch _ { return false }
-  is_refused(db, invitee, line_id, request)
+  is_refused(db, tx, invitee, line_id, request)
 }
 
 // Each way in to a line, of those that main.stet lists.
@@ -67,7 +67,7 @@ pub type Request =
   | mail_to_helper
   | mail_to_invitee
 
-fn is_refused(db: State, user: User, line_id: Str, request: Request) -> Bool {
+fn is_refused(db: State, tx: Tx, user: User, line_id: Str, request: Request) -> Bool {
   match request {
     :line(action) => access.find_line(db, user, line_id, action) is none
     :closed_question(number) => access.closed_question(db, user, line_id, number) is none
@@ -75,8 +75,8 @@ fn is_refused(db: State, user: User, line_id: Str, request: Request) -> Bool {
       _ = access.invitation(db, user, line_id) catch _ { return true }
       false
     }
-    :mail_to_helper => access.address_to_tell(db, line_id, :helper) is none
-    :mail_to_invitee => access.address_to_tell(db, line_id, :invitee) is none
+    :mail_to_helper => access.address_to_tell(db, tx.members, line_id, :helper) is none
+    :mail_to_invitee => access.address_to_tell(db, tx.members, line_id, :invitee) is none
   }
 }
 

@@ -96,6 +96,20 @@ pub fn Line.add_week(edit self, place: Int, today: Date, is_own: Bool) {
   if is_own { @open[place].own_extensions += 1 }
 }
 
+// Gives every open question at least a week from today. That isn't one of the claimant's own.
+pub fn Line.leave_a_week(edit self, today: Date) {
+  claim identical(self, Line { ..old self, open: @open }) and @open.size == (old @open).size
+  claim every i, earlier in old @open {
+    @open[i].question == earlier.question
+      and @open[i].own_extensions == earlier.own_extensions
+      and @open[i].dates.reached_on == earlier.dates.reached_on
+      and @open[i].dates.reply_by.day_number()
+        == max(earlier.dates.reply_by.day_number(), today.day_number() + 7)
+  }
+
+  for edit open in @open { open.leave_a_week(today) }
+}
+
 // Opens questions from the front of the line, for as long as the claimant has room. This is the
 // only place where a question is given its reply date.
 pub fn Line.bring_up_next(edit self, today: Date) {

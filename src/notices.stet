@@ -64,7 +64,8 @@ fn send_queued() {
 }
 
 fn send(mailer: Mailer, site_url: Href, notice: Notice) {
-  email = access.address_to_tell(database.state(), notice.line_id, notice.to) else return
+  email = access.address_to_tell(database.state(), database.members(), notice.line_id, notice.to)
+    else return
   address = smtp.Address.parse("{email}") else panic("smtp can send to every Email")
   message = smtp.Mail {
     sender: smtp.Mailbox { name: "One Question at a Time", address: mailer.sender },

@@ -5,15 +5,17 @@
 // Nothing here sets a password or an address, since whoever can do that can sign in as anyone, and
 // read what's private to them. People choose their own passwords, by a link that's mailed to them.
 import fields
-import server/backend { After, Staff, Tx }
+import server/backend { After, Staff, Tx, User }
 import server/members
 import server/password_reset
 import ./access
 import ./account
 import ./account { UserName }
 import ./account_mail
+import ./calendar
 import ./roles
 import ./roles { Role }
+import ./saving
 import ./state { database, State }
 
 // If the role went to whoever joined first, a stranger could take over a new server. If no admin
@@ -91,10 +93,11 @@ export mutation set_role(staff: Staff, edit db: State, edit tx: Tx, id: Text, ro
   members.set_role(edit tx, id, role.rank(), members.as_staff(staff), database)
 }
 
-// For someone who has left. They're signed out and can't sign in, and their rows stay.
+// For someone who has left, or whose claim has ended. They're signed out and can't sign in, and
+// their rows stay.
 export mutation set_disabled(
   staff: Staff,
-  edit _db: State,
+  edit db: State,
   edit tx: Tx,
   id: Text,
   is_disabled: Bool,
@@ -102,6 +105,18 @@ export mutation set_disabled(
   if is_disabled {
     members.disable(edit tx, id, members.as_staff(staff), database)
   } else {
+    was_disabled = access.is_disabled(tx.members, id)
     members.enable(edit tx, id, members.as_staff(staff), database)
+    if was_disabled and access.own_line_id(db, id) is some(line_id) {
+      resume_line(staff, edit db, tx, line_id)
+    }
   }
+}
+
+// The claimant couldn't reply while they were locked out, and wasn't mailed.
+fn resume_line(staff: Staff, edit db: State, tx: Tx, line_id: Str) {
+  var line = access.line(db, User.of_staff(staff), line_id, :manage)
+  line.leave_a_week(calendar.office_date(tx.now))
+  if not line.open.is_empty() { saving.announce(edit db, tx, line_id, line) }
+  saving.save_line(edit db, tx, line_id, line)
 }

@@ -48,6 +48,13 @@ pub fn OpenQuestion.add_week(edit self, today: Date) {
   @dates.reply_by = calendar.days_after(if @is_overdue(today) { today } else { @dates.reply_by }, 7)
 }
 
+// Moves the reply date to a week from today, unless it's later than that already.
+pub fn OpenQuestion.leave_a_week(edit self, today: Date) {
+  if time.days_between(today, @dates.reply_by) < 7 {
+    @dates.reply_by = calendar.days_after(today, 7)
+  }
+}
+
 // A reply date as it's shown on one day. `days_left` is negative once it has passed.
 pub data Deadline { reply_by: Date, days_left: Int, is_overdue: Bool }
 

@@ -31,8 +31,8 @@ pub fn is_disabled(line: Line, tx: Tx) -> Bool {
   tx.members.get(line.claimant_id) is some(claimant) and claimant.disabled
 }
 
-pub fn none_held_back(before: Lines, after: Lines) -> Bool {
-  all_edits(before, after, (_, now) => holds_nothing_back(now))
+pub fn none_held_back(before: Lines, after: Lines, tx: Tx) -> Bool {
+  all_edits(before, after, (_, now) => is_disabled(now, tx) or holds_nothing_back(now))
 }
 
 pub fn holds_nothing_back(now: Line) -> Bool {

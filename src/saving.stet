@@ -1,6 +1,7 @@
 // Every edit to a line is saved through here.
 import server/backend { Tx }
 import server/private_rows { Private }
+import ./access
 import ./calendar
 import ./line { Line }
 import ./notices
@@ -8,7 +9,8 @@ import ./question { ClosedQuestion }
 import ./rules
 import ./state { State }
 
-// Whatever has made room, the next questions come up in the same change.
+// Whatever has made room, the next questions come up in the same change. A claimant whose account is
+// disabled has none.
 pub fn save_line(edit db: State, tx: Tx, line_id: Str, take changed: Line) {
   // Each caller shows that its own edit is fair. The claim then covers what's saved, which is how
   // `State.rules` is proved.
@@ -25,7 +27,11 @@ pub fn save_line(edit db: State, tx: Tx, line_id: Str, take changed: Line) {
       and rules.saved_line(db.lines, line_id) is some(now)
       and identical(now, Line { ..old changed, open: now.open, waiting: now.waiting })
       and rules.keeps_to_limit(was, now)
-      and rules.holds_nothing_back(now)
+      and (if rules.is_disabled(now, tx) {
+        rules.shows_nothing_new(was, now)
+      } else {
+        rules.holds_nothing_back(now)
+      })
       and rules.has_fair_dates(was, now, today)
       and rules.loses_nothing(was, now, line_id, db.closed)
       and rules.keeps_numbers(was, now)
@@ -35,13 +41,16 @@ pub fn save_line(edit db: State, tx: Tx, line_id: Str, take changed: Line) {
   }
 
   already_open = changed.open.size
-  changed.bring_up_next(calendar.office_date(tx.now))
+  if not access.is_disabled(tx.members, changed.claimant_id) {
+    changed.bring_up_next(calendar.office_date(tx.now))
+  }
+
   if changed.open.size > already_open { announce(edit db, tx, line_id, changed) }
   db.lines.put(line_id, Private(line_id, changed))
 }
 
 // Whoever made the change has the new question on their screen already.
-fn announce(edit db: State, tx: Tx, line_id: Str, line: Line) {
+pub fn announce(edit db: State, tx: Tx, line_id: Str, line: Line) {
   if line.claimant_id != tx.user_id { notices.plan(edit db, tx, line_id, :claimant) }
   if line.helper?.account is some(helper) and helper.id != tx.user_id {
     notices.plan(edit db, tx, line_id, :helper)

@@ -147,7 +147,7 @@ pub State is saved_state.Stored {
 
     kept_moving = tx.keeps_rule(
       "no question waits while the claimant has room",
-      rules.none_held_back(before.lines, lines),
+      rules.none_held_back(before.lines, lines, tx),
     )
     proved require kept_moving
 

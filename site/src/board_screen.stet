@@ -50,7 +50,14 @@ view OpenQuestions(board: Board) {
         </p>
       }
     </header>
-    if board.limit is none {
+    if board.is_disabled {
+      <p class="alert warning">
+        <span>
+          <strong>"Can't sign in"</strong>
+          ". Their account is disabled, so nothing new reaches them until it's enabled under People."
+        </span>
+      </p>
+    } else if board.limit is none {
       <p class="alert">"Nothing reaches them until they've signed in and chosen their limit."</p>
     } else if board.open.is_empty() {
       <p class="nothing">"Nothing is open. A new question will reach them straight away."</p>

@@ -39,7 +39,12 @@ view ClaimantsScreen() at "/claimants" in Shell {
     view cell(claimant, field) {
       match field {
         "name" => <a class="row-link" href="/claimants/{claimant.id}">{claimant.name}</a>
-        "status" => <span class="badge {tone(claimant.status)}">{claimant.status.label}</span>
+        "status" => <div class="row">
+          <StatusBadge status={claimant.status}/>
+          if claimant.is_disabled and claimant.status is not :disabled {
+            <StatusBadge status={:disabled}/>
+          }
+        </div>
         "open_count" => if claimant.limit is some(limit) { "{claimant.open_count} of {limit}" }
         "next_reply_by" => if claimant.next_reply_by is some(day) { {short_date(day)} }
         else => "{@table.cell_text(claimant, field)}"
@@ -49,8 +54,11 @@ view ClaimantsScreen() at "/claimants" in Shell {
   if @is_adding { <NewClaimantDialog on.close={@is_adding = false}/> }
 }
 
+view StatusBadge(status: Status) {<span class="badge {tone(status)}">{status.label}</span>}
+
 table tone(status: Status) -> Literal {
   :overdue     => "danger"
+  :disabled    => "danger"
   :at_limit    => "warning"
   :has_room    => "success"
   :not_started => ""
