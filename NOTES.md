@@ -2,7 +2,7 @@
 
 ## Open questions about the spec
 - **What happens to open questions when a claimant lowers their limit?** They stay open and keep their reply dates, and nothing new comes until there's room. The page folds away those beyond the limit, and keeps the soonest due in front, so "I need more time" can swap the question that's shown. Putting them back in line would let anyone wipe out a reply date.
-- **When has a question "reached" the claimant?** When it leaves the line and appears on their page, which they're emailed about. It doesn't wait for them to look, and nobody is told if that mail fails. But nothing leaves the line until they've signed in once and chosen a limit, and someone who already had an account isn't mailed to do that.
+- **When has a question "reached" the claimant?** When it leaves the line and appears on their page, which they're emailed about. It doesn't wait for them to look. But nothing leaves the line until they've signed in once and chosen a limit, and someone who already had an account isn't mailed to do that.
 - **What follows from a late reply?** Nothing, in this app. The question stays open, can still be answered, and is shown to staff as overdue. It still takes up a place.
 - **Is it a secret that other questions exist?** Only loosely. A claimant's browser is sent each question's number, which their page shows only in a file's link. A gap in those tells someone who looks how many others were asked, even with the count off, but not what they say. Hiding that would take a second set of ids.
 - **What if the wrong person starts a claim, or a claimant loses their mailbox?** Whoever has the address can start, and from then on nobody can move the line. Staff have to disable that account and any helper's, change the old line's reference, and add the claimant again, without their past answers. Letting staff move a line would let them reply as the claimant.
@@ -58,3 +58,4 @@
 - Only staff are told which question a withdrawn one repeats.
 - A team's inbox keeps each reply, and each withdrawal by another team, until someone there presses Done. A team that everyone has left can still be chosen until then.
 - Mail about new questions goes ten minutes after the first of them, to the claimant and the helper, unless nothing is open by then. Whoever brought a question up isn't mailed about it, and nor is anyone whose account is disabled. It never says what was asked.
+- If the relay refuses such a mail, or it's given up after three days of trying, the board says whose it was (the claimant's or the current helper's) and on what day, until a later one to them goes. Reply dates don't change.

@@ -5,6 +5,7 @@ import server/members { Members }
 import ../share/wording { Wording }
 import ./access
 import ./calendar
+import ./deliveries
 import ./following
 import ./history { Ending, ending_of, latest_first }
 import ./line { Details }
@@ -33,6 +34,8 @@ pub data Board {
   own_team: Text?,  // the team of whoever is looking
   helper: Text?,    // their name
   is_disabled: Bool,  // whether the claimant's account is
+  claimants_mail_failed_on: Date?,
+  helpers_mail_failed_on: Date?,
   limit: Int?,
   open: List<Entry>,
   waiting: List<Entry>,
@@ -66,12 +69,15 @@ fn board_of(db: State, accounts: Members, user: User, now: Now, line_id: Text) -
   line = access.line(db, user, line_id, :manage)
   closed = latest_first(access.closed_questions(db, user, line_id))
   today = calendar.office_date(now)
+  helper_address = if line.helper?.account is none { none } else { line.helper?.email }
   Board {
     line_id,
     details: line.details,
     own_team: db.teams.get(user.id),
     helper: line.helper?.account?.name,
     is_disabled: access.is_disabled(accounts, line.claimant_id),
+    claimants_mail_failed_on: deliveries.failed_on(db, line_id, line.details.email),
+    helpers_mail_failed_on: if helper_address is some(address) { deliveries.failed_on(db, line_id, address) } else { none },
     limit: line.limit,
     open: line.open.map(open => Entry(db, line_id, open.question, :open(open.deadline(today)))),
     waiting: line.waiting.map(question => Entry(db, line_id, question, :waiting(Waiting {

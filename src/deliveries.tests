@@ -3,10 +3,16 @@ import test_tabs { css }
 import server/scenarios {
   Behavior, PeerResponse, checkpoint, kill, start, set_peer, set_peer_behavior, wait,
 }
+import ../share/wording { Wording }
+import ./account { joined }
+import ./asking
+import ./board
+import ./claimants
 import ./helpers
-import ./line { address }
+import ./line { address, details, march }
 import ./main { play }
 import ./office { Office }
+import ./preferences
 
 with scenarios, test_tabs
 
@@ -57,17 +63,45 @@ test "whatever the relay does, each of them gets their notice or the board says 
   set_time_limit(5m)
   play(() => {
     (office, since) = (office_with_helper(), checkpoint())
-    set_peer("smtp", relay_faults[each(0..relay_faults.size)], optional: true)
+    (fault, lasts) = (relay_faults[each(0..relay_faults.size)], each(true, false))
+    set_peer("smtp", fault, optional: true)
     ask_and_wait(office, "Rent?")
     kill()
     start([])
-    if each("lasts", "passes") == "passes" { set_peer("smtp", :ok, optional: true) }
+    if not lasts { set_peer("smtp", :ok, optional: true) }
     wait(24h * 4)
 
+    // These two relays keep the mail but never say so, which leaves it to be given up.
+    is_unconfirmed = lasts and fault is :drop | :stall
     shown = warnings(office)
     for (name, whose) in [("ann", "the claimant"), ("bo", "their helper")] {
       was_taken = not since.outgoing_calls("MAIL {name}@example.com").is_empty()
-      expect shown.any(it => it.contains(whose)) != was_taken
+      expect shown.any(it => it.contains(whose)) == (is_unconfirmed or not was_taken)
+    }
+  })
+}
+
+// The queue holds back its other mail while the relay is out, and tries only eight at a time.
+test "after a long outage, every claimant's board has its warning" {
+  set_time_limit(5m)
+  play(() => {
+    var line_ids = List<Text>()
+    sam = Office().sam
+    for i in 0..12 {
+      claimant = joined("c{i}")
+      line_ids.push(sam.send(Server.claimants.add(details("C", "C{i}", "c{i}"))))
+      claimant.send(Server.preferences.set_limit(1))
+    }
+
+    wait(1m)
+    set_peer("smtp", each(:down, :stall))
+    for id in line_ids {
+      _ = sam.send(Server.asking.ask(id, Wording { text: "Rent?" }))
+    }
+
+    wait(24h * 4, jumps: 1_000)
+    for id in line_ids {
+      expect sam.send(Server.board.get(id)).claimants_mail_failed_on is not none
     }
   })
 }
@@ -83,4 +117,18 @@ test "a helper's warning is theirs alone, and leaves with them" {
     _ = office.helper("cy")
     expect warnings(office).is_empty()
   })
+}
+
+test "a notice that's given up after a later one has gone brings no warning" {
+  var db = State {}
+  first = Sending { address: address("ann"), queued_at: march(1).start_of_day(), was_taken: false }
+  second = Sending { ..first, queued_at: march(2).start_of_day(), was_taken: true }
+  record(edit db, "line", second, second.queued_at)
+  record(edit db, "line", first, march(4).start_of_day())
+  expect failed_on(db, "line", first.address) is none
+
+  third = Sending { ..first, queued_at: march(5).start_of_day() }
+  record(edit db, "line", third, march(8).start_of_day())
+  expect failed_on(db, "line", first.address) == march(8)
+  expect failed_on(db, "another line", first.address) is none
 }

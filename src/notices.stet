@@ -1,12 +1,14 @@
 // The mail that says that there's something to look at. It never says what was asked or whose claim
 // it is, and its address is looked up as it's sent, so a helper who has been removed gets none.
 import json { Json }
+import logging
 import smtp
 import server/backend { Tx }
 import server/jobs
 import server/mail
 import server/store
 import ./access
+import ./deliveries { Sending }
 import ./mail_settings { Mailer }
 import ./state { database, State }
 
@@ -60,12 +62,14 @@ fn queue(edit db: State, edit tx: Tx, key: Str) {
 // If the settings are wrong, account_mail.stet logs that.
 fn send_queued() {
   (mailer, site_url) = (mail_settings.mailer(), mail_settings.site_url()) catch _ { return }
-  Notices {}.run_calls(database, :one_peer, job => send(mailer, site_url, job.value))
+  Notices {}.run(database, :one_peer, job => send(mailer, site_url, job), save_ending)
 }
 
-fn send(mailer: Mailer, site_url: Href, notice: Notice) {
-  email = access.address_to_tell(database.state(), database.members(), notice.line_id, notice.to)
-    else return
+// Fails if it's to be tried again, and returns none if it's no longer needed.
+fn send(mailer: Mailer, site_url: Href, job: jobs.Job<Notice>) -> Sending? {
+  notice = job.value
+  email =
+    try access.address_to_tell(database.state(), database.members(), notice.line_id, notice.to)
   address = smtp.Address.parse("{email}") else panic("smtp can send to every Email")
   message = smtp.Mail {
     sender: smtp.Mailbox { name: "One Question at a Time", address: mailer.sender },
@@ -74,7 +78,20 @@ fn send(mailer: Mailer, site_url: Href, notice: Notice) {
     text: "{opening(notice.to)}\n\n{site_url}\n",
   }
 
-  with mail.Transport = mailer.relay { jobs.require_sent(mail.try_send("", message)) }
+  verdict = with mail.Transport = mailer.relay { mail.try_send("", message) }
+  jobs.require_sent(verdict) catch e {
+    if verdict is not :give_up(_, _) and not job.is_last_try { fail e }
+    logging.warn("a notice wasn't sent, and won't be tried again: {e}")
+  }
+
+  Sending { address: email, queued_at: job.added_at, was_taken: verdict is :done(_) }
+}
+
+// Someone who has only been invited isn't yet anyone's helper.
+fn save_ending(edit db: State, edit tx: Tx, notice: Notice, ending: Sending?) {
+  if ending is some(sending) and notice.to is not :invitee {
+    deliveries.record(edit db, notice.line_id, sending, tx.now)
+  }
 }
 
 table subject(to: Recipient) -> Str {

@@ -5,6 +5,7 @@ import server/private_rows { Private }
 import server/saved_state
 import server/store
 import ./calendar
+import ./deliveries { Delivery }
 import ./line { Line }
 import ./notices { Planned, PlannedIndexes }
 import ./question { ClosedQuestion }
@@ -72,6 +73,9 @@ pub type State {
 
   // There's at most one for each line and recipient.
   pub planned_notices: store.Table<Text, Planned, store.InMemory, PlannedIndexes> = store.Table(),
+
+  // By the line's id and the address, so that one helper's failure isn't taken for the next's.
+  pub deliveries: store.Table<(Text, Text), Delivery> = store.Table(),
 }
 
 pub State is store.Tables
@@ -99,7 +103,7 @@ pub State is saved_state.Stored {
   // nothing is saved. rules.stet spells the rules out, and state.tests breaks each on purpose.
   fn rules(before: State, after: State, edit tx: saved_state.Tx) {
     // A new table won't compile until it's listed here. Give it a rule, or write `name: _`.
-    State { names, addresses, teams, lines, closed, follows, planned_notices: _ } = after
+    State { names, addresses, teams, lines, closed, follows, planned_notices: _, deliveries: _ } = after
 
     only_own_name = names.all_changes(before.names, (member_id, _, _) => member_id == tx.user_id)
       and addresses.all_changes(before.addresses, (member_id, _, _) => member_id == tx.user_id)

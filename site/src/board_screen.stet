@@ -1,11 +1,12 @@
 // A claimant's whole line, where staff see what every team has asked and add to it.
 import icons { Icon }
+import time { Date }
 import ../../src/board { Board }
 import ./ask_form { AskForm }
 import ./claimant_forms { CorrectionDialog }
 import ./entry_card { EntryCard }
 import ./layout { Shell }
-import ./parts { Places }
+import ./parts { Places, short_date }
 
 view BoardScreen(id: Text) at "/claimants/{id}" in Shell {
   live board = await Server.board.get(id)
@@ -50,6 +51,8 @@ view OpenQuestions(board: Board) {
         </p>
       }
     </header>
+    <MailFailure to="the claimant" failed_on={board.claimants_mail_failed_on}/>
+    <MailFailure to="their helper" failed_on={board.helpers_mail_failed_on}/>
     if board.is_disabled {
       <p class="alert warning">
         <span>
@@ -66,6 +69,12 @@ view OpenQuestions(board: Board) {
       for entry in board.open { <EntryCard board={board} entry={entry}/> }
     </ul>
   </section>
+}
+
+view MailFailure(to: Str, failed_on: Date?) {
+  day = failed_on else return
+
+  <p class="alert danger mail-failure">"The mail to {to} failed on {short_date(day)}."</p>
 }
 
 view WaitingQuestions(board: Board) {
