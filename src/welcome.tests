@@ -1,9 +1,10 @@
 // The mail to someone who could already sign in when a claim was put on their account.
 import calls { Edit }
-import server/scenarios { Checkpoint, OutgoingCall, checkpoint, wait }
+import random
+import server/scenarios { Checkpoint, OutgoingCall, checkpoint, set_peer, wait }
 import ./account { joined }
 import ./claimants
-import ./line { details }
+import ./line { Details, address, details }
 import ./main { play }
 import ./office { Office }
 
@@ -34,5 +35,63 @@ test "someone who already has an account is mailed once to choose a limit" {
     renaming = Edit.of(saved, details("Bo Chen", "QX77", "bo"))
     _ = office.sam.send(Server.claimants.correct(line_id, renaming))
     expect mail_to("bo", since).size == 1
+  })
+}
+
+fn move_claim(office: Office, name: Str) {
+  saved = office.board().details
+  change = Edit.of(saved, Details { ..saved, email: address(name) })
+  _ = office.sam.send(Server.claimants.correct(office.line_id, change))
+}
+
+// Cy has no account, so he's sent invitations instead.
+const names: List<Text> = ["ann", "bo", "cy"]
+
+test "whoever a claim comes to is asked to start once, as soon as they can sign in" (seed: u64) {
+  set_time_limit(5m)
+  play(() => {
+    (since, office, _) = (checkpoint(), Office(), joined("bo"))
+    var dice = random.new(seed), is_disabled = [false, false], expected = [1, 0, 0]
+    var holder = 0, is_told = true
+    wait(1m)
+    for _ in 0..12 {
+      if dice.below(2) == 0 {
+        next = dice.below(3)
+        move_claim(office, names[next])
+        if next != holder { (holder, is_told) = (next, false) }
+      } else {
+        who = dice.below(2)
+        is_disabled[who] = dice.below(2) == 0
+        office.sam.send(office.disabling(names[who], is_disabled[who]))
+      }
+
+      if not is_told and holder < 2 and not is_disabled[holder] {
+        expected[holder] += 1
+        is_told = true
+      }
+
+      wait(1m)
+      for i, name in names {
+        sent = since.outgoing_calls("MAIL {name}@example.com")
+        expect sent.count(it => it.contains("sign in and choose")) == expected[i]
+      }
+    }
+  })
+}
+
+test "a claim that moves while the relay is down brings one mail, to where it ends up" {
+  play(() => {
+    (office, _, _) = (Office(), joined("bo"), joined("di"))
+    wait(1m)
+    since = checkpoint()
+    set_peer("smtp", :down)
+    for name in ["bo", "di", "bo", "di"] {
+      move_claim(office, name)
+      wait(1m)
+    }
+
+    set_peer("smtp", each(:ok, :slow(5s)))
+    wait(1h)
+    expect (mail_to("bo", since).size, mail_to("di", since).size) == (0, 1)
   })
 }
