@@ -10,7 +10,9 @@ import ./access
 import ./account
 import ./account_mail
 import ./calendar
+import ./deliveries
 import ./line { Details, Line, Reference }
+import ./notices
 import ./people
 import ./roles { Role }
 import ./rules
@@ -154,11 +156,13 @@ fn with_checked_reference(db: State, line_id: Str, typed: Details) -> Details {
 }
 
 // Returns the id of the account that has the claimant's address. If there's none, or its invitation
-// hasn't been accepted, they're sent a new one.
+// hasn't been accepted, they're sent a new one. Otherwise they're welcomed, if the claim is new to
+// them.
 fn account_for(staff: Staff, edit db: State, edit tx: Tx, line_id: Str, details: Details) -> Text {
   address: Text = "{details.email}"
   if tx.members.by_name(address) is some(member) {
-    if access.own_line_id(db, member.id) is some(other_id) and other_id != line_id {
+    own_line_id = access.own_line_id(db, member.id)
+    if own_line_id is some(other_id) and other_id != line_id {
       fail calls.invalid("Another claimant has that address.", field: "email")
     }
 
@@ -166,7 +170,14 @@ fn account_for(staff: Staff, edit db: State, edit tx: Tx, line_id: Str, details:
       fail calls.invalid("That's a staff account. Use their personal address.", field: "email")
     }
 
-    if not member.invited { return member.id }
+    if not member.invited {
+      if own_line_id is none {
+        deliveries.owe_welcome(edit db, line_id, details.email)
+        notices.plan(edit db, tx, line_id, :new_claimant)
+      }
+
+      return member.id
+    }
   }
 
   invited = password_reset.invite(edit tx, address, members.as_staff(staff), database)

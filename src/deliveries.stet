@@ -5,10 +5,19 @@ import ./calendar
 import ./state { State }
 
 // `taken` is by the relay. A bounce after that can't be seen.
-pub type Delivery = taken(at: Moment) | failed(on: Date)
+pub type Delivery = welcome_owed | taken(at: Moment) | failed(on: Date)
 
 // How a notice ended. One that's given up has been tried for days since `queued_at`.
 pub data Sending { address: Email, queued_at: Moment, was_taken: Bool }
+
+// For a claim that's put on an account that's already there, and so brings no invitation.
+pub fn owe_welcome(edit db: State, line_id: Str, address: Email) {
+  db.deliveries.put((line_id, "{address}"), :welcome_owed)
+}
+
+pub fn is_welcome_owed(db: State, line_id: Str, address: Email) -> Bool {
+  db.deliveries.get((line_id, "{address}")) is some(:welcome_owed)
+}
 
 pub fn record(edit db: State, line_id: Str, sending: Sending, now: Moment) {
   key: (Text, Text) = (line_id, "{sending.address}")

@@ -132,3 +132,13 @@ test "a notice that's given up after a later one has gone brings no warning" {
   expect failed_on(db, "line", first.address) == march(8)
   expect failed_on(db, "another line", first.address) is none
 }
+
+test "the board also says when the mail that asks a claimant to start was refused" {
+  play(() => {
+    (office, _) = (Office(), joined("bo"))
+    refuse_mail_to("bo")
+    line_id = office.sam.send(Server.claimants.add(details("Bo", "B1", "bo")))
+    wait(1m)
+    expect office.sam.send(Server.board.get(line_id)).claimants_mail_failed_on == march(1)
+  })
+}

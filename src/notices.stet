@@ -12,7 +12,7 @@ import ./deliveries { Sending }
 import ./mail_settings { Mailer }
 import ./state { database, State }
 
-pub type Recipient = claimant | helper | invitee
+pub type Recipient = claimant | helper | invitee | new_claimant
 
 Recipient is Json { is_saved = true }
 
@@ -41,7 +41,7 @@ const gathering_time = 10m
 pub fn plan(edit db: State, tx: Tx, line_id: Str, to: Recipient) {
   key: Text = "{line_id} {to.name}"
   if db.planned_notices.has(key) { return }
-  at = if to is :invitee { tx.now } else { tx.now + gathering_time }
+  at = if to is :invitee | :new_claimant { tx.now } else { tx.now + gathering_time }
   db.planned_notices.put(key, Planned { notice: Notice { line_id, to }, at })
 }
 
@@ -62,7 +62,16 @@ fn queue(edit db: State, edit tx: Tx, key: Str) {
 // If the settings are wrong, account_mail.stet logs that.
 fn send_queued() {
   (mailer, site_url) = (mail_settings.mailer(), mail_settings.site_url()) catch _ { return }
-  Notices {}.run(database, :one_peer, job => send(mailer, site_url, job), save_ending)
+
+  // A line's notices go one at a time, so that two can't both find that a welcome is owed.
+  options = jobs.Options { max_concurrent_per_owner: 1 }
+  Notices {}.run(
+    database,
+    :one_peer,
+    job => send(mailer, site_url, job),
+    save_ending,
+    options: options,
+  )
 }
 
 // Fails if it's to be tried again, and returns none if it's no longer needed.
@@ -95,12 +104,14 @@ fn save_ending(edit db: State, edit tx: Tx, notice: Notice, ending: Sending?) {
 }
 
 table subject(to: Recipient) -> Str {
-  :claimant => "You have a question to answer"
-  :helper   => "Someone you help has a question to answer"
-  :invitee  => "You've been asked to be someone's helper"
+  :claimant     => "You have a question to answer"
+  :helper       => "Someone you help has a question to answer"
+  :invitee      => "You've been asked to be someone's helper"
+  :new_claimant => "The benefits office has added you to One Question at a Time"
 }
 
 table opening(to: Recipient) -> Str {
   :claimant or :helper => "When you're ready, sign in to read it and see its reply date."
   :invitee             => "To see who has asked, sign in with this email address, or create an account with it."
+  :new_claimant        => "Please sign in and choose a limit, which is how many questions you can manage at once."
 }

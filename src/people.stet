@@ -13,6 +13,7 @@ import ./account
 import ./account { UserName }
 import ./account_mail
 import ./calendar
+import ./notices
 import ./roles
 import ./roles { Role }
 import ./saving
@@ -117,6 +118,7 @@ export mutation set_disabled(
 fn resume_line(staff: Staff, edit db: State, tx: Tx, line_id: Str) {
   var line = access.line(db, User.of_staff(staff), line_id, :manage)
   line.leave_a_week(calendar.office_date(tx.now))
+  if line.limit is none { notices.plan(edit db, tx, line_id, :new_claimant) }
   if not line.open.is_empty() { saving.announce(edit db, tx, line_id, line) }
   saving.save_line(edit db, tx, line_id, line)
 }

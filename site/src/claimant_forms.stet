@@ -59,7 +59,7 @@ view DetailsFields(edit details: Draft<Details>, has_started: Bool) {
     if has_started {
       "They've started, so their address can't be changed."
     } else {
-      "Check the address against their claim, since whoever owns it will get their questions. If they can't sign in yet, saving emails them an invitation."
+      "Check the address against their claim, since whoever owns it will get their questions. They're emailed to get started. If they can't sign in yet, each save sends a new invitation."
     }
   </p>
 }
