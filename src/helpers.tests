@@ -1,10 +1,11 @@
 import calls { Seen }
 import tasks
-import server/scenarios { kill, start }
+import server/scenarios { checkpoint, kill, start, wait }
 import ./account { joined }
+import ./claimants
 import ./desk
 import ./history
-import ./line { address, march }
+import ./line { address, details, march }
 import ./main { play }
 import ./more_time
 import ./office { Office }
@@ -125,5 +126,37 @@ test "a reply that races its helper's removal is saved with their name, or not a
         expect statuses[0] == 404 and office.numbers() == ([1], [2])
       }
     })
+  })
+}
+
+test "a claimant can send five invitations in 24 hours, and is told when they can send more" {
+  play(() => {
+    (office, cy) = (Office(limit: 1), joined("cy"))
+    _ = office.sam.send(Server.claimants.add(details("Cy", "C1", "cy")))
+    cy.send(Server.preferences.set_limit(1))
+    wait(1h)  // It's now a few seconds past 10:00.
+    (since, inviting) = (checkpoint(), Server.helpers.invite(address("bo")))
+    for _ in 0..5 {
+      office.ann.send(inviting)
+      wait(1m)
+      office.ann.send(Server.helpers.remove(address("bo")))
+    }
+
+    if each(false, true) {
+      kill()
+      start([])
+    }
+
+    expect office.ann.send(Server.helpers.invite(address(each("bo", "di")))) fails e
+      and e.message.ends_with("You can try again at 10:01 on Tuesday 2 March.")
+    cy.send(Server.helpers.invite(address("ed")))
+    wait(1m)
+    expect ["bo", "di", "ed"].map(name => since.outgoing_calls("MAIL {name}@example.com").size)
+      == [5, 0, 1]
+
+    wait(24h - 7m)
+    expect office.ann.send(inviting) fails _
+    wait(90s)
+    office.ann.send(inviting)
   })
 }
