@@ -1,4 +1,5 @@
 import calls { Seen }
+import random
 import tasks
 import server/scenarios { checkpoint, kill, start, wait }
 import ./account { joined }
@@ -158,5 +159,41 @@ test "a claimant can send five invitations in 24 hours, and is told when they ca
     expect office.ann.send(inviting) fails _
     wait(90s)
     office.ann.send(inviting)
+  })
+}
+
+test "an invitation is mailed just if fewer than five went in the 24 hours before" (seed: u64) {
+  set_time_limit(5m)
+  play(() => {
+    (office, guests) = (Office(limit: 1), [joined("bo"), joined("cy")])
+    var dice = random.new(seed), hour = 0, sent_at = List<Int>()
+    wait(1m)
+    since = checkpoint()
+    for _ in 0..25 {
+      guest = dice.below(2)
+      email = address(["bo", "cy"][guest])
+      is_allowed = sent_at.count(at => hour - at < 24) < 5
+      status = office.ann.post_call(Server.helpers.invite(email)).status()
+      expect status == if is_allowed { 200 } else { 400 }
+      if is_allowed { sent_at.push(hour) }
+      wait(5s)
+      expect since.outgoing_calls("MAIL").size == sent_at.size
+
+      // However an invitation ends, it still counts.
+      match dice.below(4) {
+        0 if is_allowed => guests[guest].send(Server.helpers.decline(office.line_id))
+        1 if is_allowed => guests[guest].send(Server.helpers.accept(office.line_id, "Guest"))
+        2 => {
+          kill()
+          start([])
+        }
+        else => {}
+      }
+
+      office.ann.send(Server.helpers.remove(email))
+      hours = [0, 0, 1, 5, 12][dice.below(5)]
+      wait(1h * hours)
+      hour += hours
+    }
   })
 }

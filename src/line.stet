@@ -24,6 +24,7 @@ pub data Line {
   waiting: List<Question> = [],   // The first is next.
   shows_count: Bool = false,      // whether they want to know how many are waiting
   helper: Helper? = none,
+  invited_at: List<Moment> = [],  // when they sent their latest invitations to help, in order
   last_number: Int = 0,
 }
 

@@ -61,6 +61,7 @@ pub data Model {
   shows_count: Bool = false,
   is_disabled: Bool = false,
   invitee: Who? = none,
+  invited_on: List<Int> = [],  // A day's steps take seconds, and come 24 hours after the last day's.
   helper: Who? = none,
   items: List<Item> = [],  // Those at each stage are in the order that they got there.
 }
@@ -111,8 +112,12 @@ fn Model.allows(self, who: Who, call: Call) -> Bool {
     :add_week(number) => @is_at(number, :open)
       and (who.is_staff() or (@is_on_anns_side(who) and @item(number)?.own_weeks != 2))
     :set_limit(_) | :show_count(_) | :remove(_) => who is :ann
-    :invite(whom) =>
-      who is :ann and whom is not :ann and @limit > 0 and @invitee is none and @helper is none
+    :invite(whom) => who is :ann
+      and whom is not :ann
+      and @limit > 0
+      and @invitee is none
+      and @helper is none
+      and @invited_on.count(day => day == @today) < 5
     :accept => @invitee == who and not who.is_staff()
     :decline => @invitee == who
     :step_down => @helper == who
@@ -165,7 +170,10 @@ fn Model.apply(edit self, who: Who, call: Call) {
     }
     :set_limit(limit) => @limit = limit
     :show_count(is_shown) => @shows_count = is_shown
-    :invite(whom) => @invitee = whom
+    :invite(whom) => {
+      @invitee = whom
+      @invited_on.push(@today)
+    }
     :accept => (@invitee, @helper) = (none, some(who))
     :remove(whom) if @invitee != whom and @helper != whom => {}
     :remove(_) | :decline | :step_down => (@invitee, @helper) = (none, none)

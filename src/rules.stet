@@ -133,6 +133,18 @@ pub fn has_agreed_helper(was: Line, now: Line, caller: Caller) -> Bool {
     and caller.name == account.name
 }
 
+pub fn all_ration_invitations(before: Lines, after: Lines, time: Moment) -> Bool {
+  all_edits(before, after, (was, now) => rations_invitations(was, now, time))
+}
+
+// Each invitation is noted, and none is forgotten within 24 hours.
+fn rations_invitations(was: Line, now: Line, time: Moment) -> Bool {
+  is_invitation = now.helper != was.helper and now.helper is some(helper) and helper.account is none
+  if not is_invitation { return now.invited_at == was.invited_at }
+  recent = was.invited_at.filter(at => time - at < 24h)
+  recent.size < 5 and now.invited_at == recent + [time]
+}
+
 // Neither joining a line nor being given a role can make an account both. `tx.role` won't do for
 // this, since it's the role that the request arrived with.
 pub fn none_is_staff(before: Lines, after: Lines, tx: Tx) -> Bool {

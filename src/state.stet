@@ -103,7 +103,8 @@ pub State is saved_state.Stored {
   // nothing is saved. rules.stet spells the rules out, and state.tests breaks each on purpose.
   fn rules(before: State, after: State, edit tx: saved_state.Tx) {
     // A new table won't compile until it's listed here. Give it a rule, or write `name: _`.
-    State { names, addresses, teams, lines, closed, follows, planned_notices: _, deliveries: _ } = after
+    State { names, addresses, teams, lines, closed, follows, planned_notices: _, deliveries: _ } =
+      after
 
     only_own_name = names.all_changes(before.names, (member_id, _, _) => member_id == tx.user_id)
       and addresses.all_changes(before.addresses, (member_id, _, _) => member_id == tx.user_id)
@@ -185,6 +186,12 @@ pub State is saved_state.Stored {
       rules.all_have_agreed_helpers(before.lines, lines, caller),
     )
     proved require kept_helpers
+
+    kept_ration = tx.keeps_rule(
+      "a claimant sends at most five invitations in 24 hours",
+      rules.all_ration_invitations(before.lines, lines, tx.now),
+    )
+    proved require kept_ration
 
     tx.guard_rule("no claimant or helper is staff", rules.none_is_staff(before.lines, lines, tx))
 

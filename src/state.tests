@@ -189,7 +189,11 @@ test "only staff, the claimant and their helper can change a line" {
 
 test "a helper is named by the claimant, and agrees" {
   invited = Helper { email: address("di") }
-  expect broken_by("ann", line => { line.helper = invited }) == ""
+  expect broken_by("ann", line => {
+    line.helper = invited
+    line.invited_at.push(march(10).start_of_day())
+  }) == ""
+
   expect broken_by(each("sam", "cy"), line => { line.helper = invited }).contains("is named by")
 
   accepted = Helper { ..invited, account: Person { id: "di", name: "Di" } }
@@ -394,5 +398,21 @@ test "no question reaches a claimant whose account is disabled" {
     (true, true) => refusal.contains("is disabled")
     (false, false) => refusal.contains("has room")
     else => refusal == ""
+  }
+}
+
+test "a claimant sends at most five invitations in 24 hours" {
+  (now, count) = (march(10).start_of_day(), each(4, 5))
+  var before = State {}, line = Line { ..anns_line(), invited_at: List.filled(count, now - 23h) }
+  before.lines.put("ann", Private("ann", line))
+  change = each("invite", "invite unnoted", "forget")
+  if change != "forget" { line.helper = Helper { email: address("di") } }
+  if change == "invite" { line.invited_at.push(now) }
+  if change == "forget" { line.invited_at.clear() }
+  refusal = broken_from(before, "ann", :member, it => it.lines.put("ann", Private("ann", line)))
+  expect if change == "invite" and count == 4 {
+    refusal == ""
+  } else {
+    refusal.contains("five invitations")
   }
 }
