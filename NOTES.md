@@ -7,7 +7,6 @@
 - **Is it a secret that other questions exist?** Only loosely. A claimant's browser is sent each question's number, which their page shows only in a file's link. A gap in those tells someone who looks how many others were asked, even with the count off, but not what they say. Hiding that would take a second set of ids.
 - **What if the wrong person starts a claim, or a claimant loses their mailbox?** Whoever has the address can start, and from then on nobody can move the line. Staff have to disable that account and any helper's, change the old line's reference, and add the claimant again, without their past answers. Letting staff move a line would let them reply as the claimant.
 - **Does anyone check a name?** No. A helper may type anything, even the claimant's name or invisible characters, and it's followed by "(helper)". Staff could spell "helper" in a claimant's name with look-alike letters. Correcting a claim's name doesn't change the name of its account.
-- **How many helpers may a claimant invite?** One at a time, but as often as they like, and each is mailed. So a claimant can have the office send any address any number of invitations.
 - **Should a half-written reply outlast a sign-out?** It does, on that device, for the same account's next sign-in. A removed helper can still read what they'd typed themselves.
 - **Where is the office?** In the UK. A day ends at midnight in London, and weekends and holidays count like other days.
 
@@ -41,6 +40,7 @@
 - A reply can have three photos or PDFs, of up to 10 MB each. If a file's name doesn't end in its type, that's added, as in "rent.bat.pdf".
 - A claimant is only told how many questions are waiting if they switch that on.
 - A claimant has one helper, whom they can name once they've chosen a limit. One person can help several claimants.
+- A claimant can send five invitations in any 24 hours, whatever the addresses and however they end. The next is refused, with the minute at which they can try again. Removing a helper is never refused.
 - A helper types their name as they accept. It goes on their replies for that claimant, and becomes their account's name.
 - A staff account can't be a claimant's or a helper's, so staff use a personal address for that.
 - Anyone can create an account, but only staff can make it a claimant's. No two claimants share a reference, whatever its case and spaces.

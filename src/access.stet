@@ -222,7 +222,8 @@ pub fn colleague(db: State, staff_id: Str) -> Colleague {
 pub fn address_to_tell(db: State, accounts: Members, line_id: Str, to: Recipient) -> Email? {
   claim if result is some(address) {
     rules.saved_line(db.lines, line_id) is some(row) and match to {
-      :claimant | :new_claimant => address == row.details.email and accounts.get(row.claimant_id)?.disabled != true
+      :claimant | :new_claimant =>
+        address == row.details.email and accounts.get(row.claimant_id)?.disabled != true
       :helper => row.helper?.email == address
         and row.helper?.account is some(helper)
         and accounts.get(helper.id)?.disabled != true
@@ -236,9 +237,10 @@ pub fn address_to_tell(db: State, accounts: Members, line_id: Str, to: Recipient
     (:claimant, _) if can_answer(accounts, saved.claimant_id, saved) => saved.details.email
     (:helper, some(helper)) if can_answer(accounts, helper.id, saved) => saved.helper?.email
     (:invitee, none) => saved.helper?.email
-    (:new_claimant, _) if saved.limit is none
-      and not is_disabled(accounts, saved.claimant_id)
-      and deliveries.is_welcome_owed(db, line_id, saved.details.email) => saved.details.email
+    (:new_claimant, _)
+      if saved.limit is none
+        and not is_disabled(accounts, saved.claimant_id)
+        and deliveries.is_welcome_owed(db, line_id, saved.details.email) => saved.details.email
     else => none
   }
 }

@@ -3,12 +3,17 @@ import calls
 import email { Email }
 import server/backend { Tx, User }
 import ./access
+import ./calendar
 import ./line { Helper }
 import ./notices
 import ./question { Person }
 import ./rules
 import ./saving { save_line }
 import ./state { State, UserName }
+
+// Each invitation is mailed to any address that the claimant likes, so they're rationed.
+const most_invitations = 5
+const invitation_period = 24h
 
 // The answer is the same whether or not the address has an account, so this can't be used to find
 // out who claims.
@@ -28,7 +33,16 @@ export mutation invite(user: User, edit db: State, edit tx: Tx, email: Email) {
     fail calls.invalid("That's your own address. Enter your helper's.", field: "email")
   }
 
+  recent = line.invited_at.filter(at => tx.now - at < invitation_period)
+  if recent.size >= most_invitations {
+    again = calendar.minute_in_words(recent[0] + invitation_period)
+    fail calls.invalid(
+      "You can send {most_invitations} invitations in 24 hours. You can try again at {again}."
+    )
+  }
+
   line.helper = Helper { email }
+  line.invited_at = recent + [tx.now]
   notices.plan(edit db, tx, line_id, :invitee)
   save_line(edit db, tx, line_id, line)
 }

@@ -197,3 +197,23 @@ test "an invitation is mailed just if fewer than five went in the 24 hours befor
     }
   })
 }
+
+test "of two invitations that race for the last of the five, one is sent" {
+  play(() => {
+    office = Office(limit: 1)
+    for _ in 0..4 {
+      office.ann.send(Server.helpers.invite(address("bo")))
+      office.ann.send(Server.helpers.remove(address("bo")))
+    }
+
+    simulate(only: [], () => {
+      statuses = tasks.map_index(2, i => {
+        status = office.ann.post_call(Server.helpers.invite(address("guest{i}"))).status()
+        office.ann.send(Server.helpers.remove(address("guest{i}")))
+        status
+      })
+
+      expect statuses.sorted() == [200, 400]
+    })
+  })
+}
