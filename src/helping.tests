@@ -134,3 +134,25 @@ test "however a helper came by their account, they're known by the name that the
       == ["bo@example.com"]
   })
 }
+
+test "a helper's name needs a letter that can be seen, and staff see their address beside it" {
+  play(() => {
+    (office, bo) = (Office(limit: 1), joined("bo"))
+    office.ask(["First?"])
+    office.ann.send(Server.helpers.invite(address("bo")))
+    tab = bo.open_tab("/")
+    for name in ["\u{3164}", "\u{2800}", "\u{ad}", "."] {
+      tab.type("Your full name", name)
+      tab.click("Help Ann Lee")
+      expect office.board().helper is none and tab.is_visible("Enter your name, in letters.")
+    }
+
+    expect not office.screen("/claimants/{office.line_id}").contains("bo@example.com")
+    tab.type("Your full name", "李明")
+    tab.click("Help Ann Lee")
+    bo.send(office.reply(1))
+    expect office.signatures() == ["李明 (helper)"]
+    board = office.sam.open_tab("/claimants/{office.line_id}")
+    expect board.texts(css(".helped-by > span")) == ["Helped by 李明", "bo@example.com"]
+  })
+}
