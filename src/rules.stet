@@ -6,6 +6,7 @@ import server/saved_state { Tx }
 import ./line { Line }
 import ./question { Author, ClosedQuestion, OpenQuestion, Question }
 import ./roles { Role }
+import ./spelling
 import ./state { ClosedQuestions, Follows, Lines, State }
 
 // ## The limit
@@ -120,8 +121,8 @@ pub fn all_have_agreed_helpers(before: Lines, after: Lines, caller: Caller) -> B
 }
 
 // A helper takes the claimant's invitation, and then a yes from whoever has that address, who is
-// recorded under their own name. Either of them can end it. Staff can't be helpers, since removing
-// them wouldn't end their access.
+// recorded under their own name, which can be seen. Either of them can end it. Staff can't be
+// helpers, since removing them wouldn't end their access.
 pub fn has_agreed_helper(was: Line, now: Line, caller: Caller) -> Bool {
   if now.helper == was.helper { return true }
   helper = now.helper else return is_on_claimants_side(was, caller) or is_invited(was, caller)
@@ -131,6 +132,7 @@ pub fn has_agreed_helper(was: Line, now: Line, caller: Caller) -> Bool {
     and caller.address == "{helper.email}"
     and account.id == caller.id
     and caller.name == account.name
+    and spelling.has_visible_letter(account.name)
 }
 
 pub fn all_ration_invitations(before: Lines, after: Lines, time: Moment) -> Bool {
@@ -203,7 +205,7 @@ pub fn all_signed(before: State, after: State, tx: Tx) -> Bool {
 fn is_true_author(author: Author, line: Line, user_id: Str) -> Bool {
   match author {
     :named_claimant(name) => user_id == line.claimant_id and name == line.details.name
-    :helper(helper) => user_id == helper.id and line.helper?.account == helper
+    :helper(helper) => user_id == helper.id and line.helper?.account == helper and spelling.has_visible_letter(helper.name)
     :unnamed_claimant => false
   }
 }

@@ -1,4 +1,4 @@
-// When two things that people have typed or pasted count as the same.
+// What can be seen of things that people have typed or pasted, and when two count as the same.
 import text_search
 import unicode
 
@@ -7,6 +7,15 @@ pub fn key(text: Str) -> Text { text_search.fold(visible_words(text, " ")) }
 
 // A reference is kept in capitals and without spaces.
 pub fn reference(text: Str) -> Text { unicode.nfc(unicode.upper(visible_words(text, ""))) }
+
+// Unicode counts the Hangul fillers as letters, and two blank hieroglyphs, which it doesn't mark.
+pub fn has_visible_letter(text: Str) -> Bool {
+  text.chars.any(char => {
+    unicode.is_letter(char)
+      and not unicode.is_default_ignorable(char)
+      and char is not '\u{13441}' | '\u{13442}'
+  })
+}
 
 fn visible_words(text: Str, separator: Str) -> Text {
   var visible = ""

@@ -79,3 +79,19 @@ test "the same words are known however they're typed, and other words aren't" (s
     expect office.signatures()[0].ends_with(" (claimant)")
   })
 }
+
+const no_letters: List<Text> = [
+  "\u{3164}", "\u{115f}", "\u{1160}", "\u{ffa0}", "\u{13441}", "\u{13442}", "\u{2800}", "\u{301}",
+  "\u{fe0f}", "\u{e0041}", "\u{202e}", ".", "-", "7", "🙂",
+]
+
+const letters: List<Text> = ["B", "é", "ŵ", "李", "한", "ش", "Ж", "ব", "א", "ก"]
+
+test "it takes one letter of any alphabet to be seen, and nothing else will do" (seed: u64) {
+  var dice = random.new(seed)
+  padding = no_letters + spaces + unseen
+  var parts = List.filled_by(dice.below(6), _ => copy padding[dice.below(padding.size)])
+  expect not has_visible_letter(parts.join(""))
+  parts.insert(dice.below(parts.size + 1), letters[dice.below(letters.size)])
+  expect has_visible_letter(parts.join(""))
+}

@@ -416,3 +416,24 @@ test "a claimant sends at most five invitations in 24 hours" {
     refusal.contains("five invitations")
   }
 }
+
+test "a helper can't accept or reply under a name that can't be seen" {
+  nameless = Person { id: "di", name: "\u{3164}" }
+  invited = Line { ..anns_line(), helper: Helper { email: address("di") } }
+  var before = State {}, line = copy invited
+  before.names.put("di", nameless.name)
+  before.addresses.put("di", "di@example.com")
+  before.lines.put("ann", Private("ann", invited))
+  line.helper = Helper { email: address("di"), account: nameless }
+  expect broken_from(before, "di", :member, it => it.lines.put("ann", Private("ann", line)))
+    .contains("agrees")
+
+  // An earlier release may have let her accept.
+  before.lines.put("ann", Private("ann", line))
+  _ = line.take_out(1)
+  line.bring_up_next(march(10))
+  expect broken_from(before, "di", :member, current => {
+    current.lines.put("ann", Private("ann", line))
+    current.closed.put(("ann", 1), Private("ann", record_of(1, reply_from(:helper(nameless)))))
+  }).contains("signed")
+}
