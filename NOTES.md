@@ -6,7 +6,6 @@
 - **What follows from a late reply?** Nothing, in this app. The question stays open, can still be answered, and is shown to staff as overdue. It still takes up a place.
 - **Is it a secret that other questions exist?** Only loosely. A claimant's browser is sent each question's number, which their page shows only in a file's link. A gap in those tells someone who looks how many others were asked, even with the count off, but not what they say. Hiding that would take a second set of ids.
 - **What if the wrong person starts a claim, or a claimant loses their mailbox?** Whoever has the address can start, and from then on nobody can move the line. Staff have to disable that account and any helper's, change the old line's reference, and add the claimant again, without their past answers. Letting staff move a line would let them reply as the claimant.
-- **Does anyone check a name?** No. A helper may type anything, even the claimant's name or invisible characters, and it's followed by "(helper)". Staff could spell "helper" in a claimant's name with look-alike letters. Correcting a claim's name doesn't change the name of its account.
 - **Should a half-written reply outlast a sign-out?** It does, on that device, for the same account's next sign-in. A removed helper can still read what they'd typed themselves.
 - **Where is the office?** In the UK. A day ends at midnight in London, and weekends and holidays count like other days.
 
@@ -16,7 +15,7 @@
 3. No new question is shown while the claimant is at their limit, whichever team is asking.
 4. No question is kept waiting while the claimant has room for it. So answering one brings up the next. A claimant whose account is disabled has no room.
 5. Only the claimant chooses their limit and names their helper.
-6. A reply comes from the claimant or their current helper, and a helper's always carries the helper's name.
+6. A reply comes from the claimant or their current helper, and a helper's always carries the helper's name, which can be seen.
 7. A helper who has been removed can see and do nothing more, from that moment.
 8. No question is lost: it's waiting, open, replied to or withdrawn. A reply or a withdrawal is never changed afterward, and nor is its signature.
 9. Claimants and helpers can't read a question that hasn't reached them.
@@ -41,7 +40,9 @@
 - A claimant is only told how many questions are waiting if they switch that on.
 - A claimant has one helper, whom they can name once they've chosen a limit. One person can help several claimants.
 - A claimant can send five invitations in any 24 hours, whatever the addresses and however they end. The next is refused, with the minute at which they can try again. Removing a helper is never refused.
-- A helper types their name as they accept. It goes on their replies for that claimant, and becomes their account's name.
+- A helper types their name as they accept. It goes on their replies for that claimant, and becomes their account's name. It needs a visible letter, of any alphabet, and is otherwise unchecked, so the board shows their address beside it.
+- A helper who accepted without such a letter, under an earlier release, can't reply until they've been invited again and given a name.
+- Nobody checks a claimant's name either, so staff could spell "helper" in it with look-alike letters. Correcting a claim's name doesn't change the name of its account.
 - A staff account can't be a claimant's or a helper's, so staff use a personal address for that.
 - Anyone can create an account, but only staff can make it a claimant's. No two claimants share a reference, whatever its case and spaces.
 - When a claim is put on an account that can already sign in, by adding it or correcting its address, that address is mailed once to sign in and choose a limit, unless they have by then. The mail gives no name, reference or question. If the account is disabled, it waits until that's enabled.

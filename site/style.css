@@ -34,6 +34,7 @@ main.calm.doorway { max-width: 32rem; padding-top: 8vh }
 .places > .extra { opacity: 0.35 }
 
 /* A claimant's line, as staff see it. */
+.helped-by { --gap: 0.25rem 0.5rem; min-width: 0; overflow-wrap: anywhere }
 .with-aside { display: grid; grid-template-columns: minmax(0, 1fr) 24rem; gap: 2rem; align-items: start }
 .stats + .with-aside { margin-top: 2.5rem }
 .stages { display: grid; gap: 2rem }

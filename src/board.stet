@@ -1,4 +1,5 @@
 // A claimant's whole line, as staff see it.
+import email { Email }
 import time { Date }
 import server/backend { Now, Request, Staff, User }
 import server/members { Members }
@@ -33,6 +34,7 @@ pub data Board {
   details: Details,
   own_team: Text?,  // the team of whoever is looking
   helper: Text?,    // their name
+  helper_address: Email?,  // Nobody checks their name, but they've shown that this is theirs.
   is_disabled: Bool,  // whether the claimant's account is
   claimants_mail_failed_on: Date?,
   helpers_mail_failed_on: Date?,
@@ -75,6 +77,7 @@ fn board_of(db: State, accounts: Members, user: User, now: Now, line_id: Text) -
     details: line.details,
     own_team: db.teams.get(user.id),
     helper: line.helper?.account?.name,
+    helper_address,
     is_disabled: access.is_disabled(accounts, line.claimant_id),
     claimants_mail_failed_on: deliveries.failed_on(db, line_id, line.details.email),
     helpers_mail_failed_on: if helper_address is some(address) { deliveries.failed_on(db, line_id, address) } else { none },

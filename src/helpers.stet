@@ -9,6 +9,7 @@ import ./notices
 import ./question { Person }
 import ./rules
 import ./saving { save_line }
+import ./spelling
 import ./state { State, UserName }
 
 // Each invitation is mailed to any address that the claimant likes, so they're rationed.
@@ -64,6 +65,10 @@ export mutation accept(user: User, edit db: State, edit tx: Tx, line_id: Text, n
 
   var (line, email) = access.invitation(db, user, line_id)
   access.check_may_help(tx, user)
+  if not spelling.has_visible_letter(name) {
+    fail calls.invalid("Enter your name, in letters.", field: "name")
+  }
+
   db.names.put(user.id, name)
   line.helper = Helper { email, account: Person { id: user.id, name } }
   save_line(edit db, tx, line_id, line)

@@ -1,11 +1,16 @@
 import test_tabs { css }
+import server/backend { fake_user }
+import server/private_rows { Private }
+import server/saved_state { fake_tx }
 import server/scenarios { kill, start, wait }
 import ../share/wording { Wording }
 import ./account { joined }
 import ./asking
+import ./line { Helper, address, march, sample_line }
 import ./main { play }
 import ./office { Office }
 import ./preferences
+import ./question { Person }
 
 with scenarios
 
@@ -123,4 +128,24 @@ test "what's typed for a question that's then withdrawn doesn't go to the next o
     expect tab.value(css(".question textarea")) == ""
     expect tab.has_text(css("body"), "About the first")
   })
+}
+
+test "a helper who accepted without a name, under an earlier release, is told why they can't reply" {
+  nameless = Helper { email: address("bo"), account: Person { id: "bo", name: "\u{3164}" } }
+  var db = State {}, sender = each("ann", "bo"), tx = fake_tx(sender, march(2).start_of_day())
+  db.lines.put("line", Private("line", Line { ..sample_line(1, 1), helper: nameless }))
+  reply = NewReply {
+    line_id: "line",
+    number: 1,
+    answer: Answer { text: "Because." },
+    files: Uploads { files: [] },
+  }
+
+  if sender == "bo" {
+    expect reply.save(fake_user(sender), edit db, edit tx, []) fails calls.CallError(e)
+      and e.message.contains("invited again")
+  } else {
+    reply.save(fake_user(sender), edit db, edit tx, [])
+    expect db.closed.size() == 1
+  }
 }

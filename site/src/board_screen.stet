@@ -18,8 +18,11 @@ view BoardScreen(id: Text) at "/claimants/{id}" in Shell {
       <h1>{@board.details.name}</h1>
       <p>"Claim {@board.details.reference}, {@board.details.email}"</p>
     </hgroup>
-    if @board.helper is some(helper) {
-      <span class="badge primary"><Icon name={icons.heart_handshake}/>"Helped by {helper}"</span>
+    if @board.helper is some(helper) and @board.helper_address is some(address) {
+      <div class="row helped-by">
+        <span class="badge primary"><Icon name={icons.heart_handshake}/>"Helped by {helper}"</span>
+        <span class="muted">"{address}"</span>
+      </div>
     }
     <a class="button primary narrow-only" href="#ask">"Ask a question"</a>
     <button class="ghost" on.click={@is_correcting = true}>
