@@ -183,6 +183,12 @@ pub fn uses_own_extensions(user: User, saved: Line) -> Bool {
 
 // Returns who a reply from this user is from.
 pub fn author(user: User, saved: Line) -> Author {
+  claim match result {
+    :helper(helper) => helper.id == user.id and saved.helper?.account == helper
+    :named_claimant(name) => name == saved.details.name and saved.helper?.account?.id != user.id
+    :unnamed_claimant => false
+  }
+
   if saved.helper?.account is some(helper) and helper.id == user.id {
     :helper(helper)
   } else {

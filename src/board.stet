@@ -32,10 +32,10 @@ pub data Entry {
 pub data Board {
   line_id: Text,
   details: Details,
-  own_team: Text?,  // the team of whoever is looking
-  helper: Text?,    // their name
+  own_team: Text?,         // the team of whoever is looking
+  helper: Text?,           // their name
   helper_address: Email?,  // Nobody checks their name, but they've shown that this is theirs.
-  is_disabled: Bool,  // whether the claimant's account is
+  is_disabled: Bool,       // whether the claimant's account is
   claimants_mail_failed_on: Date?,
   helpers_mail_failed_on: Date?,
   limit: Int?,
@@ -80,7 +80,11 @@ fn board_of(db: State, accounts: Members, user: User, now: Now, line_id: Text) -
     helper_address,
     is_disabled: access.is_disabled(accounts, line.claimant_id),
     claimants_mail_failed_on: deliveries.failed_on(db, line_id, line.details.email),
-    helpers_mail_failed_on: if helper_address is some(address) { deliveries.failed_on(db, line_id, address) } else { none },
+    helpers_mail_failed_on: if helper_address is some(address) {
+      deliveries.failed_on(db, line_id, address)
+    } else {
+      none
+    },
     limit: line.limit,
     open: line.open.map(open => Entry(db, line_id, open.question, :open(open.deadline(today)))),
     waiting: line.waiting.map(question => Entry(db, line_id, question, :waiting(Waiting {

@@ -61,7 +61,8 @@ pub data Model {
   shows_count: Bool = false,
   is_disabled: Bool = false,
   invitee: Who? = none,
-  invited_on: List<Int> = [],  // A day's steps take seconds, and come 24 hours after the last day's.
+  // A day's steps take seconds, and come 24 hours after the last day's.
+  invited_on: List<Int> = [],
   helper: Who? = none,
   items: List<Item> = [],  // Those at each stage are in the order that they got there.
 }

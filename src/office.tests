@@ -1,6 +1,5 @@
 // The people in most scenes. Sam is in Payments, Tia is in Health, and Ann is a claimant.
 import calls { Edit, ExportCall, Seen, Uploads }
-import test_tabs
 import server/scenarios { TestClient }
 import ../share/answer { Answer, AnswerText }
 import ../share/limits { Limit }

@@ -205,9 +205,17 @@ pub fn all_signed(before: State, after: State, tx: Tx) -> Bool {
 fn is_true_author(author: Author, line: Line, user_id: Str) -> Bool {
   match author {
     :named_claimant(name) => user_id == line.claimant_id and name == line.details.name
-    :helper(helper) => user_id == helper.id and line.helper?.account == helper and spelling.has_visible_letter(helper.name)
+    :helper(helper) => user_id == helper.id and line.helper?.account == helper
     :unnamed_claimant => false
   }
+}
+
+pub fn all_helpers_named(before: ClosedQuestions, after: ClosedQuestions) -> Bool {
+  after.all_changes(before, (_, _, new_row) => {
+    :replied(reply) = contents(new_row else return true).outcome else return true
+    :helper(helper) = reply.author else return true
+    spelling.has_visible_letter(helper.name)
+  })
 }
 
 // ## What a team relies on
@@ -225,7 +233,8 @@ fn keeps_needed_words(follows: Follows, line_id: Text, was: Line, question: Ques
   question.number > was.last_number
     or was.open.any(it => asks_the_same(it.question, question))
     or was.waiting.any(it => asks_the_same(it, question))
-    or follows.all_with_key(it => it.question, (line_id, question.number))
+    or follows
+      .all_with_key(it => it.question, (line_id, question.number))
       .keys()
       .all(key => key.0 == question.asker.team)
 }

@@ -9,8 +9,8 @@ import ./question { ClosedQuestion }
 import ./rules
 import ./state { State }
 
-// Whatever has made room, the next questions come up in the same change. A claimant whose account is
-// disabled has none.
+// Whatever has made room, the next questions come up in the same change. A claimant whose account
+// is disabled has none.
 pub fn save_line(edit db: State, tx: Tx, line_id: Str, take changed: Line) {
   // Each caller shows that its own edit is fair. The claim then covers what's saved, which is how
   // `State.rules` is proved.
@@ -43,6 +43,9 @@ pub fn save_line(edit db: State, tx: Tx, line_id: Str, take changed: Line) {
   already_open = changed.open.size
   if not access.is_disabled(tx.members, changed.claimant_id) {
     changed.bring_up_next(calendar.office_date(tx.now))
+  } else {
+    prove rules.saved_line(db.lines, line_id) is some(was)
+      and (if changed.waiting == was.waiting { rules.only_moves_up(was, changed) })
   }
 
   if changed.open.size > already_open { announce(edit db, tx, line_id, changed) }
@@ -59,5 +62,9 @@ pub fn announce(edit db: State, tx: Tx, line_id: Str, line: Line) {
 
 // Records how a question ended. The caller takes it out of the line.
 pub fn save_closed(edit db: State, line_id: Str, take closed: ClosedQuestion) {
+  claim db.closed.differs_only_at((old db).closed, (line_id, (old closed).question.number))
+  claim rules.saved_record(db.closed, line_id, (old closed).question.number) is some(row)
+    and identical(row, old closed)
+
   db.closed.insert((line_id, closed.question.number), Private(line_id, closed))
 }

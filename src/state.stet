@@ -201,6 +201,12 @@ pub State is saved_state.Stored {
     )
     proved require kept_signatures
 
+    kept_named = tx.keeps_rule(
+      "a helper's reply is signed with a name that can be seen",
+      rules.all_helpers_named(before.closed, closed),
+    )
+    proved require kept_named
+
     kept_questions = tx.keeps_rule(
       "no question is lost, or put back in line",
       rules.none_lost(before.lines, lines, closed),

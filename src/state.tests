@@ -435,5 +435,5 @@ test "a helper can't accept or reply under a name that can't be seen" {
   expect broken_from(before, "di", :member, current => {
     current.lines.put("ann", Private("ann", line))
     current.closed.put(("ann", 1), Private("ann", record_of(1, reply_from(:helper(nameless)))))
-  }).contains("signed")
+  }).contains("can be seen")
 }

@@ -54,7 +54,7 @@ view ClaimantsScreen() at "/claimants" in Shell {
   if @is_adding { <NewClaimantDialog on.close={@is_adding = false}/> }
 }
 
-view StatusBadge(status: Status) {<span class="badge {tone(status)}">{status.label}</span>}
+view StatusBadge(status: Status) { <span class="badge {tone(status)}">{status.label}</span> }
 
 table tone(status: Status) -> Literal {
   :overdue     => "danger"
