@@ -6,6 +6,7 @@ import ../share/wording { Gist }
 import ./access
 import ./line { Line }
 import ./question { Question }
+import ./rules
 import ./state { State }
 
 pub fn follow(edit db: State, team: Str, line_id: Str, number: Int) {
@@ -18,6 +19,8 @@ fn followers(db: State, line_id: Str, number: Int) -> List<Text> {
 
 // The teams that need a question, apart from the one that asked it.
 pub fn other_teams(db: State, line_id: Str, question: Question) -> List<Text> {
+  claim result.is_empty() == rules.is_only_for_asker(db.follows, line_id, question)
+
   followers(db, line_id, question.number).filter(team => team != question.asker.team)
 }
 

@@ -62,7 +62,7 @@ pub fn Line.take_out(edit self, number: Int) -> (Question, Dates?)? {
     earlier.question.number == number or rules.stays_open(self, earlier)
   }
 
-  claim rules.shows_nothing_new(old self, self)
+  claim rules.shows_nothing_new(old self, self) and rules.has_no_other_questions(old self, self)
   claim if (old @open).any(it => it.question.number == number) { @waiting == old @waiting }
   claim every today: Date { rules.has_fair_dates(old self, self, today) }
 
@@ -77,6 +77,7 @@ pub fn Line.take_out(edit self, number: Int) -> (Question, Dates?)? {
 // Puts a changed copy of the waiting question that's at `from` back in line, at `to`.
 pub fn Line.replace_waiting(edit self, from: Int, to: Int, take changed: Question) {
   require 0 <= to <= from < @waiting.size and changed.number == @waiting[from].number
+  claim every question in @waiting { question == old changed or (old @waiting).has(question) }
   claim every number: Int { rules.holds(self, number) == rules.holds(old self, number) }
   claim rules.keeps_numbers(old self, self)
 
@@ -132,6 +133,7 @@ pub fn Line.bring_up_next(edit self, today: Date) {
   }
 
   // An edit that keeps the rules still does once this has followed it.
+  claim rules.has_no_other_questions(old self, self)
   claim every number: Int { rules.holds(self, number) == rules.holds(old self, number) }
   claim every earlier: OpenQuestion {
     if rules.stays_open(old self, earlier) { rules.stays_open(self, earlier) }

@@ -223,20 +223,32 @@ pub fn all_helpers_named(before: ClosedQuestions, after: ClosedQuestions) -> Boo
 pub fn all_keep_needed_words(before: State, after: State) -> Bool {
   after.lines.all_changes(before.lines, (line_id, old_row, new_row) => {
     (was, now) = (contents(old_row else return true), contents(new_row else return true))
-    now.open.all(it => keeps_needed_words(before.follows, line_id, was, it.question))
-      and now.waiting.all(it => keeps_needed_words(before.follows, line_id, was, it))
+    keeps_needed_words(before.follows, line_id, was, now)
   })
 }
 
+pub fn keeps_needed_words(follows: Follows, line_id: Text, was: Line, now: Line) -> Bool {
+  now.open.all(it => may_ask(follows, line_id, was, it.question))
+    and now.waiting.all(it => may_ask(follows, line_id, was, it))
+}
+
+pub spec fn has_no_other_questions(was: Line, now: Line) -> Bool {
+  (every open in now.open {
+    (any it in was.open { it.question == open.question }) or was.waiting.has(open.question)
+  }) and every question in now.waiting { was.waiting.has(question) }
+}
+
 // A question that was in the line asks what it did, unless no other team needed it.
-fn keeps_needed_words(follows: Follows, line_id: Text, was: Line, question: Question) -> Bool {
+fn may_ask(follows: Follows, line_id: Text, was: Line, question: Question) -> Bool {
   question.number > was.last_number
     or was.open.any(it => asks_the_same(it.question, question))
     or was.waiting.any(it => asks_the_same(it, question))
-    or follows
-      .all_with_key(it => it.question, (line_id, question.number))
-      .keys()
-      .all(key => key.0 == question.asker.team)
+    or is_only_for_asker(follows, line_id, question)
+}
+
+pub fn is_only_for_asker(follows: Follows, line_id: Str, question: Question) -> Bool {
+  keys = follows.all_with_key(it => it.question, (line_id, question.number)).keys()
+  keys.all(key => key.0 == question.asker.team)
 }
 
 fn asks_the_same(earlier: Question, later: Question) -> Bool {

@@ -37,6 +37,7 @@ pub fn save_line(edit db: State, tx: Tx, line_id: Str, take changed: Line) {
       and rules.keeps_numbers(was, now)
       and (if (old changed).waiting == was.waiting { rules.only_moves_up(was, now) })
       and (old changed).open.all(it => now.open.has(it))
+      and rules.has_no_other_questions(old changed, now)
       and every number: Int { rules.holds(now, number) == rules.holds(old changed, number) }
   }
 

@@ -237,10 +237,11 @@ pub State is saved_state.Stored {
     )
     proved require kept_numbers
 
-    tx.guard_rule(
+    kept_words = tx.keeps_rule(
       "a question that another team needs keeps its words and its kind of answer",
       rules.all_keep_needed_words(before, after),
     )
+    proved require kept_words
   }
 
   // This also runs as the server starts, on the rows that another release has saved.
