@@ -7,6 +7,7 @@ import ../share/wording { Wording }
 import ./account { joined, signed_in }
 import ./asking
 import ./claimants
+import ./harms { guess_wording }
 import ./helpers
 import ./line { address, details, march }
 import ./main { play }
@@ -39,6 +40,8 @@ test "only staff can tell what a member's email address is" with scenarios {
       () => admin.post_call(Server.people.invite("Ann", "ann@example.com", :member)),
       () => admin.post_call(Server.people.invite("Ann", "amy@example.com", :member)),
     )
+
+    for outsider in [bo, anonymous()] { guess_wording(outsider, "a line", 1) }
   })
 }
 

@@ -2,8 +2,9 @@ import calls { Edit, Seen, Uploads }
 import server/scenarios { Reply, TestClient }
 import server/two_worlds
 import ../share/answer { Answer }
-import ../share/wording { AnswerKind, DaysToReply, Wording }
+import ../share/wording { AnswerKind, DaysToReply, Gist, Wording }
 import ./asking
+import ./following
 import ./helpers
 import ./line { address, march }
 import ./main { play }
@@ -11,6 +12,7 @@ import ./more_time
 import ./office { Office }
 import ./preferences
 import ./replies
+import ./withdrawing { Asked }
 
 with scenarios
 
@@ -81,14 +83,22 @@ fn probe(office: Office, bo: TestClient) {
       }
 
       _ = outsider.post_call(Server.more_time.add_week(office.line_id, number, Seen.of(march(8))))
-      guess = Wording { text: "Rent, waiting?" }
-      _ = outsider.post_call(Server.asking.reword(office.line_id, number, Edit.of(guess, guess)))
+      guess_wording(outsider, office.line_id, number)
     }
 
     _ = outsider.post_call(Server.preferences.set_limit(5))
   }
 
   office.ann.send(Server.preferences.set_limit(1))
+}
+
+// Each call that compares a question with the words that it's sent.
+pub fn guess_wording(outsider: TestClient, line_id: Text, number: Int) {
+  guess = Wording { text: "Rent, waiting?" }
+  (asked, gist) = (Seen.of(Asked { number, wording: guess }), Gist(number, guess))
+  _ = outsider.post_call(Server.asking.reword(line_id, number, Edit.of(guess, guess)))
+  _ = outsider.post_call(Server.following.need_too(line_id, Seen.of(gist)))
+  _ = outsider.post_call(Server.withdrawing.withdraw(line_id, asked, Seen.of(some(gist))))
 }
 
 test "a removed helper can't tell what the claimant replies" {
@@ -101,5 +111,7 @@ test "a removed helper can't tell what the claimant replies" {
     _ = worlds.secretly(owner: office.ann, outsiders: [bo], () => {
       office.ann.post_call(office.reply(1, "A private matter"))
     })
+
+    guess_wording(bo, office.line_id, 1)
   })
 }
