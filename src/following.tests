@@ -33,6 +33,12 @@ test "a question that another team needs keeps its words and kind, but not its r
       expect office.sam.send(rewording(office, changed)) fails e and e.message.contains("Health")
     }
 
+    tab = office.sam.open_tab("/claimants/{office.line_id}")
+    tab.click("Reword question 2")
+    tab.type(css("dialog textarea[required]"), doctor.text)
+    tab.click("Save wording")
+    expect tab.has_text(css("dialog"), "also needed by Health")
+
     _ = office.sam.send(rewording(office, Wording { ..rent, why: "To pay it.", days: 21 }))
     office.ann.send(office.reply(1))
     office.ann.send(office.reply(2, "£540"))
