@@ -1,13 +1,8 @@
 # Notes
 
 ## Open questions about the spec
-- **What happens to open questions when a claimant lowers their limit?** They stay open and keep their reply dates, and nothing new comes until there's room. The page folds away those beyond the limit, and keeps the soonest due in front, so "I need more time" can swap the question that's shown. Putting them back in line would let anyone wipe out a reply date.
-- **When has a question "reached" the claimant?** When it leaves the line and appears on their page, which they're emailed about. It doesn't wait for them to look. But nothing leaves the line until they've signed in once and chosen a limit.
-- **What follows from a late reply?** Nothing, in this app. The question stays open, can still be answered, and is shown to staff as overdue. It still takes up a place.
-- **Is it a secret that other questions exist?** Only loosely. A claimant's browser is sent each question's number, which their page shows only in a file's link. A gap in those tells someone who looks how many others were asked, even with the count off, but not what they say. Hiding that would take a second set of ids.
-- **What if the wrong person starts a claim, or a claimant loses their mailbox?** Whoever has the address can start, and from then on nobody can move the line. Staff have to disable that account and any helper's, change the old line's reference, and add the claimant again, without their past answers. Letting staff move a line would let them reply as the claimant.
-- **Should a half-written reply outlast a sign-out?** It does, on that device, for the same account's next sign-in. A removed helper can still read what they'd typed themselves.
-- **Where is the office?** In the UK. A day ends at midnight in London, and weekends and holidays count like other days.
+- **Should a past reply from a helper with no visible name be signed again?** It isn't, since a signature never changes (rule 8). So one that an earlier release saved still reads just "(helper)".
+- **Should a claimant who already had an account, and was added under an earlier release, be mailed now?** They aren't. They're among those whom the table calls "Not started", and staff have to tell them.
 
 ## Rules that must always hold
 1. A question that's still waiting in line has no reply date, so it can never be overdue.
@@ -33,11 +28,17 @@
 
 ## Other rules
 - A limit is from 1 to 5. A question gives from 7 to 28 days, and a reply on the last day is in time.
+- The office is in the UK. A day ends at midnight in London, and weekends and holidays count like other days.
+- A question has reached the claimant when it leaves the line and appears on their page, whether or not they look. Nothing leaves the line until they've signed in once and chosen a limit.
+- When a claimant lowers their limit, open questions stay open and keep their reply dates, and nothing new comes until there's room. The page folds away those beyond the limit, and keeps the soonest due in front, so "I need more time" can swap the question that's shown.
+- A late question stays open, can still be answered, still takes up a place, and is shown to staff as overdue. Nothing else follows from it in this app.
 - The claimant's side can add a week to a reply date twice, and staff any number of times. If the date has passed, the week runs from today.
 - "I don't understand this" is a reply. It frees the place, and the team has to ask again.
 - A reply keeps the name that it was sent under, even if the claim's name is corrected later. If a claimant's name has "helper" in it, their own replies add "(claimant)". Those from before their names were saved are signed "the claimant".
 - A reply can have three photos or PDFs, of up to 10 MB each. If a file's name doesn't end in its type, that's added, as in "rent.bat.pdf".
-- A claimant is only told how many questions are waiting if they switch that on.
+- A claimant is only told how many questions are waiting if they switch that on. It's switched off if the line moves to another account.
+- A claimant's browser is sent each question's number. A gap in those tells someone who looks how many others were asked, even with the count off, but not what they say.
+- A half-written reply outlasts a sign-out, on that device, for the same account's next sign-in. A removed helper can still read what they'd typed themselves.
 - A claimant has one helper, whom they can name once they've chosen a limit. One person can help several claimants.
 - A claimant can send five invitations in any 24 hours, whatever the addresses and however they end. The next is refused, with the minute at which they can try again. Removing a helper is never refused.
 - A helper types their name as they accept. It goes on their replies for that claimant, and becomes their account's name. It needs a visible letter, of any alphabet, and is otherwise unchecked, so the board shows their address beside it.
@@ -47,6 +48,7 @@
 - Anyone can create an account, but only staff can make it a claimant's. No two claimants share a reference, whatever its case and spaces.
 - When a claim is put on an account that can already sign in, by adding it or correcting its address, that address is mailed once to sign in and choose a limit, unless they have by then. The mail gives no name, reference or question. If the account is disabled, it waits until that's enabled.
 - Staff can change a claimant's address only until the claimant has chosen a limit. Until then, saving their details sends a new invitation if they can't sign in yet.
+- A line that has started never moves. If the wrong person starts it, or the claimant loses their mailbox, staff disable that account and any helper's, change the old line's reference, and add the claimant again, without their past answers.
 - Staff can delete an account whose invitation hasn't been used, unless it's a claimant's.
 - While a claimant is disabled, staff can still ask, and their helper can still answer what's open, which keeps its reply date. The board and the table say "Can't sign in". The table shows that beside any "Overdue", and sorts and filters such a row as overdue.
 - When they're enabled again, each open question that's late or has under seven days left becomes due seven days from that day, without using their own extra weeks. Then the line moves up, and the usual mail goes if anything is open.

@@ -1,4 +1,5 @@
-// Whether the latest notice to each person on a line went, so that staff can be told if it didn't.
+// How the mail to each person on a line stands: whether they're owed a welcome, and whether their
+// latest notice went, so that staff can be told if it didn't.
 import email { Email }
 import time { Date }
 import ./calendar
