@@ -1,14 +1,13 @@
 # Notes
 
 ## Open questions about the spec
-- **Should a past reply from a helper with no visible name be signed again?** It isn't, since a signature never changes (rule 8). So one that an earlier release saved still reads just "(helper)".
-- **Should a claimant who already had an account, and was added under an earlier release, be mailed now?** They aren't. They're among those whom the table calls "Not started", and staff have to tell them.
+There are none.
 
 ## Rules that must always hold
 1. A question that's still waiting in line has no reply date, so it can never be overdue.
 2. A question gets its reply date on the day that it reaches the claimant, with all the time that was promised. That date never moves earlier.
 3. No new question is shown while the claimant is at their limit, whichever team is asking.
-4. No question is kept waiting while the claimant has room for it. So answering one brings up the next. A claimant whose account is disabled has no room.
+4. No question is kept waiting while the claimant has room for it. So answering one brings up the next. A claimant who is on a break, or whose account is disabled, has no room.
 5. Only the claimant chooses their limit and names their helper.
 6. A reply comes from the claimant or their current helper, and a helper's always carries the helper's name, which can be seen.
 7. A helper who has been removed can see and do nothing more, from that moment.
@@ -16,13 +15,16 @@
 9. Claimants and helpers can't read a question that hasn't reached them.
 10. A team that relies on a question gets the reply to the words that it relied on, or hears that it was withdrawn.
 11. No question reaches a claimant whose account is disabled.
+12. During a break, no question reaches the claimant and none of theirs is overdue.
+13. Nobody but the claimant can cut short a break that they started.
+14. Starting, lengthening or ending a break never makes a reply date earlier.
 
 ### Who may see and do what
 | Person | Sees | Does |
 |-|-|-|
-| A claimant | Their own open questions, and the past ones that reached them | Replies, asks for more time, sets their limit, and names or removes their helper |
-| Their helper | The same questions | Replies, asks for more time, and steps down |
-| Staff, of any team | Every claimant's whole line, with its replies, and the list of accounts | Add claimants, and add, reword, move up and withdraw questions. They give more time, can disable a claimant's or a helper's account, and never reply |
+| A claimant | Their own open questions, and the past ones that reached them | Replies, asks for more time, sets their limit, and names or removes their helper. Starts or lengthens a break, and ends any |
+| Their helper | The same questions | Replies, asks for more time, and steps down. Starts or lengthens a break, and ends one that they started |
+| Staff, of any team | Every claimant's whole line, with its replies, and the list of accounts | Add claimants, and add, reword, move up and withdraw questions. They give more time, can disable a claimant's or a helper's account, and never reply. They start or lengthen a break, and end one that staff started |
 | An admin | What staff see | What staff do. They also invite staff, give roles and disable any account but their own |
 | Anyone else | Only an invitation to help that was sent to their address | Accepts or declines it |
 
@@ -30,7 +32,7 @@
 - A limit is from 1 to 5. A question gives from 7 to 28 days, and a reply on the last day is in time.
 - The office is in the UK. A day ends at midnight in London, and weekends and holidays count like other days.
 - A question has reached the claimant when it leaves the line and appears on their page, whether or not they look. Nothing leaves the line until they've signed in once and chosen a limit.
-- When a claimant lowers their limit, open questions stay open and keep their reply dates, and nothing new comes until there's room. The page folds away those beyond the limit, and keeps the soonest due in front, so "I need more time" can swap the question that's shown.
+- When a claimant lowers their limit, open questions stay open and keep their reply dates, and nothing new comes until there's room. The page folds away those beyond the limit, and keeps the soonest due in front, so "I need more time" can swap the question that's shown. By the heading it says how many are folded away, and how many of those are late.
 - A late question stays open, can still be answered, still takes up a place, and is shown to staff as overdue. Nothing else follows from it in this app.
 - The claimant's side can add a week to a reply date twice, and staff any number of times. If the date has passed, the week runs from today.
 - "I don't understand this" is a reply. It frees the place, and the team has to ask again.
@@ -42,17 +44,18 @@
 - A claimant has one helper, whom they can name once they've chosen a limit. One person can help several claimants.
 - A claimant can send five invitations in any 24 hours, whatever the addresses and however they end. The next is refused, with the minute at which they can try again. Removing a helper is never refused.
 - A helper types their name as they accept. It goes on their replies for that claimant, and becomes their account's name. It needs a visible letter, of any alphabet, and is otherwise unchecked, so the board shows their address beside it.
-- A helper who accepted without such a letter, under an earlier release, can't reply until they've been invited again and given a name.
+- A helper who accepted without such a letter, under an earlier release, can't reply or start a break until they've been invited again and given a name. A reply that they sent back then isn't signed again, and still reads just "(helper)".
 - Nobody checks a claimant's name either, so staff could spell "helper" in it with look-alike letters. Correcting a claim's name doesn't change the name of its account.
 - A staff account can't be a claimant's or a helper's, so staff use a personal address for that.
 - Anyone can create an account, but only staff can make it a claimant's. No two claimants share a reference, whatever its case and spaces.
-- When a claim is put on an account that can already sign in, by adding it or correcting its address, that address is mailed once to sign in and choose a limit, unless they have by then. The mail gives no name, reference or question. If the account is disabled, it waits until that's enabled.
+- When a claim is put on an account that can already sign in, by adding it or correcting its address, that address is mailed once to sign in and choose a limit, unless they have by then. The mail gives no name, reference or question. If the account is disabled, it waits until that's enabled. Someone who was added before there was such a mail isn't sent it: the table calls them "Not started", and staff have to tell them.
 - Staff can change a claimant's address only until the claimant has chosen a limit. Until then, saving their details sends a new invitation if they can't sign in yet.
 - A line that has started never moves. If the wrong person starts it, or the claimant loses their mailbox, staff disable that account and any helper's, change the old line's reference, and add the claimant again, without their past answers.
 - Staff can delete an account whose invitation hasn't been used, unless it's a claimant's.
-- While a claimant is disabled, staff can still ask, and their helper can still answer what's open, which keeps its reply date. The board and the table say "Can't sign in". The table shows that beside any "Overdue", and sorts and filters such a row as overdue.
+- While a claimant is disabled, staff can still ask, and their helper can still answer what's open, which keeps its reply date. The board and the table say "Can't sign in". The table shows that beside any "Overdue" or "On a break", and sorts and filters such a row as overdue or on a break.
 - When they're enabled again, each open question that's late or has under seven days left becomes due seven days from that day, without using their own extra weeks. Then the line moves up, and the usual mail goes if anything is open.
 - To end a claim, staff withdraw its questions and disable the account. Nothing is ever deleted.
+- The board shows each question's kind of answer.
 - Staff choose their own team. Only the team that asked can reword a question, and only while it waits.
 - While another team needs a question, any change to its words, even of a capital, or to its kind of answer is refused, naming those teams. Its reason and days can still change.
 - "We need this too", or a withdrawal as a repeat, is refused if the words or kind of the question relied on aren't those that the page showed.
@@ -63,3 +66,15 @@
 - A team's inbox keeps each reply, and each withdrawal by another team, until someone there presses Done. A team that everyone has left can still be chosen until then.
 - Mail about new questions goes ten minutes after the first of them, to the claimant and the helper, unless nothing is open by then. Whoever brought a question up isn't mailed about it, and nor is anyone whose account is disabled. It never says what was asked.
 - If the relay refuses such a mail or the one that asks for a limit, or it's given up after three days of trying, the board says whose it was (the claimant's or the current helper's) and on what day, until a later one to them goes. Reply dates don't change.
+
+### Breaks
+- Once a claimant has chosen a limit, they, their helper or staff can start a break, with no reason asked. It begins at once, and there's one at a time. The day back is from tomorrow to 28 days ahead, or 90 for staff.
+- The claimant and their helpers can start three between them in any 365 days, however those end. A fourth is refused, with the day on which they can start another, and that the office can give one sooner. Breaks that staff start don't count.
+- As it starts, each open question's reply date moves later by the days from today to the day back, and to at least seven days after the day back. That includes late and folded-away questions, and uses none of the claimant's extra weeks.
+- The new reply dates are shown before it's confirmed, and the claimant or helper is told how many breaks are left. If midnight has passed since, they're shown the dates again first.
+- During it, neither the claimant nor their helper is mailed about questions, even by a mail that was about to go. An invitation to help still goes. Open questions can be answered or given more time, and staff can do all that they could before.
+- The claimant or helper can move the day back later, up to 28 days from the break's start, and staff up to 90 days from today. Open questions move by the days added. That isn't a new break, and doesn't change who started it. Asking for the day that it already has changes nothing.
+- A break ends by itself as the day back begins in London, or when the server next starts. If it's ended early, reply dates stay where they are. Either way the line moves up, and the usual mail goes if anything is open, though not to whoever ended it.
+- A break outlasts the helper who started it, and their successor can't end it. Disabling or enabling the claimant doesn't end it, and a disabled claimant's line still waits after it.
+- During it, the page of questions leads with the day back and who started it, and folds the open questions away. The board says the same, and that a new question will wait. The claimant or a helper is named as on a reply, and staff as "NAME at the office", with the name that they had then.
+- The table says "On a break" with the day back, and can be filtered by that status. A team's inbox lists each claimant on a break who has an open or waiting question that the team needs, with the soonest back first.
