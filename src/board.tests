@@ -101,3 +101,19 @@ test "the forecast counts the questions that are open beyond a lowered limit" wi
     expect (tab.count(css(".places > .filled")), tab.count(css(".places > .extra"))) == (3, 2)
   })
 }
+
+test "the board shows each question's kind of answer, at every stage" with test_tabs {
+  play(() => {
+    office = Office(limit: 1)
+    office.ask(["Closed?"])
+    office.ann.send(office.reply(1))
+    _ = office.sam.send(Server.asking.ask(office.line_id, Wording {
+      text: "Open?",
+      kind: :yes_or_no,
+    }))
+
+    office.ask(["Waiting?"])
+    expect office.tia.open_tab("/claimants/{office.line_id}").texts(css(".entry .kind"))
+      == ["· answer yes or no", "· answer in their words", "· answer in their words"]
+  })
+}

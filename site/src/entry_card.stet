@@ -1,7 +1,7 @@
 // One question, as staff see it.
 import calls
 import widgets/toasts
-import ../../share/wording { Gist }
+import ../../share/wording { AnswerKind, Gist }
 import ../../src/asking
 import ../../src/board { Board, Entry, Waiting }
 import ../../src/following
@@ -22,6 +22,7 @@ pub view EntryCard(board: Board, entry: Entry) {
     <p class="byline">
       <TeamBadge team={entry.team}/>
       <span>"Question {entry.number}, asked by {entry.asker} on {short_date(entry.asked_on)}"</span>
+      <span class="kind">"· {kind_in_words(entry.wording.kind)}"</span>
       if not entry.also_for.is_empty() {
         <span>"· also for"</span>
         for team in entry.also_for { <TeamBadge team={team}/> }
@@ -58,6 +59,11 @@ pub view EntryCard(board: Board, entry: Entry) {
       <WithdrawDialog board={board} entry={entry} on.close={@is_withdrawing = false}/>
     }
   </li>
+}
+
+table kind_in_words(kind: AnswerKind) -> Str {
+  :in_words  => "answer in their words"
+  :yes_or_no => "answer yes or no"
 }
 
 view ReplyDate(line_id: Text, number: Int, deadline: Deadline) {
