@@ -1,5 +1,6 @@
 import test_tabs { css }
 import server/scenarios { becomes_true, wait }
+import ../share/limits { Limit }
 import ./account { joined }
 import ./asking
 import ./main { play }
@@ -106,5 +107,30 @@ test "every screen of a claimant's or a helper's says whether a reply date has p
       in_the_past = screen.split_text("was Monday 15 March").list().size - 1
       expect mentions > 0 and in_the_past == if days > 14 { mentions } else { 0 }
     }
+  })
+}
+
+test "the heading says how many are folded away, and how many of those are late" with test_tabs {
+  play(() => {
+    office = Office(limit: 3)
+    for text in ["First?", "Second?", "Third?"] {
+      office.ask([text])
+      wait(24h)
+    }
+
+    // They're due on March 15, 16 and 17.
+    cases: [(Limit, Int, List<Text>)] = [
+      (1, 16, ["2 more are folded away below."]),
+      (1, 17, ["2 more are folded away below. One of them is late."]),
+      (1, 18, ["2 more are folded away below. 2 of them are late."]),
+      (2, 17, ["1 more is folded away below."]),
+      (2, 18, ["1 more is folded away below. It's late."]),
+      (3, 18, []),
+    ]
+
+    (limit, day, expected) = cases[each(0..6)]
+    office.ann.send(Server.preferences.set_limit(limit))
+    wait(24h * (day - 4))
+    expect office.ann.open_tab("/").texts(css("hgroup #folded")) == expected
   })
 }

@@ -21,6 +21,7 @@ pub view DeskView(desk: Desk) {
   }
   <hgroup>
     <h1>{headline(@in_front)}</h1>
+    if desk.cards.size > @limit { <p id="folded">{folded_away(desk.cards[@limit..])}</p> }
     <p class="row" id="pace">
       <Places limit={@limit} filled={@in_front}/>
       if desk.helper_signature is none {
@@ -69,6 +70,17 @@ table headline(count: Int) -> Text {
   0    => "Nothing to answer"
   1    => "One question to answer"
   else => "{count} questions to answer"
+}
+
+fn folded_away(cards: [Card]) -> Text {
+  lateness: Text = match (cards.size, cards.count(card => card.deadline.is_overdue)) {
+    (_, 0) => ""
+    (1, _) => " It's late."
+    (_, 1) => " One of them is late."
+    (_, late) => " {late} of them are late."
+  }
+
+  "{cards.size.with_noun("more is", "more are")} folded away below.{lateness}"
 }
 
 pub fn at_a_time(limit: Int) -> Text {
