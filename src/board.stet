@@ -3,6 +3,7 @@ import email { Email }
 import time { Date }
 import server/backend { Now, Request, Staff, User }
 import server/members { Members }
+import server/saved_state
 import ../share/wording { Wording }
 import ./access
 import ./calendar
@@ -44,29 +45,36 @@ pub data Board {
   closed: List<Entry>,  // The latest is first.
 }
 
-// A query that takes the State can't read the accounts.
+// No waiting question has a date, and each reply date and each reply is as it's saved.
+spec fn Board.is_true(self, db: State, line_id: Text, today: Date) -> Bool {
+  (every entry in @waiting { entry.stage is :waiting(_) })
+    and (every entry in @open {
+      entry.stage is :open(deadline)
+        and shown.is_true_deadline(db, line_id, entry.number, deadline, today)
+    })
+    and every entry in @closed {
+      entry.stage is :closed(ending) and shown.is_true_ending(db, line_id, entry.number, ending)
+    }
+}
+
+// A query that takes the State can't read the accounts. So this reads the State itself, and its
+// claim is about the one that the store gave it.
 export query get(staff: Staff, request: Request, now: Now, line_id: Text) -> Board {
+  claim if succeeds {
+    last saved_state.Database<State>.state returned db
+      and result.is_true(db, line_id, calendar.office_date(now))
+  }
+
   accounts = database.members()
-  database.read(request, db => board_of(db, accounts, User.of_staff(staff), now, line_id))
+  database.read(request, db => {
+    board = board_of(db, accounts, User.of_staff(staff), now, line_id)
+    prove board.is_true(db, line_id, calendar.office_date(now))
+    board
+  })
 }
 
 fn board_of(db: State, accounts: Members, user: User, now: Now, line_id: Text) -> Board {
-  claim if succeeds {
-    every entry in result.waiting { entry.stage is :waiting(_) }
-  }
-
-  claim if succeeds {
-    every entry in result.open {
-      entry.stage is :open(deadline)
-        and shown.is_true_deadline(db, line_id, entry.number, deadline, calendar.office_date(now))
-    }
-  }
-
-  claim if succeeds {
-    every entry in result.closed {
-      entry.stage is :closed(ending) and shown.is_true_ending(db, line_id, entry.number, ending)
-    }
-  }
+  claim if succeeds { result.is_true(db, line_id, calendar.office_date(now)) }
 
   line = access.line(db, user, line_id, :manage)
   closed = latest_first(access.closed_questions(db, user, line_id))

@@ -6,6 +6,7 @@ import server/backend { After, Now, Request, Staff, Tx, User }
 import server/members { Members }
 import server/password_reset
 import server/private_rows { Private }
+import server/saved_state
 import ./access
 import ./account
 import ./account_mail
@@ -43,22 +44,30 @@ pub data Claimant {
 
 pub Claimant is fields.Fields
 
-// A query that takes the State can't read the accounts.
+// However many questions are waiting, and for however long, only an open one makes someone late.
+spec fn Claimant.is_true(self, db: State, today: Date) -> Bool {
+  rules.saved_line(db.lines, @id) is some(line)
+    and (@status is :overdue)
+      == any open in line.open { open.dates.reply_by.day_number() < today.day_number() }
+}
+
+// This reads the State itself, as `board.get` does.
 export query list(staff: Staff, request: Request, now: Now) -> List<Claimant> {
+  claim if succeeds {
+    last saved_state.Database<State>.state returned db
+      and every claimant in result { claimant.is_true(db, calendar.office_date(now)) }
+  }
+
   accounts = database.members()
-  database.read(request, db => claimants_of(db, accounts, User.of_staff(staff), now))
+  database.read(request, db => {
+    claimants = claimants_of(db, accounts, User.of_staff(staff), now)
+    prove every claimant in claimants { claimant.is_true(db, calendar.office_date(now)) }
+    claimants
+  })
 }
 
 fn claimants_of(db: State, accounts: Members, user: User, now: Now) -> List<Claimant> {
-  // However many questions are waiting, and for however long, only an open one makes someone late.
-  claim if succeeds {
-    every claimant in result {
-      rules.saved_line(db.lines, claimant.id) is some(line)
-        and (claimant.status is :overdue) == any open in line.open {
-          open.dates.reply_by.day_number() < calendar.office_date(now).day_number()
-        }
-    }
-  }
+  claim every claimant in result { claimant.is_true(db, calendar.office_date(now)) }
 
   today = calendar.office_date(now)
   db.lines.all().keys().filter_map(id => {
