@@ -7,7 +7,7 @@ import server/members { Members }
 import server/private_rows
 import ./account
 import ./deliveries
-import ./line { Helper, Line }
+import ./line { Helper, Line, Starter }
 import ./notices { Recipient }
 import ./question { Author, ClosedQuestion, Colleague, Question }
 import ./roles { Role }
@@ -32,11 +32,12 @@ fn standing(user: User, saved: Line) -> Standing? {
 
 // To `read` a line is to see what has reached the claimant. To `manage` it is to see all of it, and
 // to change its questions.
-pub type Action = read | add_time | reply | choose_settings | step_down | manage
+pub type Action = read | add_time | take_break | reply | choose_settings | step_down | manage
 
 // The first row that matches wins.
 table refusal(action: Action, who: Standing) -> Str? {
   :read or :add_time | _         => none
+  :take_break        | _         => none
   :reply             | :staff    => "Only the claimant or their helper can reply."
   :reply             | _         => none
   :choose_settings   | :claimant => none
@@ -69,9 +70,9 @@ pub fn line(db: State, user: User, line_id: Str, action: Action) -> Line {
   claim if db.lines.row(line_id)?.owner == line_id
       and rules.saved_line(db.lines, line_id) is some(row) {
     if user.id == row.claimant_id {
-      succeeds == (action is :read | :add_time | :reply | :choose_settings)
+      succeeds == (action is :read | :add_time | :take_break | :reply | :choose_settings)
     } else if row.helper?.account?.id == user.id {
-      succeeds == (action is :read | :add_time | :reply | :step_down)
+      succeeds == (action is :read | :add_time | :take_break | :reply | :step_down)
     }
   }
 
@@ -176,8 +177,8 @@ pub fn check_may_delete(db: State, account_id: Str) {
   }
 }
 
-// Staff can give as much time as they like.
-pub fn uses_own_extensions(user: User, saved: Line) -> Bool {
+// Their extra weeks and their breaks are rationed, and those that staff give aren't.
+pub fn is_claimants_side(user: User, saved: Line) -> Bool {
   standing(user, saved) is not some(:staff)
 }
 
@@ -193,6 +194,15 @@ pub fn author(user: User, saved: Line) -> Author {
     :helper(helper)
   } else {
     :named_claimant(saved.details.name)
+  }
+}
+
+// Returns who a break that this user starts is from.
+pub fn starter(db: State, user: User, saved: Line) -> Starter {
+  if is_claimants_side(user, saved) {
+    :claimants_side(author(user, saved))
+  } else {
+    :staff(account.name_of(db, user.id))
   }
 }
 
@@ -237,6 +247,10 @@ pub fn address_to_tell(db: State, accounts: Members, line_id: Str, to: Recipient
     }
   }
 
+  claim if to is :claimant | :helper and rules.saved_line(db.lines, line_id) is some(row) {
+    row.saved_break is none or result is none
+  }
+
   stored = try db.lines.get(line_id)
   saved = try stored.read(private_rows.read_as(line_id))
   match (to, saved.helper?.account) {
@@ -251,6 +265,7 @@ pub fn address_to_tell(db: State, accounts: Members, line_id: Str, to: Recipient
   }
 }
 
+// Clearing a break plans new mail, so none is needed before that, even once it has run out.
 fn can_answer(accounts: Members, account_id: Str, saved: Line) -> Bool {
-  not saved.open.is_empty() and not is_disabled(accounts, account_id)
+  not saved.open.is_empty() and saved.saved_break is none and not is_disabled(accounts, account_id)
 }

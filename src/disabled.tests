@@ -15,10 +15,6 @@ import ./office { Office }
 
 with scenarios, test_tabs
 
-fn reply_dates(office: Office) -> List<Date> {
-  office.board().open.filter_map(it => if it.stage is :open(due) { due.reply_by } else { none })
-}
-
 // Whether Ann's board, and her row in the table, say that she can't sign in.
 fn is_marked(office: Office) -> List<Bool> {
   [
@@ -45,7 +41,7 @@ test "a question waits for a disabled claimant, and reaches them when they're en
     expect not office.screen("/claimants/{office.line_id}").contains("straight away")
 
     office.sam.send(office.disabling("ann", false))
-    expect reply_dates(office) == [Date { year: 2027, month: 4, day: 4 }]
+    expect office.reply_dates() == [Date { year: 2027, month: 4, day: 4 }]
     expect is_marked(office) == [false, false] and mail_counts(since) == (1, 0)
   })
 }
@@ -69,12 +65,12 @@ test "a claimant who is enabled has at least a week to reply, and keeps their ow
 
     since = checkpoint()
     office.sam.send(office.disabling("ann", false))
-    expect reply_dates(office) == [march(due_on)] and office.numbers() == ([1], [2])
+    expect office.reply_dates() == [march(due_on)] and office.numbers() == ([1], [2])
     expect mail_counts(since) == (1, 0)
 
     ann = signed_in("ann")
     for week in 1..=3 {
-      asking = Server.more_time.add_week(office.line_id, 1, Seen.of(reply_dates(office)[0]))
+      asking = Server.more_time.add_week(office.line_id, 1, Seen.of(office.reply_dates()[0]))
       expect ann.post_call(asking).status() == if week <= 2 { 200 } else { 400 }
     }
   })
@@ -115,7 +111,7 @@ test "enabling mails both of them if anything is open, and enabling again does n
     wait(24h * 20)
     office.sam.send(office.disabling("ann", false))
     expect mail_counts(since) == if is_open { (1, 1) } else { (0, 0) }
-    expect reply_dates(office) == if is_open { [march(15)] } else { [] }
+    expect office.reply_dates() == if is_open { [march(15)] } else { [] }
   })
 }
 

@@ -1,9 +1,10 @@
 // One claimant's line of questions, which every team shares. Nothing here knows who is calling.
 import email { Email }
 import time { Date }
+import ../share/break_dates { moved_reply_date }
 import ../share/limits { Limit }
 import ../share/wording { Wording }
-import ./question { Colleague, Dates, OpenQuestion, Person, Question }
+import ./question { Author, Colleague, Dates, OpenQuestion, Person, Question }
 import ./rules
 import ./state { UserName }
 
@@ -16,6 +17,12 @@ pub data Details { name: UserName, reference: Reference, email: Email }
 // `account` is none until whoever has the address accepts.
 pub data Helper { email: Email, account: Person? = none }
 
+// Like a reply, a break keeps its own copy of the name.
+pub type Starter = claimants_side(Author) | staff(name: Text)
+
+// `back_on` is the first day that isn't part of it.
+pub data Break { started_on: Date, back_on: Date, starter: Starter }
+
 pub data Line {
   claimant_id: Text,  // the id of their account
   details: Details,
@@ -26,6 +33,13 @@ pub data Line {
   helper: Helper? = none,
   invited_at: List<Moment> = [],  // when they sent their latest invitations to help, in order
   last_number: Int = 0,
+  saved_break: Break? = none,  // This is cleared a moment after it runs out, so ask `break_on`.
+  own_breaks: List<Date> = [],  // when they and their helpers started their latest ones, in order
+}
+
+pub fn Line.break_on(self, today: Date) -> Break? {
+  saved = try @saved_break
+  if time.days_between(today, saved.back_on) > 0 { saved } else { none }
 }
 
 // The open questions, and then those that are waiting.
@@ -110,6 +124,15 @@ pub fn Line.leave_a_week(edit self, today: Date) {
   }
 
   for edit open in @open { open.leave_a_week(today) }
+}
+
+// Saves a break that's new or longer, and moves each reply date by the days that it adds to `from`.
+pub fn Line.set_break(edit self, taken: Break, from: Date) {
+  for edit open in @open {
+    open.dates.reply_by = moved_reply_date(open.dates.reply_by, from, taken.back_on)
+  }
+
+  @saved_break = taken
 }
 
 // Opens questions from the front of the line, for as long as the claimant has room. This is the

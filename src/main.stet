@@ -13,6 +13,7 @@ import server/http
 import server/private_rows
 import server/saved_state
 import ./access
+import ./breaks
 import ./harms  // so that it's proved
 import ./people
 import ./routes
@@ -26,6 +27,7 @@ claim never uses private_rows.read_as except [
   access.closed_questions,
   access.invitation,
   access.address_to_tell,
+  breaks.run_out,
   state.State.rules,
   state.State.invariants,
 ]

@@ -21,7 +21,7 @@ export mutation add_week(
   place = place_of_open(line, number)
   open = line.open[place]
   seen.check_unchanged(open.dates.reply_by, message: "Someone has just moved that reply date.")
-  is_own = access.uses_own_extensions(user, line)
+  is_own = access.is_claimants_side(user, line)
   if is_own and not open.may_extend() {
     fail calls.invalid("That date has been moved twice. Contact the office if you need longer.")
   }

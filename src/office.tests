@@ -1,5 +1,6 @@
 // The people in most scenes. Sam is in Payments, Tia is in Health, and Ann is a claimant.
 import calls { Edit, ExportCall, Seen, Uploads }
+import time { Date }
 import server/scenarios { TestClient }
 import ../share/answer { Answer, AnswerText }
 import ../share/limits { Limit }
@@ -39,6 +40,10 @@ pub fn Office.board(self) -> Board { @sam.send(Server.board.get(@line_id)) }
 pub fn Office.numbers(self) -> (List<Int>, List<Int>) {
   board = @board()
   (board.open.map(it => it.number), board.waiting.map(it => it.number))
+}
+
+pub fn Office.reply_dates(self) -> List<Date> {
+  @board().open.filter_map(it => if it.stage is :open(due) { due.reply_by } else { none })
 }
 
 // The call that answers one of Ann's questions, for anyone to send.

@@ -47,10 +47,10 @@ pub fn place_of_open(line: Line, number: Int) -> Int {
 }
 
 // An earlier release let a helper accept under a name that can't be seen.
-fn check_named(author: Author) {
+pub fn check_named(author: Author) {
   if author is :helper(helper) and not spelling.has_visible_letter(helper.name) {
     fail calls.invalid(
-      "Your replies have to carry your name, and the one that you gave has no letters. Stop helping, and ask to be invited again."
+      "What you send has to carry your name, and the one that you gave has no letters. Stop helping, and ask to be invited again."
     )
   }
 }

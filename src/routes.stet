@@ -7,6 +7,7 @@ import ./account_mail
 import ./asking
 import ./attachments
 import ./board
+import ./breaks
 import ./claimants
 import ./desk
 import ./following
@@ -36,6 +37,7 @@ pub fn add(edit router: backend.Router) {
   account.add_routes(edit router)
   asking.add_routes(edit router)
   board.add_routes(edit router)
+  breaks.add_routes(edit router)
   claimants.add_routes(edit router)
   desk.add_routes(edit router)
   following.add_routes(edit router)
@@ -54,6 +56,7 @@ pub fn add(edit router: backend.Router) {
   backend.add_sign_out(edit router, database)
   router.background(() => account_mail.send_codes(database))
   router.background(() => account_mail.send_links(database))
+  breaks.add_jobs(edit router)
   notices.add_jobs(edit router)
 }
 

@@ -32,8 +32,10 @@ pub fn is_disabled(line: Line, tx: Tx) -> Bool {
   tx.members.get(line.claimant_id) is some(claimant) and claimant.disabled
 }
 
-pub fn none_held_back(before: Lines, after: Lines, tx: Tx) -> Bool {
-  all_edits(before, after, (_, now) => is_disabled(now, tx) or holds_nothing_back(now))
+pub fn none_held_back(before: Lines, after: Lines, tx: Tx, today: Date) -> Bool {
+  all_edits(before, after, (_, now) => {
+    is_disabled(now, tx) or is_on_break(now, today) or holds_nothing_back(now)
+  })
 }
 
 pub fn holds_nothing_back(now: Line) -> Bool {
@@ -61,6 +63,20 @@ fn follows_from(open: OpenQuestion, earlier: OpenQuestion) -> Bool {
   open.question == earlier.question
     and open.dates.reached_on == earlier.dates.reached_on
     and open.dates.reply_by.day_number() >= earlier.dates.reply_by.day_number()
+}
+
+// ## Breaks
+
+pub fn is_on_break(line: Line, today: Date) -> Bool {
+  line.saved_break is some(it) and today.day_number() < it.back_on.day_number()
+}
+
+// This is the one change to a line that nobody makes. All that it can do is move the line up.
+fn only_clears_past_break(was: Line, now: Line, today: Date) -> Bool {
+  was.saved_break is not none
+    and not is_on_break(was, today)
+    and now.saved_break is none
+    and was.open.all(it => now.open.has(it))
 }
 
 // ## Who changes what
@@ -172,13 +188,15 @@ fn claimants_side(line: Line) -> List<Text> {
   }
 }
 
-pub fn all_by_claimants_side(before: Lines, after: Lines, caller: Caller) -> Bool {
+pub fn all_by_claimants_side(before: Lines, after: Lines, caller: Caller, today: Date) -> Bool {
   after.all_changes(before, (_, old_row, new_row) => {
     was = contents(old_row else return false)
     if is_on_claimants_side(was, caller) { return true }
 
-    // Someone who has been invited can accept or decline, but can't touch an open question.
     now = contents(new_row else return false)
+    if only_clears_past_break(was, now, today) { return true }
+
+    // Someone who has been invited can accept or decline, but can't touch an open question.
     is_invited(was, caller) and was.open.all(it => now.open.has(it))
   })
 }

@@ -9,8 +9,8 @@ import ./question { ClosedQuestion }
 import ./rules
 import ./state { State }
 
-// Whatever has made room, the next questions come up in the same change. A claimant whose account
-// is disabled has none.
+// Whatever has made room, the next questions come up in the same change. A claimant who is on a
+// break, or whose account is disabled, has none.
 pub fn save_line(edit db: State, tx: Tx, line_id: Str, take changed: Line) {
   // Each caller shows that its own edit is fair. The claim then covers what's saved, which is how
   // `State.rules` is proved.
@@ -27,7 +27,7 @@ pub fn save_line(edit db: State, tx: Tx, line_id: Str, take changed: Line) {
       and rules.saved_line(db.lines, line_id) is some(now)
       and identical(now, Line { ..old changed, open: now.open, waiting: now.waiting })
       and rules.keeps_to_limit(was, now)
-      and (if rules.is_disabled(now, tx) {
+      and (if rules.is_disabled(now, tx) or rules.is_on_break(now, today) {
         rules.shows_nothing_new(was, now)
       } else {
         rules.holds_nothing_back(now)
@@ -42,8 +42,9 @@ pub fn save_line(edit db: State, tx: Tx, line_id: Str, take changed: Line) {
   }
 
   already_open = changed.open.size
-  if not access.is_disabled(tx.members, changed.claimant_id) {
-    changed.bring_up_next(calendar.office_date(tx.now))
+  day = calendar.office_date(tx.now)
+  if changed.break_on(day) is none and not access.is_disabled(tx.members, changed.claimant_id) {
+    changed.bring_up_next(day)
   } else {
     prove rules.saved_line(db.lines, line_id) is some(was)
       and (if changed.waiting == was.waiting { rules.only_moves_up(was, changed) })

@@ -26,6 +26,7 @@ pub data LineIndexes {
   tidy_reference: store.Index<Text>,  // An earlier release may have saved two that tidy alike.
   helper: store.Index<Text>,          // by account id
   invitee: store.Index<Text>,         // by address, until they accept
+  break_ends: store.Due,
 }
 
 pub LineIndexes is store.Indexes<Text, Private<Line>> {
@@ -34,6 +35,9 @@ pub LineIndexes is store.Indexes<Text, Private<Line>> {
     @reference.add_unique(stored.read_for_index(@reference).details.reference)
     @tidy_reference.add(
       spelling.reference(stored.read_for_index(@tidy_reference).details.reference)
+    )
+    @break_ends.add(
+      stored.read_for_index(@break_ends).saved_break.map(it => calendar.start_of(it.back_on))
     )
     named = stored.read_for_index(@helper).helper else return
     if named.account is some(account) {
@@ -138,6 +142,7 @@ pub State is saved_state.Stored {
     )
     proved require kept_follows
 
+    today = calendar.office_date(tx.now)
     kept_limit = tx.keeps_rule(
       "no new question is shown at the claimant's limit",
       rules.all_keep_to_limit(before.lines, lines),
@@ -152,20 +157,20 @@ pub State is saved_state.Stored {
 
     kept_moving = tx.keeps_rule(
       "no question waits while the claimant has room",
-      rules.none_held_back(before.lines, lines, tx),
+      rules.none_held_back(before.lines, lines, tx, today),
     )
     proved require kept_moving
 
     kept_dates = tx.keeps_rule(
       "a reply date is counted from the day of arrival",
-      rules.all_have_fair_dates(before.lines, lines, calendar.office_date(tx.now)),
+      rules.all_have_fair_dates(before.lines, lines, today),
     )
     proved require kept_dates
 
     caller = rules.Caller(before, after, tx)
     kept_outsiders_out = tx.keeps_rule(
       "only staff, the claimant and their helper can change a line",
-      caller.is_staff or rules.all_by_claimants_side(before.lines, lines, caller),
+      caller.is_staff or rules.all_by_claimants_side(before.lines, lines, caller, today),
     )
     proved require kept_outsiders_out
 

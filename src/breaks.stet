@@ -1,0 +1,102 @@
+// A break from the questions, for which nobody has to give a reason.
+import calls { Seen }
+import time { Date }
+import server/backend { Tx, User }
+import server/jobs
+import server/private_rows
+import ./access
+import ./calendar
+import ./line { Break, Line }
+import ./replies
+import ./saving { save_line }
+import ./state { database, State }
+
+const longest_own_break = 28
+const furthest_for_staff = 90
+const most_own_breaks = 3
+const ration_days = 365
+
+// `seen` is the day that the page worked out the new reply dates from.
+export mutation start(
+  user: User,
+  edit db: State,
+  edit tx: Tx,
+  line_id: Text,
+  back_on: Date,
+  seen: Seen<Date>,
+) {
+  var line = access.line(db, user, line_id, :take_break)
+  today = calendar.office_date(tx.now)
+  if line.limit is none {
+    fail calls.invalid("A break can't start until the claimant has chosen a limit.")
+  }
+
+  if line.break_on(today) is not none { fail calls.invalid("A break has already started.") }
+  starter = access.starter(db, user, line)
+  if starter is :claimants_side(author) {
+    replies.check_named(author)
+    recent = recent_own_breaks(line, today)
+    if why_no_more(recent) is some(reason) { fail calls.invalid(reason) }
+    line.own_breaks = recent + [today]
+  }
+
+  seen.check_unchanged(today, message: "It's a new day, so please check the dates again.")
+  check_day_back(back_on, today, latest_day_back(user, line, today, today))
+  line.set_break(Break { started_on: today, back_on, starter }, today)
+  save_line(edit db, tx, line_id, line)
+}
+
+fn recent_own_breaks(line: Line, today: Date) -> List<Date> {
+  line.own_breaks.filter(day => today.day_number() - day.day_number() < ration_days)
+}
+
+fn why_no_more(recent: [Date]) -> Text? {
+  if recent.size < most_own_breaks { return none }
+  again = calendar.day_in_words(calendar.days_after(recent[0], ration_days))
+  "There have been {most_own_breaks} breaks in {ration_days} days. You can start another on {again}. The office can give one sooner, so please ask."
+}
+
+fn latest_day_back(user: User, line: Line, started_on: Date, today: Date) -> Date {
+  if access.is_claimants_side(user, line) {
+    calendar.days_after(started_on, longest_own_break)
+  } else {
+    calendar.days_after(today, furthest_for_staff)
+  }
+}
+
+fn check_day_back(back_on: Date, after: Date, latest: Date) {
+  if back_on.day_number() <= after.day_number() {
+    fail calls.invalid("Choose a day after {calendar.day_in_words(after)}.", field: "back_on")
+  }
+
+  if back_on.day_number() > latest.day_number() {
+    fail calls.invalid(
+      "The latest day back that you can choose is {calendar.day_in_words(latest)}.",
+      field: "back_on",
+    )
+  }
+}
+
+pub fn add_jobs(edit router: backend.Router) {
+  router.background(() => {
+    jobs.when_due(database, db => db.lines.times(it => it.break_ends), run_out)
+  })
+}
+
+// Nobody is signed in for this, so it reads the line itself, and returns nothing of it.
+pub fn run_out(edit db: State, edit tx: Tx, line_id: Str) {
+  stored = db.lines.get(line_id) else panic("a row that's due is there")
+  line = stored.read(private_rows.read_as(line_id)) else panic("a line's id is its owner")
+  if line.saved_break is none or line.break_on(calendar.office_date(tx.now)) is not none {
+    panic("a row is due once its break has run out")
+  }
+
+  clear(edit db, tx, line_id, line)
+}
+
+// Nobody was mailed during the break, so they're told even if nothing new comes up.
+fn clear(edit db: State, tx: Tx, line_id: Str, take line: Line) {
+  line.saved_break = none
+  if not line.open.is_empty() { saving.announce(edit db, tx, line_id, line) }
+  save_line(edit db, tx, line_id, line)
+}

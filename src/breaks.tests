@@ -1,0 +1,196 @@
+import calls { ExportCall }
+import server/scenarios { TestClient, checkpoint, kill, wait }
+import ./account { signed_in }
+import ./desk
+import ./line { march }
+import ./main { play }
+import ./notices { mail_counts }
+import ./office { Office }
+import ./preferences
+
+with scenarios
+
+// A day in 2027.
+pub fn date(month: Int, day: Int) -> Date {
+  Date.of(2027, month, day) else panic("there's that day")
+}
+
+// Ann's limit is 1, and Bo is her helper. Question 1 is due on March 15, and 2 waits.
+pub data Case { office: Office, bo: TestClient }
+
+pub fn Case.new() -> Case {
+  office = Office(limit: 1)
+  bo = office.helper("bo")
+  office.ask(["1?", "2?"])
+  wait(15m)
+  Case { office, bo }
+}
+
+// `time` is in UTC.
+pub fn wait_until(day: Date, time: Duration = 10h) {
+  wait(Duration.from_ms((day.start_of_day() + time).ms() - checkpoint().at))
+}
+
+// Waits until then, and signs everyone in again, since a session lasts only 30 days.
+pub fn Case.go_to(edit self, day: Date) {
+  wait_until(day)
+  (@office.sam, @office.tia) = (signed_in("sam"), signed_in("tia"))
+  (@office.ann, @bo) = (signed_in("ann"), signed_in("bo"))
+}
+
+pub fn Case.starting(self, back_on: Date) -> ExportCall<()> {
+  today = calendar.office_date(Moment.epoch() + Duration.from_ms(checkpoint().at))
+  Server.breaks.start(@office.line_id, back_on, Seen.of(today))
+}
+
+// It's March 5, and Ann has just started a break.
+pub fn on_break(back_on: Date) -> Case {
+  var case = Case()
+  case.go_to(march(5))
+  case.office.ann.send(case.starting(back_on))
+  case
+}
+
+test "nothing opens and no mail goes during a break, which ends by itself as the day back begins" {
+  play(() => {
+    Case { office, bo } = on_break(march(19))
+    since = checkpoint()
+    expect office.reply_dates() == [march(29)]
+    bo.send(office.reply(1))
+    office.ann.send(Server.preferences.set_limit(2))
+    office.ask(["3?"])
+    wait_until(march(18), 23h + 59m)
+    expect office.numbers() == ([], [2, 3]) and since.outgoing_calls("MAIL").is_empty()
+    wait(61s)
+    expect office.numbers() == ([2, 3], []) and office.reply_dates() == [date(4, 2), date(4, 2)]
+    expect mail_counts(since) == (1, 1)
+  })
+}
+
+test "a break moves late and folded-away questions too, to at least a week after the day back" {
+  play(() => {
+    var case = Case()
+    case.go_to(march(13))
+    case.office.ann.send(Server.preferences.set_limit(2))
+    case.office.ann.send(Server.preferences.set_limit(1))
+    expect case.office.reply_dates() == [march(15), march(27)]
+    (today, expected) = each((19, date(4, 7)), (20, date(4, 6)), (21, date(4, 6)))
+    case.go_to(march(today))
+    case.bo.send(case.starting(march(30)))
+    expect case.office.reply_dates() == [date(4, 6), expected]
+    expect case.office.ann.send(Server.desk.get(case.office.line_id)).cards.all(it => it.may_extend)
+  })
+}
+
+test "the day back is from tomorrow to 28 days ahead, or 90 for staff" {
+  play(() => {
+    var case = Case()
+    case.go_to(march(5))
+    (starter, latest) = each((case.office.ann, 28), (case.bo, 28), (case.office.sam, 90))
+    for days in [-1, 0, latest + 1, 2_000_000] {
+      expect starter.send(case.starting(calendar.days_after(march(5), days))) fails e
+        and e.kind is :invalid
+    }
+
+    days = each(1, latest)
+    starter.send(case.starting(calendar.days_after(march(5), days)))
+    expect case.office.reply_dates() == [calendar.days_after(march(15), days)]
+    expect case.office.tia.send(case.starting(march(20))) fails e
+      and e.message == "A break has already started."
+  })
+}
+
+test "nobody can start a break for a claimant who hasn't chosen a limit" {
+  play(() => {
+    office = Office()
+    starting = Server.breaks.start(office.line_id, march(8), Seen.of(march(1)))
+    expect each(office.sam, office.ann).send(starting) fails e and e.message.contains("a limit")
+  })
+}
+
+test "a break that's started while a mail is about to go stops it" {
+  play(() => {
+    var case = Case()
+    case.go_to(march(5))
+    since = checkpoint()
+    case.office.sam.send(case.office.withdrawal(1))
+    expect case.office.reply_dates() == [march(19)]
+    wait(5m)
+    case.office.ann.send(case.starting(march(12)))
+    expect case.office.reply_dates() == [march(26)]
+    wait_until(march(11), 23h + 59m)
+    expect since.outgoing_calls("MAIL").is_empty()
+    expect mail_counts(since) == (1, 1)
+  })
+}
+
+test "a disabled claimant's line waits for both the day back and their account" {
+  play(() => {
+    Case { office, bo } = on_break(march(19))
+    since = checkpoint()
+    bo.send(office.reply(1))
+    wait_until(march(6))
+    office.sam.send(office.disabling("ann"))
+    (enabled_on, opens_on, due_on) = each((10, 19, date(4, 2)), (25, 25, date(4, 8)))
+    wait_until(march(enabled_on))
+    expect office.numbers() == ([], [2])
+    office.sam.send(office.disabling("ann", false))
+    if enabled_on < opens_on {
+      wait_until(march(opens_on - 1), 23h + 59m)
+      expect office.numbers() == ([], [2])
+    }
+
+    expect since.outgoing_calls("MAIL").is_empty()
+    expect mail_counts(since) == (1, 1) and office.reply_dates() == [due_on]
+  })
+}
+
+test "a break that runs out while the server is down ends as it starts" {
+  play(() => {
+    office = on_break(march(19)).office
+    office.ann.send(office.reply(1))
+    wait_until(march(18))
+    kill()
+    wait_until(march(22))
+    since = checkpoint()
+    scenarios.start([])
+    wait(1s)
+    expect office.numbers() == ([2], []) and office.reply_dates() == [date(4, 5)]
+    expect mail_counts(since) == (1, 1)
+  })
+}
+
+test "the claimant's side can start three breaks in any 365 days, and staff's don't count" {
+  play(() => {
+    var case = Case()
+    for day in 1..=5 {
+      if day > 1 { case.go_to(march(day)) }
+      starter =
+        [case.office.sam, case.office.ann, case.bo, case.office.tia, case.office.ann][day - 1]
+      starter.send(case.starting(march(day + 1)))
+    }
+
+    // The first of theirs was on March 2, and 2028 is a leap year.
+    for (days, refused_until) in [(364, "Wednesday 1 March 2028"), (365, ""), (366, "")] {
+      today = calendar.days_after(march(2), days)
+      case.go_to(today)
+      reply = case.bo.post_call(case.starting(calendar.days_after(today, 1)))
+      expect reply.status() == if refused_until.is_empty() { 200 } else { 400 }
+      expect reply.body.contains(refused_until)
+    }
+
+    case.go_to(calendar.days_after(march(2), 367))
+    expect case.office.ann.send(case.starting(calendar.days_after(march(2), 370))) fails e
+      and e.message.contains("another on Saturday 4 March 2028")
+  })
+}
+
+test "a break isn't started on dates that were worked out before midnight" {
+  play(() => {
+    case = Case()
+    starting = case.starting(march(19))
+    wait_until(march(2), 0s)
+    expect case.office.ann.send(starting) fails e and e.message.contains("a new day")
+    expect case.office.reply_dates() == [march(15)]
+  })
+}
