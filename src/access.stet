@@ -7,7 +7,7 @@ import server/members { Members }
 import server/private_rows
 import ./account
 import ./deliveries
-import ./line { Helper, Line, Starter }
+import ./line { Break, Helper, Line, Starter }
 import ./notices { Recipient }
 import ./question { Author, ClosedQuestion, Colleague, Question }
 import ./roles { Role }
@@ -203,6 +203,16 @@ pub fn starter(db: State, user: User, saved: Line) -> Starter {
     :claimants_side(author(user, saved))
   } else {
     :staff(account.name_of(db, user.id))
+  }
+}
+
+// Returns none if the user may end this break early.
+pub fn why_not_end(user: User, saved: Line, taken: Break) -> Str? {
+  match (standing(user, saved), taken.starter) {
+    (some(:claimant), _) | (some(:staff), :staff(_)) => none
+    (some(:helper), :claimants_side(:helper(helper))) if helper.id == user.id => none
+    (some(:helper), _) => "You can only end a break that you started."
+    else => "Staff can only end a break that staff started."
   }
 }
 

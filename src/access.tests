@@ -6,6 +6,7 @@ import ../share/answer { Answer }
 import ../share/wording { Wording }
 import ./account { joined, signed_in }
 import ./asking
+import ./breaks
 import ./claimants
 import ./harms { guess_wording }
 import ./helpers
@@ -63,6 +64,7 @@ fn set_up_users(name: Str) -> Customer {
   _ = user.send(Server.more_time.add_week(line_id, 2, Seen.of(march(15))))
   unclear = Answer { choice: :not_understood, text: "Unclear to {name}" }
   helper.send(Server.replies.send(line_id, 3, unclear, Uploads { files: [] }))
+  take_breaks(user, line_id)
   Customer {
     people: [copy user, copy helper],
     staff: [copy admin, copy clerk],  // They may see every user's data.
@@ -104,6 +106,14 @@ fn add_helper(user: TestClient, line_id: Text, name: Str) -> TestClient {
   }
 
   helper
+}
+
+// The second is still going on, so that there's one to lengthen and to end.
+fn take_breaks(user: TestClient, line_id: Text) {
+  user.send(Server.breaks.start(line_id, march(8), Seen.of(march(1))))
+  user.send(Server.breaks.lengthen(line_id, march(9)))
+  user.send(Server.breaks.end(line_id, Seen.of(march(9))))
+  user.send(Server.breaks.start(line_id, march(9), Seen.of(march(1))))
 }
 
 fn letter(name: Str) -> Upload<10_000_000> {

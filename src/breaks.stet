@@ -46,6 +46,30 @@ export mutation start(
   save_line(edit db, tx, line_id, line)
 }
 
+// This takes a day and not a number of days, so two people who ask at once move it only once.
+export mutation lengthen(user: User, edit db: State, edit tx: Tx, line_id: Text, back_on: Date) {
+  var line = access.line(db, user, line_id, :take_break)
+  today = calendar.office_date(tx.now)
+  taken = current_break(line, today)
+  if back_on == taken.back_on { return }
+  check_day_back(back_on, taken.back_on, latest_day_back(user, line, taken.started_on, today))
+  line.set_break(Break { ..taken, back_on }, taken.back_on)
+  save_line(edit db, tx, line_id, line)
+}
+
+// `seen` is the day back that was shown.
+export mutation end(user: User, edit db: State, edit tx: Tx, line_id: Text, seen: Seen<Date>) {
+  line = access.line(db, user, line_id, :take_break)
+  taken = current_break(line, calendar.office_date(tx.now))
+  if access.why_not_end(user, line, taken) is some(reason) { fail calls.forbidden(reason) }
+  seen.check_unchanged(taken.back_on, message: "Someone has just changed the day back.")
+  clear(edit db, tx, line_id, line)
+}
+
+fn current_break(line: Line, today: Date) -> Break {
+  line.break_on(today) else fail calls.invalid("That break is over.")
+}
+
 fn recent_own_breaks(line: Line, today: Date) -> List<Date> {
   line.own_breaks.filter(day => today.day_number() - day.day_number() < ration_days)
 }

@@ -1,8 +1,10 @@
 import calls { ExportCall }
+import tasks
 import server/scenarios { TestClient, checkpoint, kill, wait }
 import ./account { signed_in }
 import ./desk
-import ./line { march }
+import ./helpers
+import ./line { address, march }
 import ./main { play }
 import ./notices { mail_counts }
 import ./office { Office }
@@ -41,6 +43,14 @@ pub fn Case.go_to(edit self, day: Date) {
 pub fn Case.starting(self, back_on: Date) -> ExportCall<()> {
   today = calendar.office_date(Moment.epoch() + Duration.from_ms(checkpoint().at))
   Server.breaks.start(@office.line_id, back_on, Seen.of(today))
+}
+
+pub fn Case.lengthening(self, back_on: Date) -> ExportCall<()> {
+  Server.breaks.lengthen(@office.line_id, back_on)
+}
+
+pub fn Case.ending(self, back_on: Date) -> ExportCall<()> {
+  Server.breaks.end(@office.line_id, Seen.of(back_on))
 }
 
 // It's March 5, and Ann has just started a break.
@@ -192,5 +202,144 @@ test "a break isn't started on dates that were worked out before midnight" {
     wait_until(march(2), 0s)
     expect case.office.ann.send(starting) fails e and e.message.contains("a new day")
     expect case.office.reply_dates() == [march(15)]
+  })
+}
+
+test "only the claimant can end their own break, and reply dates then stay where they are" {
+  play(() => {
+    var case = on_break(date(4, 2))
+    expect case.office.reply_dates() == [date(4, 12)]
+    for other in [case.office.sam, case.bo] {
+      expect other.send(case.ending(date(4, 2))) fails e and e.kind is :forbidden
+    }
+
+    case.go_to(march(8))
+    case.office.ann.send(case.ending(date(4, 2)))
+    expect case.office.reply_dates() == [date(4, 12)]
+    case.office.ann.send(case.office.reply(1))
+    expect case.office.numbers() == ([2], []) and case.office.reply_dates() == [march(22)]
+    for call in [case.ending(date(4, 2)), case.lengthening(march(30))] {
+      expect case.office.ann.send(call) fails e and e.message == "That break is over."
+    }
+  })
+}
+
+test "a break is ended by the claimant, the helper who started it, or any staff if staff did" {
+  play(() => {
+    case = Case()
+    (starter, ender) = (each("bo", "sam"), each("ann", "bo", "sam", "tia"))
+    signed_in(starter).send(case.starting(march(8)))
+    case.office.ann.send(case.lengthening(march(9)))
+    is_allowed = ender == "ann" or ender == starter or (starter, ender) == ("sam", "tia")
+    since = checkpoint()
+    expect signed_in(ender).post_call(case.ending(march(9))).status()
+      == if is_allowed { 200 } else { 403 }
+
+    // Whoever ended it isn't mailed.
+    expect mail_counts(since) == match ender {
+      _ if not is_allowed => (0, 0)
+      "ann" => (0, 1)
+      "bo" => (1, 0)
+      else => (1, 1)
+    }
+  })
+}
+
+test "ending a break moves the line up, but not if its day back has changed since it was shown" {
+  play(() => {
+    case = on_break(march(12))
+    case.bo.send(case.office.reply(1))
+    case.office.sam.send(case.lengthening(march(19)))
+    expect case.office.ann.send(case.ending(march(12))) fails e and e.message.contains("changed")
+    expect case.office.numbers() == ([], [2])
+    case.office.ann.send(case.ending(march(19)))
+    expect case.office.numbers() == ([2], []) and case.office.reply_dates() == [march(19)]
+  })
+}
+
+test "a break outlasts the helper who started it, and ends at midnight in London" {
+  play(() => {
+    var case = Case()
+    case.go_to(march(20))
+    case.bo.send(case.starting(march(30)))
+    expect case.office.reply_dates() == [date(4, 6)]
+    case.office.ann.send(Server.helpers.remove(address("bo")))
+    for call in [case.ending(march(30)), case.lengthening(march(31))] {
+      expect case.bo.send(call) fails e and e.kind is :not_found
+    }
+
+    expect case.office.helper("cy").send(case.ending(march(30))) fails e and e.kind is :forbidden
+    case.office.ann.send(case.office.reply(1))
+    wait_until(march(29), 23h - 1s)
+    expect case.office.numbers() == ([], [2])
+    wait(2s)
+    expect case.office.numbers() == ([2], []) and case.office.reply_dates() == [date(4, 13)]
+  })
+}
+
+test "the day back moves up to 28 days from the start, or by staff up to 90 from today" {
+  play(() => {
+    var case = on_break(march(12))
+    expect case.office.reply_dates() == [march(22)]
+    case.go_to(march(10))
+    simulate(only: [], () => {
+      movers = [case.office.ann, case.bo]
+      statuses = tasks.map_index(2, i => movers[i].post_call(case.lengthening(march(19))).status())
+      expect statuses == [200, 200] and case.office.reply_dates() == [march(29)]
+    })
+
+    Office { ann, sam, .. } = case.office
+    for (who, day) in [(ann, date(4, 3)), (sam, date(6, 9)), (ann, march(18)), (sam, march(18))] {
+      expect who.send(case.lengthening(day)) fails e and e.kind is :invalid
+    }
+
+    case.bo.send(case.lengthening(date(4, 2)))
+    sam.send(case.lengthening(date(6, 8)))
+    expect case.office.reply_dates() == [date(6, 18)]
+    expect sam.send(case.ending(date(6, 8))) fails e and e.kind is :forbidden
+
+    // It no longer ends on a day that it used to have.
+    ann.send(case.office.reply(1))
+    case.go_to(date(6, 7))
+    expect case.office.numbers() == ([], [2])
+    case.go_to(date(6, 8))
+    expect case.office.reply_dates() == [date(6, 22)]
+  })
+}
+
+test "two people who start a break at once start only one" {
+  play(() => {
+    case = Case()
+    simulate(only: [], () => {
+      starters = [case.office.ann, case.bo]
+      statuses = tasks.map_index(2, i => starters[i].post_call(case.starting(march(8))).status())
+      expect statuses.sorted() == [200, 400] and case.office.reply_dates() == [march(22)]
+    })
+  })
+}
+
+test "a fourth break is refused, however the others ended, but the office can give one" {
+  play(() => {
+    var case = Case()
+    case.office.ann.send(case.starting(march(8)))
+    case.office.ann.send(case.ending(march(8)))
+    case.go_to(date(4, 1))
+    case.bo.send(case.starting(date(4, 8)))
+    case.go_to(date(5, 1))
+    case.office.ann.send(case.starting(date(5, 8)))
+    case.go_to(date(6, 1))
+    if each(false, true) {
+      kill()
+      scenarios.start([])
+    }
+
+    for who in [case.office.ann, case.bo] {
+      expect who.send(case.starting(date(6, 8))) fails e
+        and e.message
+          == "There have been 3 breaks in 365 days. You can start another on Tuesday 29 February 2028. The office can give one sooner, so please ask."
+    }
+
+    case.office.sam.send(case.starting(date(6, 8)))
+    case.office.tia.send(case.ending(date(6, 8)))
   })
 }
