@@ -3,7 +3,7 @@
 import time { Date }
 import server/private_rows { Private }
 import server/saved_state { Tx }
-import ./line { Line }
+import ./line { Break, Line }
 import ./question { Author, ClosedQuestion, OpenQuestion, Question }
 import ./roles { Role }
 import ./spelling
@@ -69,6 +69,74 @@ fn follows_from(open: OpenQuestion, earlier: OpenQuestion) -> Bool {
 
 pub fn is_on_break(line: Line, today: Date) -> Bool {
   line.saved_break is some(it) and today.day_number() < it.back_on.day_number()
+}
+
+pub fn none_reach_a_break(before: Lines, after: Lines, today: Date) -> Bool {
+  all_edits(before, after, (was, now) => not is_on_break(now, today) or shows_nothing_new(was, now))
+}
+
+// A proof starts from any rows at all, but `all_due_after_breaks` sees to it that real ones pass.
+pub fn none_fall_due_in_a_break(before: Lines, after: Lines) -> Bool {
+  all_edits(before, after, (was, now) => is_due_after_break(now) or not is_due_after_break(was))
+}
+
+pub fn all_due_after_breaks(before: Lines, after: Lines) -> Bool {
+  all_edits(before, after, (_, now) => is_due_after_break(now))
+}
+
+pub fn is_due_after_break(line: Line) -> Bool {
+  taken = line.saved_break else return true
+  line.open.all(it => it.dates.reply_by.day_number() >= taken.back_on.day_number() + 7)
+}
+
+pub fn none_cut_short(before: Lines, after: Lines, caller: Caller, today: Date) -> Bool {
+  all_edits(before, after, (was, now) => {
+    taken = was.saved_break else return true
+    if not is_on_break(was, today) { return true }
+    later = now.saved_break else return may_end(taken, was, caller)
+    later.starter == taken.starter
+      and later.started_on == taken.started_on
+      and later.back_on.day_number() >= taken.back_on.day_number()
+  })
+}
+
+fn may_end(taken: Break, line: Line, caller: Caller) -> Bool {
+  caller.id == line.claimant_id or match taken.starter {
+    :claimants_side(:helper(helper)) => caller.id == helper.id and is_on_claimants_side(line, caller)
+    :claimants_side(_) => false
+    :staff(_) => caller.is_staff
+  }
+}
+
+pub fn all_breaks_allowed(before: Lines, after: Lines, caller: Caller, today: Date) -> Bool {
+  all_edits(before, after, (was, now) => {
+    taken = now.saved_break else return now.own_breaks == was.own_breaks
+    if was.saved_break == taken { return now.own_breaks == was.own_breaks }
+    is_within_reach(taken, was, caller, today) and if is_on_break(was, today) {
+      now.own_breaks == was.own_breaks
+    } else {
+      is_fair_start(taken, was, now, caller, today)
+    }
+  })
+}
+
+fn is_within_reach(taken: Break, was: Line, caller: Caller, today: Date) -> Bool {
+  if is_on_claimants_side(was, caller) {
+    taken.back_on.day_number() <= taken.started_on.day_number() + 28
+  } else {
+    caller.is_staff and taken.back_on.day_number() <= today.day_number() + 90
+  }
+}
+
+// Each of their own is signed and noted, and none is forgotten within 365 days.
+fn is_fair_start(taken: Break, was: Line, now: Line, caller: Caller, today: Date) -> Bool {
+  recent = was.own_breaks.filter(day => today.day_number() - day.day_number() < 365)
+  was.limit is not none and taken.started_on == today and is_on_break(now, today) and match taken.starter {
+    :claimants_side(author) => is_true_author(author, was, caller.id)
+      and recent.size < 3
+      and now.own_breaks == recent + [today]
+    :staff(_) => not is_on_claimants_side(was, caller) and now.own_breaks == was.own_breaks
+  }
 }
 
 // This is the one change to a line that nobody makes. All that it can do is move the line up.

@@ -155,6 +155,12 @@ pub State is saved_state.Stored {
     )
     proved require kept_from_disabled
 
+    kept_from_break = tx.keeps_rule(
+      "no question reaches a claimant who is on a break",
+      rules.none_reach_a_break(before.lines, lines, today),
+    )
+    proved require kept_from_break
+
     kept_moving = tx.keeps_rule(
       "no question waits while the claimant has room",
       rules.none_held_back(before.lines, lines, tx, today),
@@ -166,6 +172,12 @@ pub State is saved_state.Stored {
       rules.all_have_fair_dates(before.lines, lines, today),
     )
     proved require kept_dates
+
+    kept_clear_of_break = tx.keeps_rule(
+      "no question falls due in a break, or in the week after it",
+      rules.none_fall_due_in_a_break(before.lines, lines),
+    )
+    proved require kept_clear_of_break
 
     caller = rules.Caller(before, after, tx)
     kept_outsiders_out = tx.keeps_rule(
@@ -197,6 +209,18 @@ pub State is saved_state.Stored {
       rules.all_ration_invitations(before.lines, lines, tx.now),
     )
     proved require kept_ration
+
+    kept_breaks_whole = tx.keeps_rule(
+      "a break is only cut short by the claimant, or by the helper or the office that started it",
+      rules.none_cut_short(before.lines, lines, caller, today),
+    )
+    proved require kept_breaks_whole
+
+    kept_breaks_fair = tx.keeps_rule(
+      "a break is signed by whoever started it, and is within their limits",
+      rules.all_breaks_allowed(before.lines, lines, caller, today),
+    )
+    proved require kept_breaks_fair
 
     tx.guard_rule("no claimant or helper is staff", rules.none_is_staff(before.lines, lines, tx))
 
@@ -252,5 +276,9 @@ pub State is saved_state.Stored {
   // This also runs as the server starts, on the rows that another release has saved.
   fn invariants(before: State, after: State, edit checks: saved_state.Checks) {
     checks.guard_rule("each question is in one place", rules.all_in_one_place(before, after))
+    checks.guard_rule(
+      "each open question is due after any break",
+      rules.all_due_after_breaks(before.lines, after.lines),
+    )
   }
 }

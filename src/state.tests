@@ -4,7 +4,7 @@
 import ../share/answer { Answer }
 import ../share/limits { Limit }
 import ../share/wording { Wording }
-import ./line { Helper, address, details, march, sam, sample_line }
+import ./line { Break, Helper, Starter, address, details, march, sam, sample_line }
 import ./question {
   Author, Colleague, Dates, OpenQuestion, Outcome, Person, Question, Reply, Withdrawal,
 }
@@ -436,4 +436,139 @@ test "a helper can't accept or reply under a name that can't be seen" {
     current.lines.put("ann", Private("ann", line))
     current.closed.put(("ann", 1), Private("ann", record_of(1, reply_from(:helper(nameless)))))
   }).contains("can be seen")
+}
+
+// Returns the rule that stops `user_id` from making this edit to `was` on March 10.
+fn broken_by_edit(was: Line, user_id: Str, make_edit: fn(edit Line)) -> Text {
+  var before = State {}, line = copy was
+  before.lines.put("ann", Private("ann", was))
+  make_edit(edit line)
+  broken_from(before, user_id, role_of(user_id), it => it.lines.put("ann", Private("ann", line)))
+}
+
+fn starter(user_id: Str) -> Starter {
+  match user_id {
+    "ann" => :claimants_side(:named_claimant("Ann"))
+    "sam" => :staff("Sam")
+    "cy" => :claimants_side(:helper(cy))
+    else => :claimants_side(:helper(Person { id: user_id, name: "Di" }))
+  }
+}
+
+// Ann's line, with a break that began on March 5.
+fn with_break(started_by: Str, back_on: Int) -> Line {
+  var line = anns_line()
+  taken = Break { started_on: march(5), back_on: march(back_on), starter: starter(started_by) }
+  line.set_break(taken, march(5))
+  line
+}
+
+fn start_break(edit line: Line, signed_by: Str, days: Int) {
+  back_on = calendar.days_after(march(10), days)
+  line.set_break(Break { started_on: march(10), back_on, starter: starter(signed_by) }, march(10))
+  if signed_by != "sam" { line.own_breaks.push(march(10)) }
+}
+
+test "no question reaches a claimant during a break, and none is held back once it has run out" {
+  (back_on, is_opened) = (each(10, 11), each(false, true))
+  refusal = broken_by_edit(with_break("ann", back_on), "ann", line => {
+    line.limit = 3
+    if is_opened { open_next(edit line, 10) }
+  })
+
+  expect match (back_on, is_opened) {
+    (11, true) => refusal.contains("is on a break")
+    (10, false) => refusal.contains("has room")
+    else => refusal == ""
+  }
+}
+
+test "no question falls due in a break, or in the week after it" {
+  back_on = each(14, 15)
+  var line = with_break("sam", 11)  // Her questions are due on March 21.
+  was = copy line
+  line.saved_break = Break { started_on: march(5), back_on: march(back_on), starter: :staff("Sam") }
+  refusal = broken_by_edit(was, "sam", it => { it = copy line })
+  expect if back_on == 14 { refusal == "" } else { refusal.contains("falls due") }
+
+  var saved = State {}
+  saved.lines.put("ann", Private("ann", line))
+  expect rules.all_due_after_breaks(State {}.lines, saved.lines) == (back_on == 14)
+}
+
+test "a break is only cut short by the claimant, or by the helper or the office that started it" {
+  (started_by, user_id) = (each("ann", "cy", "di", "sam"), each("ann", "cy", "tia"))
+  was = with_break(started_by, 19)
+  refusal = broken_by_edit(was, user_id, line => { line.saved_break = none })
+  is_allowed = user_id == "ann" or user_id == started_by or (started_by, user_id) == ("sam", "tia")
+  expect if is_allowed { refusal == "" } else { refusal.contains("cut short") }
+}
+
+test "a break isn't made shorter, or passed off as a later one or as someone else's" {
+  change = each("back_on", "started_on", "starter")
+  expect broken_by_edit(with_break("ann", 19), "sam", line => {
+    if edit line.saved_break is some(taken) {
+      match change {
+        "back_on" => taken.back_on = march(18)
+        "started_on" => taken.started_on = march(6)
+        else => taken.starter = starter("sam")
+      }
+    }
+  }).contains("cut short")
+}
+
+test "with nobody signed in, a break that has run out can be cleared, and nothing else done" {
+  expect broken_by_edit(with_break("ann", 10), "", line => { line.saved_break = none }) == ""
+  expect broken_by_edit(with_break("ann", 11), "", line => { line.saved_break = none }) != ""
+  change = each("date", "limit", "helper", "waiting", "own_breaks")
+  expect broken_by_edit(with_break("ann", 10), "", line => {
+    line.saved_break = none
+    match change {
+      "date" => line.open[0].dates.reply_by = march(31)
+      "limit" => line.limit = 1
+      "helper" => line.helper = none
+      "waiting" => line.waiting.swap(0, 1)
+      else => line.own_breaks.push(march(10))
+    }
+  }) != ""
+}
+
+test "a break is signed by whoever started it, and is within their limits" {
+  (user_id, longest) = each(("ann", 28), ("cy", 28), ("sam", 90))
+  for signed_by in ["ann", "cy", "sam"] {
+    for days in [0, 1, longest, longest + 1] {
+      refusal = broken_by(user_id, line => start_break(edit line, signed_by, days))
+      expect (refusal == "") == (signed_by == user_id and 1 <= days <= longest)
+    }
+  }
+
+  expect broken_by_edit(sample_line(none, 2), "sam", line => start_break(edit line, "sam", 7))
+    .contains("their limits")
+}
+
+test "a break is only made longer within the limits of whoever does it" {
+  (user_id, latest) = each(("ann", 23), ("cy", 23), ("sam", 90))
+  days = each(latest, latest + 1)
+  was = with_break("sam", 19)
+  taken = was.saved_break else panic("she's on a break")
+  refusal = broken_by_edit(was, user_id, line => {
+    line.set_break(Break { ..taken, back_on: calendar.days_after(march(10), days) }, march(19))
+  })
+
+  expect if days == latest { refusal == "" } else { refusal.contains("their limits") }
+}
+
+test "the claimant's side starts at most three breaks in 365 days" {
+  (count, change) = (each(2, 3), each("start", "start unnoted", "forget"))
+  was = Line { ..anns_line(), own_breaks: List.filled(count, calendar.days_after(march(10), -364)) }
+  refusal = broken_by_edit(was, "ann", line => {
+    if change != "forget" { start_break(edit line, "ann", 7) }
+    if change != "start" { _ = line.own_breaks.pop() }
+  })
+
+  expect if change == "start" and count == 2 {
+    refusal == ""
+  } else {
+    refusal.contains("their limits")
+  }
 }
