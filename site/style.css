@@ -97,7 +97,19 @@ main.calm .question h2 { margin-top: -0.5rem; font-size: 1.5rem; line-height: 1.
 .all-done { display: grid; justify-items: center; gap: 1rem; text-align: center }
 .all-done > svg { width: 3rem; height: 3rem; color: var(--primary-text) }
 .current-helper > p { flex: 1 1 14rem; overflow-wrap: anywhere }
-.beyond-limit > summary { font-weight: 400 }
+.folded > summary { font-weight: 400 }
+
+/* Breaks. */
+.break-offer { margin-top: 2.5rem }
+.break-offer > p { flex: 1 1 16rem; margin: 0 }
+.all-done > .row { justify-content: center }
+.all-done > .row:empty { display: none }
+.all-done dialog { text-align: start }
+main.calm input[type=date] { min-height: 2.75rem }
+.new-dates { display: grid; gap: 0.75rem; padding: 0.75rem 1rem; border-radius: var(--radius); background: var(--muted) }
+.new-dates:empty { display: contents }
+.new-dates > p, #choice-of-days, #breaks-left { margin: 0 }
+.new-date { display: grid; overflow-wrap: anywhere }
 
 /* Signing in. */
 .sign-in { width: 100%; margin-inline: auto }

@@ -1,20 +1,78 @@
 // A break from the questions, for which nobody has to give a reason.
 import calls { Seen }
 import time { Date }
-import server/backend { Tx, User }
+import server/backend { Now, Tx, User }
 import server/jobs
 import server/private_rows
 import ./access
 import ./calendar
+import ./history
 import ./line { Break, Line }
+import ./question { Deadline }
 import ./replies
 import ./saving { save_line }
+import ./shown
 import ./state { database, State }
 
 const longest_own_break = 28
 const furthest_for_staff = 90
 const most_own_breaks = 3
 const ration_days = 365
+
+// A break that's going on, and what whoever is looking may do about it.
+pub data ShownBreak { back_on: Date, started_by: Text, may_lengthen: Bool, may_end: Bool }
+
+pub fn shown_break(user: User, line: Line, today: Date) -> ShownBreak? {
+  claim shown.tells_of_break(result, line, today)
+
+  taken = try line.break_on(today)
+  latest = latest_day_back(user, line, taken.started_on, today)
+  ShownBreak {
+    back_on: taken.back_on,
+    started_by: match taken.starter {
+      :claimants_side(author) => history.signature(author)
+      :staff(name) => "{name} at the office"
+    },
+    may_lengthen: taken.back_on.day_number() < latest.day_number(),
+    may_end: access.why_not_end(user, line, taken) is none,
+  }
+}
+
+pub data Moving { key number: Int, text: Text, deadline: Deadline }
+
+// What's needed to choose a day back, for a new break or for the one that's going on.
+pub data Offer {
+  from: Date,  // The day back has to be after this, and reply dates move by the days between.
+  latest: Date,
+  breaks_left: Int?,   // This is none for staff.
+  why_no_more: Text?,  // once there are none left
+  open: List<Moving>,
+}
+
+export query offer(user: User, db: State, now: Now, line_id: Text) -> Offer {
+  claim if succeeds {
+    every it in result.open {
+      shown.is_true_deadline(db, line_id, it.number, it.deadline, calendar.office_date(now))
+    }
+  }
+
+  line = access.line(db, user, line_id, :take_break)
+  today = calendar.office_date(now)
+  taken = line.break_on(today)
+  recent = recent_own_breaks(line, today)
+  is_rationed = access.is_claimants_side(user, line)
+  Offer {
+    from: taken?.back_on else today,
+    latest: latest_day_back(user, line, taken?.started_on else today, today),
+    breaks_left: if is_rationed { most_own_breaks - recent.size } else { none },
+    why_no_more: if is_rationed { why_no_more(recent) } else { none },
+    open: line.open.map(open => Moving {
+      number: open.question.number,
+      text: open.question.wording.text,
+      deadline: open.deadline(today),
+    }),
+  }
+}
 
 // `seen` is the day that the page worked out the new reply dates from.
 export mutation start(

@@ -4,6 +4,7 @@ import time { Date }
 import server/backend { Now, User }
 import ../share/wording { Wording }
 import ./access
+import ./breaks { ShownBreak }
 import ./calendar
 import ./history
 import ./question { Deadline }
@@ -24,13 +25,14 @@ pub data Desk {
   name: Text,
   helper_signature: Text?,  // This is none unless it's their helper who is looking.
   limit: Int?,
+  on_break: ShownBreak?,
   cards: List<Card>,    // The one that's due soonest is first.
   waiting_count: Int?,  // This is none unless the claimant has asked to see it.
 }
 
-// Each card is for an open question, and has its own reply date.
+// Each card is for an open question, and has its own reply date. Any break is as it's saved.
 pub spec fn Desk.is_true(self, db: State, today: Date) -> Bool {
-  every card in @cards {
+  shown.is_true_break(db, @line_id, @on_break, today) and every card in @cards {
     shown.is_true_deadline(db, @line_id, card.number, card.deadline, today)
   }
 }
@@ -62,6 +64,7 @@ pub fn desk_of(db: State, user: User, line_id: Str, today: Date) -> Desk {
     name: line.details.name,
     helper_signature: if author is :helper(_) { history.signature(author) } else { none },
     limit: line.limit,
+    on_break: breaks.shown_break(user, line, today),
     cards: cards.sorted_by(card => card.deadline.days_left),
     waiting_count: if line.shows_count { line.waiting.size } else { none },
   }

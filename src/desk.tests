@@ -54,7 +54,7 @@ test "a higher limit brings up more, and a lower one folds the rest away" with t
     tab.visit("/")
     expect office.numbers() == ([1, 2, 3], [4])
     expect tab.is_visible("First?") and not tab.is_visible("Second?")
-    expect tab.texts(css(".beyond-limit > summary"))
+    expect tab.texts(css(".folded > summary"))
       == ["2 more arrived before the limit was lowered. The next reply date is Tuesday 16 March."]
   })
 }
@@ -86,7 +86,7 @@ test "a folded question that's late isn't said to be still to come" with test_ta
     office.ask(["First?", "Second?"])
     office.ann.send(Server.preferences.set_limit(1))
     wait(24h * 20)
-    expect office.ann.open_tab("/").texts(css(".beyond-limit > summary")) == [
+    expect office.ann.open_tab("/").texts(css(".folded > summary")) == [
       "1 more arrived before the limit was lowered. The earliest reply date was Monday 15 March.",
     ]
   })
@@ -131,6 +131,6 @@ test "the heading says how many are folded away, and how many of those are late"
     (limit, day, expected) = cases[each(0..6)]
     office.ann.send(Server.preferences.set_limit(limit))
     wait(24h * (day - 4))
-    expect office.ann.open_tab("/").texts(css("hgroup #folded")) == expected
+    expect office.ann.open_tab("/").texts(css("hgroup #folded-count")) == expected
   })
 }

@@ -1,7 +1,9 @@
 // What has to be true of what a page is sent, for the claims on the queries. As in rules.stet, none
 // of this calls the code that it judges.
 import time { Date }
+import ./breaks { ShownBreak }
 import ./history { Ending }
+import ./line { Line }
 import ./question { Author, ClosedQuestion, Deadline }
 import ./rules
 import ./state { State }
@@ -46,4 +48,20 @@ pub spec fn is_true_deadline(
       and deadline.days_left == open.dates.reply_by.day_number() - today.day_number()
       and deadline.is_overdue == (open.dates.reply_by.day_number() < today.day_number())
   }
+}
+
+// Whether a break is shown just when there's one, with its own day back and its starter's name.
+pub spec fn is_true_break(db: State, line_id: Text, on_break: ShownBreak?, today: Date) -> Bool {
+  rules.saved_line(db.lines, line_id) is some(line) and tells_of_break(on_break, line, today)
+}
+
+pub spec fn tells_of_break(on_break: ShownBreak?, line: Line, today: Date) -> Bool {
+  told = on_break else return not rules.is_on_break(line, today)
+  rules.is_on_break(line, today)
+    and line.saved_break is some(taken)
+    and told.back_on == taken.back_on
+    and match taken.starter {
+      :claimants_side(author) => is_signature_of(told.started_by, author)
+      :staff(name) => told.started_by == "{name} at the office"
+    }
 }

@@ -1,0 +1,116 @@
+// What the pages show before and during a break.
+import test_tabs { css }
+import server/scenarios { becomes_true, wait }
+import ./breaks { Case, date, on_break, wait_until }
+import ./line { march }
+import ./main { play }
+import ./preferences
+
+with scenarios, test_tabs
+
+test "a claimant sees the new dates before they confirm, and their page then leads with the break" {
+  play(() => {
+    var case = Case()
+    case.go_to(march(13))
+    case.office.ann.send(Server.preferences.set_limit(2))
+    case.office.ann.send(Server.preferences.set_limit(1))
+    case.go_to(march(16))
+    tab = case.office.ann.open_tab("/")
+    tab.click("Take a break")
+    expect tab.is_visible("Any day from Wednesday 17 March to Tuesday 13 April.")
+    expect tab.has_text(css("#breaks-left"), "3 breaks are left, counting this one.")
+    tab.type("Day back", "2027-04-14")
+    expect tab.count(css(".new-date")) == 0
+    tab.type("Day back", "2027-03-23")
+    expect tab.texts(css(".new-date .muted")) == ["1?", "2?"]
+    expect tab.texts(css(".new-date strong")) == ["Tuesday 30 March", "Saturday 3 April"]
+    expect case.office.reply_dates() == [march(15), march(27)]
+
+    tab.click("Start the break")
+    expect case.office.reply_dates() == [march(30), date(4, 3)]
+    expect tab.texts(css("h1")) == ["On a break, back on Tuesday 23 March"]
+    expect tab.is_visible("Ann Lee started it.") and not tab.is_visible("1?")
+    expect tab.texts(css(".folded > summary")) == [
+      "2 open questions can wait until after the break. The next reply date is Tuesday 30 March.",
+    ]
+    expect not tab.is_visible("Take a break") and tab.count(css("dialog")) == 0
+  })
+}
+
+test "during a break, a question can be unfolded, given more time and answered" {
+  play(() => {
+    office = on_break(march(19)).office
+    tab = office.ann.open_tab("/")
+    tab.click(css(".folded > summary"))
+    tab.click("I need more time")
+    expect office.reply_dates() == [date(4, 5)]
+    tab.type("Your answer", "Yes.")
+    tab.click("Send reply")
+    expect office.numbers() == ([], [2]) and tab.count(css(".folded")) == 0
+    expect not tab.screen().contains("up to date")
+  })
+}
+
+test "a helper makes a break longer, and only the claimant is offered its end" {
+  play(() => {
+    case = on_break(march(12))
+    bo = case.bo.open_tab("/helping/{case.office.line_id}")
+    expect bo.is_visible("Ann Lee started it.") and not bo.is_visible("End the break")
+    bo.click("Make it longer")
+    expect bo.is_visible("Any day from Saturday 13 March to Friday 2 April.")
+    expect bo.is_visible("This doesn't count as another break. 2 breaks are left.")
+    bo.type("Day back", "2027-04-02")
+    expect bo.texts(css(".new-date strong")) == ["Monday 12 April"]
+    bo.click("Move the day back")
+    expect bo.texts(css("h1")) == ["On a break, back on Friday 2 April"]
+    expect not bo.is_visible("Make it longer") and bo.count(css("dialog")) == 0
+
+    ann = case.office.ann.open_tab("/")
+    ann.click("End the break")
+    ann.click("End it now")
+    expect ann.texts(css("h1")) == ["One question to answer"]
+    expect ann.has_text(css(".reply-date"), "Monday 12 April")
+  })
+}
+
+test "with no breaks left, the offer says when there will be another" {
+  play(() => {
+    case = Case()
+    for _ in 0..3 {
+      case.bo.send(case.starting(march(2)))
+      case.bo.send(case.ending(march(2)))
+    }
+
+    tab = case.office.ann.open_tab("/")
+    tab.click("Take a break")
+    expect tab.has_text(css("dialog"), "another on Tuesday 29 February 2028. The office can give")
+    expect not tab.is_visible("Start the break")
+  })
+}
+
+test "an offer that was left open past midnight shows the dates again before it's taken" {
+  play(() => {
+    case = Case()
+    wait_until(march(1), 23h + 59m)
+    tab = case.office.ann.open_tab("/")
+    tab.click("Take a break")
+    tab.type("Day back", "2027-03-08")
+    expect tab.texts(css(".new-date strong")) == ["Monday 22 March"]
+    wait(2m)
+    tab.click("Start the break")
+    expect case.office.reply_dates() == [march(15)]
+    expect tab.texts(css(".new-date strong")) == ["Sunday 21 March"]
+    tab.click("Start the break")
+    expect case.office.reply_dates() == [march(21)]
+  })
+}
+
+test "a page that's open shows the questions again as the break runs out" {
+  play(() => {
+    office = on_break(march(6)).office
+    wait_until(march(5), 23h + 59m)
+    tab = office.ann.open_tab("/")
+    expect tab.texts(css("h1")) == ["On a break, back on Saturday 6 March"]
+    expect becomes_true(2m, () => tab.texts(css("h1")) == ["One question to answer"])
+  })
+}
