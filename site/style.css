@@ -101,7 +101,7 @@ main.calm .question h2 { margin-top: -0.5rem; font-size: 1.5rem; line-height: 1.
 
 /* Breaks. */
 .break-offer { margin-top: 2.5rem }
-.break-offer > p { flex: 1 1 16rem; margin: 0 }
+.break-offer > p, #on-break > p { flex: 1 1 16rem; margin: 0 }
 .all-done > .row { justify-content: center }
 .all-done > .row:empty { display: none }
 .all-done dialog { text-align: start }

@@ -6,6 +6,7 @@ import server/members { Members }
 import server/saved_state
 import ../share/wording { Wording }
 import ./access
+import ./breaks { ShownBreak }
 import ./calendar
 import ./deliveries
 import ./following
@@ -40,14 +41,16 @@ pub data Board {
   claimants_mail_failed_on: Date?,
   helpers_mail_failed_on: Date?,
   limit: Int?,
+  on_break: ShownBreak?,
   open: List<Entry>,
   waiting: List<Entry>,
   closed: List<Entry>,  // The latest is first.
 }
 
-// No waiting question has a date, and each reply date and each reply is as it's saved.
+// No waiting question has a date, and each reply date, each reply and any break is as it's saved.
 spec fn Board.is_true(self, db: State, line_id: Text, today: Date) -> Bool {
-  (every entry in @waiting { entry.stage is :waiting(_) })
+  shown.is_true_break(db, line_id, @on_break, today)
+    and (every entry in @waiting { entry.stage is :waiting(_) })
     and (every entry in @open {
       entry.stage is :open(deadline)
         and shown.is_true_deadline(db, line_id, entry.number, deadline, today)
@@ -94,6 +97,7 @@ fn board_of(db: State, accounts: Members, user: User, now: Now, line_id: Text) -
       none
     },
     limit: line.limit,
+    on_break: breaks.shown_break(user, line, today),
     open: line.open.map(open => Entry(db, line_id, open.question, :open(open.deadline(today)))),
     waiting: line.waiting.map(question => Entry(db, line_id, question, :waiting(Waiting {
       may_reword: access.may_reword(db, user, question),

@@ -1,9 +1,13 @@
 // What the pages show before and during a break.
 import test_tabs { css }
 import server/scenarios { becomes_true, wait }
+import ./account { joined }
 import ./breaks { Case, date, on_break, wait_until }
-import ./line { march }
+import ./claimants
+import ./helpers
+import ./line { address, details, march }
 import ./main { play }
+import ./office { Office }
 import ./preferences
 
 with scenarios, test_tabs
@@ -112,5 +116,71 @@ test "a page that's open shows the questions again as the break runs out" {
     tab = office.ann.open_tab("/")
     expect tab.texts(css("h1")) == ["On a break, back on Saturday 6 March"]
     expect becomes_true(2m, () => tab.texts(css("h1")) == ["One question to answer"])
+  })
+}
+
+test "a helper's break is signed on every page, even once they've gone, and nothing is overdue" {
+  play(() => {
+    var case = Case()
+    case.go_to(march(20))
+    Office { ann, sam, line_id, .. } = case.office
+    expect case.office.screen("/claimants").contains("Overdue")
+    case.bo.send(case.starting(march(30)))
+    expect not case.bo.open_tab("/").screen().contains(" was ")
+    ann.send(Server.helpers.remove(address("bo")))
+    wait_until(march(29), 22h)
+
+    page = ann.open_tab("/")
+    expect page.is_visible("bo (helper) started it.")
+    expect page.has_text(css(".folded > summary"), "The next reply date is Tuesday 6 April.")
+    board = sam.open_tab("/claimants/{line_id}")
+    expect board.texts(css("#on-break > p"))
+      == ["On a break, back on Tuesday 30 March. bo (helper) started it."]
+    expect board.texts(css("#open .status")) == ["Reply by 6 Apr 2027, 8 days left"]
+    expect board.is_visible("Make it longer") and not board.is_visible("End the break")
+    expect sam.open_tab("/claimants").texts(css("tbody .badge")) == ["On a break"]
+    expect sam.open_tab("/").is_visible("Nothing is overdue.")
+  })
+}
+
+test "staff start and end a break from the board, which says that a new question will wait" {
+  play(() => {
+    office = Office()
+    tab = office.sam.open_tab("/claimants/{office.line_id}")
+    expect not tab.is_visible("Give them a break")
+    office.ann.send(Server.preferences.set_limit(1))
+    expect becomes_true(10s, () => tab.is_visible("Give them a break"))
+    tab.click("Give them a break")
+    expect tab.is_visible("Any day from Tuesday 2 March to Sunday 30 May.")
+    expect tab.count(css("#breaks-left")) == 0
+    tab.type("Day back", "2027-05-30")
+    tab.click("Start the break")
+    expect tab.texts(css("#forecast")) == ["It will wait while they're on a break."]
+    expect not tab.screen().contains("straight away") and not tab.is_visible("Make it longer")
+    expect office.ann.open_tab("/").is_visible("sam at the office started it.")
+
+    office.ask(["Rent?"])
+    tia = office.tia.open_tab("/claimants/{office.line_id}")
+    tia.click("End the break")
+    tia.click("End it now")
+    expect tia.texts(css("#open h3")) == ["Rent?"] and tia.count(css("#on-break")) == 0
+  })
+}
+
+test "the table has the day back, with any \"Can't sign in\" beside it, and filters by breaks" {
+  play(() => {
+    office = on_break(march(19)).office
+    _ = joined("cy")
+    _ = office.sam.send(Server.claimants.add(details("Cy", "C1", "cy")))
+    is_disabled = each(false, true)
+    if is_disabled { office.sam.send(office.disabling("ann")) }
+    tab = office.sam.open_tab("/claimants")
+    expect tab.texts(css(".back-on")) == ["back on 19 Mar 2027"]
+    expect tab.texts(css("tbody .row-link")) == ["Ann Lee", "Cy"]
+    tab.click(css("button:not(th button)", text: "Status"))
+    tab.click(css("label", showing: "On a break"))
+    expect tab.texts(css("tbody .row-link")) == ["Ann Lee"]
+    expect tab.texts(css("tbody .badge"))
+      == if is_disabled { ["On a break", "Can't sign in"] } else { ["On a break"] }
   })
 }

@@ -23,6 +23,7 @@ import ./state { database, State }
 
 pub table Status | label: Str {
   overdue        | "Overdue"
+  on_break       | "On a break"
   disabled       | "Can't sign in"
   at_limit       | "At their limit"
   has_room       | "Has room"
@@ -34,7 +35,8 @@ pub data Claimant {
   name: Text,
   reference: Text,
   status: Status,
-  is_disabled: Bool,  // They may be overdue as well.
+  is_disabled: Bool,  // They may be overdue or on a break as well.
+  back_on: Date?,     // if they're on a break
   limit: Int?,
   open_count: Int,
   waiting_count: Int,
@@ -45,8 +47,11 @@ pub data Claimant {
 pub Claimant is fields.Fields
 
 // However many questions are waiting, and for however long, only an open one makes someone late.
+// Any break is shown, with its own day back.
 spec fn Claimant.is_true(self, db: State, today: Date) -> Bool {
   rules.saved_line(db.lines, @id) is some(line)
+    and @back_on == (if rules.is_on_break(line, today) { line.saved_break?.back_on } else { none })
+    and (@status is :overdue or (@status is :on_break) == rules.is_on_break(line, today))
     and (@status is :overdue)
       == any open in line.open { open.dates.reply_by.day_number() < today.day_number() }
 }
@@ -79,6 +84,7 @@ fn claimants_of(db: State, accounts: Members, user: User, now: Now) -> List<Clai
       reference: line.details.reference,
       status: status_of(line, is_disabled, today),
       is_disabled,
+      back_on: line.break_on(today)?.back_on,
       limit: line.limit,
       open_count: line.open.size,
       waiting_count: line.waiting.size,
@@ -91,8 +97,10 @@ fn claimants_of(db: State, accounts: Members, user: User, now: Now) -> List<Clai
 fn status_of(line: Line, is_disabled: Bool, today: Date) -> Status {
   claim (result is :overdue)
     == (any open in line.open { open.dates.reply_by.day_number() < today.day_number() })
+  claim result is :overdue or (result is :on_break) == rules.is_on_break(line, today)
 
   if line.open.any(it => it.is_overdue(today)) { return :overdue }
+  if line.break_on(today) is not none { return :on_break }
   if is_disabled { return :disabled }
   limit = line.limit else return :not_started
   if line.open.size >= limit { :at_limit } else { :has_room }

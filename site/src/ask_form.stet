@@ -54,6 +54,7 @@ view SimilarQuestions(board: Board, typed: Str) {
 }
 
 fn forecast(board: Board) -> Text {
+  if board.on_break is not none { return "It will wait while they're on a break." }
   if board.is_disabled { return "It will wait while their account is disabled." }
   limit = board.limit else return "It will wait until they've chosen their limit."
   if board.open.size < limit {

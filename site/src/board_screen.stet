@@ -3,10 +3,11 @@ import icons { Icon }
 import time { Date }
 import ../../src/board { Board }
 import ./ask_form { AskForm }
+import ./break_controls { BreakButtons, BreakDialog }
 import ./claimant_forms { CorrectionDialog }
 import ./entry_card { EntryCard }
 import ./layout { Shell }
-import ./parts { Places, short_date }
+import ./parts { day_in_words, Places, short_date }
 
 view BoardScreen(id: Text) at "/claimants/{id}" in Shell {
   live board = await Server.board.get(id)
@@ -25,6 +26,7 @@ view BoardScreen(id: Text) at "/claimants/{id}" in Shell {
       </div>
     }
     <a class="button primary narrow-only" href="#ask">"Ask a question"</a>
+    if @board.limit is not none and @board.on_break is none { <GiveBreak line_id={id}/> }
     <button class="ghost" on.click={@is_correcting = true}>
       <Icon name={icons.pencil}/>
       "Correct details"
@@ -32,6 +34,16 @@ view BoardScreen(id: Text) at "/claimants/{id}" in Shell {
   </header>
   if @is_correcting {
     <CorrectionDialog board={@board} on.close={@is_correcting = false}/>
+  }
+  if @board.on_break is some(taken) {
+    <div class="card row" id="on-break">
+      <Icon name={icons.coffee}/>
+      <p>
+        <strong>"On a break, back on {day_in_words(taken.back_on)}."</strong>
+        " {taken.started_by} started it."
+      </p>
+      <BreakButtons line_id={id} taken={taken}/>
+    </div>
   }
   <div class="with-aside">
     <div class="stages">
@@ -41,6 +53,16 @@ view BoardScreen(id: Text) at "/claimants/{id}" in Shell {
     </div>
     <aside id="ask"><AskForm board={@board}/></aside>
   </div>
+}
+
+view GiveBreak(line_id: Text) {
+  var is_choosing = false
+
+  <button class="ghost" on.click={@is_choosing = true}>
+    <Icon name={icons.coffee}/>
+    "Give them a break"
+  </button>
+  if @is_choosing { <BreakDialog line_id={line_id} is_new on.close={@is_choosing = false}/> }
 }
 
 view OpenQuestions(board: Board) {
@@ -66,7 +88,10 @@ view OpenQuestions(board: Board) {
     } else if board.limit is none {
       <p class="alert">"Nothing reaches them until they've signed in and chosen their limit."</p>
     } else if board.open.is_empty() {
-      <p class="nothing">"Nothing is open. A new question will reach them straight away."</p>
+      <p class="nothing">
+        "Nothing is open."
+        if board.on_break is none { " A new question will reach them straight away." }
+      </p>
     }
     <ul class="entries">
       for entry in board.open { <EntryCard board={board} entry={entry}/> }

@@ -41,6 +41,7 @@ view ClaimantsScreen() at "/claimants" in Shell {
         "name" => <a class="row-link" href="/claimants/{claimant.id}">{claimant.name}</a>
         "status" => <div class="row">
           <StatusBadge status={claimant.status}/>
+          if claimant.back_on is some(day) { <span class="back-on">"back on {short_date(day)}"</span> }
           if claimant.is_disabled and claimant.status is not :disabled {
             <StatusBadge status={:disabled}/>
           }
@@ -58,6 +59,7 @@ view StatusBadge(status: Status) { <span class="badge {tone(status)}">{status.la
 
 table tone(status: Status) -> Literal {
   :overdue     => "danger"
+  :on_break    => "primary"
   :disabled    => "danger"
   :at_limit    => "warning"
   :has_room    => "success"
