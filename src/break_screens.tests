@@ -1,9 +1,13 @@
 // What the pages show before and during a break.
+import calls { Seen }
 import test_tabs { css }
-import server/scenarios { becomes_true, wait }
+import server/scenarios { TestClient, becomes_true, wait }
+import ../share/wording { Wording }
 import ./account { joined }
+import ./asking
 import ./breaks { Case, date, on_break, wait_until }
 import ./claimants
+import ./following
 import ./helpers
 import ./line { address, details, march }
 import ./main { play }
@@ -182,5 +186,43 @@ test "the table has the day back, with any \"Can't sign in\" beside it, and filt
     expect tab.texts(css("tbody .row-link")) == ["Ann Lee"]
     expect tab.texts(css("tbody .badge"))
       == if is_disabled { ["On a break", "Can't sign in"] } else { ["On a break"] }
+  })
+}
+
+fn away(staff: TestClient) -> List<Text> {
+  tab = staff.open_tab("/")
+  texts = tab.texts(css("#away .entry > *"))
+  tab.close()
+  texts
+}
+
+test "an inbox lists those on a break whose answer the team still needs, soonest back first" {
+  play(() => {
+    Case { office, bo } = on_break(march(19))
+    expect away(office.sam) == ["Ann Lee", "Back on 19 Mar 2027"] and away(office.tia).is_empty()
+    bo.send(office.reply(1))
+    for (name, back_on) in [("cy", 26), ("di", 12)] {
+      claimant = joined(name)
+      line_id = office.sam.send(Server.claimants.add(details(name, name, name)))
+      claimant.send(Server.preferences.set_limit(1))
+      _ = office.sam.send(Server.asking.ask(line_id, Wording { text: "Rent?" }))
+      claimant.send(Server.breaks.start(line_id, march(back_on), Seen.of(march(5))))
+    }
+
+    expect away(office.sam) == [
+      "di",
+      "Back on 12 Mar 2027",
+      "Ann Lee",
+      "Back on 19 Mar 2027",
+      "cy",
+      "Back on 26 Mar 2027",
+    ]
+    office.tia.send(Server.following.need_too(office.line_id, Seen.of(office.gist(2))))
+    expect away(office.tia) == ["Ann Lee", "Back on 19 Mar 2027"]
+
+    // Ann's reply is still in the inbox, but nothing more is needed from her. Di is back.
+    office.sam.send(office.withdrawal(2))
+    wait_until(march(12))
+    expect away(office.sam) == ["cy", "Back on 26 Mar 2027"] and away(office.tia).is_empty()
   })
 }

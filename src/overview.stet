@@ -14,11 +14,15 @@ pub data Outcome { subject: Subject, closed_at: Moment, ending: Ending }
 
 pub data Overdue { subject: Subject, deadline: Deadline }
 
+// A claimant who is on a break, and from whom the team still needs an answer.
+pub data Away { key line_id: Text, claimant: Text, back_on: Date }
+
 pub data Overview {
   team: Text,
   to_read: List<Outcome> = [],  // The oldest is first, in both lists.
   overdue: List<Overdue> = [],
-  open_count: Int = 0,  // This includes those that are overdue.
+  away: List<Away> = [],  // The soonest back is first.
+  open_count: Int = 0,    // This includes those that are overdue.
   waiting_count: Int = 0,
 }
 
@@ -41,6 +45,14 @@ pub fn overview_of(db: State, user: User, team: Str, today: Date) -> Overview {
     invariant overview.is_true(db, today)
 
     line = access.find_line(db, user, line_id, :manage) else continue
+
+    // A line's questions come together, so it's enough to look at the last claimant listed.
+    if line.break_on(today) is some(taken)
+        and overview.away.last()?.line_id != line_id
+        and line.unanswered().any(it => it.number == number) {
+      overview.away.push(Away { line_id, claimant: line.details.name, back_on: taken.back_on })
+    }
+
     if line.waiting.any(it => it.number == number) {
       overview.waiting_count += 1
     } else if line.open.first_where(it => it.question.number == number) is some(open) {
@@ -62,6 +74,7 @@ pub fn overview_of(db: State, user: User, team: Str, today: Date) -> Overview {
 
   overview.to_read.sort_by(it => it.closed_at)
   overview.overdue.sort_by(it => it.deadline.days_left)
+  overview.away.sort_by(it => it.back_on.day_number())
   overview
 }
 

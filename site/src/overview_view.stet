@@ -3,7 +3,7 @@ import icons { Icon }
 import ../../src/following
 import ../../src/overview { Outcome, Overdue, Overview, Subject }
 import ./ending_view { EndingView }
-import ./parts { time_left }
+import ./parts { short_date, time_left }
 
 pub view OverviewView(overview: Overview) {
   <title>{overview.team}</title>
@@ -41,6 +41,20 @@ pub view OverviewView(overview: Overview) {
         <ul class="entries">
           for late in overview.overdue key (late.subject.line_id, late.subject.number) {
             <OverdueCard late={late}/>
+          }
+        </ul>
+      </section>
+      <section id="away">
+        <h2><Icon name={icons.coffee}/>"On a break"</h2>
+        if overview.away.is_empty() {
+          <p class="nothing">"Nobody whose answer you need is on a break."</p>
+        }
+        <ul class="entries">
+          for away in overview.away {
+            <li class="card entry">
+              <h3><a href="/claimants/{away.line_id}">{away.claimant}</a></h3>
+              <p class="byline">"Back on {short_date(away.back_on)}"</p>
+            </li>
           }
         </ul>
       </section>
