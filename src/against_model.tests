@@ -10,6 +10,7 @@ import ../share/wording { DaysToReply, Gist, Wording }
 import ./account { joined, signed_in }
 import ./asking
 import ./board { Entry }
+import ./breaks { ShownBreak }
 import ./claimants
 import ./desk
 import ./following
@@ -70,7 +71,12 @@ fn any_call(edit dice: Rng, model: Model) -> (Who, Call) {
     wording: varied(edit dice, model.wording(relied_on), wording),
   }
 
-  match dice.below(33) {
+  anyone = one_of(edit dice, [anns_side, anns_side, staff])
+  from = model.on_break?.back_on else model.today
+  latest = model.latest_day_back(anyone)
+  back_on = one_of(edit dice, [from, from + 1, from + 3, from + 7, from + 9, latest, latest + 1])
+
+  match dice.below(38) {
     0..=6 => (staff, :ask(wording))
     7 | 8 => (staff, :reword(waiting, varied(edit dice, model.wording(waiting), wording)))
     9 => (staff, :move_up(waiting))
@@ -80,14 +86,15 @@ fn any_call(edit dice: Rng, model: Model) -> (Who, Call) {
     14 => (staff, :mark_done(any_number))
     15 => (staff, :rename(one_of(edit dice, ["Ann Lee", "Ann Li"])))
     16..=18 => (anns_side, :reply(open, dice.below(3) > 0))
-    19..=22 => (
-      one_of(edit dice, [anns_side, anns_side, staff]),
-      :add_week(model.open().first()?.number else open),
-    )
+    19..=22 => (anyone, :add_week(model.open().first()?.number else open))
     23 | 24 => (:ann, :set_limit(Limit(1 + min(dice.below(5), dice.below(5)))))
     25 => (:ann, :show_count(not model.shows_count))
     26 => (staff, :set_disabled(true))
     27 | 28 => (staff, :set_disabled(false))
+    29 | 30 if model.on_break is none => (anyone, :start_break(back_on))
+    29 => (anyone, one_of(edit dice, [Call.start_break(back_on), :lengthen_break(back_on)]))
+    30 | 31 => (anyone, :lengthen_break(back_on))
+    32 | 33 => (anyone, :end_break)
     else => match (model.invitee, model.helper, dice.below(5)) {
       (some(invitee), _, 0..=2) => (invitee, :accept)
       (some(invitee), _, 3) => (invitee, :decline)
@@ -132,7 +139,7 @@ fn Scene.client(self, who: Who) -> TestClient { @clients[Int(who)] }
 
 fn Scene.wait_days(edit self, days: Int) {
   wait(24h * days)
-  @model.today += days
+  for _ in 0..days { @model.pass_day() }
   for who in Who.all { @sign_in(who) }  // A session lasts only 30 days.
 }
 
@@ -194,6 +201,11 @@ fn Scene.post(self, who: Who, call: Call) -> Reply {
     :accept => client.post_call(Server.helpers.accept(id, who.name))
     :decline => client.post_call(Server.helpers.decline(id))
     :step_down => client.post_call(Server.helpers.step_down(id))
+    :start_break(back_on) =>
+      client.post_call(Server.breaks.start(id, date_of(back_on), Seen.of(date_of(@model.today))))
+    :lengthen_break(back_on) => client.post_call(Server.breaks.lengthen(id, date_of(back_on)))
+    :end_break =>
+      client.post_call(Server.breaks.end(id, Seen.of(date_of(@model.on_break?.back_on else 0))))
   }
 }
 
@@ -220,6 +232,7 @@ fn Scene.compare(self) {
 fn Scene.compare_board(self) {
   board = @client(:sam).send(Server.board.get(@line_id))
   expect (board.details.name, board.limit else 0) == (@model.name, @model.limit)
+  expect board.on_break == @shown_break(:sam)
   expect board.is_disabled == @model.is_disabled
   expect board.helper_address == @model.helper.map(who => address(who.name))
   expect board.helper == @model.helper.map(who => Text(who.name))
@@ -245,6 +258,9 @@ fn Scene.compare_inbox(self, who: Who) {
   )
   expect inbox.open_count == open.size
   expect inbox.waiting_count == @model.waiting().count(it => it.needed_by.has(who))
+  is_needed = (open + @model.waiting()).any(it => it.needed_by.has(who))
+  expect inbox.away.map(it => it.back_on)
+    == if is_needed and @model.on_break is some(rest) { [date_of(rest.back_on)] } else { [] }
 
   late = open.filter(it => @deadline(it).is_overdue).sorted_by(it => (it.due else 0, it.number))
   expect inbox.overdue.map(it => (it.subject.number, it.deadline))
@@ -262,6 +278,8 @@ fn Scene.compare_own_screens(self, who: Who) {
   expect desk.cards.map(it => (it.number, it.wording, it.deadline, it.may_extend))
     == open.map(it => (it.number, it.wording, @deadline(it), it.own_weeks < 2))
   expect desk.waiting_count == if @model.shows_count { some(@model.waiting().size) } else { none }
+  expect desk.on_break == @shown_break(who)
+  expect @client(who).send(Server.breaks.offer(@line_id)).breaks_left == @model.breaks_left()
 
   past = @client(who).send(Server.history.get(@line_id))
   reached = @model.closed().filter(it => it.due is not none).reversed()
@@ -270,6 +288,15 @@ fn Scene.compare_own_screens(self, who: Who) {
   for i, question in past {
     expect is_ending_of(question.ending, reached[i], for_staff: false)
   }
+}
+
+fn Scene.shown_break(self, who: Who) -> ShownBreak? {
+  @model.on_break.map(rest => ShownBreak {
+    back_on: date_of(rest.back_on),
+    started_by: rest.signed,
+    may_lengthen: @model.allows(who, :lengthen_break(rest.back_on + 1)),
+    may_end: @model.allows(who, :end_break),
+  })
 }
 
 fn Scene.deadline(self, item: Item) -> Deadline {

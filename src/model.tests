@@ -12,7 +12,7 @@ pub fn Who.is_staff(self) -> Bool { self is :sam | :tia }
 // A question as someone's page showed it, which may be out of date.
 pub data OnPage { number: Int, wording: Wording }
 
-// Each Int is a question's number.
+// Each Int is a question's number, apart from a break's day back.
 pub type Call =
   | ask(Wording)
   | reword(Int, Wording)
@@ -31,6 +31,9 @@ pub type Call =
   | accept
   | decline
   | step_down
+  | start_break(back_on: Int)
+  | lengthen_break(back_on: Int)
+  | end_break
 
 pub type Stage =
   | waiting
@@ -54,6 +57,8 @@ fn Item.asks(self, wording: Wording) -> Bool {
   (@wording.text, @wording.kind) == (wording.text, wording.kind)
 }
 
+pub data Rest { started_on: Int, back_on: Int, starter: Who, signed: Text }
+
 pub data Model {
   today: Int = 0,
   name: UserName = "Ann Lee",
@@ -64,6 +69,8 @@ pub data Model {
   // A day's steps take seconds, and come 24 hours after the last day's.
   invited_on: List<Int> = [],
   helper: Who? = none,
+  on_break: Rest? = none,
+  own_breaks_on: List<Int> = [],
   items: List<Item> = [],  // Those at each stage are in the order that they got there.
 }
 
@@ -87,14 +94,32 @@ pub fn Model.is_locked_out(self, who: Who) -> Bool { who is :ann and @is_disable
 pub fn Model.take_call(edit self, who: Who, call: Call) -> Bool {
   if @is_locked_out(who) or not @allows(who, call) { return false }
   @apply(who, call)
-  while not @is_disabled and @open().size < @limit and @waiting().first() is some(next) {
-    @move_to_end(Item { ..next, stage: :open, due: @today + next.wording.days })
-  }
-
+  @move_up()
   true
 }
 
-fn Model.allows(self, who: Who, call: Call) -> Bool {
+pub fn Model.pass_day(edit self) {
+  @today += 1
+  if @on_break?.back_on == @today {
+    @on_break = none
+    @move_up()
+  }
+}
+
+fn Model.move_up(edit self) {
+  if @is_disabled or @on_break is not none { return }
+  while @open().size < @limit and @waiting().first() is some(next) {
+    @move_to_end(Item { ..next, stage: :open, due: @today + next.wording.days })
+  }
+}
+
+pub fn Model.breaks_left(self) -> Int { 3 - @own_breaks_on.count(day => day > @today - 365) }
+
+pub fn Model.latest_day_back(self, who: Who) -> Int {
+  if who.is_staff() { @today + 90 } else { (@on_break?.started_on else @today) + 28 }
+}
+
+pub fn Model.allows(self, who: Who, call: Call) -> Bool {
   match call {
     :ask(wording) => who.is_staff() and not @is_asked(wording, except: none)
     :reword(number, wording) => @is_at(number, :waiting)
@@ -122,6 +147,18 @@ fn Model.allows(self, who: Who, call: Call) -> Bool {
     :accept => @invitee == who and not who.is_staff()
     :decline => @invitee == who
     :step_down => @helper == who
+    :start_break(back_on) => @limit > 0
+      and @on_break is none
+      and (who.is_staff() or (@is_on_anns_side(who) and @breaks_left() > 0))
+      and @today < back_on <= @latest_day_back(who)
+    :lengthen_break(back_on) => (who.is_staff() or @is_on_anns_side(who))
+      and @on_break is some(rest)
+      and (back_on == rest.back_on or rest.back_on < back_on <= @latest_day_back(who))
+    :end_break => @on_break is some(rest) and if who.is_staff() {
+      rest.starter.is_staff()
+    } else {
+      who is :ann or (@helper == who and rest.starter == who)
+    }
   }
 }
 
@@ -161,7 +198,7 @@ fn Model.apply(edit self, who: Who, call: Call) {
       @is_disabled = is_disabled
     }
     :reply(number, is_understood) => {
-      signed: Text = if who is :ann { @name } else { "{who.name} (helper)" }
+      signed = @signature(who)
       @move_to_end(Item { ..@items[@place(number)], stage: :replied(signed, is_understood) })
     }
     :add_week(number) => {
@@ -178,6 +215,32 @@ fn Model.apply(edit self, who: Who, call: Call) {
     :accept => (@invitee, @helper) = (none, some(who))
     :remove(whom) if @invitee != whom and @helper != whom => {}
     :remove(_) | :decline | :step_down => (@invitee, @helper) = (none, none)
+    :start_break(back_on) => {
+      days = back_on - @today
+      for edit item in @items {
+        if item.stage is :open { item.due = item.due.map(due => max(due + days, back_on + 7)) }
+      }
+
+      @on_break = Rest { started_on: @today, back_on, starter: who, signed: @signature(who) }
+      if not who.is_staff() { @own_breaks_on.push(@today) }
+    }
+    :lengthen_break(back_on) => {
+      rest = @on_break else panic("that was allowed, so there's a break")
+      for edit item in @items {
+        if item.stage is :open { item.due = item.due.map(due => due + back_on - rest.back_on) }
+      }
+
+      @on_break = Rest { ..rest, back_on }
+    }
+    :end_break => @on_break = none
+  }
+}
+
+fn Model.signature(self, who: Who) -> Text {
+  match who {
+    :ann => @name
+    :bo | :cy => "{who.name} (helper)"
+    :sam | :tia => "{who.name} at the office"
   }
 }
 
