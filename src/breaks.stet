@@ -10,6 +10,7 @@ import ./history
 import ./line { Break, Line }
 import ./question { Deadline }
 import ./replies
+import ./rules
 import ./saving { save_line }
 import ./shown
 import ./state { database, State }
@@ -83,6 +84,12 @@ export mutation start(
   back_on: Date,
   seen: Seen<Date>,
 ) {
+  claim if succeeds {
+    rules.saved_line(db.lines, line_id) is some(now)
+      and now.saved_break?.back_on == back_on
+      and rules.is_due_after_break(now)
+  }
+
   var line = access.line(db, user, line_id, :take_break)
   today = calendar.office_date(tx.now)
   if line.limit is none {
@@ -178,6 +185,8 @@ pub fn run_out(edit db: State, edit tx: Tx, line_id: Str) {
 
 // Nobody was mailed during the break, so they're told even if nothing new comes up.
 fn clear(edit db: State, tx: Tx, line_id: Str, take line: Line) {
+  proved require rules.saved_line(db.lines, line_id) is some(row) and identical(row, line)
+
   line.saved_break = none
   if not line.open.is_empty() { saving.announce(edit db, tx, line_id, line) }
   save_line(edit db, tx, line_id, line)

@@ -1,9 +1,12 @@
 // Things that must never happen to a claimant, worded from their side. Nothing calls these. Each
 // plays out the harm with the real exports, and `stet prove` shows that it always returns true.
+import calls { Seen }
 import time { Date }
 import server/backend { Tx, User }
 import server/private_rows { Private }
 import ./access { Action }
+import ./breaks
+import ./calendar
 import ./desk { desk_of }
 import ./helpers
 import ./line { Line }
@@ -95,4 +98,32 @@ pub fn waiting_is_invisible(
   db.lines.put(line_id, Private(line_id, Line { ..line, waiting: other_waiting }))
   after = desk_of(db, user, line_id, today) catch _ { return false }
   before.cards == after.cards
+}
+
+// Once a break has started, nobody finds a late question on any day of it, however late it was.
+pub fn a_break_leaves_nothing_late(
+  edit db: State,
+  edit tx: Tx,
+  starter: User,
+  reader: User,
+  line_id: Text,
+  back_on: Date,
+  seen: Seen<Date>,
+  day: Date,
+) -> Bool fails nothing {
+  claim result
+
+  breaks.start(starter, edit db, edit tx, line_id, back_on, seen) catch _ { return true }
+  line = access.find_line(db, reader, line_id, :read) else return true
+  day.day_number() > back_on.day_number() or line.open.all(it => not it.is_overdue(day))
+}
+
+// A claimant is never kept on a break, whoever started it.
+pub fn a_claimant_can_come_back(edit db: State, edit tx: Tx, claimant: User) -> Bool fails nothing {
+  claim result
+
+  (line_id, line) = access.own_line(db, claimant) catch _ { return true }
+  taken = line.break_on(calendar.office_date(tx.now)) else return true
+  breaks.end(claimant, edit db, edit tx, line_id, Seen.of(taken.back_on)) catch _ { return false }
+  access.find_line(db, claimant, line_id, :read) is some(after) and after.saved_break is none
 }

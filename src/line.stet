@@ -33,7 +33,7 @@ pub data Line {
   helper: Helper? = none,
   invited_at: List<Moment> = [],  // when they sent their latest invitations to help, in order
   last_number: Int = 0,
-  saved_break: Break? = none,  // This is cleared a moment after it runs out, so ask `break_on`.
+  saved_break: Break? = none,   // This is cleared a moment after it runs out, so ask `break_on`.
   own_breaks: List<Date> = [],  // when they and their helpers started their latest ones, in order
 }
 
@@ -128,6 +128,19 @@ pub fn Line.leave_a_week(edit self, today: Date) {
 
 // Saves a break that's new or longer, and moves each reply date by the days that it adds to `from`.
 pub fn Line.set_break(edit self, taken: Break, from: Date) {
+  claim identical(self, Line { ..old self, open: @open, saved_break: taken })
+  claim @open.size == (old @open).size and every i, earlier in old @open {
+    @open[i].question == earlier.question
+      and @open[i].own_extensions == earlier.own_extensions
+      and @open[i].dates.reached_on == earlier.dates.reached_on
+      and @open[i].dates.reply_by.day_number() == max(
+        earlier.dates.reply_by.day_number() + taken.back_on.day_number() - from.day_number(),
+        taken.back_on.day_number() + 7,
+      )
+  }
+
+  claim rules.shows_nothing_new(old self, self) and rules.is_due_after_break(self)
+
   for edit open in @open {
     open.dates.reply_by = moved_reply_date(open.dates.reply_by, from, taken.back_on)
   }
@@ -179,6 +192,10 @@ pub fn Line.bring_up_next(edit self, today: Date) {
     if rules.shows_nothing_new(was, old self) and was.waiting == old @waiting {
       rules.only_moves_up(was, self)
     }
+  }
+
+  claim if rules.is_due_after_break(old self) and not rules.is_on_break(old self, today) {
+    rules.is_due_after_break(self)
   }
 
   room = max(0, (@limit else 0) - @open.size)

@@ -154,11 +154,12 @@ pub fn Model.allows(self, who: Who, call: Call) -> Bool {
     :lengthen_break(back_on) => (who.is_staff() or @is_on_anns_side(who))
       and @on_break is some(rest)
       and (back_on == rest.back_on or rest.back_on < back_on <= @latest_day_back(who))
-    :end_break => @on_break is some(rest) and if who.is_staff() {
-      rest.starter.is_staff()
-    } else {
-      who is :ann or (@helper == who and rest.starter == who)
-    }
+    :end_break => @on_break is some(rest)
+      and if who.is_staff() {
+        rest.starter.is_staff()
+      } else {
+        who is :ann or (@helper == who and rest.starter == who)
+      }
   }
 }
 

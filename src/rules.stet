@@ -102,7 +102,8 @@ pub fn none_cut_short(before: Lines, after: Lines, caller: Caller, today: Date) 
 
 fn may_end(taken: Break, line: Line, caller: Caller) -> Bool {
   caller.id == line.claimant_id or match taken.starter {
-    :claimants_side(:helper(helper)) => caller.id == helper.id and is_on_claimants_side(line, caller)
+    :claimants_side(:helper(helper)) =>
+      caller.id == helper.id and is_on_claimants_side(line, caller)
     :claimants_side(_) => false
     :staff(_) => caller.is_staff
   }
@@ -112,11 +113,12 @@ pub fn all_breaks_allowed(before: Lines, after: Lines, caller: Caller, today: Da
   all_edits(before, after, (was, now) => {
     taken = now.saved_break else return now.own_breaks == was.own_breaks
     if was.saved_break == taken { return now.own_breaks == was.own_breaks }
-    is_within_reach(taken, was, caller, today) and if is_on_break(was, today) {
-      now.own_breaks == was.own_breaks
-    } else {
-      is_fair_start(taken, was, now, caller, today)
-    }
+    is_within_reach(taken, was, caller, today)
+      and if is_on_break(was, today) {
+        now.own_breaks == was.own_breaks
+      } else {
+        is_fair_start(taken, was, now, caller, today)
+      }
   })
 }
 
@@ -131,12 +133,15 @@ fn is_within_reach(taken: Break, was: Line, caller: Caller, today: Date) -> Bool
 // Each of their own is signed and noted, and none is forgotten within 365 days.
 fn is_fair_start(taken: Break, was: Line, now: Line, caller: Caller, today: Date) -> Bool {
   recent = was.own_breaks.filter(day => today.day_number() - day.day_number() < 365)
-  was.limit is not none and taken.started_on == today and is_on_break(now, today) and match taken.starter {
-    :claimants_side(author) => is_true_author(author, was, caller.id)
-      and recent.size < 3
-      and now.own_breaks == recent + [today]
-    :staff(_) => not is_on_claimants_side(was, caller) and now.own_breaks == was.own_breaks
-  }
+  was.limit is not none
+    and taken.started_on == today
+    and is_on_break(now, today)
+    and match taken.starter {
+      :claimants_side(author) => is_true_author(author, was, caller.id)
+        and recent.size < 3
+        and now.own_breaks == recent + [today]
+      :staff(_) => not is_on_claimants_side(was, caller) and now.own_breaks == was.own_breaks
+    }
 }
 
 // This is the one change to a line that nobody makes. All that it can do is move the line up.
@@ -436,7 +441,13 @@ pub fn all_in_one_place(before: State, after: State) -> Bool {
 fn all_edits(before: Lines, after: Lines, rule: fn(Line, Line) -> Bool) -> Bool {
   after.all_changes(before, (_, old_row, new_row) => {
     now = contents(new_row else return true)
-    was = old_row.map(contents) else Line { claimant_id: now.claimant_id, details: now.details }
+    was = old_row.map(contents) else Line {
+      claimant_id: now.claimant_id,
+      details: now.details,
+      saved_break: none,
+      own_breaks: [],
+    }
+
     rule(was, now)
   })
 }

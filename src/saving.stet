@@ -20,6 +20,7 @@ pub fn save_line(edit db: State, tx: Tx, line_id: Str, take changed: Line) {
     and rules.has_fair_dates(was, changed, today)
     and rules.loses_nothing(was, changed, line_id, db.closed)
     and rules.keeps_numbers(was, changed)
+    and (rules.is_due_after_break(changed) or not rules.is_due_after_break(was))
 
   claim if succeeds {
     db.lines.differs_only_at((old db).lines, line_id)
@@ -35,6 +36,8 @@ pub fn save_line(edit db: State, tx: Tx, line_id: Str, take changed: Line) {
       and rules.has_fair_dates(was, now, today)
       and rules.loses_nothing(was, now, line_id, db.closed)
       and rules.keeps_numbers(was, now)
+      and (rules.is_due_after_break(now) or not rules.is_due_after_break(was))
+      and (if rules.is_due_after_break(old changed) { rules.is_due_after_break(now) })
       and (if (old changed).waiting == was.waiting { rules.only_moves_up(was, now) })
       and (old changed).open.all(it => now.open.has(it))
       and rules.has_no_other_questions(old changed, now)

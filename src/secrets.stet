@@ -8,7 +8,7 @@ import server/backend_uploads { SavedFile }
 import server/private_rows { Private }
 import ../share/limits { Limit }
 import ./access
-import ./calendar
+import ./breaks
 import ./desk
 import ./history
 import ./home
@@ -44,10 +44,9 @@ pub fn desk_is_the_same(db: State, user: User, now: Now, swap: Swap) -> ProofOnl
   claim result
 
   other = swapped(db, user, swap) else return proof_only(true)
-  prove identical(
-    desk.desk_of(db, user, swap.line_id, calendar.office_date(now)),
-    desk.desk_of(other, user, swap.line_id, calendar.office_date(now)),
-  )
+  spec line = access.line(db, user, swap.line_id, :read)
+  spec changed = access.line(other, user, swap.line_id, :read)
+  prove identical(changed, Line { ..line, waiting: swap.waiting, last_number: swap.last_number })
   first = outcome(() => desk.get(user, db, now, swap.line_id))
   second = outcome(() => desk.get(user, other, now, swap.line_id))
   proof_only(identical(first, second))
@@ -142,6 +141,74 @@ pub fn more_time_is_the_same(
   // allow(lost-edit): only the replies are compared
   second =
     outcome(() => more_time.add_week(user, edit other, edit other_tx, swap.line_id, number, seen))
+  proof_only(identical(first, second))
+}
+
+pub fn offer_is_the_same(db: State, user: User, now: Now, swap: Swap) -> ProofOnly<Bool>
+    fails nothing {
+  claim result
+
+  other = swapped(db, user, swap) else return proof_only(true)
+  spec line = access.line(db, user, swap.line_id, :take_break)
+  spec changed = access.line(other, user, swap.line_id, :take_break)
+  prove identical(changed, Line { ..line, waiting: swap.waiting, last_number: swap.last_number })
+  first = outcome(() => breaks.offer(user, db, now, swap.line_id))
+  second = outcome(() => breaks.offer(user, other, now, swap.line_id))
+  proof_only(identical(first, second))
+}
+
+pub fn starting_a_break_is_the_same(
+  edit db: State,
+  edit tx: Tx,
+  user: User,
+  swap: Swap,
+  back_on: Date,
+  seen: Seen<Date>,
+) -> ProofOnly<Bool> fails nothing {
+  claim result
+
+  var other = swapped(db, user, swap) else return proof_only(true)
+  var other_tx = copy tx
+  first = outcome(() => breaks.start(user, edit db, edit tx, swap.line_id, back_on, seen))
+
+  // allow(lost-edit): only the replies are compared
+  second = outcome(() => breaks.start(user, edit other, edit other_tx, swap.line_id, back_on, seen))
+  proof_only(identical(first, second))
+}
+
+pub fn lengthening_a_break_is_the_same(
+  edit db: State,
+  edit tx: Tx,
+  user: User,
+  swap: Swap,
+  back_on: Date,
+) -> ProofOnly<Bool> fails nothing {
+  claim result
+
+  var other = swapped(db, user, swap) else return proof_only(true)
+  var other_tx = copy tx
+  first = outcome(() => breaks.lengthen(user, edit db, edit tx, swap.line_id, back_on))
+
+  // allow(lost-edit): only the replies are compared
+  second = outcome(() => breaks.lengthen(user, edit other, edit other_tx, swap.line_id, back_on))
+  proof_only(identical(first, second))
+}
+
+pub fn ending_a_break_is_the_same(
+  edit db: State,
+  edit tx: Tx,
+  user: User,
+  swap: Swap,
+  seen: Seen<Date>,
+) -> ProofOnly<Bool> fails nothing {
+  claim result
+
+  var other = swapped(db, user, swap) else return proof_only(true)
+  var other_tx = copy tx
+  first = outcome(() => breaks.end(user, edit db, edit tx, swap.line_id, seen))
+
+  // allow(lost-edit): only the replies are compared
+  second = outcome(() => breaks.end(user, edit other, edit other_tx, swap.line_id, seen))
   proof_only(identical(first, second))
 }
 

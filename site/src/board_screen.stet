@@ -62,7 +62,9 @@ view GiveBreak(line_id: Text) {
     <Icon name={icons.coffee}/>
     "Give them a break"
   </button>
-  if @is_choosing { <BreakDialog line_id={line_id} is_new on.close={@is_choosing = false}/> }
+  if @is_choosing {
+    <BreakDialog line_id={line_id} is_new on.close={@is_choosing = false}/>
+  }
 }
 
 view OpenQuestions(board: Board) {

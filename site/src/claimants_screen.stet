@@ -41,7 +41,9 @@ view ClaimantsScreen() at "/claimants" in Shell {
         "name" => <a class="row-link" href="/claimants/{claimant.id}">{claimant.name}</a>
         "status" => <div class="row">
           <StatusBadge status={claimant.status}/>
-          if claimant.back_on is some(day) { <span class="back-on">"back on {short_date(day)}"</span> }
+          if claimant.back_on is some(day) {
+            <span class="back-on">"back on {short_date(day)}"</span>
+          }
           if claimant.is_disabled and claimant.status is not :disabled {
             <StatusBadge status={:disabled}/>
           }

@@ -41,7 +41,9 @@ view Questions(desk: Desk) {
   <HelpingBanner desk={desk}/>
   <hgroup>
     <h1>{headline(@in_front)}</h1>
-    if desk.cards.size > @limit { <p id="folded-count">{folded_away(desk.cards[@limit..])}</p> }
+    if desk.cards.size > @limit {
+      <p id="folded-count">{folded_away(desk.cards[@limit..])}</p>
+    }
     <p class="row" id="pace">
       <Places limit={@limit} filled={@in_front}/>
       if desk.helper_signature is none {
