@@ -98,10 +98,11 @@ main.calm .question h2 { margin-top: -0.5rem; font-size: 1.5rem; line-height: 1.
 .all-done > svg { width: 3rem; height: 3rem; color: var(--primary-text) }
 .current-helper > p { flex: 1 1 14rem; overflow-wrap: anywhere }
 .folded > summary { font-weight: 400 }
+.folded > summary::after { flex: none }
 
 /* Breaks. */
 .break-offer { margin-top: 2.5rem }
-.break-offer > p, #on-break > p { flex: 1 1 16rem; margin: 0 }
+.break-offer > p, #on-break > p { flex: 1 1 16rem; max-width: none; margin: 0 }
 .all-done > .row { justify-content: center }
 .all-done > .row:empty { display: none }
 .all-done dialog { text-align: start }
@@ -110,6 +111,7 @@ main.calm input[type=date] { min-height: 2.75rem }
 .new-dates:empty { display: contents }
 .new-dates > p, #choice-of-days, #breaks-left { margin: 0 }
 .new-date { display: grid; overflow-wrap: anywhere }
+.new-dates strong { display: inline-block }
 
 /* Signing in. */
 .sign-in { width: 100%; margin-inline: auto }

@@ -59,6 +59,21 @@ test "during a break, a question can be unfolded, given more time and answered" 
   })
 }
 
+test "a half-written reply is still there when a break folds its question away, and after it" {
+  play(() => {
+    case = Case()
+    tab = case.office.ann.open_tab("/")
+    tab.type("Your answer", "I pay")
+    case.bo.send(case.starting(march(8)))
+    expect becomes_true(10s, () => tab.is_visible("bo (helper) started it."))
+    tab.click(css(".folded > summary"))
+    expect tab.value("Your answer") == "I pay"
+    case.bo.send(case.ending(march(8)))
+    expect becomes_true(10s, () => tab.is_visible("One question to answer"))
+    expect tab.value("Your answer") == "I pay"
+  })
+}
+
 test "a helper makes a break longer, and only the claimant is offered its end" {
   play(() => {
     case = on_break(march(12))
@@ -69,7 +84,7 @@ test "a helper makes a break longer, and only the claimant is offered its end" {
     expect bo.is_visible("This doesn't count as another break. 2 breaks are left.")
     bo.type("Day back", "2027-04-02")
     expect bo.texts(css(".new-date strong")) == ["Monday 12 April"]
-    bo.click("Move the day back")
+    bo.click("Save this day")
     expect bo.texts(css("h1")) == ["On a break, back on Friday 2 April"]
     expect not bo.is_visible("Make it longer") and bo.count(css("dialog")) == 0
 

@@ -90,7 +90,7 @@ view DayBackForm(line_id: Text, is_new: Bool, offer: Offer, on.close) {
     <footer>
       <button type="button" on.click={on.close()}>"Not now"</button>
       <button class="primary">
-        if is_new { "Start the break" } else { "Move the day back" }
+        if is_new { "Start the break" } else { "Save this day" }
       </button>
     </footer>
   </form>
@@ -98,12 +98,13 @@ view DayBackForm(line_id: Text, is_new: Bool, offer: Offer, on.close) {
 
 view NewDates(offer: Offer, back_on: Date) {
   <p>"No new questions will come before "<strong>{day_in_words(back_on)}</strong>"."</p>
+  if not offer.open.is_empty() { <p>"The reply dates will be:"</p> }
   for question in offer.open {
     reply_by = moved_reply_date(question.deadline.reply_by, offer.from, back_on)
 
     <p class="new-date">
       <span class="muted">{question.text}</span>
-      <span>"The reply date will be "<strong>{day_in_words(reply_by)}</strong>"."</span>
+      <strong>{day_in_words(reply_by)}</strong>
     </p>
   }
 }
