@@ -1,14 +1,18 @@
 import calls { ExportCall }
 import tasks
-import server/scenarios { TestClient, checkpoint, kill, wait }
+import server/backend { fake_user }
+import server/private_rows { Private }
+import server/saved_state { fake_tx }
+import server/scenarios { TestClient, checkpoint, kill, set_peer, wait }
 import ./account { signed_in }
 import ./desk
 import ./helpers
-import ./line { address, march }
+import ./line { Helper, address, march, sample_line }
 import ./main { play }
 import ./notices { mail_counts }
 import ./office { Office }
 import ./preferences
+import ./question { Person }
 
 with scenarios
 
@@ -342,4 +346,57 @@ test "a fourth break is refused, however the others ended, but the office can gi
     case.office.sam.send(case.starting(date(6, 8)))
     case.office.tia.send(case.ending(date(6, 8)))
   })
+}
+
+test "a break stops a mail that's being tried again, but not an invitation to help" {
+  play(() => {
+    case = Case()
+    set_peer("smtp", :down)
+    case.office.sam.send(case.office.withdrawal(1))
+    wait(1h)
+    case.office.ann.send(case.starting(march(8)))
+    since = checkpoint()
+    set_peer("smtp", :ok)
+    wait(24h * 4)
+    expect mail_counts(since) == (0, 0) and case.office.board().claimants_mail_failed_on is none
+    case.office.ann.send(Server.helpers.remove(address("bo")))
+    case.office.ann.send(Server.helpers.invite(address("bo")))
+    expect mail_counts(since) == (0, 1)
+  })
+}
+
+fn saved(line: Line) -> State {
+  var db = State {}
+  db.lines.put("line", Private("line", line))
+  db
+}
+
+test "a break is over on the day back, even before the step that clears it has run" {
+  var line = sample_line(1, 2)
+  line.set_break(
+    Break { started_on: march(1), back_on: march(8), starter: :staff("Sam") },
+    march(1),
+  )
+  var db = saved(line), tx = fake_tx("ann", march(8).start_of_day()), ann = fake_user("ann")
+  expect desk.get(ann, db, tx.now, "line").on_break is none
+  expect lengthen(ann, edit db, edit tx, "line", march(9)) fails calls.CallError(e)
+    and e.message == "That break is over."
+  preferences.set_limit(ann, edit db, edit tx, 2)
+  expect desk.get(ann, db, tx.now, "line").cards.size == 2
+  start(ann, edit db, edit tx, "line", march(9), Seen.of(march(8)))
+  expect desk.get(ann, db, tx.now, "line").on_break?.started_by == "Ann"
+}
+
+test "a helper whom an earlier release let in with no visible name can't start a break" {
+  nameless = Helper { email: address("bo"), account: Person { id: "bo", name: "\u{3164}" } }
+  var db = saved(Line { ..sample_line(1, 1), helper: nameless })
+  var tx = fake_tx("bo", march(2).start_of_day())
+  expect start(
+    fake_user("bo"),
+    edit db,
+    edit tx,
+    "line",
+    march(9),
+    Seen.of(march(2)),
+  ) fails calls.CallError(e) and e.message.contains("invited again")
 }
