@@ -4,6 +4,7 @@ import server/two_worlds
 import ../share/answer { Answer }
 import ../share/wording { AnswerKind, DaysToReply, Gist, Wording }
 import ./asking
+import ./breaks
 import ./following
 import ./helpers
 import ./line { address, march }
@@ -84,8 +85,12 @@ fn probe(office: Office, bo: TestClient) {
 
       _ = outsider.post_call(Server.more_time.add_week(office.line_id, number, Seen.of(march(8))))
       guess_wording(outsider, office.line_id, number)
+      expect outsider.get("/files/{office.line_id}/{number}/0").status() == 404
     }
 
+    outsider.send(Server.breaks.start(office.line_id, march(8), Seen.of(march(1))))
+    outsider.send(Server.breaks.lengthen(office.line_id, march(9)))
+    outsider.send(Server.breaks.end(office.line_id, Seen.of(march(9))))
     _ = outsider.post_call(Server.preferences.set_limit(5))
   }
 
