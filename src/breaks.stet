@@ -84,12 +84,6 @@ export mutation start(
   back_on: Date,
   seen: Seen<Date>,
 ) {
-  claim if succeeds {
-    rules.saved_line(db.lines, line_id) is some(now)
-      and now.saved_break?.back_on == back_on
-      and rules.is_due_after_break(now)
-  }
-
   var line = access.line(db, user, line_id, :take_break)
   today = calendar.office_date(tx.now)
   if line.limit is none {

@@ -11,6 +11,7 @@ import ./desk { desk_of }
 import ./helpers
 import ./line { Line }
 import ./question { Question }
+import ./rules
 import ./state { State }
 
 // A claimant can always remove their helper, and nobody but they and staff is then let in.
@@ -100,22 +101,15 @@ pub fn waiting_is_invisible(
   before.cards == after.cards
 }
 
-// Once a break has started, nobody finds a late question on any day of it, however late it was.
-pub fn a_break_leaves_nothing_late(
-  edit db: State,
-  edit tx: Tx,
-  starter: User,
-  reader: User,
-  line_id: Text,
-  back_on: Date,
-  seen: Seen<Date>,
-  day: Date,
-) -> Bool fails nothing {
+// A page that says "On a break" has no late question, for any line that the store would keep.
+pub fn nothing_is_late_on_a_break(db: State, user: User, line_id: Text, today: Date) -> Bool
+    fails nothing {
   claim result
 
-  breaks.start(starter, edit db, edit tx, line_id, back_on, seen) catch _ { return true }
-  line = access.find_line(db, reader, line_id, :read) else return true
-  day.day_number() > back_on.day_number() or line.open.all(it => not it.is_overdue(day))
+  line = access.find_line(db, user, line_id, :read) else return true
+  if not rules.is_due_after_break(line) { return true }
+  desk = desk_of(db, user, line_id, today) catch _ { return false }
+  desk.on_break is none or desk.cards.all(card => not card.deadline.is_overdue)
 }
 
 // A claimant is never kept on a break, whoever started it.

@@ -47,7 +47,7 @@ pub fn Line.unanswered(self) -> List<Question> { @open.map(it => it.question) + 
 
 // Adds a question at the back of the line, and returns its number.
 pub fn Line.ask(edit self, wording: Wording, asker: Colleague, now: Moment) -> Int {
-  claim rules.keeps_numbers(old self, self)
+  claim rules.keeps_numbers(old self, self) and rules.rewords_nothing(old self, self)
 
   @last_number += 1
   @waiting.push(Question { number: @last_number, wording, asker, asked_at: now })
@@ -77,6 +77,7 @@ pub fn Line.take_out(edit self, number: Int) -> (Question, Dates?)? {
   }
 
   claim rules.shows_nothing_new(old self, self) and rules.has_no_other_questions(old self, self)
+  claim rules.rewords_nothing(old self, self)
   claim if (old @open).any(it => it.question.number == number) { @waiting == old @waiting }
   claim every today: Date { rules.has_fair_dates(old self, self, today) }
 
@@ -94,6 +95,9 @@ pub fn Line.replace_waiting(edit self, from: Int, to: Int, take changed: Questio
   claim every question in @waiting { question == old changed or (old @waiting).has(question) }
   claim every number: Int { rules.holds(self, number) == rules.holds(old self, number) }
   claim rules.keeps_numbers(old self, self)
+  claim if (old changed).wording == (old @waiting)[from].wording {
+    rules.rewords_nothing(old self, self)
+  }
 
   _ = @waiting.remove(from)
   @waiting.insert(to, changed)
@@ -192,6 +196,10 @@ pub fn Line.bring_up_next(edit self, today: Date) {
     if rules.shows_nothing_new(was, old self) and was.waiting == old @waiting {
       rules.only_moves_up(was, self)
     }
+  }
+
+  claim every was: Line {
+    if rules.rewords_nothing(was, old self) { rules.rewords_nothing(was, self) }
   }
 
   claim if rules.is_due_after_break(old self) and not rules.is_on_break(old self, today) {

@@ -331,10 +331,19 @@ pub spec fn has_no_other_questions(was: Line, now: Line) -> Bool {
 
 // A question that was in the line asks what it did, unless no other team needed it.
 fn may_ask(follows: Follows, line_id: Text, was: Line, question: Question) -> Bool {
+  is_new_or_the_same(was, question) or is_only_for_asker(follows, line_id, question)
+}
+
+fn is_new_or_the_same(was: Line, question: Question) -> Bool {
   question.number > was.last_number
     or was.open.any(it => asks_the_same(it.question, question))
     or was.waiting.any(it => asks_the_same(it, question))
-    or is_only_for_asker(follows, line_id, question)
+}
+
+// Most edits show this, and their proofs then needn't look at who follows what.
+pub spec fn rewords_nothing(was: Line, now: Line) -> Bool {
+  now.open.all(it => is_new_or_the_same(was, it.question))
+    and now.waiting.all(it => is_new_or_the_same(was, it))
 }
 
 pub fn is_only_for_asker(follows: Follows, line_id: Str, question: Question) -> Bool {

@@ -37,13 +37,17 @@ pub fn save_line(edit db: State, tx: Tx, line_id: Str, take changed: Line) {
       and rules.loses_nothing(was, now, line_id, db.closed)
       and rules.keeps_numbers(was, now)
       and (rules.is_due_after_break(now) or not rules.is_due_after_break(was))
-      and (if rules.is_due_after_break(old changed) { rules.is_due_after_break(now) })
       and (if (old changed).waiting == was.waiting { rules.only_moves_up(was, now) })
       and (old changed).open.all(it => now.open.has(it))
       and rules.has_no_other_questions(old changed, now)
+      and (if (old changed).waiting == was.waiting or rules.rewords_nothing(was, old changed) {
+        rules.rewords_nothing(was, now)
+      })
       and every number: Int { rules.holds(now, number) == rules.holds(old changed, number) }
   }
 
+  prove rules.saved_line(db.lines, line_id) is some(was)
+    and (if changed.waiting == was.waiting { rules.rewords_nothing(was, changed) })
   already_open = changed.open.size
   day = calendar.office_date(tx.now)
   if changed.break_on(day) is none and not access.is_disabled(tx.members, changed.claimant_id) {
