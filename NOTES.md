@@ -1,7 +1,7 @@
 # Notes
 
 ## Open questions about the spec
-There are none.
+- **Should a clearer question ever go past the claimant's limit?** The ticket "Ask again in clearer words" puts it on their page straight away. But the reply to the first one usually brings up the next, which leaves no room, and SPEC.md shows nothing new at the limit (rule 3). Nor does anything reach someone who is disabled or on a break (rules 11 and 12). The ticket doesn't name those rules, so they're kept: it opens at once if there's room, and otherwise waits at the front of the line.
 
 ## Rules that must always hold
 1. A question that's still waiting in line has no reply date, so it can never be overdue.
@@ -18,13 +18,15 @@ There are none.
 12. During a break, no question reaches the claimant and none of theirs is overdue.
 13. Nobody but the claimant can cut short a break that they started.
 14. Starting, lengthening or ending a break never makes a reply date earlier.
+15. Only the team that asked can ask again, and only after "I don't understand this".
+16. One reply never leads to two clearer questions.
 
 ### Who may see and do what
 | Person | Sees | Does |
 |-|-|-|
 | A claimant | Their own open questions, and the past ones that reached them | Replies, asks for more time, sets their limit, and names or removes their helper. Starts or lengthens a break, and ends any |
 | Their helper | The same questions | Replies, asks for more time, and steps down. Starts or lengthens a break, and ends one that they started |
-| Staff, of any team | Every claimant's whole line, with its replies, and the list of accounts | Add claimants, and add, reword, move up and withdraw questions. They give more time, can disable a claimant's or a helper's account, and never reply. They start or lengthen a break, and end one that staff started |
+| Staff, of any team | Every claimant's whole line, with its replies, and the list of accounts | Add claimants, and add, reword, move up and withdraw questions. They ask their own team's again, give more time, can disable a claimant's or a helper's account, and never reply. They start or lengthen a break, and end one that staff started |
 | An admin | What staff see | What staff do. They also invite staff, give roles and disable any account but their own |
 | Anyone else | Only an invitation to help that was sent to their address | Accepts or declines it |
 
@@ -32,7 +34,7 @@ There are none.
 - A limit is from 1 to 5. A question gives from 7 to 28 days, and a reply on the last day is in time.
 - The office is in the UK. A day ends at midnight in London, and weekends and holidays count like other days.
 - A question has reached the claimant when it leaves the line and appears on their page, whether or not they look. Nothing leaves the line until they've signed in once and chosen a limit.
-- When a claimant lowers their limit, open questions stay open and keep their reply dates, and nothing new comes until there's room. The page folds away those beyond the limit, and keeps the soonest due in front, so "I need more time" can swap the question that's shown. By the heading it says how many are folded away, and how many of those are late.
+- When a claimant lowers their limit, open questions stay open and keep their reply dates, and nothing new comes until there's room. The page folds away those beyond the limit, and keeps the soonest due in front, so "I need more time" can swap the question that's shown. By the heading it says how many are folded away, and how many of those are late. The office's table says "3 (limit 1)" while more are open than the limit, and otherwise "1 of 3".
 - A late question stays open, can still be answered, still takes up a place, and is shown to staff as overdue. Nothing else follows from it in this app.
 - The claimant's side can add a week to a reply date twice, and staff any number of times. If the date has passed, the week runs from today.
 - "I don't understand this" is a reply. It frees the place, and the team has to ask again.
@@ -67,6 +69,15 @@ There are none.
 - Mail about new questions goes ten minutes after the first of them, to the claimant and the helper, unless nothing is open by then. Whoever brought a question up isn't mailed about it, and nor is anyone whose account is disabled. It never says what was asked.
 - If the relay refuses such a mail or the one that asks for a limit, or it's given up after three days of trying, the board says whose it was (the claimant's or the current helper's) and on what day, until a later one to them goes. Reply dates don't change.
 
+### Asking again
+- By a reply of "I don't understand this", the inbox and the board offer "Ask again" to anyone in the team that asked, even after Done. The form shows the reply, and starts with the old words, reason, kind of answer and days.
+- The usual checks on a question apply, and its words can't be the same as those of the question that it clarifies. Nor can it be reworded to them while it waits.
+- Each reply can be followed up once, even if the clearer question is then withdrawn. A second try is told that question's number. A clearer question that isn't understood can be asked again in its turn.
+- The clearer question has a new number, and goes ahead of all that's waiting, including other clearer ones. It opens at once if the claimant has room, and the form says when they haven't. While it waits it's like any other: it has no reply date, the claimant can't see it, and staff can move another in front of it.
+- As it opens it gets its own reply date and two extra weeks, and the usual mail goes.
+- Its card says that it's a clearer way of asking an earlier question, and gives that one's words. On the board, each of the two names the other's number.
+- The reply leaves the inbox of the team that asked. Any other team that has it in its inbox at that moment keeps it there, and needs the clearer question too.
+
 ### Breaks
 - Once a claimant has chosen a limit, they, their helper or staff can start a break, with no reason asked. It begins at once, and there's one at a time. The day back is from tomorrow to 28 days ahead, or 90 for staff.
 - The claimant and their helpers can start three between them in any 365 days, however those end. A fourth is refused, with the day on which they can start another, and that the office can give one sooner. Breaks that staff start don't count.
@@ -77,4 +88,5 @@ There are none.
 - A break ends by itself as the day back begins in London, or when the server next starts. If it's ended early, reply dates stay where they are. Either way the line moves up, and the usual mail goes if anything is open, though not to whoever ended it.
 - A break outlasts the helper who started it, and their successor can't end it. Disabling or enabling the claimant doesn't end it, and a disabled claimant's line still waits after it.
 - During it, the page of questions leads with the day back and who started it, and folds the open questions away. The board says the same, and that a new question will wait. The claimant or a helper is named as on a reply, and staff as "NAME at the office", with the name that they had then.
+- A helper's list of the people whom they help says who is on a break, with the day back.
 - The table says "On a break" with the day back, and can be filtered by that status. A team's inbox lists each claimant on a break who has an open or waiting question that the team needs, with the soonest back first.
