@@ -87,6 +87,20 @@ test "the table shows how each claimant's line stands" with scenarios, test_tabs
   })
 }
 
+test "the table gives the limit apart when more are open than that" with scenarios, test_tabs {
+  play(() => {
+    office = Office(limit: 1)
+    office.ann.send(Server.preferences.set_limit(3))
+    office.ask(["1?", "2?", "3?"])
+    office.ann.send(Server.preferences.set_limit(1))
+    expect cells(office)[3] == "3 (limit 1)"
+    office.ann.send(office.reply(1))
+    expect cells(office)[3] == "2 (limit 1)"
+    office.ann.send(office.reply(2))
+    expect cells(office)[3] == "1 of 1"
+  })
+}
+
 fn cells(office: Office) -> List<Text> {
   tab = office.tia.open_tab("/claimants")
   texts = tab.texts(css("tbody td"))

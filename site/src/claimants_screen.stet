@@ -48,13 +48,18 @@ view ClaimantsScreen() at "/claimants" in Shell {
             <StatusBadge status={:disabled}/>
           }
         </div>
-        "open_count" => if claimant.limit is some(limit) { "{claimant.open_count} of {limit}" }
+        "open_count" => if claimant.limit is some(limit) { {open_in_words(claimant.open_count, limit)} }
         "next_reply_by" => if claimant.next_reply_by is some(day) { {short_date(day)} }
         else => "{@table.cell_text(claimant, field)}"
       }
     }
   </DataTable>
   if @is_adding { <NewClaimantDialog on.close={@is_adding = false}/> }
+}
+
+// Someone who has lowered their limit can have more open than that.
+fn open_in_words(count: Int, limit: Int) -> Text {
+  if count > limit { "{count} (limit {limit})" } else { "{count} of {limit}" }
 }
 
 view StatusBadge(status: Status) { <span class="badge {tone(status)}">{status.label}</span> }
