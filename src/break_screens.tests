@@ -241,3 +241,20 @@ test "an inbox lists those on a break whose answer the team still needs, soonest
     expect away(office.sam) == ["cy", "Back on 26 Mar 2027"] and away(office.tia).is_empty()
   })
 }
+
+test "a helper's list says who is on a break, until the day back begins" {
+  play(() => {
+    Case { office, bo } = on_break(march(19))
+    cy = joined("cy")
+    line_id = office.sam.send(Server.claimants.add(details("Cy", "C1", "cy")))
+    cy.send(Server.preferences.set_limit(1))
+    cy.send(Server.helpers.invite(address("bo")))
+    bo.send(Server.helpers.accept(line_id, "bo"))
+
+    wait_until(march(18), 23h + 59m)
+    tab = bo.open_tab(each("/", "/helping"))
+    expect tab.texts(css(".helped :is(h2, strong)"))
+      == ["Ann Lee", "On a break, back on Friday 19 March.", "Cy"]
+    expect becomes_true(2m, () => tab.texts(css(".helped :is(h2, strong)")) == ["Ann Lee", "Cy"])
+  })
+}

@@ -7,8 +7,13 @@ import ./desk { desk_of }
 import ./question { Deadline }
 import ./state { State }
 
-// `next` is the soonest reply date among their open questions.
-pub data Helped { key line_id: Text, name: Text, open_count: Int, next: Deadline? }
+pub data Helped {
+  key line_id: Text,
+  name: Text,
+  back_on: Date?,  // if they're on a break
+  open_count: Int,
+  next: Deadline?,  // the soonest reply date among their open questions
+}
 
 pub data Invitation { key line_id: Text, name: Text }
 
@@ -26,6 +31,7 @@ pub fn helping_of(db: State, user: User, today: Date) -> Helping {
     Helped {
       line_id,
       name: desk.name,
+      back_on: desk.on_break?.back_on,
       open_count: desk.cards.size,
       next: desk.cards.first()?.deadline,
     }

@@ -44,6 +44,9 @@ view InvitationCard(invitation: Invitation) {
 view HelpedCard(person: Helped) {
   <article class="card stack helped">
     <h2>{person.name}</h2>
+    if person.back_on is some(day) {
+      <p><strong>"On a break, back on {day_in_words(day)}."</strong></p>
+    }
     <p>
       if person.next is some(next) {
         "{person.open_count.with_noun("open question", "open questions")}. "
