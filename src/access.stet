@@ -12,6 +12,7 @@ import ./notices { Recipient }
 import ./question { Author, ClosedQuestion, Colleague, Question }
 import ./roles { Role }
 import ./rules
+import ./spelling
 import ./state { ClosedQuestions, State }
 
 pub fn is_staff(user: User) -> Bool { user.role >= Role.staff.rank() }
@@ -236,6 +237,11 @@ pub fn invitation(db: State, user: User, line_id: Str) -> (Line, Email) {
 
 pub fn may_reword(db: State, user: User, question: Question) -> Bool {
   db.teams.get(user.id) == question.asker.team
+}
+
+// A team that everyone had left, with nothing in its inbox, can come back under another spelling.
+pub fn may_ask_again(db: State, staff_id: Str, question: Question) -> Bool {
+  db.teams.get(staff_id) is some(team) and spelling.key(team) == spelling.key(question.asker.team)
 }
 
 // Returns the name and the team that a member of staff signs with.

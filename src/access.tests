@@ -8,6 +8,7 @@ import ./account { joined, signed_in }
 import ./asking
 import ./breaks
 import ./claimants
+import ./clarifying
 import ./harms { guess_wording }
 import ./helpers
 import ./line { address, details, march }
@@ -64,13 +65,14 @@ fn set_up_users(name: Str) -> Customer {
   _ = user.send(Server.more_time.add_week(line_id, 2, Seen.of(march(15))))
   unclear = Answer { choice: :not_understood, text: "Unclear to {name}" }
   helper.send(Server.replies.send(line_id, 3, unclear, Uploads { files: [] }))
+  _ = clerk.send(Server.clarifying.ask_again(line_id, 3, Wording { text: "Clearer for {name}" }))
   take_breaks(user, line_id)
   Customer {
     people: [copy user, copy helper],
     staff: [copy admin, copy clerk],  // They may see every user's data.
     staff_only: [
       "/_calls/people/*", "/_calls/asking/*", "/_calls/board/*", "/_calls/claimants/*",
-      "/_calls/following/*", "/_calls/teams/*", "/_calls/withdrawing/*",
+      "/_calls/clarifying/*", "/_calls/following/*", "/_calls/teams/*", "/_calls/withdrawing/*",
     ],
     refused: [(signed_out, "/_calls/account/me"), (clerk, only_for_admins)],
     leavers: [

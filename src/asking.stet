@@ -3,6 +3,7 @@ import calls { Edit }
 import server/backend { Staff, Tx, User }
 import ../share/wording { Gist, Wording }
 import ./access
+import ./clarifying
 import ./following
 import ./line { Line }
 import ./question { Question }
@@ -50,13 +51,17 @@ export mutation reword(
     check_not_needed(following.other_teams(db, line_id, question))
   }
 
+  if clarifying.earlier_question(db, user, line_id, number) is some(earlier) {
+    clarifying.check_new_words(earlier, wording)
+  }
+
   check_not_asked(line.unanswered().filter(it => it.number != number), wording)
   line.replace_waiting(place, place, Question { ..question, wording })
   save_line(edit db, tx, line_id, line)
   wording
 }
 
-// This is the only way to jump the line, and colleagues see who did it.
+// Apart from asking again, this is the only way to jump the line. Colleagues see who did it.
 export mutation move_to_front(
   staff: Staff,
   edit db: State,
@@ -85,7 +90,7 @@ fn check_not_needed(other_teams: [Text]) {
 }
 
 // Two people who send the same words at once can't have seen each other's question.
-fn check_not_asked(others: [Question], wording: Wording) {
+pub fn check_not_asked(others: [Question], wording: Wording) {
   words = spelling.key(wording.text)
   for question in others {
     if spelling.key(question.wording.text) == words {

@@ -35,9 +35,10 @@ pub fn stand_in(db: State, user: User, line_id: Str, line: Line, number: Int) ->
   if closed.is_answered() { Gist(number, closed.question.wording) } else { none }
 }
 
-// Whoever needed a repeat needs the original, so withdrawing it costs no team its answer.
-pub fn pass_on(edit db: State, line_id: Str, repeat: Int, original: Int) {
-  for team in followers(db, line_id, repeat) { follow(edit db, team, line_id, original) }
+// Whoever needed a repeat needs the original, and whoever needed a question that wasn't understood
+// needs the clearer one. So neither costs a team its answer.
+pub fn pass_on(edit db: State, line_id: Str, from: Int, to: Int) {
+  for team in followers(db, line_id, from) { follow(edit db, team, line_id, to) }
 }
 
 pub fn unfollow(edit db: State, team: Str, line_id: Str, number: Int) {

@@ -5,6 +5,7 @@ import ../share/answer { Answer }
 import ../share/wording { AnswerKind, DaysToReply, Gist, Wording }
 import ./asking
 import ./breaks
+import ./clarifying
 import ./following
 import ./helpers
 import ./line { address, march }
@@ -102,6 +103,7 @@ pub fn guess_wording(outsider: TestClient, line_id: Text, number: Int) {
   guess = Wording { text: "Rent, waiting?" }
   (asked, gist) = (Seen.of(Asked { number, wording: guess }), Gist(number, guess))
   _ = outsider.post_call(Server.asking.reword(line_id, number, Edit.of(guess, guess)))
+  _ = outsider.post_call(Server.clarifying.ask_again(line_id, number, guess))
   _ = outsider.post_call(Server.following.need_too(line_id, Seen.of(gist)))
   _ = outsider.post_call(Server.withdrawing.withdraw(line_id, asked, Seen.of(some(gist))))
 }

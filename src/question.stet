@@ -87,3 +87,7 @@ pub data ClosedQuestion { question: Question, dates: Dates?, closed_at: Moment, 
 pub fn ClosedQuestion.is_answered(self) -> Bool {
   @outcome is :replied(reply) and reply.answer.choice is not some(:not_understood)
 }
+
+pub fn ClosedQuestion.is_unclear(self) -> Bool {
+  @outcome is :replied(reply) and reply.answer.choice is some(:not_understood)
+}

@@ -9,6 +9,7 @@ import ./attachments
 import ./board
 import ./breaks
 import ./claimants
+import ./clarifying
 import ./desk
 import ./following
 import ./helpers
@@ -39,6 +40,7 @@ pub fn add(edit router: backend.Router) {
   board.add_routes(edit router)
   breaks.add_routes(edit router)
   claimants.add_routes(edit router)
+  clarifying.add_routes(edit router)
   desk.add_routes(edit router)
   following.add_routes(edit router)
   helpers.add_routes(edit router)

@@ -56,9 +56,18 @@ pub FollowIndexes is store.Indexes<(Text, Text, Int), Bool> {
   }
 }
 
+pub data AskedAgainIndexes { clearer: store.Index<(Text, Int)> }
+
+pub AskedAgainIndexes is store.Indexes<(Text, Int), Int> {
+  fn add_keys(edit self, earlier: (Text, Int), number: Int) {
+    @clearer.add_unique((earlier.0, number))
+  }
+}
+
 pub type Lines = store.Table<Text, Private<Line>, store.InMemory, LineIndexes>
 pub type ClosedQuestions = store.Table<(Text, Int), Private<ClosedQuestion>>
 pub type Follows = store.Table<(Text, Text, Int), Bool, store.InMemory, FollowIndexes>
+pub type AskedAgain = store.Table<(Text, Int), Int, store.InMemory, AskedAgainIndexes>
 
 pub type State {
   // By user id. Show these to others, and not email addresses.
@@ -74,6 +83,9 @@ pub type State {
 
   // The team, the line's id and the number of each question that a team follows. Only keys matter.
   pub follows: Follows = store.Table(),
+
+  // The number of each clearer question, by the line's id and the number of the one that it follows.
+  pub asked_again: AskedAgain = store.Table(),
 
   // There's at most one for each line and recipient.
   pub planned_notices: store.Table<Text, Planned, store.InMemory, PlannedIndexes> = store.Table(),
@@ -107,7 +119,7 @@ pub State is saved_state.Stored {
   // nothing is saved. rules.stet spells the rules out, and state.tests breaks each on purpose.
   fn rules(before: State, after: State, edit tx: saved_state.Tx) {
     // A new table won't compile until it's listed here. Give it a rule, or write `name: _`.
-    State { names, addresses, teams, lines, closed, follows, planned_notices: _, deliveries: _ } =
+    State { names, addresses, teams, lines, closed, follows, asked_again: _, planned_notices: _, deliveries: _ } =
       after
 
     only_own_name = names.all_changes(before.names, (member_id, _, _) => member_id == tx.user_id)
