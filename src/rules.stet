@@ -357,6 +357,26 @@ fn asks_the_same(earlier: Question, later: Question) -> Bool {
     and later.wording.kind == earlier.wording.kind
 }
 
+// ## Asking again
+
+// A clearer question is the one question that its change adds to the line.
+pub fn all_fairly_asked_again(before: State, after: State, caller: Caller) -> Bool {
+  after.asked_again.all_changes(before.asked_again, ((line_id, number), _, new_row) => {
+    clearer = new_row else return true
+    earlier = contents(before.closed.get((line_id, number)) else return false)
+    team = before.teams.get(caller.id) else return false
+    was = contents(before.lines.get(line_id) else return false)
+    now = contents(after.lines.get(line_id) else return false)
+    caller.is_staff
+      and spelling.key(team) == spelling.key(earlier.question.asker.team)
+      and earlier.outcome is :replied(reply)
+      and reply.answer.choice is some(:not_understood)
+      and clearer == was.last_number + 1
+      and clearer == now.last_number
+      and holds(now, clearer)
+  })
+}
+
 // ## The record
 
 pub fn none_lost(before: Lines, after: Lines, closed: ClosedQuestions) -> Bool {

@@ -84,7 +84,8 @@ pub type State {
   // The team, the line's id and the number of each question that a team follows. Only keys matter.
   pub follows: Follows = store.Table(),
 
-  // The number of each clearer question, by the line's id and the number of the one that it follows.
+  // The number of each clearer question, by the line's id and the number of the one that it
+  // follows.
   pub asked_again: AskedAgain = store.Table(),
 
   // There's at most one for each line and recipient.
@@ -119,8 +120,17 @@ pub State is saved_state.Stored {
   // nothing is saved. rules.stet spells the rules out, and state.tests breaks each on purpose.
   fn rules(before: State, after: State, edit tx: saved_state.Tx) {
     // A new table won't compile until it's listed here. Give it a rule, or write `name: _`.
-    State { names, addresses, teams, lines, closed, follows, asked_again: _, planned_notices: _, deliveries: _ } =
-      after
+    State {
+      names,
+      addresses,
+      teams,
+      lines,
+      closed,
+      follows,
+      asked_again,
+      planned_notices: _,
+      deliveries: _,
+    } = after
 
     only_own_name = names.all_changes(before.names, (member_id, _, _) => member_id == tx.user_id)
       and addresses.all_changes(before.addresses, (member_id, _, _) => member_id == tx.user_id)
@@ -283,6 +293,19 @@ pub State is saved_state.Stored {
       rules.all_keep_needed_words(before, after),
     )
     proved require kept_words
+
+    kept_to_unclear = tx.keeps_rule(
+      "only the team that asked can ask again, and only what wasn't understood",
+      rules.all_fairly_asked_again(before, after, caller),
+    )
+    proved require kept_to_unclear
+
+    // A reply is a row's key, so it has at most one.
+    kept_to_one = tx.keeps_rule(
+      "one reply never leads to two clearer questions",
+      asked_again.all_old_rows(before.asked_again, _ => false),
+    )
+    proved require kept_to_one
   }
 
   // This also runs as the server starts, on the rows that another release has saved.

@@ -572,3 +572,59 @@ test "the claimant's side starts at most three breaks in 365 days" {
     refusal.contains("their limits")
   }
 }
+
+fn unclear_reply() -> Outcome {
+  :replied(Reply { answer: Answer { choice: :not_understood }, author: :named_claimant("Ann") })
+}
+
+// Sam is in Payments, whose question 0 ended in this way. Tia is in Health.
+fn state_after(outcome: Outcome) -> State {
+  var saved = State {}
+  saved.teams.put("sam", "Payments")
+  saved.teams.put("tia", "Health")
+  saved.lines.put("ann", Private("ann", anns_line()))
+  saved.closed.put(("ann", 0), Private("ann", record_of(1, outcome)))
+  saved
+}
+
+// Adds `count` questions, from number 5, and saves that `earlier` was asked again as `clearer`.
+fn ask_again(edit current: State, earlier: Int = 0, clearer: Int = 5, count: Int = 1) {
+  var line = anns_line()
+  for _ in 0..count {
+    _ = line.ask(Wording { text: "Clearer?" }, sam, march(10).start_of_day())
+  }
+
+  current.lines.put("ann", Private("ann", line))
+  current.asked_again.put(("ann", earlier), clearer)
+}
+
+test "only the team that asked can ask again, and only what wasn't understood" {
+  unclear = state_after(unclear_reply())
+  expect broken_from(unclear, "sam", :staff, it => ask_again(edit it)) == ""
+  expect broken_from(unclear, each("tia", "uma"), :staff, it => ask_again(edit it))
+    .contains("can ask again")
+  for outcome in [anns_reply(), withdrawal_by("sam")] {
+    expect broken_from(state_after(outcome), "sam", :staff, it => ask_again(edit it))
+      .contains("can ask again")
+  }
+
+  for earlier in [1, 3, 9] {
+    expect broken_from(unclear, "sam", :staff, it => ask_again(edit it, earlier: earlier))
+      .contains("can ask again")
+  }
+}
+
+test "a clearer question is new, and is the only one that's added" {
+  (clearer, count) = each((4, 0), (4, 1), (5, 0), (5, 2), (6, 2))
+  expect broken_from(state_after(unclear_reply()), "sam", :staff, current => {
+    ask_again(edit current, clearer: clearer, count: count)
+  }).contains("can ask again")
+}
+
+test "one reply never leads to two clearer questions" {
+  var before = state_after(unclear_reply())
+  before.asked_again.put(("ann", 0), 4)
+  expect broken_from(before, "sam", :staff, it => ask_again(edit it)).contains("never leads to two")
+  expect broken_from(before, "sam", :staff, it => it.asked_again.remove(("ann", 0)))
+    .contains("never leads to two")
+}
