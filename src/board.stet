@@ -8,6 +8,7 @@ import ../share/wording { Wording }
 import ./access
 import ./breaks { ShownBreak }
 import ./calendar
+import ./clarifying
 import ./deliveries
 import ./following
 import ./history { Ending, ending_of, latest_first }
@@ -29,6 +30,8 @@ pub data Entry {
   stage: Stage,
   also_for: List<Text>,  // the other teams that need to hear how it ends
   can_stand_in: Bool,    // whether it has an answer or may yet get one, so needn't be asked again
+  earlier_number: Int?,  // of the question that this asks more clearly
+  clearer_number: Int?,  // that this was asked again as
 }
 
 pub data Board {
@@ -131,5 +134,7 @@ fn Entry.new(
     stage,
     also_for: following.other_teams(db, line_id, question),
     can_stand_in,
+    earlier_number: clarifying.earlier_number(db, line_id, question.number),
+    clearer_number: clarifying.clearer_number(db, line_id, question.number),
   }
 }

@@ -6,6 +6,7 @@ import ../share/wording { Wording }
 import ./access
 import ./breaks { ShownBreak }
 import ./calendar
+import ./clarifying
 import ./history
 import ./question { Deadline }
 import ./shown
@@ -14,6 +15,7 @@ import ./state { State }
 pub data Card {
   key number: Int,
   wording: Wording,
+  earlier_words: Text?,  // if it's a clearer way of asking one that wasn't understood
   asker: Text,
   team: Text,
   deadline: Deadline,
@@ -52,6 +54,9 @@ pub fn desk_of(db: State, user: User, line_id: Str, today: Date) -> Desk {
   cards = line.open.map(open => Card {
     number: open.question.number,
     wording: open.question.wording,
+    earlier_words: clarifying.earlier_question(
+      db, user, line_id, open.question.number,
+    )?.wording.text,
     asker: open.question.asker.name,
     team: open.question.asker.team,
     deadline: open.deadline(today),

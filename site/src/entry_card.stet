@@ -28,7 +28,13 @@ pub view EntryCard(board: Board, entry: Entry) {
         for team in entry.also_for { <TeamBadge team={team}/> }
       }
     </p>
+    if entry.earlier_number is some(number) {
+      <p class="byline asked-again">"A clearer way of asking question {number}"</p>
+    }
     if entry.stage is :closed(ending) { <EndingView ending={ending} is_for_staff/> }
+    if entry.clearer_number is some(number) {
+      <p class="byline asked-again">"Asked again as question {number}"</p>
+    }
     <footer>
       match entry.stage {
         :open(deadline) => <ReplyDate

@@ -13,12 +13,13 @@ pub view QuestionCard(desk: Desk, card: Card) {
   <article class="card question" aria-label={card.wording.text}>
     <div class="row">
       <p class="muted">"From {card.asker} in {card.team}"</p>
-      <ReadAloudButton text="{card.wording.text} {card.wording.why} {reply_date(card.deadline)}"/>
+      <ReadAloudButton text={spoken(card)}/>
     </div>
     <h2>{card.wording.text}</h2>
     if not card.wording.why.is_blank() {
       <p class="typed why"><strong>"Why we're asking: "</strong>{card.wording.why}</p>
     }
+    if card.earlier_words is some(words) { <p class="typed muted earlier">{asked_before(words)}</p> }
     <div class="reply-date" class.late={card.deadline.is_overdue}>
       <Icon name={icons.calendar}/>
       <p>{reply_date(card.deadline)}</p>
@@ -40,6 +41,15 @@ view MoreTimeButton(desk: Desk, card: Card) {
   >
     "I need more time"
   </button>
+}
+
+fn asked_before(words: Str) -> Text {
+  "This is a clearer way of asking an earlier question, which was: “{words}”"
+}
+
+fn spoken(card: Card) -> Text {
+  earlier = card.earlier_words.map(it => asked_before(it)) else ""
+  "{card.wording.text} {card.wording.why} {earlier} {reply_date(card.deadline)}"
 }
 
 fn reply_date(deadline: Deadline) -> Text {
