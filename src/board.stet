@@ -32,6 +32,7 @@ pub data Entry {
   can_stand_in: Bool,    // whether it has an answer or may yet get one, so needn't be asked again
   earlier_number: Int?,  // of the question that this asks more clearly
   clearer_number: Int?,  // that this was asked again as
+  may_ask_again: Bool,
 }
 
 pub data Board {
@@ -113,6 +114,7 @@ fn board_of(db: State, accounts: Members, user: User, now: Now, line_id: Text) -
         it.question,
         :closed(ending_of(line_id, it)),
         can_stand_in: it.is_answered(),
+        may_ask_again: clarifying.is_offered(db, user, line_id, it),
       )
     ),
   }
@@ -124,6 +126,7 @@ fn Entry.new(
   question: Question,
   take stage: Stage,
   can_stand_in: Bool = true,
+  may_ask_again: Bool = false,
 ) -> Entry {
   Entry {
     number: question.number,
@@ -136,5 +139,6 @@ fn Entry.new(
     can_stand_in,
     earlier_number: clarifying.earlier_number(db, line_id, question.number),
     clearer_number: clarifying.clearer_number(db, line_id, question.number),
+    may_ask_again,
   }
 }

@@ -5,7 +5,7 @@ import ../share/wording { Wording }
 import ./access
 import ./asking
 import ./following
-import ./question { Question }
+import ./question { ClosedQuestion, Question }
 import ./saving { save_line }
 import ./spelling
 import ./state { State }
@@ -44,6 +44,13 @@ export mutation ask_again(
   following.follow(edit db, asker.team, line_id, clearer)
   save_line(edit db, tx, line_id, line)
   clearer
+}
+
+// Whether this user is offered "Ask again".
+pub fn is_offered(db: State, user: User, line_id: Str, closed: ClosedQuestion) -> Bool {
+  closed.is_unclear()
+    and access.may_ask_again(db, user.id, closed.question)
+    and clearer_number(db, line_id, closed.question.number) is none
 }
 
 fn unclear_question(db: State, user: User, line_id: Str, number: Int) -> Question {

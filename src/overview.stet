@@ -2,6 +2,7 @@
 import time { Date }
 import server/backend { User }
 import ./access
+import ./clarifying
 import ./history { Ending, ending_of }
 import ./line { Line }
 import ./question { Deadline, Question }
@@ -10,7 +11,7 @@ import ./state { State }
 
 pub data Subject { line_id: Text, claimant: Text, number: Int, text: Text }
 
-pub data Outcome { subject: Subject, closed_at: Moment, ending: Ending }
+pub data Outcome { subject: Subject, closed_at: Moment, ending: Ending, may_ask_again: Bool }
 
 pub data Overdue { subject: Subject, deadline: Deadline }
 
@@ -68,6 +69,7 @@ pub fn overview_of(db: State, user: User, team: Str, today: Date) -> Overview {
         subject: Subject(line_id, line, closed.question),
         closed_at: closed.closed_at,
         ending: ending_of(line_id, closed),
+        may_ask_again: clarifying.is_offered(db, user, line_id, closed),
       })
     }
   }

@@ -27,7 +27,7 @@ pub view AskForm(board: Board) {
     <WordingFields wording={edit @draft}>
       <SimilarQuestions board={board} typed={@draft.text.text()}/>
     </WordingFields>
-    <p class="muted" id="forecast">{forecast(board)}</p>
+    <p class="muted" id="forecast">{forecast(board, ahead: board.waiting.size)}</p>
     <button class="primary">"Add to the line"</button>
   </form>
 }
@@ -53,7 +53,8 @@ view SimilarQuestions(board: Board, typed: Str) {
   </div>
 }
 
-fn forecast(board: Board) -> Text {
+// When a question will reach the claimant, if it joins the line with this many ahead of it.
+pub fn forecast(board: Board, ahead: Int) -> Text {
   if board.on_break is not none { return "It will wait while they're on a break." }
   if board.is_disabled { return "It will wait while their account is disabled." }
   limit = board.limit else return "It will wait until they've chosen their limit."
@@ -61,7 +62,7 @@ fn forecast(board: Board) -> Text {
     return "They have room, so it will reach them straight away."
   }
 
-  to_finish = board.open.size - limit + board.waiting.size + 1
+  to_finish = board.open.size - limit + ahead + 1
   "It will reach them after {to_finish.with_noun("more reply", "more replies")}. Their time starts then."
 }
 

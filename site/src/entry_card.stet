@@ -7,6 +7,7 @@ import ../../src/board { Board, Entry, Waiting }
 import ../../src/following
 import ../../src/more_time
 import ../../src/question { Deadline }
+import ./ask_again_dialog { AskAgainDialog }
 import ./ending_view { EndingView }
 import ./parts { short_date, TeamBadge, time_left }
 import ./reword_dialog { RewordDialog }
@@ -15,6 +16,7 @@ import ./withdraw_dialog { WithdrawDialog }
 pub view EntryCard(board: Board, entry: Entry) {
   live ahead = board.waiting.find_where(it => it.number == entry.number) else 0
   var is_withdrawing = false
+  var is_asking_again = false
 
   <li class="card entry" class.is-waiting={entry.stage is :waiting(_)}>
     <h3>{entry.wording.text}</h3>
@@ -50,6 +52,15 @@ pub view EntryCard(board: Board, entry: Entry) {
         />
         :closed(_) => {}
       }
+      if entry.may_ask_again {
+        <button
+          class="small"
+          aria-label="Ask again about question {entry.number}"
+          on.click={@is_asking_again = true}
+        >
+          "Ask again"
+        </button>
+      }
       if entry.stage is not :closed(_) {
         <NeedTooButton board={board} entry={entry}/>
         <button
@@ -63,6 +74,9 @@ pub view EntryCard(board: Board, entry: Entry) {
     </footer>
     if @is_withdrawing {
       <WithdrawDialog board={board} entry={entry} on.close={@is_withdrawing = false}/>
+    }
+    if @is_asking_again {
+      <AskAgainDialog line_id={board.line_id} number={entry.number} on.close={@is_asking_again = false}/>
     }
   </li>
 }

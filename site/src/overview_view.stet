@@ -2,10 +2,14 @@
 import icons { Icon }
 import ../../src/following
 import ../../src/overview { Outcome, Overdue, Overview, Subject }
+import ./ask_again_dialog { AskAgainDialog }
 import ./ending_view { EndingView }
 import ./parts { short_date, time_left }
 
 pub view OverviewView(overview: Overview) {
+  // The dialog outlasts its card, which goes if a colleague deals with the reply meanwhile.
+  var asking_again: Subject? = none
+
   <title>{overview.team}</title>
   <header>
     <hgroup>
@@ -29,7 +33,7 @@ pub view OverviewView(overview: Overview) {
         }
         <ul class="entries">
           for outcome in overview.to_read key (outcome.subject.line_id, outcome.subject.number) {
-            <OutcomeCard outcome={outcome}/>
+            <OutcomeCard outcome={outcome} on.ask_again={@asking_again = outcome.subject}/>
           }
         </ul>
       </section>
@@ -60,15 +64,27 @@ pub view OverviewView(overview: Overview) {
       </section>
     </div>
   </div>
+  if @asking_again is some(subject) {
+    <AskAgainDialog line_id={subject.line_id} number={subject.number} on.close={@asking_again = none}/>
+  }
 }
 
-view OutcomeCard(outcome: Outcome) {
+view OutcomeCard(outcome: Outcome, on.ask_again) {
   live subject = outcome.subject
 
   <li class="card entry">
     <SubjectHeading subject={@subject}/>
     <EndingView ending={outcome.ending} is_for_staff/>
     <footer>
+      if outcome.may_ask_again {
+        <button
+          class="small"
+          aria-label="Ask again about question {@subject.number} for {@subject.claimant}"
+          on.click={on.ask_again()}
+        >
+          "Ask again"
+        </button>
+      }
       <button
         class="small"
         aria-label="Done with question {@subject.number} for {@subject.claimant}"
