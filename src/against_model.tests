@@ -12,6 +12,7 @@ import ./asking
 import ./board { Entry }
 import ./breaks { ShownBreak }
 import ./claimants
+import ./clarifying
 import ./desk
 import ./following
 import ./helpers
@@ -76,7 +77,10 @@ fn any_call(edit dice: Rng, model: Model) -> (Who, Call) {
   latest = model.latest_day_back(anyone)
   back_on = one_of(edit dice, [from, from + 1, from + 3, from + 7, from + 9, latest, latest + 1])
 
-  match dice.below(38) {
+  unclear = model.closed().filter(it => it.stage is :replied(_, false))
+  earlier = number_from(edit dice, unclear, any_number)
+
+  match dice.below(44) {
     0..=6 => (staff, :ask(wording))
     7 | 8 => (staff, :reword(waiting, varied(edit dice, model.wording(waiting), wording)))
     9 => (staff, :move_up(waiting))
@@ -95,6 +99,12 @@ fn any_call(edit dice: Rng, model: Model) -> (Who, Call) {
     29 => (anyone, one_of(edit dice, [Call.start_break(back_on), :lengthen_break(back_on)]))
     30 | 31 => (anyone, :lengthen_break(back_on))
     32 | 33 => (anyone, :end_break)
+    34 | 35 => (anns_side, :reply(open, false))
+    36..=39 if not unclear.is_empty() => {
+      clearer =
+        one_of(edit dice, [wording, wording, varied(edit dice, model.wording(earlier), wording)])
+      (model.item(earlier)?.asker else staff, :ask_again(earlier, clearer))
+    }
     else => match (model.invitee, model.helper, dice.below(5)) {
       (some(invitee), _, 0..=2) => (invitee, :accept)
       (some(invitee), _, 3) => (invitee, :decline)
@@ -161,6 +171,8 @@ fn Scene.post(self, who: Who, call: Call) -> Reply {
   (client, id) = (@client(who), @line_id)
   match call {
     :ask(wording) => client.post_call(Server.asking.ask(id, wording))
+    :ask_again(number, wording) =>
+      client.post_call(Server.clarifying.ask_again(id, number, wording))
     :reword(number, wording) =>
       client.post_call(Server.asking.reword(id, number, Edit.of(@model.wording(number), wording)))
     :move_up(number) => client.post_call(Server.asking.move_to_front(id, number))
@@ -242,6 +254,9 @@ fn Scene.compare_board(self) {
   expect entries.map(it => (it.number, it.wording, it.asker))
     == items.map(it => (it.number, it.wording, Text(it.asker.name)))
   for i, entry in entries {
+    expect entry.earlier_number == items[i].clarifies
+    expect entry.clearer_number == @model.asked_again_as(entry.number)
+    expect entry.may_ask_again == @model.may_ask_again(:sam, entry.number)
     match entry.stage {
       :waiting(_) => expect items[i].stage is :waiting
       :open(deadline) => expect items[i].stage is :open and deadline == @deadline(items[i])
@@ -269,6 +284,7 @@ fn Scene.compare_inbox(self, who: Who) {
     == closed.map(it => (it.number, Text(it.wording.text)))
   for i, outcome in inbox.to_read {
     expect is_ending_of(outcome.ending, closed[i], for_staff: true)
+    expect outcome.may_ask_again == @model.may_ask_again(who, closed[i].number)
   }
 }
 
@@ -277,6 +293,7 @@ fn Scene.compare_own_screens(self, who: Who) {
   open = @model.open().sorted_by(it => it.due else 0)
   expect desk.cards.map(it => (it.number, it.wording, it.deadline, it.may_extend))
     == open.map(it => (it.number, it.wording, @deadline(it), it.own_weeks < 2))
+  expect desk.cards.map(it => it.earlier_words) == open.map(it => @model.earlier_words(it))
   expect desk.waiting_count == if @model.shows_count { some(@model.waiting().size) } else { none }
   expect desk.on_break == @shown_break(who)
   expect @client(who).send(Server.breaks.offer(@line_id)).breaks_left == @model.breaks_left()

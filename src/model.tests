@@ -15,6 +15,7 @@ pub data OnPage { number: Int, wording: Wording }
 // Each Int is a question's number, apart from a break's day back.
 pub type Call =
   | ask(Wording)
+  | ask_again(Int, Wording)
   | reword(Int, Wording)
   | move_up(Int)
   | withdraw(Int, repeat_of: OnPage?)
@@ -49,6 +50,7 @@ pub data Item {
   stage: Stage = :waiting,
   due: Int? = none,  // Days are counted from the start of the scene.
   own_weeks: Int = 0,
+  clarifies: Int? = none,
 }
 
 pub fn Item.is_unanswered(self) -> Bool { @stage is :waiting | :open }
@@ -84,6 +86,21 @@ pub fn Model.item(self, number: Int) -> Item? { @items.first_where(it => it.numb
 
 pub fn Model.wording(self, number: Int) -> Wording {
   @item(number)?.wording else Wording { text: "Never asked?" }
+}
+
+pub fn Model.asked_again_as(self, number: Int) -> Int? {
+  @items.first_where(it => it.clarifies == number)?.number
+}
+
+pub fn Model.earlier_words(self, item: Item) -> Text? {
+  item.clarifies.map(number => Text(@wording(number).text))
+}
+
+pub fn Model.may_ask_again(self, who: Who, number: Int) -> Bool {
+  @item(number) is some(item)
+    and item.asker == who
+    and item.stage is :replied(_, false)
+    and @asked_again_as(number) is none
 }
 
 pub fn Model.is_on_anns_side(self, who: Who) -> Bool { who is :ann or @helper == who }
@@ -122,10 +139,14 @@ pub fn Model.latest_day_back(self, who: Who) -> Int {
 pub fn Model.allows(self, who: Who, call: Call) -> Bool {
   match call {
     :ask(wording) => who.is_staff() and not @is_asked(wording, except: none)
+    :ask_again(number, wording) => @may_ask_again(who, number)
+      and wording.text != @wording(number).text
+      and not @is_asked(wording, except: none)
     :reword(number, wording) => @is_at(number, :waiting)
       and @item(number) is some(item)
       and item.asker == who
       and (item.needed_by.all(it => it == who) or item.asks(wording))
+      and @earlier_words(item) != Text(wording.text)
       and not @is_asked(wording, except: number)
     :move_up(number) => who.is_staff() and @is_at(number, :waiting)
     :withdraw(number, repeat_of) => who.is_staff()
@@ -167,6 +188,13 @@ fn Model.apply(edit self, who: Who, call: Call) {
   match call {
     :ask(wording) =>
       @items.push(Item { number: @items.size + 1, wording, asker: who, needed_by: [who] })
+    :ask_again(number, wording) => {
+      others = @items[@place(number)].needed_by.filter(it => it != who)
+      @items[@place(number)].needed_by = others
+      needed_by = others + [who]
+      clearer = Item { number: @items.size + 1, wording, asker: who, needed_by, clarifies: number }
+      @items.insert(0, clearer)
+    }
     :reword(number, wording) => @items[@place(number)].wording = wording
     :move_up(number) => {
       moved = @items.remove(@place(number))
