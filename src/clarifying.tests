@@ -9,7 +9,6 @@ import ./main { play }
 import ./more_time
 import ./notices { mail_counts }
 import ./office { Office }
-import ./preferences
 import ./replies
 import ./teams { colleague }
 

@@ -3,13 +3,16 @@ import calls { Seen }
 import test_tabs { css }
 import server/scenarios { TestClient, kill, start, wait }
 import ../share/wording { Wording }
+import ./account { joined }
 import ./asking
 import ./breaks
+import ./claimants
 import ./clarifying { Unclear, housing, rent, to_deal_with }
 import ./following
-import ./line { march }
+import ./line { details, march }
 import ./main { play }
 import ./office { Office }
+import ./preferences
 
 with scenarios, test_tabs
 
@@ -183,5 +186,23 @@ test "the form says when a clearer question will have to wait" {
     case.bo.send(Server.breaks.start(case.office.line_id, march(12), Seen.of(march(8))))
     wait(10s)
     expect tab.has_text(css("dialog .forecast"), "It will wait while they're on a break.")
+  })
+}
+
+test "words that were typed for one claimant aren't in the form for another" {
+  play(() => {
+    (case, cy) = (Unclear(), joined("cy"))
+    sam = case.office.sam
+    line_id = sam.send(Server.claimants.add(details("Cy", "C1", "cy")))
+    cy.send(Server.preferences.set_limit(1))
+    _ = sam.send(Server.asking.ask(line_id, Wording { text: "Domicile?" }))
+    cy.send(Unclear { ..case, office: Office { ..case.office, line_id } }.not_understanding(1))
+
+    tab = sam.open_tab("/")
+    tab.click(in_inbox)
+    tab.type(css(words), "Do you pay rent, Ann?")
+    tab.press("escape")
+    tab.click("Ask again about question 1 for Cy")
+    expect tab.value(css(words)) == "Domicile?" and tab.is_visible("Ask Cy again")
   })
 }

@@ -2,6 +2,7 @@
 import editing { Draft }
 import widgets/dialog
 import widgets/toasts
+import ../../share/wording { Wording }
 import ../../src/board { Board, Entry }
 import ../../src/clarifying
 import ./ask_form { forecast, WordingFields }
@@ -22,7 +23,7 @@ pub view AskAgainDialog(line_id: Text, number: Int, on.close) {
 }
 
 view ClearerForm(board: Board, entry: Entry, on.close) {
-  var draft = Draft.of(entry.wording)
+  var draft = Draft<Wording>.blank().preset((edit new) => new.set(entry.wording))
 
   <form
     edits={edit @draft}

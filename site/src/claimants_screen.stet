@@ -48,7 +48,9 @@ view ClaimantsScreen() at "/claimants" in Shell {
             <StatusBadge status={:disabled}/>
           }
         </div>
-        "open_count" => if claimant.limit is some(limit) { {open_in_words(claimant.open_count, limit)} }
+        "open_count" => if claimant.limit is some(limit) {
+          {open_in_words(claimant.open_count, limit)}
+        }
         "next_reply_by" => if claimant.next_reply_by is some(day) { {short_date(day)} }
         else => "{@table.cell_text(claimant, field)}"
       }

@@ -76,7 +76,11 @@ pub view EntryCard(board: Board, entry: Entry) {
       <WithdrawDialog board={board} entry={entry} on.close={@is_withdrawing = false}/>
     }
     if @is_asking_again {
-      <AskAgainDialog line_id={board.line_id} number={entry.number} on.close={@is_asking_again = false}/>
+      <AskAgainDialog
+        line_id={board.line_id}
+        number={entry.number}
+        on.close={@is_asking_again = false}
+      />
     }
   </li>
 }

@@ -65,7 +65,11 @@ pub view OverviewView(overview: Overview) {
     </div>
   </div>
   if @asking_again is some(subject) {
-    <AskAgainDialog line_id={subject.line_id} number={subject.number} on.close={@asking_again = none}/>
+    <AskAgainDialog
+      line_id={subject.line_id}
+      number={subject.number}
+      on.close={@asking_again = none}
+    />
   }
 }
 

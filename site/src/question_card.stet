@@ -19,7 +19,9 @@ pub view QuestionCard(desk: Desk, card: Card) {
     if not card.wording.why.is_blank() {
       <p class="typed why"><strong>"Why we're asking: "</strong>{card.wording.why}</p>
     }
-    if card.earlier_words is some(words) { <p class="typed muted earlier">{asked_before(words)}</p> }
+    if card.earlier_words is some(words) {
+      <p class="typed muted earlier">{asked_before(words)}</p>
+    }
     <div class="reply-date" class.late={card.deadline.is_overdue}>
       <Icon name={icons.calendar}/>
       <p>{reply_date(card.deadline)}</p>
