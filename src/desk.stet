@@ -32,10 +32,12 @@ pub data Desk {
   waiting_count: Int?,  // This is none unless the claimant has asked to see it.
 }
 
-// Each card is for an open question, and has its own reply date. Any break is as it's saved.
+// Each card is for an open question, and has its own reply date and earlier words. Any break is as
+// it's saved.
 pub spec fn Desk.is_true(self, db: State, today: Date) -> Bool {
   shown.is_true_break(db, @line_id, @on_break, today) and every card in @cards {
     shown.is_true_deadline(db, @line_id, card.number, card.deadline, today)
+      and shown.are_true_earlier_words(db, @line_id, card.number, card.earlier_words)
   }
 }
 

@@ -2,11 +2,13 @@
 // plays out the harm with the real exports, and `stet prove` shows that it always returns true.
 import calls { Seen }
 import time { Date }
-import server/backend { Tx, User }
+import server/backend { Staff, Tx, User }
 import server/private_rows { Private }
+import ../share/wording { Wording }
 import ./access { Action }
 import ./breaks
 import ./calendar
+import ./clarifying
 import ./desk { desk_of }
 import ./helpers
 import ./line { Line }
@@ -120,4 +122,27 @@ pub fn a_claimant_can_come_back(edit db: State, edit tx: Tx, claimant: User) -> 
   taken = line.break_on(calendar.office_date(tx.now)) else return true
   breaks.end(claimant, edit db, edit tx, line_id, Seen.of(taken.back_on)) catch _ { return false }
   access.find_line(db, claimant, line_id, :read) is some(after) and after.saved_break is none
+}
+
+// Once a reply has been followed up, nobody can send the claimant another question for it.
+pub fn nobody_asks_again_twice(
+  edit db: State,
+  edit tx: Tx,
+  edit later_tx: Tx,
+  staff: (Staff, Staff),
+  line_id: Text,
+  number: Int,
+  wordings: (Wording, Wording),
+) -> Bool fails nothing {
+  claim result
+
+  _ = clarifying.ask_again(staff.0, edit db, edit tx, line_id, number, wordings.0) catch _ {
+    return true
+  }
+
+  _ = clarifying.ask_again(staff.1, edit db, edit later_tx, line_id, number, wordings.1) catch _ {
+    return true
+  }
+
+  false
 }

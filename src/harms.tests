@@ -2,6 +2,7 @@ import calls { Edit, Seen, Uploads }
 import server/scenarios { Reply, TestClient }
 import server/two_worlds
 import ../share/answer { Answer }
+import ../share/limits { Limit }
 import ../share/wording { AnswerKind, DaysToReply, Gist, Wording }
 import ./asking
 import ./breaks
@@ -49,6 +50,27 @@ test "with the count switched off, they can't tell how many are waiting, or whet
     })
 
     probe(office, bo)
+  })
+}
+
+test "they can't tell that a question has been asked again, until that reaches them" {
+  set_time_limit(5m)
+  two_worlds.run(play, worlds => {
+    (office, bo) = office_with_no_room()
+    unclear = Answer { choice: :not_understood }
+    bo.send(Server.replies.send(office.line_id, 5, unclear, Uploads { files: [] }))
+    office.ask(["6?"])
+    for limit in [Limit(5), Limit(1)] { office.ann.send(Server.preferences.set_limit(limit)) }
+
+    // Without a break, answering all five would rightly bring it up.
+    office.sam.send(Server.breaks.start(office.line_id, march(8), Seen.of(march(1))))
+    _ = worlds.secretly(owner: office.sam, outsiders: [office.ann, bo], () => {
+      office.sam.post_call(Server.clarifying.ask_again(office.line_id, 5, Wording {
+        text: "Rent?",
+      }))
+    })
+
+    for outsider in [copy office.ann, copy bo] { guess_wording(outsider, office.line_id, 5) }
   })
 }
 
@@ -102,6 +124,7 @@ fn probe(office: Office, bo: TestClient) {
 pub fn guess_wording(outsider: TestClient, line_id: Text, number: Int) {
   guess = Wording { text: "Rent, waiting?" }
   (asked, gist) = (Seen.of(Asked { number, wording: guess }), Gist(number, guess))
+  _ = outsider.post_call(Server.asking.ask(line_id, guess))
   _ = outsider.post_call(Server.asking.reword(line_id, number, Edit.of(guess, guess)))
   _ = outsider.post_call(Server.clarifying.ask_again(line_id, number, guess))
   _ = outsider.post_call(Server.following.need_too(line_id, Seen.of(gist)))

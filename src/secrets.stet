@@ -9,6 +9,7 @@ import server/private_rows { Private }
 import ../share/limits { Limit }
 import ./access
 import ./breaks
+import ./clarifying
 import ./desk
 import ./history
 import ./home
@@ -17,10 +18,10 @@ import ./more_time
 import ./preferences
 import ./question { Question }
 import ./replies { NewReply }
-import ./state { State }
+import ./state { AskedAgain, State }
 
-// Another set of waiting questions for one line.
-pub data Swap { line_id: Text, waiting: List<Question>, last_number: Int }
+// Another set of waiting questions for one line, any of which may be a clearer one.
+pub data Swap { line_id: Text, waiting: List<Question>, last_number: Int, asked_again: AskedAgain }
 
 // Returns none if the user is allowed to tell the two apart.
 fn swapped(db: State, user: User, swap: Swap) -> State? {
@@ -30,7 +31,13 @@ fn swapped(db: State, user: User, swap: Swap) -> State? {
   var other = copy db
   changed = Line { ..line, waiting: swap.waiting, last_number: swap.last_number }
   other.lines.put(swap.line_id, Private(swap.line_id, changed))
-  other
+  other.asked_again = copy swap.asked_again
+  has_same_links = line.open.all(it => {
+    clarifying.earlier_number(db, swap.line_id, it.question.number)
+      == clarifying.earlier_number(other, swap.line_id, it.question.number)
+  })
+
+  if has_same_links { other } else { none }
 }
 
 type Outcome<T, E> = replied(T) | refused(E)

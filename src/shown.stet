@@ -50,6 +50,16 @@ pub spec fn is_true_deadline(
   }
 }
 
+// Whether any earlier words are those of the very question that this one asks again.
+pub spec fn are_true_earlier_words(db: State, line_id: Text, number: Int, words: Text?) -> Bool {
+  text = words else return true
+  any earlier: Int {
+    db.asked_again.row((line_id, earlier)) == number
+      and rules.saved_record(db.closed, line_id, earlier) is some(record)
+      and record.question.wording.text == text
+  }
+}
+
 // Whether a break is shown just when there's one, with its own day back and its starter's name.
 pub spec fn is_true_break(db: State, line_id: Text, on_break: ShownBreak?, today: Date) -> Bool {
   rules.saved_line(db.lines, line_id) is some(line) and tells_of_break(on_break, line, today)
