@@ -37,7 +37,7 @@
 - When a claimant lowers their limit, open questions stay open and keep their reply dates, and nothing new comes until there's room. The page folds away those beyond the limit, and keeps the soonest due in front, so "I need more time" can swap the question that's shown. By the heading it says how many are folded away, and how many of those are late. The office's table says "3 (limit 1)" while more are open than the limit, and otherwise "1 of 3".
 - A late question stays open, can still be answered, still takes up a place, and is shown to staff as overdue. Nothing else follows from it in this app.
 - The claimant's side can add a week to a reply date twice, and staff any number of times. If the date has passed, the week runs from today.
-- "I don't understand this" is a reply. It frees the place, and the team has to ask again.
+- "I don't understand this" is a reply. It frees the place, and the team can ask again, as below.
 - A reply keeps the name that it was sent under, even if the claim's name is corrected later. If a claimant's name has "helper" in it, their own replies add "(claimant)". Those from before their names were saved are signed "the claimant".
 - A reply can have three photos or PDFs, of up to 10 MB each. If a file's name doesn't end in its type, that's added, as in "rent.bat.pdf".
 - A claimant is only told how many questions are waiting if they switch that on. It's switched off if the line moves to another account.
