@@ -32,12 +32,7 @@ fn swapped(db: State, user: User, swap: Swap) -> State? {
   changed = Line { ..line, waiting: swap.waiting, last_number: swap.last_number }
   other.lines.put(swap.line_id, Private(swap.line_id, changed))
   other.asked_again = copy swap.asked_again
-  has_same_links = line.open.all(it => {
-    clarifying.earlier_number(db, swap.line_id, it.question.number)
-      == clarifying.earlier_number(other, swap.line_id, it.question.number)
-  })
-
-  if has_same_links { other } else { none }
+  other
 }
 
 type Outcome<T, E> = replied(T) | refused(E)
@@ -51,6 +46,15 @@ pub fn desk_is_the_same(db: State, user: User, now: Now, swap: Swap) -> ProofOnl
   claim result
 
   other = swapped(db, user, swap) else return proof_only(true)
+
+  // They're meant to know which of their open questions are clearer ones.
+  has_same_links = access.find_line(db, user, swap.line_id, :read) is some(saved)
+    and saved.open.all(it => {
+      clarifying.earlier_number(db, swap.line_id, it.question.number)
+        == clarifying.earlier_number(other, swap.line_id, it.question.number)
+    })
+
+  if not has_same_links { return proof_only(true) }
   spec line = access.line(db, user, swap.line_id, :read)
   spec changed = access.line(other, user, swap.line_id, :read)
   prove identical(changed, Line { ..line, waiting: swap.waiting, last_number: swap.last_number })
