@@ -1,0 +1,47 @@
+# Reviews
+
+## 9 January 2027, at ed01d72
+
+### What was tried
+- **On the built server:** strangers and other claimants, 30 rounds each of six replies and six "Ask again"s at once, a kill and restart, odd words, addresses and files, and a relay that defers or refuses some addresses among good ones. With 20,000 claimants and 60,000 waiting questions, each list took under 0.1 s.
+- **On the pages, in scenes:** drafts across reloads, screens and two claimants, lost and late requests, a helper removed with a page open, dialogs left open during a change or past midnight, a break that ends while the server is down, and disabling at each stage.
+
+Nothing went past a limit, made a waiting question overdue, let a removed helper in or gave one reply two clearer questions.
+
+### Bugs, worst first
+Sam is staff, and Ann is a claimant.
+
+1. **Someone can still get into a line that staff have shut off.**
+   - Input: Ann Lee's claim goes to the wrong address, and question 1 is waiting. Whoever has that address chooses a limit, and invites mal@example.com to help. Before Mal accepts, Sam does what NOTES.md says: he disables the account, changes the old reference and adds Ann again. Neither the board nor the table shows Mal, so he sees no helper to disable. Two days later, Mal accepts.
+   - Right: Mal gets nothing, or Sam is shown the invitation and can stop it. Those steps are there to keep the wrong person out of Ann's claim.
+   - Seen: Mal became the helper, read question 1 and answered it. The answer came to Payments' inbox under "Ann Lee", signed "Mal (helper)".
+2. **A reply goes without the file that was chosen for it, and nobody is warned.**
+   - Input: Ann types "See attached" and chooses a PDF. She looks at Past answers, comes back to Questions and presses "Send reply". It also happens without leaving the page: when staff start a break meanwhile, or when "I need more time" folds that question away.
+   - Right: the file goes too, or she's told to choose it again. A reply can't be changed or added to, and she can't write to the office herself.
+   - Seen: her words came back, with "You typed this earlier" and nothing about the file, and "Add a photo or a document" was closed again. The reply was saved with no file, and she was thanked for it.
+3. **A helper can scramble the "(helper)" on their replies.**
+   - Input: Bo accepts under the name "Ann Lee" followed by U+202E (right-to-left override), and replies.
+   - Right: "Sent by Ann Lee (helper) on 1 Mar 2027", or the name is refused. That word is all that tells this reply from Ann's own.
+   - Seen, in Chromium: the inbox reads "Sent by Ann Lee7202 raM 1 no (repleh)".
+4. **Adding a space makes the same words count as new.**
+   - Input: after "What are your eligible housing costs?" isn't understood, Sam asks again with "What are your eligible housing costs ?".
+   - Right: it's refused. NOTES.md says that questions, and teams' names, are the same if they differ only in spacing.
+   - Seen: Ann got it as "a clearer way of asking", which used up that reply's one follow-up. "Rent ?" was also taken while "Rent?" was open, and "Healthcare" and "Health care" became two teams.
+5. **A claim can't be corrected if its account was disabled before the invitation was used.**
+   - Input: Sam adds Dee, and disables her account under People. Under "Correct details" he changes only her name, or only her reference.
+   - Right: it's saved, as it is for a disabled claimant who has started.
+   - Seen: nothing was saved, and he was told "That name or email address already has an account."
+6. **One invitation to help can be mailed twice.**
+   - Input: Ann invites a mistyped address, which the relay defers with 450. Five minutes later she removes it, and invites the right one.
+   - Right: one mail, as README.md says of each invitation.
+   - Seen: the right address got the invitation at once, and again five minutes later.
+
+### For the owner to decide
+Each of these was seen, follows the notes or looks deliberate, and could hurt someone.
+- **A clearer question often doesn't arrive straight away,** though the ticket says that it does. With a limit of 1 and anything waiting, the unclear reply brings up the next question, and the clearer one waits behind that. This is the open question in NOTES.md.
+- **A disabled claimant can't remove their helper,** who can still read all their past answers. The notes' way to end a claim leaves it so for good.
+- **A disabled helper still looks active.** The board says "Helped by", and Ann's page says that he is her helper. She may be counting on him while her reply dates run.
+- **A helper's address leaves with them.** One who accepts as "Dr Patel", replies and steps down leaves only "Dr Patel (helper)" on the board.
+- **A helper or staff can end a break that the claimant made longer,** if they started it. Bo started one of a day, Ann made it 28 days, and Bo ended it. A helper can also use up the year's three breaks in a minute.
+- **Any member of staff can ask another team's question again,** by choosing that team for a moment.
+- **Staff aren't told if the relay refuses a new claimant's invitation.** The board has no warning, so a mistyped address looks like someone who hasn't got round to it.
