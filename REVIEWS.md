@@ -45,3 +45,41 @@ Each of these was seen, follows the notes or looks deliberate, and could hurt so
 - **A helper or staff can end a break that the claimant made longer,** if they started it. Bo started one of a day, Ann made it 28 days, and Bo ended it. A helper can also use up the year's three breaks in a minute.
 - **Any member of staff can ask another team's question again,** by choosing that team for a moment.
 - **Staff aren't told if the relay refuses a new claimant's invitation.** The board has no warning, so a mistyped address looks like someone who hasn't got round to it.
+
+## 9 January 2027, a second look, at 6d0b572
+The code is the same as above, so those findings stand and aren't repeated.
+
+### What was tried
+- **In Chromium, against the built server:** double clicks, a card that moves under the pointer or while it's typed in, jumping through history between two claimants, Back after signing out, a helper and a claimant sharing one browser, a session that ends under a dialog, another time zone, the tables' search, and a phone's width. Also files of the wrong size, type or number, 30 MB sent at 1 Mbit/s, a line of 600 questions, and tables of 20,000.
+- **On the built server and in scenes:** upgrading data from the first release (4361811), invitations that expire or are interrupted, NOTES.md's steps for a wrong claimant, inviting someone of a higher rank, ADMIN_EMAIL set to a claimant's, a stranger's refused uploads, and two servers on one folder.
+- **Not tried:** backups and the Dockerfile, since `stet deploy` lacked a tool here, and hearing "Read aloud", since the browser had no voice.
+
+None of SPEC.md's four promises was broken. At 360 pixels wide, a very long name pushes the "Help NAME" button or a question's card off the side, but both can be scrolled to.
+
+### Bugs, worst first
+1. **A new claimant who is disabled and enabled again is left with no way in, and staff can't tell.**
+   - Input: Sam adds Dee. Before she uses her invitation, he presses Disable on her row under People, and a minute later Enable. She opens her link the same day.
+   - Right: the link works, or she's sent another, or Sam is told to send one. Her mail gives her a week, and someone who already had an account is mailed once it's enabled.
+   - Seen: "This link has been used or has expired." Enabling mailed nothing, and nor did "Forgot your password?". "Create an account" told her to open the link, or ask to be invited again. The table said "Not started", and the board that nothing reaches her until she signs in. Saving "Correct details" does send a new link, but nothing prompts that.
+2. **After an upgrade, "Ask again" can take a reply from the team that asked, which then never gets the answer.**
+   - Input: under the first release, Sam's team is "Housing Support", and Uma types hers with two spaces, which made a second team. Ann doesn't understand Sam's question 3. After the upgrade, Uma presses "Ask again" on the board, and Ann answers question 4.
+   - Right: the answer reaches Sam's inbox, whether they count as one team or as two (rule 10). If they're two, Uma should have been refused (rule 15).
+   - Seen: the reply to 3 left Sam's inbox, though nobody there had pressed Done. The answer to 4 went only to Uma's.
+3. **A question's line breaks are dropped, so a list runs together.**
+   - Input: in the Question box, which takes several lines, Sam types "Which of these do you pay, and how much?", and then "Rent", "Service charge" and "Council tax", each on a line of its own.
+   - Right: Ann sees three items, as she does when there are lines in "Why we're asking". Or else the box takes only one line. An open question can't be reworded.
+   - Seen, in Chromium: her card reads "Which of these do you pay, and how much? Rent Service charge Council tax".
+
+### For the owner to decide
+Each of these was seen, follows the notes or looks deliberate, and could hurt someone.
+- **The notes' steps for a wrong claimant leave three things stuck.**
+  - If Dee's claim was started at the address of Cy, who also claims, Cy can never be added there: "Another claimant has that address."
+  - Questions stay on the old line. Health's inbox went on counting one as waiting, though it will never reach Dee, and nobody in Health was told.
+  - Disabling the helper shuts them out of everyone else whom they help. Enabling them gives the old line back too.
+- **A question that's sent to the wrong claimant can't be taken back.** Sam withdrew "Is your epilepsy, Mr Ng, any worse?" from Eve's line within seconds. It stays in her Past answers, word for word.
+- **An invitation expires after a week, and staff aren't shown that.** Dee can then neither get a new link nor create an account. Her board looks as it did on the first day, and People still says "Invited".
+- **"I don't understand this" sounds finished before anything is sent.** The card says "That's fine. We'll send it back to Payments". If Ann leaves without pressing "Send it back", the question stays open and its date runs on.
+- **A claimant isn't told when their helper steps down.** There's no mail, and nothing on the page of questions, while the reply dates run on.
+- **The inbox leaves out what staff need to judge an item.** Replies from two claimants called John Smith have no reference to tell them apart. A disabled claimant is listed as "2 days overdue", without "Can't sign in".
+- **Words that weren't understood can come back as the clearer ones.** After two unclear replies, Sam asked again in the first question's exact words, and Ann's card gave them as a clearer way of asking.
+- **"Has this been asked already?" can miss an exact repeat.** It shows the first three that are at all alike, open ones first. Three of those hid an answered question that had the very same words.
