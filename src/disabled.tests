@@ -3,15 +3,21 @@ import calls { Seen }
 import tasks
 import test_tabs { css }
 import time { Date }
-import server/scenarios { checkpoint, wait }
+import server/scenarios { TestClient, checkpoint, kill, start, wait }
 import ../share/wording { Wording }
-import ./account { signed_in }
+import ./account { joined, signed_in }
 import ./asking
-import ./line { march }
+import ./claimants
+import ./desk
+import ./helpers
+import ./helping
+import ./history
+import ./line { address, details, march }
 import ./main { play }
 import ./more_time
 import ./notices { mail_counts }
 import ./office { Office }
+import ./preferences
 
 with scenarios, test_tabs
 
@@ -139,5 +145,62 @@ test "a board that's open shows it when a colleague disables the claimant" {
     office.sam.send(office.disabling("ann"))
     wait(10s)
     expect tab.is_visible("Can't sign in")
+  })
+}
+
+// Question 1 is open, and Mal has been invited to help but hasn't answered.
+fn office_with_invitee() -> (Office, TestClient) {
+  (office, mal) = (Office(limit: 1), joined("mal"))
+  office.ask(["Please send your tenancy agreement."])
+  office.ann.send(Server.helpers.invite(address("mal")))
+  (office, mal)
+}
+
+test "an invitation to help is closed while its claimant is disabled, and then opens again" {
+  play(() => {
+    (office, mal) = office_with_invitee()
+    tab = mal.open_tab("/")
+    tab.type("Your full name", "Mal")
+    office.sam.send(office.disabling("ann"))
+    tab.click("Help Ann Lee")
+    expect office.board().helper is none
+    wait(5s)
+    expect tab.has_text(css("body"), "That invitation is no longer open.")
+
+    if each(false, true) {
+      kill()
+      start([])
+    }
+
+    tab.reload()
+    expect tab.is_visible("Your account is ready") and not tab.is_visible("People you help")
+    tab.visit("/helping")
+    expect tab.is_visible("You aren't helping anyone at the moment.")
+    expect mal.send(Server.desk.get(office.line_id)) fails e and e.kind is :not_found
+    expect mal.send(Server.history.get(office.line_id)) fails e and e.kind is :not_found
+    expect mal.send(office.reply(1)) fails e and e.kind is :not_found
+
+    office.sam.send(office.disabling("ann", false))
+    wait(5s)
+    tab.type("Your full name", "Mal")
+    tab.click("Help Ann Lee")
+    expect office.board().helper == "Mal"
+  })
+}
+
+test "a disabled claimant's helper still signs their replies, and can agree to help someone else" {
+  play(() => {
+    (office, eve) = (Office(limit: 1), joined("eve"))
+    office.ask(["Please send your tenancy agreement."])
+    bo = office.helper("Bo")
+    eves_line = office.sam.send(Server.claimants.add(details("Eve", "E1", "eve")))
+    eve.send(Server.preferences.set_limit(1))
+    eve.send(Server.helpers.invite(address("bo")))
+    office.sam.send(office.disabling("ann"))
+
+    bo.send(office.reply(1))
+    expect office.screen("/").contains("Sent by Bo (helper) on 1 Mar 2027")
+    bo.send(Server.helpers.accept(eves_line, "Bo"))
+    expect bo.send(Server.helping.get()).people.map(it => it.name) == ["Ann Lee", "Eve"]
   })
 }
