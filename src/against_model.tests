@@ -16,6 +16,7 @@ import ./clarifying
 import ./desk
 import ./following
 import ./helpers
+import ./helping
 import ./history { Ending }
 import ./home
 import ./line { address, details, march }
@@ -235,10 +236,19 @@ fn Scene.compare(self) {
     } else if @model.is_on_anns_side(who) {
       @compare_own_screens(who)
     } else {
-      expect @client(who).send(Server.desk.get(@line_id)) fails e and e.kind is :not_found
-      expect @client(who).send(Server.history.get(@line_id)) fails e and e.kind is :not_found
+      @compare_outsider(who)
     }
   }
+}
+
+// All that they may be told of is an invitation that's open.
+fn Scene.compare_outsider(self, who: Who) {
+  (client, is_invited) = (@client(who), @model.is_invited(who))
+  expect client.send(Server.desk.get(@line_id)) fails e and e.kind is :not_found
+  expect client.send(Server.history.get(@line_id)) fails e and e.kind is :not_found
+  expect client.send(Server.helping.get()).invitations.size == if is_invited { 1 } else { 0 }
+  expect (client.send(Server.home.get()) is :helper(_)) == is_invited
+  expect client.send(Server.account.me()).is_helper == is_invited
 }
 
 fn Scene.compare_board(self) {

@@ -107,6 +107,8 @@ pub fn Model.is_on_anns_side(self, who: Who) -> Bool { who is :ann or @helper ==
 
 pub fn Model.is_locked_out(self, who: Who) -> Bool { who is :ann and @is_disabled }
 
+pub fn Model.is_invited(self, who: Who) -> Bool { @invitee == who and not @is_disabled }
+
 // Returns whether the call is accepted.
 pub fn Model.take_call(edit self, who: Who, call: Call) -> Bool {
   if @is_locked_out(who) or not @allows(who, call) { return false }
@@ -165,8 +167,8 @@ pub fn Model.allows(self, who: Who, call: Call) -> Bool {
       and @invitee is none
       and @helper is none
       and @invited_on.count(day => day == @today) < 5
-    :accept => @invitee == who and not who.is_staff()
-    :decline => @invitee == who
+    :accept => @is_invited(who) and not who.is_staff()
+    :decline => @is_invited(who)
     :step_down => @helper == who
     :start_break(back_on) => @limit > 0
       and @on_break is none

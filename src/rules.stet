@@ -224,6 +224,13 @@ pub fn has_agreed_helper(was: Line, now: Line, caller: Caller) -> Bool {
     and spelling.has_visible_letter(account.name)
 }
 
+// A helper who had accepted can stay, or go.
+pub fn none_join_the_disabled(before: Lines, after: Lines, tx: Tx) -> Bool {
+  all_edits(before, after, (was, now) => {
+    not is_disabled(now, tx) or now.helper?.account is none or now.helper == was.helper
+  })
+}
+
 pub fn all_ration_invitations(before: Lines, after: Lines, time: Moment) -> Bool {
   all_edits(before, after, (was, now) => rations_invitations(was, now, time))
 }

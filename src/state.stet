@@ -226,6 +226,12 @@ pub State is saved_state.Stored {
     )
     proved require kept_helpers
 
+    kept_shut = tx.keeps_rule(
+      "nobody becomes the helper of a claimant whose account is disabled",
+      rules.none_join_the_disabled(before.lines, lines, tx),
+    )
+    proved require kept_shut
+
     kept_ration = tx.keeps_rule(
       "a claimant sends at most five invitations in 24 hours",
       rules.all_ration_invitations(before.lines, lines, tx.now),

@@ -401,6 +401,27 @@ test "no question reaches a claimant whose account is disabled" {
   }
 }
 
+test "nobody becomes the helper of a claimant whose account is disabled" {
+  var tx = saved_state.fake_tx("di", march(10).start_of_day())
+  id = members.add_account(edit tx, "ann@example.com", members.no_password(), database).id
+  is_disabled = each(false, true)
+  if is_disabled {
+    members.disable(edit tx, id, members.allowed_by_app(), database)
+  }
+
+  var before = State {}
+  var line = Line { ..anns_line(), claimant_id: id, helper: Helper { email: address("di") } }
+  before.names.put("di", "Di")
+  before.addresses.put("di", "di@example.com")
+  before.lines.put("ann", Private("ann", line))
+  var after = copy before
+  line.helper = Helper { email: address("di"), account: Person { id: "di", name: "Di" } }
+  after.lines.put("ann", Private("ann", line))
+  saved_state.run_rules(before, after, edit tx)
+  refusal = tx.broken_rule.map(rule => "{rule.text()}") else ""
+  expect if is_disabled { refusal.contains("nobody becomes the helper") } else { refusal == "" }
+}
+
 test "a claimant sends at most five invitations in 24 hours" {
   (now, count) = (march(10).start_of_day(), each(4, 5))
   var before = State {}, line = Line { ..anns_line(), invited_at: List.filled(count, now - 23h) }
