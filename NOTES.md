@@ -20,6 +20,7 @@
 14. Starting, lengthening or ending a break never makes a reply date earlier.
 15. Only the team that asked can ask again, and only after "I don't understand this".
 16. One reply never leads to two clearer questions.
+17. Nobody becomes a claimant's helper while that claimant's account is disabled.
 
 ### Who may see and do what
 | Person | Sees | Does |
@@ -28,7 +29,7 @@
 | Their helper | The same questions | Replies, asks for more time, and steps down. Starts or lengthens a break, and ends one that they started |
 | Staff, of any team | Every claimant's whole line, with its replies, and the list of accounts | Add claimants, and add, reword, move up and withdraw questions. They ask their own team's again, give more time, can disable a claimant's or a helper's account, and never reply. They start or lengthen a break, and end one that staff started |
 | An admin | What staff see | What staff do. They also invite staff, give roles and disable any account but their own |
-| Anyone else | Only an invitation to help that was sent to their address | Accepts or declines it |
+| Anyone else | Only an open invitation to help that was sent to their address | Accepts or declines it |
 
 ## Other rules
 - A limit is from 1 to 5. A question gives from 7 to 28 days, and a reply on the last day is in time.
@@ -55,6 +56,7 @@
 - A line that has started never moves. If the wrong person starts it, or the claimant loses their mailbox, staff disable that account and any helper's, change the old line's reference, and add the claimant again, without their past answers.
 - Staff can delete an account whose invitation hasn't been used, unless it's a claimant's.
 - While a claimant is disabled, staff can still ask, and their helper can still answer what's open, which keeps its reply date. The board and the table say "Can't sign in". The table shows that beside any "Overdue" or "On a break", and sorts and filters such a row as overdue or on a break.
+- While they're disabled, their invitation to help isn't listed, and accepting or declining it is refused as for one that's no longer open. Enabling them opens it again, with no new mail.
 - When they're enabled again, each open question that's late or has under seven days left becomes due seven days from that day, without using their own extra weeks. Then the line moves up, and the usual mail goes if anything is open.
 - To end a claim, staff withdraw its questions and disable the account. Nothing is ever deleted.
 - The board shows each question's kind of answer.

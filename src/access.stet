@@ -149,9 +149,12 @@ pub fn helped_line_ids(db: State, user: User) -> List<Text> {
 }
 
 // The lines whose claimants are waiting to hear whether this user will help.
-pub fn inviting_line_ids(db: State, user: User) -> List<Text> {
+pub fn inviting_line_ids(db: State, accounts: Members, user: User) -> List<Text> {
   address = db.addresses.get(user.id) else return []
-  db.lines.all_with_key(it => it.invitee, address).keys()
+  db.lines.all_with_key(it => it.invitee, address).keys().filter(line_id => {
+    _ = invitation(db, accounts, user, line_id) catch _ { return false }
+    true
+  })
 }
 
 // Staff can see every line, so a claimant couldn't end the access of a helper who had become staff.
@@ -218,13 +221,15 @@ pub fn why_not_end(user: User, saved: Line, taken: Break) -> Str? {
 }
 
 // Returns a line whose claimant is waiting to hear whether this user will help, and the address
-// that they invited. Every account's address has been confirmed by mail.
-pub fn invitation(db: State, user: User, line_id: Str) -> (Line, Email) {
+// that they invited. Every account's address has been confirmed by mail. Disabling a claimant closes
+// their invitation, since that's how staff shut off a claim that has gone to the wrong person.
+pub fn invitation(db: State, accounts: Members, user: User, line_id: Str) -> (Line, Email) {
   claim if succeeds {
     rules.saved_line(db.lines, line_id) is some(row)
       and identical(row, result.0)
       and row.helper == Helper { email: result.1 }
       and db.addresses.row(user.id) == "{result.1}"
+      and accounts.get(row.claimant_id)?.disabled != true
   }
 
   gone = calls.not_found("That invitation is no longer open.")
@@ -232,6 +237,7 @@ pub fn invitation(db: State, user: User, line_id: Str) -> (Line, Email) {
   saved = stored.read(private_rows.read_as(line_id)) else fail gone
   Helper { email, account } = saved.helper else fail gone
   if account is not none or db.addresses.get(user.id) != "{email}" { fail gone }
+  if is_disabled(accounts, saved.claimant_id) { fail gone }
   (saved, email)
 }
 

@@ -1,6 +1,6 @@
 // Joining, signing in, and a user's own account.
 import calls
-import server/backend { Password, Session, User }
+import server/backend { Password, Request, Session, User }
 import ../share/joining { anyone_may_join }
 import ./access
 import ./account_mail
@@ -28,16 +28,17 @@ pub data Me {
   is_helper: Bool,
 }
 
-export query me(user: User, db: State) -> Me {
-  Me {
+export query me(user: User, request: Request) -> Me {
+  accounts = database.members()
+  database.read(request, db => Me {
     name: name_of(db, user.id),
     is_staff: access.is_staff(user),
     is_admin: user.role >= Role.admin.rank(),
     team: db.teams.get(user.id),
     is_claimant: access.own_line_id(db, user.id) is not none,
     is_helper: not access.helped_line_ids(db, user).is_empty()
-      or not access.inviting_line_ids(db, user).is_empty(),
-  }
+      or not access.inviting_line_ids(db, accounts, user).is_empty(),
+  })
 }
 
 // The page calls this twice: the first call mails a code, and the second brings it. Without that, a

@@ -59,7 +59,7 @@ pub fn declining_gives_no_access(
 ) -> Bool fails nothing {
   claim result
 
-  (line, _) = access.invitation(db, invitee, line_id) catch _ { return true }
+  (line, _) = access.invitation(db, tx.members, invitee, line_id) catch _ { return true }
   if invitee.id == line.claimant_id or access.is_staff(invitee) { return true }
   helpers.decline(invitee, edit db, edit tx, line_id) catch _ { return false }
   is_refused(db, tx, invitee, line_id, request)
@@ -78,7 +78,7 @@ fn is_refused(db: State, tx: Tx, user: User, line_id: Str, request: Request) -> 
     :line(action) => access.find_line(db, user, line_id, action) is none
     :closed_question(number) => access.closed_question(db, user, line_id, number) is none
     :invitation => {
-      _ = access.invitation(db, user, line_id) catch _ { return true }
+      _ = access.invitation(db, tx.members, user, line_id) catch _ { return true }
       false
     }
     :mail_to_helper => access.address_to_tell(db, tx.members, line_id, :helper) is none

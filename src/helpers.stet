@@ -63,7 +63,7 @@ export mutation accept(user: User, edit db: State, edit tx: Tx, line_id: Text, n
     rules.saved_line(db.lines, line_id)?.helper?.account == Person { id: user.id, name }
   }
 
-  var (line, email) = access.invitation(db, user, line_id)
+  var (line, email) = access.invitation(db, tx.members, user, line_id)
   access.check_may_help(tx, user)
   if not spelling.has_visible_letter(name) {
     fail calls.invalid("Enter your name, in letters.", field: "name")
@@ -75,7 +75,7 @@ export mutation accept(user: User, edit db: State, edit tx: Tx, line_id: Text, n
 }
 
 export mutation decline(user: User, edit db: State, edit tx: Tx, line_id: Text) {
-  var (line, _) = access.invitation(db, user, line_id)
+  var (line, _) = access.invitation(db, tx.members, user, line_id)
   line.helper = none
   save_line(edit db, tx, line_id, line)
 }

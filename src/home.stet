@@ -1,17 +1,44 @@
 // The first screen, which depends on who has signed in.
-import server/backend { Now, User }
+import time { Date }
+import server/backend { Now, Request, User }
+import server/members { Members }
+import server/saved_state
 import ./access
 import ./calendar
 import ./desk { Desk, desk_of }
 import ./helping { Helping, helping_of }
 import ./overview { Overview, overview_of }
-import ./state { State }
+import ./state { database, State }
 
 pub type Home = claimant(Desk) | helper(Helping) | needs_team | staff(Overview) | no_claim
 
-export query get(user: User, db: State, now: Now) -> Home {
-  claim if succeeds and result is :claimant(desk) { desk.is_true(db, calendar.office_date(now)) }
-  claim if succeeds and result is :staff(inbox) { inbox.is_true(db, calendar.office_date(now)) }
+spec fn Home.is_true(self, db: State, today: Date) -> Bool {
+  match self {
+    :claimant(desk) => desk.is_true(db, today)
+    :staff(inbox) => inbox.is_true(db, today)
+    else => true
+  }
+}
+
+// This reads the State itself, as `board.get` does. It sends just what `home_of` returns, which is
+// what secrets.stet is about.
+export query get(user: User, request: Request, now: Now) -> Home {
+  claim if succeeds {
+    last saved_state.Database<State>.state returned db
+      and result.is_true(db, calendar.office_date(now))
+      and any accounts: Members { identical(result, home_of(db, accounts, user, now)) }
+  }
+
+  accounts = database.members()
+  database.read(request, db => {
+    home = home_of(db, accounts, user, now)
+    prove home.is_true(db, calendar.office_date(now))
+    home
+  })
+}
+
+pub fn home_of(db: State, accounts: Members, user: User, now: Now) -> Home {
+  claim if succeeds { result.is_true(db, calendar.office_date(now)) }
 
   today = calendar.office_date(now)
   if access.own_line_id(db, user.id) is some(line_id) {
@@ -23,6 +50,6 @@ export query get(user: User, db: State, now: Now) -> Home {
     return :staff(overview_of(db, user, team, today))
   }
 
-  helping = helping_of(db, user, today)
+  helping = helping_of(db, accounts, user, today)
   if helping.is_empty() { :no_claim } else { :helper(helping) }
 }

@@ -5,6 +5,7 @@ import calls { CallError, Seen }
 import time { Date }
 import server/backend { Now, Tx, User }
 import server/backend_uploads { SavedFile }
+import server/members { Members }
 import server/private_rows { Private }
 import ../share/limits { Limit }
 import ./access
@@ -84,11 +85,11 @@ pub fn own_line_is_the_same(db: State, user: User, swap: Swap) -> Bool fails not
   access.own_line_id(db, user.id) == access.own_line_id(other, user.id)
 }
 
-pub fn own_screens_add_nothing(db: State, user: User, now: Now) -> ProofOnly<Bool> fails nothing {
+pub fn own_screens_add_nothing(db: State, accounts: Members, user: User, now: Now) -> ProofOnly<Bool> fails nothing {
   claim result
 
   line_id = access.own_line_id(db, user.id) else return proof_only(true)
-  (own_home, own_past) = (home.get(user, db, now), history.mine(user, db)) catch _ {
+  (own_home, own_past) = (home.home_of(db, accounts, user, now), history.mine(user, db)) catch _ {
     return proof_only(access.find_line(db, user, line_id, :choose_settings) is none)
   }
 
