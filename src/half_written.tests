@@ -1,5 +1,6 @@
 // A half-written reply is kept on the device, and its files aren't.
 import calls { Seen }
+import random { Rng }
 import test_tabs { BrowserTab, css }
 import server/scenarios { wait }
 import ./breaks
@@ -58,8 +59,7 @@ fn interrupt(office: Office, tab: BrowserTab, how: Interruption) {
       tab.back()
     }
     :reload => tab.reload()
-    :break_starts =>
-      office.sam.send(Server.breaks.start(office.line_id, march(8), Seen.of(march(1))))
+    :break_starts => start_or_end_break(office)
     :more_time => tab.click(css("{card} button", text: "I need more time"))
   }
 
@@ -119,4 +119,77 @@ test "only someone who chose a file is warned, and they can send their words alo
     wait(5s)
     expect tab.value("Your answer") == "" and not is_warned(tab)
   })
+}
+
+test "whatever happens to a reply, she's warned just if a file that she chose won't go with it" (
+  seed: u64,
+) {
+  set_time_limit(5m)
+  play(() => {
+    office = Office(limit: 1)
+    var dice = random.new(seed)
+    var writer = Writer { tab: office.ann.open_tab("/"), other_tab: office.ann.open_tab("/") }
+    for _ in 0..2 {
+      if office.board().on_break is not none { start_or_end_break(office) }
+      office.ask([question])
+      writer.has_chosen = false
+      for _ in 0..2 + dice.below(8) {
+        writer.find_reply()
+        writer.take_step(office, edit dice)
+      }
+
+      writer.find_reply()
+      writer.tab.type(css("{card} textarea"), "See attached")
+      was_warned = is_warned(writer.tab)
+      (_, files) = send_reply(office, writer.tab)
+      expect was_warned == (writer.has_chosen and files.is_empty())
+      expect writer.has_chosen or files.is_empty()
+    }
+  })
+}
+
+// `has_chosen` says whether she has chosen a file for the reply, and not discarded it.
+data Writer { tab: BrowserTab, other_tab: BrowserTab, has_chosen: Bool = false }
+
+// A reply that has been in another tab may wait to be asked for.
+fn Writer.find_reply(self) {
+  unfold(@tab)
+  if @tab.is_visible("Continue here") { @tab.click("Continue here") }
+}
+
+fn Writer.take_step(edit self, office: Office, edit dice: Rng) {
+  match dice.below(10) {
+    0 | 1 => {
+      choose_file(@tab)
+      @has_chosen = true
+    }
+    2 => @tab.type(css("{card} textarea"), ["", "See"][dice.below(2)])
+    3 => @tab.click(css("{card} .primary + button"))  // "I don't understand this", or back again
+    4 => start_or_end_break(office)
+    5 | 6 => {
+      (@tab, @other_tab) = (@other_tab, @tab)
+      if dice.below(2) == 0 {
+        @other_tab.close()
+        @other_tab = office.ann.open_tab("/answers")
+      }
+
+      if @tab.address() != "/" { @tab.click("Questions") }
+    }
+    7 if @tab.is_visible("Discard") => {
+      @tab.click("Discard")
+      if @tab.is_visible("Discard them all") { @tab.click("Discard them all") }
+      @has_chosen = false
+    }
+    else => interrupt(office, @tab, [Interruption.past_answers, :back, :reload][dice.below(3)])
+  }
+}
+
+fn start_or_end_break(office: Office) {
+  office.sam.send(
+    if office.board().on_break is none {
+      Server.breaks.start(office.line_id, march(8), Seen.of(march(1)))
+    } else {
+      Server.breaks.end(office.line_id, Seen.of(march(8)))
+    }
+  )
 }
