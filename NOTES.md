@@ -21,6 +21,7 @@
 15. Only the team that asked can ask again, and only after "I don't understand this".
 16. One reply never leads to two clearer questions.
 17. Nobody becomes a claimant's helper while that claimant's account is disabled.
+18. A half-written reply never comes back without its files unless the card says so.
 
 ### Who may see and do what
 | Person | Sees | Does |
@@ -44,6 +45,7 @@
 - A claimant is only told how many questions are waiting if they switch that on. It's switched off if the line moves to another account.
 - A claimant's browser is sent each question's number. A gap in those tells someone who looks how many others were asked, even with the count off, but not what they say.
 - A half-written reply outlasts a sign-out, on that device, for the same account's next sign-in. A removed helper can still read what they'd typed themselves.
+- Its files aren't kept on the device. If any had been chosen when it comes back, the card says to choose them again, above the button that sends it, until some are chosen. It can still be sent without them. Discarding it drops its files too.
 - A claimant has one helper, whom they can name once they've chosen a limit. One person can help several claimants.
 - A claimant can send five invitations in any 24 hours, whatever the addresses and however they end. The next is refused, with the minute at which they can try again. Removing a helper is never refused.
 - A helper types their name as they accept. It goes on their replies for that claimant, and becomes their account's name. It needs a visible letter, of any alphabet, and is otherwise unchecked, so the board shows their address beside it.

@@ -121,6 +121,20 @@ test "only someone who chose a file is warned, and they can send their words alo
   })
 }
 
+test "a reply that's discarded doesn't leave its file for the next one" {
+  play(() => {
+    office = office_with_question()
+    tab = office.ann.open_tab("/")
+    choose_file(tab)
+    interrupt(office, tab, :reload)
+    choose_file(tab)
+    tab.click("Discard")
+    tab.click("Discard them all")
+    tab.type("Your answer", "I have no agreement")
+    expect not is_warned(tab) and send_reply(office, tab) == ("I have no agreement", [])
+  })
+}
+
 test "whatever happens to a reply, she's warned just if a file that she chose won't go with it" (
   seed: u64,
 ) {
