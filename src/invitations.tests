@@ -1,0 +1,100 @@
+// The link with which a new claimant chooses their password.
+import test_tabs { css }
+import server/scenarios { Checkpoint, TestClient, anonymous, checkpoint, kill, start, wait }
+import ./account { signed_in }
+import ./claimants
+import ./line { details }
+import ./main { play }
+import ./office { Office }
+import ./preferences
+import ./reset
+
+with scenarios, test_tabs
+
+const offer = "Send another invitation"
+
+// Dee is a claimant whom Sam has just added.
+data Dee { office: Office, line_id: Text, since: Checkpoint }
+
+fn Dee.new() -> Dee {
+  (office, since) = (Office(limit: 1), checkpoint())
+  line_id = office.sam.send(Server.claimants.add(details("Dee", "D1", "dee")))
+  wait(1m)
+  Dee { office, line_id, since }
+}
+
+// The codes in the links that this person has been mailed, with the newest last.
+fn codes(name: Str, since: Checkpoint) -> List<Text> {
+  wait(1m)
+  since.outgoing_calls("MAIL {name}@example.com")
+    .filter_map(mail => { mail.body.lines()[0].cut('#').1.map(it => Text(it)) })
+}
+
+fn Dee.codes(self) -> List<Text> { codes("dee", @since) }
+
+fn Dee.choose_password(self) -> TestClient {
+  code = @codes().last() else panic("she has been invited")
+  anonymous().send(Server.reset.set_password(code, "a-password"))
+  signed_in("dee")
+}
+
+// Her status in the table, whether her board says that her invitation has expired, and whether it
+// offers another.
+fn Dee.shown(self) -> (Text, Bool, Bool) {
+  tab = @office.sam.open_tab("/claimants")
+  [_, status] = tab.texts(css("tbody .badge")) else panic("Ann and Dee have one each")
+  tab.click("Dee")
+  on_board = (tab.has_text(css("main"), "Invitation expired"), tab.is_visible(offer))
+  tab.close()
+  (status, on_board.0, on_board.1)
+}
+
+test "enabling a claimant who hasn't used their invitation mails them a new one" {
+  play(() => {
+    dee = Dee()
+    dee.office.sam.send(dee.office.disabling("dee"))
+    wait(each(0h, 24h * 8))
+    expect dee.shown() == ("Can't sign in", false, false)
+
+    since = checkpoint()
+    for name in ["dee", "ann"] {
+      dee.office.sam.send(dee.office.disabling(name))
+      dee.office.sam.send(dee.office.disabling(name, false))
+    }
+
+    wait(15m)
+    expect since.outgoing_calls("MAIL").size == 1 and codes("dee", since).size == 1
+    expect dee.shown() == ("Not started", false, false)
+    signed_in_dee = dee.choose_password()
+    expect dee.shown() == ("Not started", false, false)
+    signed_in_dee.send(Server.preferences.set_limit(1))
+    expect dee.shown() == ("Has room", false, false)
+  })
+}
+
+test "staff are shown that an invitation has run out, and can send another with a new week" {
+  play(() => {
+    dee = Dee()
+    wait(24h * 6)
+    expect dee.shown() == ("Not started", false, false)
+    wait(24h * 2)
+    if each(false, true) {
+      kill()
+      start([])
+    }
+
+    expect dee.shown() == ("Invitation expired", true, true)
+    (since, tab) = (checkpoint(), dee.office.sam.open_tab("/claimants/{dee.line_id}"))
+    tab.click(offer)
+    expect not tab.is_visible(offer)
+    tab.close()
+    wait(15m)
+    expect since.outgoing_calls("MAIL").size == 1
+    expect dee.shown() == ("Not started", false, false)
+
+    wait(24h * 6)
+    _ = dee.choose_password()
+    wait(24h * 8)
+    expect dee.shown() == ("Not started", false, false)
+  })
+}
