@@ -1,11 +1,15 @@
 // The link with which a new claimant chooses their password.
+import calls { Edit }
+import random { Rng }
 import test_tabs { css }
 import server/scenarios { Checkpoint, TestClient, anonymous, checkpoint, kill, start, wait }
 import ./account { signed_in }
+import ./board
 import ./claimants
 import ./line { details }
 import ./main { play }
 import ./office { Office }
+import ./people { id_of }
 import ./preferences
 import ./reset
 
@@ -14,7 +18,7 @@ with scenarios, test_tabs
 const offer = "Send another invitation"
 
 // Dee is a claimant whom Sam has just added.
-data Dee { office: Office, line_id: Text, since: Checkpoint }
+data Dee { office: Office, line_id: Text, since: Checkpoint, mailbox: Text = "dee" }
 
 fn Dee.new() -> Dee {
   (office, since) = (Office(limit: 1), checkpoint())
@@ -30,12 +34,12 @@ fn codes(name: Str, since: Checkpoint) -> List<Text> {
     .filter_map(mail => { mail.body.lines()[0].cut('#').1.map(it => Text(it)) })
 }
 
-fn Dee.codes(self) -> List<Text> { codes("dee", @since) }
+fn Dee.codes(self) -> List<Text> { codes(@mailbox, @since) }
 
 fn Dee.choose_password(self) -> TestClient {
   code = @codes().last() else panic("she has been invited")
   anonymous().send(Server.reset.set_password(code, "a-password"))
-  signed_in("dee")
+  signed_in(@mailbox)
 }
 
 // Her status in the table, whether her board says that her invitation has expired, and whether it
@@ -97,4 +101,62 @@ test "staff are shown that an invitation has run out, and can send another with 
     wait(24h * 8)
     expect dee.shown() == ("Not started", false, false)
   })
+}
+
+test "whatever is done to an account, staff are told just when its newest link doesn't work" (
+  seed: u64,
+) {
+  set_time_limit(5m)
+  play(() => {
+    var dee = Dee(), dice = random.new(seed), is_disabled = false
+    for _ in 0..8 {
+      dee.take_step(edit dice, edit is_disabled)
+      works = dee.has_working_link()
+      expect dee.shown() == match (is_disabled, works) {
+        (true, _) => ("Can't sign in", false, false)
+        (false, true) => ("Not started", false, false)
+        (false, false) => ("Invitation expired", true, true)
+      }
+    }
+  })
+}
+
+// This asks the link itself. A password that's too short is refused without using it up.
+fn Dee.has_working_link(self) -> Bool {
+  code = @codes().last() else return false
+  anonymous().post_call(Server.reset.set_password(code, "x")).contains("too short")
+}
+
+// Each way in which a link may be sent or ended. Some are refused while she's disabled.
+fn Dee.take_step(edit self, edit dice: Rng, edit is_disabled: Bool) {
+  (sam, email) = (@office.sam, "{@mailbox}@example.com")
+  saved = sam.send(Server.board.get(@line_id)).details
+  match dice.below(12) {
+    0..=2 => {
+      is_disabled = not is_disabled and dice.below(4) > 0
+      sam.send(@office.disabling(@mailbox, is_disabled))
+    }
+    3 => _ = sam.post_call(Server.claimants.correct(@line_id, Edit.of(saved, saved)))
+    4 => {
+      @mailbox = if @mailbox == "dee" { "di" } else { "dee" }
+      _ = sam.send(
+        Server.claimants.correct(@line_id, Edit.of(saved, details("Dee", "D1", @mailbox)))
+      )
+      is_disabled = false  // It's a new account.
+    }
+    5 => _ = sam.post_call(Server.people.invite("Dee", email, :member))
+    6 => anonymous().send(Server.reset.send_link(email))
+    7 => signed_in("admin").send(Server.people.set_role(id_of(sam, @mailbox), :member))
+    8 => {
+      tab = sam.open_tab("/claimants/{@line_id}")
+      if tab.is_visible(offer) { tab.click(offer) }
+      tab.close()
+    }
+    else => {
+      kill()
+      wait(24h * [1, 3, 4, 7][dice.below(4)])
+      start([])
+      @office.sam = signed_in("sam")  // A session lasts only 30 days.
+    }
+  }
 }
