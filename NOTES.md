@@ -55,6 +55,8 @@
 - Anyone can create an account, but only staff can make it a claimant's. No two claimants share a reference, whatever its case and spaces.
 - When a claim is put on an account that can already sign in, by adding it or correcting its address, that address is mailed once to sign in and choose a limit, unless they have by then. The mail gives no name, reference or question. If the account is disabled, it waits until that's enabled. Someone who was added before there was such a mail isn't sent it: the table calls them "Not started", and staff have to tell them.
 - Staff can change a claimant's address only until the claimant has chosen a limit. Until then, saving their details sends a new invitation if they can't sign in yet.
+- A new claimant's invitation lasts a week from when staff send it. If it's unused by then, the board and the table say "Invitation expired", and the board offers to send another, which gives a new week. Pressing that while they have a link that works sends nothing.
+- Disabling an account ends its invitation. A claimant then shows as "Can't sign in", with no such offer, and is mailed a new one when they're enabled. Anyone else has to be invited again under People.
 - A line that has started never moves. If the wrong person starts it, or the claimant loses their mailbox, staff disable that account and any helper's, change the old line's reference, and add the claimant again, without their past answers.
 - Staff can delete an account whose invitation hasn't been used, unless it's a claimant's.
 - While a claimant is disabled, staff can still ask, and their helper can still answer what's open, which keeps its reply date. The board and the table say "Can't sign in". The table shows that beside any "Overdue" or "On a break", and sorts and filters such a row as overdue or on a break.

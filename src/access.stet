@@ -221,8 +221,9 @@ pub fn why_not_end(user: User, saved: Line, taken: Break) -> Str? {
 }
 
 // Returns a line whose claimant is waiting to hear whether this user will help, and the address
-// that they invited. Every account's address has been confirmed by mail. Disabling a claimant closes
-// their invitation, since that's how staff shut off a claim that has gone to the wrong person.
+// that they invited. Every account's address has been confirmed by mail. Disabling a claimant
+// closes their invitation, since that's how staff shut off a claim that has gone to the wrong
+// person.
 pub fn invitation(db: State, accounts: Members, user: User, line_id: Str) -> (Line, Email) {
   claim if succeeds {
     rules.saved_line(db.lines, line_id) is some(row)

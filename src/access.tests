@@ -67,6 +67,8 @@ fn set_up_users(name: Str) -> Customer {
   helper.send(Server.replies.send(line_id, 3, unclear, Uploads { files: [] }))
   _ = clerk.send(Server.clarifying.ask_again(line_id, 3, Wording { text: "Clearer for {name}" }))
   take_breaks(user, line_id)
+  newcomers_line = clerk.send(Server.claimants.add(details("New", "new-{name}", "new-{name}")))
+  clerk.send(Server.claimants.invite_again(newcomers_line))
   Customer {
     people: [copy user, copy helper],
     staff: [copy admin, copy clerk],  // They may see every user's data.

@@ -8,6 +8,7 @@ import server/jobs
 import server/mail
 import server/members
 import server/password_reset
+import ./invitations
 import ./mail_settings { Mailer }
 
 // Keeps someone from waiting for a mail that can't come.
@@ -48,6 +49,7 @@ pub fn send_links<D: members.Database>(database: D) {
       database,
       code => link_text(site_url, code, "an hour"),
       subject: "Reset your password",
+      invitation_lifetime: invitations.lifetime,
       invitation_text: code => link_text(site_url, code, "a week of being invited"),
       invitation_subject: "The benefits office has invited you to One Question at a Time",
     )

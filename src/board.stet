@@ -12,6 +12,7 @@ import ./clarifying
 import ./deliveries
 import ./following
 import ./history { Ending, ending_of, latest_first }
+import ./invitations
 import ./line { Details }
 import ./question { Deadline, Question }
 import ./shown
@@ -42,6 +43,7 @@ pub data Board {
   helper: Text?,           // their name
   helper_address: Email?,  // Nobody checks their name, but they've shown that this is theirs.
   is_disabled: Bool,       // whether the claimant's account is
+  has_invitation_expired: Bool,
   claimants_mail_failed_on: Date?,
   helpers_mail_failed_on: Date?,
   limit: Int?,
@@ -94,6 +96,7 @@ fn board_of(db: State, accounts: Members, user: User, now: Now, line_id: Text) -
     helper: line.helper?.account?.name,
     helper_address,
     is_disabled: access.is_disabled(accounts, line.claimant_id),
+    has_invitation_expired: invitations.has_expired(db, accounts, line.claimant_id, now),
     claimants_mail_failed_on: deliveries.failed_on(db, line_id, line.details.email),
     helpers_mail_failed_on: if helper_address is some(address) {
       deliveries.failed_on(db, line_id, address)

@@ -4,7 +4,6 @@ import fields
 import time { Date }
 import server/backend { After, Now, Request, Staff, Tx, User }
 import server/members { Members }
-import server/password_reset
 import server/private_rows { Private }
 import server/saved_state
 import ./access
@@ -12,6 +11,7 @@ import ./account
 import ./account_mail
 import ./calendar
 import ./deliveries
+import ./invitations
 import ./line { Details, Line, Reference }
 import ./notices
 import ./people
@@ -28,6 +28,7 @@ pub table Status | label: Str {
   at_limit       | "At their limit"
   has_room       | "Has room"
   not_started    | "Not started"
+  expired        | "Invitation expired"
 }
 
 pub data Claimant {
@@ -78,11 +79,12 @@ fn claimants_of(db: State, accounts: Members, user: User, now: Now) -> List<Clai
   db.lines.all().keys().filter_map(id => {
     line = try access.find_line(db, user, id, :manage)
     is_disabled = access.is_disabled(accounts, line.claimant_id)
+    has_expired = invitations.has_expired(db, accounts, line.claimant_id, now)
     Claimant {
       id,
       name: line.details.name,
       reference: line.details.reference,
-      status: status_of(line, is_disabled, today),
+      status: status_of(line, is_disabled, has_expired, today),
       is_disabled,
       back_on: line.break_on(today)?.back_on,
       limit: line.limit,
@@ -94,7 +96,7 @@ fn claimants_of(db: State, accounts: Members, user: User, now: Now) -> List<Clai
   })
 }
 
-fn status_of(line: Line, is_disabled: Bool, today: Date) -> Status {
+fn status_of(line: Line, is_disabled: Bool, has_expired: Bool, today: Date) -> Status {
   claim (result is :overdue)
     == (any open in line.open { open.dates.reply_by.day_number() < today.day_number() })
   claim result is :overdue or (result is :on_break) == rules.is_on_break(line, today)
@@ -102,6 +104,7 @@ fn status_of(line: Line, is_disabled: Bool, today: Date) -> Status {
   if line.open.any(it => it.is_overdue(today)) { return :overdue }
   if line.break_on(today) is not none { return :on_break }
   if is_disabled { return :disabled }
+  if has_expired { return :expired }
   limit = line.limit else return :not_started
   if line.open.size >= limit { :at_limit } else { :has_room }
 }
@@ -162,6 +165,26 @@ Correction is backend.Change {
   }
 }
 
+// Does nothing while they have a link that works, so two people who press at once send one.
+export mutation invite_again(_: Staff, line_id: Text) -> After<NewInvitation, ()> {
+  account_mail.check_can_send()
+  After(NewInvitation { line_id })
+}
+
+data NewInvitation { line_id: Text }
+
+NewInvitation is backend.Change {
+  fn save(self, staff: Staff, edit db: State, edit tx: Tx) {
+    id = access.line(db, User.of_staff(staff), @line_id, :manage).claimant_id
+    claimant = tx.members.get(id) else panic("a claimant's account isn't deleted")
+    if claimant.disabled { fail calls.invalid("Their account is disabled.") }
+    if not claimant.invited { fail calls.invalid("They can already sign in.") }
+    if invitations.has_expired(db, tx.members, id, tx.now) {
+      _ = invitations.send(staff, edit db, edit tx, claimant.name)
+    }
+  }
+}
+
 fn with_checked_reference(db: State, line_id: Str, typed: Details) -> Details {
   reference = Reference.of(spelling.reference(typed.reference))
     else fail calls.invalid("Enter a reference of up to 30 characters.", field: "reference")
@@ -197,7 +220,7 @@ fn account_for(staff: Staff, edit db: State, edit tx: Tx, line_id: Str, details:
     }
   }
 
-  invited = password_reset.invite(edit tx, address, members.as_staff(staff), database)
+  invited = invitations.send(staff, edit db, edit tx, address)
   account.record(edit db, invited.id, details.name, invited.name)
   invited.id
 }

@@ -1,12 +1,14 @@
 // The link with which a new claimant chooses their password.
 import calls { Edit }
 import random { Rng }
+import tasks
 import test_tabs { css }
+import server/saved_state
 import server/scenarios { Checkpoint, TestClient, anonymous, checkpoint, kill, start, wait }
 import ./account { signed_in }
 import ./board
 import ./claimants
-import ./line { details }
+import ./line { details, march }
 import ./main { play }
 import ./office { Office }
 import ./people { id_of }
@@ -101,6 +103,36 @@ test "staff are shown that an invitation has run out, and can send another with 
     wait(24h * 8)
     expect dee.shown() == ("Not started", false, false)
   })
+}
+
+test "two people who send another at once send one, and none goes to someone who can't use it" {
+  play(() => {
+    dee = Dee()
+    wait(24h * 8)
+    (staff, inviting) =
+      ([dee.office.sam, dee.office.tia], Server.claimants.invite_again(dee.line_id))
+    simulate(only: [], () => {
+      expect tasks.map_index(2, i => staff[i].post_call(inviting).status()) == [200, 200]
+      wait(1m)
+      staff[1].send(inviting)
+      expect dee.codes().size == 2 and dee.has_working_link()
+    })
+
+    staff[0].send(dee.office.disabling("dee"))
+    expect staff[0].send(inviting) fails e and e.message == "Their account is disabled."
+    expect staff[0].send(Server.claimants.invite_again(dee.office.line_id)) fails e
+      and e.message == "They can already sign in."
+  })
+}
+
+test "an invitation counts as expired after just a week, or if an earlier release sent it" {
+  sent_at = march(1).start_of_day()
+  var db = State {}, tx = saved_state.fake_tx("sam", sent_at)
+  id = password_reset.invite(edit tx, "dee@example.com", members.allowed_by_app(), database).id
+  expect has_expired(db, tx.members, id, sent_at)
+  db.invitations.put(id, sent_at)
+  expect not has_expired(db, tx.members, id, march(8).start_of_day() - 1ms)
+  expect has_expired(db, tx.members, id, march(8).start_of_day())
 }
 
 test "whatever is done to an account, staff are told just when its newest link doesn't work" (

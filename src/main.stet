@@ -10,11 +10,13 @@ import server/compression
 import server/config
 import server/earlier_pages
 import server/http
+import server/password_reset
 import server/private_rows
 import server/saved_state
 import ./access
 import ./breaks
 import ./harms  // so that it's proved
+import ./invitations
 import ./people
 import ./routes
 import ./secrets  // so that it's proved
@@ -31,6 +33,9 @@ claim never uses private_rows.read_as except [
   state.State.rules,
   state.State.invariants,
 ]
+
+// Staff are told whether a link still works, so each has to be noted as it's sent.
+claim never uses password_reset.invite except [invitations.send]
 
 fn main() {
   system.private_file_modes()  // so that this machine's other users can't read what it saves

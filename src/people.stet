@@ -7,12 +7,12 @@
 import fields
 import server/backend { After, Staff, Tx, User }
 import server/members
-import server/password_reset
 import ./access
 import ./account
 import ./account { UserName }
 import ./account_mail
 import ./calendar
+import ./invitations
 import ./notices
 import ./roles
 import ./roles { Role }
@@ -69,7 +69,7 @@ data Invitation { name: UserName, email: Text, role: Role }
 Invitation is backend.Change {
   fn save(self, staff: Staff, edit db: State, edit tx: Tx) {
     if @role is not :member { roles.check_at_least(staff.role, :admin) }
-    member = password_reset.invite(edit tx, @email, members.as_staff(staff), database)
+    member = invitations.send(staff, edit db, edit tx, @email)
     access.check_may_have(db, member.id, @role)
     members.set_role(edit tx, member.id, @role.rank(), members.as_staff(staff), database)
     account.record(edit db, member.id, @name, member.name)
@@ -86,6 +86,7 @@ pub fn remove_invitee(staff: Staff, edit db: State, edit tx: Tx, id: Str) {
   members.withdraw_invitation(edit tx, id, members.as_staff(staff), database)
   db.names.remove(id)
   db.addresses.remove(id)
+  db.invitations.remove(id)
 }
 
 export mutation set_role(staff: Staff, edit db: State, edit tx: Tx, id: Text, role: Role) {
@@ -109,6 +110,11 @@ export mutation set_disabled(
     was_disabled = access.is_disabled(tx.members, id)
     members.enable(edit tx, id, members.as_staff(staff), database)
     if was_disabled and access.own_line_id(db, id) is some(line_id) {
+      // Disabling them ended any link that they had.
+      if tx.members.get(id) is some(claimant) and claimant.invited {
+        _ = invitations.send(staff, edit db, edit tx, claimant.name)
+      }
+
       resume_line(staff, edit db, tx, line_id)
     }
   }

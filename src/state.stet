@@ -74,6 +74,7 @@ pub type State {
   pub names: store.Table<Text, UserName> = store.Table(),
   pub addresses: store.Table<Text, Text> = store.Table(),  // in lower case, as an Email is
   pub teams: store.Table<Text, TeamName> = store.Table(),  // by the user id of a member of staff
+  pub invitations: store.Table<Text, Moment> = store.Table(),  // when their latest link was sent
 
   // By the line's id, which is also the row's owner.
   pub lines: Lines = store.Table(),
@@ -124,6 +125,7 @@ pub State is saved_state.Stored {
       names,
       addresses,
       teams,
+      invitations: _,
       lines,
       closed,
       follows,

@@ -1,7 +1,9 @@
 // A claimant's whole line, where staff see what every team has asked and add to it.
 import icons { Icon }
 import time { Date }
+import widgets/toasts
 import ../../src/board { Board }
+import ../../src/claimants
 import ./ask_form { AskForm }
 import ./break_controls { BreakButtons, BreakDialog }
 import ./claimant_forms { CorrectionDialog }
@@ -87,6 +89,8 @@ view OpenQuestions(board: Board) {
           ". Their account is disabled, so nothing new reaches them until it's enabled under People."
         </span>
       </p>
+    } else if board.has_invitation_expired {
+      <ExpiredInvitation line_id={board.line_id}/>
     } else if board.limit is none {
       <p class="alert">"Nothing reaches them until they've signed in and chosen their limit."</p>
     } else if board.open.is_empty() {
@@ -99,6 +103,23 @@ view OpenQuestions(board: Board) {
       for entry in board.open { <EntryCard board={board} entry={entry}/> }
     </ul>
   </section>
+}
+
+view ExpiredInvitation(line_id: Text) {
+  <div class="alert warning row">
+    <span>
+      <strong>"Invitation expired"</strong>
+      ". Nothing reaches them until they've been sent another, and have used it."
+    </span>
+    <button
+      on.click={
+        await Server.claimants.invite_again(line_id)
+        toasts.show("A new invitation is on its way.", kind: :success)
+      }
+    >
+      "Send another invitation"
+    </button>
+  </div>
 }
 
 view MailFailure(to: Str, failed_on: Date?) {

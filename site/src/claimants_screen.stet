@@ -73,4 +73,5 @@ table tone(status: Status) -> Literal {
   :at_limit    => "warning"
   :has_room    => "success"
   :not_started => ""
+  :expired => "danger"
 }
