@@ -1,43 +1,12 @@
 #!/usr/bin/env python3
 # Sends the largest reply that's allowed to the built server, reads it back, and checks that a larger
 # file is refused.
-import json, os, re, subprocess, time, urllib.error, urllib.request
+import json, urllib.error
+from built_server import PASSWORD, Person, serving, wait_for_log
 
-URL = os.environ["URL"]
-PASSWORD = "a long password"
 LARGEST_FILE = 10_000_000
 
-
-class Person:
-    def __init__(self):
-        self.browser = urllib.request.build_opener(urllib.request.HTTPCookieProcessor())
-
-    def fetch(self, path, body=None, content_type="application/json"):
-        headers = {"Content-Type": content_type, "Origin": URL}
-        return self.browser.open(urllib.request.Request(URL + path, body, headers), timeout=60).read()
-
-    def call(self, export, **arguments):
-        return json.loads(self.fetch("/_calls/" + export, json.dumps(arguments).encode()) or "null")
-
-    def reply(self, line_id, text, files):
-        arguments = {"line_id": line_id, "number": 1, "answer": {"text": text}, "files": len(files)}
-        parts = [(b'name="arguments"', json.dumps(arguments).encode())]
-        parts += [(b'name="files"; filename="letter.pdf"', file) for file in files]
-        body = b"".join(b"--cut\r\nContent-Disposition: form-data; %s\r\n\r\n%s\r\n" % it for it in parts)
-        self.fetch("/_calls/replies/send", body + b"--cut--\r\n", "multipart/form-data; boundary=cut")
-
-
-def wait_for_log(pattern):
-    for _ in range(300):
-        with open("server.log") as log:
-            if found := re.search(pattern, log.read()):
-                return found
-        time.sleep(0.1)
-    raise SystemExit(f"the server never logged {pattern}")
-
-
-def check():
-    wait_for_log("listening")
+with serving():
     staff, ann = Person(), Person()
     staff.call("account/sign_in", email="admin@example.com", password=PASSWORD)
     staff.call("teams/choose", team="Payments")
@@ -58,13 +27,3 @@ def check():
     ann.reply(line_id, "é" * 5_000, files)
     for place, file in enumerate(files):
         assert staff.fetch(f"/files/{line_id}/1/{place}") == file
-
-
-settings = {"ADMIN_EMAIL": "admin@example.com", "ADMIN_PASSWORD": PASSWORD, "SMTP": "log"}
-with open("server.log", "w") as log:
-    server = subprocess.Popen([os.environ["PROGRAM"]], env=os.environ | settings, stdout=log, stderr=log)
-try:
-    check()
-finally:
-    server.kill()
-    server.wait()
