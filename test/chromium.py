@@ -1,14 +1,12 @@
 # Just enough of Chromium's DevTools protocol to open a page and ask how it's drawn.
-import contextlib, json, os, shutil, subprocess, time
+import contextlib, json, os, shutil, signal, subprocess, time
 
 PATH = os.environ.get("CHROME_PATH") or shutil.which("chromium") or shutil.which("google-chrome")
 
 
-class Tab:
+class Browser:
     def __init__(self, process):
         self.process, self.count, self.session = process, 0, {}
-        target = self.send("Target.createTarget", url="about:blank")
-        self.session = self.send("Target.attachToTarget", **target, flatten=True)
 
     def send(self, method, **params):
         self.count += 1
@@ -33,8 +31,13 @@ class Tab:
             time.sleep(0.1)
         exit(f"the page never answered {script}")
 
+    # Each page gets a new tab, so that nothing of the last one can answer for it.
     def open(self, person, url):
-        self.send("Page.navigate", url="about:blank")
+        if self.session:
+            self.send("Page.close")
+        self.session = {}
+        target = self.send("Target.createTarget", url="about:blank")
+        self.session = self.send("Target.attachToTarget", **target, flatten=True)
         for cookie in person.cookies.cookiejar:
             self.send("Network.setCookie", name=cookie.name, value=cookie.value, url=url, path="/")
         self.send("Page.navigate", url=url)
@@ -43,11 +46,13 @@ class Tab:
 # Chromium reads from descriptor 3 and writes to 4. Its sandbox can't start as root, as in CI, and
 # it only opens this app.
 @contextlib.contextmanager
-def open_tab():
+def running():
     flags = ["--headless", "--no-sandbox", "--remote-debugging-pipe", "--user-data-dir=profile", "--window-size=1280,800"]
     command = ["sh", "-c", 'exec "$@" 3<&0 4>&1 >chromium.log 2>&1', "sh", PATH, *flags]
+    signal.signal(signal.SIGALRM, lambda *_: exit("Chromium took too long"))
+    signal.alarm(240)
     with subprocess.Popen(command, stdin=subprocess.PIPE, stdout=subprocess.PIPE) as process:
         try:
-            yield Tab(process)
+            yield Browser(process)
         finally:
             process.terminate()

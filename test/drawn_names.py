@@ -30,9 +30,9 @@ READ_AS_DRAWN = """(selector => {
 })"""
 
 
-def check_drawn(tab, person, path, selector, pattern):
-    tab.open(person, URL + path)
-    drawn = " ".join(tab.wait_for(f"{READ_AS_DRAWN}({json.dumps(selector)})").split())
+def check_drawn(browser, person, path, selector, pattern):
+    browser.open(person, URL + path)
+    drawn = " ".join(browser.wait_for(f"{READ_AS_DRAWN}({json.dumps(selector)})").split())
     assert re.fullmatch(pattern, drawn), f"{path} reads {drawn!r}, and not {pattern!r}"
 
 
@@ -48,7 +48,7 @@ if not chromium.PATH:
         reason.write("Chromium isn't installed")
     exit()
 
-with serving(), chromium.open_tab() as tab:
+with serving(), chromium.running() as browser:
     sam = Person()
     sam.call("account/sign_in", email="admin@example.com", password=PASSWORD)
     sam.call("teams/choose", team="Payments")
@@ -69,7 +69,7 @@ with serving(), chromium.open_tab() as tab:
 
         board, signed = f"/claimants/{line_id}", rf"{letters} \(helper\)"
         for person, path in [(sam, "/"), (sam, board), (ann, "/answers"), (bo, f"/helping/{line_id}/answers")]:
-            check_drawn(tab, person, path, ".signature", rf"Sent by {signed} on \d+ \w+ 2\d\d\d")
-        check_drawn(tab, ann, "/", "#started-by", rf"{signed} started it\.")
-        check_drawn(tab, sam, board, "#on-break > p", rf"On a break, back on [\w ]+\. {signed} started it\.")
+            check_drawn(browser, person, path, ".signature", rf"Sent by {signed} on \d+ \w+ 2\d\d\d")
+        check_drawn(browser, ann, "/", "#started-by", rf"{signed} started it\.")
+        check_drawn(browser, sam, board, "#on-break > p", rf"On a break, back on [\w ]+\. {signed} started it\.")
         sam.call("following/mark_done", line_id=line_id, number=1)
