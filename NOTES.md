@@ -22,6 +22,7 @@
 16. One reply never leads to two clearer questions.
 17. Nobody becomes a claimant's helper while that claimant's account is disabled.
 18. A half-written reply never comes back without its files unless the card says so.
+19. On the screen, a helper's reply always shows their name and then "(helper)". No character in a name, of a person or a team, disturbs the words around it.
 
 ### Who may see and do what
 | Person | Sees | Does |
@@ -50,6 +51,7 @@
 - A claimant can send five invitations in any 24 hours, whatever the addresses and however they end. The next is refused, with the minute at which they can try again. Removing a helper is never refused.
 - A helper types their name as they accept. It goes on their replies for that claimant, and becomes their account's name. It needs a visible letter, of any alphabet, and is otherwise unchecked, so the board shows their address beside it.
 - A helper who accepted without such a letter, under an earlier release, can't reply or start a break until they've been invited again and given a name. A reply that they sent back then isn't signed again, and still reads just "(helper)".
+- A name is saved as it's typed. It's shown without any characters that override the direction of text, on one line, and with at most four accents on a letter. One in Arabic or Hebrew reads from right to left, in its place in the sentence.
 - Nobody checks a claimant's name either, so staff could spell "helper" in it with look-alike letters. Correcting a claim's name doesn't change the name of its account.
 - A staff account can't be a claimant's or a helper's, so staff use a personal address for that.
 - Anyone can create an account, but only staff can make it a claimant's. No two claimants share a reference, whatever its case and spaces.

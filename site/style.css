@@ -54,7 +54,7 @@ main.calm.doorway { max-width: 32rem; padding-top: 8vh }
 .reply.unclear { background: color-mix(in srgb, goldenrod 20%, transparent) }
 .withdrawal { padding: 0.6rem 1rem; border-radius: var(--radius); background: var(--muted); color: var(--muted-foreground) }
 .attachment { display: flex; align-items: center; gap: 0.35rem; overflow-wrap: anywhere }
-.signature { color: var(--muted-foreground); font-size: 0.875em }
+.signature { overflow-wrap: anywhere; color: var(--muted-foreground); font-size: 0.875em }
 .byline { display: flex; flex-wrap: wrap; align-items: center; gap: 0.25rem 0.5rem; color: var(--muted-foreground); font-size: 0.875rem }
 .similar { display: grid; gap: 0.75rem; padding: 0.75rem; border-radius: var(--radius); background: color-mix(in srgb, goldenrod 14%, transparent) }
 .similar:empty { display: contents }

@@ -1,6 +1,7 @@
 // What staff do to the questions in a line.
 import calls { Edit }
 import server/backend { Staff, Tx, User }
+import ../share/names { isolated }
 import ../share/wording { Gist, Wording }
 import ./access
 import ./clarifying
@@ -43,7 +44,7 @@ export mutation reword(
   place = place_of_waiting(line, number)
   question = line.waiting[place]
   if not access.may_reword(db, user, question) {
-    fail calls.forbidden("Only {question.asker.team} can reword that question.")
+    fail calls.forbidden("Only {isolated(question.asker.team)} can reword that question.")
   }
 
   wording = change.over(question.wording)
@@ -85,7 +86,7 @@ fn place_of_waiting(line: Line, number: Int) -> Int {
 fn check_not_needed(other_teams: [Text]) {
   if other_teams.is_empty() { return }
   fail calls.invalid(
-    "This question is also needed by {other_teams.join(" and ")}, so its words and kind of answer can't change. You can still change its reason and days."
+    "This question is also needed by {other_teams.map(it => isolated(it)).join(" and ")}, so its words and kind of answer can't change. You can still change its reason and days."
   )
 }
 
@@ -95,7 +96,7 @@ pub fn check_not_asked(others: [Question], wording: Wording) {
   for question in others {
     if spelling.key(question.wording.text) == words {
       fail calls.invalid(
-        "{question.asker.team} has already asked that, as question {question.number}.",
+        "{isolated(question.asker.team)} has already asked that, as question {question.number}.",
         field: "text",
       )
     }

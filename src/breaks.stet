@@ -4,6 +4,7 @@ import time { Date }
 import server/backend { Now, Tx, User }
 import server/jobs
 import server/private_rows
+import ../share/names { isolated }
 import ./access
 import ./calendar
 import ./history
@@ -32,7 +33,7 @@ pub fn shown_break(user: User, line: Line, today: Date) -> ShownBreak? {
     back_on: taken.back_on,
     started_by: match taken.starter {
       :claimants_side(author) => history.signature(author)
-      :staff(name) => "{name} at the office"
+      :staff(name) => "{isolated(name)} at the office"
     },
     may_lengthen: taken.back_on.day_number() < latest.day_number(),
     may_end: access.why_not_end(user, line, taken) is none,

@@ -1,6 +1,7 @@
 // Asking a question again in clearer words, after "I don't understand this".
 import calls
 import server/backend { Staff, Tx, User }
+import ../share/names { isolated }
 import ../share/wording { Wording }
 import ./access
 import ./asking
@@ -24,7 +25,7 @@ export mutation ask_again(
   var line = access.line(db, user, line_id, :manage)
   earlier = unclear_question(db, user, line_id, number)
   if not access.may_ask_again(db, tx.user_id, earlier) {
-    fail calls.forbidden("Only {earlier.asker.team} can ask that question again.")
+    fail calls.forbidden("Only {isolated(earlier.asker.team)} can ask that question again.")
   }
 
   if clearer_number(db, line_id, number) is some(taken) {

@@ -2,6 +2,7 @@
 import time { Date }
 import server/backend { User }
 import ../share/answer { Answer }
+import ../share/names { isolated }
 import ./access
 import ./attachments
 import ./calendar
@@ -91,8 +92,9 @@ pub fn signature(author: Author) -> Text {
     :unnamed_claimant => "the claimant"
 
     // Staff type this name, and it mustn't pass for a helper's signature.
-    :named_claimant(name) if spelling.key(name).contains("helper") => "{name} (claimant)"
-    :named_claimant(name) => name
-    :helper(helper) => "{helper.name} (helper)"
+    :named_claimant(name) if spelling.key(isolated(name)).contains("helper") =>
+      "{isolated(name)} (claimant)"
+    :named_claimant(name) => isolated(name)
+    :helper(helper) => "{isolated(helper.name)} (helper)"
   }
 }

@@ -3,7 +3,6 @@ import calls { Seen, Uploads }
 import random { Rng }
 import test_tabs { BrowserTab, css }
 import server/scenarios { TestClient, checkpoint }
-import ../share/answer { Answer }
 import ../share/wording { Wording }
 import ./account { accepted, joined, signed_in }
 import ./asking
@@ -15,7 +14,6 @@ import ./line { address, details, march }
 import ./main { play }
 import ./office { Office }
 import ./people
-import ./replies
 import ./state { UserName }
 import ./teams
 

@@ -85,7 +85,12 @@ pub fn own_line_is_the_same(db: State, user: User, swap: Swap) -> Bool fails not
   access.own_line_id(db, user.id) == access.own_line_id(other, user.id)
 }
 
-pub fn own_screens_add_nothing(db: State, accounts: Members, user: User, now: Now) -> ProofOnly<Bool> fails nothing {
+pub fn own_screens_add_nothing(
+  db: State,
+  accounts: Members,
+  user: User,
+  now: Now,
+) -> ProofOnly<Bool> fails nothing {
   claim result
 
   line_id = access.own_line_id(db, user.id) else return proof_only(true)

@@ -1,6 +1,7 @@
 // What has to be true of what a page is sent, for the claims on the queries. As in rules.stet, none
 // of this calls the code that it judges.
 import time { Date }
+import ../share/names { isolated }
 import ./breaks { ShownBreak }
 import ./history { Ending }
 import ./line { Line }
@@ -28,8 +29,8 @@ pub spec fn tells_of(ending: Ending, record: ClosedQuestion) -> Bool {
 
 spec fn is_signature_of(signed: Text, author: Author) -> Bool {
   match author {
-    :helper(helper) => signed == "{helper.name} (helper)"
-    :named_claimant(name) => signed == name or signed == "{name} (claimant)"
+    :helper(helper) => signed == "{isolated(helper.name)} (helper)"
+    :named_claimant(name) => signed == isolated(name) or signed == "{isolated(name)} (claimant)"
     :unnamed_claimant => signed == "the claimant"
   }
 }
@@ -72,6 +73,6 @@ pub spec fn tells_of_break(on_break: ShownBreak?, line: Line, today: Date) -> Bo
     and told.back_on == taken.back_on
     and match taken.starter {
       :claimants_side(author) => is_signature_of(told.started_by, author)
-      :staff(name) => told.started_by == "{name} at the office"
+      :staff(name) => told.started_by == "{isolated(name)} at the office"
     }
 }

@@ -2,6 +2,7 @@
 import editing { Draft }
 import widgets/dialog
 import widgets/toasts
+import ../../share/names { isolated }
 import ../../share/wording { Wording }
 import ../../src/board { Board, Entry }
 import ../../src/clarifying
@@ -16,7 +17,7 @@ pub view AskAgainDialog(line_id: Text, number: Int, on.close) {
   entry = board.closed.first_where(it => it.number == number) else return
 
   <dialog.Dialog aria-label="Ask again" on.close={on.close()}>
-    <h2>"Ask {board.details.name} again"</h2>
+    <h2>"Ask {isolated(board.details.name)} again"</h2>
     if entry.stage is :closed(ending) { <EndingView ending={ending} is_for_staff/> }
     <ClearerForm board={board} entry={entry} on.close={on.close()}/>
   </dialog.Dialog>

@@ -2,6 +2,7 @@
 import icons { Icon }
 import time { Date }
 import widgets/toasts
+import ../../share/names { isolated }
 import ../../src/board { Board }
 import ../../src/claimants
 import ./ask_form { AskForm }
@@ -15,15 +16,17 @@ view BoardScreen(id: Text) at "/claimants/{id}" in Shell {
   live board = await Server.board.get(id)
   var is_correcting = false
 
-  <title>{@board.details.name}</title>
+  <title>{isolated(@board.details.name)}</title>
   <header>
     <hgroup>
-      <h1>{@board.details.name}</h1>
+      <h1>{isolated(@board.details.name)}</h1>
       <p>"Claim {@board.details.reference}, {@board.details.email}"</p>
     </hgroup>
     if @board.helper is some(helper) and @board.helper_address is some(address) {
       <div class="row helped-by">
-        <span class="badge primary"><Icon name={icons.heart_handshake}/>"Helped by {helper}"</span>
+        <span class="badge primary">
+          <Icon name={icons.heart_handshake}/>"Helped by {isolated(helper)}"
+        </span>
         <span class="muted">"{address}"</span>
       </div>
     }

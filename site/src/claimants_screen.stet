@@ -1,6 +1,7 @@
 // The office's table of claimants.
 import icons { Icon }
 import extra/data_table { DataTable, FilterOption }
+import ../../share/names { isolated }
 import ../../src/claimants { Status }
 import ./claimant_forms { NewClaimantDialog }
 import ./layout { Shell }
@@ -38,7 +39,7 @@ view ClaimantsScreen() at "/claimants" in Shell {
   <DataTable table={@table} label="Claimants" empty="There are no claimants yet.">
     view cell(claimant, field) {
       match field {
-        "name" => <a class="row-link" href="/claimants/{claimant.id}">{claimant.name}</a>
+        "name" => <a class="row-link" href="/claimants/{claimant.id}">{isolated(claimant.name)}</a>
         "status" => <div class="row">
           <StatusBadge status={claimant.status}/>
           if claimant.back_on is some(day) {
@@ -52,6 +53,7 @@ view ClaimantsScreen() at "/claimants" in Shell {
           {open_in_words(claimant.open_count, limit)}
         }
         "next_reply_by" => if claimant.next_reply_by is some(day) { {short_date(day)} }
+        "helper" => if claimant.helper is some(name) { {isolated(name)} }
         else => "{@table.cell_text(claimant, field)}"
       }
     }
@@ -73,5 +75,5 @@ table tone(status: Status) -> Literal {
   :at_limit    => "warning"
   :has_room    => "success"
   :not_started => ""
-  :expired => "danger"
+  :expired     => "danger"
 }

@@ -1,5 +1,6 @@
 // The questions that are in front of a claimant now.
 import icons { Icon }
+import ../../share/names { isolated }
 import ../../src/breaks { ShownBreak }
 import ../../src/desk { Card, Desk }
 import ./break_controls { BreakButtons, BreakDialog }
@@ -79,7 +80,7 @@ view HelpingBanner(desk: Desk) {
   <p class="alert primary">
     <span>
       "You're helping "
-      <strong>{desk.name}</strong>
+      <strong>{isolated(desk.name)}</strong>
       ". Each reply that you send is signed "
       <strong>{signature}</strong>"."
     </span>

@@ -1,6 +1,7 @@
 // How a question ended. Every screen that shows a reply draws it with this, so none leaves out who
 // sent it.
 import icons { Icon }
+import ../../share/names { isolated }
 import ../../src/history { Ending, ShownReply, ShownWithdrawal }
 import ./parts { short_date }
 
@@ -37,7 +38,7 @@ view ReplyView(reply: ShownReply) {
 
 view WithdrawalView(withdrawal: ShownWithdrawal) {
   <p class="withdrawal">
-    "Withdrawn by {withdrawal.by} in {withdrawal.team} on {short_date(withdrawal.on)}, "
+    "Withdrawn by {isolated(withdrawal.by)} in {isolated(withdrawal.team)} on {short_date(withdrawal.on)}, "
     if withdrawal.repeat_of is some(number) {
       "as a repeat of question {number}."
     } else {

@@ -1,6 +1,7 @@
 // One question, as staff see it.
 import calls
 import widgets/toasts
+import ../../share/names { isolated }
 import ../../share/wording { AnswerKind, Gist }
 import ../../src/asking
 import ../../src/board { Board, Entry, Waiting }
@@ -23,7 +24,9 @@ pub view EntryCard(board: Board, entry: Entry) {
     if not entry.wording.why.is_blank() { <p class="typed muted">{entry.wording.why}</p> }
     <p class="byline">
       <TeamBadge team={entry.team}/>
-      <span>"Question {entry.number}, asked by {entry.asker} on {short_date(entry.asked_on)}"</span>
+      <span>
+        "Question {entry.number}, asked by {isolated(entry.asker)} on {short_date(entry.asked_on)}"
+      </span>
       <span class="kind">"· {kind_in_words(entry.wording.kind)}"</span>
       if not entry.also_for.is_empty() {
         <span>"· also for"</span>
@@ -110,7 +113,9 @@ view PlaceInLine(line_id: Text, entry: Entry, waiting: Waiting, ahead: Int) {
   var is_rewording = false
 
   <p class="status">"{@place}, then {entry.wording.days} days to reply"</p>
-  if waiting.moved_up_by is some(name) { <span class="badge warning">"Moved up by {name}"</span> }
+  if waiting.moved_up_by is some(name) {
+    <span class="badge warning">"Moved up by {isolated(name)}"</span>
+  }
   if ahead > 0 {
     <button
       class="small"
@@ -148,7 +153,7 @@ pub view NeedTooButton(board: Board, entry: Entry) {
     aria-label="We need question {entry.number} too"
     on.click={
       await Server.following.need_too(board.line_id, @decision.seen)
-      toasts.show("{team} will get the answer too.", kind: :success)
+      toasts.show("{isolated(team)} will get the answer too.", kind: :success)
     }
   >
     "We need this too"

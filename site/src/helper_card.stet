@@ -2,6 +2,7 @@
 import avatar { Avatar }
 import widgets/dialog
 import widgets/toasts
+import ../../share/names { isolated }
 import ../../src/helpers
 import ../../src/preferences { NamedHelper }
 import ./layout { Field }
@@ -27,7 +28,7 @@ view CurrentHelper(helper: NamedHelper) {
   action remove(removed: NamedHelper) {
     skip if running
 
-    who = removed.name else "{removed.email}"
+    who = removed.name.map(it => isolated(it)) else "{removed.email}"
     detail = "They'll lose access straight away. Replies that they've sent will keep their name."
     if await dialog.confirm(
       "Remove {who}?",
@@ -43,7 +44,7 @@ view CurrentHelper(helper: NamedHelper) {
   <div class="row current-helper">
     if helper.name is some(name) {
       <Avatar name={name}/>
-      <p><strong>{name}</strong>" is your helper ({helper.email})."</p>
+      <p><strong>{isolated(name)}</strong>" is your helper ({helper.email})."</p>
     } else {
       <p>"We're waiting for "<strong>"{helper.email}"</strong>" to accept."</p>
     }

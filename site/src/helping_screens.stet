@@ -1,5 +1,6 @@
 // A helper's screens: whom they help, and each of those people's questions.
 import widgets/dialog
+import ../../share/names { isolated }
 import ../../src/desk
 import ../../src/helpers
 import ../../src/helping { Helped, Helping, Invitation }
@@ -27,13 +28,13 @@ pub view HelpingView(helping: Helping) {
 
 view InvitationCard(invitation: Invitation) {
   <form class="card" on.submit={await Server.helpers.accept(invitation.line_id, form)}>
-    <h2>"{invitation.name} has asked you to be their helper"</h2>
+    <h2>"{isolated(invitation.name)} has asked you to be their helper"</h2>
     <p>
       "You'd see the benefits office's questions and their past answers, and could reply for them. Your name goes on every reply that you send."
     </p>
     <Field label="Your full name" name="name" required autocomplete="name"/>
     <div class="row">
-      <button class="primary">"Help {invitation.name}"</button>
+      <button class="primary">"Help {isolated(invitation.name)}"</button>
       <button type="button" on.click={await Server.helpers.decline(invitation.line_id)}>
         "No, thank you"
       </button>
@@ -43,7 +44,7 @@ view InvitationCard(invitation: Invitation) {
 
 view HelpedCard(person: Helped) {
   <article class="card stack helped">
-    <h2>{person.name}</h2>
+    <h2>{isolated(person.name)}</h2>
     if person.back_on is some(day) {
       <p><strong>"On a break, back on {day_in_words(day)}."</strong></p>
     }
@@ -76,7 +77,7 @@ view HelpedCard(person: Helped) {
         on.click={
           detail = "You won't see their questions again, unless they invite you back."
           if await dialog.confirm(
-            "Stop helping {person.name}?",
+            "Stop helping {isolated(person.name)}?",
             detail: detail,
             accept: "Stop helping",
           ) {
@@ -101,6 +102,6 @@ view TheirAnswers(id: Text) at "/helping/{id}/answers" in Shell {
   live past = await Server.history.get(id)
 
   <title>"Past answers"</title>
-  <h1>"Past answers for {@desk.name}"</h1>
+  <h1>"Past answers for {isolated(@desk.name)}"</h1>
   <PastQuestions questions={@past}/>
 }

@@ -1,4 +1,5 @@
 // What the office has asked a claimant before, and what they said.
+import ../../share/names { isolated }
 import ../../src/history { PastQuestion }
 import ./ending_view { EndingView }
 import ./layout { Shell }
@@ -19,7 +20,7 @@ pub view PastQuestions(questions: [PastQuestion]) {
     for past in questions {
       <li class="card entry">
         <h2>{past.text}</h2>
-        <p class="muted">"Asked by {past.team}"</p>
+        <p class="muted">"Asked by {isolated(past.team)}"</p>
         <EndingView ending={past.ending}/>
       </li>
     }

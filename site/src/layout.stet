@@ -5,6 +5,7 @@ import icons { Icon }
 import router
 import widgets/dialog
 import widgets/toasts
+import ../../share/names { isolated }
 import ../../src/account
 import ./sign_in { SignInAgain }
 
@@ -61,7 +62,7 @@ pub view Shell(children: view()) in Layout {
       <div class="row">
         <a class="own-account" href="/account" aria-label="Your account">
           <Avatar name={@me.name}/>
-          <span class="wide-only">{@me.name}</span>
+          <span class="wide-only">{isolated(@me.name)}</span>
         </a>
         <button class="ghost" on.click={Server.sign_out("/")}>"Sign out"</button>
       </div>

@@ -1,5 +1,6 @@
 // The first screen for staff: what has come back for their team, and what's late.
 import icons { Icon }
+import ../../share/names { isolated }
 import ../../src/following
 import ../../src/overview { Outcome, Overdue, Overview, Subject }
 import ./ask_again_dialog { AskAgainDialog }
@@ -10,10 +11,10 @@ pub view OverviewView(overview: Overview) {
   // The dialog outlasts its card, which goes if a colleague deals with the reply meanwhile.
   var asking_again: Subject? = none
 
-  <title>{overview.team}</title>
+  <title>{isolated(overview.team)}</title>
   <header>
     <hgroup>
-      <h1>{overview.team}</h1>
+      <h1>{isolated(overview.team)}</h1>
       <p>"The questions that your team has asked, or needs the answer to."</p>
     </hgroup>
     <a class="button primary" href="/claimants"><Icon name={icons.search}/>"Find a claimant"</a>
@@ -56,7 +57,7 @@ pub view OverviewView(overview: Overview) {
         <ul class="entries">
           for away in overview.away {
             <li class="card entry">
-              <h3><a href="/claimants/{away.line_id}">{away.claimant}</a></h3>
+              <h3><a href="/claimants/{away.line_id}">{isolated(away.claimant)}</a></h3>
               <p class="byline">"Back on {short_date(away.back_on)}"</p>
             </li>
           }
@@ -111,7 +112,7 @@ view OverdueCard(late: Overdue) {
 view SubjectHeading(subject: Subject) {
   <h3>{subject.text}</h3>
   <p class="byline">
-    <a href="/claimants/{subject.line_id}">{subject.claimant}</a>
+    <a href="/claimants/{subject.line_id}">{isolated(subject.claimant)}</a>
     <span>"Question {subject.number}"</span>
   </p>
 }

@@ -1,6 +1,7 @@
 // Small things that both the office's screens and the claimant's draw.
 import locale
 import time { Date }
+import ../../share/names { isolated }
 import ../../src/question { Deadline }
 
 // As in "Monday 15 March", which can't be misread as digits can.
@@ -22,7 +23,7 @@ pub fn time_left(deadline: Deadline) -> Text {
 pub view TeamBadge(team: Str) {
   live hue = hue_of(team)
 
-  <span class="badge hue-{@hue}">{team}</span>
+  <span class="badge hue-{@hue}">{isolated(team)}</span>
 }
 
 fn hue_of(team: Str) -> Int {

@@ -1,5 +1,6 @@
 // The staff's table of accounts. For anyone else the query is refused, and they get the error page.
 import extra/data_table { DataTable }
+import ../../share/names { isolated }
 import ../../src/account
 import ../../src/people { Person }
 import ../../src/roles { Role }
@@ -25,7 +26,9 @@ view PeopleScreen() at "/people" in Shell {
     <DataTable table={@table} label="Accounts">
       view cell(person, field) {
         match field {
-          "name" => <div>{person.name}<br/><small class="muted">{person.email}</small></div>
+          "name" => <div>
+            {isolated(person.name)}<br/><small class="muted">{person.email}</small>
+          </div>
           "role" => <RoleCell person={person}/>
           else => if person.may_change { <Changes person={person} is_admin={@me.is_admin}/> }
         }

@@ -2,6 +2,7 @@
 import calls
 import icons { Icon }
 import widgets/toasts
+import ../../share/names { isolated }
 import ../../src/desk { Card, Desk }
 import ../../src/more_time
 import ../../src/question { Deadline }
@@ -12,7 +13,7 @@ import ./reply_form { ReplyForm }
 pub view QuestionCard(desk: Desk, card: Card) {
   <article class="card question" aria-label={card.wording.text}>
     <div class="row">
-      <p class="muted">"From {card.asker} in {card.team}"</p>
+      <p class="muted">"From {isolated(card.asker)} in {isolated(card.team)}"</p>
       <ReadAloudButton text={spoken(card)}/>
     </div>
     <h2>{card.wording.text}</h2>

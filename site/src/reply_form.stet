@@ -3,6 +3,7 @@ import drafts
 import editing { Draft }
 import widgets/toasts
 import ../../share/answer { Answer, AnswerText, Choice }
+import ../../share/names { isolated }
 import ../../src/desk { Card, Desk }
 import ../../src/replies
 
@@ -30,12 +31,12 @@ pub view ReplyForm(desk: Desk, card: Card) {
     on.submit={
       await send(form)
       form.reset()
-      toasts.show("Thank you. Your reply has gone to {card.team}.", kind: :success)
+      toasts.show("Thank you. Your reply has gone to {isolated(card.team)}.", kind: :success)
     }
   >
     if @is_unclear {
       <p class="alert">
-        "That's fine. We'll send it back to {card.team}, and ask them to put it another way."
+        "That's fine. We'll send it back to {isolated(card.team)}, and ask them to put it another way."
       </p>
     } else if @is_yes_or_no {
       <fieldset class="tiles" aria-label="Your answer">
@@ -88,7 +89,11 @@ view FilesField(edit chosen: Draft<ChosenFiles?>) {
         accept="image/jpeg,image/png,application/pdf"
         on.change={
           count = event.files.size
-          @in_field = if count > 0 { ChosenFiles { id: Random.below(1 << 50), count } } else { none }
+          @in_field = if count > 0 {
+            ChosenFiles { id: Random.below(1 << 50), count }
+          } else {
+            none
+          }
           @chosen.set(@in_field)
         }
       />

@@ -1,6 +1,7 @@
 // Where a claimant chooses how their questions come.
 import widgets/toasts
 import ../../share/limits { highest_limit }
+import ../../share/names { isolated }
 import ../../src/preferences
 import ./desk_view { at_a_time }
 import ./helper_card { HelperCard }
@@ -9,7 +10,7 @@ import ./layout { Shell }
 // A claimant's first screen, until they've chosen a limit.
 pub view Welcome(name: Str) {
   <hgroup>
-    <h1>"Welcome, {name}"</h1>
+    <h1>"Welcome, {isolated(name)}"</h1>
     <p>"This is where the benefits office asks you about your claim, at your pace."</p>
   </hgroup>
   <ol class="promises">

@@ -2,6 +2,7 @@
 import text_search
 import widgets/combobox { Combobox }
 import widgets/toasts
+import ../../share/names { isolated }
 import ../../src/teams
 
 pub view TeamForm(current: Text?) {
@@ -28,7 +29,7 @@ pub view TeamForm(current: Text?) {
           on.input={@typed = value}
           on.pick={@typed = value}
         >
-          view row(team) { {team} }
+          view row(team) { {isolated(team)} }
         </Combobox>
       </label>
     </div>
