@@ -47,3 +47,48 @@ test "a list in a question keeps its lines, and is still the same question witho
     expect lines_of_list(ann, ".earlier", height(ann, "p", "From sam")) == 4.0
   })
 }
+
+// On one line these would take far less height than the smallest type does on nine.
+const tall = "Rent\n2\n3\n4\n\n6\n7\n8\n9"
+const least_line_height = 14.0
+
+// Finds the words wherever they are, so it needn't be told of a new place. A menu's option can only
+// have one line.
+fn expect_tall(tab: BrowserTab, places: Int) {
+  boxes = tab.bounding_boxes(css("main :not(option, textarea, :has(*))", showing: "Rent 2 3"))
+  expect boxes.size == places and boxes.all(it => it.height >= 9.0 * least_line_height)
+}
+
+test "wherever a question's words are shown, they're on the lines that they were typed on" {
+  set_time_limit(5m)
+  play(() => {
+    office = Office(limit: 1)
+    office.ask([tall, "{tall} waiting"])
+    wait(24h * 15)
+    (ann, sam) = (office.ann.open_tab("/"), office.sam.open_tab("/"))
+    expect_tall(ann, 1)
+    expect_tall(sam, 1)  // It's overdue.
+    ann.click("Take a break")
+    ann.type("Day back", "2027-03-20")
+    expect_tall(ann, 2)
+    ann.click("Not now")
+
+    sam.click("Ann Lee")
+    sam.type("Question", "Rent?")
+    expect_tall(sam, 4)  // Each is also offered as a possible repeat.
+    sam.type("Question", "")
+    sam.click("Withdraw question 2")
+    expect_tall(sam, 3)
+    sam.click("Withdraw it")
+
+    ann.click("I don't understand this")
+    ann.click("Send it back")
+    sam.click("Inbox")
+    expect_tall(sam, 1)
+    _ = office.sam.send(Server.clarifying.ask_again(office.line_id, 1, Wording { text: "Bills?" }))
+    for path in ["/answers", "/"] {
+      ann.visit(path)
+      expect_tall(ann, 1)
+    }
+  })
+}
