@@ -65,12 +65,13 @@
 - While they're disabled, their invitation to help isn't listed, and accepting or declining it is refused as for one that's no longer open. Enabling them opens it again, with no new mail.
 - When they're enabled again, each open question that's late or has under seven days left becomes due seven days from that day, without using their own extra weeks. Then the line moves up, and the usual mail goes if anything is open.
 - To end a claim, staff withdraw its questions and disable the account. Nothing is ever deleted.
+- A question is shown on the lines that it was typed on, everywhere but in the menu of questions that another may repeat.
 - The board shows each question's kind of answer.
 - Staff choose their own team. Only the team that asked can reword a question, and only while it waits.
 - While another team needs a question, any change to its words, even of a capital, or to its kind of answer is refused, naming those teams. Its reason and days can still change.
 - "We need this too", or a withdrawal as a repeat, is refused if the words or kind of the question relied on aren't those that the page showed.
 - The same words can't be asked again while they're open or waiting.
-- Two questions, or two teams' names, are the same if they differ only in capitals, accents, spacing or invisible characters.
+- Two questions, or two teams' names, are the same if they differ only in capitals, accents, spacing, line breaks or invisible characters.
 - A question can only be withdrawn as a repeat of one that has an answer or may yet get one. The teams that needed the repeat then get that answer.
 - Only staff are told which question a withdrawn one repeats.
 - A team's inbox keeps each reply, and each withdrawal by another team, until someone there presses Done. A team that everyone has left can still be chosen until then.

@@ -88,6 +88,7 @@ main.calm .card { padding: clamp(1rem, 4vw, 2rem) }
 .read-aloud { flex: none; margin-inline-end: -0.75rem }
 .question { display: grid; gap: 1rem; border-top: 4px solid var(--primary) }
 main.calm .question h2 { margin-top: -0.5rem; font-size: 1.5rem; line-height: 1.3 }
+.earlier > .typed { display: block }
 .reply-date {
   display: flex; flex-wrap: wrap; align-items: center; gap: 0.25rem 0.6rem; padding: 0.6rem 1rem;
   border-radius: var(--radius); background: var(--muted);

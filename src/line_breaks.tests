@@ -44,7 +44,7 @@ test "a list in a question keeps its lines, and is still the same question witho
 
     _ = office.sam.send(Server.clarifying.ask_again(office.line_id, 2, Wording { text: "Bills?" }))
     ann.click("Questions")
-    expect lines_of_list(ann, ".earlier", height(ann, "p", "From sam")) == 4.0
+    expect lines_of_list(ann, ".earlier > span", height(ann, "p", "From sam")) == 4.0
   })
 }
 
@@ -55,7 +55,7 @@ const least_line_height = 14.0
 // Finds the words wherever they are, so it needn't be told of a new place. A menu's option can only
 // have one line.
 fn expect_tall(tab: BrowserTab, places: Int) {
-  boxes = tab.bounding_boxes(css("main :not(option, textarea, :has(*))", showing: "Rent 2 3"))
+  boxes = tab.bounding_boxes(css("main :not(option, textarea, :has(*))", showing: "Rent"))
   expect boxes.size == places and boxes.all(it => it.height >= 9.0 * least_line_height)
 }
 

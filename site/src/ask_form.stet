@@ -41,7 +41,7 @@ view SimilarQuestions(board: Board, typed: Str) {
     if not @similar.is_empty() { <h3>"Has this been asked already?"</h3> }
     for entry in @similar[..min(3, @similar.size)] {
       <div class="similar-question">
-        <p><strong>{entry.wording.text}</strong></p>
+        <p class="typed"><strong>{entry.wording.text}</strong></p>
         <p class="byline"><TeamBadge team={entry.team}/>"Question {entry.number}"</p>
         if entry.stage is :closed(ending) {
           <EndingView ending={ending} is_for_staff/>

@@ -103,7 +103,7 @@ view NewDates(offer: Offer, back_on: Date) {
     reply_by = moved_reply_date(question.deadline.reply_by, offer.from, back_on)
 
     <p class="new-date">
-      <span class="muted">{question.text}</span>
+      <span class="typed muted">{question.text}</span>
       <strong>{day_in_words(reply_by)}</strong>
     </p>
   }

@@ -20,7 +20,7 @@ pub view EntryCard(board: Board, entry: Entry) {
   var is_asking_again = false
 
   <li class="card entry" class.is-waiting={entry.stage is :waiting(_)}>
-    <h3>{entry.wording.text}</h3>
+    <h3 class="typed">{entry.wording.text}</h3>
     if not entry.wording.why.is_blank() { <p class="typed muted">{entry.wording.why}</p> }
     <p class="byline">
       <TeamBadge team={entry.team}/>

@@ -19,7 +19,7 @@ pub view PastQuestions(questions: [PastQuestion]) {
   <ul class="entries">
     for past in questions {
       <li class="card entry">
-        <h2>{past.text}</h2>
+        <h2 class="typed">{past.text}</h2>
         <p class="muted">"Asked by {isolated(past.team)}"</p>
         <EndingView ending={past.ending}/>
       </li>

@@ -110,7 +110,7 @@ view OverdueCard(late: Overdue) {
 }
 
 view SubjectHeading(subject: Subject) {
-  <h3>{subject.text}</h3>
+  <h3 class="typed">{subject.text}</h3>
   <p class="byline">
     <a href="/claimants/{subject.line_id}">{isolated(subject.claimant)}</a>
     <span>"Question {subject.number}"</span>

@@ -16,12 +16,12 @@ pub view QuestionCard(desk: Desk, card: Card) {
       <p class="muted">"From {isolated(card.asker)} in {isolated(card.team)}"</p>
       <ReadAloudButton text={spoken(card)}/>
     </div>
-    <h2>{card.wording.text}</h2>
+    <h2 class="typed">{card.wording.text}</h2>
     if not card.wording.why.is_blank() {
       <p class="typed why"><strong>"Why we're asking: "</strong>{card.wording.why}</p>
     }
     if card.earlier_words is some(words) {
-      <p class="typed muted earlier">{asked_before(words)}</p>
+      <p class="muted earlier">"{asked_before} "<span class="typed">"“{words}”"</span></p>
     }
     <div class="reply-date" class.late={card.deadline.is_overdue}>
       <Icon name={icons.calendar}/>
@@ -46,12 +46,10 @@ view MoreTimeButton(desk: Desk, card: Card) {
   </button>
 }
 
-fn asked_before(words: Str) -> Text {
-  "This is a clearer way of asking an earlier question, which was: “{words}”"
-}
+const asked_before = "This is a clearer way of asking an earlier question, which was:"
 
 fn spoken(card: Card) -> Text {
-  earlier = card.earlier_words.map(it => asked_before(it)) else ""
+  earlier = card.earlier_words.map(it => "{asked_before} “{it}”") else ""
   "{card.wording.text} {card.wording.why} {earlier} {reply_date(card.deadline)}"
 }
 

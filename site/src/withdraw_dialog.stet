@@ -21,7 +21,7 @@ pub view WithdrawDialog(board: Board, entry: Entry, on.close) {
 
   <dialog.Dialog aria-label="Withdraw a question" on.close={on.close()}>
     <h2>"Withdraw question {entry.number}?"</h2>
-    <blockquote>{entry.wording.text}</blockquote>
+    <blockquote class="typed">{entry.wording.text}</blockquote>
     <form
       on.submit={
         await Server.withdrawing.withdraw(board.line_id, @decision.seen, @original.seen)
