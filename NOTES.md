@@ -1,7 +1,7 @@
 # Notes
 
 ## Open questions about the spec
-- **Should a clearer question ever go past the claimant's limit?** The ticket "Ask again in clearer words" puts it on their page straight away. But the reply to the first one usually brings up the next, which leaves no room, and SPEC.md shows nothing new at the limit (rule 3). Nor does anything reach someone who is disabled or on a break (rules 11 and 12). The ticket doesn't name those rules, so they're kept: it opens at once if there's room, and otherwise waits at the front of the line.
+There are none.
 
 ## Rules that must always hold
 1. A question that's still waiting in line has no reply date, so it can never be overdue.
@@ -82,7 +82,7 @@
 - By a reply of "I don't understand this", the inbox and the board offer "Ask again" to anyone in the team that asked, even after Done. The form shows the reply, and starts with the old words, reason, kind of answer and days.
 - The usual checks on a question apply, and its words can't be the same as those of the question that it clarifies. Nor can it be reworded to them while it waits.
 - Each reply can be followed up once, even if the clearer question is then withdrawn. A second try is told that question's number. A clearer question that isn't understood can be asked again in its turn.
-- The clearer question has a new number, and goes ahead of all that's waiting, including other clearer ones. It opens at once if the claimant has room, and the form says when they haven't. While it waits it's like any other: it has no reply date, the claimant can't see it, and staff can move another in front of it.
+- The clearer question has a new number, and goes ahead of all that's waiting, including other clearer ones. It opens at once if the claimant has room, and the form says when they haven't. It never goes past their limit, into a break or to a disabled account. While it waits it's like any other: it has no reply date, the claimant can't see it, and staff can move another in front of it.
 - As it opens it gets its own reply date and two extra weeks, and the usual mail goes.
 - Its card says that it's a clearer way of asking an earlier question, and gives that one's words. On the board, each of the two names the other's number.
 - The reply leaves the inbox of the team that asked. Any other team that has it in its inbox at that moment keeps it there, and needs the clearer question too.

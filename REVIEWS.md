@@ -1,4 +1,5 @@
 # Reviews
+Since these were written, bugs 1 to 3 of the first review and 1 and 3 of the second have been fixed, and staff are shown when an invitation has expired. The owner has also settled that a clearer question waits for room. The rest stand.
 
 ## 9 January 2027, at ed01d72
 
