@@ -6,6 +6,9 @@ const most_marks_on_a_letter = 4
 
 // Returns a name that can go among other words without changing how those are drawn.
 pub fn isolated(name: Str) -> Text {
+  // No name can override the direction of what follows it.
+  claim not result.chars.any(it => it is '\u{202a}'..='\u{202e}')
+
   plain = without_controls(name)
   if plain.chars.any(may_run_right_to_left) { "\u{2068}{plain}\u{2069}" } else { plain }
 }
