@@ -6,6 +6,7 @@ import ../share/limits { Limit }
 import ../share/wording { AnswerKind, DaysToReply, Gist, Wording }
 import ./asking
 import ./breaks
+import ./claimants
 import ./clarifying
 import ./following
 import ./helpers
@@ -120,7 +121,7 @@ fn probe(office: Office, bo: TestClient) {
   office.ann.send(Server.preferences.set_limit(1))
 }
 
-// Each call that compares a question with the words that it's sent.
+// Each call that compares a question with the words that it's sent, and one that just takes a line.
 pub fn guess_wording(outsider: TestClient, line_id: Text, number: Int) {
   guess = Wording { text: "Rent, waiting?" }
   (asked, gist) = (Seen.of(Asked { number, wording: guess }), Gist(number, guess))
@@ -129,6 +130,7 @@ pub fn guess_wording(outsider: TestClient, line_id: Text, number: Int) {
   _ = outsider.post_call(Server.clarifying.ask_again(line_id, number, guess))
   _ = outsider.post_call(Server.following.need_too(line_id, Seen.of(gist)))
   _ = outsider.post_call(Server.withdrawing.withdraw(line_id, asked, Seen.of(some(gist))))
+  _ = outsider.post_call(Server.claimants.invite_again(line_id))
 }
 
 test "a removed helper can't tell what the claimant replies" {
