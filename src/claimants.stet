@@ -196,8 +196,8 @@ fn with_checked_reference(db: State, line_id: Str, typed: Details) -> Details {
 }
 
 // Returns the id of the account that has the claimant's address. If there's none, or its invitation
-// hasn't been accepted, they're sent a new one. Otherwise they're welcomed, if the claim is new to
-// them.
+// hasn't been accepted, they're sent a new one, which is refused if it's disabled. Otherwise
+// they're welcomed, if the claim is new to them.
 fn account_for(staff: Staff, edit db: State, edit tx: Tx, line_id: Str, details: Details) -> Text {
   address: Text = "{details.email}"
   if tx.members.by_name(address) is some(member) {

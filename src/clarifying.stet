@@ -40,6 +40,8 @@ export mutation ask_again(
   line.replace_waiting(last, 0, line.waiting[last])
   db.asked_again.insert((line_id, number), clearer)
 
+  // If the first release made two teams of this name, the caller's may not be the one that asked,
+  // which then never gets the answer. README.md lists that as a known limit.
   following.unfollow(edit db, earlier.asker.team, line_id, number)
   following.pass_on(edit db, line_id, number, clearer)
   following.follow(edit db, asker.team, line_id, clearer)

@@ -36,7 +36,7 @@ pub fn stand_in(db: State, user: User, line_id: Str, line: Line, number: Int) ->
 }
 
 // Whoever needed a repeat needs the original, and whoever needed a question that wasn't understood
-// needs the clearer one. So neither costs a team its answer.
+// needs the clearer one.
 pub fn pass_on(edit db: State, line_id: Str, from: Int, to: Int) {
   for team in followers(db, line_id, from) { follow(edit db, team, line_id, to) }
 }

@@ -1,5 +1,7 @@
 // The mail that says that there's something to look at. It never says what was asked or whose claim
-// it is, and its address is looked up as it's sent, so a helper who has been removed gets none.
+// it is, and its address is looked up as it's sent, so a helper who has been removed gets none. For
+// the same reason, an invitation to help that's tried again goes to whoever is invited by then, and
+// they may get two.
 import json { Json }
 import logging
 import smtp

@@ -2,7 +2,8 @@
 import text_search
 import unicode
 
-// This is equal for texts that differ only in capitals, accents, spacing or invisible characters.
+// This is equal for texts that differ only in capitals, accents, invisible characters or the size
+// of a gap between words. Whether there's a gap still counts, so "Rent ?" isn't "Rent?".
 pub fn key(text: Str) -> Text { text_search.fold(visible_words(text, " ")) }
 
 // A reference is kept in capitals and without spaces.
