@@ -4,20 +4,21 @@ import server/scenarios { TestClient, anonymous }
 import server/two_worlds
 import ../share/answer { Answer }
 import ../share/wording { Wording }
-import ./account { joined, signed_in }
 import ./asking
 import ./breaks
 import ./claimants
 import ./clarifying
+import ./days { march }
 import ./harms { guess_wording }
 import ./helpers
-import ./line { address, details, march }
 import ./main { play }
 import ./more_time
-import ./people { invited }
+import ./people
 import ./preferences
 import ./replies
+import ./samples { address, details }
 import ./teams
+import ./users { invited, joined, signed_in }
 
 // This fails if a user can see or change what's another's, or use what's only for staff. It finds
 // each export by itself.

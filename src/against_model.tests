@@ -7,27 +7,29 @@ import server/scenarios { Reply, TestClient, kill, start, wait }
 import ../share/answer { Answer }
 import ../share/limits { Limit }
 import ../share/wording { DaysToReply, Gist, Wording }
-import ./account { joined, signed_in }
+import ./account
 import ./asking
-import ./board { Entry }
+import ./board
 import ./breaks { ShownBreak }
 import ./claimants
 import ./clarifying
+import ./days { march }
 import ./desk
 import ./following
 import ./helpers
 import ./helping
 import ./history { Ending }
 import ./home
-import ./line { address, details, march }
 import ./main { play }
 import ./model { Call, Item, Model, OnPage, Who }
 import ./more_time
 import ./office { Office }
-import ./people { id_of }
+import ./people
 import ./preferences
 import ./question { Deadline }
 import ./replies
+import ./samples { address, details }
+import ./users { id_of, joined, signed_in }
 import ./withdrawing { Asked }
 
 with scenarios

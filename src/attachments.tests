@@ -2,13 +2,13 @@ import calls { Upload, Uploads }
 import test_tabs { css }
 import server/scenarios { anonymous, kill, start }
 import ../share/answer { Answer }
-import ./account { joined }
 import ./helpers
 import ./history
-import ./line { address }
 import ./main { play }
 import ./office { Office }
 import ./replies
+import ./samples { address }
+import ./users { joined }
 
 with scenarios, test_tabs
 

@@ -3,16 +3,18 @@ import calls { Seen }
 import test_tabs { css }
 import server/scenarios { TestClient, becomes_true, wait }
 import ../share/wording { Wording }
-import ./account { joined }
 import ./asking
-import ./breaks { Case, date, on_break, wait_until }
+import ./breaks { Case, on_break }
 import ./claimants
+import ./days { date, march, wait_until }
 import ./following
 import ./helpers
-import ./line { address, details, march }
 import ./main { play }
 import ./office { Office }
+import ./pages { texts_at }
 import ./preferences
+import ./samples { address, details }
+import ./users { joined }
 
 with scenarios, test_tabs
 
@@ -204,12 +206,7 @@ test "the table has the day back, with any \"Can't sign in\" beside it, and filt
   })
 }
 
-fn away(staff: TestClient) -> List<Text> {
-  tab = staff.open_tab("/")
-  texts = tab.texts(css("#away .entry > *"))
-  tab.close()
-  texts
-}
+fn away(staff: TestClient) -> List<Text> { texts_at(staff, "/", "#away .entry > *") }
 
 test "an inbox lists those on a break whose answer the team still needs, soonest back first" {
   play(() => {

@@ -4,22 +4,19 @@ import server/backend { fake_user }
 import server/private_rows { Private }
 import server/saved_state { fake_tx }
 import server/scenarios { TestClient, checkpoint, kill, set_peer, wait }
-import ./account { signed_in }
+import ./days { date, march, wait_until }
 import ./desk
 import ./helpers
-import ./line { Helper, address, march, sample_line }
+import ./line { Helper }
+import ./mailbox { mail_counts }
 import ./main { play }
-import ./notices { mail_counts }
 import ./office { Office }
 import ./preferences
 import ./question { Person }
+import ./samples { address, sample_line }
+import ./users { signed_in }
 
 with scenarios
-
-// A day in 2027.
-pub fn date(month: Int, day: Int) -> Date {
-  Date.of(2027, month, day) else panic("there's that day")
-}
 
 // Ann's limit is 1, and Bo is her helper. Question 1 is due on March 15, and 2 waits.
 pub data Case { office: Office, bo: TestClient }
@@ -30,11 +27,6 @@ pub fn Case.new() -> Case {
   office.ask(["1?", "2?"])
   wait(15m)
   Case { office, bo }
-}
-
-// `time` is in UTC.
-pub fn wait_until(day: Date, time: Duration = 10h) {
-  wait(Duration.from_ms((day.start_of_day() + time).ms() - checkpoint().at))
 }
 
 // Waits until then, and signs everyone in again, since a session lasts only 30 days.

@@ -1,20 +1,19 @@
 // Does things to claims and to accounts in any order, and checks that the two stay in step.
 import calls { Edit }
 import random { Rng }
-import server/scenarios {
-  Checkpoint, Reply, TestClient, checkpoint, last_as_reply, anonymous, wait,
-}
-import ./account { joined, signed_in }
+import server/scenarios { Checkpoint, Reply, TestClient, checkpoint, wait }
 import ./board { Board }
 import ./claimants
 import ./helpers
 import ./home
-import ./line { Details, address, details }
+import ./line { Details }
+import ./mailbox { link_codes }
 import ./main { play }
 import ./people { Person }
 import ./preferences
-import ./reset
 import ./roles { Role }
+import ./samples { address, details }
+import ./users { joined, signed_in, used_link }
 
 with scenarios
 
@@ -66,13 +65,8 @@ fn try_to(reply: Reply) { expect reply.status() < 500 }
 // They first join or use their invitation, if they have to.
 fn Scene.sign_in(self, mailbox: Str) -> TestClient {
   person = @account_at(mailbox) else return joined(mailbox)
-  if person.is_invited {
-    links = @since.outgoing_calls("MAIL {address(mailbox)}").filter(it => it.contains("/reset#"))
-    code = Text(last_as_reply(links).body.lines()[0].cut('#').1 else panic("it's a link"))
-    anonymous().send(Server.reset.set_password(code, "a-password"))
-  }
-
-  signed_in(mailbox)
+  if not person.is_invited { return signed_in(mailbox) }
+  used_link(mailbox, link_codes(mailbox, @since).last() else panic("they've been sent a link"))
 }
 
 fn Scene.account_at(self, mailbox: Str) -> Person? {

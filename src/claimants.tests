@@ -1,13 +1,15 @@
 import test_tabs { css }
 import server/scenarios { anonymous, checkpoint, wait }
-import ./account { joined, mailed_code, signed_in }
+import ./account
 import ./desk
-import ./line { details }
+import ./mailbox { mailed_code }
 import ./main { play }
 import ./office { Office }
-import ./people { invited }
+import ./pages { texts_at }
 import ./preferences
 import ./reset
+import ./samples { details }
+import ./users { accepted, invited, joined }
 
 test "staff add a claimant, who is invited by mail" with scenarios, test_tabs {
   play(() => {
@@ -22,8 +24,7 @@ test "staff add a claimant, who is invited by mail" with scenarios, test_tabs {
     tab.visit("/claimants")
     expect tab.texts(css("tbody td"))[..2] == ["Ann Lee", "AB1234"]
 
-    anonymous().send(Server.reset.set_password(mailed_code("ann", since), "a-password"))
-    expect signed_in("ann").send(Server.account.me()).name == "Ann Lee"
+    expect accepted("ann", since).send(Server.account.me()).name == "Ann Lee"
   })
 }
 
@@ -101,12 +102,7 @@ test "the table gives the limit apart when more are open than that" with scenari
   })
 }
 
-fn cells(office: Office) -> List<Text> {
-  tab = office.tia.open_tab("/claimants")
-  texts = tab.texts(css("tbody td"))
-  tab.close()
-  texts
-}
+fn cells(office: Office) -> List<Text> { texts_at(office.tia, "/claimants", "tbody td") }
 
 test "correcting an address ends the invitation that went to the wrong one" with scenarios {
   play(() => {
@@ -118,8 +114,7 @@ test "correcting an address ends the invitation that went to the wrong one" with
       Server.claimants.correct(line_id, Edit.of(mistyped, details("Ann Lee", "A1", "ann")))
     )
     expect anonymous().send(Server.reset.set_password(wrong_code, "a-password")) fails _
-    anonymous().send(Server.reset.set_password(mailed_code("ann", since), "a-password"))
-    expect signed_in("ann").send(Server.account.me()).is_claimant
+    expect accepted("ann", since).send(Server.account.me()).is_claimant
   })
 }
 
@@ -129,8 +124,7 @@ test "a choice made at the wrong address doesn't tell the claimant how many are 
     (office, bo) = (Office(), joined("bo"))
     office.ask(["1?", "2?", "3?"])
     office.ann.send(Server.preferences.show_count(true))
-    change = Edit.of(office.board().details, details("Bo Chan", "A1", "bo"))
-    _ = office.sam.send(Server.claimants.correct(office.line_id, change))
+    office.correct(_ => details("Bo Chan", "A1", "bo"))
     bo.send(Server.preferences.set_limit(1))
     expect bo.send(Server.desk.get(office.line_id)).waiting_count is none
   })

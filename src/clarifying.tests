@@ -1,16 +1,17 @@
 import calls { Edit, ExportCall, Seen, Uploads }
 import tasks
-import server/scenarios { TestClient, checkpoint, kill, start, wait }
+import server/scenarios { TestClient, checkpoint, kill, start }
 import ../share/answer { Answer }
-import ./breaks { date, wait_until }
+import ./breaks
+import ./days { date, march, wait_until }
 import ./home
-import ./line { march }
+import ./mailbox { mail_counts }
 import ./main { play }
 import ./more_time
-import ./notices { mail_counts }
 import ./office { Office }
 import ./replies
-import ./teams { colleague }
+import ./teams
+import ./users { colleague }
 
 with scenarios
 

@@ -3,16 +3,18 @@ import calls { Seen }
 import test_tabs { css }
 import server/scenarios { TestClient, kill, start, wait }
 import ../share/wording { Wording }
-import ./account { joined }
 import ./asking
 import ./breaks
 import ./claimants
 import ./clarifying { Unclear, housing, rent, to_deal_with }
+import ./days { march }
 import ./following
-import ./line { details, march }
 import ./main { play }
 import ./office { Office }
+import ./pages { texts_at }
 import ./preferences
+import ./samples { details }
+import ./users { joined }
 
 with scenarios, test_tabs
 
@@ -61,17 +63,14 @@ test "a question that's asked a third time gives the second's words, and a new o
 
 const in_inbox = "Ask again about question 1 for Ann Lee"
 const on_board = "Ask again about question 1"
-const words = "dialog textarea[required]"
-const days = "dialog input[inputmode]"
+const words_field = "dialog textarea[required]"
+const days_field = "dialog input[inputmode]"
 const send = "Send the clearer question"
 
 // How many "Ask again" buttons someone has in their inbox, and on Ann's board.
 fn buttons(case: Unclear, staff: TestClient) -> List<Int> {
   ["/", "/claimants/{case.office.line_id}"].map(path => {
-    tab = staff.open_tab(path)
-    count = tab.count(css("button", text: "Ask again"))
-    tab.close()
-    count
+    texts_at(staff, path, "button").count(text => text == "Ask again")
   })
 }
 
@@ -80,7 +79,7 @@ test "the form in the inbox shows the reply and the old question, and says what'
     case = Unclear()
     tab = case.office.sam.open_tab("/")
     tab.click(in_inbox)
-    expect tab.value(css(words)) == housing.text and tab.value(css(days)) == "14"
+    expect tab.value(css(words_field)) == housing.text and tab.value(css(days_field)) == "14"
     expect tab.has_text(css("dialog .reply"), "Which costs?")
     expect tab.has_text(css("dialog .forecast"), "it will reach them straight away")
     tab.click(send)
@@ -90,14 +89,14 @@ test "the form in the inbox shows the reply and the old question, and says what'
       (" ", "14", "Ask one thing"),
       ("Rent?", "6", "Give them from 7 to 28 days."),
     ] {
-      tab.type(css(words), text)
-      tab.type(css(days), count)
+      tab.type(css(words_field), text)
+      tab.type(css(days_field), count)
       tab.click(send)
       expect tab.has_text(css("dialog"), why) and to_deal_with(case.uma) == [1]
     }
 
-    tab.type(css(words), rent.text)
-    tab.type(css(days), "14")
+    tab.type(css(words_field), rent.text)
+    tab.type(css(days_field), "14")
     tab.click(send)
     expect tab.count(css("dialog")) == 0 and tab.is_visible("It's asked again, as question 2.")
     expect tab.texts(css(".stats dd")) == ["0", "1", "0", "0"]
@@ -112,10 +111,10 @@ test "the board offers it after Done, and each form starts with all of its own q
     sam.send(Server.following.mark_done(line_id, 1))
     tab = case.uma.open_tab("/claimants/{line_id}")
     tab.click(on_board)
-    tab.type(css(words), "Do you pay rent?")
+    tab.type(css(words_field), "Do you pay rent?")
     tab.type(css("dialog textarea:not([required])"), "To pay it.")
     tab.type(css("dialog select"), "Yes or no")
-    tab.type(css(days), "7")
+    tab.type(css(days_field), "7")
     tab.click(send)
     clearer = Wording { text: "Do you pay rent?", why: "To pay it.", kind: :yes_or_no, days: 7 }
     expect case.office.board().open.map(it => (it.wording, it.asker)) == [(clearer, "uma")]
@@ -124,8 +123,8 @@ test "the board offers it after Done, and each form starts with all of its own q
     case.bo.send(case.not_understanding(2))
     inbox = sam.open_tab("/")
     inbox.click("Ask again about question 2 for Ann Lee")
-    expect inbox.value(css(words)) == "Do you pay rent?"
-    inbox.type(css(words), "Is your home rented?")
+    expect inbox.value(css(words_field)) == "Do you pay rent?"
+    inbox.type(css(words_field), "Is your home rented?")
     inbox.click(send)
     expect case.office.board().open[0].wording
       == Wording { ..clearer, text: "Is your home rented?" }
@@ -153,12 +152,12 @@ test "someone whose form is open as a colleague asks again keeps their words, an
     (case, is_inbox) = (Unclear(), each(true, false))
     tab = case.uma.open_tab(if is_inbox { "/" } else { "/claimants/{case.office.line_id}" })
     tab.click(if is_inbox { in_inbox } else { on_board })
-    tab.type(css(words), "Do you pay rent?")
+    tab.type(css(words_field), "Do you pay rent?")
     _ = case.office.sam.send(case.asking_again())
     wait(10s)
     tab.click(send)
     expect tab.has_text(css("dialog"), "That has already been asked again, as question 2.")
-    expect tab.value(css(words)) == "Do you pay rent?" and case.office.numbers() == ([2], [])
+    expect tab.value(css(words_field)) == "Do you pay rent?" and case.office.numbers() == ([2], [])
   })
 }
 
@@ -167,7 +166,7 @@ test "a clearer question whose confirmation is lost is sent once, and isn't call
     case = Unclear()
     tab = case.office.sam.open_tab("/")
     tab.click(in_inbox)
-    tab.type(css(words), rent.text)
+    tab.type(css(words_field), rent.text)
     tab.set_network(:lost_reply(1))
     tab.click(send)
     wait(30s)
@@ -200,9 +199,9 @@ test "words that were typed for one claimant aren't in the form for another" {
 
     tab = sam.open_tab("/")
     tab.click(in_inbox)
-    tab.type(css(words), "Do you pay rent, Ann?")
+    tab.type(css(words_field), "Do you pay rent, Ann?")
     tab.press("escape")
     tab.click("Ask again about question 1 for Cy")
-    expect tab.value(css(words)) == "Domicile?" and tab.is_visible("Ask Cy again")
+    expect tab.value(css(words_field)) == "Domicile?" and tab.is_visible("Ask Cy again")
   })
 }

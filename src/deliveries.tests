@@ -1,26 +1,26 @@
 // What staff are told when a notice doesn't go.
-import test_tabs { css }
+import test_tabs
 import server/scenarios {
   Behavior, PeerResponse, checkpoint, kill, start, set_peer, set_peer_behavior, wait,
 }
 import ../share/wording { Wording }
-import ./account { joined }
 import ./asking
 import ./board
 import ./claimants
+import ./days { march }
 import ./helpers
-import ./line { address, details, march }
+import ./mailbox { mail_to }
 import ./main { play }
 import ./office { Office }
+import ./pages { texts_at }
 import ./preferences
+import ./samples { address, details }
+import ./users { joined }
 
 with scenarios, test_tabs
 
 fn warnings(office: Office) -> List<Text> {
-  tab = office.sam.open_tab("/claimants/{office.line_id}")
-  texts = tab.texts(css(".mail-failure"))
-  tab.close()
-  texts
+  texts_at(office.sam, "/claimants/{office.line_id}", ".mail-failure")
 }
 
 fn refuse_mail_to(name: Str) {
@@ -75,7 +75,7 @@ test "whatever the relay does, each of them gets their notice or the board says 
     is_unconfirmed = lasts and fault is :drop | :stall
     shown = warnings(office)
     for (name, whose) in [("ann", "the claimant"), ("bo", "their helper")] {
-      was_taken = not since.outgoing_calls("MAIL {name}@example.com").is_empty()
+      was_taken = not mail_to(name, since).is_empty()
       expect shown.any(it => it.contains(whose)) == (is_unconfirmed or not was_taken)
     }
   })

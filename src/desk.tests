@@ -1,11 +1,11 @@
 import test_tabs { css }
 import server/scenarios { becomes_true, wait }
 import ../share/limits { Limit }
-import ./account { joined }
 import ./asking
 import ./main { play }
 import ./office { Office }
 import ./preferences
+import ./users { joined }
 
 with scenarios
 

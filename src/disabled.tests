@@ -5,19 +5,21 @@ import test_tabs { css }
 import time { Date }
 import server/scenarios { TestClient, checkpoint, kill, start, wait }
 import ../share/wording { Wording }
-import ./account { joined, signed_in }
 import ./asking
 import ./claimants
+import ./days { march }
 import ./desk
 import ./helpers
 import ./helping
 import ./history
-import ./line { address, details, march }
+import ./mailbox { mail_counts }
 import ./main { play }
 import ./more_time
-import ./notices { mail_counts }
 import ./office { Office }
+import ./pages { texts_at }
 import ./preferences
+import ./samples { address, details }
+import ./users { joined, signed_in }
 
 with scenarios, test_tabs
 
@@ -30,10 +32,7 @@ fn is_marked(office: Office) -> List<Bool> {
 }
 
 fn badges_in_table(office: Office) -> List<Text> {
-  tab = office.sam.open_tab("/claimants")
-  badges = tab.texts(css("tbody .badge"))
-  tab.close()
-  badges
+  texts_at(office.sam, "/claimants", "tbody .badge")
 }
 
 test "a question waits for a disabled claimant, and reaches them when they're enabled" {

@@ -4,7 +4,7 @@ import random { Rng }
 import test_tabs { BrowserTab, css }
 import server/scenarios { wait }
 import ./breaks
-import ./line { march }
+import ./days { march }
 import ./main { play }
 import ./office { Office }
 import ./preferences

@@ -8,14 +8,15 @@ import ./asking
 import ./breaks
 import ./claimants
 import ./clarifying
+import ./days { march }
 import ./following
 import ./helpers
-import ./line { address, march }
 import ./main { play }
 import ./more_time
 import ./office { Office }
 import ./preferences
 import ./replies
+import ./samples { address }
 import ./withdrawing { Asked }
 
 with scenarios

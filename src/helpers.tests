@@ -2,15 +2,17 @@ import calls { Seen }
 import random
 import tasks
 import server/scenarios { checkpoint, kill, start, wait }
-import ./account { joined }
 import ./claimants
+import ./days { march }
 import ./desk
 import ./history
-import ./line { address, details, march }
+import ./mailbox { mail_to }
 import ./main { play }
 import ./more_time
 import ./office { Office }
 import ./preferences
+import ./samples { address, details }
+import ./users { joined }
 
 with scenarios
 
@@ -152,8 +154,7 @@ test "a claimant can send five invitations in 24 hours, and is told when they ca
       and e.message.ends_with("You can try again at 10:01 on Tuesday 2 March.")
     cy.send(Server.helpers.invite(address("ed")))
     wait(1m)
-    expect ["bo", "di", "ed"].map(name => since.outgoing_calls("MAIL {name}@example.com").size)
-      == [5, 0, 1]
+    expect ["bo", "di", "ed"].map(name => mail_to(name, since).size) == [5, 0, 1]
 
     wait(24h - 7m)
     expect office.ann.send(inviting) fails _

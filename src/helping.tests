@@ -1,14 +1,15 @@
-import calls { Edit }
+import calls
 import test_tabs { css, open_tab }
 import server/scenarios { TestClient, becomes_true, checkpoint, wait }
-import ./account { accepted, join_by_form, joined }
 import ./claimants
 import ./helpers
-import ./line { address, details }
 import ./main { play }
 import ./office { Office }
+import ./pages { join_by_form }
 import ./people
 import ./preferences
+import ./samples { address, details }
+import ./users { accepted, joined }
 
 with scenarios, test_tabs
 
@@ -90,18 +91,12 @@ fn help_as(office: Office, bo: TestClient, name: Str) {
   bo.send(office.reply(1))
 }
 
-// Has Sam move Ann's claim from one address to another.
-fn move_claim(office: Office, from: Str, to: Str) {
-  change = Edit.of(details("Ann Lee", "A1", from), details("Ann Lee", "A1", to))
-  _ = office.sam.send(Server.claimants.correct(office.line_id, change))
-}
-
 test "a carer whose address was first put on the claim doesn't sign as the claimant" {
   play(() => {
     (office, since) = (Office(), checkpoint())
-    move_claim(office, "ann", "bo")
+    office.move_claim("bo")
     bo = accepted("bo", since)
-    move_claim(office, "bo", "ann")
+    office.move_claim("ann")
     help_as(office, bo, "Bo Chan")
     expect office.signatures() == ["Bo Chan (helper)"]
   })
@@ -116,11 +111,11 @@ fn bos_account(office: Office, origin: Origin) -> TestClient {
     :joins => return joined("bo")
     :is_invited => office.sam.send(Server.people.invite("Ann's carer", "bo@example.com", :member))
     :has_own_claim => _ = office.sam.send(Server.claimants.add(details("Bob Chen", "B1", "bo")))
-    :had_anns_claim => move_claim(office, "ann", "bo")
+    :had_anns_claim => office.move_claim("bo")
   }
 
   bo = accepted("bo", since)
-  move_claim(office, if origin is :had_anns_claim { "bo" } else { "ann" }, "ann")
+  office.move_claim("ann")
   bo
 }
 

@@ -5,15 +5,17 @@ import tasks
 import test_tabs { css }
 import server/saved_state
 import server/scenarios { Checkpoint, TestClient, anonymous, checkpoint, kill, start, wait }
-import ./account { signed_in }
 import ./board
 import ./claimants
-import ./line { details, march }
+import ./days { march }
+import ./mailbox { link_codes }
 import ./main { play }
 import ./office { Office }
-import ./people { id_of }
+import ./people
 import ./preferences
 import ./reset
+import ./samples { details }
+import ./users { id_of, signed_in, used_link }
 
 with scenarios, test_tabs
 
@@ -29,19 +31,13 @@ fn Dee.new() -> Dee {
   Dee { office, line_id, since }
 }
 
-// The codes in the links that this person has been mailed, with the newest last.
-fn codes(name: Str, since: Checkpoint) -> List<Text> {
+fn Dee.codes(self) -> List<Text> {
   wait(1m)
-  since.outgoing_calls("MAIL {name}@example.com")
-    .filter_map(mail => { mail.body.lines()[0].cut('#').1.map(it => Text(it)) })
+  link_codes(@mailbox, @since)
 }
 
-fn Dee.codes(self) -> List<Text> { codes(@mailbox, @since) }
-
 fn Dee.choose_password(self) -> TestClient {
-  code = @codes().last() else panic("she has been invited")
-  anonymous().send(Server.reset.set_password(code, "a-password"))
-  signed_in(@mailbox)
+  used_link(@mailbox, @codes().last() else panic("she has been invited"))
 }
 
 // Her status in the table, whether her board says that her invitation has expired, and whether it
@@ -69,7 +65,7 @@ test "enabling a claimant who hasn't used their invitation mails them a new one"
     }
 
     wait(15m)
-    expect since.outgoing_calls("MAIL").size == 1 and codes("dee", since).size == 1
+    expect since.outgoing_calls("MAIL").size == 1 and link_codes("dee", since).size == 1
     expect dee.shown() == ("Not started", false, false)
     signed_in_dee = dee.choose_password()
     expect dee.shown() == ("Not started", false, false)

@@ -1,26 +1,5 @@
-pub fn march(day: Int) -> Date { Date.of(2027, 3, day) else panic("March has that day") }
-
-pub const sam = Colleague { id: "sam", name: "Sam", team: "Payments" }
-
-// `mailbox` is what comes before the @.
-pub fn address(mailbox: Str) -> Email {
-  Email.read("{mailbox}@example.com") else panic("that's an address")
-}
-
-pub fn details(name: UserName, reference: Reference, mailbox: Str) -> Details {
-  Details { name, reference, email: address(mailbox) }
-}
-
-// Returns Ann's line on March 1, when she has been asked `count` questions with 14 days for each.
-pub fn sample_line(limit: Limit?, count: Int) -> Line {
-  var line = Line { claimant_id: "ann", details: details("Ann", "A1", "ann"), limit }
-  for _ in 0..count {
-    _ = line.ask(Wording { text: "Why?" }, sam, march(1).start_of_day())
-  }
-
-  line.bring_up_next(march(1))
-  line
-}
+import ./days { march }
+import ./samples { sample_line }
 
 fn numbers(line: Line) -> (List<Int>, List<Int>) {
   (line.open.map(it => it.question.number), line.waiting.map(it => it.number))

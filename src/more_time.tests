@@ -1,6 +1,6 @@
 import test_tabs { css }
 import server/scenarios { wait }
-import ./line { march }
+import ./days { march }
 import ./main { play }
 import ./office { Office }
 

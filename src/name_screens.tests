@@ -1,21 +1,22 @@
 // Gives everyone an awkward name, and looks at each screen that shows one.
-import calls { Seen, Uploads }
+import calls { Seen }
 import random { Rng }
 import test_tabs { BrowserTab, css }
 import server/scenarios { TestClient, checkpoint }
 import ../share/wording { Wording }
-import ./account { accepted, joined, signed_in }
 import ./asking
 import ./breaks
 import ./claimants
 import ./clarifying
+import ./days { march }
 import ./helpers
-import ./line { address, details, march }
 import ./main { play }
 import ./office { Office }
 import ./people
+import ./samples { address, details }
 import ./state { UserName }
 import ./teams
+import ./users { accepted, joined, signed_in }
 
 with scenarios, test_tabs
 

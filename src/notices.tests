@@ -1,19 +1,11 @@
-import server/scenarios { Checkpoint, checkpoint, last_as_reply, wait }
+import server/scenarios { checkpoint, last_as_reply, wait }
 import ./helpers
-import ./line { address }
+import ./mailbox { mail_counts, mail_to }
 import ./main { play }
 import ./office { Office }
+import ./samples { address }
 
 with scenarios
-
-// Waits for any mail that's due, and returns how many have gone to Ann and to Bo.
-pub fn mail_counts(since: Checkpoint) -> (Int, Int) {
-  wait(15m)
-  (
-    since.outgoing_calls("MAIL ann@example.com").size,
-    since.outgoing_calls("MAIL bo@example.com").size,
-  )
-}
 
 test "questions that arrive together share one mail, and one that waits sends none" {
   play(() => {
@@ -23,7 +15,7 @@ test "questions that arrive together share one mail, and one that waits sends no
     since = checkpoint()
     office.ask(["Rent?", "Doctor?"])
     expect mail_counts(since) == (1, 1)
-    expect last_as_reply(since.outgoing_calls("MAIL ann@example.com")).body.lines() == [
+    expect last_as_reply(mail_to("ann", since)).body.lines() == [
       "When you're ready, sign in to read it and see its reply date.",
       "",
       "https://app.example",
@@ -59,6 +51,6 @@ test "someone who is asked to help is mailed that, and nothing else until they a
     office.ann.send(Server.helpers.invite(address("bo")))
     office.ask(["Rent?"])
     expect mail_counts(since) == (1, 1)
-    expect last_as_reply(since.outgoing_calls("MAIL bo@example.com")).body.contains("who has asked")
+    expect last_as_reply(mail_to("bo", since)).body.contains("who has asked")
   })
 }

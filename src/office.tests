@@ -5,18 +5,18 @@ import server/scenarios { TestClient }
 import ../share/answer { Answer, AnswerText }
 import ../share/limits { Limit }
 import ../share/wording { Gist, Wording }
-import ./account { joined }
 import ./asking
 import ./board { Board }
 import ./claimants
 import ./helpers
 import ./history
-import ./line { Details, address, details }
-import ./people { id_of }
+import ./line { Details }
+import ./people
 import ./preferences
 import ./replies
+import ./samples { address, details }
 import ./state { UserName }
-import ./teams { colleague }
+import ./users { colleague, id_of, joined }
 import ./withdrawing { Asked }
 
 pub data Office { sam: TestClient, tia: TestClient, ann: TestClient, line_id: Text }
@@ -80,9 +80,16 @@ pub fn Office.withdrawal(self, number: Int, repeat_of: Int? = none) -> ExportCal
 }
 
 // Has Sam correct the name on Ann's claim.
-pub fn Office.rename(self, name: UserName) {
+pub fn Office.rename(self, name: UserName) { @correct(saved => Details { ..saved, name }) }
+
+// Has Sam move Ann's claim to this person's address.
+pub fn Office.move_claim(self, to: Str) {
+  @correct(saved => Details { ..saved, email: address(to) })
+}
+
+pub fn Office.correct(self, corrected: fn(Details) -> Details) {
   saved = @board().details
-  _ = @sam.send(Server.claimants.correct(@line_id, Edit.of(saved, Details { ..saved, name })))
+  _ = @sam.send(Server.claimants.correct(@line_id, Edit.of(saved, corrected(saved))))
 }
 
 // The call that disables someone's account, or enables it.

@@ -6,11 +6,12 @@ import ./asking
 import ./following
 import ./main { play }
 import ./office { Office }
+import ./pages { texts_at }
 
 with scenarios, test_tabs
 
 // What's listed under "To deal with".
-fn to_read(staff: TestClient) -> List<Text> { staff.open_tab("/").texts(css("#to-read h3")) }
+fn to_read(staff: TestClient) -> List<Text> { texts_at(staff, "/", "#to-read h3") }
 
 test "a team sees its own replies and overdue questions, and never a waiting one as overdue" {
   play(() => {

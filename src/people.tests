@@ -1,28 +1,14 @@
 import tasks
 import test_tabs { open_tab }
-import server/scenarios { TestClient, anonymous, checkpoint }
-import ./account { accepted, joined, mailed_code, signed_in }
+import server/scenarios { checkpoint }
+import ./account
 import ./claimants
 import ./helpers
-import ./line { address, details }
 import ./main { play }
 import ./office { Office }
 import ./people
-import ./reset
-import ./roles { Role }
-
-// Returns someone whom the admin has invited, and their account's id.
-pub fn invited(name: Str, role: Role = :member) -> (TestClient, Text) {
-  (admin, since) = (signed_in("admin"), checkpoint())
-  admin.send(Server.people.invite(name, "{name}@example.com", role))
-  anonymous().send(Server.reset.set_password(mailed_code(name, since), "a-password"))
-  (signed_in(name), id_of(admin, name))
-}
-
-pub fn id_of(staff: TestClient, name: Str) -> Text {
-  everyone = staff.send(Server.people.list())
-  copy (everyone.first_where(it => it.email == "{name}@example.com") else panic("not listed")).id
-}
+import ./samples { address, details }
+import ./users { accepted, id_of, invited, joined, signed_in }
 
 test "an admin invites someone as staff, demotes them, and disables them"
     with scenarios, test_tabs {
@@ -33,9 +19,8 @@ test "an admin invites someone as staff, demotes them, and disables them"
     office.type("Their email", "ann@example.com")
     office.type("Their role", "staff")
     office.click("Invite")
-    anonymous().send(Server.reset.set_password(mailed_code("ann", since), "a-password"))
 
-    ann = signed_in("ann")
+    ann = accepted("ann", since)
     expect ann.send(Server.people.list()).size == 2
     office.click("Make ann@example.com member")
     expect ann.send(Server.people.list()) fails e and e.kind is :forbidden

@@ -4,13 +4,15 @@ import server/private_rows { Private }
 import server/saved_state { fake_tx }
 import server/scenarios { kill, start, wait }
 import ../share/wording { Wording }
-import ./account { joined }
 import ./asking
-import ./line { Helper, address, march, sample_line }
+import ./days { march }
+import ./line { Helper }
 import ./main { play }
 import ./office { Office }
 import ./preferences
 import ./question { Person }
+import ./samples { address, sample_line }
+import ./users { joined }
 
 with scenarios
 

@@ -1,7 +1,10 @@
 import test_tabs { open_tab }
 import server/scenarios { anonymous, checkpoint }
-import ./account { joined, mailed_code, sign_in_by_form }
+import ./account
+import ./mailbox { mailed_code }
 import ./main { play }
+import ./pages { sign_in_by_form }
+import ./users { joined }
 
 test "a mailed link replaces a forgotten password, and works once" with scenarios, test_tabs {
   play(() => {

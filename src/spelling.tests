@@ -4,9 +4,9 @@ import server/scenarios
 import ../share/wording { Wording }
 import ./asking
 import ./claimants
-import ./line { details }
 import ./main { play }
 import ./office { Office }
+import ./samples { details }
 import ./teams
 
 with scenarios

@@ -4,10 +4,12 @@
 import ../share/answer { Answer }
 import ../share/limits { Limit }
 import ../share/wording { Wording }
-import ./line { Break, Helper, Starter, address, details, march, sam, sample_line }
+import ./days { march }
+import ./line { Break, Helper, Starter }
 import ./question {
   Author, Colleague, Dates, OpenQuestion, Outcome, Person, Question, Reply, Withdrawal,
 }
+import ./samples { address, details, sam, sample_line }
 
 const cy = Person { id: "cy", name: "Cy" }
 

@@ -1,20 +1,13 @@
 import random
 import test_tabs
-import server/scenarios { TestClient }
+import server/scenarios
 import ../share/wording { Wording }
 import ./account
 import ./asking
 import ./home
 import ./main { play }
 import ./office { Office }
-import ./people { invited }
-
-// Returns a new member of staff who has chosen their team.
-pub fn colleague(name: Str, team: TeamName) -> TestClient {
-  (client, _) = invited(name, :staff)
-  client.send(Server.teams.choose(team))
-  client
-}
+import ./users { colleague, invited }
 
 test "new staff are asked for their team, and can change it later" with scenarios, test_tabs {
   play(() => {

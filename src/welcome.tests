@@ -1,20 +1,15 @@
 // The mail to someone who could already sign in when a claim was put on their account.
 import calls { Edit }
 import random
-import server/scenarios { Checkpoint, OutgoingCall, checkpoint, set_peer, wait }
-import ./account { joined }
+import server/scenarios { checkpoint, set_peer, wait }
 import ./claimants
-import ./line { Details, address, details }
+import ./mailbox { mail_to, wait_for_mail }
 import ./main { play }
 import ./office { Office }
+import ./samples { details }
+import ./users { joined }
 
 with scenarios
-
-// Waits for any mail that's due, and returns what has gone to this person.
-fn mail_to(name: Str, since: Checkpoint) -> List<OutgoingCall> {
-  wait(15m)
-  since.outgoing_calls("MAIL {name}@example.com")
-}
 
 test "someone who already has an account is mailed once to choose a limit" {
   play(() => {
@@ -23,25 +18,20 @@ test "someone who already has an account is mailed once to choose a limit" {
     line_id = if each("added", "corrected") == "added" {
       office.sam.send(Server.claimants.add(saved))
     } else {
-      change = Edit.of(office.board().details, saved)
-      _ = office.sam.send(Server.claimants.correct(office.line_id, change))
+      office.correct(_ => saved)
       office.line_id
     }
 
+    wait_for_mail()
     [mail] = mail_to("bo", since) else panic("Bo should get one mail")
     expect mail.body.contains("sign in and choose")
     expect not mail.contains("Chan") and not mail.contains("QX77")
 
     renaming = Edit.of(saved, details("Bo Chen", "QX77", "bo"))
     _ = office.sam.send(Server.claimants.correct(line_id, renaming))
+    wait_for_mail()
     expect mail_to("bo", since).size == 1
   })
-}
-
-fn move_claim(office: Office, name: Str) {
-  saved = office.board().details
-  change = Edit.of(saved, Details { ..saved, email: address(name) })
-  _ = office.sam.send(Server.claimants.correct(office.line_id, change))
 }
 
 // Cy has no account, so he's sent invitations instead.
@@ -57,7 +47,7 @@ test "whoever a claim comes to is asked to start once, as soon as they can sign 
     for _ in 0..12 {
       if dice.below(2) == 0 {
         next = dice.below(3)
-        move_claim(office, names[next])
+        office.move_claim(names[next])
         if next != holder { (holder, is_told) = (next, false) }
       } else {
         who = dice.below(2)
@@ -72,8 +62,7 @@ test "whoever a claim comes to is asked to start once, as soon as they can sign 
 
       wait(1m)
       for i, name in names {
-        sent = since.outgoing_calls("MAIL {name}@example.com")
-        expect sent.count(it => it.contains("sign in and choose")) == expected[i]
+        expect mail_to(name, since).count(it => it.contains("sign in and choose")) == expected[i]
       }
     }
   })
@@ -86,12 +75,12 @@ test "a claim that moves while the relay is down brings one mail, to where it en
     since = checkpoint()
     set_peer("smtp", :down)
     for name in ["bo", "di", "bo", "di"] {
-      move_claim(office, name)
+      office.move_claim(name)
       wait(1m)
     }
 
     set_peer("smtp", each(:ok, :slow(5s)))
-    wait(1h)
+    wait(90m)
     expect (mail_to("bo", since).size, mail_to("di", since).size) == (0, 1)
   })
 }
