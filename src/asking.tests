@@ -63,3 +63,25 @@ test "as staff type, they're shown like questions and answers, but not withdrawn
     expect tab.has_text(css(".similar"), "£540")
   })
 }
+
+test "a question has up to 300 characters and its reason 600, however many bytes those take"
+    with test_tabs {
+  play(() => {
+    office = Office(limit: 1)
+    tab = office.sam.open_tab("/claimants/{office.line_id}")
+    for (text, why, refusal) in [
+      (301, 600, "Ask one thing, in up to 300 characters."),
+      (300, 601, "Keep this to 600 characters."),
+    ] {
+      tab.type("Question", "é".repeat(text))
+      tab.type("Why we're asking (optional)", "é".repeat(why))
+      tab.click("Add to the line")
+      expect tab.is_visible(refusal) and office.numbers() == ([], [])
+    }
+
+    tab.type("Why we're asking (optional)", "é".repeat(600))
+    tab.click("Add to the line")
+    expect office.board().open.map(it => it.wording)
+      == [Wording { text: "é".repeat(300), why: "é".repeat(600) }]
+  })
+}

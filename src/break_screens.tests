@@ -98,6 +98,23 @@ test "a helper makes a break longer, and only the claimant is offered its end" {
   })
 }
 
+test "during staff's break, both see the count and can make it longer, but only she can end it" {
+  play(() => {
+    case = Case()
+    Office { sam, ann, line_id, .. } = case.office
+    ann.send(Server.preferences.show_count(true))
+    sam.send(case.starting(march(8)))
+    for (tab, may_end) in [
+      (ann.open_tab("/"), true),
+      (case.bo.open_tab("/helping/{line_id}"), false),
+    ] {
+      expect tab.has_text(css("#waiting-count"), "1 more question is waiting in line")
+      expect tab.has_text(css(".folded > summary"), "The next reply date is Monday 22 March.")
+      expect tab.is_visible("Make it longer") and tab.is_visible("End the break") == may_end
+    }
+  })
+}
+
 test "with no breaks left, the offer says when there will be another" {
   play(() => {
     case = Case()

@@ -2,7 +2,7 @@ import test_tabs { css }
 import server/scenarios { anonymous, checkpoint, wait }
 import ./account
 import ./desk
-import ./mailbox { mailed_code }
+import ./mailbox { mail_to, mailed_code, wait_for_mail }
 import ./main { play }
 import ./office { Office }
 import ./pages { texts_at }
@@ -115,6 +115,36 @@ test "correcting an address ends the invitation that went to the wrong one" with
     )
     expect anonymous().send(Server.reset.set_password(wrong_code, "a-password")) fails _
     expect accepted("ann", since).send(Server.account.me()).is_claimant
+  })
+}
+
+test "a reference has up to 30 characters, and one has to be visible" with scenarios, test_tabs {
+  play(() => {
+    tab = invited("sam", :staff).0.open_tab("/claimants")
+    tab.click("Add a claimant")
+    tab.type("Full name", "Dee")
+    tab.type("Email", "dee@example.com")
+    tab.type("Claim reference", each("D".repeat(31), "\u{200b}"))
+    tab.click("Add claimant")
+    expect tab.is_visible("Enter a reference of up to 30 characters.")
+    tab.type("Claim reference", "D".repeat(30))
+    tab.click("Add claimant")
+    expect tab.is_visible("Claim {"D".repeat(30)}, dee@example.com")
+  })
+}
+
+test "correcting a name before the link is used mails a new link, and renames the account"
+    with scenarios {
+  play(() => {
+    ((sam, _), since) = (invited("sam", :staff), checkpoint())
+    saved = details("Dee", "D1", "dee")
+    line_id = sam.send(Server.claimants.add(saved))
+    first_code = mailed_code("dee", since)
+    _ = sam.send(Server.claimants.correct(line_id, Edit.of(saved, details("Dee Fox", "D1", "dee"))))
+    wait_for_mail()
+    expect mail_to("dee", since).size == 2
+    expect anonymous().send(Server.reset.set_password(first_code, "a-password")) fails _
+    expect accepted("dee", since).send(Server.account.me()).name == "Dee Fox"
   })
 }
 

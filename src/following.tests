@@ -7,6 +7,7 @@ import ./asking
 import ./following
 import ./main { play }
 import ./office { Office }
+import ./users { colleague }
 
 with scenarios, test_tabs
 
@@ -45,6 +46,21 @@ test "a question that another team needs keeps its words and kind, but not its r
     inbox = office.tia.open_tab("/")
     expect inbox.texts(css("#to-read h3")) == ["How much is your rent?"]
     expect inbox.has_text(css("#to-read .reply"), "£540")
+  })
+}
+
+test "a rewording that's refused names each team that needs the question, in order" {
+  play(() => {
+    (office, uma, asked) = (Office(limit: 1), colleague("uma", "Debt"), Wording { text: "Rent?" })
+    office.ask(["Do you live alone?", asked.text])
+    for staff in [office.tia, uma] {
+      staff.send(Server.following.need_too(office.line_id, Seen.of(office.gist(2))))
+    }
+
+    change = Edit.of(asked, Wording { text: "Your rent?" })
+    expect office.sam.send(Server.asking.reword(office.line_id, 2, change)) fails e
+      and e.message
+        == "This question is also needed by Debt and Health, so its words and kind of answer can't change. You can still change its reason and days."
   })
 }
 

@@ -121,6 +121,19 @@ test "only someone who chose a file is warned, and they can send their words alo
   })
 }
 
+test "a reply that was only a file isn't sent without it, and keeps its warning" {
+  play(() => {
+    office = office_with_question()
+    tab = open_questions(office, is_helper: true)
+    choose_file(tab)
+    interrupt(office, tab, :reload)
+    expect tab.has_text(css(card), "Your file is no longer attached.")
+    tab.click("Send reply")
+    expect tab.is_visible("Write your answer first.") and is_warned(tab)
+    expect tab.is_visible(question) and office.numbers() == ([1], [])
+  })
+}
+
 test "a reply that's discarded doesn't leave its file for the next one" {
   play(() => {
     office = office_with_question()

@@ -65,6 +65,19 @@ test "a removed helper's open page is cleared, and their reply on its way is ref
   })
 }
 
+test "a removed helper's open page of past answers is cleared too" {
+  play(() => {
+    office = Office(limit: 1)
+    office.ask(["Rent?"])
+    office.ann.send(office.reply(1, "£540"))
+    bo = office.helper("bo").open_tab("/helping/{office.line_id}/answers")
+    expect bo.is_visible("Rent?") and bo.is_visible("£540")
+    office.ann.send(Server.helpers.remove(address("bo")))
+    expect becomes_true(10s, () => bo.is_visible("You don't have access to these questions."))
+    expect not bo.has_text(css("body"), "Rent?") and not bo.has_text(css("body"), "£540")
+  })
+}
+
 test "someone can decline to help, or step down later" {
   play(() => {
     (office, bo) = (Office(limit: 1), joined("bo"))

@@ -151,3 +151,18 @@ test "a helper who accepted without a name, under an earlier release, is told wh
     expect db.closed.size() == 1
   }
 }
+
+test "an answer has up to 5,000 characters, however many bytes those take" with test_tabs {
+  play(() => {
+    office = Office(limit: 1)
+    office.ask(["Why?"])
+    tab = office.ann.open_tab("/")
+    tab.paste("Your answer", "é".repeat(5_001))
+    tab.click("Send reply")
+    expect tab.is_visible("Keep this to 5,000 characters.") and office.numbers() == ([1], [])
+    tab.press_in("Your answer", "backspace")
+    tab.click("Send reply")
+    expect office.board().closed[0].stage is :closed(:replied(reply))
+      and reply.answer.text == "é".repeat(5_000)
+  })
+}

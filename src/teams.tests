@@ -1,5 +1,5 @@
 import random
-import test_tabs
+import test_tabs { css }
 import server/scenarios
 import ../share/wording { Wording }
 import ./account
@@ -25,6 +25,34 @@ test "new staff are asked for their team, and can change it later" with scenario
     tab.click("Save team")
     expect tia.send(Server.account.me()).team == "Appeals"
     expect tia.send(Server.teams.list()) == ["Appeals", "Payments"]
+  })
+}
+
+test "staff with no team can read a board, but not add to it" with scenarios, test_tabs {
+  play(() => {
+    office = Office(limit: 1)
+    office.ask(["Rent?"])
+    uma = invited("uma", :staff).0.open_tab("/claimants/{office.line_id}")
+    expect uma.texts(css("#open h3")) == ["Rent?"] and not uma.is_visible("We need question 1 too")
+    uma.type("Question", "Doctor?")
+    uma.click("Add to the line")
+    expect uma.is_visible("First choose your team, in your account.")
+    expect uma.value("Question") == "Doctor?" and office.numbers() == ([1], [])
+  })
+}
+
+test "someone who moves leaves their questions and the replies with their old team"
+    with scenarios, test_tabs {
+  play(() => {
+    office = Office(limit: 1)
+    office.ask(["Rent?", "Doctor?"])
+    office.ann.send(office.reply(1))
+    office.sam.send(Server.teams.choose("Appeals"))
+    tab = office.sam.open_tab("/")
+    expect tab.texts(css("h1")) == ["Appeals"] and tab.count(css("#to-read .entry")) == 0
+    tab.visit("/claimants/{office.line_id}")
+    expect tab.texts(css(".entry .badge")) == ["Payments", "Payments"]
+    expect tab.is_visible("We need question 2 too")
   })
 }
 
