@@ -18,7 +18,7 @@ import ./preferences
 import ./replies
 import ./samples { address, details }
 import ./teams
-import ./users { invited, joined, signed_in }
+import ./users { added, joined, signed_in }
 
 // This fails if a user can see or change what's another's, or use what's only for staff. It finds
 // each export by itself.
@@ -36,12 +36,12 @@ test "each route keeps users apart" with scenarios {
 test "only staff can tell what a member's email address is" with scenarios {
   set_time_limit(5m)
   two_worlds.run(play, worlds => {
-    (admin, (bo, _)) = (signed_in("admin"), invited("bo"))
+    (admin, (bo, _)) = (signed_in("admin"), added("bo"))
     _ = worlds.secretly_either(
       owner: admin,
       outsiders: [bo, anonymous()],
-      () => admin.post_call(Server.people.invite("Ann", "ann@example.com", :member)),
-      () => admin.post_call(Server.people.invite("Ann", "amy@example.com", :member)),
+      () => admin.post_call(Server.people.create_account("Ann", "ann@example.com", :member)),
+      () => admin.post_call(Server.people.create_account("Ann", "amy@example.com", :member)),
     )
 
     for outsider in [bo, anonymous()] { guess_wording(outsider, "a line", 1) }
@@ -50,8 +50,8 @@ test "only staff can tell what a member's email address is" with scenarios {
 
 // List what a lower role may use after `except`, so that a route that's added later is refused too.
 const only_for_admins = """
-  /_calls/people/* except /_calls/people/list /_calls/people/invite /_calls/people/withdraw
-  /_calls/people/set_disabled
+  /_calls/people/* except /_calls/people/list /_calls/people/create_account
+  /_calls/people/delete_account /_calls/people/set_disabled
   """
 
 // This is called for each of two users, on one server. If the test can't make an export work, it
@@ -59,8 +59,7 @@ const only_for_admins = """
 fn set_up_users(name: Str) -> Customer {
   (user, signed_out, admin) = (joined(name), joined("old-{name}"), signed_in("admin"))
   expect signed_out.post("/_calls/sign_out", "").status() == 204
-  ((clerk, _), (leaver, leaver_id)) =
-    (invited("clerk-{name}", :staff), invited("left-{name}", :staff))
+  ((clerk, _), (leaver, leaver_id)) = (added("clerk-{name}", :staff), added("left-{name}", :staff))
   line_id = add_line(clerk, user, name)
   helper = add_helper(user, line_id, "helper-{name}")
   _ = user.send(Server.more_time.add_week(line_id, 2, Seen.of(march(15))))
@@ -69,7 +68,7 @@ fn set_up_users(name: Str) -> Customer {
   _ = clerk.send(Server.clarifying.ask_again(line_id, 3, Wording { text: "Clearer for {name}" }))
   take_breaks(user, line_id)
   newcomers_line = clerk.send(Server.claimants.add(details("New", "new-{name}", "new-{name}")))
-  clerk.send(Server.claimants.invite_again(newcomers_line))
+  clerk.send(Server.claimants.send_new_link(newcomers_line))
   Customer {
     people: [copy user, copy helper],
     staff: [copy admin, copy clerk],  // They may see every user's data.

@@ -8,8 +8,8 @@ import server/jobs
 import server/mail
 import server/members
 import server/password_reset
-import ./invitations
 import ./mail_settings { Mailer }
+import ./password_links
 
 // Keeps someone from waiting for a mail that can't come.
 pub fn check_can_send() {
@@ -49,7 +49,7 @@ pub fn send_links<D: members.Database>(database: D) {
       database,
       code => link_text(site_url, code, "an hour"),
       subject: "Reset your password",
-      invitation_lifetime: invitations.lifetime,
+      invitation_lifetime: password_links.lifetime,
       invitation_text: code => link_text(site_url, code, "a week of being invited"),
       invitation_subject: "The benefits office has invited you to One Question at a Time",
     )

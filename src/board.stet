@@ -12,8 +12,8 @@ import ./clarifying
 import ./deliveries
 import ./following
 import ./history { Ending, ending_of, latest_first }
-import ./invitations
 import ./line { Details }
+import ./password_links
 import ./question { Deadline, Question }
 import ./shown
 import ./state { database, State }
@@ -96,7 +96,7 @@ fn board_of(db: State, accounts: Members, user: User, now: Now, line_id: Text) -
     helper: line.helper?.account?.name,
     helper_address,
     is_disabled: access.is_disabled(accounts, line.claimant_id),
-    has_invitation_expired: invitations.has_expired(db, accounts, line.claimant_id, now),
+    has_invitation_expired: password_links.has_expired(db, accounts, line.claimant_id, now),
     claimants_mail_failed_on: deliveries.failed_on(db, line_id, line.details.email),
     helpers_mail_failed_on: if helper_address is some(address) {
       deliveries.failed_on(db, line_id, address)

@@ -46,8 +46,9 @@ fn Scene.take_step(self, edit dice: Rng, step: Int) {
       change = Edit.of(board.details, Details { ..board.details, email: address(other) })
       try_to(@admin.post_call(Server.claimants.correct(board.line_id, change)))
     }
-    (2, _) => try_to(@admin.post_call(Server.people.invite("B", "{address(mailbox)}", role)))
-    (3, _) => try_to(@admin.post_call(Server.people.withdraw(id)))
+    (2, _) =>
+      try_to(@admin.post_call(Server.people.create_account("B", "{address(mailbox)}", role)))
+    (3, _) => try_to(@admin.post_call(Server.people.delete_account(id)))
     (4, _) => try_to(@admin.post_call(Server.people.set_role(id, role)))
     (5 | 6, some(board)) => {
       (claimant, helper) = (@sign_in(mailbox), @sign_in(other))
@@ -62,10 +63,10 @@ fn Scene.take_step(self, edit dice: Rng, step: Int) {
 // A step may be refused, but not by breaking one of the store's rules.
 fn try_to(reply: Reply) { expect reply.status() < 500 }
 
-// They first join or use their invitation, if they have to.
+// They first join or use their password link, if they have to.
 fn Scene.sign_in(self, mailbox: Str) -> TestClient {
   person = @account_at(mailbox) else return joined(mailbox)
-  if not person.is_invited { return signed_in(mailbox) }
+  if not person.needs_password { return signed_in(mailbox) }
   used_link(mailbox, link_codes(mailbox, @since).last() else panic("they've been sent a link"))
 }
 
@@ -86,7 +87,7 @@ fn Scene.check(self) {
     expect boards.count(it => it.details.email == board.details.email) == 1
     person = @account_at(mailbox) else panic("a claim's address has no account")
     expect person.role is :member
-    if not person.is_invited {
+    if not person.needs_password {
       expect signed_in(mailbox).send(Server.home.get()) is :claimant(desk)
         and desk.line_id == board.line_id
     }

@@ -11,9 +11,9 @@ import ./account
 import ./account_mail
 import ./calendar
 import ./deliveries
-import ./invitations
 import ./line { Details, Line, Reference }
 import ./notices
+import ./password_links
 import ./people
 import ./roles { Role }
 import ./rules
@@ -79,7 +79,7 @@ fn claimants_of(db: State, accounts: Members, user: User, now: Now) -> List<Clai
   db.lines.all().keys().filter_map(id => {
     line = try access.find_line(db, user, id, :manage)
     is_disabled = access.is_disabled(accounts, line.claimant_id)
-    has_expired = invitations.has_expired(db, accounts, line.claimant_id, now)
+    has_expired = password_links.has_expired(db, accounts, line.claimant_id, now)
     Claimant {
       id,
       name: line.details.name,
@@ -147,9 +147,10 @@ Correction is backend.Change {
     if line.limit is none {
       account_id = account_for(staff, edit db, edit tx, @line_id, details)
       if account_id != line.claimant_id {
-        // An invitation to the wrong address would open an account in the claimant's name.
-        if tx.members.get(line.claimant_id)?.invited == true {
-          people.remove_invitee(staff, edit db, edit tx, line.claimant_id)
+        // A link that went to the wrong address would open an account in the claimant's name.
+        if tx.members.get(line.claimant_id) is some(wrong)
+            and password_links.needs_password(wrong) {
+          password_links.delete_unused_account(staff, edit db, edit tx, line.claimant_id)
         }
 
         line.claimant_id = account_id
@@ -166,21 +167,24 @@ Correction is backend.Change {
 }
 
 // Does nothing while they have a link that works, so two people who press at once send one.
-export mutation invite_again(_: Staff, line_id: Text) -> After<NewInvitation, ()> {
+export mutation send_new_link(_: Staff, line_id: Text) -> After<NewLink, ()> {
   account_mail.check_can_send()
-  After(NewInvitation { line_id })
+  After(NewLink { line_id })
 }
 
-data NewInvitation { line_id: Text }
+data NewLink { line_id: Text }
 
-NewInvitation is backend.Change {
+NewLink is backend.Change {
   fn save(self, staff: Staff, edit db: State, edit tx: Tx) {
     id = access.line(db, User.of_staff(staff), @line_id, :manage).claimant_id
     claimant = tx.members.get(id) else panic("a claimant's account isn't deleted")
     if claimant.disabled { fail calls.invalid("Their account is disabled.") }
-    if not claimant.invited { fail calls.invalid("They can already sign in.") }
-    if invitations.has_expired(db, tx.members, id, tx.now) {
-      _ = invitations.send(staff, edit db, edit tx, claimant.name)
+    if not password_links.needs_password(claimant) {
+      fail calls.invalid("They can already sign in.")
+    }
+
+    if password_links.has_expired(db, tx.members, id, tx.now) {
+      _ = password_links.send(staff, edit db, edit tx, claimant.name)
     }
   }
 }
@@ -195,8 +199,8 @@ fn with_checked_reference(db: State, line_id: Str, typed: Details) -> Details {
   Details { ..typed, reference }
 }
 
-// Returns the id of the account that has the claimant's address. If there's none, or its invitation
-// hasn't been accepted, they're sent a new one, which is refused if it's disabled. Otherwise
+// Returns the id of the account that has the claimant's address. If there's none, or it still needs
+// a password, they're sent a link, which is refused if it's disabled. Otherwise
 // they're welcomed, if the claim is new to them.
 fn account_for(staff: Staff, edit db: State, edit tx: Tx, line_id: Str, details: Details) -> Text {
   address: Text = "{details.email}"
@@ -210,7 +214,7 @@ fn account_for(staff: Staff, edit db: State, edit tx: Tx, line_id: Str, details:
       fail calls.invalid("That's a staff account. Use their personal address.", field: "email")
     }
 
-    if not member.invited {
+    if not password_links.needs_password(member) {
       if own_line_id is none {
         deliveries.owe_welcome(edit db, line_id, details.email)
         notices.plan(edit db, tx, line_id, :new_claimant)
@@ -220,7 +224,7 @@ fn account_for(staff: Staff, edit db: State, edit tx: Tx, line_id: Str, details:
     }
   }
 
-  invited = invitations.send(staff, edit db, edit tx, address)
-  account.record(edit db, invited.id, details.name, invited.name)
-  invited.id
+  linked = password_links.send(staff, edit db, edit tx, address)
+  account.record(edit db, linked.id, details.name, linked.name)
+  linked.id
 }

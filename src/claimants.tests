@@ -9,11 +9,11 @@ import ./pages { texts_at }
 import ./preferences
 import ./reset
 import ./samples { details }
-import ./users { accepted, invited, joined }
+import ./users { added, chose_password, joined }
 
 test "staff add a claimant, who is invited by mail" with scenarios, test_tabs {
   play(() => {
-    (tab, since) = (invited("sam", :staff).0.open_tab("/claimants"), checkpoint())
+    (tab, since) = (added("sam", :staff).0.open_tab("/claimants"), checkpoint())
     expect tab.is_visible("There are no claimants yet.")
     tab.click("Add a claimant")
     tab.type("Full name", "Ann Lee")
@@ -24,13 +24,13 @@ test "staff add a claimant, who is invited by mail" with scenarios, test_tabs {
     tab.visit("/claimants")
     expect tab.texts(css("tbody td"))[..2] == ["Ann Lee", "AB1234"]
 
-    expect accepted("ann", since).send(Server.account.me()).name == "Ann Lee"
+    expect chose_password("ann", since).send(Server.account.me()).name == "Ann Lee"
   })
 }
 
 test "a claimant is added once, by staff, and never on a staff account" with scenarios {
   play(() => {
-    ((sam, _), ann) = (invited("sam", :staff), joined("ann"))
+    ((sam, _), ann) = (added("sam", :staff), joined("ann"))
     adding_ann = Server.claimants.add(details("Ann", "A1", "ann"))
     expect ann.send(adding_ann) fails e and e.kind is :forbidden
     _ = sam.send(adding_ann)
@@ -106,7 +106,7 @@ fn cells(office: Office) -> List<Text> { texts_at(office.tia, "/claimants", "tbo
 
 test "correcting an address ends the invitation that went to the wrong one" with scenarios {
   play(() => {
-    ((sam, _), since) = (invited("sam", :staff), checkpoint())
+    ((sam, _), since) = (added("sam", :staff), checkpoint())
     mistyped = details("Ann Lee", "A1", "anm")
     line_id = sam.send(Server.claimants.add(mistyped))
     wrong_code = mailed_code("anm", since)
@@ -114,13 +114,13 @@ test "correcting an address ends the invitation that went to the wrong one" with
       Server.claimants.correct(line_id, Edit.of(mistyped, details("Ann Lee", "A1", "ann")))
     )
     expect anonymous().send(Server.reset.set_password(wrong_code, "a-password")) fails _
-    expect accepted("ann", since).send(Server.account.me()).is_claimant
+    expect chose_password("ann", since).send(Server.account.me()).is_claimant
   })
 }
 
 test "a reference has up to 30 characters, and one has to be visible" with scenarios, test_tabs {
   play(() => {
-    tab = invited("sam", :staff).0.open_tab("/claimants")
+    tab = added("sam", :staff).0.open_tab("/claimants")
     tab.click("Add a claimant")
     tab.type("Full name", "Dee")
     tab.type("Email", "dee@example.com")
@@ -136,7 +136,7 @@ test "a reference has up to 30 characters, and one has to be visible" with scena
 test "correcting a name before the link is used mails a new link, and renames the account"
     with scenarios {
   play(() => {
-    ((sam, _), since) = (invited("sam", :staff), checkpoint())
+    ((sam, _), since) = (added("sam", :staff), checkpoint())
     saved = details("Dee", "D1", "dee")
     line_id = sam.send(Server.claimants.add(saved))
     first_code = mailed_code("dee", since)
@@ -144,7 +144,7 @@ test "correcting a name before the link is used mails a new link, and renames th
     wait_for_mail()
     expect mail_to("dee", since).size == 2
     expect anonymous().send(Server.reset.set_password(first_code, "a-password")) fails _
-    expect accepted("dee", since).send(Server.account.me()).name == "Dee Fox"
+    expect chose_password("dee", since).send(Server.account.me()).name == "Dee Fox"
   })
 }
 

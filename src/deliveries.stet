@@ -11,7 +11,7 @@ pub type Delivery = welcome_owed | taken(at: Moment) | failed(on: Date)
 // How a notice ended. One that's given up has been tried for days since `queued_at`.
 pub data Sending { address: Email, queued_at: Moment, was_taken: Bool }
 
-// For a claim that's put on an account that's already there, and so brings no invitation.
+// For a claim that's put on an account that's already there, and so brings no password link.
 pub fn owe_welcome(edit db: State, line_id: Str, address: Email) {
   db.deliveries.put((line_id, "{address}"), :welcome_owed)
 }

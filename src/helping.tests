@@ -9,7 +9,7 @@ import ./pages { join_by_form }
 import ./people
 import ./preferences
 import ./samples { address, details }
-import ./users { accepted, joined }
+import ./users { chose_password, joined }
 
 with scenarios, test_tabs
 
@@ -108,7 +108,7 @@ test "a carer whose address was first put on the claim doesn't sign as the claim
   play(() => {
     (office, since) = (Office(), checkpoint())
     office.move_claim("bo")
-    bo = accepted("bo", since)
+    bo = chose_password("bo", since)
     office.move_claim("ann")
     help_as(office, bo, "Bo Chan")
     expect office.signatures() == ["Bo Chan (helper)"]
@@ -116,18 +116,19 @@ test "a carer whose address was first put on the claim doesn't sign as the claim
 }
 
 // Each way that Bo can come by an account, and only the first has him name it.
-type Origin = joins | is_invited | has_own_claim | had_anns_claim
+type Origin = joins | is_added | has_own_claim | had_anns_claim
 
 fn bos_account(office: Office, origin: Origin) -> TestClient {
   since = checkpoint()
   match origin {
     :joins => return joined("bo")
-    :is_invited => office.sam.send(Server.people.invite("Ann's carer", "bo@example.com", :member))
+    :is_added =>
+      office.sam.send(Server.people.create_account("Ann's carer", "bo@example.com", :member))
     :has_own_claim => _ = office.sam.send(Server.claimants.add(details("Bob Chen", "B1", "bo")))
     :had_anns_claim => office.move_claim("bo")
   }
 
-  bo = accepted("bo", since)
+  bo = chose_password("bo", since)
   office.move_claim("ann")
   bo
 }

@@ -16,7 +16,7 @@ import server/saved_state
 import ./access
 import ./breaks
 import ./harms  // so that it's proved
-import ./invitations
+import ./password_links
 import ./people
 import ./routes
 import ./secrets  // so that it's proved
@@ -34,8 +34,8 @@ claim never uses private_rows.read_as except [
   state.State.invariants,
 ]
 
-// Staff are told whether a link still works, so each has to be noted as it's sent.
-claim never uses password_reset.invite except [invitations.send]
+// Staff are told whether a password link still works, so each has to be noted as it's sent.
+claim never uses password_reset.invite except [password_links.send]
 
 fn main() {
   system.private_file_modes()  // so that this machine's other users can't read what it saves

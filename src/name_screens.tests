@@ -16,7 +16,7 @@ import ./people
 import ./samples { address, details }
 import ./state { UserName }
 import ./teams
-import ./users { accepted, joined, signed_in }
+import ./users { chose_password, joined, signed_in }
 
 with scenarios, test_tabs
 
@@ -68,8 +68,8 @@ fn look(tab: BrowserTab, tags: [Str]) {
 
 fn awkward_colleague(edit dice: Rng, mailbox: Str, team: Str) -> TestClient {
   (since, name) = (checkpoint(), awkward_name(edit dice, mailbox))
-  signed_in("admin").send(Server.people.invite(name, "{mailbox}@example.com", :staff))
-  colleague = accepted(mailbox, since)
+  signed_in("admin").send(Server.people.create_account(name, "{mailbox}@example.com", :staff))
+  colleague = chose_password(mailbox, since)
   colleague.send(Server.teams.choose(awkward_name(edit dice, team)))
   colleague
 }
@@ -82,7 +82,7 @@ test "no name disturbs the words around it, on any screen" (seed: u64) {
       (awkward_colleague(edit dice, "sam", "pay"), awkward_colleague(edit dice, "tia", "care"))
     since = checkpoint()
     line_id = sam.send(Server.claimants.add(details(awkward_name(edit dice, "ann"), "A1", "ann")))
-    (office, bo) = (Office { sam, tia, ann: accepted("ann", since), line_id }, joined("bo"))
+    (office, bo) = (Office { sam, tia, ann: chose_password("ann", since), line_id }, joined("bo"))
     office.ask(["1?", "2?", "3?", "4?", "5?", "6?"])
 
     look_at_claimants_side(office, bo, awkward_name(edit dice, "bo"))

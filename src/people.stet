@@ -12,8 +12,8 @@ import ./account
 import ./account { UserName }
 import ./account_mail
 import ./calendar
-import ./invitations
 import ./notices
+import ./password_links
 import ./roles
 import ./roles { Role }
 import ./saving
@@ -36,7 +36,7 @@ pub data Person {
   name: Text,
   email: Text,
   role: Role,
-  is_invited: Bool,
+  needs_password: Bool,
   is_disabled: Bool,
   may_change: Bool,
 }
@@ -49,44 +49,42 @@ export query list(staff: Staff) -> List<Person> {
     name: account.name_of(database.state(), member.id),
     email: member.name,
     role: roles.with_rank(member.role),
-    is_invited: member.invited,
+    needs_password: password_links.needs_password(member),
     is_disabled: member.disabled,
     may_change: member.role < staff.role
       or (member.role == staff.role and staff.role >= Role.admin.rank() and member.id != staff.id),
   })
 }
 
-// Adds a member, and mails them a link. Until they've used it, inviting them again sends a new one.
+// Mails its owner a password link. Until they've used that, doing this again sends a new one.
 // Checking the mail settings needs a port, which a transaction can't use. So this returns `After`,
-// and Invitation's `save` is the transaction.
-export mutation invite(_: Staff, name: UserName, email: Text, role: Role) -> After<Invitation, ()> {
+// and NewAccount's `save` is the transaction.
+export mutation create_account(
+  _: Staff,
+  name: UserName,
+  email: Text,
+  role: Role,
+) -> After<NewAccount, ()> {
   account_mail.check_can_send()
-  After(Invitation { name, email, role })
+  After(NewAccount { name, email, role })
 }
 
-data Invitation { name: UserName, email: Text, role: Role }
+data NewAccount { name: UserName, email: Text, role: Role }
 
-Invitation is backend.Change {
+NewAccount is backend.Change {
   fn save(self, staff: Staff, edit db: State, edit tx: Tx) {
     if @role is not :member { roles.check_at_least(staff.role, :admin) }
-    member = invitations.send(staff, edit db, edit tx, @email)
+    member = password_links.send(staff, edit db, edit tx, @email)
     access.check_may_have(db, member.id, @role)
     members.set_role(edit tx, member.id, @role.rank(), members.as_staff(staff), database)
     account.record(edit db, member.id, @name, member.name)
   }
 }
 
-// Removes someone who hasn't accepted, which ends their link and frees their address.
-export mutation withdraw(staff: Staff, edit db: State, edit tx: Tx, id: Text) {
+// Only an account that still needs a password can be deleted.
+export mutation delete_account(staff: Staff, edit db: State, edit tx: Tx, id: Text) {
   access.check_may_delete(db, id)
-  remove_invitee(staff, edit db, edit tx, id)
-}
-
-pub fn remove_invitee(staff: Staff, edit db: State, edit tx: Tx, id: Str) {
-  members.withdraw_invitation(edit tx, id, members.as_staff(staff), database)
-  db.names.remove(id)
-  db.addresses.remove(id)
-  db.invitations.remove(id)
+  password_links.delete_unused_account(staff, edit db, edit tx, id)
 }
 
 export mutation set_role(staff: Staff, edit db: State, edit tx: Tx, id: Text, role: Role) {
@@ -111,8 +109,8 @@ export mutation set_disabled(
     members.enable(edit tx, id, members.as_staff(staff), database)
     if was_disabled and access.own_line_id(db, id) is some(line_id) {
       // Disabling them ended any link that they had.
-      if tx.members.get(id) is some(claimant) and claimant.invited {
-        _ = invitations.send(staff, edit db, edit tx, claimant.name)
+      if tx.members.get(id) is some(claimant) and password_links.needs_password(claimant) {
+        _ = password_links.send(staff, edit db, edit tx, claimant.name)
       }
 
       resume_line(staff, edit db, tx, line_id)

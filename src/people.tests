@@ -8,7 +8,7 @@ import ./main { play }
 import ./office { Office }
 import ./people
 import ./samples { address, details }
-import ./users { accepted, id_of, invited, joined, signed_in }
+import ./users { added, chose_password, id_of, joined, signed_in }
 
 test "an admin invites someone as staff, demotes them, and disables them"
     with scenarios, test_tabs {
@@ -20,7 +20,7 @@ test "an admin invites someone as staff, demotes them, and disables them"
     office.type("Their role", "staff")
     office.click("Invite")
 
-    ann = accepted("ann", since)
+    ann = chose_password("ann", since)
     expect ann.send(Server.people.list()).size == 2
     office.click("Make ann@example.com member")
     expect ann.send(Server.people.list()) fails e and e.kind is :forbidden
@@ -31,8 +31,8 @@ test "an admin invites someone as staff, demotes them, and disables them"
 
 test "staff can't give a role, or change their equals or an admin" with scenarios {
   play(() => {
-    ((ann, _), _) = (invited("ann", :staff), invited("bo", :staff))
-    inviting = Server.people.invite("cy", "cy@example.com", :staff)
+    ((ann, _), _) = (added("ann", :staff), added("bo", :staff))
+    inviting = Server.people.create_account("cy", "cy@example.com", :staff)
     expect ann.send(inviting) fails e and e.kind is :forbidden
     for person in ann.send(Server.people.list()) {
       expect ann.send(Server.people.set_disabled(person.id, true)) fails e and e.kind is :forbidden
@@ -42,7 +42,7 @@ test "staff can't give a role, or change their equals or an admin" with scenario
 
 test "an admin can disable another, even the first, but not themselves" with scenarios {
   play(() => {
-    ((ann, ann_id), first) = (invited("ann", :admin), signed_in("admin"))
+    ((ann, ann_id), first) = (added("ann", :admin), signed_in("admin"))
     ann.send(Server.people.set_disabled(id_of(ann, "admin"), true))
     expect first.send(Server.people.list()) fails e and e.kind is :signed_out
     expect ann.send(Server.people.set_disabled(ann_id, true)) fails e and e.kind is :forbidden
@@ -55,19 +55,19 @@ test "a claimant's or a helper's account can't be made staff" with scenarios {
     _ = (office.helper("bo"), office.sam.send(Server.claimants.add(details("Cy", "C1", "cy"))))
     expect admin.send(Server.people.set_role(id_of(admin, each("ann", "bo")), :staff)) fails e
       and e.message.contains("work address")
-    expect admin.send(Server.people.invite("Cy", "cy@example.com", :staff)) fails e
+    expect admin.send(Server.people.create_account("Cy", "cy@example.com", :staff)) fails e
       and e.message.contains("work address")
   })
 }
 
 test "staff can delete an unused invitation, unless it's a claimant's" with scenarios {
   play(() => {
-    ((sam, _), since) = (invited("sam", :staff), checkpoint())
+    ((sam, _), since) = (added("sam", :staff), checkpoint())
     _ = sam.send(Server.claimants.add(details("Ann Lee", "A1", "ann")))
-    sam.send(Server.people.invite("Bo", "bo@example.com", :member))
-    sam.send(Server.people.withdraw(id_of(sam, "bo")))
-    expect sam.send(Server.people.withdraw(id_of(sam, "ann"))) fails e and e.kind is :invalid
-    expect accepted("ann", since).send(Server.account.me()).is_claimant
+    sam.send(Server.people.create_account("Bo", "bo@example.com", :member))
+    sam.send(Server.people.delete_account(id_of(sam, "bo")))
+    expect sam.send(Server.people.delete_account(id_of(sam, "ann"))) fails e and e.kind is :invalid
+    expect chose_password("ann", since).send(Server.account.me()).is_claimant
   })
 }
 

@@ -74,7 +74,7 @@ pub type State {
   pub names: store.Table<Text, UserName> = store.Table(),
   pub addresses: store.Table<Text, Text> = store.Table(),  // in lower case, as an Email is
   pub teams: store.Table<Text, TeamName> = store.Table(),  // by the user id of a member of staff
-  pub invitations: store.Table<Text, Moment> = store.Table(),  // when their latest link was sent
+  pub password_links: store.Table<Text, Moment> = store.Table(),  // when their latest was sent
 
   // By the line's id, which is also the row's owner.
   pub lines: Lines = store.Table(),
@@ -96,7 +96,7 @@ pub type State {
   pub deliveries: store.Table<(Text, Text), Delivery> = store.Table(),
 }
 
-pub State is store.Tables
+pub State is store.Tables { password_links as "invitations" }
 
 pub const database = saved_state.Database<State>.new()
 
@@ -125,7 +125,7 @@ pub State is saved_state.Stored {
       names,
       addresses,
       teams,
-      invitations: _,
+      password_links: _,
       lines,
       closed,
       follows,

@@ -7,12 +7,12 @@ import ./asking
 import ./home
 import ./main { play }
 import ./office { Office }
-import ./users { colleague, invited }
+import ./users { added, colleague }
 
 test "new staff are asked for their team, and can change it later" with scenarios, test_tabs {
   play(() => {
     _ = colleague("sam", "Payments")
-    (tia, _) = invited("tia", :staff)
+    (tia, _) = added("tia", :staff)
     tab = tia.open_tab("/")
     expect tab.is_visible("Which team are you in?")
     tab.type("Your team", " payments ")
@@ -32,7 +32,7 @@ test "staff with no team can read a board, but not add to it" with scenarios, te
   play(() => {
     office = Office(limit: 1)
     office.ask(["Rent?"])
-    uma = invited("uma", :staff).0.open_tab("/claimants/{office.line_id}")
+    uma = added("uma", :staff).0.open_tab("/claimants/{office.line_id}")
     expect uma.texts(css("#open h3")) == ["Rent?"] and not uma.is_visible("We need question 1 too")
     uma.type("Question", "Doctor?")
     uma.click("Add to the line")

@@ -20,7 +20,7 @@ pub fn signed_in(name: Str) -> TestClient {
 
 // Returns someone who has created their own account.
 pub fn joined(name: Str) -> TestClient {
-  if not anyone_may_join { return invited(name).0 }
+  if not anyone_may_join { return added(name).0 }
   since = checkpoint()
   _ = post_join(name, none)
   as_user(name).with_login(post_join(name, mailed_code(name, since)))
@@ -37,20 +37,20 @@ pub fn used_link(name: Str, code: Text) -> TestClient {
 }
 
 // The same, by the newest link that has been mailed to them.
-pub fn accepted(name: Str, since: Checkpoint) -> TestClient {
+pub fn chose_password(name: Str, since: Checkpoint) -> TestClient {
   used_link(name, mailed_code(name, since))
 }
 
-// Returns someone whom the admin has invited, and their account's id.
-pub fn invited(name: Str, role: Role = :member) -> (TestClient, Text) {
+// Returns someone whose account the admin has created, and their account's id.
+pub fn added(name: Str, role: Role = :member) -> (TestClient, Text) {
   (admin, since) = (signed_in("admin"), checkpoint())
-  admin.send(Server.people.invite(name, "{name}@example.com", role))
-  (accepted(name, since), id_of(admin, name))
+  admin.send(Server.people.create_account(name, "{name}@example.com", role))
+  (chose_password(name, since), id_of(admin, name))
 }
 
 // Returns a new member of staff who has chosen their team.
 pub fn colleague(name: Str, team: TeamName) -> TestClient {
-  (client, _) = invited(name, :staff)
+  (client, _) = added(name, :staff)
   client.send(Server.teams.choose(team))
   client
 }

@@ -34,7 +34,7 @@ test "someone who already has an account is mailed once to choose a limit" {
   })
 }
 
-// Cy has no account, so he's sent invitations instead.
+// Cy has no account, so he's sent password links instead.
 const names: List<Text> = ["ann", "bo", "cy"]
 
 test "whoever a claim comes to is asked to start once, as soon as they can sign in" (seed: u64) {

@@ -34,6 +34,14 @@ def wait_for_log(pattern):
     raise SystemExit(f"the server never logged {pattern}")
 
 
+# Returns someone who has used the password link that was mailed to this address.
+def chose_password(address):
+    person, code = Person(), wait_for_log(rf"(?s){re.escape(address)}.*?/reset#([\w-]+)")[1]
+    person.call("reset/set_password", code=code, password=PASSWORD)
+    person.call("account/sign_in", email=address, password=PASSWORD)
+    return person
+
+
 @contextlib.contextmanager
 def serving():
     settings = {"ADMIN_EMAIL": "admin@example.com", "ADMIN_PASSWORD": PASSWORD, "SMTP": "log"}

@@ -2,7 +2,7 @@
 # Reads a helper's signature from left to right, by where Chromium draws each of its characters.
 import json, os, re
 import chromium
-from built_server import PASSWORD, URL, Person, serving, wait_for_log
+from built_server import PASSWORD, URL, Person, chose_password, serving
 
 # Each name, and its letters as they should be drawn from left to right.
 NAMES = {
@@ -36,13 +36,6 @@ def check_drawn(browser, person, path, selector, pattern):
     assert re.fullmatch(pattern, drawn), f"{path} reads {drawn!r}, and not {pattern!r}"
 
 
-def invited(address):
-    person, code = Person(), wait_for_log(rf"(?s){re.escape(address)}.*?/reset#([\w-]+)")[1]
-    person.call("reset/set_password", code=code, password=PASSWORD)
-    person.call("account/sign_in", email=address, password=PASSWORD)
-    return person
-
-
 if not chromium.PATH:
     with open(os.environ["SKIP_FILE"], "w") as reason:
         reason.write("Chromium isn't installed")
@@ -52,14 +45,14 @@ with serving(), chromium.running() as browser:
     sam = Person()
     sam.call("account/sign_in", email="admin@example.com", password=PASSWORD)
     sam.call("teams/choose", team="Payments")
-    sam.call("people/invite", name="Bo", email="bo@example.com", role="member")
-    bo = invited("bo@example.com")
+    sam.call("people/create_account", name="Bo", email="bo@example.com", role="member")
+    bo = chose_password("bo@example.com")
 
     for i, (name, letters) in enumerate(NAMES.items()):
         details = {"name": "Ann Lee", "reference": f"A{i}", "email": f"ann{i}@example.com"}
         line_id = sam.call("claimants/add", details=details)
         sam.call("asking/ask", line_id=line_id, wording={"text": "Please send your tenancy agreement."})
-        ann = invited(details["email"])
+        ann = chose_password(details["email"])
         ann.call("preferences/set_limit", limit=1)
         ann.call("helpers/invite", email="bo@example.com")
         bo.call("helpers/accept", line_id=line_id, name=name)

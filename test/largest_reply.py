@@ -2,19 +2,18 @@
 # Sends the largest reply that's allowed to the built server, reads it back, and checks that a larger
 # file is refused.
 import json, urllib.error
-from built_server import PASSWORD, Person, serving, wait_for_log
+from built_server import PASSWORD, Person, chose_password, serving
 
 LARGEST_FILE = 10_000_000
 
 with serving():
-    staff, ann = Person(), Person()
+    staff = Person()
     staff.call("account/sign_in", email="admin@example.com", password=PASSWORD)
     staff.call("teams/choose", team="Payments")
     details = {"name": "Ann Lee", "reference": "A1", "email": "ann@example.com"}
     line_id = staff.call("claimants/add", details=details)
     staff.call("asking/ask", line_id=line_id, wording={"text": "é" * 300, "why": "é" * 600})
-    ann.call("reset/set_password", code=wait_for_log(r"/reset#([\w-]+)")[1], password=PASSWORD)
-    ann.call("account/sign_in", email="ann@example.com", password=PASSWORD)
+    ann = chose_password("ann@example.com")
     ann.call("preferences/set_limit", limit=1)
 
     files = [b"%PDF-1.7".ljust(LARGEST_FILE, filler) for filler in (b"a", b"b", b"c")]

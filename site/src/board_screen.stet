@@ -93,7 +93,7 @@ view OpenQuestions(board: Board) {
         </span>
       </p>
     } else if board.has_invitation_expired {
-      <ExpiredInvitation line_id={board.line_id}/>
+      <ExpiredLink line_id={board.line_id}/>
     } else if board.limit is none {
       <p class="alert">"Nothing reaches them until they've signed in and chosen their limit."</p>
     } else if board.open.is_empty() {
@@ -108,7 +108,7 @@ view OpenQuestions(board: Board) {
   </section>
 }
 
-view ExpiredInvitation(line_id: Text) {
+view ExpiredLink(line_id: Text) {
   <div class="alert warning row">
     <span>
       <strong>"Invitation expired"</strong>
@@ -116,7 +116,7 @@ view ExpiredInvitation(line_id: Text) {
     </span>
     <button
       on.click={
-        await Server.claimants.invite_again(line_id)
+        await Server.claimants.send_new_link(line_id)
         toasts.show("A new invitation is on its way.", kind: :success)
       }
     >

@@ -34,14 +34,14 @@ view PeopleScreen() at "/people" in Shell {
         }
       }
     </DataTable>
-    <InviteForm is_admin={@me.is_admin}/>
+    <NewAccountForm is_admin={@me.is_admin}/>
   </div>
 }
 
 view RoleCell(person: Person) {
   <div class="row">
     {person.role.name}
-    if person.is_invited { <span class="badge">"Invited"</span> }
+    if person.needs_password { <span class="badge">"Invited"</span> }
     if person.is_disabled { <span class="badge danger">"Disabled"</span> }
   </div>
 }
@@ -66,11 +66,11 @@ view Changes(person: Person, is_admin: Bool) {
     >
       {@verb}
     </button>
-    if person.is_invited {
+    if person.needs_password {
       <button
         class="small"
         aria-label="Delete {person.email}"
-        on.click={await Server.people.withdraw(person.id)}
+        on.click={await Server.people.delete_account(person.id)}
       >
         "Delete"
       </button>
@@ -78,11 +78,11 @@ view Changes(person: Person, is_admin: Bool) {
   </div>
 }
 
-view InviteForm(is_admin: Bool) {
+view NewAccountForm(is_admin: Bool) {
   <form
     class="card"
     on.submit={
-      await Server.people.invite(form)
+      await Server.people.create_account(form)
       form.reset()
     }
   >

@@ -1,4 +1,4 @@
-// A form that asks for a link by email, and the form that a reset link or an invitation opens.
+// A form that asks for a link by email, and the form that such a link opens.
 import router
 import ../../src/reset
 import ./layout { Field, Doorway }

@@ -37,7 +37,7 @@ fn Dee.codes(self) -> List<Text> {
 }
 
 fn Dee.choose_password(self) -> TestClient {
-  used_link(@mailbox, @codes().last() else panic("she has been invited"))
+  used_link(@mailbox, @codes().last() else panic("she has been sent a link"))
 }
 
 // Her status in the table, whether her board says that her invitation has expired, and whether it
@@ -106,7 +106,7 @@ test "two people who send another at once send one, and none goes to someone who
     dee = Dee()
     wait(24h * 8)
     (staff, inviting) =
-      ([dee.office.sam, dee.office.tia], Server.claimants.invite_again(dee.line_id))
+      ([dee.office.sam, dee.office.tia], Server.claimants.send_new_link(dee.line_id))
     simulate(only: [], () => {
       expect tasks.map_index(2, i => staff[i].post_call(inviting).status()) == [200, 200]
       wait(1m)
@@ -116,7 +116,7 @@ test "two people who send another at once send one, and none goes to someone who
 
     staff[0].send(dee.office.disabling("dee"))
     expect staff[0].send(inviting) fails e and e.message == "Their account is disabled."
-    expect staff[0].send(Server.claimants.invite_again(dee.office.line_id)) fails e
+    expect staff[0].send(Server.claimants.send_new_link(dee.office.line_id)) fails e
       and e.message == "They can already sign in."
   })
 }
@@ -126,7 +126,7 @@ test "an invitation counts as expired after just a week, or if an earlier releas
   var db = State {}, tx = saved_state.fake_tx("sam", sent_at)
   id = password_reset.invite(edit tx, "dee@example.com", members.allowed_by_app(), database).id
   expect has_expired(db, tx.members, id, sent_at)
-  db.invitations.put(id, sent_at)
+  db.password_links.put(id, sent_at)
   expect not has_expired(db, tx.members, id, march(8).start_of_day() - 1ms)
   expect has_expired(db, tx.members, id, march(8).start_of_day())
 }
@@ -172,7 +172,7 @@ fn Dee.take_step(edit self, edit dice: Rng, edit is_disabled: Bool) {
       )
       is_disabled = false  // It's a new account.
     }
-    5 => _ = sam.post_call(Server.people.invite("Dee", email, :member))
+    5 => _ = sam.post_call(Server.people.create_account("Dee", email, :member))
     6 => anonymous().send(Server.reset.send_link(email))
     7 => signed_in("admin").send(Server.people.set_role(id_of(sam, @mailbox), :member))
     8 => {
