@@ -6,13 +6,13 @@ import ../share/answer { Answer }
 import ../share/wording { Wording }
 import ./asking
 import ./breaks
-import ./claimants
 import ./clarifying
 import ./days { march }
 import ./harms { guess_wording }
 import ./helpers
 import ./main { play }
 import ./more_time
+import ./onboarding
 import ./people
 import ./preferences
 import ./replies
@@ -67,14 +67,15 @@ fn set_up_users(name: Str) -> Customer {
   helper.send(Server.replies.send(line_id, 3, unclear, Uploads { files: [] }))
   _ = clerk.send(Server.clarifying.ask_again(line_id, 3, Wording { text: "Clearer for {name}" }))
   take_breaks(user, line_id)
-  newcomers_line = clerk.send(Server.claimants.add(details("New", "new-{name}", "new-{name}")))
-  clerk.send(Server.claimants.send_new_link(newcomers_line))
+  newcomers_line = clerk.send(Server.onboarding.add(details("New", "new-{name}", "new-{name}")))
+  clerk.send(Server.onboarding.send_new_link(newcomers_line))
   Customer {
     people: [copy user, copy helper],
     staff: [copy admin, copy clerk],  // They may see every user's data.
     staff_only: [
       "/_calls/people/*", "/_calls/asking/*", "/_calls/board/*", "/_calls/claimants/*",
-      "/_calls/clarifying/*", "/_calls/following/*", "/_calls/teams/*", "/_calls/withdrawing/*",
+      "/_calls/clarifying/*", "/_calls/following/*", "/_calls/onboarding/*",
+      "/_calls/teams/*", "/_calls/withdrawing/*",
     ],
     refused: [(signed_out, "/_calls/account/me"), (clerk, only_for_admins)],
     leavers: [
@@ -87,7 +88,7 @@ fn set_up_users(name: Str) -> Customer {
 // Gives the user a line with four questions, of which they've answered the first.
 fn add_line(clerk: TestClient, user: TestClient, name: Str) -> Text {
   clerk.send(Server.teams.choose("Payments"))
-  line_id = clerk.send(Server.claimants.add(details(name, name, name)))
+  line_id = clerk.send(Server.onboarding.add(details(name, name, name)))
   user.send(Server.preferences.set_limit(2))
   for number in 1..=4 {
     _ = clerk.send(Server.asking.ask(line_id, Wording { text: "Question {number} for {name}" }))

@@ -11,7 +11,6 @@ import ./account
 import ./asking
 import ./board
 import ./breaks { ShownBreak }
-import ./claimants
 import ./clarifying
 import ./days { march }
 import ./desk
@@ -24,6 +23,7 @@ import ./main { play }
 import ./model { Call, Item, Model, OnPage, Who }
 import ./more_time
 import ./office { Office }
+import ./onboarding
 import ./people
 import ./preferences
 import ./question { Deadline }
@@ -189,7 +189,7 @@ fn Scene.post(self, who: Who, call: Call) -> Reply {
     :mark_done(number) => client.post_call(Server.following.mark_done(id, number))
     :rename(name) => {
       change = Edit.of(details(@model.name, "A1", "ann"), details(name, "A1", "ann"))
-      client.post_call(Server.claimants.correct(id, change))
+      client.post_call(Server.onboarding.correct(id, change))
     }
     :set_disabled(is_disabled) =>
       client.post_call(Server.people.set_disabled(id_of(@client(:sam), "ann"), is_disabled))

@@ -5,12 +5,12 @@ import server/scenarios { TestClient, becomes_true, wait }
 import ../share/wording { Wording }
 import ./asking
 import ./breaks { Case, on_break }
-import ./claimants
 import ./days { date, march, wait_until }
 import ./following
 import ./helpers
 import ./main { play }
 import ./office { Office }
+import ./onboarding
 import ./pages { texts_at }
 import ./preferences
 import ./samples { address, details }
@@ -209,7 +209,7 @@ test "the table has the day back, with any \"Can't sign in\" beside it, and filt
   play(() => {
     office = on_break(march(19)).office
     _ = joined("cy")
-    _ = office.sam.send(Server.claimants.add(details("Cy", "C1", "cy")))
+    _ = office.sam.send(Server.onboarding.add(details("Cy", "C1", "cy")))
     is_disabled = each(false, true)
     if is_disabled { office.sam.send(office.disabling("ann")) }
     tab = office.sam.open_tab("/claimants")
@@ -232,7 +232,7 @@ test "an inbox lists those on a break whose answer the team still needs, soonest
     bo.send(office.reply(1))
     for (name, back_on) in [("cy", 26), ("di", 12)] {
       claimant = joined(name)
-      line_id = office.sam.send(Server.claimants.add(details(name, name, name)))
+      line_id = office.sam.send(Server.onboarding.add(details(name, name, name)))
       claimant.send(Server.preferences.set_limit(1))
       _ = office.sam.send(Server.asking.ask(line_id, Wording { text: "Rent?" }))
       claimant.send(Server.breaks.start(line_id, march(back_on), Seen.of(march(5))))
@@ -260,7 +260,7 @@ test "a helper's list says who is on a break, until the day back begins" {
   play(() => {
     Case { office, bo } = on_break(march(19))
     cy = joined("cy")
-    line_id = office.sam.send(Server.claimants.add(details("Cy", "C1", "cy")))
+    line_id = office.sam.send(Server.onboarding.add(details("Cy", "C1", "cy")))
     cy.send(Server.preferences.set_limit(1))
     cy.send(Server.helpers.invite(address("bo")))
     bo.send(Server.helpers.accept(line_id, "bo"))

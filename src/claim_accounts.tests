@@ -9,6 +9,7 @@ import ./home
 import ./line { Details }
 import ./mailbox { link_codes }
 import ./main { play }
+import ./onboarding
 import ./people { Person }
 import ./preferences
 import ./roles { Role }
@@ -41,10 +42,10 @@ fn Scene.take_step(self, edit dice: Rng, step: Int) {
   (id, role) = (@account_at(mailbox)?.id else "", Role.all[dice.below(2)])
   claim_there = @boards().first_where(it => it.details.email == address(mailbox))
   match (dice.below(8), claim_there) {
-    (0, _) => try_to(@admin.post_call(Server.claimants.add(details("A", "A{step}", mailbox))))
+    (0, _) => try_to(@admin.post_call(Server.onboarding.add(details("A", "A{step}", mailbox))))
     (1, some(board)) => {
       change = Edit.of(board.details, Details { ..board.details, email: address(other) })
-      try_to(@admin.post_call(Server.claimants.correct(board.line_id, change)))
+      try_to(@admin.post_call(Server.onboarding.correct(board.line_id, change)))
     }
     (2, _) =>
       try_to(@admin.post_call(Server.people.create_account("B", "{address(mailbox)}", role)))

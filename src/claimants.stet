@@ -1,24 +1,14 @@
-// The office's list of claimants, and adding to it.
-import calls { Edit }
+// The office's table of claimants.
 import fields
 import time { Date }
-import server/backend { After, Now, Request, Staff, Tx, User }
+import server/backend { Now, Request, Staff, User }
 import server/members { Members }
-import server/private_rows { Private }
 import server/saved_state
 import ./access
-import ./account
-import ./account_mail
 import ./calendar
-import ./deliveries
-import ./line { Details, Line, Reference }
-import ./notices
+import ./line { Line }
 import ./password_links
-import ./people
-import ./roles { Role }
 import ./rules
-import ./saving { save_line }
-import ./spelling
 import ./state { database, State }
 
 pub table Status | label: Str {
@@ -107,124 +97,4 @@ fn status_of(line: Line, is_disabled: Bool, has_expired: Bool, today: Date) -> S
   if has_expired { return :expired }
   limit = line.limit else return :not_started
   if line.open.size >= limit { :at_limit } else { :has_room }
-}
-
-// Opens a line for the account that has this address, and returns the line's id.
-export mutation add(_: Staff, details: Details) -> After<NewClaimant, Text> {
-  account_mail.check_can_send()
-  After(NewClaimant { details })
-}
-
-data NewClaimant { details: Details }
-
-NewClaimant is backend.Change {
-  fn save(self, staff: Staff, edit db: State, edit tx: Tx) -> Text {
-    line_id = tx.new_id()
-    details = with_checked_reference(db, line_id, @details)
-    claimant_id = account_for(staff, edit db, edit tx, line_id, details)
-    db.lines.insert(line_id, Private(line_id, Line { claimant_id, details }))
-    line_id
-  }
-}
-
-// The address can only be changed until the claimant has started. Otherwise staff could hand the
-// line to an account of their own, and reply as the claimant.
-export mutation correct(
-  _: Staff,
-  line_id: Text,
-  change: Edit<Details>,
-) -> After<Correction, Details> {
-  account_mail.check_can_send()
-  After(Correction { line_id, change })
-}
-
-data Correction { line_id: Text, change: Edit<Details> }
-
-Correction is backend.Change {
-  fn save(self, staff: Staff, edit db: State, edit tx: Tx) -> Details {
-    var line = access.line(db, User.of_staff(staff), @line_id, :manage)
-    details = with_checked_reference(db, @line_id, @change.over(line.details))
-    if line.limit is none {
-      account_id = account_for(staff, edit db, edit tx, @line_id, details)
-      if account_id != line.claimant_id {
-        // A link that went to the wrong address would open an account in the claimant's name.
-        if tx.members.get(line.claimant_id) is some(wrong)
-            and password_links.needs_password(wrong) {
-          password_links.delete_unused_account(staff, edit db, edit tx, line.claimant_id)
-        }
-
-        line.claimant_id = account_id
-        line.shows_count = false  // That was someone else's choice.
-      }
-    } else if details.email != line.details.email {
-      fail calls.invalid("They've started, so their address can't be changed.", field: "email")
-    }
-
-    line.details = details
-    save_line(edit db, tx, @line_id, line)
-    details
-  }
-}
-
-// Does nothing while they have a link that works, so two people who press at once send one.
-export mutation send_new_link(_: Staff, line_id: Text) -> After<NewLink, ()> {
-  account_mail.check_can_send()
-  After(NewLink { line_id })
-}
-
-data NewLink { line_id: Text }
-
-NewLink is backend.Change {
-  fn save(self, staff: Staff, edit db: State, edit tx: Tx) {
-    id = access.line(db, User.of_staff(staff), @line_id, :manage).claimant_id
-    claimant = tx.members.get(id) else panic("a claimant's account isn't deleted")
-    if claimant.disabled { fail calls.invalid("Their account is disabled.") }
-    if not password_links.needs_password(claimant) {
-      fail calls.invalid("They can already sign in.")
-    }
-
-    if password_links.has_expired(db, tx.members, id, tx.now) {
-      _ = password_links.send(staff, edit db, edit tx, claimant.name)
-    }
-  }
-}
-
-fn with_checked_reference(db: State, line_id: Str, typed: Details) -> Details {
-  reference = Reference.of(spelling.reference(typed.reference))
-    else fail calls.invalid("Enter a reference of up to 30 characters.", field: "reference")
-  if db.lines.all_with_key(it => it.tidy_reference, reference).keys().any(id => id != line_id) {
-    fail calls.invalid("Another claimant has that reference.", field: "reference")
-  }
-
-  Details { ..typed, reference }
-}
-
-// Returns the id of the account that has the claimant's address. If there's none, or it still needs
-// a password, they're sent a link, which is refused if it's disabled. Otherwise
-// they're welcomed, if the claim is new to them.
-fn account_for(staff: Staff, edit db: State, edit tx: Tx, line_id: Str, details: Details) -> Text {
-  address: Text = "{details.email}"
-  if tx.members.by_name(address) is some(member) {
-    own_line_id = access.own_line_id(db, member.id)
-    if own_line_id is some(other_id) and other_id != line_id {
-      fail calls.invalid("Another claimant has that address.", field: "email")
-    }
-
-    if member.role >= Role.staff.rank() {
-      fail calls.invalid("That's a staff account. Use their personal address.", field: "email")
-    }
-
-    if not password_links.needs_password(member) {
-      if own_line_id is none {
-        deliveries.owe_welcome(edit db, line_id, details.email)
-        notices.plan(edit db, tx, line_id, :new_claimant)
-      }
-
-      return member.id
-    }
-  }
-
-  linked = password_links.send(staff, edit db, edit tx, address)
-  account.record(edit db, linked.id, details.name, linked.name)
-  linked.id
 }

@@ -5,12 +5,12 @@ import server/scenarios { TestClient, kill, start, wait }
 import ../share/wording { Wording }
 import ./asking
 import ./breaks
-import ./claimants
 import ./clarifying { Unclear, housing, rent, to_deal_with }
 import ./days { march }
 import ./following
 import ./main { play }
 import ./office { Office }
+import ./onboarding
 import ./pages { texts_at }
 import ./preferences
 import ./samples { details }
@@ -192,7 +192,7 @@ test "words that were typed for one claimant aren't in the form for another" {
   play(() => {
     (case, cy) = (Unclear(), joined("cy"))
     sam = case.office.sam
-    line_id = sam.send(Server.claimants.add(details("Cy", "C1", "cy")))
+    line_id = sam.send(Server.onboarding.add(details("Cy", "C1", "cy")))
     cy.send(Server.preferences.set_limit(1))
     _ = sam.send(Server.asking.ask(line_id, Wording { text: "Domicile?" }))
     cy.send(Unclear { ..case, office: Office { ..case.office, line_id } }.not_understanding(1))

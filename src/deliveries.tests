@@ -6,12 +6,12 @@ import server/scenarios {
 import ../share/wording { Wording }
 import ./asking
 import ./board
-import ./claimants
 import ./days { march }
 import ./helpers
 import ./mailbox { mail_to }
 import ./main { play }
 import ./office { Office }
+import ./onboarding
 import ./pages { texts_at }
 import ./preferences
 import ./samples { address, details }
@@ -89,7 +89,7 @@ test "after a long outage, every claimant's board has its warning" {
     sam = Office().sam
     for i in 0..12 {
       claimant = joined("c{i}")
-      line_ids.push(sam.send(Server.claimants.add(details("C", "C{i}", "c{i}"))))
+      line_ids.push(sam.send(Server.onboarding.add(details("C", "C{i}", "c{i}"))))
       claimant.send(Server.preferences.set_limit(1))
     }
 
@@ -137,7 +137,7 @@ test "the board also says when the mail that asks a claimant to start was refuse
   play(() => {
     (office, _) = (Office(), joined("bo"))
     refuse_mail_to("bo")
-    line_id = office.sam.send(Server.claimants.add(details("Bo", "B1", "bo")))
+    line_id = office.sam.send(Server.onboarding.add(details("Bo", "B1", "bo")))
     wait(1m)
     expect office.sam.send(Server.board.get(line_id)).claimants_mail_failed_on == march(1)
   })

@@ -6,7 +6,6 @@ import time { Date }
 import server/scenarios { TestClient, checkpoint, kill, start, wait }
 import ../share/wording { Wording }
 import ./asking
-import ./claimants
 import ./days { march }
 import ./desk
 import ./helpers
@@ -16,6 +15,7 @@ import ./mailbox { mail_counts }
 import ./main { play }
 import ./more_time
 import ./office { Office }
+import ./onboarding
 import ./pages { texts_at }
 import ./preferences
 import ./samples { address, details }
@@ -192,7 +192,7 @@ test "a disabled claimant's helper still signs their replies, and can agree to h
     (office, eve) = (Office(limit: 1), joined("eve"))
     office.ask(["Please send your tenancy agreement."])
     bo = office.helper("Bo")
-    eves_line = office.sam.send(Server.claimants.add(details("Eve", "E1", "eve")))
+    eves_line = office.sam.send(Server.onboarding.add(details("Eve", "E1", "eve")))
     eve.send(Server.preferences.set_limit(1))
     eve.send(Server.helpers.invite(address("bo")))
     office.sam.send(office.disabling("ann"))

@@ -6,7 +6,6 @@ import ../share/limits { Limit }
 import ../share/wording { AnswerKind, DaysToReply, Gist, Wording }
 import ./asking
 import ./breaks
-import ./claimants
 import ./clarifying
 import ./days { march }
 import ./following
@@ -14,6 +13,7 @@ import ./helpers
 import ./main { play }
 import ./more_time
 import ./office { Office }
+import ./onboarding
 import ./preferences
 import ./replies
 import ./samples { address }
@@ -131,7 +131,7 @@ pub fn guess_wording(outsider: TestClient, line_id: Text, number: Int) {
   _ = outsider.post_call(Server.clarifying.ask_again(line_id, number, guess))
   _ = outsider.post_call(Server.following.need_too(line_id, Seen.of(gist)))
   _ = outsider.post_call(Server.withdrawing.withdraw(line_id, asked, Seen.of(some(gist))))
-  _ = outsider.post_call(Server.claimants.send_new_link(line_id))
+  _ = outsider.post_call(Server.onboarding.send_new_link(line_id))
 }
 
 test "a removed helper can't tell what the claimant replies" {

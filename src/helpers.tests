@@ -2,7 +2,6 @@ import calls { Seen }
 import random
 import tasks
 import server/scenarios { checkpoint, kill, start, wait }
-import ./claimants
 import ./days { march }
 import ./desk
 import ./history
@@ -10,6 +9,7 @@ import ./mailbox { mail_to }
 import ./main { play }
 import ./more_time
 import ./office { Office }
+import ./onboarding
 import ./preferences
 import ./samples { address, details }
 import ./users { joined }
@@ -135,7 +135,7 @@ test "a reply that races its helper's removal is saved with their name, or not a
 test "a claimant can send five invitations in 24 hours, and is told when they can send more" {
   play(() => {
     (office, cy) = (Office(limit: 1), joined("cy"))
-    _ = office.sam.send(Server.claimants.add(details("Cy", "C1", "cy")))
+    _ = office.sam.send(Server.onboarding.add(details("Cy", "C1", "cy")))
     cy.send(Server.preferences.set_limit(1))
     wait(1h)  // It's now a few seconds past 10:00.
     (since, inviting) = (checkpoint(), Server.helpers.invite(address("bo")))

@@ -1,10 +1,9 @@
-import calls
 import test_tabs { css, open_tab }
 import server/scenarios { TestClient, becomes_true, checkpoint, wait }
-import ./claimants
 import ./helpers
 import ./main { play }
 import ./office { Office }
+import ./onboarding
 import ./pages { join_by_form }
 import ./people
 import ./preferences
@@ -124,7 +123,7 @@ fn bos_account(office: Office, origin: Origin) -> TestClient {
     :joins => return joined("bo")
     :is_added =>
       office.sam.send(Server.people.create_account("Ann's carer", "bo@example.com", :member))
-    :has_own_claim => _ = office.sam.send(Server.claimants.add(details("Bob Chen", "B1", "bo")))
+    :has_own_claim => _ = office.sam.send(Server.onboarding.add(details("Bob Chen", "B1", "bo")))
     :had_anns_claim => office.move_claim("bo")
   }
 

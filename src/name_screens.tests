@@ -6,12 +6,12 @@ import server/scenarios { TestClient, checkpoint }
 import ../share/wording { Wording }
 import ./asking
 import ./breaks
-import ./claimants
 import ./clarifying
 import ./days { march }
 import ./helpers
 import ./main { play }
 import ./office { Office }
+import ./onboarding
 import ./people
 import ./samples { address, details }
 import ./state { UserName }
@@ -81,7 +81,7 @@ test "no name disturbs the words around it, on any screen" (seed: u64) {
     (sam, tia) =
       (awkward_colleague(edit dice, "sam", "pay"), awkward_colleague(edit dice, "tia", "care"))
     since = checkpoint()
-    line_id = sam.send(Server.claimants.add(details(awkward_name(edit dice, "ann"), "A1", "ann")))
+    line_id = sam.send(Server.onboarding.add(details(awkward_name(edit dice, "ann"), "A1", "ann")))
     (office, bo) = (Office { sam, tia, ann: chose_password("ann", since), line_id }, joined("bo"))
     office.ask(["1?", "2?", "3?", "4?", "5?", "6?"])
 

@@ -7,10 +7,10 @@ import ../share/limits { Limit }
 import ../share/wording { Gist, Wording }
 import ./asking
 import ./board { Board }
-import ./claimants
 import ./helpers
 import ./history
 import ./line { Details }
+import ./onboarding
 import ./people
 import ./preferences
 import ./replies
@@ -24,7 +24,7 @@ pub data Office { sam: TestClient, tia: TestClient, ann: TestClient, line_id: Te
 // With no limit, Ann hasn't started yet.
 pub fn Office.new(limit: Limit? = none) -> Office {
   (sam, tia, ann) = (colleague("sam", "Payments"), colleague("tia", "Health"), joined("ann"))
-  line_id = sam.send(Server.claimants.add(details("Ann Lee", "A1", "ann")))
+  line_id = sam.send(Server.onboarding.add(details("Ann Lee", "A1", "ann")))
   if limit is some(chosen) { ann.send(Server.preferences.set_limit(chosen)) }
   Office { sam, tia, ann, line_id }
 }
@@ -89,7 +89,7 @@ pub fn Office.move_claim(self, to: Str) {
 
 pub fn Office.correct(self, corrected: fn(Details) -> Details) {
   saved = @board().details
-  _ = @sam.send(Server.claimants.correct(@line_id, Edit.of(saved, corrected(saved))))
+  _ = @sam.send(Server.onboarding.correct(@line_id, Edit.of(saved, corrected(saved))))
 }
 
 // The call that disables someone's account, or enables it.

@@ -6,11 +6,11 @@ import test_tabs { css }
 import server/saved_state
 import server/scenarios { Checkpoint, TestClient, anonymous, checkpoint, kill, start, wait }
 import ./board
-import ./claimants
 import ./days { march }
 import ./mailbox { link_codes }
 import ./main { play }
 import ./office { Office }
+import ./onboarding
 import ./people
 import ./preferences
 import ./reset
@@ -26,7 +26,7 @@ data Dee { office: Office, line_id: Text, since: Checkpoint, mailbox: Text = "de
 
 fn Dee.new() -> Dee {
   (office, since) = (Office(limit: 1), checkpoint())
-  line_id = office.sam.send(Server.claimants.add(details("Dee", "D1", "dee")))
+  line_id = office.sam.send(Server.onboarding.add(details("Dee", "D1", "dee")))
   wait(1m)
   Dee { office, line_id, since }
 }
@@ -106,7 +106,7 @@ test "two people who send another at once send one, and none goes to someone who
     dee = Dee()
     wait(24h * 8)
     (staff, inviting) =
-      ([dee.office.sam, dee.office.tia], Server.claimants.send_new_link(dee.line_id))
+      ([dee.office.sam, dee.office.tia], Server.onboarding.send_new_link(dee.line_id))
     simulate(only: [], () => {
       expect tasks.map_index(2, i => staff[i].post_call(inviting).status()) == [200, 200]
       wait(1m)
@@ -116,7 +116,7 @@ test "two people who send another at once send one, and none goes to someone who
 
     staff[0].send(dee.office.disabling("dee"))
     expect staff[0].send(inviting) fails e and e.message == "Their account is disabled."
-    expect staff[0].send(Server.claimants.send_new_link(dee.office.line_id)) fails e
+    expect staff[0].send(Server.onboarding.send_new_link(dee.office.line_id)) fails e
       and e.message == "They can already sign in."
   })
 }
@@ -164,11 +164,11 @@ fn Dee.take_step(edit self, edit dice: Rng, edit is_disabled: Bool) {
       is_disabled = not is_disabled and dice.below(4) > 0
       sam.send(@office.disabling(@mailbox, is_disabled))
     }
-    3 => _ = sam.post_call(Server.claimants.correct(@line_id, Edit.of(saved, saved)))
+    3 => _ = sam.post_call(Server.onboarding.correct(@line_id, Edit.of(saved, saved)))
     4 => {
       @mailbox = if @mailbox == "dee" { "di" } else { "dee" }
       _ = sam.send(
-        Server.claimants.correct(@line_id, Edit.of(saved, details("Dee", "D1", @mailbox)))
+        Server.onboarding.correct(@line_id, Edit.of(saved, details("Dee", "D1", @mailbox)))
       )
       is_disabled = false  // It's a new account.
     }

@@ -8,13 +8,11 @@ import fields
 import server/backend { After, Staff, Tx, User }
 import server/members
 import ./access
-import ./account
 import ./account { UserName }
 import ./account_mail
 import ./calendar
-import ./notices
+import ./onboarding
 import ./password_links
-import ./roles
 import ./roles { Role }
 import ./saving
 import ./state { database, State }
@@ -103,26 +101,21 @@ export mutation set_disabled(
   is_disabled: Bool,
 ) {
   if is_disabled {
-    members.disable(edit tx, id, members.as_staff(staff), database)
-  } else {
-    was_disabled = access.is_disabled(tx.members, id)
-    members.enable(edit tx, id, members.as_staff(staff), database)
-    if was_disabled and access.own_line_id(db, id) is some(line_id) {
-      // Disabling them ended any link that they had.
-      if tx.members.get(id) is some(claimant) and password_links.needs_password(claimant) {
-        _ = password_links.send(staff, edit db, edit tx, claimant.name)
-      }
+    return members.disable(edit tx, id, members.as_staff(staff), database)
+  }
 
-      resume_line(staff, edit db, tx, line_id)
-    }
+  was_disabled = access.is_disabled(tx.members, id)
+  members.enable(edit tx, id, members.as_staff(staff), database)
+  if was_disabled and access.own_line_id(db, id) is some(line_id) {
+    resume_line(staff, edit db, edit tx, line_id)
   }
 }
 
 // The claimant couldn't reply while they were locked out, and wasn't mailed.
-fn resume_line(staff: Staff, edit db: State, tx: Tx, line_id: Str) {
+fn resume_line(staff: Staff, edit db: State, edit tx: Tx, line_id: Str) {
   var line = access.line(db, User.of_staff(staff), line_id, :manage)
+  onboarding.resume(staff, edit db, edit tx, line_id, line)
   line.leave_a_week(calendar.office_date(tx.now))
-  if line.limit is none { notices.plan(edit db, tx, line_id, :new_claimant) }
   if not line.open.is_empty() { saving.announce(edit db, tx, line_id, line) }
   saving.save_line(edit db, tx, line_id, line)
 }

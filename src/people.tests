@@ -2,10 +2,10 @@ import tasks
 import test_tabs { open_tab }
 import server/scenarios { checkpoint }
 import ./account
-import ./claimants
 import ./helpers
 import ./main { play }
 import ./office { Office }
+import ./onboarding
 import ./people
 import ./samples { address, details }
 import ./users { added, chose_password, id_of, joined, signed_in }
@@ -52,7 +52,7 @@ test "an admin can disable another, even the first, but not themselves" with sce
 test "a claimant's or a helper's account can't be made staff" with scenarios {
   play(() => {
     (office, admin) = (Office(limit: 1), signed_in("admin"))
-    _ = (office.helper("bo"), office.sam.send(Server.claimants.add(details("Cy", "C1", "cy"))))
+    _ = (office.helper("bo"), office.sam.send(Server.onboarding.add(details("Cy", "C1", "cy"))))
     expect admin.send(Server.people.set_role(id_of(admin, each("ann", "bo")), :staff)) fails e
       and e.message.contains("work address")
     expect admin.send(Server.people.create_account("Cy", "cy@example.com", :staff)) fails e
@@ -63,7 +63,7 @@ test "a claimant's or a helper's account can't be made staff" with scenarios {
 test "staff can delete an unused invitation, unless it's a claimant's" with scenarios {
   play(() => {
     ((sam, _), since) = (added("sam", :staff), checkpoint())
-    _ = sam.send(Server.claimants.add(details("Ann Lee", "A1", "ann")))
+    _ = sam.send(Server.onboarding.add(details("Ann Lee", "A1", "ann")))
     sam.send(Server.people.create_account("Bo", "bo@example.com", :member))
     sam.send(Server.people.delete_account(id_of(sam, "bo")))
     expect sam.send(Server.people.delete_account(id_of(sam, "ann"))) fails e and e.kind is :invalid

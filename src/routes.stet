@@ -18,6 +18,7 @@ import ./history
 import ./home
 import ./more_time
 import ./notices
+import ./onboarding
 import ./people
 import ./preferences
 import ./replies
@@ -48,6 +49,7 @@ pub fn add(edit router: backend.Router) {
   history.add_routes(edit router)
   home.add_routes(edit router)
   more_time.add_routes(edit router)
+  onboarding.add_routes(edit router)
   people.add_routes(edit router)
   preferences.add_routes(edit router)
   replies.add_routes(edit router)

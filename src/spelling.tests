@@ -3,9 +3,9 @@ import unicode
 import server/scenarios
 import ../share/wording { Wording }
 import ./asking
-import ./claimants
 import ./main { play }
 import ./office { Office }
+import ./onboarding
 import ./samples { details }
 import ./teams
 
@@ -13,7 +13,7 @@ with scenarios
 
 test "a pasted no-break space doesn't make a second claim for one reference" {
   play(() => {
-    expect Office().sam.send(Server.claimants.add(details("Ann", "A\u{a0}1", "bo"))) fails e
+    expect Office().sam.send(Server.onboarding.add(details("Ann", "A\u{a0}1", "bo"))) fails e
       and e.message == "Another claimant has that reference."
   })
 }
@@ -61,7 +61,7 @@ test "the same words are known however they're typed, and other words aren't" (s
     var dice = random.new(seed)
     office = Office(limit: 1)
     for i, (words, is_new) in [("Tŷ 12", true), ("Tŷ 12", false), ("Tŷ 13", true)] {
-      adding = Server.claimants.add(details("Bo", retyped(edit dice, words), "bo{i}"))
+      adding = Server.onboarding.add(details("Bo", retyped(edit dice, words), "bo{i}"))
       asking_it = Server.asking.ask(office.line_id, Wording { text: retyped(edit dice, words) })
       expect office.sam.post_call(adding).status() == if is_new { 200 } else { 400 }
       expect office.sam.post_call(asking_it).status() == if is_new { 200 } else { 400 }

@@ -2,10 +2,10 @@
 import calls { Edit }
 import random
 import server/scenarios { checkpoint, set_peer, wait }
-import ./claimants
 import ./mailbox { mail_to, wait_for_mail }
 import ./main { play }
 import ./office { Office }
+import ./onboarding
 import ./samples { details }
 import ./users { joined }
 
@@ -16,7 +16,7 @@ test "someone who already has an account is mailed once to choose a limit" {
     (office, _) = (Office(), joined("bo"))
     (since, saved) = (checkpoint(), details("Bo Chan", "QX77", "bo"))
     line_id = if each("added", "corrected") == "added" {
-      office.sam.send(Server.claimants.add(saved))
+      office.sam.send(Server.onboarding.add(saved))
     } else {
       office.correct(_ => saved)
       office.line_id
@@ -28,7 +28,7 @@ test "someone who already has an account is mailed once to choose a limit" {
     expect not mail.contains("Chan") and not mail.contains("QX77")
 
     renaming = Edit.of(saved, details("Bo Chen", "QX77", "bo"))
-    _ = office.sam.send(Server.claimants.correct(line_id, renaming))
+    _ = office.sam.send(Server.onboarding.correct(line_id, renaming))
     wait_for_mail()
     expect mail_to("bo", since).size == 1
   })

@@ -50,7 +50,7 @@ with serving(), chromium.running() as browser:
 
     for i, (name, letters) in enumerate(NAMES.items()):
         details = {"name": "Ann Lee", "reference": f"A{i}", "email": f"ann{i}@example.com"}
-        line_id = sam.call("claimants/add", details=details)
+        line_id = sam.call("onboarding/add", details=details)
         sam.call("asking/ask", line_id=line_id, wording={"text": "Please send your tenancy agreement."})
         ann = chose_password(details["email"])
         ann.call("preferences/set_limit", limit=1)

@@ -11,7 +11,7 @@ with serving():
     staff.call("account/sign_in", email="admin@example.com", password=PASSWORD)
     staff.call("teams/choose", team="Payments")
     details = {"name": "Ann Lee", "reference": "A1", "email": "ann@example.com"}
-    line_id = staff.call("claimants/add", details=details)
+    line_id = staff.call("onboarding/add", details=details)
     staff.call("asking/ask", line_id=line_id, wording={"text": "é" * 300, "why": "é" * 600})
     ann = chose_password("ann@example.com")
     ann.call("preferences/set_limit", limit=1)

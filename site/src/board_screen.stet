@@ -4,7 +4,7 @@ import time { Date }
 import widgets/toasts
 import ../../share/names { isolated }
 import ../../src/board { Board }
-import ../../src/claimants
+import ../../src/onboarding
 import ./ask_form { AskForm }
 import ./break_controls { BreakButtons, BreakDialog }
 import ./claimant_forms { CorrectionDialog }
@@ -116,7 +116,7 @@ view ExpiredLink(line_id: Text) {
     </span>
     <button
       on.click={
-        await Server.claimants.send_new_link(line_id)
+        await Server.onboarding.send_new_link(line_id)
         toasts.show("A new invitation is on its way.", kind: :success)
       }
     >

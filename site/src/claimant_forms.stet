@@ -3,8 +3,8 @@ import editing { Draft }
 import router
 import widgets/dialog
 import ../../src/board { Board }
-import ../../src/claimants
 import ../../src/line { Details }
+import ../../src/onboarding
 import ./layout { Field }
 
 pub view NewClaimantDialog(on.close) {
@@ -16,7 +16,7 @@ pub view NewClaimantDialog(on.close) {
       edits={edit @draft}
       key={1}
       on.submit={
-        id = await Server.claimants.add(form)
+        id = await Server.onboarding.add(form)
         router.push("/claimants/{id}")
       }
     >
@@ -38,7 +38,7 @@ pub view CorrectionDialog(board: Board, on.close) {
       edits={edit @draft}
       key={board.line_id}
       on.submit={
-        await Server.claimants.correct(board.line_id, form)
+        await Server.onboarding.correct(board.line_id, form)
         on.close()
       }
     >
