@@ -7,9 +7,9 @@ import server/members { Members }
 import server/private_rows
 import ./account
 import ./deliveries
-import ./line { Break, Helper, Line, Starter }
+import ./line { Break, Helper, Line }
 import ./notices { Recipient }
-import ./question { Author, ClosedQuestion, Colleague, Question }
+import ./question { ClosedQuestion, Colleague, Question }
 import ./roles { Role }
 import ./rules
 import ./spelling
@@ -184,30 +184,6 @@ pub fn check_may_delete(db: State, account_id: Str) {
 // Their extra weeks and their breaks are rationed, and those that staff give aren't.
 pub fn is_claimants_side(user: User, saved: Line) -> Bool {
   standing(user, saved) is not some(:staff)
-}
-
-// Returns who a reply from this user is from.
-pub fn author(user: User, saved: Line) -> Author {
-  claim match result {
-    :helper(helper) => helper.id == user.id and saved.helper?.account == helper
-    :named_claimant(name) => name == saved.details.name and saved.helper?.account?.id != user.id
-    :unnamed_claimant => false
-  }
-
-  if saved.helper?.account is some(helper) and helper.id == user.id {
-    :helper(helper)
-  } else {
-    :named_claimant(saved.details.name)
-  }
-}
-
-// Returns who a break that this user starts is from.
-pub fn starter(db: State, user: User, saved: Line) -> Starter {
-  if is_claimants_side(user, saved) {
-    :claimants_side(author(user, saved))
-  } else {
-    :staff(account.name_of(db, user.id))
-  }
 }
 
 // Returns none if the user may end this break early.

@@ -4,16 +4,14 @@ import time { Date }
 import server/backend { Now, Tx, User }
 import server/jobs
 import server/private_rows
-import ../share/names { isolated }
 import ./access
 import ./calendar
-import ./history
 import ./line { Break, Line }
 import ./question { Deadline }
-import ./replies
 import ./rules
 import ./saving { save_line }
 import ./shown
+import ./signatures
 import ./state { database, State }
 
 const longest_own_break = 28
@@ -31,10 +29,7 @@ pub fn shown_break(user: User, line: Line, today: Date) -> ShownBreak? {
   latest = latest_day_back(user, line, taken.started_on, today)
   ShownBreak {
     back_on: taken.back_on,
-    started_by: match taken.starter {
-      :claimants_side(author) => history.signature(author)
-      :staff(name) => "{isolated(name)} at the office"
-    },
+    started_by: signatures.of_starter(taken.starter),
     may_lengthen: taken.back_on.day_number() < latest.day_number(),
     may_end: access.why_not_end(user, line, taken) is none,
   }
@@ -92,9 +87,8 @@ export mutation start(
   }
 
   if line.break_on(today) is not none { fail calls.invalid("A break has already started.") }
-  starter = access.starter(db, user, line)
-  if starter is :claimants_side(author) {
-    replies.check_named(author)
+  starter = signatures.sign_break(db, user, line)
+  if starter is :claimants_side(_) {
     recent = recent_own_breaks(line, today)
     if why_no_more(recent) is some(reason) { fail calls.invalid(reason) }
     line.own_breaks = recent + [today]

@@ -7,9 +7,9 @@ import ./access
 import ./breaks { ShownBreak }
 import ./calendar
 import ./clarifying
-import ./history
 import ./question { Deadline }
 import ./shown
+import ./signatures
 import ./state { State }
 
 pub data Card {
@@ -65,11 +65,10 @@ pub fn desk_of(db: State, user: User, line_id: Str, today: Date) -> Desk {
     may_extend: open.may_extend(),
   })
 
-  author = access.author(user, line)
   Desk {
     line_id,
     name: line.details.name,
-    helper_signature: if author is :helper(_) { history.signature(author) } else { none },
+    helper_signature: signatures.as_helper(user, line),
     limit: line.limit,
     on_break: breaks.shown_break(user, line, today),
     cards: cards.sorted_by(card => card.deadline.days_left),

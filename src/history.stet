@@ -2,13 +2,12 @@
 import time { Date }
 import server/backend { User }
 import ../share/answer { Answer }
-import ../share/names { isolated }
 import ./access
 import ./attachments
 import ./calendar
-import ./question { Author, ClosedQuestion, Reply, Withdrawal }
+import ./question { ClosedQuestion, Reply, Withdrawal }
 import ./shown
-import ./spelling
+import ./signatures
 import ./state { State }
 
 pub data ShownFile { line_id: Text, number: Int, key place: Int, name: Text }
@@ -70,7 +69,7 @@ pub fn ending_of(line_id: Str, closed: ClosedQuestion) -> Ending {
     :replied(reply) => :replied(ShownReply {
       answer: reply.answer,
       files: shown_files(line_id, closed.question.number, reply),
-      signed: signature(reply.author),
+      signed: signatures.of_author(reply.author),
       on,
     })
     :withdrawn(Withdrawal { by, repeat_of }) =>
@@ -85,16 +84,4 @@ fn shown_files(line_id: Str, number: Int, reply: Reply) -> List<ShownFile> {
     place,
     name: attachments.safe_name(reply.files[place]),
   })
-}
-
-pub fn signature(author: Author) -> Text {
-  match author {
-    :unnamed_claimant => "the claimant"
-
-    // Staff type this name, and it mustn't pass for a helper's signature.
-    :named_claimant(name) if spelling.key(isolated(name)).contains("helper") =>
-      "{isolated(name)} (claimant)"
-    :named_claimant(name) => isolated(name)
-    :helper(helper) => "{isolated(helper.name)} (helper)"
-  }
 }

@@ -2,7 +2,6 @@ import test_tabs { css }
 import server/scenarios { wait }
 import ./main { play }
 import ./office { Office }
-import ./question { Person }
 
 with scenarios
 
@@ -41,11 +40,4 @@ test "a reply keeps the name that it was sent under, whatever the claim's name b
     office.ann.send(office.reply(2))
     expect office.signatures() == ["Ann Li", "Ann Lee"]
   })
-}
-
-test signature {
-  :helper(Person { id: "bo", name: "Bo" }) => "Bo (helper)"
-  :named_claimant("Ann Lee")               => "Ann Lee"
-  :named_claimant("Bo (Helper)")           => "Bo (Helper) (claimant)"
-  :unnamed_claimant                        => "the claimant"
 }

@@ -6,9 +6,9 @@ import ../share/answer { Answer }
 import ../share/wording { AnswerKind }
 import ./access
 import ./line { Line }
-import ./question { Author, ClosedQuestion, Reply }
+import ./question { ClosedQuestion, Reply }
 import ./saving { save_closed, save_line }
-import ./spelling
+import ./signatures
 import ./state { State }
 
 // An open question's wording never changes, so its number says what's being answered.
@@ -28,8 +28,7 @@ pub NewReply is backend_uploads.Change {
   fn save(self, user: User, edit db: State, edit tx: Tx, files: [SavedFile]) {
     var line = access.line(db, user, @line_id, :reply)
     place = place_of_open(line, @number)
-    reply = Reply { answer: @answer, files: copy files, author: access.author(user, line) }
-    check_named(reply.author)
+    reply = Reply { answer: @answer, files: copy files, author: signatures.sign(user, line) }
     check_fits(reply, line.open[place].question.wording.kind)
 
     (question, dates) = line.take_out(@number) else panic("it's open")
@@ -44,15 +43,6 @@ pub fn place_of_open(line: Line, number: Int) -> Int {
   line.open.find_where(it => it.question.number == number) else fail calls.invalid(
     "That question no longer needs a reply. It's been answered or withdrawn."
   )
-}
-
-// An earlier release let a helper accept under a name that can't be seen.
-pub fn check_named(author: Author) {
-  if author is :helper(helper) and not spelling.has_visible_letter(helper.name) {
-    fail calls.invalid(
-      "What you send has to carry your name, and the one that you gave has no letters. Stop helping, and ask to be invited again."
-    )
-  }
 }
 
 fn check_fits(reply: Reply, kind: AnswerKind) {

@@ -1,0 +1,8 @@
+import ./question { Person }
+
+test of_author {
+  :helper(Person { id: "bo", name: "Bo" }) => "Bo (helper)"
+  :named_claimant("Ann Lee")               => "Ann Lee"
+  :named_claimant("Bo (Helper)")           => "Bo (Helper) (claimant)"
+  :unnamed_claimant                        => "the claimant"
+}
