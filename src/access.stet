@@ -6,9 +6,7 @@ import server/backend { Tx, User }
 import server/members { Members }
 import server/private_rows
 import ./account
-import ./deliveries
 import ./line { Break, Helper, Line }
-import ./notices { Recipient }
 import ./question { ClosedQuestion, Colleague, Question }
 import ./roles { Role }
 import ./rules
@@ -231,40 +229,4 @@ pub fn may_ask_again(db: State, staff_id: Str, question: Question) -> Bool {
 pub fn colleague(db: State, staff_id: Str) -> Colleague {
   team = db.teams.get(staff_id) else fail calls.invalid("First choose your team, in your account.")
   Colleague { id: staff_id, name: account.name_of(db, staff_id), team }
-}
-
-// Returns where a notice should go now, or none if there's no longer anything to tell them.
-pub fn address_to_tell(db: State, accounts: Members, line_id: Str, to: Recipient) -> Email? {
-  claim if result is some(address) {
-    rules.saved_line(db.lines, line_id) is some(row) and match to {
-      :claimant | :new_claimant =>
-        address == row.details.email and accounts.get(row.claimant_id)?.disabled != true
-      :helper => row.helper?.email == address
-        and row.helper?.account is some(helper)
-        and accounts.get(helper.id)?.disabled != true
-      :invitee => row.helper?.email == address
-    }
-  }
-
-  claim if to is :claimant | :helper and rules.saved_line(db.lines, line_id) is some(row) {
-    row.saved_break is none or result is none
-  }
-
-  stored = try db.lines.get(line_id)
-  saved = try stored.read(private_rows.read_as(line_id))
-  match (to, saved.helper?.account) {
-    (:claimant, _) if can_answer(accounts, saved.claimant_id, saved) => saved.details.email
-    (:helper, some(helper)) if can_answer(accounts, helper.id, saved) => saved.helper?.email
-    (:invitee, none) => saved.helper?.email
-    (:new_claimant, _)
-      if saved.limit is none
-        and not is_disabled(accounts, saved.claimant_id)
-        and deliveries.is_welcome_owed(db, line_id, saved.details.email) => saved.details.email
-    else => none
-  }
-}
-
-// Clearing a break plans new mail, so none is needed before that, even once it has run out.
-fn can_answer(accounts: Members, account_id: Str, saved: Line) -> Bool {
-  not saved.open.is_empty() and saved.saved_break is none and not is_disabled(accounts, account_id)
 }

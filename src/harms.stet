@@ -12,6 +12,7 @@ import ./clarifying
 import ./desk { desk_of }
 import ./helpers
 import ./line { Line }
+import ./notices
 import ./question { Question }
 import ./rules
 import ./state { State }
@@ -81,8 +82,8 @@ fn is_refused(db: State, tx: Tx, user: User, line_id: Str, request: Request) -> 
       _ = access.invitation(db, tx.members, user, line_id) catch _ { return true }
       false
     }
-    :mail_to_helper => access.address_to_tell(db, tx.members, line_id, :helper) is none
-    :mail_to_invitee => access.address_to_tell(db, tx.members, line_id, :invitee) is none
+    :mail_to_helper => notices.address_to_tell(db, tx.members, line_id, :helper) is none
+    :mail_to_invitee => notices.address_to_tell(db, tx.members, line_id, :invitee) is none
   }
 }
 

@@ -16,6 +16,7 @@ import server/saved_state
 import ./access
 import ./breaks
 import ./harms  // so that it's proved
+import ./notices
 import ./password_links
 import ./people
 import ./routes
@@ -28,8 +29,8 @@ claim never uses private_rows.read_as except [
   access.closed_question,
   access.closed_questions,
   access.invitation,
-  access.address_to_tell,
   breaks.run_out,
+  notices.address_to_tell,
   state.State.rules,
   state.State.invariants,
 ]

@@ -2,16 +2,21 @@
 // it is, and its address is looked up as it's sent, so a helper who has been removed gets none. For
 // the same reason, an invitation to help that's tried again goes to whoever is invited by then, and
 // they may get two.
+import email { Email }
 import json { Json }
 import logging
 import smtp
 import server/backend { Tx }
 import server/jobs
 import server/mail
+import server/members { Members }
+import server/private_rows
 import server/store
 import ./access
 import ./deliveries { Sending }
+import ./line { Line }
 import ./mail_settings { Mailer }
+import ./rules
 import ./state { database, State }
 
 pub type Recipient = claimant | helper | invitee | new_claimant
@@ -79,8 +84,7 @@ fn send_queued() {
 // Fails if it's to be tried again, and returns none if it's no longer needed.
 fn send(mailer: Mailer, site_url: Href, job: jobs.Job<Notice>) -> Sending? {
   notice = job.value
-  email =
-    try access.address_to_tell(database.state(), database.members(), notice.line_id, notice.to)
+  email = try address_to_tell(database.state(), database.members(), notice.line_id, notice.to)
   address = smtp.Address.parse("{email}") else panic("smtp can send to every Email")
   message = smtp.Mail {
     sender: smtp.Mailbox { name: "One Question at a Time", address: mailer.sender },
@@ -96,6 +100,45 @@ fn send(mailer: Mailer, site_url: Href, job: jobs.Job<Notice>) -> Sending? {
   }
 
   Sending { address: email, queued_at: job.added_at, was_taken: verdict is :done(_) }
+}
+
+// Returns where a notice should go now, or none if there's no longer anything to tell them. Nobody
+// is signed in for this, so it reads the line itself.
+pub fn address_to_tell(db: State, accounts: Members, line_id: Str, to: Recipient) -> Email? {
+  claim if result is some(address) {
+    rules.saved_line(db.lines, line_id) is some(row) and match to {
+      :claimant | :new_claimant =>
+        address == row.details.email and accounts.get(row.claimant_id)?.disabled != true
+      :helper => row.helper?.email == address
+        and row.helper?.account is some(helper)
+        and accounts.get(helper.id)?.disabled != true
+      :invitee => row.helper?.email == address
+    }
+  }
+
+  claim if to is :claimant | :helper and rules.saved_line(db.lines, line_id) is some(row) {
+    row.saved_break is none or result is none
+  }
+
+  stored = try db.lines.get(line_id)
+  saved = try stored.read(private_rows.read_as(line_id))
+  match (to, saved.helper?.account) {
+    (:claimant, _) if can_answer(accounts, saved.claimant_id, saved) => saved.details.email
+    (:helper, some(helper)) if can_answer(accounts, helper.id, saved) => saved.helper?.email
+    (:invitee, none) => saved.helper?.email
+    (:new_claimant, _)
+      if saved.limit is none
+        and not access.is_disabled(accounts, saved.claimant_id)
+        and deliveries.is_welcome_owed(db, line_id, saved.details.email) => saved.details.email
+    else => none
+  }
+}
+
+// Clearing a break plans new mail, so none is needed before that, even once it has run out.
+fn can_answer(accounts: Members, account_id: Str, saved: Line) -> Bool {
+  not saved.open.is_empty()
+    and saved.saved_break is none
+    and not access.is_disabled(accounts, account_id)
 }
 
 // Someone who has only been invited isn't yet anyone's helper.
