@@ -10,8 +10,8 @@ import ./line { Break, Helper, Line }
 import ./question { ClosedQuestion, Colleague, Question }
 import ./roles { Role }
 import ./rules
-import ./spelling
 import ./state { ClosedQuestions, State }
+import ./teams
 
 pub fn is_staff(user: User) -> Bool { user.role >= Role.staff.rank() }
 
@@ -216,13 +216,14 @@ pub fn invitation(db: State, accounts: Members, user: User, line_id: Str) -> (Li
   (saved, email)
 }
 
-pub fn may_reword(db: State, user: User, question: Question) -> Bool {
-  db.teams.get(user.id) == question.asker.team
+// A team stays listed while its question waits, so whoever joins it is given the same spelling.
+pub fn may_reword(db: State, staff_id: Str, question: Question) -> Bool {
+  teams.is_in_exactly(db, staff_id, question.asker.team)
 }
 
-// A team that everyone had left, with nothing in its inbox, can come back under another spelling.
+// After a reply, the team may have been left by everyone and then typed afresh.
 pub fn may_ask_again(db: State, staff_id: Str, question: Question) -> Bool {
-  db.teams.get(staff_id) is some(team) and spelling.key(team) == spelling.key(question.asker.team)
+  teams.is_in_by_any_spelling(db, staff_id, question.asker.team)
 }
 
 // Returns the name and the team that a member of staff signs with.

@@ -16,7 +16,7 @@ import ./onboarding
 import ./people
 import ./preferences
 import ./replies
-import ./samples { address, details }
+import ./samples { address, details, sample_line }
 import ./teams
 import ./users { added, joined, signed_in }
 
@@ -126,5 +126,19 @@ fn letter(name: Str) -> Upload<10_000_000> {
     client_file_name: "{name}.pdf",
     client_content_type: "application/pdf",
     bytes: concat(["%PDF-1.7 A letter about {name}"]),
+  }
+}
+
+test "rewording takes the asking team's very name, and asking again any spelling of it" {
+  question = copy sample_line(none, 1).waiting[0]
+  var db = State {}
+  expect not may_reword(db, "uma", question) and not may_ask_again(db, "uma", question)
+  for (team, allowed) in [
+    ("Payments", (true, true)),
+    ("PAYMENTS", (false, true)),
+    ("Health", (false, false)),
+  ] {
+    db.teams.put("uma", team)
+    expect (may_reword(db, "uma", question), may_ask_again(db, "uma", question)) == allowed
   }
 }

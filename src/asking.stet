@@ -43,7 +43,7 @@ export mutation reword(
   var line = access.line(db, user, line_id, :manage)
   place = place_of_waiting(line, number)
   question = line.waiting[place]
-  if not access.may_reword(db, user, question) {
+  if not access.may_reword(db, user.id, question) {
     fail calls.forbidden("Only {isolated(question.asker.team)} can reword that question.")
   }
 

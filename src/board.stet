@@ -107,7 +107,7 @@ fn board_of(db: State, accounts: Members, user: User, now: Now, line_id: Text) -
     on_break: breaks.shown_break(user, line, today),
     open: line.open.map(open => Entry(db, line_id, open.question, :open(open.deadline(today)))),
     waiting: line.waiting.map(question => Entry(db, line_id, question, :waiting(Waiting {
-      may_reword: access.may_reword(db, user, question),
+      may_reword: access.may_reword(db, user.id, question),
       moved_up_by: question.moved_up_by?.name,
     }))),
     closed: closed.map(
