@@ -257,7 +257,7 @@ fn Scene.compare_board(self) {
   board = @client(:sam).send(Server.board.get(@line_id))
   expect (board.details.name, board.limit else 0) == (@model.name, @model.limit)
   expect board.on_break == @shown_break(:sam)
-  expect board.is_disabled == @model.is_disabled
+  expect (board.readiness is :disabled) == @model.is_disabled
   expect board.helper_address == @model.helper.map(who => address(who.name))
   expect board.helper == @model.helper.map(who => Text(who.name))
 

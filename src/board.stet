@@ -13,8 +13,8 @@ import ./deliveries
 import ./following
 import ./history { Ending, ending_of, latest_first }
 import ./line { Details }
-import ./password_links
 import ./question { Deadline, Question }
+import ./readiness { Readiness }
 import ./shown
 import ./state { database, State }
 
@@ -42,11 +42,10 @@ pub data Board {
   own_team: Text?,         // the team of whoever is looking
   helper: Text?,           // their name
   helper_address: Email?,  // Nobody checks their name, but they've shown that this is theirs.
-  is_disabled: Bool,       // whether the claimant's account is
-  has_invitation_expired: Bool,
   claimants_mail_failed_on: Date?,
   helpers_mail_failed_on: Date?,
   limit: Int?,
+  readiness: Readiness,
   on_break: ShownBreak?,
   open: List<Entry>,
   waiting: List<Entry>,
@@ -95,8 +94,6 @@ fn board_of(db: State, accounts: Members, user: User, now: Now, line_id: Text) -
     own_team: db.teams.get(user.id),
     helper: line.helper?.account?.name,
     helper_address,
-    is_disabled: access.is_disabled(accounts, line.claimant_id),
-    has_invitation_expired: password_links.has_expired(db, accounts, line.claimant_id, now),
     claimants_mail_failed_on: deliveries.failed_on(db, line_id, line.details.email),
     helpers_mail_failed_on: if helper_address is some(address) {
       deliveries.failed_on(db, line_id, address)
@@ -104,6 +101,7 @@ fn board_of(db: State, accounts: Members, user: User, now: Now, line_id: Text) -
       none
     },
     limit: line.limit,
+    readiness: readiness.of(db, accounts, line, now),
     on_break: breaks.shown_break(user, line, today),
     open: line.open.map(open => Entry(db, line_id, open.question, :open(open.deadline(today)))),
     waiting: line.waiting.map(question => Entry(db, line_id, question, :waiting(Waiting {

@@ -7,7 +7,7 @@ import server/saved_state
 import ./access
 import ./calendar
 import ./line { Line }
-import ./password_links
+import ./readiness { Readiness }
 import ./rules
 import ./state { database, State }
 
@@ -68,14 +68,13 @@ fn claimants_of(db: State, accounts: Members, user: User, now: Now) -> List<Clai
   today = calendar.office_date(now)
   db.lines.all().keys().filter_map(id => {
     line = try access.find_line(db, user, id, :manage)
-    is_disabled = access.is_disabled(accounts, line.claimant_id)
-    has_expired = password_links.has_expired(db, accounts, line.claimant_id, now)
+    ready = readiness.of(db, accounts, line, now)
     Claimant {
       id,
       name: line.details.name,
       reference: line.details.reference,
-      status: status_of(line, is_disabled, has_expired, today),
-      is_disabled,
+      status: status_of(line, ready, today),
+      is_disabled: ready is :disabled,
       back_on: line.break_on(today)?.back_on,
       limit: line.limit,
       open_count: line.open.size,
@@ -86,15 +85,19 @@ fn claimants_of(db: State, accounts: Members, user: User, now: Now) -> List<Clai
   })
 }
 
-fn status_of(line: Line, is_disabled: Bool, has_expired: Bool, today: Date) -> Status {
+// Being overdue comes first, since staff look through the table for who is late.
+fn status_of(line: Line, ready: Readiness, today: Date) -> Status {
   claim (result is :overdue)
     == (any open in line.open { open.dates.reply_by.day_number() < today.day_number() })
   claim result is :overdue or (result is :on_break) == rules.is_on_break(line, today)
 
   if line.open.any(it => it.is_overdue(today)) { return :overdue }
   if line.break_on(today) is not none { return :on_break }
-  if is_disabled { return :disabled }
-  if has_expired { return :expired }
-  limit = line.limit else return :not_started
-  if line.open.size >= limit { :at_limit } else { :has_room }
+  match ready {
+    :disabled => :disabled
+    :link_expired => :expired
+    :not_started => :not_started
+    :at_limit(_) => :at_limit
+    :has_room => :has_room
+  }
 }

@@ -56,14 +56,15 @@ view SimilarQuestions(board: Board, typed: Str) {
 // When a question will reach the claimant, if it joins the line with this many ahead of it.
 pub fn forecast(board: Board, ahead: Int) -> Text {
   if board.on_break is not none { return "It will wait while they're on a break." }
-  if board.is_disabled { return "It will wait while their account is disabled." }
-  limit = board.limit else return "It will wait until they've chosen their limit."
-  if board.open.size < limit {
-    return "They have room, so it will reach them straight away."
+  match board.readiness {
+    :disabled => "It will wait while their account is disabled."
+    :link_expired | :not_started => "It will wait until they've chosen their limit."
+    :at_limit(replies_needed) => {
+      replies = (replies_needed + ahead).with_noun("more reply", "more replies")
+      "It will reach them after {replies}. Their time starts then."
+    }
+    :has_room => "They have room, so it will reach them straight away."
   }
-
-  to_finish = board.open.size - limit + ahead + 1
-  "It will reach them after {to_finish.with_noun("more reply", "more replies")}. Their time starts then."
 }
 
 // `children` go just below the question itself.

@@ -85,27 +85,32 @@ view OpenQuestions(board: Board) {
     </header>
     <MailFailure to="the claimant" failed_on={board.claimants_mail_failed_on}/>
     <MailFailure to="their helper" failed_on={board.helpers_mail_failed_on}/>
-    if board.is_disabled {
-      <p class="alert warning">
-        <span>
-          <strong>"Can't sign in"</strong>
-          ". Their account is disabled, so nothing new reaches them until it's enabled under People."
-        </span>
-      </p>
-    } else if board.has_invitation_expired {
-      <ExpiredLink line_id={board.line_id}/>
-    } else if board.limit is none {
-      <p class="alert">"Nothing reaches them until they've signed in and chosen their limit."</p>
-    } else if board.open.is_empty() {
-      <p class="nothing">
-        "Nothing is open."
-        if board.on_break is none { " A new question will reach them straight away." }
-      </p>
-    }
+    <ReadinessNotice board={board}/>
     <ul class="entries">
       for entry in board.open { <EntryCard board={board} entry={entry}/> }
     </ul>
   </section>
+}
+
+// A break has a card of its own, above this.
+view ReadinessNotice(board: Board) {
+  match board.readiness {
+    :disabled => <p class="alert warning">
+      <span>
+        <strong>"Can't sign in"</strong>
+        ". Their account is disabled, so nothing new reaches them until it's enabled under People."
+      </span>
+    </p>
+    :link_expired => <ExpiredLink line_id={board.line_id}/>
+    :not_started => <p class="alert">
+      "Nothing reaches them until they've signed in and chosen their limit."
+    </p>
+    :has_room if board.open.is_empty() => <p class="nothing">
+      "Nothing is open."
+      if board.on_break is none { " A new question will reach them straight away." }
+    </p>
+    :has_room | :at_limit(_) => {}
+  }
 }
 
 view ExpiredLink(line_id: Text) {
