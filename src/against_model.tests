@@ -258,8 +258,8 @@ fn Scene.compare_board(self) {
   expect (board.details.name, board.limit else 0) == (@model.name, @model.limit)
   expect board.on_break == @shown_break(:sam)
   expect (board.readiness is :disabled) == @model.is_disabled
-  expect board.helper_address == @model.helper.map(who => address(who.name))
-  expect board.helper == @model.helper.map(who => Text(who.name))
+  expect board.helper?.address == @model.helper.map(who => address(who.name))
+  expect board.helper?.name == @model.helper.map(who => Text(who.name))
 
   entries = board.open + board.waiting + board.closed
   items = @model.open() + @model.waiting() + @model.closed().reversed()

@@ -12,7 +12,7 @@ import ./clarifying
 import ./deliveries
 import ./following
 import ./history { Ending, ending_of, latest_first }
-import ./line { Details }
+import ./line { Details, Line }
 import ./question { Deadline, Question }
 import ./readiness { Readiness }
 import ./shown
@@ -36,14 +36,15 @@ pub data Entry {
   may_ask_again: Bool,
 }
 
+// One who has accepted. Nobody checks their name, but they've shown that the address is theirs.
+pub data ShownHelper { name: Text, address: Email, mail_failed_on: Date? }
+
 pub data Board {
   line_id: Text,
   details: Details,
-  own_team: Text?,         // the team of whoever is looking
-  helper: Text?,           // their name
-  helper_address: Email?,  // Nobody checks their name, but they've shown that this is theirs.
+  own_team: Text?,  // the team of whoever is looking
   claimants_mail_failed_on: Date?,
-  helpers_mail_failed_on: Date?,
+  helper: ShownHelper?,
   limit: Int?,
   readiness: Readiness,
   on_break: ShownBreak?,
@@ -87,19 +88,12 @@ fn board_of(db: State, accounts: Members, user: User, now: Now, line_id: Text) -
   line = access.line(db, user, line_id, :manage)
   closed = latest_first(access.closed_questions(db, user, line_id))
   today = calendar.office_date(now)
-  helper_address = if line.helper?.account is none { none } else { line.helper?.email }
   Board {
     line_id,
     details: line.details,
     own_team: db.teams.get(user.id),
-    helper: line.helper?.account?.name,
-    helper_address,
     claimants_mail_failed_on: deliveries.failed_on(db, line_id, line.details.email),
-    helpers_mail_failed_on: if helper_address is some(address) {
-      deliveries.failed_on(db, line_id, address)
-    } else {
-      none
-    },
+    helper: shown_helper(db, line_id, line),
     limit: line.limit,
     readiness: readiness.of(db, accounts, line, now),
     on_break: breaks.shown_break(user, line, today),
@@ -118,6 +112,15 @@ fn board_of(db: State, accounts: Members, user: User, now: Now, line_id: Text) -
         may_ask_again: clarifying.is_offered(db, user, line_id, it),
       )
     ),
+  }
+}
+
+fn shown_helper(db: State, line_id: Str, line: Line) -> ShownHelper? {
+  helper = try line.helper
+  ShownHelper {
+    name: try helper.account?.name,
+    address: helper.email,
+    mail_failed_on: deliveries.failed_on(db, line_id, helper.email),
   }
 }
 

@@ -94,6 +94,6 @@ fn Scene.check(self) {
     }
 
     // Each helper has given their mailbox as their name.
-    if board.helper is some(helper) { expect @account_at(helper)?.role == Role.member }
+    if board.helper is some(helper) { expect @account_at(helper.name)?.role == Role.member }
   }
 }

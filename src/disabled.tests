@@ -183,7 +183,7 @@ test "an invitation to help is closed while its claimant is disabled, and then o
     wait(5s)
     tab.type("Your full name", "Mal")
     tab.click("Help Ann Lee")
-    expect office.board().helper == "Mal"
+    expect office.board().helper?.name == "Mal"
   })
 }
 

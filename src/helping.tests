@@ -136,7 +136,7 @@ test "however a helper came by their account, they're known by the name that the
   play(() => {
     office = Office()
     help_as(office, bos_account(office, Origin.all[each(0..Origin.all.size)]), "bo")
-    expect office.signatures() == ["bo (helper)"] and office.board().helper == "bo"
+    expect office.signatures() == ["bo (helper)"] and office.board().helper?.name == "bo"
     expect office.ann.send(Server.preferences.get()).helper?.name == "bo"
     expect office.sam.send(Server.people.list()).filter(it => it.name == "bo").map(it => it.email)
       == ["bo@example.com"]

@@ -22,12 +22,12 @@ view BoardScreen(id: Text) at "/claimants/{id}" in Shell {
       <h1>{isolated(@board.details.name)}</h1>
       <p>"Claim {@board.details.reference}, {@board.details.email}"</p>
     </hgroup>
-    if @board.helper is some(helper) and @board.helper_address is some(address) {
+    if @board.helper is some(helper) {
       <div class="row helped-by">
         <span class="badge primary">
-          <Icon name={icons.heart_handshake}/>"Helped by {isolated(helper)}"
+          <Icon name={icons.heart_handshake}/>"Helped by {isolated(helper.name)}"
         </span>
-        <span class="muted">"{address}"</span>
+        <span class="muted">"{helper.address}"</span>
       </div>
     }
     <a class="button primary narrow-only" href="#ask">"Ask a question"</a>
@@ -84,7 +84,7 @@ view OpenQuestions(board: Board) {
       }
     </header>
     <MailFailure to="the claimant" failed_on={board.claimants_mail_failed_on}/>
-    <MailFailure to="their helper" failed_on={board.helpers_mail_failed_on}/>
+    <MailFailure to="their helper" failed_on={board.helper?.mail_failed_on}/>
     <ReadinessNotice board={board}/>
     <ul class="entries">
       for entry in board.open { <EntryCard board={board} entry={entry}/> }
