@@ -294,9 +294,9 @@ fn Scene.compare_inbox(self, who: Who) {
     == late.map(it => (it.number, @deadline(it)))
   expect inbox.to_read.map(it => (it.subject.number, it.subject.text))
     == closed.map(it => (it.number, Text(it.wording.text)))
-  for i, outcome in inbox.to_read {
-    expect is_ending_of(outcome.ending, closed[i], for_staff: true)
-    expect outcome.may_ask_again == @model.may_ask_again(who, closed[i].number)
+  for i, finished in inbox.to_read {
+    expect is_ending_of(finished.ending, closed[i], for_staff: true)
+    expect finished.may_ask_again == @model.may_ask_again(who, closed[i].number)
   }
 }
 

@@ -130,7 +130,7 @@ fn recent_own_breaks(line: Line, today: Date) -> List<Date> {
 
 fn why_no_more(recent: [Date]) -> Text? {
   if recent.size < most_own_breaks { return none }
-  again = calendar.day_in_words(calendar.days_after(recent[0], ration_days))
+  again = calendar.day_and_year_in_words(calendar.days_after(recent[0], ration_days))
   "There have been {most_own_breaks} breaks in {ration_days} days. You can start another on {again}. The office can give one sooner, so please ask."
 }
 
@@ -144,12 +144,15 @@ fn latest_day_back(user: User, line: Line, started_on: Date, today: Date) -> Dat
 
 fn check_day_back(back_on: Date, after: Date, latest: Date) {
   if back_on.day_number() <= after.day_number() {
-    fail calls.invalid("Choose a day after {calendar.day_in_words(after)}.", field: "back_on")
+    fail calls.invalid(
+      "Choose a day after {calendar.day_and_year_in_words(after)}.",
+      field: "back_on",
+    )
   }
 
   if back_on.day_number() > latest.day_number() {
     fail calls.invalid(
-      "The latest day back that you can choose is {calendar.day_in_words(latest)}.",
+      "The latest day back that you can choose is {calendar.day_and_year_in_words(latest)}.",
       field: "back_on",
     )
   }

@@ -12,7 +12,7 @@ import ./mailbox { mail_counts }
 import ./main { play }
 import ./office { Office }
 import ./preferences
-import ./question { Person }
+import ./question { HelperAccount }
 import ./samples { address, sample_line }
 import ./users { signed_in }
 
@@ -380,7 +380,7 @@ test "a break is over on the day back, even before the step that clears it has r
 }
 
 test "a helper whom an earlier release let in with no visible name can't start a break" {
-  nameless = Helper { email: address("bo"), account: Person { id: "bo", name: "\u{3164}" } }
+  nameless = Helper { email: address("bo"), account: HelperAccount { id: "bo", name: "\u{3164}" } }
   var db = saved(Line { ..sample_line(1, 1), helper: nameless })
   var tx = fake_tx("bo", march(2).start_of_day())
   expect start(

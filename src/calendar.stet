@@ -15,7 +15,10 @@ pub fn days_after(day: Date, days: Int) -> Date {
   day.plus_days(days) else panic("the calendar ends in the year 9999")
 }
 
-pub fn day_in_words(day: Date) -> Text { office_zone.format("%A %-d %B %Y", start_of(day)) }
+// As in "Monday 15 March 2027".
+pub fn day_and_year_in_words(day: Date) -> Text {
+  office_zone.format("%A %-d %B %Y", start_of(day))
+}
 
 // Rounds up, so that whoever waits until then isn't too early.
 pub fn minute_in_words(at: Moment) -> Text {

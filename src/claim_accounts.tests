@@ -10,7 +10,7 @@ import ./line { Details }
 import ./mailbox { link_codes }
 import ./main { play }
 import ./onboarding
-import ./people { Person }
+import ./people { Account }
 import ./preferences
 import ./roles { Role }
 import ./samples { address, details }
@@ -66,12 +66,12 @@ fn try_to(reply: Reply) { expect reply.status() < 500 }
 
 // They first join or use their password link, if they have to.
 fn Scene.sign_in(self, mailbox: Str) -> TestClient {
-  person = @account_at(mailbox) else return joined(mailbox)
-  if not person.needs_password { return signed_in(mailbox) }
+  account = @account_at(mailbox) else return joined(mailbox)
+  if not account.needs_password { return signed_in(mailbox) }
   used_link(mailbox, link_codes(mailbox, @since).last() else panic("they've been sent a link"))
 }
 
-fn Scene.account_at(self, mailbox: Str) -> Person? {
+fn Scene.account_at(self, mailbox: Str) -> Account? {
   @admin.send(Server.people.list())
     .first_where(it => it.email == "{address(mailbox)}")
     .map(it => copy it)
@@ -86,9 +86,9 @@ fn Scene.check(self) {
   for board in boards {
     mailbox = board.details.email.local_part
     expect boards.count(it => it.details.email == board.details.email) == 1
-    person = @account_at(mailbox) else panic("a claim's address has no account")
-    expect person.role is :member
-    if not person.needs_password {
+    account = @account_at(mailbox) else panic("a claim's address has no account")
+    expect account.role is :member
+    if not account.needs_password {
       expect signed_in(mailbox).send(Server.home.get()) is :claimant(desk)
         and desk.line_id == board.line_id
     }

@@ -6,7 +6,7 @@ import ./access
 import ./calendar
 import ./line { Helper }
 import ./notices
-import ./question { Person }
+import ./question { HelperAccount }
 import ./rules
 import ./saving { save_line }
 import ./spelling
@@ -60,7 +60,7 @@ export mutation remove(user: User, edit db: State, edit tx: Tx, email: Email) {
 // The helper says who they are, since their account may have been opened in a claimant's name.
 export mutation accept(user: User, edit db: State, edit tx: Tx, line_id: Text, name: UserName) {
   claim if succeeds {
-    rules.saved_line(db.lines, line_id)?.helper?.account == Person { id: user.id, name }
+    rules.saved_line(db.lines, line_id)?.helper?.account == HelperAccount { id: user.id, name }
   }
 
   var (line, email) = access.invitation(db, tx.members, user, line_id)
@@ -70,7 +70,7 @@ export mutation accept(user: User, edit db: State, edit tx: Tx, line_id: Text, n
   }
 
   db.names.put(user.id, name)
-  line.helper = Helper { email, account: Person { id: user.id, name } }
+  line.helper = Helper { email, account: HelperAccount { id: user.id, name } }
   save_line(edit db, tx, line_id, line)
 }
 

@@ -7,10 +7,10 @@ import ./access
 import ./calendar
 import ./desk { Desk, desk_of }
 import ./helping { Helping, helping_of }
-import ./overview { Overview, overview_of }
+import ./inbox { Inbox, inbox_of }
 import ./state { database, State }
 
-pub type Home = claimant(Desk) | helper(Helping) | needs_team | staff(Overview) | no_claim
+pub type Home = claimant(Desk) | helper(Helping) | needs_team | staff(Inbox) | no_claim
 
 spec fn Home.is_true(self, db: State, today: Date) -> Bool {
   match self {
@@ -47,7 +47,7 @@ pub fn home_of(db: State, accounts: Members, user: User, now: Now) -> Home {
 
   if access.is_staff(user) {
     team = db.teams.get(user.id) else return :needs_team
-    return :staff(overview_of(db, user, team, today))
+    return :staff(inbox_of(db, user, team, today))
   }
 
   helping = helping_of(db, accounts, user, today)

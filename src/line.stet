@@ -4,7 +4,7 @@ import time { Date }
 import ../share/break_dates { moved_reply_date }
 import ../share/limits { Limit }
 import ../share/wording { Wording }
-import ./question { Author, Colleague, Dates, OpenQuestion, Person, Question }
+import ./question { Author, Colleague, Dates, HelperAccount, OpenQuestion, Question }
 import ./rules
 import ./state { UserName }
 
@@ -15,7 +15,7 @@ pub type Reference = Text
 pub data Details { name: UserName, reference: Reference, email: Email }
 
 // `account` is none until whoever has the address accepts.
-pub data Helper { email: Email, account: Person? = none }
+pub data Helper { email: Email, account: HelperAccount? = none }
 
 // Like a reply, a break keeps its own copy of the name.
 pub type Starter = claimants_side(Author) | staff(name: Text)

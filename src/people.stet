@@ -29,7 +29,8 @@ pub fn add_first_admin() {
   )
 }
 
-pub data Person {
+// A row of the table under People.
+pub data Account {
   key id: Text,
   name: Text,
   email: Text,
@@ -39,10 +40,10 @@ pub data Person {
   may_change: Bool,
 }
 
-pub Person is fields.Fields
+pub Account is fields.Fields
 
-export query list(staff: Staff) -> List<Person> {
-  database.members().list().items.map(member => Person {
+export query list(staff: Staff) -> List<Account> {
+  database.members().list().items.map(member => Account {
     id: member.id,
     name: account.name_of(database.state(), member.id),
     email: member.name,

@@ -66,11 +66,12 @@ pub fn OpenQuestion.deadline(self, today: Date) -> Deadline {
   }
 }
 
-pub data Person { id: Text, name: UserName }
+// `name` is the one that they gave as they agreed to help.
+pub data HelperAccount { id: Text, name: UserName }
 
 // A reply keeps its own copy of the name, so that it outlasts a helper's removal or a correction to
 // the claim. Only a reply from before claimants' names were saved is from an `unnamed_claimant`.
-pub type Author = unnamed_claimant | helper(Person) | named_claimant(name: UserName)
+pub type Author = unnamed_claimant | helper(HelperAccount) | named_claimant(name: UserName)
 
 pub Author is store.Row { unnamed_claimant as "claimant" }
 

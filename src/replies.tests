@@ -10,7 +10,7 @@ import ./line { Helper }
 import ./main { play }
 import ./office { Office }
 import ./preferences
-import ./question { Person }
+import ./question { HelperAccount }
 import ./samples { address, sample_line }
 import ./users { joined }
 
@@ -133,7 +133,7 @@ test "what's typed for a question that's then withdrawn doesn't go to the next o
 }
 
 test "a helper who accepted without a name, under an earlier release, is told why they can't reply" {
-  nameless = Helper { email: address("bo"), account: Person { id: "bo", name: "\u{3164}" } }
+  nameless = Helper { email: address("bo"), account: HelperAccount { id: "bo", name: "\u{3164}" } }
   var db = State {}, sender = each("ann", "bo"), tx = fake_tx(sender, march(2).start_of_day())
   db.lines.put("line", Private("line", Line { ..sample_line(1, 1), helper: nameless }))
   reply = NewReply {

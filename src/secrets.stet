@@ -1,7 +1,7 @@
 // Proves that what's waiting in a line makes no difference to what its claimant and their helper
 // are sent. Nothing calls these. Each makes a call, swaps the waiting questions for any others, and
 // makes it again. A refusal is compared like any other reply.
-import calls { CallError, Seen }
+import calls { Seen }
 import time { Date }
 import server/backend { Now, Tx, User }
 import server/backend_uploads { SavedFile }
@@ -36,9 +36,9 @@ fn swapped(db: State, user: User, swap: Swap) -> State? {
   other
 }
 
-type Outcome<T, E> = replied(T) | refused(E)
+type Response<T, E> = replied(T) | refused(E)
 
-fn outcome<T, E>(call: fn() -> T fails E) -> Outcome<T, E> {
+fn response<T, E>(call: fn() -> T fails E) -> Response<T, E> {
   :replied(call() catch refusal { return :refused(refusal) })
 }
 
@@ -59,8 +59,8 @@ pub fn desk_is_the_same(db: State, user: User, now: Now, swap: Swap) -> ProofOnl
   spec line = access.line(db, user, swap.line_id, :read)
   spec changed = access.line(other, user, swap.line_id, :read)
   prove identical(changed, Line { ..line, waiting: swap.waiting, last_number: swap.last_number })
-  first = outcome(() => desk.get(user, db, now, swap.line_id))
-  second = outcome(() => desk.get(user, other, now, swap.line_id))
+  first = response(() => desk.get(user, db, now, swap.line_id))
+  second = response(() => desk.get(user, other, now, swap.line_id))
   proof_only(identical(first, second))
 }
 
@@ -72,8 +72,8 @@ pub fn past_is_the_same(db: State, user: User, swap: Swap) -> ProofOnly<Bool> fa
     access.closed_questions(db, user, swap.line_id),
     access.closed_questions(other, user, swap.line_id),
   )
-  first = outcome(() => history.get(user, db, swap.line_id))
-  second = outcome(() => history.get(user, other, swap.line_id))
+  first = response(() => history.get(user, db, swap.line_id))
+  second = response(() => history.get(user, other, swap.line_id))
   proof_only(identical(first, second))
 }
 
@@ -116,8 +116,8 @@ pub fn choices_are_the_same(db: State, user: User, swap: Swap) -> ProofOnly<Bool
   claim result
 
   other = swapped(db, user, swap) else return proof_only(true)
-  first = outcome(() => preferences.get(user, db))
-  second = outcome(() => preferences.get(user, other))
+  first = response(() => preferences.get(user, db))
+  second = response(() => preferences.get(user, other))
   proof_only(identical(first, second))
 }
 
@@ -134,10 +134,10 @@ pub fn replying_is_the_same(
   var other = swapped(db, user, swap) else return proof_only(true)
   if reply.line_id != swap.line_id { return proof_only(true) }
   var other_tx = copy tx
-  first = outcome(() => reply.save(user, edit db, edit tx, files))
+  first = response(() => reply.save(user, edit db, edit tx, files))
 
   // allow(lost-edit): only the replies are compared
-  second = outcome(() => reply.save(user, edit other, edit other_tx, files))
+  second = response(() => reply.save(user, edit other, edit other_tx, files))
   proof_only(identical(first, second))
 }
 
@@ -153,11 +153,11 @@ pub fn more_time_is_the_same(
 
   var other = swapped(db, user, swap) else return proof_only(true)
   var other_tx = copy tx
-  first = outcome(() => more_time.add_week(user, edit db, edit tx, swap.line_id, number, seen))
+  first = response(() => more_time.add_week(user, edit db, edit tx, swap.line_id, number, seen))
 
   // allow(lost-edit): only the replies are compared
   second =
-    outcome(() => more_time.add_week(user, edit other, edit other_tx, swap.line_id, number, seen))
+    response(() => more_time.add_week(user, edit other, edit other_tx, swap.line_id, number, seen))
   proof_only(identical(first, second))
 }
 
@@ -169,8 +169,8 @@ pub fn offer_is_the_same(db: State, user: User, now: Now, swap: Swap) -> ProofOn
   spec line = access.line(db, user, swap.line_id, :take_break)
   spec changed = access.line(other, user, swap.line_id, :take_break)
   prove identical(changed, Line { ..line, waiting: swap.waiting, last_number: swap.last_number })
-  first = outcome(() => breaks.offer(user, db, now, swap.line_id))
-  second = outcome(() => breaks.offer(user, other, now, swap.line_id))
+  first = response(() => breaks.offer(user, db, now, swap.line_id))
+  second = response(() => breaks.offer(user, other, now, swap.line_id))
   proof_only(identical(first, second))
 }
 
@@ -186,10 +186,11 @@ pub fn starting_a_break_is_the_same(
 
   var other = swapped(db, user, swap) else return proof_only(true)
   var other_tx = copy tx
-  first = outcome(() => breaks.start(user, edit db, edit tx, swap.line_id, back_on, seen))
+  first = response(() => breaks.start(user, edit db, edit tx, swap.line_id, back_on, seen))
 
   // allow(lost-edit): only the replies are compared
-  second = outcome(() => breaks.start(user, edit other, edit other_tx, swap.line_id, back_on, seen))
+  second =
+    response(() => breaks.start(user, edit other, edit other_tx, swap.line_id, back_on, seen))
   proof_only(identical(first, second))
 }
 
@@ -204,10 +205,10 @@ pub fn lengthening_a_break_is_the_same(
 
   var other = swapped(db, user, swap) else return proof_only(true)
   var other_tx = copy tx
-  first = outcome(() => breaks.lengthen(user, edit db, edit tx, swap.line_id, back_on))
+  first = response(() => breaks.lengthen(user, edit db, edit tx, swap.line_id, back_on))
 
   // allow(lost-edit): only the replies are compared
-  second = outcome(() => breaks.lengthen(user, edit other, edit other_tx, swap.line_id, back_on))
+  second = response(() => breaks.lengthen(user, edit other, edit other_tx, swap.line_id, back_on))
   proof_only(identical(first, second))
 }
 
@@ -222,10 +223,10 @@ pub fn ending_a_break_is_the_same(
 
   var other = swapped(db, user, swap) else return proof_only(true)
   var other_tx = copy tx
-  first = outcome(() => breaks.end(user, edit db, edit tx, swap.line_id, seen))
+  first = response(() => breaks.end(user, edit db, edit tx, swap.line_id, seen))
 
   // allow(lost-edit): only the replies are compared
-  second = outcome(() => breaks.end(user, edit other, edit other_tx, swap.line_id, seen))
+  second = response(() => breaks.end(user, edit other, edit other_tx, swap.line_id, seen))
   proof_only(identical(first, second))
 }
 

@@ -7,11 +7,11 @@ import ../share/wording { Wording }
 import ./days { march }
 import ./line { Break, Helper, Starter }
 import ./question {
-  Author, Colleague, Dates, OpenQuestion, Outcome, Person, Question, Reply, Withdrawal,
+  Author, Colleague, Dates, HelperAccount, OpenQuestion, Outcome, Question, Reply, Withdrawal,
 }
 import ./samples { address, details, sam, sample_line }
 
-const cy = Person { id: "cy", name: "Cy" }
+const cy = HelperAccount { id: "cy", name: "Cy" }
 
 fn anns_line() -> Line {
   Line { ..sample_line(2, 4), helper: Helper { email: address("cy"), account: cy } }
@@ -154,11 +154,11 @@ test "a reply is signed by whoever sent it" {
   expect broken_by_reply("sam", :named_claimant("Ann")).contains("signed")
   expect broken_by_reply("cy", :helper(cy)) == ""
   expect broken_by_reply("cy", :named_claimant("Ann")).contains("signed")
-  expect broken_by_reply("cy", :helper(Person { ..cy, name: "Ann" })).contains("signed")
+  expect broken_by_reply("cy", :helper(HelperAccount { ..cy, name: "Ann" })).contains("signed")
   expect broken_by_reply("ann", :helper(cy)).contains("signed")
 
   // An earlier rule would stop a stranger from changing the line, so Di only adds the record.
-  by_di = Private("ann", record_of(1, reply_from(:helper(Person { id: "di", name: "Di" }))))
+  by_di = Private("ann", record_of(1, reply_from(:helper(HelperAccount { id: "di", name: "Di" }))))
   expect broken_rule("di", :member, current => current.closed.put(("ann", 1), by_di))
     .contains("signed")
 }
@@ -198,7 +198,7 @@ test "a helper is named by the claimant, and agrees" {
 
   expect broken_by(each("sam", "cy"), line => { line.helper = invited }).contains("is named by")
 
-  accepted = Helper { ..invited, account: Person { id: "di", name: "Di" } }
+  accepted = Helper { ..invited, account: HelperAccount { id: "di", name: "Di" } }
   expect broken_by(each("ann", "sam", "cy"), line => { line.helper = accepted }).contains("agrees")
 
   expect broken_by(each("ann", "cy"), line => { line.helper = none }) == ""
@@ -283,7 +283,7 @@ fn broken_by_invitee(make_edit: fn(edit Line), role: Role = :member) -> Text {
 }
 
 test "someone who is invited accepts as themselves or declines, and can't move a reply date" {
-  di = Helper { email: address("di"), account: Person { id: "di", name: "Di" } }
+  di = Helper { email: address("di"), account: HelperAccount { id: "di", name: "Di" } }
   expect broken_by_invitee(line => { line.helper = each(none, some(di)) }) == ""
   expect broken_by_invitee(line => { line.helper = di }, role: :staff).contains("agrees")
   expect broken_by_invitee(line => { line.open[0].dates.reply_by = march(20) })
@@ -291,8 +291,8 @@ test "someone who is invited accepts as themselves or declines, and can't move a
 
   wrong = each(
     Helper { ..di, email: address("mal") },
-    Helper { ..di, account: Person { id: "mal", name: "Di" } },
-    Helper { ..di, account: Person { id: "di", name: "Ann" } },
+    Helper { ..di, account: HelperAccount { id: "mal", name: "Di" } },
+    Helper { ..di, account: HelperAccount { id: "di", name: "Ann" } },
   )
   expect broken_by_invitee(line => { line.helper = wrong }).contains("agrees")
 }
@@ -354,7 +354,7 @@ test "a claimant or a helper can't be given a staff role" {
   if each(false, true) {
     line.claimant_id = id
   } else {
-    line.helper = Helper { email: address("di"), account: Person { id, name: "Di" } }
+    line.helper = Helper { email: address("di"), account: HelperAccount { id, name: "Di" } }
   }
 
   saved.lines.put("ann", Private("ann", line))
@@ -417,7 +417,7 @@ test "nobody becomes the helper of a claimant whose account is disabled" {
   before.addresses.put("di", "di@example.com")
   before.lines.put("ann", Private("ann", line))
   var after = copy before
-  line.helper = Helper { email: address("di"), account: Person { id: "di", name: "Di" } }
+  line.helper = Helper { email: address("di"), account: HelperAccount { id: "di", name: "Di" } }
   after.lines.put("ann", Private("ann", line))
   saved_state.run_rules(before, after, edit tx)
   refusal = tx.broken_rule.map(rule => "{rule.text()}") else ""
@@ -441,7 +441,7 @@ test "a claimant sends at most five invitations in 24 hours" {
 }
 
 test "a helper can't accept or reply under a name that can't be seen" {
-  nameless = Person { id: "di", name: "\u{3164}" }
+  nameless = HelperAccount { id: "di", name: "\u{3164}" }
   invited = Line { ..anns_line(), helper: Helper { email: address("di") } }
   var before = State {}, line = copy invited
   before.names.put("di", nameless.name)
@@ -474,7 +474,7 @@ fn starter(user_id: Str) -> Starter {
     "ann" => :claimants_side(:named_claimant("Ann"))
     "sam" => :staff("Sam")
     "cy" => :claimants_side(:helper(cy))
-    else => :claimants_side(:helper(Person { id: user_id, name: "Di" }))
+    else => :claimants_side(:helper(HelperAccount { id: user_id, name: "Di" }))
   }
 }
 

@@ -2,8 +2,8 @@
 import ../../src/home
 import ./desk_view { DeskView }
 import ./helping_screens { HelpingView }
+import ./inbox_view { InboxView }
 import ./layout { Shell }
-import ./overview_view { OverviewView }
 import ./settings_screen { Welcome }
 import ./team_form { TeamForm }
 
@@ -18,7 +18,7 @@ view HomeScreen() at "/" in Shell {
       <h1>"Which team are you in?"</h1>
       <TeamForm current={none}/>
     }
-    :staff(overview) => <OverviewView overview={overview}/>
+    :staff(inbox) => <InboxView inbox={inbox}/>
     :no_claim => <NoClaim/>
   }
 }

@@ -2,7 +2,7 @@
 import extra/data_table { DataTable }
 import ../../share/names { isolated }
 import ../../src/account
-import ../../src/people { Person }
+import ../../src/people { Account }
 import ../../src/roles { Role }
 import ./layout { Field, Shell }
 
@@ -38,7 +38,7 @@ view PeopleScreen() at "/people" in Shell {
   </div>
 }
 
-view RoleCell(person: Person) {
+view RoleCell(person: Account) {
   <div class="row">
     {person.role.name}
     if person.needs_password { <span class="badge">"Invited"</span> }
@@ -46,7 +46,7 @@ view RoleCell(person: Person) {
   </div>
 }
 
-view Changes(person: Person, is_admin: Bool) {
+view Changes(person: Account, is_admin: Bool) {
   live verb = if person.is_disabled { "Enable" } else { "Disable" }
 
   <div class="row">

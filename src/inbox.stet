@@ -1,4 +1,4 @@
-// Where one team's questions stand, across all the claimants.
+// A team's inbox: where its questions stand, across all the claimants.
 import time { Date }
 import server/backend { User }
 import ./access
@@ -11,16 +11,17 @@ import ./state { State }
 
 pub data Subject { line_id: Text, claimant: Text, number: Int, text: Text }
 
-pub data Outcome { subject: Subject, closed_at: Moment, ending: Ending, may_ask_again: Bool }
+// A question that has been replied to or withdrawn, and that the team has yet to deal with.
+pub data Finished { subject: Subject, closed_at: Moment, ending: Ending, may_ask_again: Bool }
 
 pub data Overdue { subject: Subject, deadline: Deadline }
 
 // A claimant who is on a break, and from whom the team still needs an answer.
 pub data Away { key line_id: Text, claimant: Text, back_on: Date }
 
-pub data Overview {
+pub data Inbox {
   team: Text,
-  to_read: List<Outcome> = [],  // The oldest is first, in both lists.
+  to_read: List<Finished> = [],  // The oldest is first, in both lists.
   overdue: List<Overdue> = [],
   away: List<Away> = [],  // The soonest back is first.
   open_count: Int = 0,    // This includes those that are overdue.
@@ -28,7 +29,7 @@ pub data Overview {
 }
 
 // Each reply is as it was saved, and only an open question that's past its date is called overdue.
-pub spec fn Overview.is_true(self, db: State, today: Date) -> Bool {
+pub spec fn Inbox.is_true(self, db: State, today: Date) -> Bool {
   (every it in @to_read {
     shown.is_true_ending(db, it.subject.line_id, it.subject.number, it.ending)
   })
@@ -38,34 +39,34 @@ pub spec fn Overview.is_true(self, db: State, today: Date) -> Bool {
     }
 }
 
-pub fn overview_of(db: State, user: User, team: Str, today: Date) -> Overview {
+pub fn inbox_of(db: State, user: User, team: Str, today: Date) -> Inbox {
   claim result.is_true(db, today)
 
-  var overview = Overview { team }
+  var inbox = Inbox { team }
   for (_, line_id, number) in db.follows.all().under(team).keys() {
-    invariant overview.is_true(db, today)
+    invariant inbox.is_true(db, today)
 
     line = access.find_line(db, user, line_id, :manage) else continue
 
     // A line's questions come together, so it's enough to look at the last claimant listed.
     if line.break_on(today) is some(taken)
-        and overview.away.last()?.line_id != line_id
+        and inbox.away.last()?.line_id != line_id
         and line.unanswered().any(it => it.number == number) {
-      overview.away.push(Away { line_id, claimant: line.details.name, back_on: taken.back_on })
+      inbox.away.push(Away { line_id, claimant: line.details.name, back_on: taken.back_on })
     }
 
     if line.waiting.any(it => it.number == number) {
-      overview.waiting_count += 1
+      inbox.waiting_count += 1
     } else if line.open.first_where(it => it.question.number == number) is some(open) {
-      overview.open_count += 1
+      inbox.open_count += 1
       if open.is_overdue(today) {
-        overview.overdue.push(Overdue {
+        inbox.overdue.push(Overdue {
           subject: Subject(line_id, line, open.question),
           deadline: open.deadline(today),
         })
       }
     } else if access.closed_question(db, user, line_id, number) is some(closed) {
-      overview.to_read.push(Outcome {
+      inbox.to_read.push(Finished {
         subject: Subject(line_id, line, closed.question),
         closed_at: closed.closed_at,
         ending: ending_of(line_id, closed),
@@ -74,10 +75,10 @@ pub fn overview_of(db: State, user: User, team: Str, today: Date) -> Overview {
     }
   }
 
-  overview.to_read.sort_by(it => it.closed_at)
-  overview.overdue.sort_by(it => it.deadline.days_left)
-  overview.away.sort_by(it => it.back_on.day_number())
-  overview
+  inbox.to_read.sort_by(it => it.closed_at)
+  inbox.overdue.sort_by(it => it.deadline.days_left)
+  inbox.away.sort_by(it => it.back_on.day_number())
+  inbox
 }
 
 fn Subject.new(line_id: Str, line: Line, question: Question) -> Subject {
