@@ -1,9 +1,7 @@
 // What many scenes do in a browser.
 import test_tabs { BrowserTab, css }
 import server/scenarios { TestClient, checkpoint }
-import ../share/joining { anyone_may_join }
 import ./mailbox { mailed_code }
-import ./users { added }
 
 // Opens a page, and returns the text of each element that matches. A tab that was left open would
 // go on asking for changes while the scene waits.
@@ -15,11 +13,6 @@ pub fn texts_at(client: TestClient, path: Str, selector: Str) -> List<Text> {
 }
 
 pub fn join_by_form(tab: BrowserTab, name: Str) {
-  if not anyone_may_join {
-    _ = added(name)
-    return sign_in_by_form(tab, name, "a-password")
-  }
-
   tab.click("Create an account")
   tab.type("Email", "{name}@example.com")
   tab.type("Full name", name)

@@ -1,5 +1,5 @@
 import calls { Seen }
-import test_tabs { css }
+import test_tabs
 import server/scenarios { wait }
 import ./breaks
 import ./days { march }

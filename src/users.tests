@@ -3,7 +3,6 @@
 // `Server.FILE.NAME(…)` makes the call that the page would. A client's `send` sends it and returns
 // the result, or fails as it would on the page. `post_call` returns the whole reply.
 import server/scenarios { Checkpoint, Reply, TestClient, anonymous, as_user, checkpoint }
-import ../share/joining { anyone_may_join }
 import ./account
 import ./mailbox { mailed_code }
 import ./people
@@ -20,7 +19,6 @@ pub fn signed_in(name: Str) -> TestClient {
 
 // Returns someone who has created their own account.
 pub fn joined(name: Str) -> TestClient {
-  if not anyone_may_join { return added(name).0 }
   since = checkpoint()
   _ = post_join(name, none)
   as_user(name).with_login(post_join(name, mailed_code(name, since)))
