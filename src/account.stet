@@ -1,5 +1,4 @@
 // Joining, signing in, and a user's own account.
-import calls
 import server/backend { Password, Request, Session, User }
 import ./access
 import ./account_mail
@@ -10,8 +9,8 @@ pub type UserName = state.UserName
 
 pub fn name_of(db: State, user_id: Str) -> Text { db.names.get(user_id) else "" }
 
-// Call this in the change that adds an account. A query can't read the library's accounts, and
-// needs the address to find an invitation to help.
+// Call this in the change that adds an account. An invitation to help goes by the address that's
+// saved here, and `State.rules` checks that it's the one that they sign in with.
 pub fn record(edit db: State, user_id: Str, name: UserName, address: Str) {
   db.names.put(user_id, name)
   db.addresses.put(user_id, address.lower_ascii())
@@ -41,9 +40,7 @@ export query me(user: User, request: Request) -> Me {
 }
 
 // The page calls this twice: the first call mails a code, and the second brings it. Without that, a
-// stranger could take someone's address, and be given their records by staff who go by it. The
-// function that's passed last runs in the transaction that adds the user. It can refuse them or
-// save rows.
+// stranger could take someone's address, and be given their records by staff who go by it.
 export mutation join(
   edit session: Session,
   name: UserName,

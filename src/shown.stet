@@ -1,5 +1,5 @@
-// What has to be true of what a page is sent, for the claims on the queries. As in rules.stet, none
-// of this calls the code that it judges.
+// What has to be true of what a page is sent, for the claims on the queries. The only code that
+// this shares with those is `isolated`, which has claims of its own.
 import time { Date }
 import ../share/names { isolated }
 import ./breaks { ShownBreak }

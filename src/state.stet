@@ -70,10 +70,10 @@ pub type Follows = store.Table<(Text, Text, Int), Bool, store.InMemory, FollowIn
 pub type AskedAgain = store.Table<(Text, Int), Int, store.InMemory, AskedAgainIndexes>
 
 pub type State {
-  // By user id. Show these to others, and not email addresses.
+  // These four are by the account's id.
   pub names: store.Table<Text, UserName> = store.Table(),
-  pub addresses: store.Table<Text, Text> = store.Table(),  // in lower case, as an Email is
-  pub teams: store.Table<Text, TeamName> = store.Table(),  // by the user id of a member of staff
+  pub addresses: store.Table<Text, Text> = store.Table(),         // in lower case, as an Email is
+  pub teams: store.Table<Text, TeamName> = store.Table(),         // only for staff
   pub password_links: store.Table<Text, Moment> = store.Table(),  // when their latest was sent
 
   // By the line's id, which is also the row's owner.
@@ -106,7 +106,7 @@ pub const store_options: saved_state.Options = saved_state.Options {
     token_transport: :cookie,
     names: :confirmed_emails,
     // So that an admin who leaves can be removed by another. Any admin can then demote or disable
-    // the rest, so say that in your README.
+    // the rest.
     top_role: Role.admin.rank(),
   },
 }
@@ -120,7 +120,7 @@ pub State is saved_state.Stored {
   // This runs after every change, whichever mutation, job or sign-up made it. If a rule is broken,
   // nothing is saved. rules.stet spells the rules out, and state.tests breaks each on purpose.
   fn rules(before: State, after: State, edit tx: saved_state.Tx) {
-    // A new table won't compile until it's listed here. Give it a rule, or write `name: _`.
+    // Every table is listed, so that a new one can't be overlooked. Those with `_` have no rule.
     State {
       names,
       addresses,
