@@ -1,5 +1,6 @@
 // How the name of a person or a team is put on a screen. What's saved stays as it was typed.
 import unicode
+import ./name_rules { accents_at_start, letters, needs_no_cleaning }
 
 // As in Unicode's advice on security (UTS 39). More would pile up over the lines above and below.
 const most_marks_on_a_letter = 4
@@ -9,6 +10,12 @@ pub fn isolated(name: Str) -> Text {
   // No name can override the direction of what follows it.
   claim not result.chars.any(it => it is '\u{202a}'..='\u{202e}')
 
+  // Every name keeps its letters, and one that needs no cleaning is at most set apart.
+  claim letters(result) == letters(name)
+  claim if needs_no_cleaning(name.chars.remaining()) {
+    result == name or result == "\u{2068}{name}\u{2069}"
+  }
+
   plain = without_controls(name)
   if plain.chars.any(may_run_right_to_left) { "\u{2068}{plain}\u{2069}" } else { plain }
 }
@@ -16,9 +23,18 @@ pub fn isolated(name: Str) -> Text {
 // An isolate isn't enough by itself, since a name could close it or start a new paragraph.
 fn without_controls(name: Str) -> Text {
   claim not result.chars.any(it => it is '\u{202a}'..='\u{202e}' | '\u{2066}'..='\u{2069}')
+  claim letters(result) == letters(name)
+  claim if needs_no_cleaning(name.chars.remaining()) { result == name }
 
   var plain = "", marks = 0
   for char in name.chars {
+    invariant letters(plain) + letters(_rest) == letters(name)
+    invariant if needs_no_cleaning(name.chars.remaining()) {
+      plain.bytes + _rest.bytes == name.bytes
+        and needs_no_cleaning(_rest.chars.remaining())
+        and marks + accents_at_start(_rest.chars.remaining()) <= 4
+    }
+
     if is_control_of_later_text(char) { continue }
     match unicode.category(char) {
       :control | :line_separator | :paragraph_separator => plain.push(' ')

@@ -1,6 +1,7 @@
 // What has to be true of what a page is sent, for the claims on the queries. The only code that
 // this shares with those is `isolated`, which has claims of its own.
 import time { Date }
+import ../share/name_rules { letters, needs_no_cleaning }
 import ../share/names { isolated }
 import ./breaks { ShownBreak }
 import ./history { Ending }
@@ -27,12 +28,21 @@ pub spec fn tells_of(ending: Ending, record: ClosedQuestion) -> Bool {
   }
 }
 
-spec fn is_signature_of(signed: Text, author: Author) -> Bool {
+pub spec fn is_signature_of(signed: Text, author: Author) -> Bool {
   match author {
-    :helper(helper) => signed == "{isolated(helper.name)} (helper)"
+    :helper(helper) =>
+      signed == "{isolated(helper.name)} (helper)" and has_saved_name(signed, helper.name)
     :named_claimant(name) => signed == isolated(name) or signed == "{isolated(name)} (claimant)"
     :unnamed_claimant => signed == "the claimant"
   }
+}
+
+// This says what a helper's signature is without taking `isolated` on trust.
+spec fn has_saved_name(signed: Text, name: Text) -> Bool {
+  letters(signed) == letters(name) + letters(" (helper)")
+    and if needs_no_cleaning(name.chars.remaining()) {
+      signed == "{name} (helper)" or signed == "\u{2068}{name}\u{2069} (helper)"
+    }
 }
 
 // Whether that question is open, and this is how its own reply date stands today.

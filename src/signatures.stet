@@ -7,6 +7,7 @@ import ./access
 import ./account
 import ./line { Line, Starter }
 import ./question { Author }
+import ./shown
 import ./spelling
 import ./state { State }
 
@@ -52,6 +53,8 @@ fn author(user: User, line: Line) -> Author {
 // ## In words
 
 pub fn of_author(signer: Author) -> Text {
+  claim shown.is_signature_of(result, signer)
+
   match signer {
     :unnamed_claimant => "the claimant"
 
