@@ -75,7 +75,7 @@ There are none.
 - Any other claimant is mailed a password link, which lasts a week from when staff send it. If it's unused by then, the board and the table say "Invitation expired", and the board offers to send another, which gives a new week. Pressing that while they have a link that works sends nothing.
 - Until a claimant has chosen a password, saving their details also renames their account, ends their link and mails another, unless the account is disabled. After that, it leaves the account's name alone.
 - Staff can change a claimant's address only until the claimant has chosen a limit. If the wrong person starts a line, or the claimant loses their mailbox, staff disable that account and any helper's, change the old line's reference, and add the claimant again, without their past answers.
-- Staff can delete an account that has no password yet, unless it's a claimant's. Nothing else is ever deleted, so to end a claim, they withdraw its questions and disable the account.
+- Staff can delete an account that has no password yet, unless it's a claimant's. Correcting a claim's address deletes such an account at the wrong one. Nothing else is ever deleted, so to end a claim, they withdraw its questions and disable the account.
 
 ### Disabled accounts
 - Disabling an account ends its password link. A claimant is mailed a new one when they're enabled, and staff aren't offered one to send until then. Anyone else has to be invited again under People.
@@ -85,7 +85,7 @@ There are none.
 
 ### Mail about questions
 - It goes ten minutes after the first new question, to the claimant and the helper, unless nothing is open by then. Whoever brought a question up isn't mailed about it, and nor is anyone whose account is disabled. It never says what was asked.
-- If the relay refuses such a mail or the one that asks for a limit, or it's given up after three days of trying, the board says whose it was (the claimant's or the current helper's) and on what day, until a later one to them goes. The reply dates still run.
+- If the mail server refuses such a mail or the one that asks for a limit, or it's given up after three days of trying, the board says whose it was (the claimant's or the current helper's) and on what day, until a later one to them goes. The reply dates still run.
 
 ### Breaks
 - Once a claimant has chosen a limit, a break can be started with no reason asked. It begins at once, and there's one at a time. The day back is from tomorrow to 28 days ahead, or 90 for staff.
